@@ -1,0 +1,25 @@
+# Notes
+
+## Open questions
+The spec is a brief, so these were decided here. Each says what the service does today.
+- **What if an event arrives after its own gateway has reported past its time?** It's accepted, and
+  its payment is judged again, so a violation can be withdrawn. Refusing it would leave a merchant
+  accused of something that we know they didn't do.
+- **Which gateways are "every gateway"?** All those in service, whether or not they carry that
+  merchant's calls. A new one has reported nothing, so every verdict that rests on a missing event is
+  pending again until it catches up. A retired one is no longer waited for, so events that it never
+  sent count as missing. With no gateway in service, nothing counts as missing.
+- **When is "never" kept?** Once every gateway has reported past a quiet period that the expectation
+  sets. A forbidden call after that still breaks it.
+- **How much shows that a fix has held?** One kept case since the fix whose deadline every gateway
+  has passed, and no broken one. The counts are shown beside the verdict.
+- **How long are events kept?** For good. The spec gives no retention period.
+
+## Rules that must always hold
+1. My kept, broken and pending cases add up exactly to the cases that I triggered.
+2. I'm not blamed for a missing call until every gateway has reported past its deadline.
+3. Every example that I'm shown is enough to demonstrate its violation.
+4. My totals depend on what happened, and not on the order in which it was reported, or how often.
+5. I'm never told that my fix has held if I've made the mistake since.
+6. No other merchant can see my totals or my payments.
+7. An event that the service has acknowledged is never lost or changed.
