@@ -1,14 +1,26 @@
-// Engineers' accounts. Nobody can sign up, so every member is an engineer.
-import server/http { Anyone, NoLimit, Request, Response, SignedIn }
+// Engineers' accounts. Nobody can sign up, so every member is an engineer, whom an admin has added.
+import json { Json }
+import server/account
+import server/http { Anyone, Created, NoLimit, Reply, Request, Response, SignedIn, Staff }
 import server/members
 import server/verbs { Verbs }
 import ./state { database }
 
+pub const admin_role = 1
+
 pub fn add_routes(edit router: http.Router<Text>) {
   router.write("POST /logout", log_out)
+  router.read("GET /engineers", list)
+  router.write("DELETE /engineers/:id", remove)
 
   // These hash a password, so they get a longer time limit.
-  router.with(members.slow, group => { group.write("POST /login", log_in) })
+  router.with(members.slow, group => {
+    group.write("POST /login", log_in)
+    group.write("PUT /password", change_password)
+    group.write("POST /engineers", add)
+  })
+
+  members.on_removed(edit router, database, (_, _, _) => {})  // No row belongs to an engineer.
 }
 
 // server/members limits the rate of logins itself.
@@ -18,4 +30,37 @@ fn log_in(_: Anyone<NoLimit>, request: Request) -> Response {
 
 fn log_out(caller: SignedIn<Text>, request: Request) -> Response {
   members.log_out(request, caller, database)
+}
+
+data NewPassword is Json { old_password: account.Password, password: account.Password }
+data EngineerView is Json { id: Text, name: Text }
+
+fn change_password(caller: SignedIn<Text>, request: Request, new: NewPassword) -> Response {
+  members.new_password(request, caller, new.old_password, new.password, database, (_, member) => {
+    http.json_of(200, EngineerView { id: member.id, name: member.name })
+  })
+}
+
+data Engineers is Json { engineers: List<EngineerView> }
+
+fn list(_: Staff<Text>) -> Engineers {
+  everyone = database.members().list().items
+  Engineers { engineers: everyone.map(member => EngineerView { id: member.id, name: member.name }) }
+}
+
+data NewEngineer is Json { name: Text, password: Text }
+
+fn add(admin: Staff<Text>, request: Request, new: NewEngineer) -> Response {
+  password = members.hash_password(new.password, database)
+  database.write(request, admin, (_, tx) => {
+    member = members.add_account(edit tx, new.name, password, database)
+    Created(EngineerView { id: member.id, name: member.name }).respond()
+  })
+}
+
+fn remove(admin: Staff<Text>, request: Request, id: Str) -> Response {
+  database.write(request, admin, (_, tx) => {
+    members.remove_account(edit tx, id, members.as_staff(admin), database)
+    http.empty(204)
+  })
 }

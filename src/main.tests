@@ -1,4 +1,5 @@
 // These tests run the real server on a simulated network, disk and clock.
+import json
 import server/scenarios { TestClient, anonymous, as_user, kill, start }
 
 fn with_server(scene: fn()) {
@@ -8,6 +9,39 @@ fn with_server(scene: fn()) {
 fn log_in(name: Str) -> TestClient {
   as_user(name)
     .with_login(anonymous().post("/login", "name={name}&password={name}+password", :form))
+}
+
+// Returns the new engineer's id.
+fn add_engineer(admin: TestClient, name: Str) -> Text {
+  body = json.object().put("name", name).put("password", "{name} password").finish()
+  admin.post("/engineers", body).text_at("id")
+}
+
+// ## Engineers
+
+test "only an admin adds and removes engineers" with scenarios {
+  with_server(() => {
+    admin = log_in("admin")
+    id = add_engineer(admin, "ada")
+    ada = log_in("ada")
+    expect admin.get("/engineers").int_at("engineers.size") == 2
+    expect ada.post("/gateways", `{"name":"lagos"}`).status() == 201
+    expect ada.post("/engineers", `{"name":"bo","password":"bo password"}`).status() == 403
+    expect ada.delete("/engineers/{id}").status() == 403
+
+    expect admin.delete("/engineers/{id}").status() == 204
+    expect ada.post("/gateways", `{"name":"abuja"}`).status() == 401
+  })
+}
+
+test "an engineer can replace the password that the admin chose" with scenarios {
+  with_server(() => {
+    _ = add_engineer(log_in("admin"), "ada")
+    change = `{"old_password":"ada password","password":"only ada knows"}`
+    expect log_in("ada").put("/password", change).status() == 200
+    expect anonymous().post("/login", "name=ada&password=ada+password", :form).status() == 401
+    expect anonymous().post("/login", "name=ada&password=only+ada+knows", :form).status() == 200
+  })
 }
 
 // ## Gateways
