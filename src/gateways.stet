@@ -1,14 +1,20 @@
 // The routes by which engineers say which gateways are in service.
 import error
 import json { Json }
+import server/api_keys
 import server/http { Created, Reply, Request, Response, SignedIn }
 import server/verbs { Verbs }
+import ./access { Holder }
 import ./names { Name }
 import ./state { database, Gateway }
 
 const max_gateways = 1_000
 
-pub fn add_routes(edit router: http.Router<Text>) { router.write("POST /gateways", add) }
+pub fn add_routes(edit router: http.Router<Text>) {
+  router.read("GET /gateways", list)
+  router.write("POST /gateways", add)
+  router.write("DELETE /gateways/:name", retire)
+}
 
 data NewGateway is Json { name: Name }
 
@@ -27,5 +33,25 @@ fn add(engineer: SignedIn<Text>, request: Request, new: NewGateway) -> Response 
 
     state.gateways.insert(new.name, Gateway {})
     Created(GatewayView { name: new.name, reported_to: none }).respond()
+  })
+}
+
+data Gateways is Json { gateways: List<GatewayView> }
+
+fn list(_: SignedIn<Text>, request: Request) -> Gateways {
+  database.read(request, state => Gateways {
+    gateways: state.gateways.all().map(row => {
+      GatewayView { name: row.key(), reported_to: row.value().reported_to }
+    }),
+  })
+}
+
+// A retired gateway's keys stop working, and it's no longer waited for.
+fn retire(engineer: SignedIn<Text>, request: Request, name: Name) -> Response {
+  database.write(request, engineer, (state, tx) => {
+    _ = error.found(state.gateways.get(name))
+    state.gateways.remove(name)
+    api_keys.revoke_team_keys(edit tx, Holder.gateway(name).team())
+    http.empty(204)
   })
 }

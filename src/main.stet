@@ -11,11 +11,13 @@ import server/members
 import server/saved_state
 import ./accounts
 import ./gateways
+import ./keys
 import ./state { database }
 
 fn add_routes(edit router: http.Router<Text>) {
   accounts.add_routes(edit router)
   gateways.add_routes(edit router)
+  keys.add_routes(edit router)
   router.health("/healthz", () => true)
 }
 

@@ -1,6 +1,6 @@
 // These tests run the real server on a simulated network, disk and clock.
 import json
-import server/scenarios { TestClient, anonymous, as_user, kill, start }
+import server/scenarios { TestClient, anonymous, as_user, kill, move_clock, start }
 
 fn with_server(scene: fn()) {
   scenarios.run(main, settings: ["ADMIN_NAME=admin", "ADMIN_PASSWORD=admin password"], scene)
@@ -56,5 +56,32 @@ test "only an engineer adds a gateway, and it survives a crash" with scenarios {
     kill()
     start([])
     expect admin.post("/gateways", `{"name":"lagos"}`).status() == 409
+  })
+}
+
+test "a gateway's keys can be revoked, and end when it's retired" with scenarios {
+  with_server(() => {
+    admin = log_in("admin")
+    expect admin.post("/gateways/lagos/keys", "\{}").status() == 404
+    _ = admin.post("/gateways", `{"name":"lagos"}`)
+    id = admin.post("/gateways/lagos/keys", `{"label":"old"}`).text_at("id")
+    _ = admin.post("/gateways/lagos/keys", `{"label":"new"}`)
+    expect admin.delete("/gateways/lagos/keys/{id}").status() == 204
+    expect admin.get("/gateways/lagos/keys").text_at("keys.0.label") == "new"
+
+    expect admin.delete("/gateways/lagos").status() == 204
+    expect admin.get("/gateways").body == `{"gateways":[]}`
+    _ = admin.post("/gateways", `{"name":"lagos"}`)
+    expect admin.get("/gateways/lagos/keys").body == `{"keys":[]}`
+  })
+}
+
+test "an old session needs the password to issue a key" with scenarios {
+  with_server(() => {
+    admin = log_in("admin")
+    _ = admin.post("/gateways", `{"name":"lagos"}`)
+    move_clock(1h)
+    expect admin.post("/gateways/lagos/keys", "\{}").status() == 403
+    expect admin.post("/gateways/lagos/keys", `{"password":"admin password"}`).status() == 201
   })
 }
