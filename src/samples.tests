@@ -1,0 +1,16 @@
+// Patterns and events that several files of tests use.
+import ./names { Name }
+import ./patterns { Before, Event, NeverAfter, Pattern, Within }
+
+pub const verify_first: Pattern = :before(Before { call: "verify", trigger: "fulfill" })
+pub const ack_in_time: Pattern = :within(Within { call: "ack", trigger: "webhook", seconds: 60 })
+
+pub const no_retry: Pattern =
+  :never_after(NeverAfter { call: "retry", trigger: "success", quiet_seconds: 600 })
+
+// This many seconds into 2027.
+pub fn second(n: Int) -> Moment { Moment.from_seconds(1_798_761_600 + n) }
+
+pub fn event(call: Name, at: Moment) -> Event {
+  Event { gateway: "lagos", id: "{call}@{at}", merchant: "buka", payment: "p1", call, at }
+}
