@@ -1,6 +1,9 @@
 // These tests run the real server on a simulated network, disk and clock.
 import json
-import server/scenarios { TestClient, anonymous, as_user, kill, move_clock, start }
+import server/scenarios { Reply, TestClient, anonymous, as_user, kill, move_clock, start }
+import ./names { Name }
+import ./reports { NewEvent, NewEvents, Receipt, Report }
+import ./samples { second }
 
 fn with_server(scene: fn()) {
   scenarios.run(main, settings: ["ADMIN_NAME=admin", "ADMIN_PASSWORD=admin password"], scene)
@@ -15,6 +18,27 @@ fn log_in(name: Str) -> TestClient {
 fn add_engineer(admin: TestClient, name: Str) -> Text {
   body = json.object().put("name", name).put("password", "{name} password").finish()
   admin.post("/engineers", body).text_at("id")
+}
+
+// Issues a key at a path such as "/gateways/lagos", and returns a client who has it.
+fn with_key(admin: TestClient, holder: Str) -> TestClient {
+  key = admin.post("{holder}/keys", `{"password":"admin password"}`).text_at("key")
+  as_user(holder).with_header("authorization", "Bearer {key}")
+}
+
+fn add_gateway(admin: TestClient, name: Str) -> TestClient {
+  expect admin.post("/gateways", json.object().put("name", name).finish()).status() == 201
+  with_key(admin, "/gateways/{name}")
+}
+
+// An event of the merchant "buka", this many seconds into 2027. Scenes begin two months later.
+fn call(payment: Str, name: Name, seconds: Int) -> NewEvent {
+  id = "{payment}-{name}-{seconds}"
+  NewEvent { id, merchant: "buka", payment, call: name, at: second(seconds) }
+}
+
+fn report(gateway: TestClient, events: NewEvents, reported_to: Moment? = none) -> Reply {
+  gateway.post("/reports", json.encode(Report { events, reported_to }))
 }
 
 // ## Engineers
@@ -83,5 +107,60 @@ test "an old session needs the password to issue a key" with scenarios {
     move_clock(1h)
     expect admin.post("/gateways/lagos/keys", "\{}").status() == 403
     expect admin.post("/gateways/lagos/keys", `{"password":"admin password"}`).status() == 201
+  })
+}
+
+// ## Reports
+
+test "only a gateway in service reports, and its key does nothing else" with scenarios {
+  with_server(() => {
+    admin = log_in("admin")
+    lagos = add_gateway(admin, "lagos")
+    expect report(lagos, []).status() == 200
+    expect report(admin, []).status() == 401 and report(anonymous(), []).status() == 401
+    expect lagos.post("/gateways", `{"name":"abuja"}`).status() == 401
+
+    _ = admin.delete("/gateways/lagos")
+    expect report(lagos, []).status() == 401
+  })
+}
+
+test "a receipt counts repeated and late events, and progress never goes back" with scenarios {
+  with_server(() => {
+    lagos = add_gateway(log_in("admin"), "lagos")
+    _ = report(lagos, [call("p1", "verify", 0)], second(60))
+    events: NewEvents = [
+      call("p1", "verify", 0),
+      call("p2", "verify", 59),
+      call("p3", "verify", 60),
+    ]
+    expect report(lagos, events, second(30)).body
+      == `{"added":2,"late":1,"duplicates":1,"reported_to":"2027-01-01T00:01:00.000Z"}`
+  })
+}
+
+test "a report with one bad event saves nothing" with scenarios {
+  with_server(() => {
+    lagos = add_gateway(log_in("admin"), "lagos")
+    (first, good) = (call("p1", "verify", 0), call("p2", "verify", 0))
+    _ = report(lagos, [first])
+
+    reused = report(lagos, [good, NewEvent { ..first, call: "fulfill" }], second(60))
+    expect reused.status() == 409 and reused.text_at("field") == "events[1].id"
+    for at in [Moment.epoch(), Clock.now() + 1h] {
+      mistimed = report(lagos, [good, NewEvent { ..call("p3", "verify", 0), at }], second(60))
+      expect mistimed.status() == 400 and mistimed.text_at("field") == "events[1].at"
+    }
+
+    expect report(lagos, [good]).body == `{"added":1,"late":0,"duplicates":0,"reported_to":null}`
+  })
+}
+
+test "a gateway with a fast clock can't vouch for the future" with scenarios {
+  with_server(() => {
+    lagos = add_gateway(log_in("admin"), "lagos")
+    expect report(lagos, [], Clock.now() + 1h).status() == 400
+    receipt = json.decode<Receipt>(report(lagos, [], Clock.now() + 4m).body)
+    expect receipt.reported_to is some(reached) and reached.is_within_last(1s, Clock.now())
   })
 }

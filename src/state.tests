@@ -2,11 +2,13 @@
 // would notice if a rule were weakened or removed.
 
 const noon = Moment.from_seconds(1_800_000_000)
+const verify: EventRow = EventRow { merchant: "buka", payment: "p1", call: "verify", at: noon }
 
-// Returns whether the rules allow this edit of a State that has one gateway.
+// Returns whether the rules allow this edit of a State that has one gateway and one event.
 fn is_allowed(make_edit: fn(edit State)) -> Bool {
   var before = State {}
   before.gateways.insert("lagos", Gateway { reported_to: noon })
+  before.events.insert(("lagos", "e1"), verify)
   var after = copy before, tx = saved_state.fake_tx("", noon + 1h)
   make_edit(edit after)
   saved_state.run_rules(before, after, edit tx)
@@ -16,4 +18,22 @@ fn is_allowed(make_edit: fn(edit State)) -> Bool {
 test "a new gateway has reported nothing" {
   expect is_allowed(state => state.gateways.insert("abuja", Gateway {}))
   expect not is_allowed(state => state.gateways.insert("abuja", Gateway { reported_to: noon }))
+}
+
+fn may_report_to(mark: Moment?) -> Bool {
+  is_allowed(state => state.gateways.put("lagos", Gateway { reported_to: mark }))
+}
+
+test "a gateway's progress never goes back, or into the future" {
+  expect may_report_to(noon + 1h)
+  expect not may_report_to(none) and not may_report_to(noon - 1us)
+  expect not may_report_to(noon + 1h + 1us)
+}
+
+test "an event is never changed or removed" {
+  expect is_allowed(state => state.events.insert(("lagos", "e2"), verify))
+  expect not is_allowed(state => state.events.remove(("lagos", "e1")))
+  expect not is_allowed(state => {
+    state.events.put(("lagos", "e1"), EventRow { ..verify, call: "fulfill" })
+  })
 }

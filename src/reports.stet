@@ -1,0 +1,87 @@
+// The route by which gateways report events, and how far they've got.
+import error
+import json { Json }
+import server/http { Request, Response }
+import server/verbs { Verbs }
+import ./access { Reporter }
+import ./names { Name, Reference }
+import ./state { database, EventRow, State }
+
+const max_events = 500
+
+// How far a gateway's clock may be ahead of ours.
+const max_skew = 5m
+
+pub fn add_routes(edit router: http.Router<Text>) {
+  router.with(http.Options { ..access.keys_only, max_body: 1 << 20 }, group => {
+    group.write("POST /reports", post)
+  })
+}
+
+pub data NewEvent { id: Reference, merchant: Name, payment: Reference, call: Name, at: Moment }
+pub NewEvent is Json
+
+pub type NewEvents = List<NewEvent> where it.size <= max_events, "can have 500 events at most"
+
+// With `reported_to`, the gateway says that it has now sent every event from before that time.
+pub data Report { events: NewEvents = [], reported_to: Moment? = none }
+pub Report is Json
+
+// `late` counts the added events from before a time that the gateway had already reported to.
+pub data Receipt { added: Int = 0, late: Int = 0, duplicates: Int = 0, reported_to: Moment? }
+pub Receipt is Json { writes_null = true }
+
+// A report is one change, so its progress never counts without its events.
+fn post(reporter: Reporter, request: Request, report: Report) -> Response {
+  database.write(request, reporter.by, (state, tx) => {
+    http.json_of(200, accept(edit state, reporter.gateway, report, tx.now))
+  })
+}
+
+pub fn accept(edit state: State, name: Name, report: Report, now: Moment) -> Receipt {
+  var gateway = error.found(state.gateways.get(name))
+  var receipt = Receipt { reported_to: gateway.reported_to }
+  for index, new in report.events {
+    check_time("events[{index}].at", new.at, now)
+    row = EventRow { merchant: new.merchant, payment: new.payment, call: new.call, at: new.at }
+    if state.events.get((name, new.id)) is some(stored) {
+      if stored != row {
+        reused = error.conflict("A different event already has that id.", code: "id_reused")
+        fail error.with_field(reused, "events[{index}].id")
+      }
+
+      receipt.duplicates += 1
+      continue
+    }
+
+    state.events.insert((name, new.id), row)
+    receipt.added += 1
+    if gateway.reported_to is some(reached) and new.at < reached { receipt.late += 1 }
+  }
+
+  if report.reported_to is some(claimed) {
+    check_time("reported_to", claimed, now)
+    gateway.reported_to = advance(gateway.reported_to, claimed, now)
+    state.gateways.put(name, gateway)
+    receipt.reported_to = gateway.reported_to
+  }
+
+  receipt
+}
+
+// Refuses the times that a broken clock or an unset field gives.
+fn check_time(field: Str, time: Moment, now: Moment) {
+  if not (Moment.epoch() < time <= now + max_skew) {
+    refusal = error.bad_request("The time is in the future, or was never set.", code: "bad_time")
+    fail error.with_field(refusal, field)
+  }
+}
+
+// Reports can overtake each other, so an older one changes nothing. A clock that's a little fast
+// only counts up to now, since merchants may still have time to act.
+fn advance(reached: Moment?, claimed: Moment, now: Moment) -> Moment {
+  claim result <= claimed or result == reached
+
+  vouched = min(claimed, now)
+  max(reached else vouched, vouched)
+}
