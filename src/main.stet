@@ -11,6 +11,7 @@ import server/members
 import server/saved_state
 import server/saved_state_disk
 import ./accounts
+import ./expectations
 import ./gateways
 import ./keys
 import ./reports
@@ -18,6 +19,7 @@ import ./state { database }
 
 fn add_routes(edit router: http.Router<Text>) {
   accounts.add_routes(edit router)
+  expectations.add_routes(edit router)
   gateways.add_routes(edit router)
   keys.add_routes(edit router)
   reports.add_routes(edit router)

@@ -3,7 +3,8 @@ import json
 import server/scenarios { Reply, TestClient, anonymous, as_user, kill, move_clock, start }
 import ./names { Name }
 import ./reports { NewEvent, NewEvents, Receipt, Report }
-import ./samples { second }
+import ./patterns { Pattern }
+import ./samples { ack_in_time, second }
 
 fn with_server(scene: fn()) {
   scenarios.run(main, settings: ["ADMIN_NAME=admin", "ADMIN_PASSWORD=admin password"], scene)
@@ -39,6 +40,12 @@ fn call(payment: Str, name: Name, seconds: Int) -> NewEvent {
 
 fn report(gateway: TestClient, events: NewEvents, reported_to: Moment? = none) -> Reply {
   gateway.post("/reports", json.encode(Report { events, reported_to }))
+}
+
+// Returns the new expectation's id.
+fn define(admin: TestClient, pattern: Pattern) -> Text {
+  body = json.object().put("title", "As the guide says").put("pattern", pattern).finish()
+  admin.post("/expectations", body).text_at("id")
 }
 
 // ## Engineers
@@ -162,5 +169,26 @@ test "a gateway with a fast clock can't vouch for the future" with scenarios {
     expect report(lagos, [], Clock.now() + 1h).status() == 400
     receipt = json.decode<Receipt>(report(lagos, [], Clock.now() + 4m).body)
     expect receipt.reported_to is some(reached) and reached.is_within_last(1s, Clock.now())
+  })
+}
+
+// ## Expectations
+
+test "an expectation is listed as it was defined, and a senseless one is refused" with scenarios {
+  with_server(() => {
+    admin = log_in("admin")
+    _ = define(admin, ack_in_time)
+    expect admin.get("/expectations").json_at("expectations.0.pattern")
+      == `{"type":"within","call":"ack","trigger":"webhook","seconds":60}`
+
+    for pattern in [
+      `{"type":"before","call":"verify","trigger":"verify"}`,
+      `{"type":"within","call":"ack","trigger":"webhook","seconds":-1}`,
+      `{"type":"within","call":"ack","trigger":"webhook"}`,
+      `{"type":"sometimes","call":"ack","trigger":"webhook"}`,
+    ] {
+      expect admin.post("/expectations", `{"title":"Odd","pattern":` + pattern + "}").status()
+        == 400
+    }
   })
 }

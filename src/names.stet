@@ -14,5 +14,8 @@ fn is_name(text: Str) -> Bool {
 expect is_name("lagos-1") and is_name("charge.success") and is_name("a".repeat(64))
 expect not is_name(each("", "..", "a/b", "a b", "ọja")) and not is_name("a".repeat(65))
 
+pub type Title = Text
+  where not it.is_blank() and it.char_count() <= 200, "must be 1 to 200 characters"
+
 // An id that another system made up, for a payment or an event.
 pub type Reference = Text where 1 <= it.size <= 200, "must be 1 to 200 bytes"

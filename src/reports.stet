@@ -4,7 +4,9 @@ import json { Json }
 import server/http { Request, Response }
 import server/verbs { Verbs }
 import ./access { Reporter }
+import ./cases
 import ./names { Name, Reference }
+import ./patterns { Event }
 import ./state { database, EventRow, State }
 
 const max_events = 500
@@ -41,6 +43,7 @@ fn post(reporter: Reporter, request: Request, report: Report) -> Response {
 pub fn accept(edit state: State, name: Name, report: Report, now: Moment) -> Receipt {
   var gateway = error.found(state.gateways.get(name))
   var receipt = Receipt { reported_to: gateway.reported_to }
+  var added = List<Event>()
   for index, new in report.events {
     check_time("events[{index}].at", new.at, now)
     row = EventRow { merchant: new.merchant, payment: new.payment, call: new.call, at: new.at }
@@ -55,9 +58,12 @@ pub fn accept(edit state: State, name: Name, report: Report, now: Moment) -> Rec
     }
 
     state.events.insert((name, new.id), row)
-    receipt.added += 1
+    added.push(row.with_key((name, new.id)))
     if gateway.reported_to is some(reached) and new.at < reached { receipt.late += 1 }
   }
+
+  receipt.added = added.size
+  cases.follow(edit state, added)
 
   if report.reported_to is some(claimed) {
     check_time("reported_to", claimed, now)

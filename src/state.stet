@@ -2,7 +2,9 @@
 // growing are on disk.
 import server/saved_state { Tx }
 import server/store
-import ./names { Name, Reference }
+import ./names { Name, Reference, Title }
+import ./patterns { Event, Pattern }
+import ./verdicts { Case }
 
 // A gateway has sent every event that happened before `reported_to`, which is none until it first
 // says so.
@@ -11,9 +13,49 @@ pub data Gateway { reported_to: Moment? = none }
 pub type EventKey = (Name, Reference)  // the gateway, and its id for the event
 pub data EventRow { merchant: Name, payment: Reference, call: Name, at: Moment }
 
+pub fn EventRow.with_key(self, key: EventKey) -> Event {
+  Event { gateway: key.0, id: key.1, merchant: @merchant, payment: @payment, call: @call, at: @at }
+}
+
+pub data EventIndexes {
+  timeline: store.Index<(Text, Text, Text, Moment)>,  // merchant, payment, call and time
+}
+
+pub EventIndexes is store.Indexes<EventKey, EventRow> {
+  fn add_keys(edit self, _key: EventKey, event: EventRow) {
+    @timeline.add((event.merchant, event.payment, event.call, event.at))
+  }
+}
+
+pub data Expectation { title: Title, pattern: Pattern }
+
+// The expectation's id, the merchant and the payment, and then the trigger's EventKey.
+pub type CaseKey = (Text, Text, Text, Name, Reference)
+
+// Each key begins with the expectation's id and the merchant, and ends with `Case.at`.
+pub data CaseIndexes {
+  found: store.Index<(Text, Text, Moment)>,
+  absent: store.Index<(Text, Text, Moment)>,
+  absent_by_payment: store.Index<(Text, Text, Text, Moment)>,
+}
+
+pub CaseIndexes is store.Indexes<CaseKey, Case> {
+  fn add_keys(edit self, key: CaseKey, case: Case) {
+    (expectation, merchant, payment, _, _) = key
+    if case.is_found {
+      @found.add((expectation, merchant, case.at))
+    } else {
+      @absent.add((expectation, merchant, case.at))
+      @absent_by_payment.add((expectation, merchant, payment, case.at))
+    }
+  }
+}
+
 pub type State {
   pub gateways: store.Table<Text, Gateway> = store.Table(),  // those in service, by name
-  pub events: store.Table<EventKey, EventRow, store.OnDisk> = store.Table(),
+  pub events: store.Table<EventKey, EventRow, store.OnDisk, EventIndexes> = store.Table(),
+  pub expectations: store.Table<Text, Expectation> = store.Table(),  // by id
+  pub cases: store.Table<CaseKey, Case, store.OnDisk, CaseIndexes> = store.Table(),
 }
 
 pub State is store.Tables
@@ -25,7 +67,7 @@ pub State is saved_state.Stored {
 
   fn rules(before: State, after: State, edit tx: Tx) {
     // A new table won't compile until it's listed here. Give it a rule, or write `name: _`.
-    State { gateways, events } = after
+    State { gateways, events, expectations, cases: _ } = after
 
     starts_unreported = gateways.all_changes(before.gateways, (_, earlier, later) => {
       earlier is not none or later?.reported_to is none
@@ -52,5 +94,12 @@ pub State is saved_state.Stored {
 
     events_stay = events.all_old_rows(before.events, _ => false)
     tx.guard_rule("an event is never changed or removed", events_stay)
+
+    // Its cases were judged by that pattern.
+    same_pattern = expectations.all_changes(before.expectations, (_, earlier, later) => {
+      earlier is none or later is none or earlier?.pattern == later?.pattern
+    })
+
+    tx.guard_rule("an expectation's pattern never changes", same_pattern)
   }
 }

@@ -1,14 +1,16 @@
 // These tests break each rule in `State.rules` on purpose. The routes never do, so nothing else
 // would notice if a rule were weakened or removed.
+import ./samples { no_retry, verify_first }
 
 const noon = Moment.from_seconds(1_800_000_000)
 const verify: EventRow = EventRow { merchant: "buka", payment: "p1", call: "verify", at: noon }
 
-// Returns whether the rules allow this edit of a State that has one gateway and one event.
+// Returns whether the rules allow this edit of a State that has one gateway, event and expectation.
 fn is_allowed(make_edit: fn(edit State)) -> Bool {
   var before = State {}
   before.gateways.insert("lagos", Gateway { reported_to: noon })
   before.events.insert(("lagos", "e1"), verify)
+  before.expectations.insert("x", Expectation { title: "Verify", pattern: verify_first })
   var after = copy before, tx = saved_state.fake_tx("", noon + 1h)
   make_edit(edit after)
   saved_state.run_rules(before, after, edit tx)
@@ -36,4 +38,10 @@ test "an event is never changed or removed" {
   expect not is_allowed(state => {
     state.events.put(("lagos", "e1"), EventRow { ..verify, call: "fulfill" })
   })
+}
+
+test "an expectation's pattern never changes" {
+  expect is_allowed(state => _ = state.expectations.update("x", it => { it.title = "Check" }))
+  expect not is_allowed(state => _ =
+    state.expectations.update("x", it => { it.pattern = no_retry }))
 }

@@ -1,0 +1,43 @@
+import ./names { Name }
+import ./samples { ack_in_time, event, no_retry, second, verify_first }
+import ./state { EventRow, Expectation }
+import ./verdicts { Case }
+
+// Follows these calls one at a time, and returns the cases that they leave, oldest first.
+fn cases_after(pattern: Pattern, calls: [(Name, Int)]) -> List<Case> {
+  var state = State {}
+  state.expectations.insert("x", Expectation { title: "Test", pattern })
+  for (call, seconds) in calls {
+    new = event(call, second(seconds))
+    row = EventRow { merchant: new.merchant, payment: new.payment, call, at: new.at }
+    state.events.insert((new.gateway, new.id), row)
+    follow(edit state, [new])
+  }
+
+  state.cases.all().values()
+}
+
+fn found(seconds: Int) -> Case { Case { is_found: true, at: second(seconds) } }
+fn absent(seconds: Int) -> Case { Case { is_found: false, at: second(seconds) } }
+
+test "a late verification answers the fulfilments after it, and no others" {
+  expect cases_after(verify_first, [("fulfill", 1), ("fulfill", 5), ("fulfill", 9), ("verify", 5)])
+    == [absent(1), found(5), found(9)]
+}
+
+test "an acknowledgement answers the webhooks of the minute before it" {
+  expect cases_after(ack_in_time, [
+    ("webhook", 39),
+    ("webhook", 40),
+    ("webhook", 100),
+    ("webhook", 101),
+    ("ack", 100),
+  ]) == [absent(99), found(100), found(160), absent(161)]
+}
+
+test "a payment has one case for a ban, which a late trigger takes over" {
+  expect cases_after(no_retry, [("retry", 5)]) == []
+  expect cases_after(no_retry, [("retry", 5), ("success", 9)]) == [absent(609)]
+  expect cases_after(no_retry, [("retry", 5), ("success", 9), ("success", 1)]) == [found(5)]
+  expect cases_after(no_retry, [("success", 1), ("retry", 8), ("retry", 5)]) == [found(8)]
+}
