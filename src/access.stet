@@ -1,5 +1,5 @@
-// Who may do what. Engineers sign in with sessions, and gateways with API keys, which the library
-// accepts only on the routes that ask for them.
+// Who may do what. Engineers sign in with sessions. Gateways and merchants have API keys, which the
+// library accepts only on the routes that ask for them, so any other route is for engineers alone.
 import error
 import server/api_keys
 import server/http { SignedIn }
@@ -7,24 +7,29 @@ import server/verbs { NoDatabase }
 import ./names { Name }
 import ./state { database }
 
+pub const keys_only: http.Options = http.Options { caller_kinds: ["team_key"] }
+pub const sessions_and_keys: http.Options = http.Options { caller_kinds: ["_", "team_key"] }
+
 // Whom an API key belongs to.
-pub type Holder = gateway(Name)
+pub type Holder = gateway(Name) | merchant(Name)
 
 // The id under which server/api_keys keeps the holder's keys.
 pub fn Holder.team(self) -> Text {
   match self {
     :gateway(name) => "gateway/{name}"
+    :merchant(name) => "merchant/{name}"
   }
+}
+
+fn Holder.of_team(team: Str) -> Holder? {
+  if team.strip_prefix("gateway/") is some(name) { return :gateway(try Name.of(name)) }
+  :merchant(try Name.of(try team.strip_prefix("merchant/")))
 }
 
 // Returns none for an engineer, and for a key that has just been revoked.
 fn holder_of(caller: SignedIn<Text>) -> Holder? {
-  team = try api_keys.team_of(database.members(), caller)
-  :gateway(try Name.of(try team.strip_prefix("gateway/")))
+  Holder.of_team(try api_keys.team_of(database.members(), caller))
 }
-
-// For routes that take an API key, and not a session.
-pub const keys_only: http.Options = http.Options { caller_kinds: ["team_key"] }
 
 // A caller who has a gateway's key.
 pub check Reporter { pub readonly by: SignedIn<Text>, pub readonly gateway: Name }
@@ -36,4 +41,26 @@ pub Reporter is verbs.Caller<Text> {
     some(:gateway(gateway)) = holder_of(by) else fail error.forbidden(code: "not_a_gateway")
     Reporter { by, gateway }
   }
+}
+
+// An engineer, or a caller who has a key of the merchant in the path.
+pub check Viewer { pub readonly by: SignedIn<Text>, pub readonly merchant: Name }
+
+pub data AtMerchant { merchant: Name }
+
+pub Viewer is verbs.Caller<Text> {
+  checks = ["engineer or that merchant"]
+
+  fn admit(take by: SignedIn<Text>, given: AtMerchant, edit _tx: NoDatabase) -> Viewer {
+    is_engineer = database.members().get(by.id) is not none
+    if not is_engineer and holder_of(by) != some(:merchant(given.merchant)) {
+      fail error.forbidden(code: "not_your_merchant")
+    }
+
+    Viewer { by, merchant: given.merchant }
+  }
+}
+
+test "a key's team names just its holder" (holder: Holder) {
+  expect Holder.of_team(holder.team()) == holder
 }

@@ -13,10 +13,13 @@ import ./state { database, State }
 pub fn add_routes(edit router: http.Router<Text>) {
   router.read("GET /gateways/:name/keys", list_for_gateway)
   router.write("DELETE /gateways/:name/keys/:id", revoke_for_gateway)
+  router.read("GET /merchants/:name/keys", list_for_merchant)
+  router.write("DELETE /merchants/:name/keys/:id", revoke_for_merchant)
 
   // These may check a password, so they get a longer time limit.
   router.with(members.slow, group => {
     group.write("POST /gateways/:name/keys", issue_for_gateway)
+    group.write("POST /merchants/:name/keys", issue_for_merchant)
   })
 }
 
@@ -42,6 +45,21 @@ fn revoke_for_gateway(caller: SignedIn<Text>, request: Request, name: Name, id: 
   revoke(caller, request, :gateway(name), id)
 }
 
+fn issue_for_merchant(
+  caller: SignedIn<Text>,
+  request: Request,
+  name: Name,
+  new: NewKey,
+) -> Response {
+  issue(caller, request, :merchant(name), new)
+}
+
+fn list_for_merchant(_: SignedIn<Text>, name: Name) -> Keys { list(:merchant(name)) }
+
+fn revoke_for_merchant(caller: SignedIn<Text>, request: Request, name: Name, id: Str) -> Response {
+  revoke(caller, request, :merchant(name), id)
+}
+
 fn issue(engineer: SignedIn<Text>, request: Request, holder: Holder, new: NewKey) -> Response {
   team = holder.team()
   api_keys.create(
@@ -59,10 +77,10 @@ fn issue(engineer: SignedIn<Text>, request: Request, holder: Holder, new: NewKey
   )
 }
 
-// Only a gateway that's in service may have keys.
 fn check_holder(state: State, holder: Holder) {
   match holder {
     :gateway(name) => _ = error.found(state.gateways.get(name))
+    :merchant(_) => {}  // A merchant can be given a key ahead of its first payment.
   }
 }
 

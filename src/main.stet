@@ -14,6 +14,7 @@ import ./accounts
 import ./expectations
 import ./gateways
 import ./keys
+import ./merchants
 import ./reports
 import ./state { database }
 
@@ -22,6 +23,7 @@ fn add_routes(edit router: http.Router<Text>) {
   expectations.add_routes(edit router)
   gateways.add_routes(edit router)
   keys.add_routes(edit router)
+  merchants.add_routes(edit router)
   reports.add_routes(edit router)
   router.health("/healthz", () => true)
 }

@@ -1,6 +1,7 @@
 // These tests run the real server on a simulated network, disk and clock.
 import json
 import server/scenarios { Reply, TestClient, anonymous, as_user, kill, move_clock, start }
+import ./merchants { Summary }
 import ./names { Name }
 import ./reports { NewEvent, NewEvents, Receipt, Report }
 import ./patterns { Pattern }
@@ -190,5 +191,63 @@ test "an expectation is listed as it was defined, and a senseless one is refused
       expect admin.post("/expectations", `{"title":"Odd","pattern":` + pattern + "}").status()
         == 400
     }
+  })
+}
+
+// ## Totals
+
+fn summary(viewer: TestClient) -> Summary {
+  json.decode<Summary>(viewer.get("/merchants/buka").body)
+}
+
+// Buka's kept, broken and pending cases.
+fn split(viewer: TestClient) -> (Int, Int, Int) {
+  totals = summary(viewer).totals
+  (totals.kept, totals.broken, totals.pending)
+}
+
+test "a missing call is a violation only once every gateway has reported past it" with scenarios {
+  with_server(() => {
+    admin = log_in("admin")
+    (lagos, abuja) = (add_gateway(admin, "lagos"), add_gateway(admin, "abuja"))
+    _ = define(admin, ack_in_time)
+    _ = report(lagos, [call("p1", "webhook", 0), call("p2", "webhook", 0)], second(500))
+    expect split(admin) == (0, 0, 2)
+
+    _ = report(abuja, [call("p1", "ack", 60)], second(60))
+    expect split(admin) == (1, 0, 1)
+
+    _ = report(abuja, [], second(61))
+    expect split(admin) == (1, 1, 0)
+
+    // A new gateway might have the call, until it says otherwise or is retired.
+    _ = add_gateway(admin, "kano")
+    expect split(admin) == (1, 0, 1)
+    _ = admin.delete("/gateways/kano")
+    expect split(admin) == (1, 1, 0)
+
+    // Even a call that's reported too late clears the merchant.
+    expect report(abuja, [call("p2", "ack", 5)]).int_at("late") == 1
+    expect split(admin) == (2, 0, 0)
+  })
+}
+
+test "a merchant sees its own totals, and an engineer sees everyone's" with scenarios {
+  with_server(() => {
+    admin = log_in("admin")
+    (lagos, buka) = (add_gateway(admin, "lagos"), with_key(admin, "/merchants/buka"))
+    expect buka.get("/merchants/buka").text_at("error") == "no_events"
+
+    _ = define(admin, ack_in_time)
+    webhook = call("p1", "webhook", 0)
+    _ = report(lagos, [webhook, NewEvent { ..webhook, id: "other", merchant: "buka2" }])
+    expect split(buka) == (0, 0, 1)
+    expect buka.get("/merchants/buka2").status() == 403 and buka.get("/merchants").status() == 401
+    expect report(buka, []).status() == 403
+    expect add_gateway(admin, "buka").get("/merchants/buka").status() == 403
+
+    next = admin.get("/merchants?limit=1").text_at("next")
+    expect admin.get("/merchants?from={next}").json_at("merchants")
+      == `[{"merchant":"buka2","totals":{"triggered":1,"kept":0,"broken":0,"pending":1}}]`
   })
 }

@@ -7,7 +7,7 @@ import ./access { Reporter }
 import ./cases
 import ./names { Name, Reference }
 import ./patterns { Event }
-import ./state { database, EventRow, State }
+import ./state { database, EventRow, Merchant, State }
 
 const max_events = 500
 
@@ -63,6 +63,12 @@ pub fn accept(edit state: State, name: Name, report: Report, now: Moment) -> Rec
   }
 
   receipt.added = added.size
+  for merchant in Set.of(added.map(event => event.merchant)) {
+    if not state.merchants.has(merchant) {
+      state.merchants.insert(merchant, Merchant { first_reported_at: now })
+    }
+  }
+
   cases.follow(edit state, added)
 
   if report.reported_to is some(claimed) {

@@ -4,7 +4,7 @@ import server/saved_state { Tx }
 import server/store
 import ./names { Name, Reference, Title }
 import ./patterns { Event, Pattern }
-import ./verdicts { Case }
+import ./verdicts { Case, Horizon }
 
 // A gateway has sent every event that happened before `reported_to`, which is none until it first
 // says so.
@@ -26,6 +26,9 @@ pub EventIndexes is store.Indexes<EventKey, EventRow> {
     @timeline.add((event.merchant, event.payment, event.call, event.at))
   }
 }
+
+// A merchant is known by the name that gateways use, from its first event on.
+pub data Merchant { first_reported_at: Moment }
 
 pub data Expectation { title: Title, pattern: Pattern }
 
@@ -54,7 +57,8 @@ pub CaseIndexes is store.Indexes<CaseKey, Case> {
 pub type State {
   pub gateways: store.Table<Text, Gateway> = store.Table(),  // those in service, by name
   pub events: store.Table<EventKey, EventRow, store.OnDisk, EventIndexes> = store.Table(),
-  pub expectations: store.Table<Text, Expectation> = store.Table(),  // by id
+  pub merchants: store.Table<Text, Merchant, store.OnDisk> = store.Table(),  // by name
+  pub expectations: store.Table<Text, Expectation> = store.Table(),          // by id
   pub cases: store.Table<CaseKey, Case, store.OnDisk, CaseIndexes> = store.Table(),
 }
 
@@ -62,12 +66,16 @@ pub State is store.Tables
 
 pub const database = saved_state.Database<State>.new()
 
+pub fn State.horizon(self) -> Horizon {
+  Horizon.of(@gateways.all().values().map(gateway => gateway.reported_to))
+}
+
 pub State is saved_state.Stored {
   keeps_members = true
 
   fn rules(before: State, after: State, edit tx: Tx) {
     // A new table won't compile until it's listed here. Give it a rule, or write `name: _`.
-    State { gateways, events, expectations, cases: _ } = after
+    State { gateways, events, merchants: _, expectations, cases: _ } = after
 
     starts_unreported = gateways.all_changes(before.gateways, (_, earlier, later) => {
       earlier is not none or later?.reported_to is none

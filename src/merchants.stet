@@ -1,0 +1,77 @@
+// The routes that show how a merchant is doing.
+import error
+import json { Json }
+import server/http { Request, SignedIn }
+import server/verbs { Verbs }
+import ./access { Viewer }
+import ./expectations { ExpectationView }
+import ./state { database, State }
+import ./totals { Totals }
+
+pub fn add_routes(edit router: http.Router<Text>) {
+  router.read("GET /merchants", list)
+  router.with(access.sessions_and_keys, group => group.read("GET /merchants/:merchant", show))
+}
+
+type PageSize = Int where 1 <= it <= 100
+data PageWanted is http.Query { from: Text = "", limit: PageSize = 20 }
+
+// One merchant's totals, over all of the expectations.
+data MerchantLine is Json { merchant: Text, totals: Totals }
+
+data Merchants { merchants: List<MerchantLine>, next: Text? }
+Merchants is Json { writes_null = true }
+
+fn list(_engineer: SignedIn<Text>, request: Request, wanted: PageWanted) -> Merchants {
+  database.read(request, state => {
+    (horizon, expected) = (state.horizon(), state.expectations.all().to_list())
+    page = state.merchants.all().page<MerchantLine>(wanted.from, wanted.limit, (merchant, _) => {
+      parts = expected.map(((id, it)) => totals.count(state, id, it.pattern, merchant, horizon))
+      MerchantLine { merchant, totals: Totals.sum(parts) }
+    })
+
+    Merchants { merchants: page.items, next: page.next }
+  })
+}
+
+// How a merchant stands with one expectation.
+pub data Standing { expectation: ExpectationView, totals: Totals }
+
+pub data Summary {
+  merchant: Text,
+  all_gateways_reported_to: Moment?,
+  totals: Totals,
+  expectations: List<Standing>,
+}
+
+pub Standing is Json { writes_null = true }
+pub Summary is Json { writes_null = true }
+
+fn show(viewer: Viewer, request: Request) -> Summary {
+  database.read(request, state => {
+    check_known(state, viewer.merchant)
+    summarize(state, viewer.merchant)
+  })
+}
+
+// Otherwise a misspelled name would look like a merchant who makes no mistakes.
+fn check_known(state: State, merchant: Str) {
+  if not state.merchants.has(merchant) {
+    fail error.new(404, "No gateway has reported an event for this merchant.", code: "no_events")
+  }
+}
+
+pub fn summarize(state: State, merchant: Str) -> Summary {
+  horizon = state.horizon()
+  standings = state.expectations.all().to_list().map(((id, expectation)) => Standing {
+    expectation: expectations.view(id, expectation),
+    totals: totals.count(state, id, expectation.pattern, merchant, horizon),
+  })
+
+  Summary {
+    merchant,
+    all_gateways_reported_to: horizon.reported_to,
+    totals: Totals.sum(standings.map(standing => standing.totals)),
+    expectations: standings,
+  }
+}

@@ -1,0 +1,59 @@
+// Counts a merchant's cases under one expectation. The counts come from ranges of the indexes, so
+// they take no longer for a million cases than for ten.
+import json { Json }
+import ./patterns { Pattern }
+import ./state { State }
+import ./verdicts { Case, Horizon }
+
+pub data Totals { triggered: Int, kept: Int, broken: Int, pending: Int }
+  where kept + broken + pending == triggered
+
+pub Totals is Json
+
+pub fn Totals.sum(parts: [Totals]) -> Totals {
+  Totals {
+    triggered: parts.sum(part => part.triggered),
+    kept: parts.sum(part => part.kept),
+    broken: parts.sum(part => part.broken),
+    pending: parts.sum(part => part.pending),
+  }
+}
+
+// How many cases have found their call, how many haven't though every gateway has reported past
+// their deadline, and how many are still waiting.
+data Tally { found: Size, overdue: Size, waiting: Size }
+
+fn Tally.totals(self, pattern: Pattern, triggered: Int) -> Totals {
+  (kept, broken) = if pattern.forbids() { (@overdue, @found) } else { (@found, @overdue) }
+  Totals { triggered, kept, broken, pending: @waiting }
+}
+
+// Each of the four numbers is counted separately, so Totals' `where` is a real check on the
+// indexes.
+pub fn count(state: State, id: Str, pattern: Pattern, merchant: Str, horizon: Horizon) -> Totals {
+  // No event is as old as the epoch, so nothing is overdue by it.
+  reached = (id, merchant, horizon.reported_to else Moment.epoch())
+  tally = Tally {
+    found: state.cases.all_by(it => it.found).under((id, merchant)).count(),
+    overdue: state.cases.all_by(it => it.absent).under((id, merchant)).before(reached).count(),
+    waiting: state.cases.all_by(it => it.absent).under((id, merchant)).from(reached).count(),
+  }
+
+  tally.totals(pattern, state.cases.count_under((id, merchant)))
+}
+
+// If the indexes count what Tally says they do, the totals add up, and each case is counted under
+// its own verdict.
+pub proof fn totals_are_exact(pattern: Pattern, cases: [Case], horizon: Horizon, tally: Tally) {
+  require tally.found == cases.count(case => case.is_found)
+  require tally.overdue == cases.count(case => not case.is_found and horizon.has_passed(case.at))
+  require tally.waiting == cases.count(case => not (case.is_found or horizon.has_passed(case.at)))
+
+  claim tally.found + tally.overdue + tally.waiting == cases.size
+  claim tally.totals(pattern, cases.size).kept
+    == cases.count(case => case.verdict(pattern, horizon) == :kept)
+  claim tally.totals(pattern, cases.size).broken
+    == cases.count(case => case.verdict(pattern, horizon) == :broken)
+  claim tally.totals(pattern, cases.size).pending
+    == cases.count(case => case.verdict(pattern, horizon) == :pending)
+}
