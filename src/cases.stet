@@ -9,9 +9,34 @@ import ./verdicts
 
 // Opens or revises every case that these events bear on. They have to be stored already.
 pub fn follow(edit state: State, events: [Event]) {
-  for (id, expectation) in state.expectations.all().to_list() {
+  for (id, expectation) in state.in_force() {
     for event in events { follow_one(edit state, id, expectation.pattern, event) }
   }
+}
+
+// Does the next part of an expectation's catching up or removal, which covers up to `limit` rows.
+pub fn take_step(edit state: State, id: Str, now: Moment, limit: Int) {
+  var expectation = state.expectations.get(id) else panic("a row that's due is there")
+  match expectation.phase {
+    :catching_up(reached) => {
+      // Events that arrive meanwhile are followed as they come, on either side of `reached`.
+      rows = state.events.all().after(reached).limit(limit).to_list()
+      for (key, row) in rows {
+        if row.call == expectation.pattern.trigger() {
+          follow_one(edit state, id, expectation.pattern, row.with_key(key))
+        }
+      }
+
+      expectation.phase = if rows.size < limit { :live } else { :catching_up(rows[limit - 1].0) }
+    }
+    :removing => if state.cases.remove_range(:under(id), limit).size < limit {
+      return state.expectations.remove(id)
+    }
+    :live => panic("a live expectation is never due")
+  }
+
+  expectation.step_at = max(expectation.step_at, now) + 1ms
+  state.expectations.put(id, expectation)
 }
 
 fn follow_one(edit state: State, id: Str, pattern: Pattern, event: Event) {

@@ -6,7 +6,7 @@ import ./verdicts { Case }
 // Follows these calls one at a time, and returns the cases that they leave, oldest first.
 fn cases_after(pattern: Pattern, calls: [(Name, Int)]) -> List<Case> {
   var state = State {}
-  state.expectations.insert("x", Expectation { title: "Test", pattern })
+  state.expectations.insert("x", Expectation("Test", pattern, second(0)))
   for (call, seconds) in calls {
     new = event(call, second(seconds))
     row = EventRow { merchant: new.merchant, payment: new.payment, call, at: new.at }
@@ -40,4 +40,20 @@ test "a payment has one case for a ban, which a late trigger takes over" {
   expect cases_after(no_retry, [("retry", 5), ("success", 9)]) == [absent(609)]
   expect cases_after(no_retry, [("retry", 5), ("success", 9), ("success", 1)]) == [found(5)]
   expect cases_after(no_retry, [("success", 1), ("retry", 8), ("retry", 5)]) == [found(8)]
+}
+
+test "removing an expectation deletes its cases in steps, and no others" {
+  var state = State {}
+  for id in ["x", "xy"] {
+    state.expectations.insert(id, Expectation("Test", verify_first, second(0)))
+    for n in 0..3 {
+      state.cases.insert((id, "buka", "p{n}", "lagos", "e{n}"), found(n))
+    }
+  }
+
+  _ = state.expectations.update("x", it => { it.phase = :removing })
+  take_step(edit state, "x", second(0), 2)
+  expect state.cases.size() == 4 and state.expectations.has("x")
+  take_step(edit state, "x", second(0), 2)
+  expect state.cases.size() == 3 and state.expectations.all().keys() == ["xy"]
 }

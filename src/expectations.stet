@@ -2,7 +2,9 @@
 import error
 import json { Json }
 import server/http { Created, Reply, Request, Response, SignedIn }
+import server/jobs
 import server/verbs { Verbs }
+import ./cases
 import ./names { Title }
 import ./patterns { Pattern }
 import ./state { database, Expectation }
@@ -10,23 +12,37 @@ import ./state { database, Expectation }
 // Each event is followed through every expectation in the change that saves it.
 const max_expectations = 50
 
+// Reports wait for a step of background work, so each is kept short.
+const rows_per_step = 1_000
+
 pub fn add_routes(edit router: http.Router<Text>) {
   router.read("GET /expectations", list)
   router.write("POST /expectations", define)
+  router.write("DELETE /expectations/:id", remove)
+
+  router.background(
+    () => jobs.when_due(
+      database,
+      state => state.expectations.times(it => it.steps),
+      (state, tx, id) => cases.take_step(edit state, id, tx.now, rows_per_step),
+    )
+  )
 }
 
-pub data ExpectationView { id: Text, title: Text, pattern: Pattern }
+// While it's catching up, totals leave out some of the payments from before it was defined.
+pub data ExpectationView { id: Text, title: Text, pattern: Pattern, is_catching_up: Bool }
 pub ExpectationView is Json
 
 pub fn view(id: Str, expectation: Expectation) -> ExpectationView {
-  ExpectationView { id, title: expectation.title, pattern: expectation.pattern }
+  Expectation { title, pattern, phase, .. } = expectation
+  ExpectationView { id, title, pattern, is_catching_up: phase is :catching_up(_) }
 }
 
 data Expectations is Json { expectations: List<ExpectationView> }
 
 fn list(_: SignedIn<Text>, request: Request) -> Expectations {
   database.read(request, state => Expectations {
-    expectations: state.expectations.all().map(row => view(row.key(), row.value())),
+    expectations: state.in_force().map(((id, expectation)) => view(id, expectation)),
   })
 }
 
@@ -34,13 +50,21 @@ data NewExpectation is Json { title: Title, pattern: Pattern }
 
 fn define(engineer: SignedIn<Text>, request: Request, new: NewExpectation) -> Response {
   database.write(request, engineer, (state, tx) => {
-    if state.expectations.size() >= max_expectations {
+    if state.in_force().size >= max_expectations {
       fail error.conflict("There can be {max_expectations} expectations at most.", code: "too_many")
     }
 
     id = tx.new_id()
-    expectation = Expectation { title: new.title, pattern: new.pattern }
+    expectation = Expectation(new.title, new.pattern, tx.now)
     state.expectations.insert(id, expectation)
     Created(view(id, expectation)).respond()
+  })
+}
+
+fn remove(engineer: SignedIn<Text>, request: Request, id: Str) -> Response {
+  database.write(request, engineer, (state, tx) => {
+    expectation = error.found(state.expectation_in_force(id))
+    state.expectations.put(id, Expectation { ..expectation, phase: :removing, step_at: tx.now })
+    http.empty(204)
   })
 }

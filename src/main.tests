@@ -1,11 +1,13 @@
 // These tests run the real server on a simulated network, disk and clock.
 import json
-import server/scenarios { Reply, TestClient, anonymous, as_user, kill, move_clock, start }
+import server/scenarios {
+  Reply, TestClient, anonymous, as_user, becomes_true, kill, move_clock, power_loss, start,
+}
 import ./merchants { Summary }
 import ./names { Name }
 import ./reports { NewEvent, NewEvents, Receipt, Report }
 import ./patterns { Pattern }
-import ./samples { ack_in_time, second }
+import ./samples { ack_in_time, second, verify_first }
 
 fn with_server(scene: fn()) {
   scenarios.run(main, settings: ["ADMIN_NAME=admin", "ADMIN_PASSWORD=admin password"], scene)
@@ -249,5 +251,26 @@ test "a merchant sees its own totals, and an engineer sees everyone's" with scen
     next = admin.get("/merchants?limit=1").text_at("next")
     expect admin.get("/merchants?from={next}").json_at("merchants")
       == `[{"merchant":"buka2","totals":{"triggered":1,"kept":0,"broken":0,"pending":1}}]`
+  })
+}
+
+test "a new expectation covers earlier payments, though the power fails" with scenarios {
+  set_time_limit(2m)
+  with_server(() => {
+    admin = log_in("admin")
+    lagos = add_gateway(admin, "lagos")
+    for batch in 0..3 {
+      _ = report(lagos, List.filled_by(400, n => call("p{batch}-{n}", "fulfill", 10)), second(60))
+    }
+
+    _ = report(lagos, [call("p0-0", "verify", 0)])
+    id = define(admin, verify_first)
+    power_loss()
+    start([])
+    expect becomes_true(10s, () => not summary(admin).expectations[0].expectation.is_catching_up)
+    expect split(admin) == (1, 1_199, 0)
+
+    expect admin.delete("/expectations/{id}").status() == 204
+    expect summary(admin).expectations == [] and admin.delete("/expectations/{id}").status() == 404
   })
 }

@@ -24,7 +24,7 @@ Merchants is Json { writes_null = true }
 
 fn list(_engineer: SignedIn<Text>, request: Request, wanted: PageWanted) -> Merchants {
   database.read(request, state => {
-    (horizon, expected) = (state.horizon(), state.expectations.all().to_list())
+    (horizon, expected) = (state.horizon(), state.in_force())
     page = state.merchants.all().page<MerchantLine>(wanted.from, wanted.limit, (merchant, _) => {
       parts = expected.map(((id, it)) => totals.count(state, id, it.pattern, merchant, horizon))
       MerchantLine { merchant, totals: Totals.sum(parts) }
@@ -63,7 +63,7 @@ fn check_known(state: State, merchant: Str) {
 
 pub fn summarize(state: State, merchant: Str) -> Summary {
   horizon = state.horizon()
-  standings = state.expectations.all().to_list().map(((id, expectation)) => Standing {
+  standings = state.in_force().map(((id, expectation)) => Standing {
     expectation: expectations.view(id, expectation),
     totals: totals.count(state, id, expectation.pattern, merchant, horizon),
   })

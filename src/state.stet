@@ -30,7 +30,24 @@ pub EventIndexes is store.Indexes<EventKey, EventRow> {
 // A merchant is known by the name that gateways use, from its first event on.
 pub data Merchant { first_reported_at: Moment }
 
-pub data Expectation { title: Title, pattern: Pattern }
+// A new expectation has to go through the events that came before it, and holds the last one that
+// it has reached. One that's being removed is hidden while its rows are deleted.
+pub type Phase = catching_up(EventKey?) | live | removing
+
+// `step_at` is when the next part of that work is due.
+pub data Expectation { title: Title, pattern: Pattern, phase: Phase, step_at: Moment }
+
+pub fn Expectation.new(title: Title, pattern: Pattern, now: Moment) -> Expectation {
+  Expectation { title, pattern, phase: :catching_up(none), step_at: now }
+}
+
+pub data ExpectationIndexes { steps: store.Due }
+
+pub ExpectationIndexes is store.Indexes<Text, Expectation> {
+  fn add_keys(edit self, _id: Text, expectation: Expectation) {
+    if expectation.phase is not :live { @steps.add(expectation.step_at) }
+  }
+}
 
 // The expectation's id, the merchant and the payment, and then the trigger's EventKey.
 pub type CaseKey = (Text, Text, Text, Name, Reference)
@@ -58,7 +75,8 @@ pub type State {
   pub gateways: store.Table<Text, Gateway> = store.Table(),  // those in service, by name
   pub events: store.Table<EventKey, EventRow, store.OnDisk, EventIndexes> = store.Table(),
   pub merchants: store.Table<Text, Merchant, store.OnDisk> = store.Table(),  // by name
-  pub expectations: store.Table<Text, Expectation> = store.Table(),          // by id
+  pub expectations: store.Table<Text, Expectation, store.InMemory, ExpectationIndexes> =
+    store.Table(),
   pub cases: store.Table<CaseKey, Case, store.OnDisk, CaseIndexes> = store.Table(),
 }
 
@@ -70,12 +88,22 @@ pub fn State.horizon(self) -> Horizon {
   Horizon.of(@gateways.all().values().map(gateway => gateway.reported_to))
 }
 
+// The expectations that haven't been removed, with their ids.
+pub fn State.in_force(self) -> List<(Text, Expectation)> {
+  @expectations.all().to_list().filter(((_, expectation)) => expectation.phase is not :removing)
+}
+
+pub fn State.expectation_in_force(self, id: Str) -> Expectation? {
+  expectation = try @expectations.get(id)
+  if expectation.phase is :removing { none } else { expectation }
+}
+
 pub State is saved_state.Stored {
   keeps_members = true
 
   fn rules(before: State, after: State, edit tx: Tx) {
     // A new table won't compile until it's listed here. Give it a rule, or write `name: _`.
-    State { gateways, events, merchants: _, expectations, cases: _ } = after
+    State { gateways, events, merchants: _, expectations, cases } = after
 
     starts_unreported = gateways.all_changes(before.gateways, (_, earlier, later) => {
       earlier is not none or later?.reported_to is none
@@ -109,5 +137,11 @@ pub State is saved_state.Stored {
     })
 
     tx.guard_rule("an expectation's pattern never changes", same_pattern)
+
+    no_cases_left = expectations.all_changes(before.expectations, (id, _, later) => {
+      later is not none or cases.count_under(id) == 0
+    })
+
+    tx.guard_rule("no case outlasts its expectation", no_cases_left)
   }
 }

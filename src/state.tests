@@ -5,12 +5,14 @@ import ./samples { no_retry, verify_first }
 const noon = Moment.from_seconds(1_800_000_000)
 const verify: EventRow = EventRow { merchant: "buka", payment: "p1", call: "verify", at: noon }
 
-// Returns whether the rules allow this edit of a State that has one gateway, event and expectation.
+// Returns whether the rules allow this edit of a State that has one gateway, event, expectation and
+// case.
 fn is_allowed(make_edit: fn(edit State)) -> Bool {
   var before = State {}
   before.gateways.insert("lagos", Gateway { reported_to: noon })
   before.events.insert(("lagos", "e1"), verify)
-  before.expectations.insert("x", Expectation { title: "Verify", pattern: verify_first })
+  before.expectations.insert("x", Expectation("Verify", verify_first, noon))
+  before.cases.insert(("x", "buka", "p1", "lagos", "e0"), Case { is_found: true, at: noon })
   var after = copy before, tx = saved_state.fake_tx("", noon + 1h)
   make_edit(edit after)
   saved_state.run_rules(before, after, edit tx)
@@ -44,4 +46,12 @@ test "an expectation's pattern never changes" {
   expect is_allowed(state => _ = state.expectations.update("x", it => { it.title = "Check" }))
   expect not is_allowed(state => _ =
     state.expectations.update("x", it => { it.pattern = no_retry }))
+}
+
+test "no case outlasts its expectation" {
+  expect not is_allowed(state => state.expectations.remove("x"))
+  expect is_allowed(state => {
+    _ = state.cases.remove_range(:under("x"))
+    state.expectations.remove("x")
+  })
 }
