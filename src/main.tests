@@ -7,7 +7,7 @@ import ./merchants { Summary }
 import ./names { Name }
 import ./reports { NewEvent, NewEvents, Receipt, Report }
 import ./patterns { Pattern }
-import ./samples { ack_in_time, second, verify_first }
+import ./samples { ack_in_time, no_retry, second, verify_first }
 
 fn with_server(scene: fn()) {
   scenarios.run(main, settings: ["ADMIN_NAME=admin", "ADMIN_PASSWORD=admin password"], scene)
@@ -272,5 +272,44 @@ test "a new expectation covers earlier payments, though the power fails" with sc
 
     expect admin.delete("/expectations/{id}").status() == 204
     expect summary(admin).expectations == [] and admin.delete("/expectations/{id}").status() == 404
+  })
+}
+
+// ## Violations
+
+test "a missing call's example has the deadline, and how far gateways have got" with scenarios {
+  with_server(() => {
+    admin = log_in("admin")
+    lagos = add_gateway(admin, "lagos")
+    _ = define(admin, ack_in_time)
+    _ = report(lagos, [call("p1", "webhook", 0), call("p1", "ack", 75)])
+    expect admin.get("/merchants/buka").json_at("expectations.0.example") == "null"
+
+    _ = report(lagos, [], second(120))
+    expect admin.get("/merchants/buka").json_at("expectations.0.example")
+      == `{"payment":"p1","summary":"There was no ack within 60s of webhook. One came 15s too late.",`
+        + `"evidence":{"type":"missing_call","trigger":{"gateway":"lagos","id":"p1-webhook-0",`
+        + `"merchant":"buka","payment":"p1","call":"webhook","at":"2027-01-01T00:00:00.000Z"},`
+        + `"call":"ack","deadline":"2027-01-01T00:01:00.000Z",`
+        + `"all_gateways_reported_to":"2027-01-01T00:02:00.000Z",`
+        + `"too_late":{"gateway":"lagos","id":"p1-ack-75","merchant":"buka","payment":"p1",`
+        + `"call":"ack","at":"2027-01-01T00:01:15.000Z"}}}`
+  })
+}
+
+test "violations are listed in pages, newest first" with scenarios {
+  with_server(() => {
+    admin = log_in("admin")
+    (lagos, abuja) = (add_gateway(admin, "lagos"), add_gateway(admin, "abuja"))
+    path = "/merchants/buka/expectations/{define(admin, no_retry)}/violations"
+    _ = report(lagos, List.filled_by(3, n => call("p{n}", "retry", 10 + n)))
+    _ = report(abuja, List.filled_by(4, n => call("p{n}", "success", 0)))
+
+    first = admin.get("{path}?limit=2")
+    expect first.text_at("violations.0.evidence.offense.id") == "p2-retry-12"
+    expect first.text_at("violations.1.evidence.trigger.id") == "p1-success-0"
+    last = admin.get("{path}?limit=2&from={first.text_at("next")}")
+    expect last.int_at("violations.size") == 1 and last.json_at("next") == "null"
+    expect admin.get("/merchants/buka/expectations/nothing/violations").status() == 404
   })
 }

@@ -7,10 +7,14 @@ import ./access { Viewer }
 import ./expectations { ExpectationView }
 import ./state { database, State }
 import ./totals { Totals }
+import ./violations { Violation }
 
 pub fn add_routes(edit router: http.Router<Text>) {
   router.read("GET /merchants", list)
-  router.with(access.sessions_and_keys, group => group.read("GET /merchants/:merchant", show))
+  router.with(access.sessions_and_keys, group => {
+    group.read("GET /merchants/:merchant", show)
+    group.read("GET /merchants/:merchant/expectations/:id/violations", list_violations)
+  })
 }
 
 type PageSize = Int where 1 <= it <= 100
@@ -34,8 +38,8 @@ fn list(_engineer: SignedIn<Text>, request: Request, wanted: PageWanted) -> Merc
   })
 }
 
-// How a merchant stands with one expectation.
-pub data Standing { expectation: ExpectationView, totals: Totals }
+// How a merchant stands with one expectation. `example` is the latest violation.
+pub data Standing { expectation: ExpectationView, totals: Totals, example: Violation? }
 
 pub data Summary {
   merchant: Text,
@@ -66,6 +70,8 @@ pub fn summarize(state: State, merchant: Str) -> Summary {
   standings = state.in_force().map(((id, expectation)) => Standing {
     expectation: expectations.view(id, expectation),
     totals: totals.count(state, id, expectation.pattern, merchant, horizon),
+    example: violations.page(state, id, expectation.pattern, merchant, horizon, "", 1).items
+      .first(),
   })
 
   Summary {
@@ -74,4 +80,17 @@ pub fn summarize(state: State, merchant: Str) -> Summary {
     totals: Totals.sum(standings.map(standing => standing.totals)),
     expectations: standings,
   }
+}
+
+data Violations { violations: List<Violation>, next: Text? }
+Violations is Json { writes_null = true }
+
+fn list_violations(viewer: Viewer, request: Request, id: Str, wanted: PageWanted) -> Violations {
+  database.read(request, state => {
+    check_known(state, viewer.merchant)
+    pattern = error.found(state.expectation_in_force(id)).pattern
+    horizon = state.horizon()
+    page = violations.page(state, id, pattern, viewer.merchant, horizon, wanted.from, wanted.limit)
+    Violations { violations: page.items, next: page.next }
+  })
 }

@@ -26,3 +26,11 @@ pub fn candidates(state: State, pattern: Pattern, trigger: Event) -> List<Event>
 
   calls.reversed().limit(1).map(row => row.value().with_key(row.key()))
 }
+
+// Returns the first call, if any, that came after the trigger's deadline.
+pub fn too_late(state: State, pattern: Pattern, trigger: Event) -> List<Event> {
+  (merchant, payment, call) = (trigger.merchant, trigger.payment, pattern.call())
+  calls = state.events.all_by(it => it.timeline).under((merchant, payment, call))
+  later = calls.after((merchant, payment, call, pattern.deadline(trigger.at)))
+  later.limit(1).map(row => row.value().with_key(row.key()))
+}

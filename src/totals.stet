@@ -31,8 +31,7 @@ fn Tally.totals(self, pattern: Pattern, triggered: Int) -> Totals {
 // Each of the four numbers is counted separately, so Totals' `where` is a real check on the
 // indexes.
 pub fn count(state: State, id: Str, pattern: Pattern, merchant: Str, horizon: Horizon) -> Totals {
-  // No event is as old as the epoch, so nothing is overdue by it.
-  reached = (id, merchant, horizon.reported_to else Moment.epoch())
+  reached = (id, merchant, horizon.bound())
   tally = Tally {
     found: state.cases.all_by(it => it.found).under((id, merchant)).count(),
     overdue: state.cases.all_by(it => it.absent).under((id, merchant)).before(reached).count(),

@@ -28,6 +28,16 @@ pub fn Horizon.has_passed(self, time: Moment) -> Bool {
   @reported_to is some(reached) and reached > time
 }
 
+// For a walk of an index, the time that just the passed deadlines come before. Reports refuse an
+// event that's as old as the epoch.
+pub fn Horizon.bound(self) -> Moment {
+  claim every time: Moment {
+    if time >= Moment.epoch() { (time < result) == @has_passed(time) }
+  }
+
+  @reported_to else Moment.epoch()
+}
+
 // What a payment's events say about one trigger. `at` is the case's deadline, unless a forbidden
 // call was found, when it's the time of the latest one.
 pub data Case { is_found: Bool, at: Moment }

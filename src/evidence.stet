@@ -1,0 +1,100 @@
+// Picks the few events that demonstrate a violation.
+import json { Json }
+import ./patterns { Event, Pattern, is_past_deadline, is_sought }
+import ./verdicts { Horizon }
+
+// A call that never should have been made.
+pub data ForbiddenCall { trigger: Event, offense: Event }
+
+// A call that wasn't made in time. No event can show that, so this shows that every gateway has
+// reported past the deadline. `too_late` is the call's first appearance after it.
+pub data MissingCall {
+  trigger: Event,
+  call: Text,
+  deadline: Moment,
+  all_gateways_reported_to: Moment,
+  too_late: Event?,
+}
+
+pub type Evidence = forbidden_call(ForbiddenCall) | missing_call(MissingCall)
+pub Evidence is Json { tag = :member("type") }
+
+// Returns none unless the trigger's case is broken.
+pub fn gather(pattern: Pattern, trigger: Event, events: [Event], horizon: Horizon) -> Evidence? {
+  require trigger.call == pattern.trigger()
+  claim (result is not none)
+    == (verdicts.judge(pattern, trigger, events).verdict(pattern, horizon) == :broken)
+  claim if result is some(evidence) { demonstrates(evidence, pattern) }
+  claim if result is some(evidence) { is_truthful(evidence, pattern, trigger, events, horizon) }
+
+  found = verdicts.find_match(pattern, trigger, events)
+  if pattern.forbids() {
+    return :forbidden_call(ForbiddenCall { trigger, offense: try found })
+  }
+
+  (call, deadline) = (pattern.call(), pattern.deadline(trigger.at))
+  if found is not none or not horizon.has_passed(deadline) { return none }
+  later =
+    events.filter(it => it.call == call and it.at > deadline and it.is_of_same_payment(trigger))
+  :missing_call(MissingCall {
+    trigger,
+    call,
+    deadline,
+    all_gateways_reported_to: try horizon.reported_to,
+    too_late: later.min_by(it => it.at),
+  })
+}
+
+// Says in words what went wrong.
+pub fn Evidence.sentence(self) -> Text {
+  match self {
+    :forbidden_call(ForbiddenCall { trigger, offense }) => "{offense.call} came {offense.at - trigger.at} after {trigger.call}, which it must never follow."
+    :missing_call(MissingCall { trigger, call, deadline, too_late, .. }) => {
+      allowed = deadline - trigger.at
+      wanted = if allowed > 0s { "within {allowed} of" } else { "by the time of" }
+      instead = too_late.map(late => " One came {late.at - deadline} too late.") else ""
+      "There was no {call} {wanted} {trigger.call}.{instead}"
+    }
+  }
+}
+
+// Whether someone who has only the evidence and the pattern can see that it was broken.
+spec fn demonstrates(evidence: Evidence, pattern: Pattern) -> Bool {
+  match (evidence, pattern) {
+    (:forbidden_call(shown), :never_after(rule)) =>
+      shown.trigger.call == rule.trigger and is_sought(pattern, shown.trigger, shown.offense)
+    (:missing_call(shown), :before(rule)) => shows_absence(shown, pattern, rule.trigger, rule.call)
+    (:missing_call(shown), :within(rule)) => shows_absence(shown, pattern, rule.trigger, rule.call)
+    _ => false
+  }
+}
+
+spec fn shows_absence(shown: MissingCall, pattern: Pattern, trigger: Str, call: Str) -> Bool {
+  allowed = if pattern is :within(rule) { rule.seconds * 1_000_000 } else { 0 }
+  shown.trigger.call == trigger
+    and shown.call == call
+    and shown.deadline.micros() == shown.trigger.at.micros() + allowed
+    and is_past_deadline(pattern, shown.trigger, shown.all_gateways_reported_to)
+    and if shown.too_late is some(late) {
+      (late.merchant, late.payment) == (shown.trigger.merchant, shown.trigger.payment)
+        and late.call == call
+        and is_past_deadline(pattern, shown.trigger, late.at)
+    }
+}
+
+// Whether the evidence makes nothing up, and leaves out no event that would clear the merchant.
+spec fn is_truthful(
+  evidence: Evidence,
+  pattern: Pattern,
+  trigger: Event,
+  events: [Event],
+  horizon: Horizon,
+) -> Bool {
+  match evidence {
+    :forbidden_call(shown) => shown.trigger == trigger and events.has(shown.offense)
+    :missing_call(shown) => shown.trigger == trigger
+      and horizon.reported_to == some(shown.all_gateways_reported_to)
+      and not events.any(other => is_sought(pattern, trigger, other))
+      and if shown.too_late is some(late) { events.has(late) }
+  }
+}
