@@ -29,8 +29,12 @@ pub fn take_step(edit state: State, id: Str, now: Moment, limit: Int) {
 
       expectation.phase = if rows.size < limit { :live } else { :catching_up(rows[limit - 1].0) }
     }
-    :removing => if state.cases.remove_range(:under(id), limit).size < limit {
-      return state.expectations.remove(id)
+    :removing => {
+      _ = state.cases.remove_range(:under(id), limit)
+      _ = state.fixes.remove_range(:under(id), limit)
+      if state.cases.count_under(id) == 0 and state.fixes.count_under(id) == 0 {
+        return state.expectations.remove(id)
+      }
     }
     :live => panic("a live expectation is never due")
   }

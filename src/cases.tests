@@ -1,6 +1,6 @@
 import ./names { Name }
 import ./samples { ack_in_time, event, no_retry, second, verify_first }
-import ./state { EventRow, Expectation }
+import ./state { EventRow, Expectation, Fix }
 import ./verdicts { Case }
 
 // Follows these calls one at a time, and returns the cases that they leave, oldest first.
@@ -42,10 +42,11 @@ test "a payment has one case for a ban, which a late trigger takes over" {
   expect cases_after(no_retry, [("success", 1), ("retry", 8), ("retry", 5)]) == [found(8)]
 }
 
-test "removing an expectation deletes its cases in steps, and no others" {
+test "removing an expectation deletes its cases and fixes in steps, and no others" {
   var state = State {}
   for id in ["x", "xy"] {
     state.expectations.insert(id, Expectation("Test", verify_first, second(0)))
+    state.fixes.insert((id, "buka"), Fix { at: second(0) })
     for n in 0..3 {
       state.cases.insert((id, "buka", "p{n}", "lagos", "e{n}"), found(n))
     }
@@ -56,4 +57,5 @@ test "removing an expectation deletes its cases in steps, and no others" {
   expect state.cases.size() == 4 and state.expectations.has("x")
   take_step(edit state, "x", second(0), 2)
   expect state.cases.size() == 3 and state.expectations.all().keys() == ["xy"]
+  expect state.fixes.all().keys() == [("xy", "buka")]
 }

@@ -1,7 +1,7 @@
 // These tests run the real server on a simulated network, disk and clock.
 import json
 import server/scenarios {
-  Reply, TestClient, anonymous, as_user, becomes_true, kill, move_clock, power_loss, start,
+  Reply, TestClient, anonymous, as_user, becomes_true, kill, move_clock, power_loss, start, wait,
 }
 import ./merchants { Summary }
 import ./names { Name }
@@ -311,5 +311,60 @@ test "violations are listed in pages, newest first" with scenarios {
     last = admin.get("{path}?limit=2&from={first.text_at("next")}")
     expect last.int_at("violations.size") == 1 and last.json_at("next") == "null"
     expect admin.get("/merchants/buka/expectations/nothing/violations").status() == 404
+  })
+}
+
+// ## Fixes
+
+fn declare_fix(merchant: TestClient, id: Str, at: Moment) -> Reply {
+  merchant.put("/merchants/buka/expectations/{id}/fix", json.object().put("at", at).finish())
+}
+
+fn fix_status(viewer: TestClient) -> Text {
+  viewer.get("/merchants/buka").text_at("expectations.0.fix.status")
+}
+
+test "a fix has held once a later case is confirmed, until the mistake returns" with scenarios {
+  with_server(() => {
+    admin = log_in("admin")
+    (lagos, buka) = (add_gateway(admin, "lagos"), with_key(admin, "/merchants/buka"))
+    id = define(admin, ack_in_time)
+    wait(5s)
+
+    // This mistake was made before the fix, though its deadline comes after.
+    _ = report(lagos, [call("p1", "webhook", 99)], second(200))
+    expect declare_fix(buka, id, Clock.now() + 1h).status() == 400
+    expect declare_fix(buka, id, second(100)).text_at("status") == "unproven"
+
+    _ = report(lagos, [call("p2", "webhook", 200), call("p2", "ack", 201)], second(260))
+    expect fix_status(buka) == "unproven"
+    _ = report(lagos, [call("p3", "webhook", 300)], second(301))
+    expect fix_status(buka) == "held"
+    _ = report(lagos, [], second(361))
+    expect buka.get("/merchants/buka").json_at("expectations.0.fix")
+      == `{"at":"2027-01-01T00:01:40.000Z","status":"relapsed",`
+        + `"since":{"triggered":2,"kept":1,"broken":1,"pending":0}}`
+
+    expect buka.put("/merchants/buka/expectations/{id}/fix", "\{}").text_at("status") == "unproven"
+    expect split(buka) == (1, 2, 0)
+  })
+}
+
+test "a retry since the fix is a relapse, even of a payment from before it" with scenarios {
+  with_server(() => {
+    admin = log_in("admin")
+    lagos = add_gateway(admin, "lagos")
+    id = define(admin, no_retry)
+    wait(5s)
+
+    _ = report(lagos, [
+      call("p1", "success", 0),
+      call("p1", "retry", 5),
+      call("p2", "success", 100),
+    ])
+    _ = report(lagos, [], second(701))
+    expect declare_fix(admin, id, second(100)).text_at("status") == "held"
+    _ = report(lagos, [call("p1", "retry", 800)])
+    expect fix_status(admin) == "relapsed"
   })
 }

@@ -1,11 +1,13 @@
 // The routes that show how a merchant is doing.
 import error
 import json { Json }
-import server/http { Request, SignedIn }
+import server/http { Request, Response, SignedIn }
 import server/verbs { Verbs }
 import ./access { Viewer }
+import ./clocks
 import ./expectations { ExpectationView }
-import ./state { database, State }
+import ./fixes
+import ./state { database, Fix, State }
 import ./totals { Totals }
 import ./violations { Violation }
 
@@ -14,6 +16,7 @@ pub fn add_routes(edit router: http.Router<Text>) {
   router.with(access.sessions_and_keys, group => {
     group.read("GET /merchants/:merchant", show)
     group.read("GET /merchants/:merchant/expectations/:id/violations", list_violations)
+    group.write("PUT /merchants/:merchant/expectations/:id/fix", declare_fix)
   })
 }
 
@@ -39,7 +42,12 @@ fn list(_engineer: SignedIn<Text>, request: Request, wanted: PageWanted) -> Merc
 }
 
 // How a merchant stands with one expectation. `example` is the latest violation.
-pub data Standing { expectation: ExpectationView, totals: Totals, example: Violation? }
+pub data Standing {
+  expectation: ExpectationView,
+  totals: Totals,
+  example: Violation?,
+  fix: fixes.Outcome?,
+}
 
 pub data Summary {
   merchant: Text,
@@ -70,8 +78,8 @@ pub fn summarize(state: State, merchant: Str) -> Summary {
   standings = state.in_force().map(((id, expectation)) => Standing {
     expectation: expectations.view(id, expectation),
     totals: totals.count(state, id, expectation.pattern, merchant, horizon),
-    example: violations.page(state, id, expectation.pattern, merchant, horizon, "", 1).items
-      .first(),
+    example: violations.latest(state, id, expectation.pattern, merchant, horizon),
+    fix: fixes.outcome(state, id, merchant, horizon),
   })
 
   Summary {
@@ -92,5 +100,22 @@ fn list_violations(viewer: Viewer, request: Request, id: Str, wanted: PageWanted
     horizon = state.horizon()
     page = violations.page(state, id, pattern, viewer.merchant, horizon, wanted.from, wanted.limit)
     Violations { violations: page.items, next: page.next }
+  })
+}
+
+// Without `at`, the fix counts from now.
+data NewFix is Json { at: Moment? = none }
+
+// A new fix replaces the last one. It changes no totals.
+fn declare_fix(viewer: Viewer, request: Request, id: Str, new: NewFix) -> Response {
+  database.write(request, viewer.by, (state, tx) => {
+    check_known(state, viewer.merchant)
+    _ = error.found(state.expectation_in_force(id))
+    at = new.at else tx.now
+    clocks.check_time("at", at, tx.now)
+
+    state.fixes.put((id, viewer.merchant), Fix { at })
+    outcome = fixes.outcome(state, id, viewer.merchant, state.horizon())
+    http.json_of(200, outcome else panic("the fix has just been saved"))
   })
 }

@@ -5,14 +5,12 @@ import server/http { Request, Response }
 import server/verbs { Verbs }
 import ./access { Reporter }
 import ./cases
+import ./clocks
 import ./names { Name, Reference }
 import ./patterns { Event }
 import ./state { database, EventRow, Merchant, State }
 
 const max_events = 500
-
-// How far a gateway's clock may be ahead of ours.
-const max_skew = 5m
 
 pub fn add_routes(edit router: http.Router<Text>) {
   router.with(http.Options { ..access.keys_only, max_body: 1 << 20 }, group => {
@@ -45,7 +43,7 @@ pub fn accept(edit state: State, name: Name, report: Report, now: Moment) -> Rec
   var receipt = Receipt { reported_to: gateway.reported_to }
   var added = List<Event>()
   for index, new in report.events {
-    check_time("events[{index}].at", new.at, now)
+    clocks.check_time("events[{index}].at", new.at, now)
     row = EventRow { merchant: new.merchant, payment: new.payment, call: new.call, at: new.at }
     if state.events.get((name, new.id)) is some(stored) {
       if stored != row {
@@ -72,21 +70,13 @@ pub fn accept(edit state: State, name: Name, report: Report, now: Moment) -> Rec
   cases.follow(edit state, added)
 
   if report.reported_to is some(claimed) {
-    check_time("reported_to", claimed, now)
+    clocks.check_time("reported_to", claimed, now)
     gateway.reported_to = advance(gateway.reported_to, claimed, now)
     state.gateways.put(name, gateway)
     receipt.reported_to = gateway.reported_to
   }
 
   receipt
-}
-
-// Refuses the times that a broken clock or an unset field gives.
-fn check_time(field: Str, time: Moment, now: Moment) {
-  if not (Moment.epoch() < time <= now + max_skew) {
-    refusal = error.bad_request("The time is in the future, or was never set.", code: "bad_time")
-    fail error.with_field(refusal, field)
-  }
 }
 
 // Reports can overtake each other, so an older one changes nothing. A clock that's a little fast

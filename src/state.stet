@@ -71,6 +71,9 @@ pub CaseIndexes is store.Indexes<CaseKey, Case> {
   }
 }
 
+// A merchant's word that it stopped breaking an expectation at this time.
+pub data Fix { at: Moment }
+
 pub type State {
   pub gateways: store.Table<Text, Gateway> = store.Table(),  // those in service, by name
   pub events: store.Table<EventKey, EventRow, store.OnDisk, EventIndexes> = store.Table(),
@@ -78,6 +81,8 @@ pub type State {
   pub expectations: store.Table<Text, Expectation, store.InMemory, ExpectationIndexes> =
     store.Table(),
   pub cases: store.Table<CaseKey, Case, store.OnDisk, CaseIndexes> = store.Table(),
+  // by expectation, merchant
+  pub fixes: store.Table<(Text, Text), Fix, store.OnDisk> = store.Table(),
 }
 
 pub State is store.Tables
@@ -103,7 +108,7 @@ pub State is saved_state.Stored {
 
   fn rules(before: State, after: State, edit tx: Tx) {
     // A new table won't compile until it's listed here. Give it a rule, or write `name: _`.
-    State { gateways, events, merchants: _, expectations, cases } = after
+    State { gateways, events, merchants: _, expectations, cases, fixes } = after
 
     starts_unreported = gateways.all_changes(before.gateways, (_, earlier, later) => {
       earlier is not none or later?.reported_to is none
@@ -138,10 +143,10 @@ pub State is saved_state.Stored {
 
     tx.guard_rule("an expectation's pattern never changes", same_pattern)
 
-    no_cases_left = expectations.all_changes(before.expectations, (id, _, later) => {
-      later is not none or cases.count_under(id) == 0
+    nothing_left = expectations.all_changes(before.expectations, (id, _, later) => {
+      later is not none or (cases.count_under(id) == 0 and fixes.count_under(id) == 0)
     })
 
-    tx.guard_rule("no case outlasts its expectation", no_cases_left)
+    tx.guard_rule("no case or fix outlasts its expectation", nothing_left)
   }
 }

@@ -48,8 +48,14 @@ test "an expectation's pattern never changes" {
     state.expectations.update("x", it => { it.pattern = no_retry }))
 }
 
-test "no case outlasts its expectation" {
+test "no case or fix outlasts its expectation" {
   expect not is_allowed(state => state.expectations.remove("x"))
+  expect not is_allowed(state => {
+    _ = state.cases.remove_range(:under("x"))
+    state.fixes.insert(("x", "buka"), Fix { at: noon })
+    state.expectations.remove("x")
+  })
+
   expect is_allowed(state => {
     _ = state.cases.remove_range(:under("x"))
     state.expectations.remove("x")

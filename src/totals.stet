@@ -21,9 +21,9 @@ pub fn Totals.sum(parts: [Totals]) -> Totals {
 
 // How many cases have found their call, how many haven't though every gateway has reported past
 // their deadline, and how many are still waiting.
-data Tally { found: Size, overdue: Size, waiting: Size }
+pub data Tally { found: Size, overdue: Size, waiting: Size }
 
-fn Tally.totals(self, pattern: Pattern, triggered: Int) -> Totals {
+pub fn Tally.totals(self, pattern: Pattern, triggered: Int) -> Totals {
   (kept, broken) = if pattern.forbids() { (@overdue, @found) } else { (@found, @overdue) }
   Totals { triggered, kept, broken, pending: @waiting }
 }
@@ -31,14 +31,28 @@ fn Tally.totals(self, pattern: Pattern, triggered: Int) -> Totals {
 // Each of the four numbers is counted separately, so Totals' `where` is a real check on the
 // indexes.
 pub fn count(state: State, id: Str, pattern: Pattern, merchant: Str, horizon: Horizon) -> Totals {
-  reached = (id, merchant, horizon.bound())
-  tally = Tally {
-    found: state.cases.all_by(it => it.found).under((id, merchant)).count(),
-    overdue: state.cases.all_by(it => it.absent).under((id, merchant)).before(reached).count(),
-    waiting: state.cases.all_by(it => it.absent).under((id, merchant)).from(reached).count(),
-  }
-
+  tally = tally_from(state, id, merchant, horizon, Moment.epoch(), Moment.epoch())
   tally.totals(pattern, state.cases.count_under((id, merchant)))
+}
+
+// Leaves out the cases whose `at` is before `from_found` or `from_absent`, whichever applies.
+pub fn tally_from(
+  state: State,
+  id: Str,
+  merchant: Str,
+  horizon: Horizon,
+  from_found: Moment,
+  from_absent: Moment,
+) -> Tally {
+  found = state.cases.all_by(it => it.found).under((id, merchant))
+  overdue = state.cases.all_by(it => it.absent).under((id, merchant))
+  waiting = state.cases.all_by(it => it.absent).under((id, merchant))
+  due_before = (id, merchant, max(horizon.bound(), from_absent))
+  Tally {
+    found: found.from((id, merchant, from_found)).count(),
+    overdue: overdue.from((id, merchant, from_absent)).before(due_before).count(),
+    waiting: waiting.from(due_before).count(),
+  }
 }
 
 // If the indexes count what Tally says they do, the totals add up, and each case is counted under

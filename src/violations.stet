@@ -38,3 +38,13 @@ pub fn page(
     Violation { payment, summary: found.sentence(), evidence: found }
   })
 }
+
+pub fn latest(
+  state: State,
+  id: Str,
+  pattern: Pattern,
+  merchant: Str,
+  horizon: Horizon,
+) -> Violation? {
+  page(state, id, pattern, merchant, horizon, cursor: "", limit: 1).items.first()
+}
