@@ -1,5 +1,8 @@
 // These tests run the real server on a simulated network, disk and clock.
 import json
+import tasks
+import server/access_test { Customer }
+import server/request_search
 import server/scenarios {
   Reply, TestClient, anonymous, as_user, becomes_true, kill, move_clock, power_loss, start, wait,
 }
@@ -367,4 +370,93 @@ test "a retry since the fix is a relapse, even of a payment from before it" with
     _ = report(lagos, [call("p1", "retry", 800)])
     expect fix_status(admin) == "relapsed"
   })
+}
+
+// ## Races and failures
+
+test "gateways that report at once, as an expectation is defined, lose no case" with scenarios {
+  with_server(() => {
+    admin = log_in("admin")
+    (lagos, abuja) = (add_gateway(admin, "lagos"), add_gateway(admin, "abuja"))
+    webhooks = List.filled_by(3, n => call("p{n}", "webhook", 0))
+    simulate(only: [], () => _ = tasks.map_index(4, n => match n {
+      0 => expect report(abuja, [call("p0", "ack", 1), call("p1", "ack", 61)], second(99)).status()
+        == 200
+      1 => _ = define(admin, ack_in_time)
+      else => expect report(lagos, webhooks, second(99)).status() == 200
+    }))
+
+    wait(5s)
+    expect split(admin) == (1, 2, 0)
+  })
+}
+
+// Each report has one kept case, whose webhook and acknowledgement stand or fall together.
+fn report_payment(gateway: TestClient, n: Int) -> Reply {
+  report(gateway, [call("p{n}", "webhook", 0), call("p{n}", "ack", 1)], second(99))
+}
+
+test "whatever fails, an acknowledged report is kept, and a retry counts once" with scenarios {
+  set_time_limit(5m)
+  with_server(() => {
+    admin = log_in("admin")
+    lagos = add_gateway(admin, "lagos")
+    _ = define(admin, ack_in_time)
+    replies = simulate(() => tasks.map_index(2, n => report_payment(lagos, n)))
+
+    for n, reply in replies {
+      duplicates = report_payment(lagos, n).int_at("duplicates")
+      expect duplicates == 2 or (duplicates == 0 and reply.end is not :status(200))
+    }
+
+    expect split(admin) == (2, 0, 0)
+  })
+}
+
+// ## Who may see what
+// These tests find each route by themselves, including any that's added later.
+
+fn with_expectation(scene: fn()) {
+  with_server(() => {
+    admin = log_in("admin")
+    _ = add_engineer(admin, "ada")
+    _ = define(admin, no_retry)
+    scene()
+  })
+}
+
+// A merchant with a violation, a fix, and a spare key that can be revoked.
+fn set_up_merchant(name: Str) -> Customer {
+  admin = log_in("admin")
+  merchant = Name.of(name) else panic("the test's names are plain")
+  gateway = add_gateway(admin, "{name}-gateway")
+  expectation = admin.get("/expectations").text_at("expectations.0.id")
+  events = [call("{name}-payment", "success", 0), call("{name}-payment", "retry", 5)]
+  _ = report(gateway, events.map(event => NewEvent { ..event, merchant }), second(60))
+
+  (owner, spare) = (with_key(admin, "/merchants/{name}"), with_key(admin, "/merchants/{name}"))
+  _ = owner.get("/merchants/{name}")
+  _ = owner.put("/merchants/{name}/expectations/{expectation}/fix", "\{}")
+  _ = owner.get("/merchants/{name}/expectations/{expectation}/violations")
+  spare_id = admin.get("/merchants/{name}/keys").text_at("keys.1.id")
+  Customer {
+    people: [owner],
+    staff: [admin, gateway],
+    staff_only: [
+      "/* except /merchants/:merchant /merchants/:merchant/expectations/* /login /healthz",
+    ],
+    leavers: [(spare, admin.new_request("DELETE", "/merchants/{name}/keys/{spare_id}", ""))],
+  }
+}
+
+test "each route keeps merchants apart" with scenarios {
+  set_time_limit(5m)
+
+  // No merchant may use that route, and a scene above tests it.
+  access_test.run(with_expectation, set_up_merchant, [:untested("PUT /password")])
+}
+
+test "no sequence of requests breaks a rule" (seed: request_search.Seed) with scenarios {
+  set_time_limit(5m)
+  request_search.run(with_expectation, seed, set_up_merchant)
 }
