@@ -1,9 +1,10 @@
 // Says whether a merchant's fix has held.
 import json { Json }
 import ./patterns { Event, Pattern, is_sought }
+import ./scopes { Scope }
 import ./state { State }
 import ./totals { Totals }
-import ./verdicts { Horizon }
+import ./verdicts
 
 pub type Status = unproven | held | relapsed
 
@@ -13,13 +14,11 @@ pub data Outcome { at: Moment, status: Status, since: Totals }
 pub Outcome is Json
 
 // Returns none unless a fix has been declared.
-pub fn outcome(state: State, id: Str, merchant: Str, horizon: Horizon) -> Outcome? {
-  fix = try state.fixes.get((id, merchant))
-  expectation = try state.expectation_in_force(id)
-  pattern = expectation.pattern
-
+pub fn outcome(state: State, scope: Scope) -> Outcome? {
+  fix = try state.fixes.get(scope.prefix())
+  pattern = scope.pattern
   (from_found, from_absent) = (start(pattern, fix.at, true), start(pattern, fix.at, false))
-  tally = totals.tally_from(state, id, merchant, horizon, from_found, from_absent)
+  tally = totals.tally_from(state, scope, from_found, from_absent)
   since = tally.totals(pattern, tally.found + tally.overdue + tally.waiting)
 
   // A required call keeps its case at once, while a missing one waits for the slowest gateway. So
@@ -27,11 +26,11 @@ pub fn outcome(state: State, id: Str, merchant: Str, horizon: Horizon) -> Outcom
   confirmed = if pattern.forbids() {
     since.kept
   } else {
-    kept = state.cases.all_by(it => it.found).from((id, merchant, from_found))
-    kept.before((id, merchant, horizon.bound())).count()
+    kept = state.cases.all_by(it => it.found).from(scope.at(from_found))
+    kept.before(scope.at(scope.horizon.bound())).count()
   }
 
-  Outcome { at: fix.at, status: status(since.broken, confirmed, expectation.phase is :live), since }
+  Outcome { at: fix.at, status: status(since.broken, confirmed, not scope.is_catching_up), since }
 }
 
 // The earliest `Case.at` of the cases that bear on a fix.

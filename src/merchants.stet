@@ -7,6 +7,7 @@ import ./access { Viewer }
 import ./clocks
 import ./expectations { ExpectationView }
 import ./fixes
+import ./scopes { Scope }
 import ./state { database, Fix, State }
 import ./totals { Totals }
 import ./violations { Violation }
@@ -33,7 +34,7 @@ fn list(_engineer: SignedIn<Text>, request: Request, wanted: PageWanted) -> Merc
   database.read(request, state => {
     (horizon, expected) = (state.horizon(), state.in_force())
     page = state.merchants.all().page<MerchantLine>(wanted.from, wanted.limit, (merchant, _) => {
-      parts = expected.map(((id, it)) => totals.count(state, id, it.pattern, merchant, horizon))
+      parts = expected.map(((id, it)) => totals.count(state, Scope(id, it, merchant, horizon)))
       MerchantLine { merchant, totals: Totals.sum(parts) }
     })
 
@@ -75,11 +76,14 @@ fn check_known(state: State, merchant: Str) {
 
 pub fn summarize(state: State, merchant: Str) -> Summary {
   horizon = state.horizon()
-  standings = state.in_force().map(((id, expectation)) => Standing {
-    expectation: expectations.view(id, expectation),
-    totals: totals.count(state, id, expectation.pattern, merchant, horizon),
-    example: violations.latest(state, id, expectation.pattern, merchant, horizon),
-    fix: fixes.outcome(state, id, merchant, horizon),
+  standings = state.in_force().map(((id, expectation)) => {
+    scope = Scope(id, expectation, merchant, horizon)
+    Standing {
+      expectation: expectations.view(id, expectation),
+      totals: totals.count(state, scope),
+      example: violations.latest(state, scope),
+      fix: fixes.outcome(state, scope),
+    }
   })
 
   Summary {
@@ -90,15 +94,17 @@ pub fn summarize(state: State, merchant: Str) -> Summary {
   }
 }
 
+fn find_scope(state: State, viewer: Viewer, id: Str) -> Scope {
+  check_known(state, viewer.merchant)
+  Scope(id, error.found(state.expectation_in_force(id)), viewer.merchant, state.horizon())
+}
+
 data Violations { violations: List<Violation>, next: Text? }
 Violations is Json { writes_null = true }
 
 fn list_violations(viewer: Viewer, request: Request, id: Str, wanted: PageWanted) -> Violations {
   database.read(request, state => {
-    check_known(state, viewer.merchant)
-    pattern = error.found(state.expectation_in_force(id)).pattern
-    horizon = state.horizon()
-    page = violations.page(state, id, pattern, viewer.merchant, horizon, wanted.from, wanted.limit)
+    page = violations.page(state, find_scope(state, viewer, id), wanted.from, wanted.limit)
     Violations { violations: page.items, next: page.next }
   })
 }
@@ -109,13 +115,11 @@ data NewFix is Json { at: Moment? = none }
 // A new fix replaces the last one. It changes no totals.
 fn declare_fix(viewer: Viewer, request: Request, id: Str, new: NewFix) -> Response {
   database.write(request, viewer.by, (state, tx) => {
-    check_known(state, viewer.merchant)
-    _ = error.found(state.expectation_in_force(id))
+    scope = find_scope(state, viewer, id)
     at = new.at else tx.now
     clocks.check_time("at", at, tx.now)
 
-    state.fixes.put((id, viewer.merchant), Fix { at })
-    outcome = fixes.outcome(state, id, viewer.merchant, state.horizon())
-    http.json_of(200, outcome else panic("the fix has just been saved"))
+    state.fixes.put(scope.prefix(), Fix { at })
+    http.json_of(200, fixes.outcome(state, scope) else panic("the fix has just been saved"))
   })
 }

@@ -2,6 +2,7 @@
 // they take no longer for a million cases than for ten.
 import json { Json }
 import ./patterns { Pattern }
+import ./scopes { Scope }
 import ./state { State }
 import ./verdicts { Case, Horizon }
 
@@ -30,27 +31,20 @@ pub fn Tally.totals(self, pattern: Pattern, triggered: Int) -> Totals {
 
 // Each of the four numbers is counted separately, so Totals' `where` is a real check on the
 // indexes.
-pub fn count(state: State, id: Str, pattern: Pattern, merchant: Str, horizon: Horizon) -> Totals {
-  tally = tally_from(state, id, merchant, horizon, Moment.epoch(), Moment.epoch())
-  tally.totals(pattern, state.cases.count_under((id, merchant)))
+pub fn count(state: State, scope: Scope) -> Totals {
+  tally = tally_from(state, scope, Moment.epoch(), Moment.epoch())
+  tally.totals(scope.pattern, state.cases.count_under(scope.prefix()))
 }
 
 // Leaves out the cases whose `at` is before `from_found` or `from_absent`, whichever applies.
-pub fn tally_from(
-  state: State,
-  id: Str,
-  merchant: Str,
-  horizon: Horizon,
-  from_found: Moment,
-  from_absent: Moment,
-) -> Tally {
-  found = state.cases.all_by(it => it.found).under((id, merchant))
-  overdue = state.cases.all_by(it => it.absent).under((id, merchant))
-  waiting = state.cases.all_by(it => it.absent).under((id, merchant))
-  due_before = (id, merchant, max(horizon.bound(), from_absent))
+pub fn tally_from(state: State, scope: Scope, from_found: Moment, from_absent: Moment) -> Tally {
+  found = state.cases.all_by(it => it.found).under(scope.prefix())
+  overdue = state.cases.all_by(it => it.absent).under(scope.prefix())
+  waiting = state.cases.all_by(it => it.absent).under(scope.prefix())
+  due_before = scope.at(max(scope.horizon.bound(), from_absent))
   Tally {
-    found: found.from((id, merchant, from_found)).count(),
-    overdue: overdue.from((id, merchant, from_absent)).before(due_before).count(),
+    found: found.from(scope.at(from_found)).count(),
+    overdue: overdue.from(scope.at(from_absent)).before(due_before).count(),
     waiting: waiting.from(due_before).count(),
   }
 }
