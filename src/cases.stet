@@ -3,15 +3,42 @@
 // A case is always judged afresh from the events, and never from its earlier state. So the order in
 // which events arrive doesn't matter, and following one twice does no harm.
 import ./patterns { Event, Pattern }
-import ./state { CaseKey, State }
+import ./state { CaseKey, Expectation, Revision, RevisionKey, State }
 import ./timeline
 import ./verdicts
 
-// Opens or revises every case that these events bear on. They have to be stored already.
-pub fn follow(edit state: State, events: [Event]) {
-  for (id, expectation) in state.in_force() {
-    for event in events { follow_one(edit state, id, expectation.pattern, event) }
+// Opens or revises the cases that these events bear on. They have to be stored already.
+//
+// One late call can answer any number of cases, and no report may be too slow to save. So beyond
+// one case for each event, this revises only `spare` in all, and leaves the rest to `revise_more`.
+pub fn follow(edit state: State, events: [Event], now: Moment, spare: Size) {
+  var left: Int = spare
+  for (id, Expectation { pattern, .. }) in state.in_force() {
+    for event in events {
+      if event.call == pattern.trigger() or (event.call == pattern.call() and pattern.forbids()) {
+        judge_for(edit state, id, pattern, event)
+      } else if event.call == pattern.call() {
+        (revised, is_done) = revise(edit state, id, pattern, event, 1 + left)
+        left -= max(revised - 1, 0)
+        if not is_done {
+          key = (id, event.merchant, event.gateway, event.id)
+          state.revisions.put(key, Revision { step_at: now })
+        }
+      }
+    }
   }
+}
+
+// Revises up to `limit` more of the cases that one event answers.
+pub fn revise_more(edit state: State, key: RevisionKey, now: Moment, limit: Int) {
+  revision = state.revisions.get(key) else panic("a row that's due is there")
+  (id, _, gateway, event_id) = key
+  expectation = state.expectation_in_force(id) else return state.revisions.remove(key)
+  event = timeline.event_at(state, (gateway, event_id))
+  (_, is_done) = revise(edit state, id, expectation.pattern, event, limit)
+  if is_done { return state.revisions.remove(key) }
+
+  state.revisions.put(key, Revision { step_at: next_step_at(revision.step_at, now) })
 }
 
 // Does the next part of an expectation's catching up or removal, which covers up to `limit` rows.
@@ -23,7 +50,7 @@ pub fn take_step(edit state: State, id: Str, now: Moment, limit: Int) {
       rows = state.events.all().after(reached).limit(limit).to_list()
       for (key, row) in rows {
         if row.call == expectation.pattern.trigger() {
-          follow_one(edit state, id, expectation.pattern, row.with_key(key))
+          judge_for(edit state, id, expectation.pattern, row.with_key(key))
         }
       }
 
@@ -39,27 +66,19 @@ pub fn take_step(edit state: State, id: Str, now: Moment, limit: Int) {
     :live => panic("a live expectation is never due")
   }
 
-  expectation.step_at = max(expectation.step_at, now) + 1ms
+  expectation.step_at = next_step_at(expectation.step_at, now)
   state.expectations.put(id, expectation)
 }
 
-fn follow_one(edit state: State, id: Str, pattern: Pattern, event: Event) {
-  if event.call != pattern.trigger() and event.call != pattern.call() { return }
+// A step only counts as done if its row's time changes.
+fn next_step_at(last: Moment, now: Moment) -> Moment { max(last, now) + 1ms }
 
-  if pattern.forbids() {
-    follow_ban(edit state, id, pattern, event)
-  } else if event.call == pattern.trigger() {
-    judge(edit state, id, pattern, event)
-  } else {
-    for (_, _, _, gateway, event_id) in answered_by(state, id, pattern, event) {
-      judge(edit state, id, pattern, timeline.event_at(state, (gateway, event_id)))
-    }
-  }
-}
+// Judges the one case that a trigger, or a forbidden call, bears on.
+fn judge_for(edit state: State, id: Str, pattern: Pattern, event: Event) {
+  if not pattern.forbids() { return judge(edit state, id, pattern, event) }
 
-// Only a payment's first trigger has a case, or one forbidden call would count against every
-// trigger before it. A late event can take over as the first.
-fn follow_ban(edit state: State, id: Str, pattern: Pattern, event: Event) {
+  // Only a payment's first trigger has a case here, or one forbidden call would count against every
+  // trigger before it. A late event can take over as the first.
   first = timeline.first(state, event, pattern.trigger()) else return
   for key in state.cases.all().under((id, event.merchant, event.payment)).keys() {
     if key != key_of(id, first) { state.cases.remove(key) }
@@ -68,15 +87,21 @@ fn follow_ban(edit state: State, id: Str, pattern: Pattern, event: Event) {
   judge(edit state, id, pattern, first)
 }
 
-// Returns the cases that have been missing a call, and for which this one is in time.
-fn answered_by(state: State, id: Str, pattern: Pattern, event: Event) -> List<CaseKey> {
-  (merchant, payment) = (event.merchant, event.payment)
+// Revises up to `limit` of the cases that have been missing a call, and for which this one is in
+// time. Returns how many it revised, and whether that was all of them.
+fn revise(edit state: State, id: Str, pattern: Pattern, call: Event, limit: Int) -> (Int, Bool) {
+  (merchant, payment) = (call.merchant, call.payment)
   var missing = state.cases.all_by(it => it.absent_by_payment).under((id, merchant, payment))
   if pattern is :within(_) {
-    missing = missing.through((id, merchant, payment, pattern.deadline(event.at)))
+    missing = missing.through((id, merchant, payment, pattern.deadline(call.at)))
   }
 
-  missing.from((id, merchant, payment, event.at)).keys()
+  keys = missing.from((id, merchant, payment, call.at)).limit(limit + 1).keys()
+  for (_, _, _, gateway, event_id) in keys.first_items(limit) {
+    judge(edit state, id, pattern, timeline.event_at(state, (gateway, event_id)))
+  }
+
+  (min(keys.size, limit), keys.size <= limit)
 }
 
 fn judge(edit state: State, id: Str, pattern: Pattern, trigger: Event) {

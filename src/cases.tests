@@ -11,7 +11,7 @@ fn cases_after(pattern: Pattern, calls: [(Name, Int)]) -> List<Case> {
     new = event(call, second(seconds))
     row = EventRow { merchant: new.merchant, payment: new.payment, call, at: new.at }
     state.events.insert((new.gateway, new.id), row)
-    follow(edit state, [new])
+    follow(edit state, [new], second(0), spare: 9)
   }
 
   state.cases.all().values()

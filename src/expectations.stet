@@ -29,7 +29,7 @@ pub fn add_routes(edit router: http.Router<Text>) {
   )
 }
 
-// While it's catching up, totals leave out some of the payments from before it was defined.
+// While it's catching up, some of the stored events aren't reflected in its totals yet.
 pub data ExpectationView { id: Text, title: Text, pattern: Pattern, is_catching_up: Bool }
 pub ExpectationView is Json
 

@@ -278,6 +278,27 @@ test "a new expectation covers earlier payments, though the power fails" with sc
   })
 }
 
+test "a call that answers thousands of cases gets nobody blamed meanwhile" with scenarios {
+  set_time_limit(2m)
+  with_server(() => {
+    admin = log_in("admin")
+    lagos = add_gateway(admin, "lagos")
+    _ = define(admin, verify_first)
+    for batch in 0..5 {
+      _ = report(lagos, List.filled_by(500, n => call("p1", "fulfill", 1 + batch * 500 + n)))
+    }
+
+    expect report(lagos, [call("p1", "verify", 0)], second(9_000)).status() == 200
+    kill()
+    start([])
+    expect becomes_true(10s, () => {
+      totals = summary(admin).totals
+      expect totals.triggered == 2_500 and totals.broken == 0
+      totals.kept == 2_500
+    })
+  })
+}
+
 // ## Violations
 
 test "a missing call's example has the deadline, and how far gateways have got" with scenarios {

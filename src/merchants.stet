@@ -34,7 +34,8 @@ fn list(_engineer: SignedIn<Text>, request: Request, wanted: PageWanted) -> Merc
   database.read(request, state => {
     (horizon, expected) = (state.horizon(), state.in_force())
     page = state.merchants.all().page<MerchantLine>(wanted.from, wanted.limit, (merchant, _) => {
-      parts = expected.map(((id, it)) => totals.count(state, Scope(id, it, merchant, horizon)))
+      parts =
+        expected.map(((id, it)) => totals.count(state, Scope(state, id, it, merchant, horizon)))
       MerchantLine { merchant, totals: Totals.sum(parts) }
     })
 
@@ -77,9 +78,12 @@ fn check_known(state: State, merchant: Str) {
 pub fn summarize(state: State, merchant: Str) -> Summary {
   horizon = state.horizon()
   standings = state.in_force().map(((id, expectation)) => {
-    scope = Scope(id, expectation, merchant, horizon)
+    scope = Scope(state, id, expectation, merchant, horizon)
     Standing {
-      expectation: expectations.view(id, expectation),
+      expectation: ExpectationView {
+        ..expectations.view(id, expectation),
+        is_catching_up: scope.is_catching_up,
+      },
       totals: totals.count(state, scope),
       example: violations.latest(state, scope),
       fix: fixes.outcome(state, scope),
@@ -96,7 +100,8 @@ pub fn summarize(state: State, merchant: Str) -> Summary {
 
 fn find_scope(state: State, viewer: Viewer, id: Str) -> Scope {
   check_known(state, viewer.merchant)
-  Scope(id, error.found(state.expectation_in_force(id)), viewer.merchant, state.horizon())
+  expectation = error.found(state.expectation_in_force(id))
+  Scope(state, id, expectation, viewer.merchant, state.horizon())
 }
 
 data Violations { violations: List<Violation>, next: Text? }

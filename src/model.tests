@@ -112,7 +112,7 @@ fn expect_agreement(model: Model, merchant: Str, shown: Standing) {
   (triggered, kept, broken, pending) = counts(expected)
   totals = shown.totals
   if shown.expectation.is_catching_up {
-    expect totals.kept <= kept and totals.broken <= broken and totals.pending <= pending
+    expect totals.kept <= kept and totals.broken <= broken and totals.triggered <= triggered
     expect shown.fix?.status != some(fixes.Status.held)
     return
   }
@@ -164,11 +164,13 @@ fn define_all(edit state: State, prefix: Str) {
   }
 }
 
-// Takes one step for each expectation that needs it, and returns whether any did.
+// Takes one small step of each piece of background work, and returns whether there was any.
 fn catch_up(edit state: State) -> Bool {
   behind = state.in_force().filter(((_, it)) => it.phase is not :live)
   for (id, _) in behind { cases.take_step(edit state, id, now, 2) }
-  behind.size > 0
+  revisions = state.revisions.all().keys()
+  for key in revisions { cases.revise_more(edit state, key, now, 1) }
+  behind.size + revisions.size > 0
 }
 
 // Adds the events to the model, and returns the report that tells the service of them.
@@ -191,9 +193,10 @@ fn Model.report(edit self, gateway: Name, batch: Batch, tick: Tick?) -> Report {
 }
 
 // Half of the expectations are there from the start, and the rest are defined at `late_step`.
-test "summaries agree with a plain model" (steps: Steps, late_step: Tick) {
+test "summaries agree with a plain model" (steps: Steps, late_step: Tick, has_spare: Bool) {
   set_time_limit(3m)
   var state = State {}, model = Model {}
+  spare = if has_spare { 2 } else { 0 }
   var last: (Name, Report)? = none
   define_all(edit state, "early")
   _ = catch_up(edit state)
@@ -207,7 +210,7 @@ test "summaries agree with a plain model" (steps: Steps, late_step: Tick) {
     match step {
       :report(side, batch, tick) => if model.marks.has(side.name) {
         report = model.report(side.as_name(), batch, tick)
-        expect reports.accept(edit state, side.as_name(), report, now).added == batch.size
+        expect reports.accept(edit state, side.as_name(), report, now, spare).added == batch.size
         last = (side.as_name(), report)
       }
       :repeat_last_report => if last is some((gateway, report)) {

@@ -2,6 +2,7 @@
 import error
 import json { Json }
 import server/http { Request, Response }
+import server/jobs
 import server/verbs { Verbs }
 import ./access { Reporter }
 import ./cases
@@ -12,10 +13,22 @@ import ./state { database, EventRow, Merchant, State }
 
 const max_events = 500
 
+// Other reports wait while cases are revised, so only this many are done at a time.
+const revisions_per_change = 1_000
+
 pub fn add_routes(edit router: http.Router<Text>) {
-  router.with(http.Options { ..access.keys_only, max_body: 1 << 20 }, group => {
+  // The largest report opens a case for each of its events under every expectation.
+  router.with(http.Options { ..access.keys_only, max_body: 1 << 20, cpu: 5s }, group => {
     group.write("POST /reports", post)
   })
+
+  router.background(
+    () => jobs.when_due(
+      database,
+      state => state.revisions.times(it => it.steps),
+      (state, tx, key) => cases.revise_more(edit state, key, tx.now, revisions_per_change),
+    )
+  )
 }
 
 pub data NewEvent { id: Reference, merchant: Name, payment: Reference, call: Name, at: Moment }
@@ -38,7 +51,13 @@ fn post(reporter: Reporter, request: Request, report: Report) -> Response {
   })
 }
 
-pub fn accept(edit state: State, name: Name, report: Report, now: Moment) -> Receipt {
+pub fn accept(
+  edit state: State,
+  name: Name,
+  report: Report,
+  now: Moment,
+  spare_revisions: Size = revisions_per_change,
+) -> Receipt {
   var gateway = error.found(state.gateways.get(name))
   var receipt = Receipt { reported_to: gateway.reported_to }
   var added = List<Event>()
@@ -67,7 +86,7 @@ pub fn accept(edit state: State, name: Name, report: Report, now: Moment) -> Rec
     }
   }
 
-  cases.follow(edit state, added)
+  cases.follow(edit state, added, now, spare_revisions)
 
   if report.reported_to is some(claimed) {
     clocks.check_time("reported_to", claimed, now)

@@ -71,6 +71,16 @@ pub CaseIndexes is store.Indexes<CaseKey, Case> {
   }
 }
 
+// The expectation's id and the merchant, and then the EventKey of a call that answers more cases
+// than its report had time to revise.
+pub type RevisionKey = (Text, Text, Name, Reference)
+pub data Revision { step_at: Moment }
+pub data RevisionIndexes { steps: store.Due }
+
+pub RevisionIndexes is store.Indexes<RevisionKey, Revision> {
+  fn add_keys(edit self, _key: RevisionKey, revision: Revision) { @steps.add(revision.step_at) }
+}
+
 // A merchant's word that it stopped breaking an expectation at this time.
 pub data Fix { at: Moment }
 
@@ -81,7 +91,9 @@ pub type State {
   pub expectations: store.Table<Text, Expectation, store.InMemory, ExpectationIndexes> =
     store.Table(),
   pub cases: store.Table<CaseKey, Case, store.OnDisk, CaseIndexes> = store.Table(),
-  // by expectation, merchant
+  pub revisions: store.Table<RevisionKey, Revision, store.InMemory, RevisionIndexes> =
+    store.Table(),
+  // by expectation and merchant
   pub fixes: store.Table<(Text, Text), Fix, store.OnDisk> = store.Table(),
 }
 
@@ -108,7 +120,7 @@ pub State is saved_state.Stored {
 
   fn rules(before: State, after: State, edit tx: Tx) {
     // A new table won't compile until it's listed here. Give it a rule, or write `name: _`.
-    State { gateways, events, merchants: _, expectations, cases, fixes } = after
+    State { gateways, events, merchants: _, expectations, cases, revisions: _, fixes } = after
 
     starts_unreported = gateways.all_changes(before.gateways, (_, earlier, later) => {
       earlier is not none or later?.reported_to is none
