@@ -9,7 +9,7 @@ import ./cases
 import ./clocks
 import ./names { Name, Reference }
 import ./patterns { Event }
-import ./state { database, EventRow, Merchant, State }
+import ./state { database, EventKey, EventRow, Merchant, State }
 
 const max_events = 500
 
@@ -62,6 +62,10 @@ pub fn accept(
   var receipt = Receipt { reported_to: gateway.reported_to }
   var added = List<Event>()
   for index, new in report.events {
+    invariant every key: EventKey {
+      if (old state).events.row(key) is some(earlier) { state.events.row(key) == earlier }
+    }
+
     clocks.check_time("events[{index}].at", new.at, now)
     row = EventRow { merchant: new.merchant, payment: new.payment, call: new.call, at: new.at }
     if state.events.get((name, new.id)) is some(stored) {
@@ -102,6 +106,7 @@ pub fn accept(
 // only counts up to now, since merchants may still have time to act.
 fn advance(reached: Moment?, claimed: Moment, now: Moment) -> Moment {
   claim result <= claimed or result == reached
+  claim result <= now or result == reached
 
   vouched = min(claimed, now)
   max(reached else vouched, vouched)

@@ -19,6 +19,8 @@ pub fn Scope.new(
   merchant: Str,
   horizon: Horizon,
 ) -> Scope {
+  claim result.horizon == horizon or result.horizon.reported_to is none
+
   // While a revision is unfinished, a call that looks missing may not be, so no deadline counts as
   // passed.
   is_revising = state.revisions.count_under((id, merchant)) > 0

@@ -102,6 +102,13 @@ pub State is store.Tables
 pub const database = saved_state.Database<State>.new()
 
 pub fn State.horizon(self) -> Horizon {
+  claim every time: Moment {
+    result.has_passed(time)
+      == (@gateways.size() > 0 and every (_, gateway) in @gateways.entries() {
+        gateway.reported_to is some(reached) and reached > time
+      })
+  }
+
   Horizon.of(@gateways.all().values().map(gateway => gateway.reported_to))
 }
 
@@ -126,7 +133,8 @@ pub State is saved_state.Stored {
       earlier is not none or later?.reported_to is none
     })
 
-    tx.guard_rule("a new gateway has reported nothing", starts_unreported)
+    kept_starts_unreported = tx.keeps_rule("a new gateway has reported nothing", starts_unreported)
+    proved require kept_starts_unreported
 
     only_advances = gateways.all_changes(before.gateways, (_, earlier, later) => {
       match (earlier?.reported_to, later) {
@@ -135,7 +143,8 @@ pub State is saved_state.Stored {
       }
     })
 
-    tx.guard_rule("a gateway's progress never goes back", only_advances)
+    kept_only_advances = tx.keeps_rule("a gateway's progress never goes back", only_advances)
+    proved require kept_only_advances
 
     not_ahead = gateways.all_new_values(
       before.gateways,
@@ -143,22 +152,26 @@ pub State is saved_state.Stored {
       mark => not (mark is some(time) and time > tx.now),
     )
 
-    tx.guard_rule("a gateway can't vouch for the future", not_ahead)
+    kept_not_ahead = tx.keeps_rule("a gateway can't vouch for the future", not_ahead)
+    proved require kept_not_ahead
 
     events_stay = events.all_old_rows(before.events, _ => false)
-    tx.guard_rule("an event is never changed or removed", events_stay)
+    kept_events_stay = tx.keeps_rule("an event is never changed or removed", events_stay)
+    proved require kept_events_stay
 
     // Its cases were judged by that pattern.
     same_pattern = expectations.all_changes(before.expectations, (_, earlier, later) => {
       earlier is none or later is none or earlier?.pattern == later?.pattern
     })
 
-    tx.guard_rule("an expectation's pattern never changes", same_pattern)
+    kept_same_pattern = tx.keeps_rule("an expectation's pattern never changes", same_pattern)
+    proved require kept_same_pattern
 
     nothing_left = expectations.all_changes(before.expectations, (id, _, later) => {
       later is not none or (cases.count_under(id) == 0 and fixes.count_under(id) == 0)
     })
 
-    tx.guard_rule("no case or fix outlasts its expectation", nothing_left)
+    kept_nothing_left = tx.keeps_rule("no case or fix outlasts its expectation", nothing_left)
+    proved require kept_nothing_left
   }
 }
