@@ -1,0 +1,112 @@
+// Runs the built server on the largest report that it allows, and on one payment with very many
+// events, and kills it to see that they're really on the disk. Tests of behavior are in src/.
+import exec
+import json { Json }
+import settings
+import tasks
+import web
+
+data Session is Json { token: Text }
+data Issued is Json { key: Text }
+data Event is Json { id: Text, merchant: Text, payment: Text, call: Text, at: Moment }
+data Report is Json { events: List<Event>, reported_to: Moment }
+data Totals is Json { triggered: Int, kept: Int, broken: Int, pending: Int }
+data Summary is Json { totals: Totals }
+data Merchants is Json { merchants: List<Summary> }
+
+const max_events = 500
+const max_expectations = 50
+const new_year = Moment.from_seconds(1_735_689_600)
+
+// Starts the server, and waits until it says that it's ready.
+fn start() -> exec.Child {
+  program = settings.program("PROGRAM") else panic("PROGRAM isn't set")
+  options = exec.Start {
+    output: :pipe,
+    error: :inherit,
+    env: [
+      exec.Variable { name: "ADMIN_NAME", value: "admin" },
+      exec.Variable { name: "ADMIN_PASSWORD", value: "a long password" },
+    ],
+    overrides: exec.any_environment(),
+  }
+
+  :started(server) = exec.start(program, options) else panic("the server didn't start")
+  if Exec.stream(server, :output)?.next() is none { panic("the server didn't start") }
+  server
+}
+
+fn define(admin: web.Client, call: Str, trigger: Str) {
+  pattern = json.object().put("type", "before").put("call", call).put("trigger", trigger)
+  _ = admin.post(
+    "/expectations",
+    :json(json.object().put("title", "Test").object("pattern", pattern).finish()),
+  )
+}
+
+fn report(gateway: web.Client, take events: List<Event>) {
+  _ = gateway.post("/reports", :json(json.encode(Report { events, reported_to: new_year + 1h })))
+}
+
+fn totals_of(admin: web.Client, merchant: Str) -> Totals {
+  admin.get_json<Summary>("/merchants/{merchant}").totals
+}
+
+// A merchant uses one reference for 50,000 payments, and then a single late call answers them all.
+fn reuse_one_reference(admin: web.Client, gateway: web.Client) {
+  define(admin, "verify", "fulfill")
+  verify = Event { id: "v", merchant: "loop", payment: "same", call: "verify", at: new_year }
+  for batch in 0..100 {
+    report(gateway, List.filled_by(max_events, n => Event {
+      ..verify,
+      id: "{batch}-{n}",
+      call: "fulfill",
+    }))
+  }
+
+  if totals_of(admin, "loop").broken != 50_000 { panic("the violations weren't all counted") }
+  report(gateway, [verify])
+  for _ in 0..600 {
+    totals = totals_of(admin, "loop")
+    if totals.broken != 0 { panic("the merchant is still blamed") }
+    if totals.kept == 50_000 { return }
+    _ = tasks.sleep(100ms)
+  }
+
+  panic("the revision didn't finish")
+}
+
+// Every event has the longest names, and opens a case under every expectation.
+fn send_largest_report(admin: web.Client, gateway: web.Client) {
+  for n in 1..max_expectations { define(admin, "step-{n}", "fulfill") }
+  report(gateway, List.filled_by(max_events, n => Event {
+    id: n.zero_pad(200),
+    merchant: n.zero_pad(64),
+    payment: n.zero_pad(200),
+    call: "fulfill",
+    at: new_year,
+  }))
+}
+
+fn main() {
+  url = settings.url("URL") else panic("URL isn't set")
+  var admin = web.Client { site: web.site(url), timeout: 60s }, server = start()
+  var gateway = copy admin
+  token = admin.post_json<Session>("/login", `{"name":"admin","password":"a long password"}`).token
+  admin.auth = web.bearer_from_secret(copy token, url)
+  _ = admin.post("/gateways", :json(`{"name":"lagos"}`))
+  key = admin.post_json<Issued>("/gateways/lagos/keys", `{"label":"test"}`).key
+  gateway.auth = web.bearer_from_secret(copy key, url)
+
+  reuse_one_reference(admin, gateway)
+  send_largest_report(admin, gateway)
+
+  _ = exec.stop(server, :kill, 0s)
+  server = start()
+  all_broken = Totals { triggered: max_expectations, kept: 0, broken: max_expectations, pending: 0 }
+  page = admin.get_json<Merchants>("/merchants?limit=100").merchants
+  if page.size != 100 or page.any(line => line.totals != all_broken) { panic("a case is lost") }
+  if totals_of(admin, 499.zero_pad(64)) != all_broken { panic("the last case is lost") }
+
+  if exec.stop(server, :term, 30s) is not :exited(0) { panic("the server didn't stop cleanly") }
+}
