@@ -20,6 +20,24 @@ The spec is a brief, so these were decided here. Each says what the service does
 2. I'm not blamed for a missing call until every gateway has reported past its deadline.
 3. Every example that I'm shown is enough to demonstrate its violation.
 4. My totals depend on what happened, and not on the order in which it was reported, or how often.
-5. I'm never told that my fix has held if I've made the mistake since.
+5. I'm never told that my fix has held if the reports show that I've made the mistake since.
 6. No other merchant can see my totals or my payments.
 7. An event that the service has acknowledged is never lost or changed.
+
+## Other rules that a user would notice
+- An event is known by its gateway and its `id`. A repeat is ignored, and a different event under the
+  same id gets 409. If two gateways report one call, that's two events.
+- A payment is known by its merchant and its reference. Names and references are compared exactly.
+- A name has 1 to 64 letters, digits or `_-.:`, and can't begin with a dot. An event's id and a
+  payment's reference have 1 to 200 bytes, and a pattern's seconds go up to 366 days.
+- Times are kept to the microsecond. One that's over five minutes ahead, or not after the start of
+  1970, gets 400. A `reported_to` that's less far ahead counts only up to now.
+- A gateway's progress never goes back. To undo a wrong `reported_to`, retire it and add it again.
+  Its keys end, and its events stay.
+- A merchant needs no registering. Its routes give 404 `no_events` until its first event.
+- `is_catching_up` means that some stored events aren't in those totals yet, and no fix is `held`
+  meanwhile. That happens for a new expectation, and when one late call answers over a thousand
+  cases. In the second, that merchant's missing calls under that expectation are pending till it ends.
+- An expectation can't be edited. Removing it deletes its cases and fixes.
+- A new fix replaces the last one, and changes no totals.
+- A key keeps working after the engineer who issued it is removed. Its list says who that was.

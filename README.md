@@ -1,4 +1,103 @@
 # Integration Mistakes by Merchant
 
-An HTTP service that checks streams of payment calls against expected orderings and deadlines, and
-totals each merchant's violations with a short example of each.
+An HTTP service that checks streams of payment calls against expected orderings and deadlines.
+Gateways report events, engineers define expectations, and each merchant sees its kept, broken and
+pending totals, the events that prove each violation, and whether a fix has held.
+
+## Running it
+
+    stet build
+    ADMIN_NAME=admin ADMIN_PASSWORD='a long password' tmp/main
+
+It listens on `HOST` and `PORT` (127.0.0.1:8080), and keeps its data in the folder `DATA` (data/).
+The two `ADMIN_` settings add the first engineer, who can add others. Then, in another shell:
+
+```sh
+api() { curl -s -X "$2" "127.0.0.1:8080$3" -H "Authorization: Bearer $1" ${4:+--json "$4"}; echo; }
+field() { sed "s/.*\"$1\":\"\([^\"]*\)\".*/\1/"; }
+
+admin=$(curl -s 127.0.0.1:8080/login --json '{"name": "admin", "password": "a long password"}' | field token)
+api $admin POST /gateways '{"name": "lagos"}'
+lagos=$(api $admin POST /gateways/lagos/keys '{}' | field key)
+buka=$(api $admin POST /merchants/buka/keys '{}' | field key)
+id=$(api $admin POST /expectations '{"title": "Acknowledge within a minute",
+  "pattern": {"type": "within", "call": "ack", "trigger": "webhook", "seconds": 60}}' | field id)
+
+api $lagos POST /reports '{"reported_to": "2026-12-01T10:00:00Z", "events": [
+  {"id": "1", "merchant": "buka", "payment": "p1", "call": "webhook", "at": "2026-12-01T09:00:00Z"},
+  {"id": "2", "merchant": "buka", "payment": "p1", "call": "ack", "at": "2026-12-01T09:01:15Z"},
+  {"id": "3", "merchant": "buka", "payment": "p2", "call": "webhook", "at": "2026-12-01T09:40:00Z"},
+  {"id": "4", "merchant": "buka", "payment": "p2", "call": "ack", "at": "2026-12-01T09:40:02Z"}]}'
+
+api $buka GET /merchants/buka  # 1 kept, and 1 broken: "There was no ack within 60s of webhook. …"
+api $buka PUT /merchants/buka/expectations/$id/fix '{"at": "2026-12-01T09:30:00Z"}'  # "held"
+```
+
+## How cases are judged
+
+An expectation applies to every merchant, and to payments from before it was defined. Its `trigger`
+call opens a *case*, which looks for its `call` among the same payment's events, from any gateway.
+
+| `type` | Example | A case for | Deadline | If the call is found | If it isn't |
+|-|-|-|-|-|-|
+| `before` | verify before fulfilling | each trigger | the trigger | kept | broken |
+| `within` | acknowledge within a minute | each trigger | `seconds` later | kept | broken |
+| `never_after` | never retry after success | a payment's first trigger | `quiet_seconds` later | broken, even after the deadline | kept |
+
+A call that's found decides its case at once. Otherwise the case is pending until every gateway has
+reported past the deadline. A tie goes to the merchant: a required call at the very instant of the
+trigger or the deadline is in time, and a forbidden one at the instant of the trigger isn't after it.
+
+A gateway's `reported_to` means "I've sent every event from before this time". So it should send one
+only when those events are in the same report or have been acknowledged, and keep sending it while
+it's idle. A report is saved whole or not at all, and is safe to repeat.
+
+A fix has `relapsed` if a case that was triggered since it is broken, or a forbidden call has been
+made since. Failing that, it has `held` once such a case is kept and every gateway has reported past
+its deadline, and until then it's `unproven`. So `held` speaks for the time up to the summary's
+`all_gateways_reported_to`.
+
+## Routes
+
+Send a session's token or an API key as `Authorization: Bearer …`. Times are RFC 3339. Lists that
+have a `next` take it back as `?from=`, with a `limit` of up to 100.
+
+| Who | Route | Body |
+|-|-|-|
+| Anyone | `POST /login`, `GET /healthz` | `name`, `password` |
+| Admin | `GET`, `POST /engineers`, `DELETE /engineers/:id` | `name`, `password` |
+| Engineer | `PUT /password`, `POST /logout` | `old_password`, `password` |
+| Engineer | `GET`, `POST /gateways`, `DELETE /gateways/:name` | `name` |
+| Engineer | `GET`, `POST /gateways/:name/keys`, `DELETE …/keys/:id`, and the same under `/merchants/:name` | `label` if you like, and your `password` from ten minutes after logging in |
+| Engineer | `GET`, `POST /expectations`, `DELETE /expectations/:id` | `title`, `pattern` |
+| Engineer | `GET /merchants`: everyone's totals | |
+| Gateway | `POST /reports` | `events`, `reported_to`, or both |
+| That merchant, or an engineer | `GET /merchants/:merchant`: totals, the latest example and the fix, for each expectation | |
+| The same | `GET /merchants/:merchant/expectations/:id/violations`: newest first | |
+| The same | `PUT /merchants/:merchant/expectations/:id/fix` | `at`, which is now if it's left out |
+
+There can be 1,000 gateways, 50 expectations, and 500 events in a report. A payment can have any
+number of events.
+
+## What's proved, and what's tested
+
+Proved, for whatever events a case is judged on:
+- Its verdict is exactly the one in the table above. A missing call is a violation only once every
+  gateway in service has reported past the deadline, and no event that a gateway still owes could
+  then clear it.
+- There's evidence for it just when it's broken. The evidence shows the violation by itself, uses
+  only those events, and leaves out none that would clear the merchant.
+- If it was triggered since a fix, or has a forbidden call since, it's in the range of cases that the
+  fix is judged by. A count with a broken case in it never gives `held`.
+
+Also proved:
+- Kept, broken and pending add up to the cases, each counted under its own verdict, provided that
+  the indexes count correctly. The sum is also checked against the stored cases on every read of a
+  merchant's totals.
+- No route or job changes or removes an event, or takes a gateway's progress back or into the future.
+
+Only tested:
+- Finding the events to judge a case on, opening the right cases, keeping them up to date and
+  counting them. These are compared with a plain model, on events that arrive in any order.
+- The sentence that comes with an example.
+- That merchants are kept apart, and that acknowledged reports survive crashes and disk faults.
