@@ -33,13 +33,14 @@ Merchants is Json { writes_null = true }
 fn list(_engineer: SignedIn<Text>, request: Request, wanted: PageWanted) -> Merchants {
   database.read(request, state => {
     (horizon, expected) = (state.horizon(), state.in_force())
-    page = state.merchants.all().page<MerchantLine>(wanted.from, wanted.limit, (merchant, _) => {
+    page = state.merchants.all().page<Text>(wanted.from, wanted.limit, (merchant, _) => merchant)
+    merchants = page.items.map(merchant => {
       parts =
         expected.map(((id, it)) => totals.count(state, Scope(state, id, it, merchant, horizon)))
       MerchantLine { merchant, totals: Totals.sum(parts) }
     })
 
-    Merchants { merchants: page.items, next: page.next }
+    Merchants { merchants, next: page.next }
   })
 }
 

@@ -1,6 +1,6 @@
 // What each of a merchant's figures is about.
 import ./patterns { Pattern }
-import ./state { Expectation, State }
+import ./state { Expectation, RevisionKey, State }
 import ./verdicts { Horizon }
 
 // One merchant's cases under the expectation `id`, and the horizon that they're read at.
@@ -19,10 +19,20 @@ pub fn Scope.new(
   merchant: Str,
   horizon: Horizon,
 ) -> Scope {
-  claim result.horizon == horizon or result.horizon.reported_to is none
+  // It's passed in only so that one reply doesn't walk the gateways for each of its scopes.
+  proved require horizon == state.horizon()
+
+  spec has_revision = any key: RevisionKey {
+    key.0 == id and key.1 == merchant and state.revisions.row(key) is not none
+  }
+
+  claim result.id == id and result.merchant == merchant and result.pattern == expectation.pattern
+  claim result.is_catching_up == (has_revision or expectation.phase is :catching_up(_))
 
   // While a revision is unfinished, a call that looks missing may not be, so no deadline counts as
   // passed.
+  claim if has_revision { result.horizon.reported_to is none } else { result.horizon == horizon }
+
   is_revising = state.revisions.count_under((id, merchant)) > 0
   Scope {
     id,
