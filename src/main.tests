@@ -152,6 +152,29 @@ test "a receipt counts repeated and late events, and progress never goes back" w
   })
 }
 
+test "a report speaks only for the gateway that sent it" with scenarios {
+  with_server(() => {
+    admin = log_in("admin")
+    (lagos, abuja) = (add_gateway(admin, "lagos"), add_gateway(admin, "abuja"))
+    verify = call("p1", "verify", 0)
+    _ = report(lagos, [verify], second(60))
+    expect report(abuja, [NewEvent { ..verify, call: "fulfill" }]).int_at("added") == 1
+    expect admin.get("/gateways").json_at("gateways")
+      == `[{"name":"abuja","reported_to":null},`
+        + `{"name":"lagos","reported_to":"2027-01-01T00:01:00.000Z"}]`
+  })
+}
+
+test "an id that comes twice in one report is a repeat, or else refused" with scenarios {
+  with_server(() => {
+    lagos = add_gateway(log_in("admin"), "lagos")
+    verify = call("p1", "verify", 0)
+    expect report(lagos, [verify, NewEvent { ..verify, at: verify.at + 1us }]).status() == 409
+    expect report(lagos, [verify, verify]).body
+      == `{"added":1,"late":0,"duplicates":1,"reported_to":null}`
+  })
+}
+
 test "a report with one bad event saves nothing" with scenarios {
   with_server(() => {
     lagos = add_gateway(log_in("admin"), "lagos")

@@ -6,10 +6,10 @@ import server/jobs
 import server/verbs { Verbs }
 import ./access { Reporter }
 import ./cases
-import ./clocks
+import ./clocks { is_plausible }
 import ./names { Name, Reference }
 import ./patterns { Event }
-import ./state { database, EventKey, EventRow, Merchant, State }
+import ./state { database, EventKey, EventRow, Events, Gateway, is_stored, Merchant, State }
 
 const max_events = 500
 
@@ -58,32 +58,33 @@ pub fn accept(
   now: Moment,
   spare_revisions: Size = revisions_per_change,
 ) -> Receipt {
-  var gateway = error.found(state.gateways.get(name))
-  var receipt = Receipt { reported_to: gateway.reported_to }
-  var added = List<Event>()
-  for index, new in report.events {
-    invariant every key: EventKey {
-      if (old state).events.row(key) is some(earlier) { state.events.row(key) == earlier }
-    }
-
-    clocks.check_time("events[{index}].at", new.at, now)
-    row = EventRow { merchant: new.merchant, payment: new.payment, call: new.call, at: new.at }
-    if state.events.get((name, new.id)) is some(stored) {
-      if stored != row {
-        reused = error.conflict("A different event already has that id.", code: "id_reused")
-        fail error.with_field(reused, "events[{index}].id")
-      }
-
-      receipt.duplicates += 1
-      continue
-    }
-
-    state.events.insert((name, new.id), row)
-    added.push(row.with_key((name, new.id)))
-    if gateway.reported_to is some(reached) and new.at < reached { receipt.late += 1 }
+  claim succeeds == is_acceptable(old state, name, report, now)
+  claim if succeeds {
+    has_stored(state.events, old state.events, name, report.events)
   }
 
-  receipt.added = added.size
+  // Only the reporter's progress moves, and only to where it says.
+  claim if succeeds { state.gateways.differs_only_at(old state.gateways, name) }
+  claim if succeeds {
+    reached = (old state).gateways.row(name)?.reported_to
+    state.gateways.row(name) == Gateway { reported_to: result.reported_to }
+      and result.reported_to
+        == if report.reported_to is some(claimed) {
+          some(advance(reached, claimed, now))
+        } else {
+          reached
+        }
+  }
+
+  var gateway = error.found(state.gateways.get(name))
+  added = add_events(edit state.events, name, report.events, now)
+  var receipt = Receipt {
+    added: added.size,
+    late: added.count(event => gateway.reported_to is some(reached) and event.at < reached),
+    duplicates: report.events.size - added.size,
+    reported_to: gateway.reported_to,
+  }
+
   for merchant in Set.of(added.map(event => event.merchant)) {
     if not state.merchants.has(merchant) {
       state.merchants.insert(merchant, Merchant { first_reported_at: now })
@@ -102,12 +103,83 @@ pub fn accept(
   receipt
 }
 
+// Stores the events that aren't repeats, and returns those.
+fn add_events(edit events: Events, gateway: Name, sent: [NewEvent], now: Moment) -> List<Event> {
+  claim succeeds == are_acceptable(old events, gateway, sent, now)
+  claim if succeeds { has_stored(events, old events, gateway, sent) }
+  claim if succeeds { are_the_additions(result, events, old events) }
+  claim events.has_same_origin(old events)
+
+  var added = List<Event>()
+  for index, new in sent {
+    invariant are_acceptable(old events, gateway, sent[..index], now)
+    invariant has_stored(events, old events, gateway, sent[..index])
+    invariant are_the_additions(added, events, old events)
+
+    clocks.check_time("events[{index}].at", new.at, now)
+    row = EventRow { merchant: new.merchant, payment: new.payment, call: new.call, at: new.at }
+    if events.get((gateway, new.id)) is some(stored) {
+      if stored == row { continue }
+      reused = error.conflict("A different event already has that id.", code: "id_reused")
+      fail error.with_field(reused, "events[{index}].id")
+    }
+
+    events.insert((gateway, new.id), row)
+    added.push(row.with_key((gateway, new.id)))
+  }
+
+  added
+}
+
 // Reports can overtake each other, so an older one changes nothing. A clock that's a little fast
 // only counts up to now, since merchants may still have time to act.
 fn advance(reached: Moment?, claimed: Moment, now: Moment) -> Moment {
-  claim result <= claimed or result == reached
-  claim result <= now or result == reached
+  claim result >= min(claimed, now) and if reached is some(earlier) { result >= earlier }
+  claim result == min(claimed, now) or result == reached
 
   vouched = min(claimed, now)
   max(reached else vouched, vouched)
+}
+
+// ## What a report means, for claims
+
+// A report is refused only for a gateway that's not in service, a time that can't be right, or an
+// id that stands for two different events.
+spec fn is_acceptable(state: State, gateway: Name, report: Report, now: Moment) -> Bool {
+  state.gateways.row(gateway) is not none
+    and are_acceptable(state.events, gateway, report.events, now)
+    and if report.reported_to is some(claimed) { is_plausible(claimed, now) }
+}
+
+spec fn are_acceptable(events: Events, gateway: Name, sent: [NewEvent], now: Moment) -> Bool {
+  every new in sent {
+    is_plausible(new.at, now)
+      and if events.row((gateway, new.id)) is some(row) { new.is_told_by(row) }
+      and every other in sent { other.id != new.id or other == new }
+  }
+}
+
+// Each event that was sent is stored as it was sent, under this gateway's name, and nothing else
+// has changed.
+spec fn has_stored(events: Events, before: Events, gateway: Name, sent: [NewEvent]) -> Bool {
+  (every new in sent {
+    events.row((gateway, new.id)) is some(row) and new.is_told_by(row)
+  })
+    and every key: EventKey {
+      events.row(key) == before.row(key)
+        or (before.row(key) is none and key.0 == gateway and sent.any(new => new.id == key.1))
+    }
+}
+
+spec fn are_the_additions(added: [Event], events: Events, before: Events) -> Bool {
+  (every event in added {
+    is_stored(events, event) and before.row((event.gateway, event.id)) is none
+  })
+    and every key: EventKey {
+      if before.row(key) is none and events.row(key) is some(row) { added.has(row.with_key(key)) }
+    }
+}
+
+spec fn NewEvent.is_told_by(self, row: EventRow) -> Bool {
+  row.merchant == @merchant and row.payment == @payment and row.call == @call and row.at == @at
 }

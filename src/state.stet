@@ -27,6 +27,14 @@ pub EventIndexes is store.Indexes<EventKey, EventRow> {
   }
 }
 
+pub type Events<In: store.Place<EventRow> = store.OnDisk> =
+  store.Table<EventKey, EventRow, In, EventIndexes>
+
+pub spec fn is_stored<In: store.Place<EventRow>>(events: Events<In>, event: Event) -> Bool {
+  key: EventKey = (event.gateway, event.id)
+  events.row(key) is some(row) and row.with_key(key) == event
+}
+
 // A merchant is known by the name that gateways use, from its first event on.
 pub data Merchant { first_reported_at: Moment }
 
