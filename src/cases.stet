@@ -34,7 +34,7 @@ pub fn revise_more(edit state: State, key: RevisionKey, now: Moment, limit: Int)
   revision = state.revisions.get(key) else panic("a row that's due is there")
   (id, _, gateway, event_id) = key
   expectation = state.expectation_in_force(id) else return state.revisions.remove(key)
-  event = timeline.event_at(state, (gateway, event_id))
+  event = timeline.event_at(state.events, (gateway, event_id))
   (_, is_done) = revise(edit state, id, expectation.pattern, event, limit)
   if is_done { return state.revisions.remove(key) }
 
@@ -79,7 +79,7 @@ fn judge_for(edit state: State, id: Str, pattern: Pattern, event: Event) {
 
   // Only a payment's first trigger has a case here, or one forbidden call would count against every
   // trigger before it. A late event can take over as the first.
-  first = timeline.first(state, event, pattern.trigger()) else return
+  first = timeline.first(state.events, event, pattern.trigger()) else return
   for key in state.cases.all().under((id, event.merchant, event.payment)).keys() {
     if key != key_of(id, first) { state.cases.remove(key) }
   }
@@ -98,14 +98,14 @@ fn revise(edit state: State, id: Str, pattern: Pattern, call: Event, limit: Int)
 
   keys = missing.from((id, merchant, payment, call.at)).limit(limit + 1).keys()
   for (_, _, _, gateway, event_id) in keys.first_items(limit) {
-    judge(edit state, id, pattern, timeline.event_at(state, (gateway, event_id)))
+    judge(edit state, id, pattern, timeline.event_at(state.events, (gateway, event_id)))
   }
 
   (min(keys.size, limit), keys.size <= limit)
 }
 
 fn judge(edit state: State, id: Str, pattern: Pattern, trigger: Event) {
-  case = verdicts.judge(pattern, trigger, timeline.candidates(state, pattern, trigger))
+  case = verdicts.judge(pattern, trigger, timeline.candidates(state.events, pattern, trigger))
   state.cases.put(key_of(id, trigger), case)
 }
 

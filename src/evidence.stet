@@ -59,7 +59,7 @@ pub fn Evidence.sentence(self) -> Text {
 }
 
 // Whether someone who has only the evidence and the pattern can see that it was broken.
-spec fn demonstrates(evidence: Evidence, pattern: Pattern) -> Bool {
+pub spec fn demonstrates(evidence: Evidence, pattern: Pattern) -> Bool {
   match (evidence, pattern) {
     (:forbidden_call(shown), :never_after(rule)) =>
       shown.trigger.call == rule.trigger and is_sought(pattern, shown.trigger, shown.offense)
@@ -83,7 +83,7 @@ spec fn shows_absence(shown: MissingCall, pattern: Pattern, trigger: Str, call: 
 }
 
 // Whether the evidence makes nothing up, and leaves out no event that would clear the merchant.
-spec fn is_truthful(
+pub spec fn is_truthful(
   evidence: Evidence,
   pattern: Pattern,
   trigger: Event,

@@ -13,6 +13,7 @@ import server/saved_state_disk
 import ./accounts
 import ./expectations
 import ./gateways
+import ./in_memory
 import ./keys
 import ./merchants
 import ./reports

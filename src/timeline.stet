@@ -1,36 +1,157 @@
 // Looks up a payment's events. No lookup reads them all, since a merchant who reuses one reference,
 // or retries in a loop, can give a single payment any number of them.
-import ./patterns { Event, Pattern }
-import ./state { EventKey, State }
+//
+// The prover knows what a walk of an index finds only for a table in memory. So these functions
+// take a table in either place, and src/in_memory.stet has them proved for one that's in memory.
+import server/store
+import ./patterns { Event, Pattern, is_past_deadline, is_sought }
+import ./state { EventKey, EventRow, Events, is_stored }
 
-pub fn event_at(state: State, key: EventKey) -> Event {
-  row = state.events.get(key) else panic("an event is never removed")
+pub trait Place = store.Place<EventRow>
+
+pub fn event_at<In: Place>(events: Events<In>, key: EventKey) -> Event {
+  claim is_stored(events, result) and (result.gateway, result.id) == key
+
+  row = events.get(key) else panic("an event is never removed")
   row.with_key(key)
 }
 
 // Returns the earliest event that has this call, and is of the same payment as `event`.
-pub fn first(state: State, event: Event, call: Str) -> Event? {
-  calls = state.events.all_by(it => it.timeline).under((event.merchant, event.payment, call))
-  row = try calls.limit(1).first()
-  row.value().with_key(row.key())
+pub fn first<In: Place>(events: Events<In>, event: Event, call: Text) -> Event? {
+  claim if result is some(found) { is_stored(events, found) }
+  claim In.is_on_disk or if result is some(found) { is_call_of(found, event, call) }
+  claim In.is_on_disk or every other: Event {
+    if is_stored(events, other) and is_call_of(other, event, call) {
+      result is some(found) and found.at <= other.at
+    }
+  }
+
+  first_after(events, calls(event.merchant, event.payment, call), none).first()
 }
 
 // Returns the one event, if any, that a trigger's case has to look at. That's the latest call that
 // isn't too late. If it's too early, so are all the others.
-pub fn candidates(state: State, pattern: Pattern, trigger: Event) -> List<Event> {
-  (merchant, payment, call) = (trigger.merchant, trigger.payment, pattern.call())
-  var calls = state.events.all_by(it => it.timeline).under((merchant, payment, call))
-  if not pattern.forbids() {
-    calls = calls.through((merchant, payment, call, pattern.deadline(trigger.at)))
+pub fn candidates<In: Place>(events: Events<In>, pattern: Pattern, trigger: Event) -> List<Event> {
+  claim result.size <= 1 and every found in result { is_stored(events, found) }
+  claim In.is_on_disk or every other: Event {
+    if is_stored(events, other) and is_sought(pattern, trigger, other) {
+      result is [found] and is_sought(pattern, trigger, found) and found.at >= other.at
+    }
   }
 
-  calls.reversed().limit(1).map(row => row.value().with_key(row.key()))
+  (merchant, payment, call) = (trigger.merchant, trigger.payment, copy pattern.call())
+  group = calls(merchant, payment, call)
+  if pattern.forbids() { return last_through(events, group, group) }
+  last_through(events, group, calls_at(merchant, payment, call, pattern.deadline(trigger.at)))
 }
 
 // Returns the first call, if any, that came after the trigger's deadline.
-pub fn too_late(state: State, pattern: Pattern, trigger: Event) -> List<Event> {
-  (merchant, payment, call) = (trigger.merchant, trigger.payment, pattern.call())
-  calls = state.events.all_by(it => it.timeline).under((merchant, payment, call))
-  later = calls.after((merchant, payment, call, pattern.deadline(trigger.at)))
-  later.limit(1).map(row => row.value().with_key(row.key()))
+pub fn too_late<In: Place>(events: Events<In>, pattern: Pattern, trigger: Event) -> List<Event> {
+  claim every found in result { is_stored(events, found) }
+  claim In.is_on_disk or every other: Event {
+    if is_stored(events, other) and is_too_late(pattern, trigger, other) {
+      result is [found] and is_too_late(pattern, trigger, found) and found.at <= other.at
+    }
+  }
+
+  (merchant, payment, call) = (trigger.merchant, trigger.payment, copy pattern.call())
+  deadline = calls_at(merchant, payment, call, pattern.deadline(trigger.at))
+  first_after(events, calls(merchant, payment, call), deadline)
+}
+
+pub spec fn is_call_of(other: Event, event: Event, call: Str) -> Bool {
+  other.merchant == event.merchant and other.payment == event.payment and other.call == call
+}
+
+pub spec fn is_too_late(pattern: Pattern, trigger: Event, other: Event) -> Bool {
+  is_call_of(other, trigger, pattern.call()) and is_past_deadline(pattern, trigger, other.at)
+}
+
+// ## Walking the index
+// A bound is built in one function and used in another, since a proof that sees both gets lost in
+// the bytes of the keys.
+
+type Position = (Text, Text, Text, Moment)
+type Bound = store.Prefix<Position>
+
+// Returns the group's last event, if any, that doesn't come after `end`.
+fn last_through<In: Place>(events: Events<In>, group: Bound, end: Bound) -> List<Event> {
+  claim result.size <= 1 and every found in result { is_stored(events, found) }
+  claim In.is_on_disk or every found in result { is_in(group, found) and is_through(end, found) }
+  claim In.is_on_disk or every other: Event {
+    if is_stored(events, other) and is_in(group, other) and is_through(end, other) {
+      result is [found] and position_of(found) >= position_of(other)
+    }
+  }
+
+  walk = events.all_by(it => it.timeline).under(group).through(end)
+  walk.reversed().limit(1).to_list().map(((key, row)) => row.with_key(key))
+}
+
+// Returns the group's first event, if any, that comes after `start`.
+fn first_after<In: Place>(events: Events<In>, group: Bound, start: Bound?) -> List<Event> {
+  claim every found in result { is_stored(events, found) }
+  claim In.is_on_disk or every found in result { is_in(group, found) and is_after(start, found) }
+  claim In.is_on_disk or every other: Event {
+    if is_stored(events, other) and is_in(group, other) and is_after(start, other) {
+      result is [found] and position_of(found) <= position_of(other)
+    }
+  }
+
+  walk = events.all_by(it => it.timeline).under(group).after(start)
+  walk.limit(1).to_list().map(((key, row)) => row.with_key(key))
+}
+
+// All of a payment's calls of one kind.
+fn calls(merchant: Text, payment: Text, call: Text) -> Bound {
+  claim every other: Event {
+    is_in(result, other)
+      == (other.merchant == merchant and other.payment == payment and other.call == call)
+  } by {
+    groups_go_by_parts(merchant, payment, call, position_of(other))
+  }
+
+  (merchant, payment, call)
+}
+
+// Those of them that were made at this time.
+fn calls_at(merchant: Text, payment: Text, call: Text, time: Moment) -> Bound {
+  claim every other: Event {
+    if other.merchant == merchant and other.payment == payment and other.call == call {
+      is_through(result, other) == (other.at <= time)
+    }
+  } by {
+    bounds_go_by_time(merchant, payment, call, time, other.at)
+  }
+
+  (merchant, payment, call, time)
+}
+
+spec fn position_of(event: Event) -> Position {
+  (event.merchant, event.payment, event.call, event.at)
+}
+
+spec fn is_in(group: Bound, event: Event) -> Bool { group.covers(position_of(event)) }
+
+spec fn is_through(end: Bound, event: Event) -> Bool {
+  end.follows(position_of(event)) or is_in(end, event)
+}
+
+spec fn is_after(start: Bound?, event: Event) -> Bool {
+  if start is some(bound) { not is_through(bound, event) }
+}
+
+proof fn groups_go_by_parts(merchant: Text, payment: Text, call: Text, other: Position) {
+  claim {
+    group: Bound = (merchant, payment, call)
+    group.covers(other) == (other.0 == merchant and other.1 == payment and other.2 == call)
+  }
+}
+
+proof fn bounds_go_by_time(merchant: Text, payment: Text, call: Text, time: Moment, at: Moment) {
+  claim {
+    bound: Bound = (merchant, payment, call, time)
+    other: Position = (merchant, payment, call, at)
+    bound.follows(other) == (at < time) and bound.covers(other) == (at == time)
+  }
 }

@@ -2,9 +2,11 @@
 import json { Json }
 import server/store { Page }
 import ./evidence { Evidence }
+import ./patterns { Event, Pattern, is_sought }
 import ./scopes { Scope }
-import ./state { EventKey, State }
+import ./state { EventKey, Events, State, is_stored }
 import ./timeline
+import ./verdicts { Horizon }
 
 pub data Violation { payment: Text, summary: Text, evidence: Evidence }
 pub Violation is Json
@@ -18,7 +20,7 @@ pub fn page(state: State, scope: Scope, cursor: Str, limit: Int) -> Page<Violati
   }
 
   broken.reversed().page<Violation>(cursor, limit, ((_, _, _, gateway, event_id), _) => {
-    explain(state, scope, (gateway, event_id))
+    explain(state.events, scope, (gateway, event_id))
   })
 }
 
@@ -27,10 +29,29 @@ pub fn latest(state: State, scope: Scope) -> Violation? {
 }
 
 // The evidence comes from the events, and not from the stored case, so it can't be stale.
-fn explain(state: State, scope: Scope, key: EventKey) -> Violation {
-  (pattern, trigger) = (scope.pattern, timeline.event_at(state, key))
-  events = timeline.candidates(state, pattern, trigger) + timeline.too_late(state, pattern, trigger)
-  found = evidence.gather(pattern, trigger, events, scope.horizon)
+fn explain(events: Events, scope: Scope, key: EventKey) -> Violation {
+  trigger = timeline.event_at(events, key)
+  found = evidence_for(events, scope.pattern, trigger, scope.horizon)
     else panic("a case that's counted as broken has evidence")
   Violation { payment: trigger.payment, summary: found.sentence(), evidence: found }
+}
+
+// Returns none unless the trigger's case is broken.
+pub fn evidence_for<In: timeline.Place>(
+  events: Events<In>,
+  pattern: Pattern,
+  trigger: Event,
+  horizon: Horizon,
+) -> Evidence? {
+  spec has_match = any other: Event {
+    is_stored(events, other) and is_sought(pattern, trigger, other)
+  }
+
+  spec is_overdue = not has_match and horizon.has_passed(pattern.deadline(trigger.at))
+  claim In.is_on_disk
+    or (result is not none) == if pattern.forbids() { has_match } else { is_overdue }
+
+  nearest =
+    timeline.candidates(events, pattern, trigger) + timeline.too_late(events, pattern, trigger)
+  evidence.gather(pattern, trigger, nearest, horizon)
 }
