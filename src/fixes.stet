@@ -2,6 +2,7 @@
 import json { Json }
 import ./patterns { Event, Pattern, is_sought }
 import ./scopes { Scope }
+import ./selections { start }
 import ./state { State }
 import ./totals { Totals }
 import ./verdicts
@@ -17,25 +18,18 @@ pub Outcome is Json
 pub fn outcome(state: State, scope: Scope) -> Outcome? {
   fix = try state.fixes.get(scope.prefix())
   pattern = scope.pattern
-  (from_found, from_absent) = (start(pattern, fix.at, true), start(pattern, fix.at, false))
-  tally = totals.tally_from(state, scope, from_found, from_absent)
-  since = tally.totals(pattern, tally.found + tally.overdue + tally.waiting)
+  since = totals.count_since(state.cases, scope, fix.at)
 
   // A required call keeps its case at once, while a missing one waits for the slowest gateway. So
   // until a kept case's deadline has passed, the good news may just have come ahead of the bad.
   confirmed = if pattern.forbids() {
     since.kept
   } else {
-    kept = state.cases.all_by(it => it.found).from(scope.at(from_found))
+    kept = state.cases.all_by(it => it.found).from(scope.at(start(pattern, fix.at, true)))
     kept.before(scope.at(scope.horizon.bound())).count()
   }
 
   Outcome { at: fix.at, status: status(since.broken, confirmed, not scope.is_catching_up), since }
-}
-
-// The earliest `Case.at` of the cases that bear on a fix.
-fn start(pattern: Pattern, fixed_at: Moment, is_found: Bool) -> Moment {
-  if pattern.forbids() and is_found { fixed_at } else { pattern.deadline(fixed_at) }
 }
 
 // An expectation that's still catching up may not have reached a relapse yet.

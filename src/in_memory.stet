@@ -7,10 +7,15 @@
 import server/store { InMemory }
 import ./evidence { Evidence, demonstrates, is_truthful }
 import ./patterns { Event, Pattern }
-import ./state { Events, is_stored }
+import ./scopes { Scope }
+import ./selections { Selection, with_verdict }
+import ./state { CaseKey, Cases, Events, is_stored }
 import ./timeline { is_call_of }
-import ./verdicts { Horizon, judge }
+import ./totals { Totals }
+import ./verdicts { Horizon, Verdict, judge }
 import ./violations
+
+// ## Events
 
 spec fn lists_all(all: [Event], events: Events<InMemory>) -> Bool {
   every event: Event { all.has(event) == is_stored(events, event) }
@@ -54,4 +59,30 @@ pub proof fn first_is_the_earliest(events: Events<InMemory>, trigger: Event) {
   claim timeline.first(events, trigger, trigger.call) is some(first)
     and is_call_of(first, trigger, trigger.call)
     and first.at <= trigger.at
+}
+
+// ## Cases
+
+// A walk has every case of its selection, and no other.
+pub fn selected(cases: Cases<InMemory>, selection: Selection) -> List<CaseKey> {
+  claim every key in result { cases.row(key) is some(case) and selection.has(key, case) }
+  claim every key: CaseKey {
+    if cases.row(key) is some(case) and selection.has(key, case) { result.has(key) }
+  }
+
+  selection.walk(cases).keys()
+}
+
+// Each total is the store's count of the walk for that verdict. The store doesn't claim that such a
+// count is the number of rows in the walk, so that's only tested.
+pub fn counted(cases: Cases<InMemory>, scope: Scope, fixed_at: Moment?) -> Totals {
+  claim result.kept == with_verdict(scope, :kept, fixed_at).walk(cases).count()
+  claim result.broken == with_verdict(scope, :broken, fixed_at).walk(cases).count()
+  claim result.pending == with_verdict(scope, :pending, fixed_at).walk(cases).count()
+  claim if fixed_at is none {
+    result.triggered == cases.count_in(:under((scope.id, scope.merchant)))
+  }
+
+  time = fixed_at else return totals.count(cases, scope)
+  totals.count_since(cases, scope, time)
 }

@@ -35,8 +35,9 @@ fn list(_engineer: SignedIn<Text>, request: Request, wanted: PageWanted) -> Merc
     (horizon, expected) = (state.horizon(), state.in_force())
     page = state.merchants.all().page<Text>(wanted.from, wanted.limit, (merchant, _) => merchant)
     merchants = page.items.map(merchant => {
-      parts =
-        expected.map(((id, it)) => totals.count(state, Scope(state, id, it, merchant, horizon)))
+      parts = expected.map(
+        ((id, it)) => totals.count(state.cases, Scope(state, id, it, merchant, horizon))
+      )
       MerchantLine { merchant, totals: Totals.sum(parts) }
     })
 
@@ -85,7 +86,7 @@ pub fn summarize(state: State, merchant: Str) -> Summary {
         ..expectations.view(id, expectation),
         is_catching_up: scope.is_catching_up,
       },
-      totals: totals.count(state, scope),
+      totals: totals.count(state.cases, scope),
       example: violations.latest(state, scope),
       fix: fixes.outcome(state, scope),
     }

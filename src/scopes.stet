@@ -1,6 +1,6 @@
 // What each of a merchant's figures is about.
 import ./patterns { Pattern }
-import ./state { Expectation, RevisionKey, State }
+import ./state { CaseKey, Expectation, RevisionKey, State }
 import ./verdicts { Horizon }
 
 // One merchant's cases under the expectation `id`, and the horizon that they're read at.
@@ -48,3 +48,5 @@ pub fn Scope.prefix(self) -> (Text, Text) { (@id, @merchant) }
 
 // Their key at this time, in the index of found or of absent calls.
 pub fn Scope.at(self, time: Moment) -> (Text, Text, Moment) { (@id, @merchant, time) }
+
+pub spec fn Scope.has(self, key: CaseKey) -> Bool { key.0 == @id and key.1 == @merchant }

@@ -79,6 +79,8 @@ pub CaseIndexes is store.Indexes<CaseKey, Case> {
   }
 }
 
+pub type Cases<In: store.Place<Case> = store.OnDisk> = store.Table<CaseKey, Case, In, CaseIndexes>
+
 // The expectation's id and the merchant, and then the EventKey of a call that answers more cases
 // than its report had time to revise.
 pub type RevisionKey = (Text, Text, Name, Reference)

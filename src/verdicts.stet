@@ -28,14 +28,14 @@ pub fn Horizon.has_passed(self, time: Moment) -> Bool {
   @reported_to is some(reached) and reached > time
 }
 
-// For a walk of an index, the time that just the passed deadlines come before. Reports refuse an
-// event that's as old as the epoch.
-pub fn Horizon.bound(self) -> Moment {
-  claim every time: Moment {
-    if time >= Moment.epoch() { (time < result) == @has_passed(time) }
-  }
+// No Moment comes before this one.
+pub const earliest: Moment = Moment.checked_from_micros(-(1 << 59)) else panic("it's in range")
 
-  @reported_to else Moment.epoch()
+// For a walk of an index, the time that just the passed deadlines come before.
+pub fn Horizon.bound(self) -> Moment {
+  claim every time: Moment { (time < result) == @has_passed(time) }
+
+  @reported_to else earliest
 }
 
 // What a payment's events say about one trigger. `at` is the case's deadline, unless a forbidden

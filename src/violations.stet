@@ -1,9 +1,10 @@
 // Finds a merchant's broken cases, newest first, each with its evidence.
 import json { Json }
 import server/store { Page }
-import ./evidence { Evidence }
+import ./evidence { Evidence, demonstrates }
 import ./patterns { Event, Pattern, is_sought }
 import ./scopes { Scope }
+import ./selections
 import ./state { EventKey, Events, State, is_stored }
 import ./timeline
 import ./verdicts { Horizon }
@@ -12,25 +13,25 @@ pub data Violation { payment: Text, summary: Text, evidence: Evidence }
 pub Violation is Json
 
 pub fn page(state: State, scope: Scope, cursor: Str, limit: Int) -> Page<Violation> {
-  broken = if scope.pattern.forbids() {
-    state.cases.all_by(it => it.found).under(scope.prefix())
-  } else {
-    absent = state.cases.all_by(it => it.absent).under(scope.prefix())
-    absent.before(scope.at(scope.horizon.bound()))
-  }
+  claim every violation in result.items { is_sound(violation, state.events, scope) }
 
-  broken.reversed().page<Violation>(cursor, limit, ((_, _, _, gateway, event_id), _) => {
-    explain(state.events, scope, (gateway, event_id))
-  })
+  broken = selections.with_verdict(scope, :broken).walk(state.cases).reversed()
+  triggers = broken.page<EventKey>(cursor, limit, ((_, _, _, gateway, id), _) => (gateway, id))
+  Page { items: triggers.items.map(key => explain(state.events, scope, key)), next: triggers.next }
 }
 
 pub fn latest(state: State, scope: Scope) -> Violation? {
+  claim if result is some(violation) { is_sound(violation, state.events, scope) }
+
   page(state, scope, cursor: "", limit: 1).items.first()
 }
 
 // The evidence comes from the events, and not from the stored case, so it can't be stale.
 fn explain(events: Events, scope: Scope, key: EventKey) -> Violation {
+  claim is_sound(result, events, scope)
+
   trigger = timeline.event_at(events, key)
+  if trigger.merchant != scope.merchant { panic("a merchant's cases are about its own payments") }
   found = evidence_for(events, scope.pattern, trigger, scope.horizon)
     else panic("a case that's counted as broken has evidence")
   Violation { payment: trigger.payment, summary: found.sentence(), evidence: found }
@@ -54,4 +55,22 @@ pub fn evidence_for<In: timeline.Place>(
   nearest =
     timeline.candidates(events, pattern, trigger) + timeline.too_late(events, pattern, trigger)
   evidence.gather(pattern, trigger, nearest, horizon)
+}
+
+// Whether it demonstrates a violation, by stored events of that one payment of this merchant's.
+spec fn is_sound(violation: Violation, events: Events, scope: Scope) -> Bool {
+  shown: List<Event> = match violation.evidence {
+    :forbidden_call(it) => [it.trigger, it.offense]
+    :missing_call(it) => if it.too_late is some(late) { [it.trigger, late] } else { [it.trigger] }
+  }
+
+  demonstrates(violation.evidence, scope.pattern)
+    and every event in shown {
+      is_stored(events, event)
+        and event.merchant == scope.merchant
+        and event.payment == violation.payment
+    }
+    and if violation.evidence is :missing_call(it) {
+      scope.horizon.reported_to == it.all_gateways_reported_to
+    }
 }

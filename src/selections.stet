@@ -1,0 +1,122 @@
+// Picks out a merchant's cases by their verdict. A selection is a range of an index, so counting
+// one takes no longer for a million cases than for ten. Every total, violation and fix comes from
+// one.
+import server/store
+import ./patterns { Pattern }
+import ./scopes { Scope }
+import ./state { CaseKey, Cases }
+import ./verdicts { Case, Verdict, earliest }
+
+pub trait Place = store.Place<Case>
+
+type Position = (Text, Text, Moment)
+type Bound = store.Prefix<Position>
+
+// A range of the index of found calls, or of absent ones.
+pub type Selection { is_found: Bool, group: Bound, from: Bound, before: Bound? }
+
+// The scope's cases that have this verdict. With `fixed_at`, only those that bear on a fix that was
+// made then.
+pub fn with_verdict(scope: Scope, verdict: Verdict, fixed_at: Moment? = none) -> Selection {
+  claim every key: CaseKey {
+    every case: Case {
+      result.has(key, case)
+        == (scope.has(key)
+          and case.verdict(scope.pattern, scope.horizon) == verdict
+          and if fixed_at is some(time) { bears_on_fix(case, scope.pattern, time) })
+    }
+  }
+
+  is_found = verdict is not :pending and (verdict is :broken) == scope.pattern.forbids()
+  from = fixed_at.map(time => start(scope.pattern, time, is_found)) else earliest
+  if is_found { return between(scope, is_found, from, none) }
+
+  due_before = max(scope.horizon.bound(), from)
+  if verdict is :pending { return between(scope, is_found, due_before, none) }
+  between(scope, is_found, from, due_before)
+}
+
+// The earliest `Case.at` of the cases that bear on a fix.
+pub fn start(pattern: Pattern, fixed_at: Moment, is_found: Bool) -> Moment {
+  if pattern.forbids() and is_found { fixed_at } else { pattern.deadline(fixed_at) }
+}
+
+pub spec fn bears_on_fix(case: Case, pattern: Pattern, fixed_at: Moment) -> Bool {
+  case.at >= start(pattern, fixed_at, case.is_found)
+}
+
+// The selected cases, in the order of their times.
+pub fn Selection.walk<In: Place>(
+  self,
+  cases: Cases<In>,
+) -> store.Iter<CaseKey, Case, In, store.ByIndex<Position>> {
+  from cases
+
+  index = if @is_found { cases.all_by(it => it.found) } else { cases.all_by(it => it.absent) }
+  index.under(@group).from(@from).before(@before)
+}
+
+pub spec fn Selection.has(self, key: CaseKey, case: Case) -> Bool {
+  position: Position = (key.0, key.1, case.at)
+  case.is_found == @is_found
+    and @group.covers(position)
+    and not @from.follows(position)
+    and if @before is some(end) { end.follows(position) }
+}
+
+// ## Building a range
+// As in src/timeline.stet, only these last functions see what a bound is made of.
+
+fn between(scope: Scope, is_found: Bool, from: Moment, before: Moment?) -> Selection {
+  claim every key: CaseKey {
+    every case: Case {
+      result.has(key, case)
+        == (scope.has(key)
+          and case.is_found == is_found
+          and case.at >= from
+          and if before is some(end) { case.at < end })
+    }
+  }
+
+  (id, merchant) = (scope.id, scope.merchant)
+  Selection {
+    is_found,
+    group: cases_of(id, merchant),
+    from: cases_at(id, merchant, from),
+    before: if before is some(time) { some(cases_at(id, merchant, time)) } else { none },
+  }
+}
+
+fn cases_of(id: Text, merchant: Text) -> Bound {
+  claim every other: Position {
+    result.covers(other) == (other.0 == id and other.1 == merchant)
+  } by {
+    groups_go_by_parts(id, merchant, other)
+  }
+
+  (id, merchant)
+}
+
+fn cases_at(id: Text, merchant: Text, time: Moment) -> Bound {
+  claim every other: Position {
+    if other.0 == id and other.1 == merchant { result.follows(other) == (other.2 < time) }
+  } by {
+    bounds_go_by_time(id, merchant, time, other.2)
+  }
+
+  (id, merchant, time)
+}
+
+proof fn groups_go_by_parts(id: Text, merchant: Text, other: Position) {
+  claim {
+    group: Bound = (id, merchant)
+    group.covers(other) == (other.0 == id and other.1 == merchant)
+  }
+}
+
+proof fn bounds_go_by_time(id: Text, merchant: Text, time: Moment, at: Moment) {
+  claim {
+    bound: Bound = (id, merchant, time)
+    bound.follows((id, merchant, at)) == (at < time)
+  }
+}
