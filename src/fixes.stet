@@ -2,10 +2,10 @@
 import json { Json }
 import ./patterns { Event, Pattern, is_sought }
 import ./scopes { Scope }
-import ./selections { start }
-import ./state { State }
+import ./selections { Place, bears_on_fix }
+import ./state { CaseKey, Cases, Fix, State }
 import ./totals { Totals }
-import ./verdicts
+import ./verdicts { Case }
 
 pub type Status = unproven | held | relapsed
 
@@ -16,33 +16,50 @@ pub Outcome is Json
 
 // Returns none unless a fix has been declared.
 pub fn outcome(state: State, scope: Scope) -> Outcome? {
-  fix = try state.fixes.get(scope.prefix())
-  pattern = scope.pattern
-  since = totals.count_since(state.cases, scope, fix.at)
+  claim result?.at == state.fixes.row((scope.id, scope.merchant))?.at
 
-  // A required call keeps its case at once, while a missing one waits for the slowest gateway. So
-  // until a kept case's deadline has passed, the good news may just have come ahead of the bad.
-  confirmed = if pattern.forbids() {
-    since.kept
-  } else {
-    kept = state.cases.all_by(it => it.found).from(scope.at(start(pattern, fix.at, true)))
-    kept.before(scope.at(scope.horizon.bound())).count()
+  Fix { at } = try state.fixes.get(scope.prefix())
+  Outcome {
+    at,
+    status: status(state.cases, scope, at),
+    since: totals.count_since(state.cases, scope, at),
+  }
+}
+
+pub fn status<In: Place>(cases: Cases<In>, scope: Scope, fixed_at: Moment) -> Status {
+  spec has_relapsed = any key: CaseKey {
+    cases.row(key) is some(case) and scope.has(key) and is_relapse(case, scope, fixed_at)
   }
 
-  Outcome { at: fix.at, status: status(since.broken, confirmed, not scope.is_catching_up), since }
+  spec is_confirmed = any key: CaseKey {
+    cases.row(key) is some(case) and scope.has(key) and is_confirmation(case, scope, fixed_at)
+  }
+
+  claim In.is_on_disk or (result is :relapsed) == has_relapsed
+  claim In.is_on_disk
+    or (result is :held) == (is_confirmed and not has_relapsed and not scope.is_catching_up)
+
+  if selections.with_verdict(scope, :broken, fixed_at).finds_any(cases) { return :relapsed }
+
+  // An expectation that's still catching up may not have reached a relapse yet.
+  if scope.is_catching_up { return :unproven }
+  if selections.confirmed(scope, fixed_at).finds_any(cases) { :held } else { :unproven }
 }
 
-// An expectation that's still catching up may not have reached a relapse yet.
-fn status(broken: Int, confirmed: Int, has_caught_up: Bool) -> Status {
-  claim if result is :held { broken <= 0 and confirmed > 0 and has_caught_up }
-  claim (result is :relapsed) == (broken > 0)
-
-  if broken > 0 { :relapsed } else if confirmed > 0 and has_caught_up { :held } else { :unproven }
+spec fn is_relapse(case: Case, scope: Scope, fixed_at: Moment) -> Bool {
+  bears_on_fix(case, scope.pattern, fixed_at)
+    and case.verdict(scope.pattern, scope.horizon) == :broken
 }
 
-// Every case that's triggered since a fix is counted for it, and so is an older one in which a
-// forbidden call has been made since.
-pub proof fn no_relapse_is_left_out(
+spec fn is_confirmation(case: Case, scope: Scope, fixed_at: Moment) -> Bool {
+  bears_on_fix(case, scope.pattern, fixed_at)
+    and case.verdict(scope.pattern, scope.horizon) == :kept
+    and scope.horizon.has_passed(case.at)
+}
+
+// A case bears on a fix if it was triggered since, or a forbidden call has been made in it since.
+// No other does, so an old mistake is never taken for a relapse, nor an old success for a cure.
+pub proof fn just_what_came_since_is_counted(
   pattern: Pattern,
   trigger: Event,
   events: [Event],
@@ -52,7 +69,11 @@ pub proof fn no_relapse_is_left_out(
   spec has_offended_since = pattern is :never_after(_)
     and events.any(other => is_sought(pattern, trigger, other) and other.at >= fixed_at)
 
-  claim if trigger.at >= fixed_at or has_offended_since {
-    case.at >= start(pattern, fixed_at, case.is_found)
+  claim if trigger.at >= fixed_at or has_offended_since { bears_on_fix(case, pattern, fixed_at) }
+
+  // Deadlines stop growing at the last Moment, in 18,000 years. A fix in the future is refused.
+  spec is_before_year_10_000 = fixed_at.seconds() < 253_402_300_800
+  claim if is_before_year_10_000 and bears_on_fix(case, pattern, fixed_at) {
+    trigger.at >= fixed_at or has_offended_since
   }
 }

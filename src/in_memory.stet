@@ -6,6 +6,7 @@
 // has it proved for one in memory. That the store gives the same rows from disk is only tested.
 import server/store { InMemory }
 import ./evidence { Evidence, demonstrates, is_truthful }
+import ./fixes { Status }
 import ./patterns { Event, Pattern }
 import ./scopes { Scope }
 import ./selections { Selection, with_verdict }
@@ -85,4 +86,9 @@ pub fn counted(cases: Cases<InMemory>, scope: Scope, fixed_at: Moment?) -> Total
 
   time = fixed_at else return totals.count(cases, scope)
   totals.count_since(cases, scope, time)
+}
+
+// The claims are on `fixes.status`.
+pub fn status_of_fix(cases: Cases<InMemory>, scope: Scope, fixed_at: Moment) -> Status {
+  fixes.status(cases, scope, fixed_at)
 }

@@ -46,7 +46,4 @@ pub fn Scope.new(
 // How the keys of these cases begin, in their table and its indexes.
 pub fn Scope.prefix(self) -> (Text, Text) { (@id, @merchant) }
 
-// Their key at this time, in the index of found or of absent calls.
-pub fn Scope.at(self, time: Moment) -> (Text, Text, Moment) { (@id, @merchant, time) }
-
 pub spec fn Scope.has(self, key: CaseKey) -> Bool { key.0 == @id and key.1 == @merchant }

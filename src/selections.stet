@@ -36,8 +36,28 @@ pub fn with_verdict(scope: Scope, verdict: Verdict, fixed_at: Moment? = none) ->
   between(scope, is_found, from, due_before)
 }
 
+// The kept cases since a fix whose deadlines every gateway has reported past.
+//
+// A required call keeps its case at once, while a missing one waits for the slowest gateway. So
+// until a kept case's deadline has passed, the good news may just have come ahead of the bad.
+pub fn confirmed(scope: Scope, fixed_at: Moment) -> Selection {
+  claim every key: CaseKey {
+    every case: Case {
+      result.has(key, case)
+        == (scope.has(key)
+          and case.verdict(scope.pattern, scope.horizon) == :kept
+          and bears_on_fix(case, scope.pattern, fixed_at)
+          and scope.horizon.has_passed(case.at))
+    }
+  }
+
+  is_found = not scope.pattern.forbids()
+  from = start(scope.pattern, fixed_at, is_found)
+  between(scope, is_found, from, max(scope.horizon.bound(), from))
+}
+
 // The earliest `Case.at` of the cases that bear on a fix.
-pub fn start(pattern: Pattern, fixed_at: Moment, is_found: Bool) -> Moment {
+fn start(pattern: Pattern, fixed_at: Moment, is_found: Bool) -> Moment {
   if pattern.forbids() and is_found { fixed_at } else { pattern.deadline(fixed_at) }
 }
 
@@ -54,6 +74,13 @@ pub fn Selection.walk<In: Place>(
 
   index = if @is_found { cases.all_by(it => it.found) } else { cases.all_by(it => it.absent) }
   index.under(@group).from(@from).before(@before)
+}
+
+pub fn Selection.finds_any<In: Place>(self, cases: Cases<In>) -> Bool {
+  claim In.is_on_disk
+    or result == any key: CaseKey { cases.row(key) is some(case) and @has(key, case) }
+
+  not @walk(cases).limit(1).keys().is_empty()
 }
 
 pub spec fn Selection.has(self, key: CaseKey, case: Case) -> Bool {
