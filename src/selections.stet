@@ -2,6 +2,7 @@
 // one takes no longer for a million cases than for ten. Every total, violation and fix comes from
 // one.
 import server/store
+import ./bounds { ShortBound }
 import ./patterns { Pattern }
 import ./scopes { Scope }
 import ./state { CaseKey, Cases }
@@ -9,11 +10,8 @@ import ./verdicts { Case, Verdict, earliest }
 
 pub trait Place = store.Place<Case>
 
-type Position = (Text, Text, Moment)
-type Bound = store.Prefix<Position>
-
 // A range of the index of found calls, or of absent ones.
-pub type Selection { is_found: Bool, group: Bound, from: Bound, before: Bound? }
+pub type Selection { is_found: Bool, group: ShortBound, from: ShortBound, before: ShortBound? }
 
 // The scope's cases that have this verdict. With `fixed_at`, only those that bear on a fix that was
 // made then.
@@ -69,7 +67,7 @@ pub spec fn bears_on_fix(case: Case, pattern: Pattern, fixed_at: Moment) -> Bool
 pub fn Selection.walk<In: Place>(
   self,
   cases: Cases<In>,
-) -> store.Iter<CaseKey, Case, In, store.ByIndex<Position>> {
+) -> store.Iter<CaseKey, Case, In, store.ByIndex<bounds.Short>> {
   from cases
 
   index = if @is_found { cases.all_by(it => it.found) } else { cases.all_by(it => it.absent) }
@@ -84,15 +82,12 @@ pub fn Selection.finds_any<In: Place>(self, cases: Cases<In>) -> Bool {
 }
 
 pub spec fn Selection.has(self, key: CaseKey, case: Case) -> Bool {
-  position: Position = (key.0, key.1, case.at)
+  position: bounds.Short = (key.0, key.1, case.at)
   case.is_found == @is_found
     and @group.covers(position)
     and not @from.follows(position)
     and if @before is some(end) { end.follows(position) }
 }
-
-// ## Building a range
-// As in src/timeline.stet, only these last functions see what a bound is made of.
 
 fn between(scope: Scope, is_found: Bool, from: Moment, before: Moment?) -> Selection {
   claim every key: CaseKey {
@@ -108,42 +103,8 @@ fn between(scope: Scope, is_found: Bool, from: Moment, before: Moment?) -> Selec
   (id, merchant) = (scope.id, scope.merchant)
   Selection {
     is_found,
-    group: cases_of(id, merchant),
-    from: cases_at(id, merchant, from),
-    before: if before is some(time) { some(cases_at(id, merchant, time)) } else { none },
-  }
-}
-
-fn cases_of(id: Text, merchant: Text) -> Bound {
-  claim every other: Position {
-    result.covers(other) == (other.0 == id and other.1 == merchant)
-  } by {
-    groups_go_by_parts(id, merchant, other)
-  }
-
-  (id, merchant)
-}
-
-fn cases_at(id: Text, merchant: Text, time: Moment) -> Bound {
-  claim every other: Position {
-    if other.0 == id and other.1 == merchant { result.follows(other) == (other.2 < time) }
-  } by {
-    bounds_go_by_time(id, merchant, time, other.2)
-  }
-
-  (id, merchant, time)
-}
-
-proof fn groups_go_by_parts(id: Text, merchant: Text, other: Position) {
-  claim {
-    group: Bound = (id, merchant)
-    group.covers(other) == (other.0 == id and other.1 == merchant)
-  }
-}
-
-proof fn bounds_go_by_time(id: Text, merchant: Text, time: Moment, at: Moment) {
-  claim {
-    bound: Bound = (id, merchant, time)
-    bound.follows((id, merchant, at)) == (at < time)
+    group: bounds.short_group(id, merchant),
+    from: bounds.short_at(id, merchant, from),
+    before: if before is some(time) { some(bounds.short_at(id, merchant, time)) } else { none },
   }
 }

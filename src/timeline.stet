@@ -4,6 +4,7 @@
 // The prover knows what a walk of an index finds only for a table in memory. So these functions
 // take a table in either place, and src/in_memory.stet has them proved for one that's in memory.
 import server/store
+import ./bounds { LongBound }
 import ./patterns { Event, Pattern, is_past_deadline, is_sought }
 import ./state { EventKey, EventRow, Events, is_stored }
 
@@ -26,7 +27,7 @@ pub fn first<In: Place>(events: Events<In>, event: Event, call: Text) -> Event? 
     }
   }
 
-  first_after(events, calls(event.merchant, event.payment, call), none).first()
+  first_after(events, bounds.long_group(event.merchant, event.payment, call), none).first()
 }
 
 // Returns the one event, if any, that a trigger's case has to look at. That's the latest call that
@@ -40,9 +41,9 @@ pub fn candidates<In: Place>(events: Events<In>, pattern: Pattern, trigger: Even
   }
 
   (merchant, payment, call) = (trigger.merchant, trigger.payment, copy pattern.call())
-  group = calls(merchant, payment, call)
+  group = bounds.long_group(merchant, payment, call)
   if pattern.forbids() { return last_through(events, group, group) }
-  last_through(events, group, calls_at(merchant, payment, call, pattern.deadline(trigger.at)))
+  last_through(events, group, bounds.long_at(merchant, payment, call, pattern.deadline(trigger.at)))
 }
 
 // Returns the first call, if any, that came after the trigger's deadline.
@@ -55,8 +56,8 @@ pub fn too_late<In: Place>(events: Events<In>, pattern: Pattern, trigger: Event)
   }
 
   (merchant, payment, call) = (trigger.merchant, trigger.payment, copy pattern.call())
-  deadline = calls_at(merchant, payment, call, pattern.deadline(trigger.at))
-  first_after(events, calls(merchant, payment, call), deadline)
+  deadline = bounds.long_at(merchant, payment, call, pattern.deadline(trigger.at))
+  first_after(events, bounds.long_group(merchant, payment, call), deadline)
 }
 
 pub spec fn is_call_of(other: Event, event: Event, call: Str) -> Bool {
@@ -68,14 +69,9 @@ pub spec fn is_too_late(pattern: Pattern, trigger: Event, other: Event) -> Bool 
 }
 
 // ## Walking the index
-// A bound is built in one function and used in another, since a proof that sees both gets lost in
-// the bytes of the keys.
-
-type Position = (Text, Text, Text, Moment)
-type Bound = store.Prefix<Position>
 
 // Returns the group's last event, if any, that doesn't come after `end`.
-fn last_through<In: Place>(events: Events<In>, group: Bound, end: Bound) -> List<Event> {
+fn last_through<In: Place>(events: Events<In>, group: LongBound, end: LongBound) -> List<Event> {
   claim result.size <= 1 and every found in result { is_stored(events, found) }
   claim In.is_on_disk or every found in result { is_in(group, found) and is_through(end, found) }
   claim In.is_on_disk or every other: Event {
@@ -89,7 +85,7 @@ fn last_through<In: Place>(events: Events<In>, group: Bound, end: Bound) -> List
 }
 
 // Returns the group's first event, if any, that comes after `start`.
-fn first_after<In: Place>(events: Events<In>, group: Bound, start: Bound?) -> List<Event> {
+fn first_after<In: Place>(events: Events<In>, group: LongBound, start: LongBound?) -> List<Event> {
   claim every found in result { is_stored(events, found) }
   claim In.is_on_disk or every found in result { is_in(group, found) and is_after(start, found) }
   claim In.is_on_disk or every other: Event {
@@ -102,56 +98,16 @@ fn first_after<In: Place>(events: Events<In>, group: Bound, start: Bound?) -> Li
   walk.limit(1).to_list().map(((key, row)) => row.with_key(key))
 }
 
-// All of a payment's calls of one kind.
-fn calls(merchant: Text, payment: Text, call: Text) -> Bound {
-  claim every other: Event {
-    is_in(result, other)
-      == (other.merchant == merchant and other.payment == payment and other.call == call)
-  } by {
-    groups_go_by_parts(merchant, payment, call, position_of(other))
-  }
-
-  (merchant, payment, call)
-}
-
-// Those of them that were made at this time.
-fn calls_at(merchant: Text, payment: Text, call: Text, time: Moment) -> Bound {
-  claim every other: Event {
-    if other.merchant == merchant and other.payment == payment and other.call == call {
-      is_through(result, other) == (other.at <= time)
-    }
-  } by {
-    bounds_go_by_time(merchant, payment, call, time, other.at)
-  }
-
-  (merchant, payment, call, time)
-}
-
-spec fn position_of(event: Event) -> Position {
+spec fn position_of(event: Event) -> bounds.Long {
   (event.merchant, event.payment, event.call, event.at)
 }
 
-spec fn is_in(group: Bound, event: Event) -> Bool { group.covers(position_of(event)) }
+spec fn is_in(group: LongBound, event: Event) -> Bool { group.covers(position_of(event)) }
 
-spec fn is_through(end: Bound, event: Event) -> Bool {
+spec fn is_through(end: LongBound, event: Event) -> Bool {
   end.follows(position_of(event)) or is_in(end, event)
 }
 
-spec fn is_after(start: Bound?, event: Event) -> Bool {
+spec fn is_after(start: LongBound?, event: Event) -> Bool {
   if start is some(bound) { not is_through(bound, event) }
-}
-
-proof fn groups_go_by_parts(merchant: Text, payment: Text, call: Text, other: Position) {
-  claim {
-    group: Bound = (merchant, payment, call)
-    group.covers(other) == (other.0 == merchant and other.1 == payment and other.2 == call)
-  }
-}
-
-proof fn bounds_go_by_time(merchant: Text, payment: Text, call: Text, time: Moment, at: Moment) {
-  claim {
-    bound: Bound = (merchant, payment, call, time)
-    other: Position = (merchant, payment, call, at)
-    bound.follows(other) == (at < time) and bound.covers(other) == (at == time)
-  }
 }
