@@ -2,23 +2,26 @@
 //
 // A case is always judged afresh from the events, and never from its earlier state. So the order in
 // which events arrive doesn't matter, and following one twice does no harm.
-import ./patterns { Event, Pattern }
-import ./state { CaseKey, Expectation, Revision, RevisionKey, State }
+import ./judging
+import ./patterns { Event }
+import ./state { Expectation, Revision, RevisionKey, State, is_stored }
 import ./timeline
-import ./verdicts
 
 // Opens or revises the cases that these events bear on. They have to be stored already.
 //
 // One late call can answer any number of cases, and no report may be too slow to save. So beyond
 // one case for each event, this revises only `spare` in all, and leaves the rest to `revise_more`.
 pub fn follow(edit state: State, events: [Event], now: Moment, spare: Size) {
+  proved require every event in events { is_stored(state.events, event) }
+
   var left: Int = spare
   for (id, Expectation { pattern, .. }) in state.in_force() {
     for event in events {
       if event.call == pattern.trigger() or (event.call == pattern.call() and pattern.forbids()) {
-        judge_for(edit state, id, pattern, event)
+        judging.judge_for(edit state.cases, state.events, id, pattern, event)
       } else if event.call == pattern.call() {
-        (revised, is_done) = revise(edit state, id, pattern, event, 1 + left)
+        (revised, is_done) =
+          judging.revise(edit state.cases, state.events, id, pattern, event, 1 + left)
         left -= max(revised - 1, 0)
         if not is_done {
           key = (id, event.merchant, event.gateway, event.id)
@@ -35,7 +38,8 @@ pub fn revise_more(edit state: State, key: RevisionKey, now: Moment, limit: Int)
   (id, _, gateway, event_id) = key
   expectation = state.expectation_in_force(id) else return state.revisions.remove(key)
   event = timeline.event_at(state.events, (gateway, event_id))
-  (_, is_done) = revise(edit state, id, expectation.pattern, event, limit)
+  (_, is_done) =
+    judging.revise(edit state.cases, state.events, id, expectation.pattern, event, limit)
   if is_done { return state.revisions.remove(key) }
 
   state.revisions.put(key, Revision { step_at: next_step_at(revision.step_at, now) })
@@ -50,7 +54,13 @@ pub fn take_step(edit state: State, id: Str, now: Moment, limit: Int) {
       rows = state.events.all().after(reached).limit(limit).to_list()
       for (key, row) in rows {
         if row.call == expectation.pattern.trigger() {
-          judge_for(edit state, id, expectation.pattern, row.with_key(key))
+          judging.judge_for(
+            edit state.cases,
+            state.events,
+            id,
+            expectation.pattern,
+            row.with_key(key),
+          )
         }
       }
 
@@ -72,43 +82,3 @@ pub fn take_step(edit state: State, id: Str, now: Moment, limit: Int) {
 
 // A step only counts as done if its row's time changes.
 fn next_step_at(last: Moment, now: Moment) -> Moment { max(last, now) + 1ms }
-
-// Judges the one case that a trigger, or a forbidden call, bears on.
-fn judge_for(edit state: State, id: Str, pattern: Pattern, event: Event) {
-  if not pattern.forbids() { return judge(edit state, id, pattern, event) }
-
-  // Only a payment's first trigger has a case here, or one forbidden call would count against every
-  // trigger before it. A late event can take over as the first.
-  first = timeline.first(state.events, event, pattern.trigger()) else return
-  for key in state.cases.all().under((id, event.merchant, event.payment)).keys() {
-    if key != key_of(id, first) { state.cases.remove(key) }
-  }
-
-  judge(edit state, id, pattern, first)
-}
-
-// Revises up to `limit` of the cases that have been missing a call, and for which this one is in
-// time. Returns how many it revised, and whether that was all of them.
-fn revise(edit state: State, id: Str, pattern: Pattern, call: Event, limit: Int) -> (Int, Bool) {
-  (merchant, payment) = (call.merchant, call.payment)
-  var missing = state.cases.all_by(it => it.absent_by_payment).under((id, merchant, payment))
-  if pattern is :within(_) {
-    missing = missing.through((id, merchant, payment, pattern.deadline(call.at)))
-  }
-
-  keys = missing.from((id, merchant, payment, call.at)).limit(limit + 1).keys()
-  for (_, _, _, gateway, event_id) in keys.first_items(limit) {
-    judge(edit state, id, pattern, timeline.event_at(state.events, (gateway, event_id)))
-  }
-
-  (min(keys.size, limit), keys.size <= limit)
-}
-
-fn judge(edit state: State, id: Str, pattern: Pattern, trigger: Event) {
-  case = verdicts.judge(pattern, trigger, timeline.candidates(state.events, pattern, trigger))
-  state.cases.put(key_of(id, trigger), case)
-}
-
-fn key_of(id: Str, trigger: Event) -> CaseKey {
-  (id, trigger.merchant, trigger.payment, trigger.gateway, trigger.id)
-}

@@ -1,4 +1,5 @@
 import ./names { Name }
+import ./patterns { Pattern }
 import ./samples { ack_in_time, event, no_retry, second, verify_first }
 import ./state { EventRow, Expectation, Fix }
 import ./verdicts { Case }

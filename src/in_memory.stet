@@ -7,6 +7,7 @@
 import server/store { InMemory }
 import ./evidence { Evidence, demonstrates, is_truthful }
 import ./fixes { Status }
+import ./judging
 import ./patterns { Event, Pattern }
 import ./scopes { Scope }
 import ./selections { Selection, with_verdict }
@@ -91,4 +92,19 @@ pub fn counted(cases: Cases<InMemory>, scope: Scope, fixed_at: Moment?) -> Total
 // The claims are on `fixes.status`.
 pub fn status_of_fix(cases: Cases<InMemory>, scope: Scope, fixed_at: Moment) -> Status {
   fixes.status(cases, scope, fixed_at)
+}
+
+// The claims are on the two functions that this calls.
+pub fn judge_and_revise(
+  edit cases: Cases<InMemory>,
+  events: Events<InMemory>,
+  id: Text,
+  pattern: Pattern,
+  event: Event,
+  limit: Int,
+) {
+  proved require is_stored(events, event)
+
+  judging.judge_for(edit cases, events, id, pattern, event)
+  _ = judging.revise(edit cases, events, id, pattern, event, limit)
 }

@@ -1,0 +1,100 @@
+// What it means for the stored cases to be in step with the stored events. These are only for
+// claims.
+import ./patterns { Event, Pattern, is_sought }
+import ./selections
+import ./state { CaseKey, Cases, Events, is_stored }
+import ./timeline
+import ./verdicts { Case }
+
+// The stored event that the key names, if it's of that merchant and payment.
+pub spec fn trigger_of<E: timeline.Place>(key: CaseKey, events: Events<E>) -> Event? {
+  row = try events.row((key.3, key.4))
+  if row.merchant == key.1 and row.payment == key.2 { row.with_key((key.3, key.4)) } else { none }
+}
+
+// The case makes nothing up: a stored trigger opened it, and a call that it has found is stored
+// too.
+pub spec fn is_grounded<E: timeline.Place>(
+  key: CaseKey,
+  case: Case,
+  events: Events<E>,
+  pattern: Pattern,
+) -> Bool {
+  trigger = trigger_of(key, events) else return false
+  trigger.call == pattern.trigger()
+    and (case.at == pattern.deadline(trigger.at) or (case.is_found and pattern.forbids()))
+    and if case.is_found {
+      any other: Event {
+        is_stored(events, other)
+          and is_sought(pattern, trigger, other)
+          and if pattern.forbids() { case.at == other.at }
+      }
+    }
+}
+
+// The case has taken this event into account, if it's one that the case looks for.
+pub spec fn reflects<E: timeline.Place>(
+  key: CaseKey,
+  case: Case,
+  events: Events<E>,
+  pattern: Pattern,
+  event: Event,
+) -> Bool {
+  if trigger_of(key, events) is some(trigger) and is_sought(pattern, trigger, event) {
+    case.is_found and if pattern.forbids() { case.at >= event.at }
+  }
+}
+
+pub spec fn is_current<E: timeline.Place>(
+  key: CaseKey,
+  case: Case,
+  events: Events<E>,
+  pattern: Pattern,
+) -> Bool {
+  is_grounded(key, case, events, pattern) and every event: Event {
+    if is_stored(events, event) { reflects(key, case, events, pattern, event) }
+  }
+}
+
+// ## The same, of all the cases under the expectation `id`
+
+pub spec fn are_grounded<C: selections.Place, E: timeline.Place>(
+  cases: Cases<C>,
+  events: Events<E>,
+  id: Str,
+  pattern: Pattern,
+) -> Bool {
+  every key: CaseKey {
+    if key.0 == id and cases.row(key) is some(case) { is_grounded(key, case, events, pattern) }
+  }
+}
+
+pub spec fn reflect<C: selections.Place, E: timeline.Place>(
+  cases: Cases<C>,
+  events: Events<E>,
+  id: Str,
+  pattern: Pattern,
+  event: Event,
+  but_for: [CaseKey],
+) -> Bool {
+  every key: CaseKey {
+    if key.0 == id and cases.row(key) is some(case) {
+      reflects(key, case, events, pattern, event) or but_for.has(key)
+    }
+  }
+}
+
+// Each case that differs from `before` is under this expectation, and is current.
+pub spec fn are_rejudged<C: selections.Place, E: timeline.Place>(
+  cases: Cases<C>,
+  before: Cases<C>,
+  events: Events<E>,
+  id: Str,
+  pattern: Pattern,
+) -> Bool {
+  every key: CaseKey {
+    cases.row(key) == before.row(key)
+      or (key.0 == id
+        and if cases.row(key) is some(case) { is_current(key, case, events, pattern) })
+  }
+}
