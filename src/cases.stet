@@ -4,8 +4,7 @@
 // which events arrive doesn't matter, and following one twice does no harm.
 import ./judging
 import ./patterns { Event }
-import ./state { Expectation, Revision, RevisionKey, State, is_stored }
-import ./timeline
+import ./state { Expectation, RevisionKey, State, is_stored }
 
 // Opens or revises the cases that these events bear on. They have to be stored already.
 //
@@ -16,33 +15,25 @@ pub fn follow(edit state: State, events: [Event], now: Moment, spare: Size) {
 
   var left: Int = spare
   for (id, Expectation { pattern, .. }) in state.in_force() {
-    for event in events {
-      if event.call == pattern.trigger() or (event.call == pattern.call() and pattern.forbids()) {
-        judging.judge_for(edit state.cases, state.events, id, pattern, event)
-      } else if event.call == pattern.call() {
-        (revised, is_done) =
-          judging.revise(edit state.cases, state.events, id, pattern, event, 1 + left)
-        left -= max(revised - 1, 0)
-        if not is_done {
-          key = (id, event.merchant, event.gateway, event.id)
-          state.revisions.put(key, Revision { step_at: now })
-        }
-      }
-    }
+    left = judging.follow(
+      edit state.cases,
+      edit state.revisions,
+      state.events,
+      id,
+      pattern,
+      events,
+      now,
+      left,
+    )
   }
 }
 
 // Revises up to `limit` more of the cases that one event answers.
 pub fn revise_more(edit state: State, key: RevisionKey, now: Moment, limit: Int) {
   revision = state.revisions.get(key) else panic("a row that's due is there")
-  (id, _, gateway, event_id) = key
-  expectation = state.expectation_in_force(id) else return state.revisions.remove(key)
-  event = timeline.event_at(state.events, (gateway, event_id))
-  (_, is_done) =
-    judging.revise(edit state.cases, state.events, id, expectation.pattern, event, limit)
-  if is_done { return state.revisions.remove(key) }
-
-  state.revisions.put(key, Revision { step_at: next_step_at(revision.step_at, now) })
+  pattern = state.expectation_in_force(key.0)?.pattern else return state.revisions.remove(key)
+  step_at = next_step_at(revision.step_at, now)
+  judging.resume(edit state.cases, edit state.revisions, state.events, pattern, key, step_at, limit)
 }
 
 // Does the next part of an expectation's catching up or removal, which covers up to `limit` rows.

@@ -7,11 +7,13 @@
 import server/store { InMemory }
 import ./evidence { Evidence, demonstrates, is_truthful }
 import ./fixes { Status }
+import ./in_step { are_in_step, trigger_of }
 import ./judging
 import ./patterns { Event, Pattern }
+import ./reports
 import ./scopes { Scope }
 import ./selections { Selection, with_verdict }
-import ./state { CaseKey, Cases, Events, is_stored }
+import ./state { CaseKey, Cases, EventKey, Events, RevisionKey, Revisions, is_stored }
 import ./timeline { is_call_of }
 import ./totals { Totals }
 import ./verdicts { Horizon, Verdict, judge }
@@ -94,17 +96,83 @@ pub fn status_of_fix(cases: Cases<InMemory>, scope: Scope, fixed_at: Moment) -> 
   fixes.status(cases, scope, fixed_at)
 }
 
-// The claims are on the two functions that this calls.
-pub fn judge_and_revise(
+// ## Keeping the cases in step with the events
+// A new expectation has no cases, so they start out in step. These are the three steps that can
+// follow, each for one expectation.
+
+// A report stores some events, and they're followed.
+pub fn after_report(
   edit cases: Cases<InMemory>,
+  edit revisions: Revisions,
+  before: Events<InMemory>,
   events: Events<InMemory>,
   id: Text,
   pattern: Pattern,
-  event: Event,
+  added: [Event],
+  now: Moment,
+  spare: Int,
+) {
+  proved require are_in_step(cases, revisions, before, id, pattern, but_for: [])
+  proved require every key: EventKey {
+    before.row(key) is none or events.row(key) == before.row(key)
+  }
+
+  proved require reports.are_the_additions(added, events, before)
+  claim are_in_step(cases, revisions, events, id, pattern, but_for: [])
+
+  _ = judging.follow(edit cases, edit revisions, events, id, pattern, added, now, spare)
+}
+
+// A revision takes a step.
+pub fn after_revising(
+  edit cases: Cases<InMemory>,
+  edit revisions: Revisions,
+  events: Events<InMemory>,
+  pattern: Pattern,
+  key: RevisionKey,
+  step_at: Moment,
   limit: Int,
 ) {
-  proved require is_stored(events, event)
+  proved require are_in_step(cases, revisions, events, key.0, pattern, but_for: [])
+  claim are_in_step(cases, revisions, events, key.0, pattern, but_for: [])
 
-  judging.judge_for(edit cases, events, id, pattern, event)
-  _ = judging.revise(edit cases, events, id, pattern, event, limit)
+  judging.resume(edit cases, edit revisions, events, pattern, key, step_at, limit)
+}
+
+// An expectation that's catching up reaches an earlier trigger.
+pub fn after_catching_up(
+  edit cases: Cases<InMemory>,
+  revisions: Revisions,
+  events: Events<InMemory>,
+  id: Text,
+  pattern: Pattern,
+  trigger: Event,
+) {
+  proved require is_stored(events, trigger)
+  proved require are_in_step(cases, revisions, events, id, pattern, but_for: [])
+  claim are_in_step(cases, revisions, events, id, pattern, but_for: [])
+
+  judging.judge_for(edit cases, events, id, pattern, trigger)
+}
+
+// While they're in step, a stored case is the one that all of the stored events give, unless its
+// merchant has an unfinished revision. `Scope.new` then lets no deadline count as passed.
+pub proof fn a_stored_case_is_never_stale(
+  cases: Cases<InMemory>,
+  revisions: Revisions,
+  events: Events<InMemory>,
+  all: [Event],
+  pattern: Pattern,
+  key: CaseKey,
+) {
+  require lists_all(all, events), are_in_step(cases, revisions, events, key.0, pattern, but_for: [])
+  require every other: RevisionKey {
+    if other.0 == key.0 and other.1 == key.1 { revisions.row(other) is none }
+  }
+
+  claim if cases.row(key) is some(case) {
+    trigger_of(key, events) is some(trigger)
+      and trigger.call == pattern.trigger()
+      and case == judge(pattern, trigger, all)
+  }
 }

@@ -2,7 +2,7 @@
 // claims.
 import ./patterns { Event, Pattern, is_sought }
 import ./selections
-import ./state { CaseKey, Cases, Events, is_stored }
+import ./state { CaseKey, Cases, Events, Revisions, is_stored }
 import ./timeline
 import ./verdicts { Case }
 
@@ -96,5 +96,23 @@ pub spec fn are_rejudged<C: selections.Place, E: timeline.Place>(
     cases.row(key) == before.row(key)
       or (key.0 == id
         and if cases.row(key) is some(case) { is_current(key, case, events, pattern) })
+  }
+}
+
+// Every case is grounded, and has taken every stored event into account, apart from those that have
+// an unfinished revision.
+pub spec fn are_in_step<C: selections.Place, E: timeline.Place>(
+  cases: Cases<C>,
+  revisions: Revisions,
+  events: Events<E>,
+  id: Text,
+  pattern: Pattern,
+  but_for: [Event],
+) -> Bool {
+  are_grounded(cases, events, id, pattern) and every event: Event {
+    if is_stored(events, event) and not but_for.has(event) {
+      reflect(cases, events, id, pattern, event, but_for: [])
+        or revisions.row((id, event.merchant, event.gateway, event.id)) is not none
+    }
   }
 }

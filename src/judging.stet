@@ -1,12 +1,85 @@
 // Judges one expectation's cases afresh from the stored events. src/in_step.stet has the words that
 // the claims use.
 import ./bounds { LongBound }
-import ./in_step { are_grounded, are_rejudged, is_current, reflect }
+import ./in_step { are_grounded, are_in_step, are_rejudged, is_current, reflect }
 import ./patterns { Event, Pattern }
 import ./selections
-import ./state { CaseKey, Cases, Events, is_stored }
+import ./state { CaseKey, Cases, Events, Revision, RevisionKey, Revisions, is_stored }
 import ./timeline
 import ./verdicts
+
+// Opens or revises the cases that these new events bear on. Beyond one case for each event, it
+// revises only `spare`, and saves a revision for each call that answers more. Returns what's left
+// of `spare`.
+pub fn follow<C: selections.Place, E: timeline.Place>(
+  edit cases: Cases<C>,
+  edit revisions: Revisions,
+  events: Events<E>,
+  id: Text,
+  pattern: Pattern,
+  added: [Event],
+  now: Moment,
+  spare: Int,
+) -> Int {
+  proved require every event in added { is_stored(events, event) }
+
+  spec was_in_step = not (C.is_on_disk or E.is_on_disk)
+    and are_in_step(old cases, old revisions, events, id, pattern, but_for: added)
+  claim if was_in_step {
+    are_in_step(cases, revisions, events, id, pattern, but_for: [])
+  }
+
+  claim if was_in_step { are_rejudged(cases, old cases, events, id, pattern) }
+  claim every key: RevisionKey {
+    key.0 == id or revisions.row(key) == (old revisions).row(key)
+  }
+
+  var left = spare
+  for done, event in added {
+    invariant if was_in_step { are_rejudged(cases, old cases, events, id, pattern) }
+    invariant if was_in_step {
+      are_in_step(cases, revisions, events, id, pattern, but_for: added[done..])
+    }
+
+    if event.call == pattern.trigger() or (event.call == pattern.call() and pattern.forbids()) {
+      judge_for(edit cases, events, id, pattern, event)
+    } else if event.call == pattern.call() {
+      (revised, is_done) = revise(edit cases, events, id, pattern, event, 1 + left)
+      left -= max(revised - 1, 0)
+      if not is_done {
+        revisions.put((id, event.merchant, event.gateway, event.id), Revision { step_at: now })
+      }
+    }
+  }
+
+  left
+}
+
+// Does up to `limit` more cases of a revision. If that isn't all of them, it's due again at
+// `step_at`.
+pub fn resume<C: selections.Place, E: timeline.Place>(
+  edit cases: Cases<C>,
+  edit revisions: Revisions,
+  events: Events<E>,
+  pattern: Pattern,
+  key: RevisionKey,
+  step_at: Moment,
+  limit: Int,
+) {
+  spec was_in_step = not (C.is_on_disk or E.is_on_disk)
+    and are_in_step(old cases, old revisions, events, key.0, pattern, but_for: [])
+  claim if was_in_step {
+    are_in_step(cases, revisions, events, key.0, pattern, but_for: [])
+  }
+
+  claim if was_in_step { are_rejudged(cases, old cases, events, key.0, pattern) }
+  claim revisions.differs_only_at(old revisions, key)
+
+  (id, _, gateway, event_id) = key
+  call = timeline.event_at(events, (gateway, event_id))
+  (_, is_done) = revise(edit cases, events, id, pattern, call, limit)
+  if is_done { revisions.remove(key) } else { revisions.put(key, Revision { step_at }) }
+}
 
 // Judges the one case that a trigger, or a forbidden call, bears on.
 pub fn judge_for<C: selections.Place, E: timeline.Place>(
@@ -47,7 +120,7 @@ pub fn judge_for<C: selections.Place, E: timeline.Place>(
 
 // Revises up to `limit` of the cases that have been missing a call, and for which this one is in
 // time. Returns how many it revised, and whether that was all of them.
-pub fn revise<C: selections.Place, E: timeline.Place>(
+fn revise<C: selections.Place, E: timeline.Place>(
   edit cases: Cases<C>,
   events: Events<E>,
   id: Text,

@@ -10,6 +10,7 @@ import ./clocks { is_plausible }
 import ./names { Name, Reference }
 import ./patterns { Event }
 import ./state { database, EventKey, EventRow, Events, Gateway, is_stored, Merchant, State }
+import ./timeline
 
 const max_events = 500
 
@@ -171,7 +172,11 @@ spec fn has_stored(events: Events, before: Events, gateway: Name, sent: [NewEven
     }
 }
 
-spec fn are_the_additions(added: [Event], events: Events, before: Events) -> Bool {
+pub spec fn are_the_additions<In: timeline.Place>(
+  added: [Event],
+  events: Events<In>,
+  before: Events<In>,
+) -> Bool {
   (every event in added {
     is_stored(events, event) and before.row((event.gateway, event.id)) is none
   })

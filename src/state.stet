@@ -91,6 +91,8 @@ pub RevisionIndexes is store.Indexes<RevisionKey, Revision> {
   fn add_keys(edit self, _key: RevisionKey, revision: Revision) { @steps.add(revision.step_at) }
 }
 
+pub type Revisions = store.Table<RevisionKey, Revision, store.InMemory, RevisionIndexes>
+
 // A merchant's word that it stopped breaking an expectation at this time.
 pub data Fix { at: Moment }
 
