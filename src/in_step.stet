@@ -116,3 +116,62 @@ pub spec fn are_in_step<C: selections.Place, E: timeline.Place>(
     }
   }
 }
+
+// ## Which cases there are
+
+// A trigger has a case of its own. Under a ban, it's enough that one of its payment's has, if that
+// came no later.
+pub spec fn has_case<C: selections.Place, E: timeline.Place>(
+  trigger: Event,
+  cases: Cases<C>,
+  events: Events<E>,
+  id: Text,
+  pattern: Pattern,
+) -> Bool {
+  if not pattern.forbids() {
+    return cases.row((id, trigger.merchant, trigger.payment, trigger.gateway, trigger.id))
+      is not none
+  }
+
+  any key: CaseKey {
+    key.0 == id
+      and key.1 == trigger.merchant
+      and key.2 == trigger.payment
+      and cases.row(key) is not none
+      and trigger_of(key, events) is some(first)
+      and first.at <= trigger.at
+  }
+}
+
+// Each of these events that's a trigger has a case, and so does each that had one `before`.
+pub spec fn are_opened<C: selections.Place, E: timeline.Place>(
+  added: [Event],
+  cases: Cases<C>,
+  before: Cases<C>,
+  events: Events<E>,
+  id: Text,
+  pattern: Pattern,
+) -> Bool {
+  every event: Event {
+    if is_stored(events, event)
+        and event.call == pattern.trigger()
+        and (added.has(event) or has_case(event, before, events, id, pattern)) {
+      has_case(event, cases, events, id, pattern)
+    }
+  }
+}
+
+// No payment has two cases under the expectation `id`.
+pub spec fn are_one_per_payment<C: selections.Place>(cases: Cases<C>, id: Str) -> Bool {
+  every key: CaseKey {
+    every other: CaseKey {
+      if key.0 == id and other.0 == id and key.1 == other.1 and key.2 == other.2 {
+        key == other or cases.row(key) is none or cases.row(other) is none
+      }
+    }
+  }
+}
+
+pub spec fn removes_none<C: selections.Place>(cases: Cases<C>, before: Cases<C>) -> Bool {
+  every key: CaseKey { before.row(key) is none or cases.row(key) is not none }
+}

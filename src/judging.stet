@@ -1,7 +1,10 @@
 // Judges one expectation's cases afresh from the stored events. src/in_step.stet has the words that
 // the claims use.
 import ./bounds { LongBound }
-import ./in_step { are_grounded, are_in_step, are_rejudged, is_current, reflect }
+import ./in_step {
+  are_grounded, are_in_step, are_one_per_payment, are_opened, are_rejudged, is_current, reflect,
+  removes_none,
+}
 import ./patterns { Event, Pattern }
 import ./selections
 import ./state { CaseKey, Cases, Events, Revision, RevisionKey, Revisions, is_stored }
@@ -30,12 +33,24 @@ pub fn follow<C: selections.Place, E: timeline.Place>(
   }
 
   claim if was_in_step { are_rejudged(cases, old cases, events, id, pattern) }
+  claim E.is_on_disk or are_opened(added, cases, old cases, events, id, pattern)
+  claim E.is_on_disk
+    or if pattern.forbids() and are_one_per_payment(old cases, id) {
+      are_one_per_payment(cases, id)
+    }
+
   claim every key: RevisionKey {
     key.0 == id or revisions.row(key) == (old revisions).row(key)
   }
 
   var left = spare
   for done, event in added {
+    invariant E.is_on_disk or are_opened(added[..done], cases, old cases, events, id, pattern)
+    invariant E.is_on_disk
+      or if pattern.forbids() and are_one_per_payment(old cases, id) {
+        are_one_per_payment(cases, id)
+      }
+
     invariant if was_in_step { are_rejudged(cases, old cases, events, id, pattern) }
     invariant if was_in_step {
       are_in_step(cases, revisions, events, id, pattern, but_for: added[done..])
@@ -73,6 +88,7 @@ pub fn resume<C: selections.Place, E: timeline.Place>(
   }
 
   claim if was_in_step { are_rejudged(cases, old cases, events, key.0, pattern) }
+  claim removes_none(cases, old cases)
   claim revisions.differs_only_at(old revisions, key)
 
   (id, _, gateway, event_id) = key
@@ -90,6 +106,12 @@ pub fn judge_for<C: selections.Place, E: timeline.Place>(
   event: Event,
 ) {
   proved require is_stored(events, event)
+  claim E.is_on_disk or are_opened([event], cases, old cases, events, id, pattern)
+  claim E.is_on_disk
+    or if pattern.forbids() and are_one_per_payment(old cases, id) {
+      are_one_per_payment(cases, id)
+    }
+
   claim E.is_on_disk or are_rejudged(cases, old cases, events, id, pattern)
   claim E.is_on_disk
     or if are_grounded(old cases, events, id, pattern) {
@@ -133,6 +155,7 @@ fn revise<C: selections.Place, E: timeline.Place>(
 
   spec is_provable =
     not (C.is_on_disk or E.is_on_disk) and are_grounded(old cases, events, id, pattern)
+  claim removes_none(cases, old cases)
   claim if is_provable { are_rejudged(cases, old cases, events, id, pattern) }
   claim if is_provable and result.1 { reflect(cases, events, id, pattern, call, but_for: []) }
 
@@ -147,6 +170,7 @@ fn revise<C: selections.Place, E: timeline.Place>(
   keys = missing(cases, group, bounds.long_at(id, merchant, payment, call.at), end, limit + 1)
   batch = keys.first_items(limit)
   for done, (_, _, _, gateway, event_id) in batch {
+    invariant removes_none(cases, old cases)
     invariant if is_provable { are_rejudged(cases, old cases, events, id, pattern) }
     invariant if is_provable and keys.size <= limit {
       reflect(cases, events, id, pattern, call, but_for: batch[done..])
