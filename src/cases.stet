@@ -2,6 +2,7 @@
 //
 // A case is always judged afresh from the events, and never from its earlier state. So the order in
 // which events arrive doesn't matter, and following one twice does no harm.
+import ./in_step { are_all_founded, are_triggered }
 import ./judging
 import ./patterns { Event }
 import ./state { Expectation, RevisionKey, State, is_stored }
@@ -12,9 +13,12 @@ import ./state { Expectation, RevisionKey, State, is_stored }
 // one case for each event, this revises only `spare` in all, and leaves the rest to `revise_more`.
 pub fn follow(edit state: State, events: [Event], now: Moment, spare: Size) {
   proved require every event in events { is_stored(state.events, event) }
+  claim are_all_founded(state, old state)
 
   var left: Int = spare
   for (id, Expectation { pattern, .. }) in state.in_force() {
+    invariant are_all_founded(state, old state)
+
     left = judging.follow(
       edit state.cases,
       edit state.revisions,
@@ -44,6 +48,14 @@ pub fn take_step(edit state: State, id: Str, now: Moment, limit: Int) {
       // Events that arrive meanwhile are followed as they come, on either side of `reached`.
       rows = state.events.all().after(reached).limit(limit).to_list()
       for (key, row) in rows {
+        invariant are_triggered(
+          state.cases,
+          (old state).cases,
+          state.events,
+          id,
+          expectation.pattern,
+        )
+
         if row.call == expectation.pattern.trigger() {
           judging.judge_for(
             edit state.cases,

@@ -2,7 +2,7 @@
 // claims.
 import ./patterns { Event, Pattern, is_sought }
 import ./selections
-import ./state { CaseKey, Cases, Events, Revisions, is_stored }
+import ./state { CaseKey, Cases, Events, RevisionKey, Revisions, State, is_stored }
 import ./timeline
 import ./verdicts { Case }
 
@@ -174,4 +174,58 @@ pub spec fn are_one_per_payment<C: selections.Place>(cases: Cases<C>, id: Str) -
 
 pub spec fn removes_none<C: selections.Place>(cases: Cases<C>, before: Cases<C>) -> Bool {
   every key: CaseKey { before.row(key) is none or cases.row(key) is not none }
+}
+
+// ## For `State.rules`
+// These need no index, so they're proved for tables on disk too.
+
+// Each case that has been saved since `before` is under this expectation, and has a stored trigger.
+pub spec fn are_triggered<C: selections.Place, E: timeline.Place>(
+  cases: Cases<C>,
+  before: Cases<C>,
+  events: Events<E>,
+  id: Str,
+  pattern: Pattern,
+) -> Bool {
+  every key: CaseKey {
+    cases.row(key) is none
+      or cases.row(key) == before.row(key)
+      or (key.0 == id and is_triggered(key, events, pattern))
+  }
+}
+
+spec fn is_triggered<E: timeline.Place>(key: CaseKey, events: Events<E>, pattern: Pattern) -> Bool {
+  trigger_of(key, events) is some(trigger) and trigger.call == pattern.trigger()
+}
+
+// The key names a stored event of that merchant's, which is the call that the pattern requires.
+pub spec fn is_called<E: timeline.Place>(
+  key: RevisionKey,
+  events: Events<E>,
+  pattern: Pattern,
+) -> Bool {
+  events.row((key.2, key.3)) is some(row)
+    and row.merchant == key.1
+    and row.call == pattern.call()
+    and not pattern.forbids()
+}
+
+// The same two, of each case and revision that has been saved under any expectation.
+pub spec fn are_all_founded(state: State, before: State) -> Bool {
+  (every key: CaseKey {
+    state.cases.row(key) is none
+      or state.cases.row(key) == before.cases.row(key)
+      or (pattern_in_force(state, key.0) is some(pattern)
+        and is_triggered(key, state.events, pattern))
+  })
+    and every key: RevisionKey {
+      state.revisions.row(key) == before.revisions.row(key)
+        or (pattern_in_force(state, key.0) is some(pattern)
+          and is_called(key, state.events, pattern))
+    }
+}
+
+spec fn pattern_in_force(state: State, id: Text) -> Pattern? {
+  expectation = try state.expectations.row(id)
+  if expectation.phase is :removing { none } else { expectation.pattern }
 }

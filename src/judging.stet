@@ -2,8 +2,8 @@
 // the claims use.
 import ./bounds { LongBound }
 import ./in_step {
-  are_grounded, are_in_step, are_one_per_payment, are_opened, are_rejudged, is_current, reflect,
-  removes_none,
+  are_grounded, are_in_step, are_one_per_payment, are_opened, are_rejudged, are_triggered,
+  is_called, is_current, reflect, removes_none,
 }
 import ./patterns { Event, Pattern }
 import ./selections
@@ -39,12 +39,20 @@ pub fn follow<C: selections.Place, E: timeline.Place>(
       are_one_per_payment(cases, id)
     }
 
+  claim are_triggered(cases, old cases, events, id, pattern)
   claim every key: RevisionKey {
-    key.0 == id or revisions.row(key) == (old revisions).row(key)
+    revisions.row(key) == (old revisions).row(key)
+      or (key.0 == id and is_called(key, events, pattern))
   }
 
   var left = spare
   for done, event in added {
+    invariant are_triggered(cases, old cases, events, id, pattern)
+    invariant every key: RevisionKey {
+      revisions.row(key) == (old revisions).row(key)
+        or (key.0 == id and is_called(key, events, pattern))
+    }
+
     invariant E.is_on_disk or are_opened(added[..done], cases, old cases, events, id, pattern)
     invariant E.is_on_disk
       or if pattern.forbids() and are_one_per_payment(old cases, id) {
@@ -89,6 +97,7 @@ pub fn resume<C: selections.Place, E: timeline.Place>(
 
   claim if was_in_step { are_rejudged(cases, old cases, events, key.0, pattern) }
   claim removes_none(cases, old cases)
+  claim are_triggered(cases, old cases, events, key.0, pattern)
   claim revisions.differs_only_at(old revisions, key)
 
   (id, _, gateway, event_id) = key
@@ -106,6 +115,7 @@ pub fn judge_for<C: selections.Place, E: timeline.Place>(
   event: Event,
 ) {
   proved require is_stored(events, event)
+  claim are_triggered(cases, old cases, events, id, pattern)
   claim E.is_on_disk or are_opened([event], cases, old cases, events, id, pattern)
   claim E.is_on_disk
     or if pattern.forbids() and are_one_per_payment(old cases, id) {
@@ -156,6 +166,7 @@ fn revise<C: selections.Place, E: timeline.Place>(
   spec is_provable =
     not (C.is_on_disk or E.is_on_disk) and are_grounded(old cases, events, id, pattern)
   claim removes_none(cases, old cases)
+  claim are_triggered(cases, old cases, events, id, pattern)
   claim if is_provable { are_rejudged(cases, old cases, events, id, pattern) }
   claim if is_provable and result.1 { reflect(cases, events, id, pattern, call, but_for: []) }
 
@@ -171,6 +182,7 @@ fn revise<C: selections.Place, E: timeline.Place>(
   batch = keys.first_items(limit)
   for done, (_, _, _, gateway, event_id) in batch {
     invariant removes_none(cases, old cases)
+    invariant are_triggered(cases, old cases, events, id, pattern)
     invariant if is_provable { are_rejudged(cases, old cases, events, id, pattern) }
     invariant if is_provable and keys.size <= limit {
       reflect(cases, events, id, pattern, call, but_for: batch[done..])

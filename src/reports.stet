@@ -7,6 +7,7 @@ import server/verbs { Verbs }
 import ./access { Reporter }
 import ./cases
 import ./clocks { is_plausible }
+import ./in_step { are_all_founded }
 import ./names { Name, Reference }
 import ./patterns { Event }
 import ./state { database, EventKey, EventRow, Events, Gateway, is_stored, Merchant, State }
@@ -62,6 +63,21 @@ pub fn accept(
   claim succeeds == is_acceptable(old state, name, report, now)
   claim if succeeds {
     has_stored(state.events, old state.events, name, report.events)
+  }
+
+  // What `State.rules` needs.
+  claim if succeeds { are_all_founded(state, old state) }
+  claim every merchant: Text {
+    (old state).merchants.row(merchant) is none
+      or state.merchants.row(merchant) == (old state).merchants.row(merchant)
+  }
+
+  claim if succeeds {
+    every key: EventKey {
+      if (old state).events.row(key) is none and state.events.row(key) is some(row) {
+        state.merchants.row(row.merchant) is not none
+      }
+    }
   }
 
   // Only the reporter's progress moves, and only to where it says.

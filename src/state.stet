@@ -139,7 +139,7 @@ pub State is saved_state.Stored {
 
   fn rules(before: State, after: State, edit tx: Tx) {
     // A new table won't compile until it's listed here. Give it a rule, or write `name: _`.
-    State { gateways, events, merchants: _, expectations, cases, revisions: _, fixes } = after
+    State { gateways, events, merchants, expectations, cases, revisions, fixes } = after
 
     starts_unreported = gateways.all_changes(before.gateways, (_, earlier, later) => {
       earlier is not none or later?.reported_to is none
@@ -171,6 +171,31 @@ pub State is saved_state.Stored {
     kept_events_stay = tx.keeps_rule("an event is never changed or removed", events_stay)
     proved require kept_events_stay
 
+    // Otherwise its merchant would be told that it has no events.
+    has_merchant = events.all_new_values(
+      before.events,
+      event => event.merchant,
+      name => merchants.has(name),
+    ) and merchants.all_old_rows(before.merchants, _ => false)
+    kept_has_merchant = tx.keeps_rule("an event's merchant is known for good", has_merchant)
+    proved require kept_has_merchant
+
+    // One that began as live would miss the earlier events, and one that came back from being
+    // removed would have lost cases.
+    phase_in_order = expectations.all_changes(before.expectations, (_, earlier, later) => {
+      match (earlier?.phase, later?.phase) {
+        (none, phase) => phase is none or phase is some(:catching_up(none))
+        (some(:removing), phase) => phase is none or phase is some(:removing)
+        (_, phase) => phase is not none
+      }
+    })
+
+    kept_phase_in_order = tx.keeps_rule(
+      "an expectation begins by catching up, and ends by being removed",
+      phase_in_order,
+    )
+    proved require kept_phase_in_order
+
     // Its cases were judged by that pattern.
     same_pattern = expectations.all_changes(before.expectations, (_, earlier, later) => {
       earlier is none or later is none or earlier?.pattern == later?.pattern
@@ -185,5 +210,82 @@ pub State is saved_state.Stored {
 
     kept_nothing_left = tx.keeps_rule("no case or fix outlasts its expectation", nothing_left)
     proved require kept_nothing_left
+
+    fix_in_force = fixes.all_changes(
+      before.fixes,
+      (key, _, later) => later is none or after.expectation_in_force(key.0) is not none,
+    )
+    kept_fix_in_force = tx.keeps_rule("a fix is for an expectation in force", fix_in_force)
+    proved require kept_fix_in_force
+
+    is_triggered = cases.all_changes(
+      before.cases,
+      (key, _, later) => later is none or after.has_trigger_for(key),
+    )
+    kept_is_triggered = tx.keeps_rule("a case has a stored trigger", is_triggered)
+    proved require kept_is_triggered
+
+    stays =
+      cases.all_changes(before.cases, (key, _, later) => later is not none or after.may_lack(key))
+    tx.guard_rule("a case stays while its expectation is in force", stays)
+
+    stays_found = cases.all_changes(before.cases, (_, earlier, later) => {
+      not (earlier?.is_found == true and later?.is_found == false)
+    })
+
+    tx.guard_rule("a call that was found is never missing again", stays_found)
+
+    is_called = revisions.all_changes(
+      before.revisions,
+      (key, earlier, later) => earlier is not none
+        or later is none
+        or after.call_of(key) is not none,
+    )
+    kept_is_called = tx.keeps_rule("a revision is for a stored call", is_called)
+    proved require kept_is_called
+
+    // While it's there, it keeps its merchant from being blamed.
+    is_finished = revisions.all_changes(
+      before.revisions,
+      (key, _, later) => later is not none or after.unrevised(key) == 0,
+    )
+    tx.guard_rule("a revision ends only when its call is missing from no case", is_finished)
   }
+}
+
+// Whether the key names an expectation in force, and an event of that payment which triggers it.
+fn State.has_trigger_for(self, key: CaseKey) -> Bool {
+  (id, merchant, payment, gateway, event_id) = key
+  expectation = @expectation_in_force(id) else return false
+  event = @events.get((gateway, event_id)) else return false
+  event.merchant == merchant
+    and event.payment == payment
+    and event.call == expectation.pattern.trigger()
+}
+
+// Under a ban, an earlier trigger's case can take the place of this one.
+fn State.may_lack(self, key: CaseKey) -> Bool {
+  expectation = @expectation_in_force(key.0) else return true
+  expectation.pattern.forbids() and @cases.count_under((key.0, key.1, key.2)) == 1
+}
+
+// Returns none unless the key names an expectation in force, and an event of that merchant's which
+// is the call that it requires.
+fn State.call_of(self, key: RevisionKey) -> (Pattern, EventRow)? {
+  (id, merchant, gateway, event_id) = key
+  pattern = (try @expectation_in_force(id)).pattern
+  event = try @events.get((gateway, event_id))
+  is_required =
+    event.merchant == merchant and event.call == pattern.call() and not pattern.forbids()
+  if is_required { (pattern, event) } else { none }
+}
+
+// Counts the cases that still lack a revision's call, though it's in time for them.
+fn State.unrevised(self, key: RevisionKey) -> Int {
+  (pattern, call) = @call_of(key) else return 0
+  (id, merchant, payment) = (key.0, call.merchant, call.payment)
+  absent = @cases.all_by(it => it.absent_by_payment).under((id, merchant, payment))
+  not_late = absent.from((id, merchant, payment, call.at))
+  if pattern is :before(_) { return not_late.count() }
+  not_late.through((id, merchant, payment, pattern.deadline(call.at))).count()
 }
