@@ -1,30 +1,38 @@
 // Compares the service's summaries with a plain model, which keeps a list of events and works
 // everything out afresh. The model follows README.md, and calls nothing of the code's.
+// src/main.tests puts the whole server through the same steps.
+import server/saved_state
 import ./cases
 import ./fixes
-import ./merchants { Standing }
+import ./merchants { Standing, Summary }
 import ./names { Name }
 import ./patterns { Before, Event, NeverAfter, Pattern, Within }
-import ./reports { NewEvent, NewEvents, Report }
+import ./reports { NewEvent, Receipt, Report }
 import ./samples { second }
+import ./scopes { Scope }
 import ./state { Expectation, Fix, Gateway, State }
+import ./violations { Violation }
 
 // With so few values, steps often meet on one payment or at one instant.
-type Side = one | two
-type Tick = Int where 0 <= it <= 7
-data Drawn { merchant: Side, payment: Side, call: Side, at: Tick }
-type Batch = List<Drawn> where it.size <= 6
+pub type Side = one | two
+pub type Tick = Int where 0 <= it <= 7
+pub type PatternNumber = Int where 0 <= it <= 4
 
-type Step =
+// `is_repeated` sends one of the gateway's earlier events again after this one, or this one twice.
+pub data Drawn { merchant: Side, payment: Side, call: Side, at: Tick, is_repeated: Bool }
+pub type Batch = List<Drawn> where it.size <= 6
+
+pub type Step =
   | report(Side, Batch, Tick?)
   | repeat_last_report
   | add_or_retire(Side)
   | catch_up
   | declare_fix(Side, Tick)
+  | remove_expectation(PatternNumber)
 
-type Steps = List<Step> where it.size <= 12
+pub type Steps = List<Step> where it.size <= 12
 
-const all_patterns: List<Pattern> = [
+pub const all_patterns: List<Pattern> = [
   :before(Before { call: "two", trigger: "one" }),
   :within(Within { call: "two", trigger: "one", seconds: 2 }),
   :within(Within { call: "one", trigger: "two", seconds: 0 }),
@@ -34,16 +42,17 @@ const all_patterns: List<Pattern> = [
 
 const now = second(100)
 
-fn Side.as_name(self) -> Name {
+pub fn Side.as_name(self) -> Name {
   if self is :one { "one" } else { "two" }
 }
 
 // ## The model
 
-data Model {
+pub data Model {
+  expectations: Map<Text, Pattern> = Map(),  // those in force, by id
   events: List<Event> = [],
-  marks: Map<Text, Moment?> = Map(),  // by gateway
-  fixes: Map<Text, Moment> = Map(),   // by merchant, for every pattern
+  marks: Map<Text, Moment?> = Map(),         // by gateway
+  fixes: Map<(Text, Text), Moment> = Map(),  // by expectation and merchant
 }
 
 type Verdict = kept | broken | pending
@@ -53,6 +62,11 @@ data ModelCase { trigger: Event, verdict: Verdict, is_due: Bool, offenses: List<
 
 fn Model.have_all_passed(self, time: Moment) -> Bool {
   @marks.size > 0 and @marks.all((_, mark) => mark is some(reached) and reached > time)
+}
+
+fn Model.slowest_mark(self) -> Moment? {
+  if @marks.any((_, mark) => mark is none) { return none }
+  @marks.filter_map((_, mark) => mark).min()
 }
 
 fn Model.times_of(self, trigger: Event, call: Str) -> List<Moment> {
@@ -105,37 +119,116 @@ fn counts(all: [ModelCase]) -> (Int, Int, Int, Int) {
   (all.size, count[0], count[1], count[2])
 }
 
+// Adds the new events to the model, and returns the report that tells the service of them.
+pub fn Model.report(edit self, gateway: Name, batch: Batch, tick: Tick?) -> (Report, Receipt) {
+  reached = @marks.get(gateway) else none
+  var sent = List<Event>(), receipt = Receipt { added: batch.size, reported_to: reached }
+  for drawn in batch {
+    id = "{@events.size * 7 % 73}"  // These are unique, and not in the order of arrival.
+    (merchant, call, at) = (drawn.merchant.as_name(), drawn.call.as_name(), second(drawn.at))
+    event = Event { gateway, id, merchant, payment: drawn.payment.name, call, at }
+    sent.push(event)
+    @events.push(event)
+    if reached is some(mark) and at < mark { receipt.late += 1 }
+    if drawn.is_repeated {
+      own = @events.filter(it => it.gateway == gateway)
+      sent.push(own[drawn.at % own.size])
+      receipt.duplicates += 1
+    }
+  }
+
+  reported_to = tick.map(n => second(n + 2))
+  if reported_to is some(new) { receipt.reported_to = max(new, reached else new) }
+  @marks[gateway] = receipt.reported_to
+  events = sent.map(it => NewEvent {
+    id: it.id,
+    merchant: it.merchant,
+    payment: it.payment,
+    call: it.call,
+    at: it.at,
+  })
+
+  (Report { events, reported_to }, receipt)
+}
+
+// Picks one of the expectations in force, if there are any.
+pub fn Model.expectation(self, number: PatternNumber) -> Text? {
+  ids = @expectations.keys()
+  if ids.is_empty() { none } else { ids[number * 2 % ids.size] }
+}
+
 // ## The comparison
 
-fn expect_agreement(model: Model, merchant: Str, shown: Standing) {
-  expected = model.cases(shown.expectation.pattern, merchant)
-  (triggered, kept, broken, pending) = counts(expected)
+// `list` returns all of the merchant's violations of the expectation with that id.
+pub fn Model.expect_summary(self, shown: Summary, list: fn(Str) -> List<Violation>) {
+  expect shown.all_gateways_reported_to == @slowest_mark()
+  expect Map.of(shown.expectations, it => (it.expectation.id, it.expectation.pattern))
+    == @expectations
+  parts = shown.expectations.map(standing => standing.totals)
+  expect (shown.totals.kept, shown.totals.broken, shown.totals.pending)
+    == (parts.sum(it => it.kept), parts.sum(it => it.broken), parts.sum(it => it.pending))
+
+  for standing in shown.expectations {
+    listed = list(standing.expectation.id)
+    expect listed.size == standing.totals.broken and standing.example == listed.first()
+    expected = @cases(standing.expectation.pattern, shown.merchant)
+    @expect_violations(expected.filter(case => case.verdict is :broken), listed)
+    expect standing.fix?.at == @fixes.get((standing.expectation.id, shown.merchant))
+    if standing.expectation.is_catching_up {
+      expect_no_more_than(expected, standing)
+    } else {
+      expect_exactly(expected, standing)
+    }
+  }
+}
+
+// Each one that's listed is a different one of the model's, and they come newest first. That holds
+// even while the service is catching up.
+fn Model.expect_violations(self, broken: [ModelCase], listed: [Violation]) {
+  var left = copy broken, times = List<Moment>()
+  for violation in listed {
+    trigger = match violation.evidence {
+      :missing_call(it) => it.trigger
+      :forbidden_call(it) => it.trigger
+    }
+
+    // Of two triggers at one instant, either can stand for a ban's case.
+    is_ban = violation.evidence is :forbidden_call(_)
+    position = left.find_where(case => {
+      case.trigger == trigger
+        or (is_ban
+          and Event { ..case.trigger, gateway: trigger.gateway, id: trigger.id } == trigger)
+    })
+
+    case = left.remove(position else panic("the model has no such violation"))
+    expect @events.has(trigger) and violation.payment == trigger.payment
+    match violation.evidence {
+      :missing_call(it) => {
+        expect it.all_gateways_reported_to == @slowest_mark()
+        expect it.too_late?.at == @times_of(trigger, it.call).filter(at => at > it.deadline).min()
+        times.push(trigger.at)
+      }
+      :forbidden_call(it) => {
+        expect @events.has(it.offense) and it.offense.at == case.offenses.max()
+        times.push(it.offense.at)
+      }
+    }
+  }
+
+  expect times.reversed().is_sorted()
+}
+
+fn expect_no_more_than(expected: [ModelCase], shown: Standing) {
+  (triggered, kept, broken, _) = counts(expected)
   totals = shown.totals
-  if shown.expectation.is_catching_up {
-    expect totals.kept <= kept and totals.broken <= broken and totals.triggered <= triggered
-    expect shown.fix?.status != some(fixes.Status.held)
-    return
-  }
+  expect totals.kept <= kept and totals.broken <= broken and totals.triggered <= triggered
+  expect shown.fix?.status != some(fixes.Status.held)
+}
 
-  expect (totals.triggered, totals.kept, totals.broken, totals.pending)
-    == (triggered, kept, broken, pending)
+fn expect_exactly(expected: [ModelCase], shown: Standing) {
+  totals = shown.totals
+  expect (totals.triggered, totals.kept, totals.broken, totals.pending) == counts(expected)
 
-  violations = expected.filter(case => case.verdict is :broken)
-  match shown.example?.evidence {
-    none => expect violations.is_empty()
-    some(:missing_call(it)) => {
-      expect violations.any(case => case.trigger == it.trigger)
-      expect violations.all(case => case.trigger.at <= it.trigger.at)
-      expect it.too_late?.at
-        == model.times_of(it.trigger, it.call).filter(at => at > it.deadline).min()
-    }
-    some(:forbidden_call(it)) => {
-      expect model.events.has(it.trigger) and model.events.has(it.offense)
-      expect violations.flat_map(case => case.offenses).max() == it.offense.at
-    }
-  }
-
-  expect shown.fix?.at == model.fixes.get(merchant)
   fix = shown.fix else return
   since =
     expected.filter(case => case.trigger.at >= fix.at or case.offenses.any(at => at >= fix.at))
@@ -150,55 +243,63 @@ fn expect_agreement(model: Model, merchant: Str, shown: Standing) {
     }
 }
 
-fn expect_all_agree(model: Model, state: State) {
-  for merchant in ["one", "two"] {
-    for standing in merchants.summarize(state, merchant).expectations {
-      expect_agreement(model, merchant, standing)
-    }
+// ## The service, as a State
+
+// Makes one change, which the store's rules have to allow.
+fn change(edit state: State, make_edit: fn(edit State)) {
+  before = copy state
+  var tx = saved_state.fake_tx("", now)
+  make_edit(edit state)
+  saved_state.run_rules(before, state, edit tx)
+  expect tx.broken_rule is none
+}
+
+// Reads them two at a time, so that a page often ends between cases of one instant.
+fn all_violations(state: State, merchant: Str, id: Str) -> List<Violation> {
+  expectation = state.expectation_in_force(id) else panic("the summary lists it")
+  scope = Scope(state, id, expectation, merchant, state.horizon())
+  var listed = List<Violation>(), cursor = ""
+  loop {
+    page = violations.page(state, scope, cursor, 2)
+    listed.extend(page.items)
+    cursor = page.next else return listed
   }
 }
 
-fn define_all(edit state: State, prefix: Str) {
+fn expect_all_agree(model: Model, state: State) {
+  for merchant in ["one", "two"] {
+    summary = merchants.summarize(state, merchant)
+    model.expect_summary(summary, id => all_violations(state, merchant, id))
+  }
+}
+
+fn define_all(edit state: State, edit model: Model, prefix: Str) {
   for n, pattern in all_patterns {
     state.expectations.insert("{prefix}{n}", Expectation("Test", pattern, now))
+    model.expectations["{prefix}{n}"] = pattern
   }
 }
 
 // Takes one small step of each piece of background work, and returns whether there was any.
 fn catch_up(edit state: State) -> Bool {
-  behind = state.in_force().filter(((_, it)) => it.phase is not :live)
-  for (id, _) in behind { cases.take_step(edit state, id, now, 2) }
+  behind = state.expectations.all().to_list().filter(((_, it)) => it.phase is not :live)
+  for (id, _) in behind {
+    change(edit state, it => cases.take_step(edit it, id, now, 2))
+  }
+
   revisions = state.revisions.all().keys()
-  for key in revisions { cases.revise_more(edit state, key, now, 1) }
+  for key in revisions {
+    change(edit state, it => cases.revise_more(edit it, key, now, 1))
+  }
+
   behind.size + revisions.size > 0
 }
 
-// Adds the events to the model, and returns the report that tells the service of them.
-fn Model.report(edit self, gateway: Name, batch: Batch, tick: Tick?) -> Report {
-  var events = List<NewEvent>()
-  for drawn in batch {
-    id = "{@events.size * 7 % 73}"  // These are unique, and not in the order of arrival.
-    (merchant, call, at) = (drawn.merchant.as_name(), drawn.call.as_name(), second(drawn.at))
-    payment = drawn.payment.name
-    events.push(NewEvent { id, merchant, payment, call, at })
-    @events.push(Event { gateway, id, merchant, payment, call, at })
-  }
-
-  reported_to = tick.map(n => second(n + 2))
-  if reported_to is some(new) {
-    @marks[gateway] = max(new, (@marks.get(gateway) else none) else new)
-  }
-
-  Report { events, reported_to }
-}
-
 // Half of the expectations are there from the start, and the rest are defined at `late_step`.
-test "summaries agree with a plain model" (steps: Steps, late_step: Tick, has_spare: Bool) {
-  set_time_limit(3m)
+fn expect_model_agrees(steps: Steps, late_step: Tick, spare: Size) {
   var state = State {}, model = Model {}
-  spare = if has_spare { 2 } else { 0 }
   var last: (Name, Report)? = none
-  define_all(edit state, "early")
+  define_all(edit state, edit model, "early")
   _ = catch_up(edit state)
   for gateway in ["one", "two"] {
     state.gateways.insert(gateway, Gateway {})
@@ -206,11 +307,14 @@ test "summaries agree with a plain model" (steps: Steps, late_step: Tick, has_sp
   }
 
   for n, step in steps {
-    if n == late_step { define_all(edit state, "late") }
+    if n == late_step { define_all(edit state, edit model, "late") }
     match step {
       :report(side, batch, tick) => if model.marks.has(side.name) {
-        report = model.report(side.as_name(), batch, tick)
-        expect reports.accept(edit state, side.as_name(), report, now, spare).added == batch.size
+        (report, receipt) = model.report(side.as_name(), batch, tick)
+        change(
+          edit state,
+          it => expect reports.accept(edit it, side.as_name(), report, now, spare) == receipt,
+        )
         last = (side.as_name(), report)
       }
       :repeat_last_report => if last is some((gateway, report)) {
@@ -226,11 +330,14 @@ test "summaries agree with a plain model" (steps: Steps, late_step: Tick, has_sp
         }
       }
       :catch_up => _ = catch_up(edit state)
-      :declare_fix(side, tick) => model.fixes[side.name] = second(tick)
-    }
-
-    for merchant, at in model.fixes {
-      for (id, _) in state.in_force() { state.fixes.put((id, merchant), Fix { at }) }
+      :declare_fix(side, tick) => for id in model.expectations.keys() {
+        model.fixes[(id, side.name)] = second(tick)
+        state.fixes.put((id, side.name), Fix { at: second(tick) })
+      }
+      :remove_expectation(number) => if model.expectation(number) is some(id) {
+        _ = model.expectations.swap_remove(id)
+        _ = state.expectations.update(id, it => { it.phase = :removing })
+      }
     }
 
     expect_all_agree(model, state)
@@ -240,8 +347,20 @@ test "summaries agree with a plain model" (steps: Steps, late_step: Tick, has_sp
   while catch_up(edit state) {}
   for gateway in model.marks.keys() {
     name = Name.of(gateway) else panic("it was a Name")
-    _ = reports.accept(edit state, name, model.report(name, [], 6), now)
+    _ = reports.accept(edit state, name, model.report(name, [], 6).0, now)
   }
 
   expect_all_agree(model, state)
+  standings = ["one", "two"].flat_map(name => merchants.summarize(state, name).expectations)
+  expect not standings.any(standing => standing.expectation.is_catching_up)
+
+  // Nothing is left of an expectation that was removed.
+  expect state.cases.size() == standings.sum(standing => standing.totals.triggered)
+  expect state.fixes.size() == standings.count(standing => standing.fix is not none)
+  expect state.expectations.size() == model.expectations.size
+}
+
+test "summaries agree with a plain model" (steps: Steps, late_step: Tick, has_spare: Bool) {
+  set_time_limit(3m)
+  expect_model_agrees(steps, late_step, if has_spare { 2 } else { 0 })
 }
