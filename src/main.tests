@@ -7,10 +7,13 @@ import server/scenarios {
   Reply, TestClient, anonymous, as_user, becomes_true, kill, move_clock, power_loss, start, wait,
 }
 import ./merchants { Summary }
+import ./model { Model, Step, Steps, Tick, all_patterns }
 import ./names { Name }
 import ./reports { NewEvent, NewEvents, Receipt, Report }
 import ./patterns { Pattern }
 import ./samples { ack_in_time, no_retry, second, verify_first }
+import ./totals { Totals }
+import ./violations { Violation }
 
 fn with_server(scene: fn()) {
   scenarios.run(main, settings: ["ADMIN_NAME=admin", "ADMIN_PASSWORD=admin password"], scene)
@@ -413,6 +416,108 @@ test "a retry since the fix is a relapse, even of a payment from before it" with
     expect declare_fix(admin, id, second(100)).text_at("status") == "held"
     _ = report(lagos, [call("p1", "retry", 800)])
     expect fix_status(admin) == "relapsed"
+  })
+}
+
+// ## The plain model
+// The proofs about indexes, and src/model.tests, have their tables in memory. This test has them in
+// the disk store, behind the real routes.
+
+data ViolationsPage is json.Json { violations: List<Violation>, next: Text? }
+
+fn all_violations(viewer: TestClient, merchant: Str, id: Str) -> List<Violation> {
+  var listed = List<Violation>(), cursor = ""
+  loop {
+    path = "/merchants/{merchant}/expectations/{id}/violations?limit=2&from={cursor}"
+    page = json.decode<ViolationsPage>(viewer.get(path).body)
+    listed.extend(page.violations)
+    cursor = page.next else return listed
+  }
+}
+
+fn expect_server_agrees(admin: TestClient, plain: Model) {
+  wait(2s)
+  var lines = List<(Text, Totals)>()
+  for merchant in ["one", "two"] {
+    reply = admin.get("/merchants/{merchant}")
+    if not plain.has_merchant(merchant) {
+      expect reply.status() == 404
+      continue
+    }
+
+    shown = json.decode<Summary>(reply.body)
+    expect not shown.expectations.any(standing => standing.expectation.is_catching_up)
+    plain.expect_summary(shown, id => all_violations(admin, merchant, id))
+    lines.push((merchant, shown.totals))
+  }
+
+  everyone = admin.get("/merchants")
+  expect everyone.int_at("merchants.size") == lines.size
+  for n, (merchant, totals) in lines {
+    expect everyone.text_at("merchants.{n}.merchant") == merchant
+    expect everyone.json_at("merchants.{n}.totals") == json.encode(totals)
+  }
+}
+
+// The expectations are defined at `first_step`. The server catches up by itself, so that step cuts
+// the power instead.
+test "the server agrees with the plain model" (steps: Steps, first_step: Tick) with scenarios {
+  set_time_limit(5m)
+  with_server(() => {
+    admin = log_in("admin")
+    var plain = Model {}, gateways = Map<Text, TestClient>()
+    var last: (Text, Report)? = none
+    setup: List<Step> = [:add_or_retire(:one), :add_or_retire(:two)]
+    settling: List<Step> = [:report(:one, [], 6), :report(:two, [], 6)]
+    for n, step in setup + steps + settling {
+      if n == 2 + first_step % (steps.size + 1) {
+        for pattern in all_patterns { plain.expectations[define(admin, pattern)] = pattern }
+      }
+
+      match step {
+        :report(side, batch, tick) => if gateways.get(side.name) is some(gateway) {
+          (sent, receipt) = plain.report(side.as_name(), batch, tick)
+          expect report(gateway, sent.events, sent.reported_to).body == json.encode(receipt)
+          last = (side.name, sent)
+        }
+        :repeat_last_report => if last is some((name, sent))
+            and gateways.get(name) is some(gateway) {
+          expect report(gateway, sent.events).int_at("duplicates") == sent.events.size
+
+          // A report that's refused at its last event leaves no trace of the others.
+          if sent.events.first() is some(known) {
+            events: NewEvents = [
+              NewEvent { ..known, id: "new" },
+              NewEvent { ..known, payment: "new" },
+            ]
+            expect report(gateway, events, second(99)).status() == 409
+          }
+        }
+        :add_or_retire(side) => if gateways.swap_remove(side.name) is none {
+          gateways[side.name] = add_gateway(admin, side.name)
+          plain.marks[side.name] = none
+        } else {
+          expect admin.delete("/gateways/{side.name}").status() == 204
+          _ = plain.marks.swap_remove(side.name)
+        }
+        :catch_up => {
+          power_loss()
+          start([])
+        }
+        :declare_fix(side, tick) => for id in plain.expectations.keys() {
+          body = json.object().put("at", second(tick)).finish()
+          status = admin.put("/merchants/{side.name}/expectations/{id}/fix", body).status()
+          expect status == if plain.has_merchant(side.name) { 200 } else { 404 }
+          if status == 200 { plain.fixes[(id, side.name)] = second(tick) }
+        }
+        :remove_expectation(number) => if plain.expectation(number) is some(id) {
+          expect admin.delete("/expectations/{id}").status() == 204
+          _ = plain.expectations.swap_remove(id)
+        }
+      }
+
+      expect_server_agrees(admin, plain)
+    }
   })
 }
 

@@ -60,6 +60,8 @@ type Verdict = kept | broken | pending
 // `offenses` are the times of the forbidden calls.
 data ModelCase { trigger: Event, verdict: Verdict, is_due: Bool, offenses: List<Moment> = [] }
 
+pub fn Model.has_merchant(self, name: Str) -> Bool { @events.any(it => it.merchant == name) }
+
 fn Model.have_all_passed(self, time: Moment) -> Bool {
   @marks.size > 0 and @marks.all((_, mark) => mark is some(reached) and reached > time)
 }
