@@ -6,6 +6,7 @@ import server/request_search
 import server/scenarios {
   Reply, TestClient, anonymous, as_user, becomes_true, kill, move_clock, power_loss, start, wait,
 }
+import server/two_worlds
 import ./merchants { Summary }
 import ./model { Model, Step, Steps, Tick, all_patterns }
 import ./names { Name }
@@ -608,4 +609,58 @@ test "each route keeps merchants apart" with scenarios {
 test "no sequence of requests breaks a rule" (seed: request_search.Seed) with scenarios {
   set_time_limit(5m)
   request_search.run(with_expectation, seed, set_up_merchant)
+}
+
+// The neighbor uses Buka's references, and has no events at all in the other world. So a refusal
+// mustn't even say whether it's known.
+//
+// Each word of this scene is tried in every input of every route at once, so its time grows with
+// the cube of their number. src/model.tests tries larger histories.
+test "no reply to a merchant depends on another's events" with scenarios {
+  set_time_limit(5m)
+  two_worlds.run(with_server, worlds => {
+    admin = log_in("admin")
+    lagos = add_gateway(admin, "lagos")
+    (buka, neighbor) = (with_key(admin, "/merchants/buka"), with_key(admin, "/merchants/buka2"))
+    fulfill = NewEvent { id: "1", merchant: "buka", payment: "1", call: "fulfill", at: second(9) }
+    _ = report(lagos, [fulfill, NewEvent { ..fulfill, id: "2" }], second(10))
+    _ = worlds.secretly(owner: neighbor, outsiders: [buka], () => report(lagos, [
+      NewEvent { ..fulfill, id: "0", merchant: "buka2" },
+      NewEvent { ..fulfill, id: "3", merchant: "buka2", call: "verify" },
+    ]))
+
+    // Its id is made after the secret, so it could give away a count of changes.
+    id = define(admin, verify_first)
+    wait(5s)
+    expect declare_fix(buka, id, second(9)).text_at("status") == "relapsed"
+    own = "/merchants/buka/expectations/{id}/violations?limit=1"
+    expect buka.get("{own}&from={buka.get(own).text_at("next")}").json_at("next") == "null"
+
+    expect buka.put("/merchants/buka2/expectations/{id}/fix", "\{}").status() == 403
+    for path in [
+      "/engineers/1",
+      "/expectations/{id}",
+      "/gateways/lagos",
+      "/gateways/lagos/keys/1",
+      "/merchants/buka2/keys/1",
+    ] {
+      expect buka.delete(path).status() == 401
+    }
+  })
+}
+
+test "another merchant's cursor finds none of its violations" with scenarios {
+  with_server(() => {
+    admin = log_in("admin")
+    (lagos, buka) = (add_gateway(admin, "lagos"), with_key(admin, "/merchants/buka"))
+    list = "expectations/{define(admin, verify_first)}/violations"
+    neighbor: Name = each("buk", "buka2")
+    theirs = List.filled_by(3, n => NewEvent { ..call("q{n}", "fulfill", n), merchant: neighbor })
+    _ = report(lagos, theirs + [call("p1", "fulfill", 5)], second(60))
+
+    cursor = admin.get("/merchants/{neighbor}/{list}?limit=1").text_at("next")
+    expect buka.get("/merchants/{neighbor}/{list}?from={cursor}").status() == 403
+    expect buka.get("/merchants/buka/{list}?from={cursor}").body
+      == buka.get("/merchants/buka/{list}").body
+  })
 }

@@ -2,6 +2,7 @@
 // everything out afresh. The model follows README.md, and calls nothing of the code's.
 // src/main.tests puts the whole server through the same steps.
 import server/saved_state
+import server/store { Page }
 import ./cases
 import ./fixes
 import ./merchants { Standing, Summary }
@@ -257,21 +258,21 @@ fn change(edit state: State, make_edit: fn(edit State)) {
 }
 
 // Reads them two at a time, so that a page often ends between cases of one instant.
-fn all_violations(state: State, merchant: Str, id: Str) -> List<Violation> {
+fn all_pages(state: State, merchant: Str, id: Str) -> List<Page<Violation>> {
   expectation = state.expectation_in_force(id) else panic("the summary lists it")
   scope = Scope(state, id, expectation, merchant, state.horizon())
-  var listed = List<Violation>(), cursor = ""
+  var pages = List<Page<Violation>>(), cursor = ""
   loop {
     page = violations.page(state, scope, cursor, 2)
-    listed.extend(page.items)
-    cursor = page.next else return listed
+    pages.push(page)
+    cursor = page.next else return pages
   }
 }
 
 fn expect_all_agree(model: Model, state: State) {
   for merchant in ["one", "two"] {
     summary = merchants.summarize(state, merchant)
-    model.expect_summary(summary, id => all_violations(state, merchant, id))
+    model.expect_summary(summary, id => all_pages(state, merchant, id).flat_map(page => page.items))
   }
 }
 
@@ -365,4 +366,62 @@ fn expect_model_agrees(steps: Steps, late_step: Tick, spare: Size) {
 test "summaries agree with a plain model" (steps: Steps, late_step: Tick, has_spare: Bool) {
   set_time_limit(3m)
   expect_model_agrees(steps, late_step, if has_spare { 2 } else { 0 })
+}
+
+// ## Keeping merchants apart
+
+type Reports = List<(Batch, Tick?)> where it.size <= 8
+
+fn with_one_gateway() -> State {
+  var state = State {}, model = Model {}
+  state.gateways.insert("lagos", Gateway {})
+  define_all(edit state, edit model, "")
+  while catch_up(edit state) {}
+  state
+}
+
+// Merchant "one" is shown the same in both states, apart from an expectation that's catching up.
+fn expect_same_for_one(state: State, other: State) {
+  (summary, other_summary) = (merchants.summarize(state, "one"), merchants.summarize(other, "one"))
+  for n, standing in summary.expectations {
+    other_standing = other_summary.expectations[n]
+    if standing.expectation.is_catching_up or other_standing.expectation.is_catching_up { continue }
+    id = standing.expectation.id
+    expect standing == other_standing and all_pages(state, "one", id) == all_pages(other, "one", id)
+  }
+}
+
+// A report's spare revisions are shared by its merchants, so there are few enough to run out.
+test "a merchant's totals, examples and cursors are the same without the other's events" (
+  sent: Reports,
+  fixed_at: Tick,
+) {
+  set_time_limit(3m)
+  var model = Model {}, shared = with_one_gateway(), alone = with_one_gateway()
+  for (id, _) in shared.in_force() {
+    for merchant in ["one", "two"] {
+      shared.fixes.put((id, merchant), Fix { at: second(fixed_at) })
+    }
+
+    alone.fixes.put((id, "one"), Fix { at: second(fixed_at) })
+  }
+
+  for (batch, tick) in sent {
+    (report, _) = model.report("lagos", batch, tick)
+    own = Report { ..report, events: report.events.filter(event => event.merchant == "one") }
+    _ = reports.accept(edit shared, "lagos", report, now, 1)
+    _ = reports.accept(edit alone, "lagos", own, now, 1)
+    expect_same_for_one(shared, alone)
+
+    // The other's revisions don't hold up a merchant who has none of its own.
+    if not shared.revisions.all().keys().any(key => key.1 == "one") {
+      expect not merchants.summarize(shared, "one").expectations
+        .any(it => it.expectation.is_catching_up)
+    }
+  }
+
+  while catch_up(edit shared) {}
+  while catch_up(edit alone) {}
+  expect merchants.summarize(shared, "one") == merchants.summarize(alone, "one")
+  expect_same_for_one(shared, alone)
 }
