@@ -633,8 +633,11 @@ test "no reply to a merchant depends on another's events" with scenarios {
     id = define(admin, verify_first)
     wait(5s)
     expect declare_fix(buka, id, second(9)).text_at("status") == "relapsed"
-    own = "/merchants/buka/expectations/{id}/violations?limit=1"
-    expect buka.get("{own}&from={buka.get(own).text_at("next")}").json_at("next") == "null"
+    expect split(buka) == (0, 2, 0)
+    own = "/merchants/buka/expectations/{id}/violations"
+    expect buka.get(own).int_at("violations.size") == 2
+    next = buka.get("{own}?limit=1").text_at("next")
+    expect buka.get("{own}?from={next}").int_at("violations.size") == 1
 
     expect buka.put("/merchants/buka2/expectations/{id}/fix", "\{}").status() == 403
     for path in [

@@ -1,6 +1,7 @@
 // Compares the service's summaries with a plain model, which keeps a list of events and works
 // everything out afresh. The model follows README.md, and calls nothing of the code's.
 // src/main.tests puts the whole server through the same steps.
+import random
 import server/saved_state
 import server/store { Page }
 import ./cases
@@ -368,9 +369,35 @@ test "summaries agree with a plain model" (steps: Steps, late_step: Tick, has_sp
   expect_model_agrees(steps, late_step, if has_spare { 2 } else { 0 })
 }
 
-// ## Keeping merchants apart
+// Generated lists are mostly short, and seldom leave a revision unfinished. These batches are full,
+// and most of their events are of one payment.
+fn busy_batch(edit rng: random.Rng) -> Batch {
+  List.filled_by(6, _ => Drawn {
+    merchant: Side.all[rng.below(2)],
+    payment: if rng.below(4) == 0 { :two } else { :one },
+    call: if rng.below(4) == 0 { :two } else { :one },
+    at: rng.below(8),
+    is_repeated: rng.below(4) == 0,
+  })
+}
 
-type Reports = List<(Batch, Tick?)> where it.size <= 8
+test "summaries agree with a plain model on busy payments" (seed: u64, late_step: Tick) {
+  set_time_limit(3m)
+  var rng = random.new(seed), steps = List<Step>()
+  for _ in 0..12 {
+    (side, tick) = (Side.all[rng.below(2)], rng.below(8))
+    steps.push(match rng.below(8) {
+      0 => :catch_up
+      1 => :declare_fix(side, tick)
+      2 => :remove_expectation(rng.below(5))
+      else => :report(side, busy_batch(edit rng), tick)
+    })
+  }
+
+  expect_model_agrees(steps, late_step, spare: rng.below(2))
+}
+
+// ## Keeping merchants apart
 
 fn with_one_gateway() -> State {
   var state = State {}, model = Model {}
@@ -393,7 +420,7 @@ fn expect_same_for_one(state: State, other: State) {
 
 // A report's spare revisions are shared by its merchants, so there are few enough to run out.
 test "a merchant's totals, examples and cursors are the same without the other's events" (
-  sent: Reports,
+  seed: u64,
   fixed_at: Tick,
 ) {
   set_time_limit(3m)
@@ -406,8 +433,9 @@ test "a merchant's totals, examples and cursors are the same without the other's
     alone.fixes.put((id, "one"), Fix { at: second(fixed_at) })
   }
 
-  for (batch, tick) in sent {
-    (report, _) = model.report("lagos", batch, tick)
+  var rng = random.new(seed)
+  for _ in 0..6 {
+    (report, _) = model.report("lagos", busy_batch(edit rng), rng.below(8))
     own = Report { ..report, events: report.events.filter(event => event.merchant == "one") }
     _ = reports.accept(edit shared, "lagos", report, now, 1)
     _ = reports.accept(edit alone, "lagos", own, now, 1)
