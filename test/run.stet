@@ -1,5 +1,6 @@
-// Runs the built server on the largest report that it allows, and on one payment with very many
-// events, and kills it to see that they're really on the disk. Tests of behavior are in src/.
+// Runs the built server on many payments, on the largest report that it allows, and on one payment
+// with very many events, and kills it to see that they're really on the disk. Tests of behavior are
+// in src/.
 import exec
 import json { Json }
 import settings
@@ -13,7 +14,11 @@ data Report is Json { events: List<Event>, reported_to: Moment }
 data Totals is Json { triggered: Int, kept: Int, broken: Int, pending: Int }
 data Summary is Json { totals: Totals }
 data Merchants is Json { merchants: List<Summary> }
+data Defined is Json { id: Text }
+data Violation is Json { payment: Text }
+data Violations is Json { violations: List<Violation>, next: Text? }
 
+const mixed_payments = 30_000
 const max_events = 500
 const max_expectations = 50
 const new_year = Moment.from_seconds(1_735_689_600)
@@ -50,6 +55,54 @@ fn report(gateway: web.Client, take events: List<Event>) {
 
 fn totals_of(admin: web.Client, merchant: Str) -> Totals {
   admin.get_json<Summary>("/merchants/{merchant}").totals
+}
+
+// A webhook comes every 150 ms. Of each three, the first is never acknowledged, the second is at
+// its deadline and the third just after it. Returns the expectation's id.
+fn send_mixed_payments(admin: web.Client, gateway: web.Client) -> Text {
+  id = admin.post_json<Defined>(
+    "/expectations",
+    `{"title":"Test","pattern":{"type":"within","call":"ack","trigger":"webhook","seconds":60}}`,
+  ).id
+  webhooks = List.filled_by(mixed_payments, n => Event {
+    id: "w{n}",
+    merchant: "mixed",
+    payment: "{n}",
+    call: "webhook",
+    at: new_year + 150ms * n,
+  })
+
+  var acks = List<Event>()
+  for n, webhook in webhooks {
+    if n % 3 == 0 { continue }
+    acks.push(Event {
+      ..webhook,
+      id: "a{n}",
+      call: "ack",
+      at: webhook.at + 60s + 1us * (n % 3 - 1),
+    })
+  }
+
+  for batch in (webhooks + acks).chunks(max_events) { report(gateway, batch) }
+  id
+}
+
+// The proofs about the indexes are for tables in memory, so this checks their ranges on disk.
+fn check_mixed_payments(admin: web.Client, expectation: Str) {
+  // The gateway has reported to exactly the deadline of payment 23,600.
+  broken = List.filled_by(23_600, n => n).filter(n => n % 3 != 1)
+  expected = Totals { triggered: mixed_payments, kept: 10_000, broken: 15_733, pending: 4_267 }
+  if totals_of(admin, "mixed") != expected { panic("the mixed payments' totals are wrong") }
+
+  var listed = List<Text>(), cursor = ""
+  loop {
+    path: Url = "/merchants/mixed/expectations/{expectation}/violations?limit=100&from={cursor}"
+    page = admin.get_json<Violations>(path)
+    listed.extend(page.violations.map(violation => violation.payment))
+    cursor = page.next else break
+  }
+
+  if listed != broken.reversed().map(n => "{n}") { panic("the list of violations is wrong") }
 }
 
 // A merchant uses one reference for 50,000 payments, and then a single late call answers them all.
@@ -97,6 +150,13 @@ fn main() {
   _ = admin.post("/gateways", :json(`{"name":"lagos"}`))
   key = admin.post_json<Issued>("/gateways/lagos/keys", `{"label":"test"}`).key
   gateway.auth = web.bearer_from_secret(copy key, url)
+
+  expectation = send_mixed_payments(admin, gateway)
+  check_mixed_payments(admin, expectation)
+  if exec.stop(server, :term, 30s) is not :exited(0) { panic("the server didn't stop cleanly") }
+  server = start()
+  check_mixed_payments(admin, expectation)
+  _ = admin.request("/expectations/{expectation}", web.Request { method: "DELETE" })
 
   reuse_one_reference(admin, gateway)
   send_largest_report(admin, gateway)
