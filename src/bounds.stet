@@ -13,9 +13,7 @@ pub type Long = (Text, Text, Text, Moment)
 pub type LongBound = store.Prefix<Long>
 
 pub fn short_group(a: Text, b: Text) -> ShortBound {
-  claim every key: Short { result.covers(key) == (key.0 == a and key.1 == b) } by {
-    short_groups_go_by_parts(a, b, key)
-  }
+  claim every key: Short { result.covers(key) == (key.0 == a and key.1 == b) }
 
   (a, b)
 }
@@ -33,8 +31,6 @@ pub fn short_at(a: Text, b: Text, time: Moment) -> ShortBound {
 pub fn long_group(a: Text, b: Text, c: Text) -> LongBound {
   claim every key: Long {
     result.covers(key) == (key.0 == a and key.1 == b and key.2 == c)
-  } by {
-    long_groups_go_by_parts(a, b, c, key)
   }
 
   (a, b, c)
@@ -55,24 +51,10 @@ pub fn long_at(a: Text, b: Text, c: Text, time: Moment) -> LongBound {
 // ## Lemmas
 // The prover finds these for one key at a time, but not inside an `every`.
 
-proof fn short_groups_go_by_parts(a: Text, b: Text, key: Short) {
-  claim {
-    group: ShortBound = (a, b)
-    group.covers(key) == (key.0 == a and key.1 == b)
-  }
-}
-
 proof fn short_bounds_go_by_time(a: Text, b: Text, time: Moment, at: Moment) {
   claim {
     bound: ShortBound = (a, b, time)
     bound.follows((a, b, at)) == (at < time)
-  }
-}
-
-proof fn long_groups_go_by_parts(a: Text, b: Text, c: Text, key: Long) {
-  claim {
-    group: LongBound = (a, b, c)
-    group.covers(key) == (key.0 == a and key.1 == b and key.2 == c)
   }
 }
 

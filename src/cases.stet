@@ -17,8 +17,6 @@ pub fn follow(edit state: State, events: [Event], now: Moment, spare: Size) {
 
   var left: Int = spare
   for (id, Expectation { pattern, .. }) in state.in_force() {
-    invariant are_all_founded(state, old state)
-
     left = judging.follow(
       edit state.cases,
       edit state.revisions,

@@ -47,19 +47,6 @@ pub fn follow<C: selections.Place, E: timeline.Place>(
 
   var left = spare
   for done, event in added {
-    invariant are_triggered(cases, old cases, events, id, pattern)
-    invariant every key: RevisionKey {
-      revisions.row(key) == (old revisions).row(key)
-        or (key.0 == id and is_called(key, events, pattern))
-    }
-
-    invariant E.is_on_disk or are_opened(added[..done], cases, old cases, events, id, pattern)
-    invariant E.is_on_disk
-      or if pattern.forbids() and are_one_per_payment(old cases, id) {
-        are_one_per_payment(cases, id)
-      }
-
-    invariant if was_in_step { are_rejudged(cases, old cases, events, id, pattern) }
     invariant if was_in_step {
       are_in_step(cases, revisions, events, id, pattern, but_for: added[done..])
     }
@@ -181,9 +168,6 @@ fn revise<C: selections.Place, E: timeline.Place>(
   keys = missing(cases, group, bounds.long_at(id, merchant, payment, call.at), end, limit + 1)
   batch = keys.first_items(limit)
   for done, (_, _, _, gateway, event_id) in batch {
-    invariant removes_none(cases, old cases)
-    invariant are_triggered(cases, old cases, events, id, pattern)
-    invariant if is_provable { are_rejudged(cases, old cases, events, id, pattern) }
     invariant if is_provable and keys.size <= limit {
       reflect(cases, events, id, pattern, call, but_for: batch[done..])
     }

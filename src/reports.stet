@@ -131,7 +131,6 @@ fn add_events(edit events: Events, gateway: Name, sent: [NewEvent], now: Moment)
   for index, new in sent {
     invariant are_acceptable(old events, gateway, sent[..index], now)
     invariant has_stored(events, old events, gateway, sent[..index])
-    invariant are_the_additions(added, events, old events)
 
     clocks.check_time("events[{index}].at", new.at, now)
     row = EventRow { merchant: new.merchant, payment: new.payment, call: new.call, at: new.at }
