@@ -13,6 +13,10 @@ The spec is a brief, so these were decided here. Each says what the service does
   sets. A forbidden call after that still breaks it.
 - **How much shows that a fix has held?** One kept case since the fix whose deadline every gateway
   has passed, and no broken one. The counts are shown beside the verdict.
+- **May one merchant's traffic delay another's totals?** Yes, briefly. Background work is shared, so
+  a merchant can see `is_catching_up` because of others' events, which tells it that the service is
+  busy and nothing about whose they are. Once that ends, its figures depend only on its own events
+  and the gateways' progress. An allowance for each merchant would let one report hold up the rest.
 - **How long are events kept?** For good. The spec gives no retention period.
 
 ## Rules that must always hold
@@ -36,8 +40,9 @@ The spec is a brief, so these were decided here. Each says what the service does
   Its keys end, and its events stay.
 - A merchant needs no registering. Its routes give 404 `no_events` until its first event.
 - `is_catching_up` means that some stored events aren't in those totals yet, and no fix is `held`
-  meanwhile. That happens for a new expectation, and when one late call answers over a thousand
-  cases. In the second, that merchant's missing calls under that expectation are pending till it ends.
+  meanwhile. That happens for a new expectation, and when a report's late calls, of any merchants,
+  answer over a thousand cases beyond one each. In the second, a merchant whose call is left
+  unfinished has its missing calls under that expectation pending till it ends.
 - An expectation can't be edited. Removing it deletes its cases and fixes.
 - A new fix replaces the last one, and changes no totals.
 - A key keeps working after the engineer who issued it is removed. Its list says who that was.

@@ -81,23 +81,49 @@ number of events.
 
 ## What's proved, and what's tested
 
-Proved, for whatever events a case is judged on:
-- Its verdict is exactly the one in the table above. A missing call is a violation only once every
-  gateway in service has reported past the deadline, and no event that a gateway still owes could
-  then clear it.
-- There's evidence for it just when it's broken. The evidence shows the violation by itself, uses
-  only those events, and leaves out none that would clear the merchant.
-- If it was triggered since a fix, or has a forbidden call since, it's in the range of cases that the
-  fix is judged by. A count with a broken case in it never gives `held`.
+The proofs take the store's word for what its tables do, and say nothing of a call that panics.
 
-Also proved:
-- Kept, broken and pending add up to the cases, each counted under its own verdict, provided that
-  the indexes count correctly. The sum is also checked against the stored cases on every read of a
-  merchant's totals.
-- No route or job changes or removes an event, or takes a gateway's progress back or into the future.
+**Proved:**
+- Given a payment's events, a case's verdict is exactly the one in the table above. A missing call is
+  a violation only once every gateway in service has reported past the deadline, and no event that a
+  gateway still owes could then clear it. No deadline counts as passed while a late call of that
+  merchant's is still being applied.
+- A well-formed report is refused only for a gateway that isn't in service, a time that can't be
+  right or a reused id. Otherwise each of its events is stored as it was sent, no other is, and only
+  that gateway's progress moves. That the route passes on the key's own gateway is only tested.
+- Each example shows its violation by itself, with stored events of one payment.
+- The cases that bear on a fix are just those triggered since it, or with a forbidden call since.
+- No route or job changes or removes an event, takes a gateway's progress back or into the future,
+  changes a pattern, skips a new expectation's catching up, or saves a case or a fix for an
+  expectation that isn't in force.
 
-Only tested:
-- Finding the events to judge a case on, opening the right cases, keeping them up to date and
-  counting them. These are compared with a plain model, on events that arrive in any order.
+**Proved of the code that the routes run, but with its tables in memory.** The server keeps them on
+disk, where the prover can't follow an index. That the store finds the same rows there is only tested.
+- The one or two events that are looked up for a case give the verdict that all the stored events
+  would, and an example leaves out none that would clear the merchant.
+- Following a report through an expectation gives each trigger its case, and loses none. Under
+  `never_after` a payment has one, for its first trigger. After that, and after each step of
+  background work, every case agrees with the stored events, apart from a late call that's still being
+  applied. That every expectation in force is taken through those steps, that catching up reaches
+  every earlier event, and that the work ends, are only tested.
+- Each total is the store's count of a range that holds just that merchant's cases with that verdict.
+  So each case is under exactly one. That the store counts a range correctly is only tested.
+- A fix is `relapsed` just when a stored case since it is broken. It's `held` just when none is, one
+  is kept and past its deadline, and nothing is catching up.
+
+**Checked at run time.** If one of these fails, the request gets 500 and saves nothing.
+- On each read of a merchant's totals, kept, broken and pending add up to its stored cases.
+- On each example, its payment is that merchant's, and the events that are looked up do break its case.
+- On each change, a case's trigger is the call that its pattern names, a case stays while its
+  expectation is in force (or gives way to another of that payment, under `never_after`), a call that
+  was found stays found, and a late call isn't marked as applied while a case still lacks it.
+
+**Only tested:**
+- The replies as a whole: receipts, totals, fixes, and the list of violations with its order and
+  pages. They're compared with a plain model, in memory and through the server, on events that are
+  late or repeated, and expectations that come and go. A script checks 30,000 payments on a real disk.
+- That merchants are kept apart: who may call each route, and that a merchant's replies, with their
+  counts, cursors and refusals, are the same with or without another's events. The exceptions are how
+  long a reply takes, and how long `is_catching_up` lasts (NOTES.md).
+- That acknowledged reports survive crashes and disk faults.
 - The sentence that comes with an example.
-- That merchants are kept apart, and that acknowledged reports survive crashes and disk faults.

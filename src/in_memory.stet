@@ -98,7 +98,8 @@ pub fn status_of_fix(cases: Cases<InMemory>, scope: Scope, fixed_at: Moment) -> 
 
 // ## Keeping the cases in step with the events
 // A new expectation has no cases, so they start out in step. These are the three steps that can
-// follow, each for one expectation.
+// follow, each for one expectation. Doing nothing would keep them in step too, so see the claims on
+// `judging.follow` for which cases there are.
 
 // A report stores some events, and they're followed.
 pub fn after_report(
@@ -156,7 +157,8 @@ pub fn after_catching_up(
 }
 
 // While they're in step, a stored case is the one that all of the stored events give, unless its
-// merchant has an unfinished revision. `Scope.new` then lets no deadline count as passed.
+// merchant has an unfinished revision. While it has one, `Scope.new` lets no deadline count as
+// passed.
 pub proof fn a_stored_case_is_never_stale(
   cases: Cases<InMemory>,
   revisions: Revisions,
