@@ -94,8 +94,8 @@ The proofs take the store's word for what its tables do, and say nothing of a ca
 - Each example shows its violation by itself, with stored events of one payment.
 - The cases that bear on a fix are just those triggered since it, or with a forbidden call since.
 - No route or job changes or removes an event, takes a gateway's progress back or into the future,
-  changes a pattern, skips a new expectation's catching up, or saves a case or a fix for an
-  expectation that isn't in force.
+  changes a pattern, adds an expectation that doesn't begin by catching up, or saves a case or a fix
+  for an expectation that isn't in force.
 
 **Proved of the code that the routes run, but with its tables in memory.** The server keeps them on
 disk, where the prover can't follow an index. That the store finds the same rows there is only tested.
