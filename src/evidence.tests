@@ -1,3 +1,4 @@
+import ./patterns { Within }
 import ./samples { ack_in_time, event, no_retry, second, verify_first }
 
 // What's said of a trigger at second 100, given the times of the calls that its case looks for.
@@ -17,4 +18,10 @@ test "a violation is put in words" {
 
 test "a case that's kept has no evidence" {
   expect sentence_for(verify_first, [100]) is none and sentence_for(no_retry, [100]) is none
+}
+
+test "a call that came before its trigger isn't denied" {
+  ack_at_once: Pattern = :within(Within { call: "ack", trigger: "webhook", seconds: 0 })
+  expect sentence_for(ack_at_once, [99]) == "There was no ack at the instant of webhook."
+  expect sentence_for(ack_in_time, [99]) == "There was no ack in the 60s after webhook."
 }
