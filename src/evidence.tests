@@ -25,3 +25,21 @@ test "a call that came before its trigger isn't denied" {
   expect sentence_for(ack_at_once, [99]) == "There was no ack at the instant of webhook."
   expect sentence_for(ack_in_time, [99]) == "There was no ack in the 60s after webhook."
 }
+
+// Reads a sentence as a merchant would: does it say that no call was made this many seconds after
+// the trigger? `allowed` is the time that it quotes.
+fn denies(sentence: Str, gap: Int, allowed: Int) -> Bool {
+  if sentence.contains(" by the time of ") { return gap <= 0 }
+  if sentence.contains(" at the instant of ") { return gap == 0 }
+  if sentence.contains(" within {allowed}s of ") { return gap.abs() <= allowed }
+  if sentence.contains(" in the {allowed}s after ") { return 0 <= gap <= allowed }
+  panic("say here what the new wording means")
+}
+
+test "a sentence denies a call at just the times that would have kept the case" {
+  (seconds, gap) = (each(0..4), each(-5..6))
+  pattern: Pattern =
+    each(verify_first, :within(Within { call: "ack", trigger: "webhook", seconds }))
+  sentence = sentence_for(pattern, []) else panic("the call is missing")
+  expect denies(sentence, gap, seconds) == (sentence_for(pattern, [100 + gap]) is none)
+}
