@@ -29,7 +29,7 @@ api $lagos POST /reports '{"reported_to": "2026-12-01T10:00:00Z", "events": [
   {"id": "3", "merchant": "buka", "payment": "p2", "call": "webhook", "at": "2026-12-01T09:40:00Z"},
   {"id": "4", "merchant": "buka", "payment": "p2", "call": "ack", "at": "2026-12-01T09:40:02Z"}]}'
 
-api $buka GET /merchants/buka  # 1 kept, and 1 broken: "There was no ack within 60s of webhook. …"
+api $buka GET /merchants/buka  # 1 kept, and 1 broken: "There was no ack in the 60s after webhook. …"
 api $buka PUT /merchants/buka/expectations/$id/fix '{"at": "2026-12-01T09:30:00Z"}'  # "held"
 ```
 

@@ -46,12 +46,20 @@ pub fn gather(pattern: Pattern, trigger: Event, events: [Event], horizon: Horizo
 }
 
 // Says in words what went wrong.
-pub fn Evidence.sentence(self) -> Text {
+pub fn Evidence.sentence(self, pattern: Pattern) -> Text {
   match self {
     :forbidden_call(ForbiddenCall { trigger, offense }) => "{offense.call} came {offense.at - trigger.at} after {trigger.call}, which it must never follow."
     :missing_call(MissingCall { trigger, call, deadline, too_late, .. }) => {
+      // Only `before` looks for a call ahead of the trigger, so only its words may deny one.
       allowed = deadline - trigger.at
-      wanted = if allowed > 0s { "within {allowed} of" } else { "by the time of" }
+      wanted = if pattern is :before(_) {
+        "by the time of"
+      } else if allowed > 0s {
+        "in the {allowed} after"
+      } else {
+        "at the instant of"
+      }
+
       instead = too_late.map(late => " One came {late.at - deadline} too late.") else ""
       "There was no {call} {wanted} {trigger.call}.{instead}"
     }

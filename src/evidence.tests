@@ -5,13 +5,13 @@ import ./samples { ack_in_time, event, no_retry, second, verify_first }
 fn sentence_for(pattern: Pattern, calls: [Int]) -> Text? {
   trigger = event(pattern.trigger(), second(100))
   events = calls.map(seconds => event(pattern.call(), second(seconds)))
-  (try gather(pattern, trigger, events, Horizon { reported_to: second(900) })).sentence()
+  (try gather(pattern, trigger, events, Horizon { reported_to: second(900) })).sentence(pattern)
 }
 
 test "a violation is put in words" {
   expect sentence_for(verify_first, []) == "There was no verify by the time of fulfill."
   expect sentence_for(ack_in_time, [99, 190, 175])
-    == "There was no ack within 60s of webhook. One came 15s too late."
+    == "There was no ack in the 60s after webhook. One came 15s too late."
   expect sentence_for(no_retry, [50, 103])
     == "retry came 3s after success, which it must never follow."
 }

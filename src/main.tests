@@ -338,7 +338,7 @@ test "a missing call's example has the deadline, and how far gateways have got" 
 
     _ = report(lagos, [], second(120))
     expect admin.get("/merchants/buka").json_at("expectations.0.example")
-      == `{"payment":"p1","summary":"There was no ack within 60s of webhook. One came 15s too late.",`
+      == `{"payment":"p1","summary":"There was no ack in the 60s after webhook. One came 15s too late.",`
         + `"evidence":{"type":"missing_call","trigger":{"gateway":"lagos","id":"p1-webhook-0",`
         + `"merchant":"buka","payment":"p1","call":"webhook","at":"2027-01-01T00:00:00.000Z"},`
         + `"call":"ack","deadline":"2027-01-01T00:01:00.000Z",`

@@ -34,7 +34,7 @@ fn explain(events: Events, scope: Scope, key: EventKey) -> Violation {
   if trigger.merchant != scope.merchant { panic("a merchant's cases are about its own payments") }
   found = evidence_for(events, scope.pattern, trigger, scope.horizon)
     else panic("a case that's counted as broken has evidence")
-  Violation { payment: trigger.payment, summary: found.sentence(), evidence: found }
+  Violation { payment: trigger.payment, summary: found.sentence(scope.pattern), evidence: found }
 }
 
 // Returns none unless the trigger's case is broken.
