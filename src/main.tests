@@ -4,7 +4,8 @@ import tasks
 import server/access_test { Customer }
 import server/request_search
 import server/scenarios {
-  Reply, TestClient, anonymous, as_user, becomes_true, kill, move_clock, power_loss, start, wait,
+  Reply, TestClient, anonymous, as_user, becomes_true, kill, move_clock, power_loss, set_disk_fault,
+  start, wait,
 }
 import server/two_worlds
 import ./merchants { Summary }
@@ -323,6 +324,34 @@ test "a call that answers thousands of cases gets nobody blamed meanwhile" with 
       expect totals.triggered == 2_500 and totals.broken == 0
       totals.kept == 2_500
     })
+  })
+}
+
+test "while a late call hides a merchant's violations, each reply says so" with scenarios {
+  set_time_limit(2m)
+  with_server(() => {
+    admin = log_in("admin")
+    lagos = add_gateway(admin, "lagos")
+    id = define(admin, verify_first)
+    for batch in 0..5 {
+      _ = report(lagos, List.filled_by(500, n => call("p1", "fulfill", 1 + batch * 500 + n)))
+    }
+
+    _ = report(lagos, [call("p2", "fulfill", 1)], second(9_000))
+    wait(5s)
+
+    // The full disk keeps the revision from finishing.
+    _ = report(lagos, [call("p1", "verify", 0)])
+    set_disk_fault(:full)
+    violations = "/merchants/buka/expectations/{id}/violations"
+    expect split(admin).1 == 0 and admin.get(violations).int_at("violations.size") == 0
+    expect admin.get("/merchants").json_at("merchants.0.is_catching_up") == "true"
+    expect admin.get(violations).json_at("is_catching_up") == "true"
+
+    set_disk_fault(:ok)
+    expect becomes_true(2m, () => split(admin) == (2_500, 1, 0))
+    expect admin.get("/merchants").json_at("merchants.0.is_catching_up") == "false"
+    expect admin.get(violations).json_at("is_catching_up") == "false"
   })
 }
 
