@@ -25,23 +25,24 @@ type PageSize = Int where 1 <= it <= 100
 data PageWanted is http.Query { from: Text = "", limit: PageSize = 20 }
 
 // One merchant's totals, over all of the expectations.
-data MerchantLine is Json { merchant: Text, totals: Totals }
+pub data MerchantLine { merchant: Text, totals: Totals }
+pub MerchantLine is Json
 
 data Merchants { merchants: List<MerchantLine>, next: Text? }
 Merchants is Json { writes_null = true }
 
 fn list(_engineer: SignedIn<Text>, request: Request, wanted: PageWanted) -> Merchants {
   database.read(request, state => {
-    (horizon, expected) = (state.horizon(), state.in_force())
     page = state.merchants.all().page<Text>(wanted.from, wanted.limit, (merchant, _) => merchant)
-    merchants = page.items.map(merchant => {
-      parts = expected.map(
-        ((id, it)) => totals.count(state.cases, Scope(state, id, it, merchant, horizon))
-      )
-      MerchantLine { merchant, totals: Totals.sum(parts) }
-    })
+    Merchants { merchants: lines(state, page.items), next: page.next }
+  })
+}
 
-    Merchants { merchants, next: page.next }
+pub fn lines(state: State, merchants: [Text]) -> List<MerchantLine> {
+  (horizon, expected) = (state.horizon(), state.in_force())
+  merchants.map(merchant => {
+    scopes = expected.map(((id, it)) => Scope(state, id, it, merchant, horizon))
+    MerchantLine { merchant, totals: Totals.sum(scopes.map(it => totals.count(state.cases, it))) }
   })
 }
 
@@ -106,14 +107,18 @@ fn find_scope(state: State, viewer: Viewer, id: Str) -> Scope {
   Scope(state, id, expectation, viewer.merchant, state.horizon())
 }
 
-data Violations { violations: List<Violation>, next: Text? }
-Violations is Json { writes_null = true }
+pub data Violations { violations: List<Violation>, next: Text? }
+pub Violations is Json { writes_null = true }
 
 fn list_violations(viewer: Viewer, request: Request, id: Str, wanted: PageWanted) -> Violations {
   database.read(request, state => {
-    page = violations.page(state, find_scope(state, viewer, id), wanted.from, wanted.limit)
-    Violations { violations: page.items, next: page.next }
+    violations_in(state, find_scope(state, viewer, id), wanted.from, wanted.limit)
   })
+}
+
+pub fn violations_in(state: State, scope: Scope, cursor: Str, limit: Int) -> Violations {
+  page = violations.page(state, scope, cursor, limit)
+  Violations { violations: page.items, next: page.next }
 }
 
 // Without `at`, the fix counts from now.

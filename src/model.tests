@@ -1,6 +1,7 @@
 // Compares the service's summaries with a plain model, which keeps a list of events and works
 // everything out afresh. The model follows README.md, and calls nothing of the code's.
 // src/main.tests puts the whole server through the same steps.
+import json
 import random
 import server/saved_state
 import server/store { Page }
@@ -397,7 +398,7 @@ test "summaries agree with a plain model on busy payments" (seed: u64, late_step
   expect_model_agrees(steps, late_step, spare: rng.below(2))
 }
 
-// ## Keeping merchants apart
+// ## Catching up
 
 fn with_one_gateway() -> State {
   var state = State {}, model = Model {}
@@ -406,6 +407,51 @@ fn with_one_gateway() -> State {
   while catch_up(edit state) {}
   state
 }
+
+// The JSON of each reply that has a merchant's figures.
+fn figures_of(state: State, merchant: Text) -> List<Text> {
+  var replies: List<Text> = [
+    json.encode(merchants.summarize(state, merchant)),
+    json.encode(merchants.lines(state, [merchant])),
+  ]
+
+  for (id, expectation) in state.in_force() {
+    scope = Scope(state, id, expectation, merchant, state.horizon())
+    replies.push(json.encode(merchants.violations_in(state, scope, "", 100)))
+    replies.push(json.encode(fixes.outcome(state, scope) else panic("each has a fix")))
+  }
+
+  replies
+}
+
+test "a reply says that it's catching up, or else background work won't change it" (
+  seed: u64,
+  fixed_at: Tick,
+  defines_more: Bool,
+) {
+  set_time_limit(3m)
+  var rng = random.new(seed), model = Model {}, state = with_one_gateway()
+  for _ in 0..4 {
+    (report, _) = model.report("lagos", busy_batch(edit rng), rng.below(8))
+    _ = reports.accept(edit state, "lagos", report, now, 0)
+  }
+
+  if defines_more { define_all(edit state, edit model, "late") }
+  for (id, _) in state.in_force() { state.fixes.put((id, "one"), Fix { at: second(fixed_at) }) }
+
+  var earlier: List<List<Text>> = [figures_of(state, "one")]
+  while catch_up(edit state) { earlier.push(figures_of(state, "one")) }
+
+  flag = `"is_catching_up":true`
+  for n, settled in figures_of(state, "one") {
+    expect not settled.contains(flag)
+    for replies in earlier {
+      if not replies[n].contains(flag) { expect replies[n] == settled }
+    }
+  }
+}
+
+// ## Keeping merchants apart
 
 // Merchant "one" is shown the same in both states, apart from an expectation that's catching up.
 fn expect_same_for_one(state: State, other: State) {
