@@ -39,10 +39,11 @@ The spec is a brief, so these were decided here. Each says what the service does
 - A gateway's progress never goes back. To undo a wrong `reported_to`, retire it and add it again.
   Its keys end, and its events stay.
 - A merchant needs no registering. Its routes give 404 `no_events` until its first event.
-- `is_catching_up` means that some stored events aren't in those totals yet, and no fix is `held`
-  meanwhile. That happens for a new expectation, and when a report's late calls, of any merchants,
-  answer over a thousand cases beyond one each. In the second, a merchant whose call is left
-  unfinished has its missing calls under that expectation pending till it ends.
+- `is_catching_up` means that some stored events aren't in those figures yet, and no fix is `held`
+  meanwhile. Every reply with totals, violations or a fix has it. It's true for a new expectation,
+  and when a report's late calls, of any merchants, answer over a thousand cases beyond one each. In
+  the second, a merchant whose call is left unfinished has its missing calls under that expectation
+  pending till it ends.
 - An expectation can't be edited. Removing it deletes its cases and fixes.
 - A new fix replaces the last one, and changes no totals.
 - A key keeps working after the engineer who issued it is removed. Its list says who that was.

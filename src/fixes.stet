@@ -11,7 +11,7 @@ pub type Status = unproven | held | relapsed
 
 // `since` counts the cases that were triggered since the fix, and those that a forbidden call has
 // broken since.
-pub data Outcome { at: Moment, status: Status, since: Totals }
+pub data Outcome { at: Moment, status: Status, since: Totals, is_catching_up: Bool }
 pub Outcome is Json
 
 // Returns none unless a fix has been declared.
@@ -23,6 +23,7 @@ pub fn outcome(state: State, scope: Scope) -> Outcome? {
     at,
     status: status(state.cases, scope, at),
     since: totals.count_since(state.cases, scope, at),
+    is_catching_up: scope.is_catching_up,
   }
 }
 

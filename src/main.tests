@@ -281,7 +281,8 @@ test "a merchant sees its own totals, and an engineer sees everyone's" with scen
 
     next = admin.get("/merchants?limit=1").text_at("next")
     expect admin.get("/merchants?from={next}").json_at("merchants")
-      == `[{"merchant":"buka2","totals":{"triggered":1,"kept":0,"broken":0,"pending":1}}]`
+      == `[{"merchant":"buka2","totals":{"triggered":1,"kept":0,"broken":0,"pending":1},`
+        + `"is_catching_up":false}]`
   })
 }
 
@@ -343,6 +344,7 @@ test "while a late call hides a merchant's violations, each reply says so" with 
     // The full disk keeps the revision from finishing.
     _ = report(lagos, [call("p1", "verify", 0)])
     set_disk_fault(:full)
+    wait(1s)
     violations = "/merchants/buka/expectations/{id}/violations"
     expect split(admin).1 == 0 and admin.get(violations).int_at("violations.size") == 0
     expect admin.get("/merchants").json_at("merchants.0.is_catching_up") == "true"
@@ -423,7 +425,7 @@ test "a fix has held once a later case is confirmed, until the mistake returns" 
     _ = report(lagos, [], second(361))
     expect buka.get("/merchants/buka").json_at("expectations.0.fix")
       == `{"at":"2027-01-01T00:01:40.000Z","status":"relapsed",`
-        + `"since":{"triggered":2,"kept":1,"broken":1,"pending":0}}`
+        + `"since":{"triggered":2,"kept":1,"broken":1,"pending":0},"is_catching_up":false}`
 
     expect buka.put("/merchants/buka/expectations/{id}/fix", "\{}").text_at("status") == "unproven"
     expect split(buka) == (1, 2, 0)

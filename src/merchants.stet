@@ -25,7 +25,7 @@ type PageSize = Int where 1 <= it <= 100
 data PageWanted is http.Query { from: Text = "", limit: PageSize = 20 }
 
 // One merchant's totals, over all of the expectations.
-pub data MerchantLine { merchant: Text, totals: Totals }
+pub data MerchantLine { merchant: Text, totals: Totals, is_catching_up: Bool }
 pub MerchantLine is Json
 
 data Merchants { merchants: List<MerchantLine>, next: Text? }
@@ -42,7 +42,11 @@ pub fn lines(state: State, merchants: [Text]) -> List<MerchantLine> {
   (horizon, expected) = (state.horizon(), state.in_force())
   merchants.map(merchant => {
     scopes = expected.map(((id, it)) => Scope(state, id, it, merchant, horizon))
-    MerchantLine { merchant, totals: Totals.sum(scopes.map(it => totals.count(state.cases, it))) }
+    MerchantLine {
+      merchant,
+      totals: Totals.sum(scopes.map(scope => totals.count(state.cases, scope))),
+      is_catching_up: scopes.any(scope => scope.is_catching_up),
+    }
   })
 }
 
@@ -107,7 +111,7 @@ fn find_scope(state: State, viewer: Viewer, id: Str) -> Scope {
   Scope(state, id, expectation, viewer.merchant, state.horizon())
 }
 
-pub data Violations { violations: List<Violation>, next: Text? }
+pub data Violations { violations: List<Violation>, next: Text?, is_catching_up: Bool }
 pub Violations is Json { writes_null = true }
 
 fn list_violations(viewer: Viewer, request: Request, id: Str, wanted: PageWanted) -> Violations {
@@ -118,7 +122,7 @@ fn list_violations(viewer: Viewer, request: Request, id: Str, wanted: PageWanted
 
 pub fn violations_in(state: State, scope: Scope, cursor: Str, limit: Int) -> Violations {
   page = violations.page(state, scope, cursor, limit)
-  Violations { violations: page.items, next: page.next }
+  Violations { violations: page.items, next: page.next, is_catching_up: scope.is_catching_up }
 }
 
 // Without `at`, the fix counts from now.
