@@ -4,9 +4,10 @@ import tasks
 import server/access_test { Customer }
 import server/request_search
 import server/scenarios {
-  Reply, TestClient, anonymous, as_user, becomes_true, kill, move_clock, power_loss, set_disk_fault,
-  start, wait,
+  Reply, TestClient, anonymous, as_user, becomes_true, kill, main_host, move_clock, power_loss,
+  set_disk_fault, start, wait,
 }
+import server/scenarios_disk { disk_store_rows }
 import server/two_worlds
 import ./merchants { Summary }
 import ./model { Model, Step, Steps, Tick, all_patterns }
@@ -591,6 +592,33 @@ test "whatever fails, an acknowledged report is kept, and a retry counts once" w
     }
 
     expect split(admin) == (2, 0, 0)
+  })
+}
+
+// Uses up the disk's free space, which leaves only the store's reserve.
+fn fill_disk(gateway: TestClient) {
+  main_host().edit_disk(disk => { disk.free_bytes = 0 })
+  expect report(gateway, List.filled_by(400, n => call("filler-{n}", "other", 0))).status() == 507
+  wait(5s)
+}
+
+test "on a full disk, an expectation can be removed, and its cases are deleted" with scenarios {
+  set_time_limit(2m)
+  with_server(() => {
+    admin = log_in("admin")
+    _ = add_engineer(admin, "ada")
+    (ada, lagos) = (log_in("ada"), add_gateway(admin, "lagos"))
+    id = define(admin, verify_first)
+    for batch in 0..3 {
+      _ = report(lagos, List.filled_by(400, n => call("p{batch}-{n}", "fulfill", 10)))
+    }
+
+    wait(5s)
+    expect disk_store_rows("cases").size == 1_200
+    fill_disk(lagos)
+    expect ada.delete("/expectations/{id}").status() == 204
+    wait(1m)
+    expect disk_store_rows("cases").is_empty() and disk_store_rows("expectations").is_empty()
   })
 }
 
