@@ -5,7 +5,7 @@ import server/access_test { Customer }
 import server/request_search
 import server/scenarios {
   Reply, TestClient, anonymous, as_user, becomes_true, kill, main_host, move_clock, power_loss,
-  set_disk_fault, start, wait,
+  served_routes, set_disk_fault, start, wait,
 }
 import server/scenarios_disk { disk_store_rows }
 import server/two_worlds
@@ -619,6 +619,36 @@ test "on a full disk, an expectation can be removed, and its cases are deleted" 
     expect ada.delete("/expectations/{id}").status() == 204
     wait(1m)
     expect disk_store_rows("cases").is_empty() and disk_store_rows("expectations").is_empty()
+  })
+}
+
+test "every route that removes something works on a full disk" with scenarios {
+  set_time_limit(2m)
+  with_server(() => {
+    admin = log_in("admin")
+    bo = add_engineer(admin, "bo")
+    _ = add_engineer(admin, "ada")
+    (ada, lagos) = (log_in("ada"), add_gateway(admin, "lagos"))
+    _ = with_key(admin, "/merchants/buka")
+    gateway_key = admin.get("/gateways/lagos/keys").text_at("keys.0.id")
+    merchant_key = admin.get("/merchants/buka/keys").text_at("keys.0.id")
+    paths = Map.of_pairs([
+      ("/engineers/:id", "/engineers/{bo}"),
+      ("/expectations/:id", "/expectations/{define(admin, verify_first)}"),
+      ("/gateways/:name", "/gateways/lagos"),
+      ("/gateways/:name/keys/:id", "/gateways/lagos/keys/{gateway_key}"),
+      ("/merchants/:name/keys/:id", "/merchants/buka/keys/{merchant_key}"),
+    ])
+
+    removals = served_routes().filter(((method, _)) => method == "DELETE")
+    route = removals[each(0..removals.size)].1
+    path = paths.get(route) else panic("give the new route something to remove")
+    wait(5s)
+    fill_disk(lagos)
+
+    // The store lets more of an admin's changes through, so the admin does only what others can't.
+    caller = if route == "/engineers/:id" { admin } else { ada }
+    expect caller.delete(path).status() == 204
   })
 }
 
