@@ -64,6 +64,7 @@ fn define(engineer: SignedIn<Text>, request: Request, new: NewExpectation) -> Re
 fn remove(engineer: SignedIn<Text>, request: Request, id: Str) -> Response {
   database.write(request, engineer, (state, tx) => {
     expectation = error.found(state.expectation_in_force(id))
+    tx.allow_when_full()  // This edits a row, but it's the only way to free space.
     state.expectations.put(id, Expectation { ..expectation, phase: :removing, step_at: tx.now })
     http.empty(204)
   })
