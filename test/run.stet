@@ -41,6 +41,14 @@ fn start() -> exec.Child {
   server
 }
 
+fn add_gateway(admin: web.Client, url: Url, name: Str) -> web.Client {
+  _ = admin.post("/gateways", :json(json.object().put("name", name).finish()))
+  key = admin.post_json<Issued>("/gateways/{name}/keys", `{"password":"a long password"}`).key
+  var gateway = copy admin
+  gateway.auth = web.bearer_from_secret(copy key, url)
+  gateway
+}
+
 fn define(admin: web.Client, call: Str, trigger: Str) {
   pattern = json.object().put("type", "before").put("call", call).put("trigger", trigger)
   _ = admin.post(
@@ -144,12 +152,9 @@ fn send_largest_report(admin: web.Client, gateway: web.Client) {
 fn main() {
   url = settings.url("URL") else panic("URL isn't set")
   var admin = web.Client { site: web.site(url), timeout: 60s }, server = start()
-  var gateway = copy admin
   token = admin.post_json<Session>("/login", `{"name":"admin","password":"a long password"}`).token
   admin.auth = web.bearer_from_secret(copy token, url)
-  _ = admin.post("/gateways", :json(`{"name":"lagos"}`))
-  key = admin.post_json<Issued>("/gateways/lagos/keys", `{"label":"test"}`).key
-  gateway.auth = web.bearer_from_secret(copy key, url)
+  gateway = add_gateway(admin, url, "g".repeat(64))
 
   expectation = send_mixed_payments(admin, gateway)
   check_mixed_payments(admin, expectation)
