@@ -1,53 +1,20 @@
-// Runs the built server on many payments, on the largest report that it allows, and on one payment
+// Runs the built server on many payments, on a report that opens the most cases, and on one payment
 // with very many events, and kills it to see that they're really on the disk. Tests of behavior are
 // in src/.
 import exec
 import json { Json }
-import settings
 import tasks
 import web
+import ./built_server {
+  Event, Summary, Totals, max_events, max_expectations, new_year, report, sign_in, start, totals_of,
+}
 
-data Session is Json { token: Text }
-data Issued is Json { key: Text }
-data Event is Json { id: Text, merchant: Text, payment: Text, call: Text, at: Moment }
-data Report is Json { events: List<Event>, reported_to: Moment }
-data Totals is Json { triggered: Int, kept: Int, broken: Int, pending: Int }
-data Summary is Json { totals: Totals }
 data Merchants is Json { merchants: List<Summary> }
 data Defined is Json { id: Text }
 data Violation is Json { payment: Text }
 data Violations is Json { violations: List<Violation>, next: Text? }
 
 const mixed_payments = 30_000
-const max_events = 500
-const max_expectations = 50
-const new_year = Moment.from_seconds(1_735_689_600)
-
-// Starts the server, and waits until it says that it's ready.
-fn start() -> exec.Child {
-  program = settings.program("PROGRAM") else panic("PROGRAM isn't set")
-  options = exec.Start {
-    output: :pipe,
-    error: :inherit,
-    env: [
-      exec.Variable { name: "ADMIN_NAME", value: "admin" },
-      exec.Variable { name: "ADMIN_PASSWORD", value: "a long password" },
-    ],
-    overrides: exec.any_environment(),
-  }
-
-  :started(server) = exec.start(program, options) else panic("the server didn't start")
-  if Exec.stream(server, :output)?.next() is none { panic("the server didn't start") }
-  server
-}
-
-fn add_gateway(admin: web.Client, url: Url, name: Str) -> web.Client {
-  _ = admin.post("/gateways", :json(json.object().put("name", name).finish()))
-  key = admin.post_json<Issued>("/gateways/{name}/keys", `{"password":"a long password"}`).key
-  var gateway = copy admin
-  gateway.auth = web.bearer_from_secret(copy key, url)
-  gateway
-}
 
 fn define(admin: web.Client, call: Str, trigger: Str) {
   pattern = json.object().put("type", "before").put("call", call).put("trigger", trigger)
@@ -55,14 +22,6 @@ fn define(admin: web.Client, call: Str, trigger: Str) {
     "/expectations",
     :json(json.object().put("title", "Test").object("pattern", pattern).finish()),
   )
-}
-
-fn report(gateway: web.Client, take events: List<Event>) {
-  _ = gateway.post("/reports", :json(json.encode(Report { events, reported_to: new_year + 1h })))
-}
-
-fn totals_of(admin: web.Client, merchant: Str) -> Totals {
-  admin.get_json<Summary>("/merchants/{merchant}").totals
 }
 
 // A webhook comes every 150 ms. Of each three, the first is never acknowledged, the second is at
@@ -150,11 +109,8 @@ fn send_largest_report(admin: web.Client, gateway: web.Client) {
 }
 
 fn main() {
-  url = settings.url("URL") else panic("URL isn't set")
-  var admin = web.Client { site: web.site(url), timeout: 60s }, server = start()
-  token = admin.post_json<Session>("/login", `{"name":"admin","password":"a long password"}`).token
-  admin.auth = web.bearer_from_secret(copy token, url)
-  gateway = add_gateway(admin, url, "g".repeat(64))
+  var server = start()
+  (admin, gateway) = sign_in()
 
   expectation = send_mixed_payments(admin, gateway)
   check_mixed_payments(admin, expectation)

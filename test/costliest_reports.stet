@@ -1,0 +1,69 @@
+// No report that's within README.md's limits may be refused for its cost, or its gateway could
+// never get past it. This sends the built server full reports in which every text is as long as it
+// can be, and every event bears on every expectation, for each way that an event can change a case.
+import exec
+import json
+import tasks
+import ./built_server {
+  Event, Totals, max_events, max_expectations, new_year, report, sign_in, start, totals_of,
+}
+
+const trigger = "t".repeat(64)
+const call = "c".repeat(64)
+const merchant = "m".repeat(64)
+
+// A zero byte takes the most room, both in JSON and in the store's keys.
+fn longest(reference: Str) -> Text { reference.pad_start(200, '\0') }
+
+// The events are spread over this many payments.
+fn full_report(name: Text, second: Int, payments: Int) -> List<Event> {
+  List.filled_by(max_events, n => Event {
+    id: longest("{second}{n}"),
+    merchant,
+    payment: longest("{n % payments}"),
+    call: name,
+    at: new_year + 1s * second,
+  })
+}
+
+// The first report opens cases. The second opens more, or under a ban takes the first's over, and
+// the third answers or breaks them all. Returns the totals, once none is pending.
+fn totals_after(kind: Str, call_at: Int, payments: Int) -> Totals {
+  server = start("{kind}-{payments}")
+  (admin, gateway) = sign_in()
+  for _ in 0..max_expectations {
+    var pattern = json.object().put("type", kind).put("call", call).put("trigger", trigger)
+    if kind == "never_after" { pattern = pattern.put("quiet_seconds", 60) }
+    body = json.object().put("title", "Test").object("pattern", pattern).finish()
+    _ = admin.post("/expectations", :json(body))
+  }
+
+  report(gateway, full_report(trigger, 3, payments))
+  report(gateway, full_report(trigger, 2, payments))
+  report(gateway, full_report(call, call_at, payments))
+  for _ in 0..1_200 {
+    if totals_of(admin, merchant).pending == 0 { break }
+    _ = tasks.sleep(100ms)
+  }
+
+  totals = totals_of(admin, merchant)
+  if exec.stop(server, :term, 30s) is not :exited(0) { panic("the server didn't stop cleanly") }
+  totals
+}
+
+fn main() {
+  // `within` changes its cases just as `before` does.
+  for payments in [max_events, 1] {
+    kept = 2 * max_events * max_expectations
+    if totals_after("before", 1, payments)
+        != Totals { triggered: kept, kept, broken: 0, pending: 0 } {
+      panic("the late calls didn't answer every case")
+    }
+
+    broken = payments * max_expectations
+    if totals_after("never_after", 4, payments)
+        != Totals { triggered: broken, kept: 0, broken, pending: 0 } {
+      panic("the forbidden calls didn't break every case")
+    }
+  }
+}
