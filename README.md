@@ -77,7 +77,8 @@ have a `next` take it back as `?from=`, with a `limit` of up to 100.
 | The same | `PUT /merchants/:merchant/expectations/:id/fix` | `at`, which is now if it's left out |
 
 There can be 1,000 gateways, 50 expectations, and 500 events in a report. A payment can have any
-number of events.
+number of events. The costliest report within those limits needs 2 GB of memory, and holds up other
+writes for about ten seconds. With less memory it can get 507 or 500, and has to be sent in parts.
 
 ## What's proved, and what's tested
 

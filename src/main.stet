@@ -38,10 +38,11 @@ fn main() {
   host = settings.host("HOST") else "127.0.0.1"
   port = settings.port("PORT") else 8080
   http_config = http.Config { max_body: 65_536, staff_role: accounts.admin_role }
+  store_options = saved_state.Options { max_change_bytes: reports.max_change_bytes }
 
   // Check the settings first, since opening the data may upgrade it, and that can't be undone.
   http_config.validate(host)
-  with saved_state.Store = saved_state_disk.open(database) {
+  with saved_state.Store = saved_state_disk.open(database, store_options) {
     members.add_admin_from_env("ADMIN_NAME", "ADMIN_PASSWORD", database, accounts.admin_role)
     cores.each(config.core_count(port), _ => {
       http.serve(

@@ -18,11 +18,20 @@ const max_events = 500
 // Other reports wait while cases are revised, so only this many are done at a time.
 const revisions_per_change = 1_000
 
+// A report that's refused for its cost would stop its gateway for good, so these limits, and the
+// one on a change, leave room for those that test/ and slow/ send.
+const report_options: http.Options = http.Options {
+  ..access.keys_only,
+  max_body: 2 << 20,
+  memory: 1_536 << 20,
+  cpu: 60s,
+  time_limit: 60s,
+}
+
+pub const max_change_bytes = 256 << 20
+
 pub fn add_routes(edit router: http.Router<Text>) {
-  // The largest report opens a case for each of its events under every expectation.
-  router.with(http.Options { ..access.keys_only, max_body: 1 << 20, cpu: 5s }, group => {
-    group.write("POST /reports", post)
-  })
+  router.with(report_options, group => group.write("POST /reports", post))
 
   router.background(
     () => jobs.when_due(

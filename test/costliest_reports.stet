@@ -51,19 +51,16 @@ fn totals_after(kind: Str, call_at: Int, payments: Int) -> Totals {
   totals
 }
 
-fn main() {
-  // `within` changes its cases just as `before` does.
-  for payments in [max_events, 1] {
-    kept = 2 * max_events * max_expectations
-    if totals_after("before", 1, payments)
-        != Totals { triggered: kept, kept, broken: 0, pending: 0 } {
-      panic("the late calls didn't answer every case")
-    }
+// `within` changes its cases just as `before` does.
+pub fn check_on(payments: Int) {
+  kept = 2 * max_events * max_expectations
+  all_kept = Totals { triggered: kept, kept, broken: 0, pending: 0 }
+  if totals_after("before", 1, payments) != all_kept { panic("a late call was missed") }
 
-    broken = payments * max_expectations
-    if totals_after("never_after", 4, payments)
-        != Totals { triggered: broken, kept: 0, broken, pending: 0 } {
-      panic("the forbidden calls didn't break every case")
-    }
-  }
+  broken = payments * max_expectations
+  all_broken = Totals { triggered: broken, kept: 0, broken, pending: 0 }
+  if totals_after("never_after", 4, payments) != all_broken { panic("a forbidden call was missed") }
 }
+
+// This takes the most memory. slow/one_payment.stet takes the most time.
+fn main() { check_on(payments: max_events) }
