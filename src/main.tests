@@ -677,6 +677,11 @@ fn set_up_merchant(name: Str) -> Customer {
   _ = owner.get("/merchants/{name}")
   _ = owner.put("/merchants/{name}/expectations/{expectation}/fix", "\{}")
   _ = owner.get("/merchants/{name}/expectations/{expectation}/violations")
+  _ = add_engineer(admin, "{name}-engineer")
+  password = "{name}-engineer password"
+  change = json.object().put("old_password", password).put("password", password).finish()
+  expect log_in("{name}-engineer").put("/password", change).status() == 200
+
   spare_id = admin.get("/merchants/{name}/keys").text_at("keys.1.id")
   Customer {
     people: [owner],
@@ -690,9 +695,7 @@ fn set_up_merchant(name: Str) -> Customer {
 
 test "each route keeps merchants apart" with scenarios {
   set_time_limit(5m)
-
-  // No merchant may use that route, and a scene above tests it.
-  access_test.run(with_expectation, set_up_merchant, [:untested("PUT /password")])
+  access_test.run(with_expectation, set_up_merchant)
 }
 
 test "no sequence of requests breaks a rule" (seed: request_search.Seed) with scenarios {
