@@ -13,10 +13,19 @@ The spec is a brief, so these were decided here. Each says what the service does
   sets. A forbidden call after that still breaks it.
 - **How much shows that a fix has held?** One kept case since the fix whose deadline every gateway
   has passed, and no broken one. The counts are shown beside the verdict.
-- **May one merchant's traffic delay another's totals?** Yes, briefly. Background work is shared, so
-  a merchant can see `is_catching_up` because of others' events, which tells it that the service is
-  busy and nothing about whose they are. Once that ends, its figures depend only on its own events
-  and the gateways' progress. An allowance for each merchant would let one report hold up the rest.
+- **May one merchant's traffic delay another's totals?** Yes, for as long as it keeps the server
+  saturated. Background work is shared and reports aren't held back for it, so a merchant can see
+  `is_catching_up`, and its missing calls as pending, because of others' events. That tells it nothing
+  about whose they are. Once it ends, its figures depend only on its own events and the gateways'
+  progress. The alternatives are to refuse reports while that work is behind, or an allowance for each
+  merchant, which would let one report hold up the rest.
+- **Should a key end when the engineer who issued it is removed?** It keeps working, so that no
+  gateway or merchant is cut off when someone leaves. So an engineer who kept a copy can still read
+  that merchant's payments, or report as that gateway, until it's revoked. Each holder's list of keys
+  gives the issuer's id, but there's no list of all that one engineer issued.
+- **How far may gateways' clocks disagree?** Their times are compared as they're sent. So an ack that
+  one gateway stamps just before another's webhook doesn't answer it, and the example doesn't show
+  that ack. The alternative is a tolerance in each pattern.
 - **How long are events kept?** For good. The spec gives no retention period.
 
 ## Rules that must always hold
@@ -45,5 +54,6 @@ The spec is a brief, so these were decided here. Each says what the service does
   the second, a merchant whose call is left unfinished has its missing calls under that expectation
   pending till it ends.
 - An expectation can't be edited. Removing it deletes its cases and fixes.
-- A new fix replaces the last one, and changes no totals.
-- A key keeps working after the engineer who issued it is removed. Its list says who that was.
+- A new fix replaces the last one, and changes no totals. It counts from its `at`, even if that's a
+  few minutes ahead.
+- While the disk is full, reports get 507, and reads and removals still work.

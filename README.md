@@ -82,13 +82,14 @@ writes for about ten seconds. With less memory it can get 507 or 500, and has to
 
 ## What's proved, and what's tested
 
-The proofs take the store's word for what its tables do, and say nothing of a call that panics.
+The proofs take the store's word for what its tables do, and say nothing of a call that panics, or
+runs out of memory or time.
 
 **Proved:**
 - Given a payment's events, a case's verdict is exactly the one in the table above. A missing call is
   a violation only once every gateway in service has reported past the deadline, and no event that a
   gateway still owes could then clear it. No deadline counts as passed while a late call of that
-  merchant's is still being applied.
+  merchant's is still being applied to that expectation.
 - A well-formed report is refused only for a gateway that isn't in service, a time that can't be
   right or a reused id. Otherwise each of its events is stored as it was sent, no other is, and only
   that gateway's progress moves. That the route passes on the key's own gateway is only tested.
@@ -126,5 +127,8 @@ disk, where the prover can't follow an index. That the store finds the same rows
 - That merchants are kept apart: who may call each route, and that a merchant's replies, with their
   counts, cursors and refusals, are the same with or without another's events. The exceptions are how
   long a reply takes, and how long `is_catching_up` lasts (NOTES.md).
-- That acknowledged reports survive crashes and disk faults.
+- That a reply's figures are final unless it says `is_catching_up`.
+- That acknowledged reports survive crashes and disk faults, and that removals work on a full disk.
+- That no report within the limits is refused for its size or cost. The slowest one is in slow/,
+  which is run by hand.
 - The sentence that comes with an example.

@@ -72,7 +72,7 @@ pub proof fn just_what_came_since_is_counted(
 
   claim if trigger.at >= fixed_at or has_offended_since { bears_on_fix(case, pattern, fixed_at) }
 
-  // Deadlines stop growing at the last Moment, in 18,000 years. A fix in the future is refused.
+  // Deadlines stop growing at the last Moment, in 18,000 years. A fix that's far ahead is refused.
   spec is_before_year_10_000 = fixed_at.seconds() < 253_402_300_800
   claim if is_before_year_10_000 and bears_on_fix(case, pattern, fixed_at) {
     trigger.at >= fixed_at or has_offended_since
