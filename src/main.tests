@@ -4,10 +4,9 @@ import tasks
 import server/access_test { Customer }
 import server/request_search
 import server/scenarios {
-  Reply, TestClient, anonymous, as_user, becomes_true, kill, main_host, move_clock, power_loss,
-  served_routes, set_disk_fault, start, wait,
+  Reply, TestClient, anonymous, as_user, becomes_true, count_writes_containing, kill, main_host,
+  move_clock, power_loss, served_routes, set_disk_fault, start, wait,
 }
-import server/scenarios_disk { disk_store_rows }
 import server/two_worlds
 import ./merchants { Summary }
 import ./model { Model, Step, Steps, Tick, all_patterns }
@@ -614,11 +613,18 @@ test "on a full disk, an expectation can be removed, and its cases are deleted" 
     }
 
     wait(5s)
-    expect disk_store_rows("cases").size == 1_200
+    expect summary(admin).totals.triggered == 1_200
     fill_disk(lagos)
     expect ada.delete("/expectations/{id}").status() == 204
+
+    // No route shows those cases now. But the steps that delete them are saved while the disk is
+    // still full, and leave nothing to do once there's room.
+    at_removal = count_writes_containing(id)
     wait(1m)
-    expect disk_store_rows("cases").is_empty() and disk_store_rows("expectations").is_empty()
+    while_full = count_writes_containing(id)
+    main_host().edit_disk(disk => { disk.free_bytes = 1 << 30 })
+    wait(2m)
+    expect at_removal < while_full and count_writes_containing(id) == while_full
   })
 }
 
