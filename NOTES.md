@@ -1,43 +1,42 @@
 # Notes
 
 ## Open questions
-The spec is a brief, so these were decided here. Each says what the service does today.
-- **What if an event arrives after its own gateway has reported past its time?** It's accepted, and
-  its payment is judged again, so a violation can be withdrawn. Refusing it would leave a merchant
-  accused of something that we know they didn't do.
-- **Which gateways are "every gateway"?** All those in service, whether or not they carry that
-  merchant's calls. A new one has reported nothing, so every verdict that rests on a missing event is
-  pending again until it catches up. A retired one is no longer waited for, so events that it never
-  sent count as missing. With no gateway in service, nothing counts as missing.
-- **When is "never" kept?** Once every gateway has reported past a quiet period that the expectation
-  sets. A forbidden call after that still breaks it.
-- **How much shows that a fix has held?** One kept case since the fix whose deadline every gateway
-  has passed, and no broken one. The counts are shown beside the verdict.
-- **May one merchant's traffic delay another's totals?** Yes, for as long as it keeps the server
-  saturated. Background work is shared and reports aren't held back for it, so a merchant can see
-  `is_catching_up`, and its missing calls as pending, because of others' events. That tells it nothing
-  about whose they are. Once it ends, its figures depend only on its own events and the gateways'
-  progress. The alternatives are to refuse reports while that work is behind, or an allowance for each
-  merchant, which would let one report hold up the rest.
-- **Should a key end when the engineer who issued it is removed?** It keeps working, so that no
-  gateway or merchant is cut off when someone leaves. So an engineer who kept a copy can still read
-  that merchant's payments, or report as that gateway, until it's revoked. Each holder's list of keys
-  gives the issuer's id, but there's no list of all that one engineer issued.
-- **How far may gateways' clocks disagree?** Their times are compared as they're sent. So an ack that
-  one gateway stamps just before another's webhook doesn't answer it, and the example doesn't show
-  that ack. The alternative is a tolerance in each pattern.
-- **How long are events kept?** For good. The spec gives no retention period.
+None.
 
 ## Rules that must always hold
 1. My kept, broken and pending cases add up exactly to the cases that I triggered.
 2. I'm not blamed for a missing call until every gateway has reported past its deadline.
-3. Every example that I'm shown is enough to demonstrate its violation.
+3. Every example that I'm shown is enough to demonstrate its violation, and has only stored events of
+   that one payment.
 4. My totals depend on what happened, and not on the order in which it was reported, or how often.
 5. I'm never told that my fix has held if the reports show that I've made the mistake since.
 6. No other merchant can see my totals or my payments.
 7. An event that the service has acknowledged is never lost or changed.
+8. Every key that still works can be found by its issuer. The one exception is a key from before there
+   was a list of keys, while its merchant has no events.
+9. No gateway or merchant can see the list of keys.
 
 ## Other rules that a user would notice
+- An event that arrives after its own gateway has reported past its time is accepted, and its payment
+  is judged again, so a violation can be withdrawn.
+- "Every gateway" is all those in service, whether or not they carry that merchant's calls. A new one
+  has reported nothing, so every verdict that rests on a missing event is pending again until it
+  catches up. A retired one is no longer waited for, so events that it never sent count as missing.
+  With no gateway in service, nothing counts as missing.
+- "Never" is kept once every gateway has reported past a quiet period that the expectation sets. A
+  forbidden call after that still breaks it.
+- A fix has held after one kept case since it whose deadline every gateway has passed, and no broken
+  one. The counts are shown beside the verdict.
+- Reports aren't refused while background work is behind, so long as partial figures say
+  `is_catching_up`. So one merchant's traffic can delay another's totals, and leave its missing calls
+  pending, for as long as it keeps the server saturated. That tells it nothing about whose events they
+  are. Once it ends, its figures depend only on its own events and the gateways' progress.
+- A key keeps working when the engineer who issued it is removed, until it's revoked or its gateway is
+  retired. A new engineer who takes that name doesn't take over the key.
+- Gateways' times are compared as they're sent, with no tolerance for their clocks. So an ack that's
+  stamped just before its webhook doesn't answer it. Under `within`, the example shows the latest such
+  call as `too_early`. Of several at one instant, it's the last by gateway and then by `id`.
+- Events are kept for good.
 - An event is known by its gateway and its `id`. A repeat is ignored, and a different event under the
   same id gets 409. If two gateways report one call, that's two events.
 - A payment is known by its merchant and its reference. Names and references are compared exactly.
