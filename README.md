@@ -48,6 +48,10 @@ A call that's found decides its case at once. Otherwise the case is pending unti
 reported past the deadline. A tie goes to the merchant: a required call at the very instant of the
 trigger or the deadline is in time, and a forbidden one at the instant of the trigger isn't after it.
 
+A missing call's example shows the first such call after the deadline, as `too_late`. Under `within`
+it also shows the latest one before the trigger, as `too_early`, which may mean that two gateways'
+clocks disagree. Each is left out if there's none, and neither changes the verdict.
+
 A gateway's `reported_to` means "I've sent every event from before this time". So it should send one
 only when those events are in the same report or have been acknowledged, and keep sending it while
 it's idle. A report is saved whole or not at all, and is safe to repeat.
@@ -102,7 +106,8 @@ runs out of memory or time.
 **Proved of the code that the routes run, but with its tables in memory.** The server keeps them on
 disk, where the prover can't follow an index. That the store finds the same rows there is only tested.
 - The one or two events that are looked up for a case give the verdict that all the stored events
-  would, and an example leaves out none that would clear the merchant.
+  would, and an example leaves out none that would clear the merchant. Under `within`, if any call
+  came too early, it shows the latest. Which one that is among several at one instant is only tested.
 - Following a report through an expectation gives each trigger its case, and loses none. Under
   `never_after` a payment has one, for its first trigger. After that, and after each step of
   background work, every case agrees with the stored events, apart from a late call that's still being

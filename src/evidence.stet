@@ -1,18 +1,20 @@
 // Picks the few events that demonstrate a violation.
 import json { Json }
-import ./patterns { Event, Pattern, is_past_deadline, is_sought }
+import ./patterns { Event, Pattern, is_past_deadline, is_sought, is_too_early }
 import ./verdicts { Horizon }
 
 // A call that never should have been made.
 pub data ForbiddenCall { trigger: Event, offense: Event }
 
 // A call that wasn't made in time. No event can show that, so this shows that every gateway has
-// reported past the deadline. `too_late` is the call's first appearance after it.
+// reported past the deadline. `too_late` is the call's first appearance after it. Under `within`,
+// `too_early` is its last appearance before the trigger.
 pub data MissingCall {
   trigger: Event,
   call: Text,
   deadline: Moment,
   all_gateways_reported_to: Moment,
+  too_early: Event?,
   too_late: Event?,
 }
 
@@ -34,14 +36,15 @@ pub fn gather(pattern: Pattern, trigger: Event, events: [Event], horizon: Horizo
 
   (call, deadline) = (pattern.call(), pattern.deadline(trigger.at))
   if found is not none or not horizon.has_passed(deadline) { return none }
-  later =
-    events.filter(it => it.call == call and it.at > deadline and it.is_of_same_payment(trigger))
+  calls = events.filter(it => it.call == call and it.is_of_same_payment(trigger))
   :missing_call(MissingCall {
     trigger,
     call,
     deadline,
     all_gateways_reported_to: try horizon.reported_to,
-    too_late: later.min_by(it => it.at),
+    // Under `before` there's none, since it would have kept the case.
+    too_early: calls.filter(it => it.at < trigger.at).max_by(it => it.at),
+    too_late: calls.filter(it => it.at > deadline).min_by(it => it.at),
   })
 }
 
@@ -49,7 +52,7 @@ pub fn gather(pattern: Pattern, trigger: Event, events: [Event], horizon: Horizo
 pub fn Evidence.sentence(self, pattern: Pattern) -> Text {
   match self {
     :forbidden_call(ForbiddenCall { trigger, offense }) => "{offense.call} came {offense.at - trigger.at} after {trigger.call}, which it must never follow."
-    :missing_call(MissingCall { trigger, call, deadline, too_late, .. }) => {
+    :missing_call(MissingCall { trigger, call, deadline, too_early, too_late, .. }) => {
       // Only `before` looks for a call ahead of the trigger, so only its words may deny one.
       allowed = deadline - trigger.at
       wanted = if pattern is :before(_) {
@@ -60,8 +63,9 @@ pub fn Evidence.sentence(self, pattern: Pattern) -> Text {
         "at the instant of"
       }
 
-      instead = too_late.map(late => " One came {late.at - deadline} too late.") else ""
-      "There was no {call} {wanted} {trigger.call}.{instead}"
+      early = too_early.map(it => " One came {trigger.at - it.at} before it.") else ""
+      late = too_late.map(it => " One came {it.at - deadline} too late.") else ""
+      "There was no {call} {wanted} {trigger.call}.{early}{late}"
     }
   }
 }
@@ -83,6 +87,7 @@ spec fn shows_absence(shown: MissingCall, pattern: Pattern, trigger: Str, call: 
     and shown.call == call
     and shown.deadline.micros() == shown.trigger.at.micros() + allowed
     and is_past_deadline(pattern, shown.trigger, shown.all_gateways_reported_to)
+    and if shown.too_early is some(early) { is_too_early(pattern, shown.trigger, early) }
     and if shown.too_late is some(late) {
       (late.merchant, late.payment) == (shown.trigger.merchant, shown.trigger.payment)
         and late.call == call
@@ -90,7 +95,8 @@ spec fn shows_absence(shown: MissingCall, pattern: Pattern, trigger: Str, call: 
     }
 }
 
-// Whether the evidence makes nothing up, and leaves out no event that would clear the merchant.
+// Whether the evidence makes nothing up, and leaves out no event that would clear the merchant. If
+// any call came too early, it has the latest.
 pub spec fn is_truthful(
   evidence: Evidence,
   pattern: Pattern,
@@ -104,5 +110,11 @@ pub spec fn is_truthful(
       and horizon.reported_to == some(shown.all_gateways_reported_to)
       and not events.any(other => is_sought(pattern, trigger, other))
       and if shown.too_late is some(late) { events.has(late) }
+      and if shown.too_early is some(early) { events.has(early) }
+      and every other in events {
+        if is_too_early(pattern, trigger, other) {
+          shown.too_early is some(early) and early.at >= other.at
+        }
+      }
   }
 }

@@ -11,6 +11,8 @@ fn sentence_for(pattern: Pattern, calls: [Int]) -> Text? {
 test "a violation is put in words" {
   expect sentence_for(verify_first, []) == "There was no verify by the time of fulfill."
   expect sentence_for(ack_in_time, [99, 190, 175])
+    == "There was no ack in the 60s after webhook. One came 1s before it. One came 15s too late."
+  expect sentence_for(ack_in_time, [190, 175])
     == "There was no ack in the 60s after webhook. One came 15s too late."
   expect sentence_for(no_retry, [50, 103])
     == "retry came 3s after success, which it must never follow."
@@ -20,10 +22,12 @@ test "a case that's kept has no evidence" {
   expect sentence_for(verify_first, [100]) is none and sentence_for(no_retry, [100]) is none
 }
 
-test "a call that came before its trigger isn't denied" {
+test "a call that came before its trigger is mentioned, and isn't denied" {
   ack_at_once: Pattern = :within(Within { call: "ack", trigger: "webhook", seconds: 0 })
-  expect sentence_for(ack_at_once, [99]) == "There was no ack at the instant of webhook."
-  expect sentence_for(ack_in_time, [99]) == "There was no ack in the 60s after webhook."
+  expect sentence_for(ack_at_once, [99])
+    == "There was no ack at the instant of webhook. One came 1s before it."
+  expect sentence_for(ack_in_time, [90, 98, 95])
+    == "There was no ack in the 60s after webhook. One came 2s before it."
 }
 
 // Reads a sentence as a merchant would: does it say that no call was made this many seconds after

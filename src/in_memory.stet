@@ -39,7 +39,7 @@ pub proof fn candidates_are_enough(
 }
 
 // There's an example just when the stored events break the case, and none of them that it leaves
-// out would clear the merchant.
+// out would clear the merchant. If any came too early, it shows the latest.
 pub fn example_answers_to_every_event(
   events: Events<InMemory>,
   all: [Event],

@@ -1,6 +1,7 @@
 // These tests run the real server on a simulated network, disk and clock.
 import json
 import tasks
+import time
 import server/access_test { Customer }
 import server/request_search
 import server/scenarios {
@@ -376,6 +377,85 @@ test "a missing call's example has the deadline, and how far gateways have got" 
         + `"all_gateways_reported_to":"2027-01-01T00:02:00.000Z",`
         + `"too_late":{"gateway":"lagos","id":"p1-ack-75","merchant":"buka","payment":"p1",`
         + `"call":"ack","at":"2027-01-01T00:01:15.000Z"}}}`
+  })
+}
+
+// A time such as "09:00:00" on 2026-12-01.
+fn on_the_day(clock: Str) -> Moment {
+  time.parse("2026-12-01T{clock}Z") else panic("the test's times are valid")
+}
+
+fn call_at(payment: Str, name: Name, clock: Str) -> NewEvent {
+  NewEvent { ..call(payment, name, 0), id: "{payment}-{name}-{clock}", at: on_the_day(clock) }
+}
+
+// Follows Buka's examples as `lagos` reports acks that are early, late and in time.
+fn expect_early_calls_shown(admin: TestClient, lagos: TestClient) {
+  list = "/merchants/buka/expectations/{define(admin, ack_in_time)}/violations"
+  example = "expectations.0.example"
+  events: NewEvents = [
+    call_at("p1", "ack", "08:59:50"),
+    call_at("p1", "ack", "08:59:58"),
+    call_at("p1", "webhook", "09:00:00"),
+    call_at("p2", "ack", "08:59:59"),
+    NewEvent { ..call_at("p1", "ack", "08:59:59"), merchant: "other" },
+  ]
+
+  expect report(lagos, events, on_the_day("10:00:00")).status() == 200
+  early = `{"gateway":"lagos","id":"p1-ack-08:59:58","merchant":"buka","payment":"p1",`
+    + `"call":"ack","at":"2026-12-01T08:59:58.000Z"}`
+  missing = "There was no ack in the 60s after webhook."
+  var shown = admin.get("/merchants/buka")
+  expect split(admin) == (0, 1, 0) and not shown.contains("too_late")
+  expect shown.json_at("{example}.evidence.too_early") == early
+  expect shown.text_at("{example}.summary") == "{missing} One came 2s before it."
+
+  _ = report(lagos, [call_at("p1", "ack", "09:01:15")])
+  shown = admin.get("/merchants/buka")
+  expect split(admin) == (0, 1, 0)
+  expect shown.json_at("{example}.evidence.too_early") == early
+  expect shown.text_at("{example}.evidence.too_late.id") == "p1-ack-09:01:15"
+  expect shown.text_at("{example}.summary")
+    == "{missing} One came 2s before it. One came 15s too late."
+  expect admin.get(list).json_at("violations.0") == shown.json_at(example)
+
+  _ = report(lagos, [
+    call_at("p3", "webhook", "09:10:00"),
+    call_at("p3", "ack", "09:10:00"),
+    call_at("p4", "webhook", "09:20:00"),
+  ])
+  shown = admin.get("/merchants/buka")
+  expect split(admin) == (1, 2, 0) and not shown.contains("too_early")
+  expect shown.text_at("{example}.payment") == "p4"
+  expect shown.text_at("{example}.summary") == missing
+}
+
+test "an example shows that payment's latest call that came early" with scenarios {
+  with_server(() => {
+    admin = log_in("admin")
+    expect_early_calls_shown(admin, add_gateway(admin, "lagos"))
+  })
+}
+
+test "of early calls at one instant, the same one is shown in any order of reports" with scenarios {
+  with_server(() => {
+    admin = log_in("admin")
+    gateways = [add_gateway(admin, "lagos"), add_gateway(admin, "abuja")]
+    _ = define(admin, ack_in_time)
+    _ = report(gateways[1], [call("p1", "webhook", 0)], second(99))
+    var acks: List<(Int, Text)> = [(0, "a"), (0, "b"), (1, "c")]
+    while not acks.is_empty() {
+      (gateway, id) = acks.remove(each(0..acks.size))
+      _ = report(
+        gateways[gateway],
+        [NewEvent { ..call("p1", "ack", 0), id, at: second(0) - 1us }],
+        second(99),
+      )
+    }
+
+    shown = admin.get("/merchants/buka")
+    expect shown.text_at("expectations.0.example.evidence.too_early.id") == "b"
+    expect shown.text_at("expectations.0.example.summary").ends_with(" One came 0.001ms before it.")
   })
 }
 

@@ -79,6 +79,13 @@ fn Model.times_of(self, trigger: Event, call: Str) -> List<Moment> {
   same.filter(it => it.call == call).map(it => it.at)
 }
 
+fn Model.too_early(self, pattern: Pattern, trigger: Event) -> Event? {
+  :within(rule) = pattern else return none
+  same = @events.filter(it => it.merchant == trigger.merchant and it.payment == trigger.payment)
+  earlier = same.filter(it => it.call == rule.call and it.at < trigger.at)
+  earlier.max_by(it => (it.at, it.gateway[..], it.id[..]))
+}
+
 fn Model.required(self, trigger: Event, is_met: Bool, deadline: Moment) -> ModelCase {
   is_due = @have_all_passed(deadline)
   verdict: Verdict = if is_met { :kept } else if is_due { :broken } else { :pending }
@@ -177,7 +184,8 @@ pub fn Model.expect_summary(self, shown: Summary, list: fn(Str) -> List<Violatio
     listed = list(standing.expectation.id)
     expect listed.size == standing.totals.broken and standing.example == listed.first()
     expected = @cases(standing.expectation.pattern, shown.merchant)
-    @expect_violations(expected.filter(case => case.verdict is :broken), listed)
+    broken = expected.filter(case => case.verdict is :broken)
+    @expect_violations(standing.expectation.pattern, broken, listed)
     expect standing.fix?.at == @fixes.get((standing.expectation.id, shown.merchant))
     if standing.expectation.is_catching_up {
       expect_no_more_than(expected, standing)
@@ -189,7 +197,7 @@ pub fn Model.expect_summary(self, shown: Summary, list: fn(Str) -> List<Violatio
 
 // Each one that's listed is a different one of the model's, and they come newest first. That holds
 // even while the service is catching up.
-fn Model.expect_violations(self, broken: [ModelCase], listed: [Violation]) {
+fn Model.expect_violations(self, pattern: Pattern, broken: [ModelCase], listed: [Violation]) {
   var left = copy broken, times = List<Moment>()
   for violation in listed {
     trigger = match violation.evidence {
@@ -210,6 +218,7 @@ fn Model.expect_violations(self, broken: [ModelCase], listed: [Violation]) {
     match violation.evidence {
       :missing_call(it) => {
         expect it.all_gateways_reported_to == @slowest_mark()
+        expect it.too_early == @too_early(pattern, trigger)
         expect it.too_late?.at == @times_of(trigger, it.call).filter(at => at > it.deadline).min()
         times.push(trigger.at)
       }

@@ -91,6 +91,13 @@ pub spec fn is_sought(pattern: Pattern, trigger: Event, other: Event) -> Bool {
   }
 }
 
+pub spec fn is_too_early(pattern: Pattern, trigger: Event, other: Event) -> Bool {
+  pattern is :within(rule)
+    and (other.merchant, other.payment) == (trigger.merchant, trigger.payment)
+    and other.call == rule.call
+    and other.at.micros() < trigger.at.micros()
+}
+
 pub spec fn is_past_deadline(pattern: Pattern, trigger: Event, time: Moment) -> Bool {
   gap = time.micros() - trigger.at.micros()
   match pattern {

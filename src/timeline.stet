@@ -5,7 +5,7 @@
 // take a table in either place, and src/in_memory.stet has them proved for one that's in memory.
 import server/store
 import ./bounds { LongBound }
-import ./patterns { Event, Pattern, is_past_deadline, is_sought }
+import ./patterns { Event, Pattern, is_past_deadline, is_sought, is_too_early }
 import ./state { EventKey, EventRow, Events, is_stored }
 
 pub trait Place = store.Place<EventRow>
@@ -31,12 +31,21 @@ pub fn first<In: Place>(events: Events<In>, event: Event, call: Text) -> Event? 
 }
 
 // Returns the one event, if any, that a trigger's case has to look at. That's the latest call that
-// isn't too late. If it's too early, so are all the others.
+// isn't too late. If it's too early, so are all the others, and it's the one that an example shows.
+// The index keeps the events of one instant in the order of their keys, however they were reported.
 pub fn candidates<In: Place>(events: Events<In>, pattern: Pattern, trigger: Event) -> List<Event> {
   claim result.size <= 1 and every found in result { is_stored(events, found) }
   claim In.is_on_disk or every other: Event {
     if is_stored(events, other) and is_sought(pattern, trigger, other) {
       result is [found] and is_sought(pattern, trigger, found) and found.at >= other.at
+    }
+  }
+
+  claim In.is_on_disk or every other: Event {
+    if is_stored(events, other) and is_too_early(pattern, trigger, other) {
+      result is [found]
+        and (is_sought(pattern, trigger, found) or is_too_early(pattern, trigger, found))
+        and found.at >= other.at
     }
   }
 

@@ -61,7 +61,7 @@ pub fn evidence_for<In: timeline.Place>(
 spec fn is_sound(violation: Violation, events: Events, scope: Scope) -> Bool {
   shown: List<Event> = match violation.evidence {
     :forbidden_call(it) => [it.trigger, it.offense]
-    :missing_call(it) => if it.too_late is some(late) { [it.trigger, late] } else { [it.trigger] }
+    :missing_call(it) => [it.trigger, it.too_early else it.trigger, it.too_late else it.trigger]
   }
 
   demonstrates(violation.evidence, scope.pattern)
