@@ -64,7 +64,8 @@ its deadline, and until then it's `unproven`. So `held` speaks for the time up t
 ## Routes
 
 Send a session's token or an API key as `Authorization: Bearer …`. Times are RFC 3339. Lists that
-have a `next` take it back as `?from=`, with a `limit` of up to 100.
+have a `next` take it back as `?from=`, with a `limit` of up to 100. A `from` that isn't the list's
+own gives the first page.
 
 | Who | Route | Body |
 |-|-|-|
@@ -73,6 +74,7 @@ have a `next` take it back as `?from=`, with a `limit` of up to 100.
 | Engineer | `PUT /password`, `POST /logout` | `old_password`, `password` |
 | Engineer | `GET`, `POST /gateways`, `DELETE /gateways/:name` | `name` |
 | Engineer | `GET`, `POST /gateways/:name/keys`, `DELETE …/keys/:id`, and the same under `/merchants/:name` | `label` if you like, and your `password` from ten minutes after logging in |
+| Engineer | `GET /keys`: every key that works | |
 | Engineer | `GET`, `POST /expectations`, `DELETE /expectations/:id` | `title`, `pattern` |
 | Engineer | `GET /merchants`: everyone's totals | |
 | Gateway | `POST /reports` | `events`, `reported_to`, or both |
@@ -83,6 +85,16 @@ have a `next` take it back as `?from=`, with a `limit` of up to 100.
 There can be 1,000 gateways, 50 expectations, and 500 events in a report. A payment can have any
 number of events. The costliest report within those limits needs 2 GB of memory, and holds up other
 writes for about ten seconds. With less memory it can get 507 or 500, and has to be sent in parts.
+
+## Keys
+
+`GET /keys` lists gateways' keys and then merchants', by the holder's name and then oldest first. Each
+has its `id`, `label`, `created_at`, `creator` (an engineer's id), `creator_removed` and `holder`, as
+in `{"type": "merchant", "name": "buka"}`, and never its secret.
+
+A key that was issued before the service had this list is left out while its merchant has no events,
+unless that merchant has been issued another since. It still works, and `GET /merchants/:name/keys`
+shows it.
 
 ## What's proved, and what's tested
 

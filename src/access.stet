@@ -21,7 +21,7 @@ pub fn Holder.team(self) -> Text {
   }
 }
 
-fn Holder.of_team(team: Str) -> Holder? {
+pub fn Holder.of_team(team: Str) -> Holder? {
   if team.strip_prefix("gateway/") is some(name) { return :gateway(try Name.of(name)) }
   :merchant(try Name.of(try team.strip_prefix("merchant/")))
 }

@@ -8,7 +8,7 @@ import server/members
 import server/verbs { Verbs }
 import ./access { Holder }
 import ./names { Name }
-import ./state { database, State }
+import ./state { database, KeyedMerchant, State }
 
 pub fn add_routes(edit router: http.Router<Text>) {
   router.read("GET /gateways/:name/keys", list_for_gateway)
@@ -71,6 +71,7 @@ fn issue(engineer: SignedIn<Text>, request: Request, holder: Holder, new: NewKey
     password_grace,
     (state, _, key) => {
       check_holder(state, holder)
+      if holder is :merchant(name) { state.keyed_merchants.put(name, KeyedMerchant {}) }
       http.json_of(201, key)
     },
     rights: :team(team),

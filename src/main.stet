@@ -14,6 +14,7 @@ import ./accounts
 import ./expectations
 import ./gateways
 import ./in_memory
+import ./key_list
 import ./keys
 import ./merchants
 import ./reports
@@ -23,6 +24,7 @@ fn add_routes(edit router: http.Router<Text>) {
   accounts.add_routes(edit router)
   expectations.add_routes(edit router)
   gateways.add_routes(edit router)
+  key_list.add_routes(edit router)
   keys.add_routes(edit router)
   merchants.add_routes(edit router)
   reports.add_routes(edit router)

@@ -9,6 +9,7 @@ import server/scenarios {
   move_clock, power_loss, served_routes, set_disk_fault, start, wait,
 }
 import server/two_worlds
+import ./key_list { Entry, Listing }
 import ./merchants { Summary }
 import ./model { Model, Step, Steps, Tick, all_patterns }
 import ./names { Name }
@@ -528,6 +529,116 @@ test "a retry since the fix is a relapse, even of a payment from before it" with
     expect declare_fix(admin, id, second(100)).text_at("status") == "held"
     _ = report(lagos, [call("p1", "retry", 800)])
     expect fix_status(admin) == "relapsed"
+  })
+}
+
+// ## The list of keys
+
+// Issues a key with this label, and returns a client who has it, and its id.
+fn issue(engineer: TestClient, holder: Str, label: Str) -> (TestClient, Text) {
+  reply = engineer.post("{holder}/keys", json.object().put("label", label).finish())
+  (
+    as_user(label).with_header("authorization", "Bearer {reply.text_at("key")}"),
+    reply.text_at("id"),
+  )
+}
+
+fn key_pages(engineer: TestClient, query: Str) -> List<List<Entry>> {
+  var pages = List<List<Entry>>(), cursor = ""
+  loop {
+    page = json.decode<Listing>(engineer.get("/keys?{query}&from={cursor}").body)
+    pages.push(page.keys)
+    cursor = page.next else return pages
+  }
+}
+
+// The keys' labels, as in "A B | C", where the bar ends a page.
+fn labels(engineer: TestClient, query: Str = "") -> Text {
+  key_pages(engineer, query).map(page => page.map(key => key.label).join(" ")).join(" | ")
+}
+
+test "the keys that an engineer left behind are listed until they end" with scenarios {
+  with_server(() => {
+    admin = log_in("admin")
+    _ = admin.post("/gateways", `{"name":"lagos"}`)
+    _ = issue(admin, "/gateways/lagos", "A")
+    leaver = add_engineer(admin, "ada")
+    ada = log_in("ada")
+    (_, d_id) = issue(ada, "/merchants/soon", "D")
+    (c, c_id) = issue(ada, "/merchants/buka", "C")
+    (b, _) = issue(ada, "/gateways/lagos", "B")
+    expect labels(ada) == "A B C D" and labels(admin, "limit=3") == "A B C | D"
+    expect key_pages(admin, "")[0].all(key => not key.creator_removed)
+
+    expect admin.delete("/engineers/{leaver}").status() == 204
+    _ = add_engineer(admin, "ada")
+
+    for outsider in [b, c, anonymous()] {
+      refusal = outsider.get("/keys")
+      expect refusal.status() == 401 and refusal.body == outsider.get("/gateways").body
+    }
+
+    expect_early_calls_shown(admin, b)
+
+    expect admin.delete("/merchants/buka/keys/{c_id}").status() == 204
+    expect labels(admin) == "A B D"
+    expect admin.delete("/gateways/lagos").status() == 204
+    expect admin.post("/gateways", `{"name":"lagos"}`).status() == 201
+    created_at = admin.get("/merchants/soon/keys").json_at("keys.0.created_at")
+    d_alone = `{"keys":[{"id":"`
+      + d_id
+      + `","label":"D","created_at":`
+      + created_at
+      + `,"creator":"`
+      + leaver
+      + `","creator_removed":true,`
+      + `"holder":{"type":"merchant","name":"soon"}}],"next":null}`
+    expect admin.get("/keys").body == d_alone
+
+    power_loss()
+    start([])
+    expect admin.get("/keys").body == d_alone
+  })
+}
+
+test "a page follows on from a key that has since ended" with scenarios {
+  with_server(() => {
+    admin = log_in("admin")
+    _ = admin.post("/gateways", `{"name":"lagos"}`)
+    _ = issue(admin, "/gateways/lagos", "A")
+    (_, b_id) = issue(admin, "/merchants/buka", "B")
+    move_clock(-1m)
+    _ = issue(admin, "/merchants/buka", "C")
+    after_a = admin.get("/keys?limit=1").text_at("next")
+    after_b = admin.get("/keys?limit=2").text_at("next")
+
+    _ = admin.delete("/gateways/lagos")
+    _ = admin.delete("/merchants/buka/keys/{b_id}")
+    _ = issue(admin, "/merchants/a", "earlier")
+    expect admin.get("/keys?from={after_a}").body == admin.get("/keys").body
+    rest = json.decode<Listing>(admin.get("/keys?from={after_b}").body)
+    expect rest.keys.map(key => key.label) == ["C"]
+  })
+}
+
+test "a `from` that isn't the list's own gives the first page" with scenarios {
+  with_server(() => {
+    admin = log_in("admin")
+    lagos = add_gateway(admin, "lagos")
+    _ = issue(admin, "/merchants/buka", "A")
+    violations = "/merchants/buka/expectations/{define(admin, verify_first)}/violations"
+    events = List.filled_by(3, n => call("p{n}", "fulfill", n))
+    _ = report(lagos, [events[0], events[1], NewEvent { ..events[2], merchant: "suya" }], second(9))
+
+    lists: List<Text> = ["/keys", "/merchants", violations]
+    for list in lists {
+      foreign = lists.filter(it => it != list).map(it => admin.get("{it}?limit=1").text_at("next"))
+      for cursor in foreign + ["nonsense"] {
+        expect admin.get("{list}?from={cursor}").body == admin.get(list).body
+      }
+
+      expect ["0", "101"].all(limit => admin.get("{list}?limit={limit}").status() == 400)
+    }
   })
 }
 

@@ -21,8 +21,9 @@ pub fn add_routes(edit router: http.Router<Text>) {
   })
 }
 
-type PageSize = Int where 1 <= it <= 100
-data PageWanted is http.Query { from: Text = "", limit: PageSize = 20 }
+pub type PageSize = Int where 1 <= it <= 100
+pub data PageWanted { from: Text = "", limit: PageSize = 20 }
+pub PageWanted is http.Query
 
 // One merchant's totals, over all of the expectations.
 pub data MerchantLine { merchant: Text, totals: Totals, is_catching_up: Bool }

@@ -38,6 +38,9 @@ pub spec fn is_stored<In: store.Place<EventRow>>(events: Events<In>, event: Even
 // A merchant is known by the name that gateways use, from its first event on.
 pub data Merchant { first_reported_at: Moment }
 
+// A merchant that has been issued a key, whether or not it has any events.
+pub data KeyedMerchant {}
+
 // A new expectation has to go through the events that came before it, and holds the last one that
 // it has reached. One that's being removed is hidden while its rows are deleted.
 pub type Phase = catching_up(EventKey?) | live | removing
@@ -107,6 +110,7 @@ pub type State {
     store.Table(),
   // by expectation and merchant
   pub fixes: store.Table<(Text, Text), Fix, store.OnDisk> = store.Table(),
+  pub keyed_merchants: store.Table<Text, KeyedMerchant> = store.Table(),  // by name
 }
 
 pub State is store.Tables
@@ -139,7 +143,8 @@ pub State is saved_state.Stored {
 
   fn rules(before: State, after: State, edit tx: Tx) {
     // A new table won't compile until it's listed here. Give it a rule, or write `name: _`.
-    State { gateways, events, merchants, expectations, cases, revisions, fixes } = after
+    State { gateways, events, merchants, expectations, cases, revisions, fixes, keyed_merchants } =
+      after
 
     starts_unreported = gateways.all_changes(before.gateways, (_, earlier, later) => {
       earlier is not none or later?.reported_to is none
@@ -179,6 +184,12 @@ pub State is saved_state.Stored {
     ) and merchants.all_old_rows(before.merchants, _ => false)
     kept_has_merchant = tx.keeps_rule("an event's merchant is known for good", has_merchant)
     proved require kept_has_merchant
+
+    // Otherwise its keys could drop out of the list of keys.
+    stays_keyed =
+      keyed_merchants.all_changes(before.keyed_merchants, (_, _, later) => later is not none)
+    kept_stays_keyed = tx.keeps_rule("a key's merchant is known for good", stays_keyed)
+    proved require kept_stays_keyed
 
     // One that began as live would miss the earlier events, and one that came back from being
     // removed would have lost cases.

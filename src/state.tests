@@ -16,6 +16,7 @@ fn sample() -> State {
   var state = State {}
   state.gateways.insert("lagos", Gateway { reported_to: noon })
   state.merchants.insert("buka", Merchant { first_reported_at: noon })
+  state.keyed_merchants.insert("soon", KeyedMerchant {})
   calls: List<Name> = ["verify", "fulfill", "webhook", "ack", "success", "retry"]
   for call in calls {
     state.events.insert(("lagos", call), EventRow { ..verify, call })
@@ -83,6 +84,12 @@ test "an event's merchant is known for good" {
   })) == rule
 
   expect refusal(state => state.merchants.remove("buka")) == rule
+}
+
+test "a key's merchant is known for good" {
+  expect refusal(state => state.keyed_merchants.put(each("soon", "buka"), KeyedMerchant {})) is none
+  expect refusal(state => state.keyed_merchants.remove("soon"))
+    == "a key's merchant is known for good"
 }
 
 // ## Expectations
