@@ -33,6 +33,9 @@ None.
   are. Once it ends, its figures depend only on its own events and the gateways' progress.
 - A key keeps working when the engineer who issued it is removed, until it's revoked or its gateway is
   retired. A new engineer who takes that name doesn't take over the key.
+- In the list of keys, an empty `creator` is an unknown id, and an empty `creator_removed` gets 400. A
+  `next` is a place in that list, whatever the filters, and stays good if its key ends. Names are in
+  the order of their bytes, so capitals come first.
 - Gateways' times are compared as they're sent, with no tolerance for their clocks. So an ack that's
   stamped just before its webhook doesn't answer it. Under `within`, the example shows the latest such
   call as `too_early`. Of several at one instant, it's the last by gateway and then by `id`.

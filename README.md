@@ -90,11 +90,25 @@ writes for about ten seconds. With less memory it can get 507 or 500, and has to
 
 `GET /keys` lists gateways' keys and then merchants', by the holder's name and then oldest first. Each
 has its `id`, `label`, `created_at`, `creator` (an engineer's id), `creator_removed` and `holder`, as
-in `{"type": "merchant", "name": "buka"}`, and never its secret.
+in `{"type": "merchant", "name": "buka"}`, and never its secret. `?creator=ID` keeps one
+engineer's keys, and `?creator_removed=true` or `false` those with that value. With both, a key has
+to match both.
 
 A key that was issued before the service had this list is left out while its merchant has no events,
 unless that merchant has been issued another since. It still works, and `GET /merchants/:name/keys`
 shows it.
+
+**When an engineer leaves,** their keys keep working, so that no gateway or merchant is cut off. But
+so does any copy that they kept, so replace them:
+1. An admin finds their id in `GET /engineers`, and removes them with `DELETE /engineers/:id`. Do this
+   first, so that they can't issue any more.
+2. List their keys with `GET /keys?creator=ID`, following `next`. If the id is lost,
+   `?creator_removed=true` has those of everyone who has left.
+3. For each, issue its `holder` a new key, as with `POST /gateways/:name/keys`, and hand it over.
+4. Once the holder has switched, revoke the old one, as with `DELETE /gateways/:name/keys/:id`. Don't
+   retire the gateway instead, which would lose its progress.
+5. Check that the list in step 2 is now empty. If they issued keys before the service had this list,
+   check it again as merchants get their first events.
 
 ## What's proved, and what's tested
 

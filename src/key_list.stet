@@ -33,13 +33,30 @@ pub data Listing { keys: List<Entry>, next: Text? }
 pub Entry is Json
 pub Listing is Json { writes_null = true }
 
-fn list(_engineer: SignedIn<Text>, request: Request, wanted: PageWanted) -> Listing {
-  // The keys are read first, so the State can't be from before one of their holders was saved.
-  everyone = database.members()
-  database.read(request, state => page(state, everyone, wanted))
+// A query's Bool has more spellings than these two.
+type Flag = Text where it == "true" or it == "false", "must be true or false"
+
+// An empty value doesn't turn a filter off, or a script that lost an id would get everyone's keys.
+data Filter { creator: Text? = none, creator_removed: Flag? = none }
+Filter is http.Query { null_is_none = false }
+
+fn Filter.keeps(self, entry: Entry) -> Bool {
+  (@creator is none or @creator == entry.creator)
+    and (@creator_removed is none or (@creator_removed == "true") == entry.creator_removed)
 }
 
-fn page(state: State, everyone: Members, wanted: PageWanted) -> Listing {
+fn list(
+  _engineer: SignedIn<Text>,
+  request: Request,
+  filter: Filter,
+  wanted: PageWanted,
+) -> Listing {
+  // The keys are read first, so the State can't be from before one of their holders was saved.
+  everyone = database.members()
+  database.read(request, state => page(state, everyone, filter, wanted))
+}
+
+fn page(state: State, everyone: Members, filter: Filter, wanted: PageWanted) -> Listing {
   start = Position.of_cursor(wanted.from)
   var entries = List<Entry>(), reached: Position? = none
   var holders: List<Holder> = if start is some(it) {
@@ -52,11 +69,13 @@ fn page(state: State, everyone: Members, wanted: PageWanted) -> Listing {
     for holder in holders {
       for key in api_keys.list(everyone, :team(holder.team())) {
         if start is some(it) and it.holder == holder and key.id <= it.id { continue }
+        entry = entry_for(key, holder, everyone)
+        if not filter.keeps(entry) { continue }
         if entries.size == wanted.limit {
           return Listing { keys: entries, next: reached?.cursor() }
         }
 
-        entries.push(entry_for(key, holder, everyone))
+        entries.push(entry)
         reached = Position { holder, id: key.id }
       }
     }

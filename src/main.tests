@@ -571,7 +571,12 @@ test "the keys that an engineer left behind are listed until they end" with scen
     expect key_pages(admin, "")[0].all(key => not key.creator_removed)
 
     expect admin.delete("/engineers/{leaver}").status() == 204
-    _ = add_engineer(admin, "ada")
+    namesake = add_engineer(admin, "ada")
+    expect labels(admin, each("creator_removed=true", "creator={leaver}")) == "B C D"
+    expect labels(admin, "creator={namesake}") == ""
+    expect labels(admin, "creator_removed=true&limit=2") == "B C | D"
+    expect labels(admin, "creator_removed=false") == "A"
+    expect admin.get("/keys?creator_removed=maybe").status() == 400
 
     for outsider in [b, c, anonymous()] {
       refusal = outsider.get("/keys")
@@ -598,6 +603,23 @@ test "the keys that an engineer left behind are listed until they end" with scen
     power_loss()
     start([])
     expect admin.get("/keys").body == d_alone
+  })
+}
+
+test "a filter of the keys means just what it says" with scenarios {
+  with_server(() => {
+    admin = log_in("admin")
+    id = add_engineer(admin, "ada")
+    _ = issue(log_in("ada"), "/merchants/buka", "A")
+    _ = issue(admin, "/merchants/buka", "B")
+    expect labels(admin, "creator={id}&creator_removed=false&limit=1") == "A"
+    for query in ["creator={id}&creator_removed=true", "creator=ada", "creator="] {
+      expect admin.get("/keys?{query}").body == `{"keys":[],"next":null}`
+    }
+
+    for value in ["", "1", "0", "on", "yes", "True", "null"] {
+      expect admin.get("/keys?creator_removed={value}").status() == 400
+    }
   })
 }
 
