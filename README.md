@@ -92,7 +92,7 @@ writes for about ten seconds. With less memory it can get 507 or 500, and has to
 has its `id`, `label`, `created_at`, `creator` (an engineer's id), `creator_removed` and `holder`, as
 in `{"type": "merchant", "name": "buka"}`, and never its secret. `?creator=ID` keeps one
 engineer's keys, and `?creator_removed=true` or `false` those with that value. With both, a key has
-to match both.
+to match both. A page goes through the merchants until it's full, at about half a second a million.
 
 A key that was issued before the service had this list is left out while its merchant has no events,
 unless that merchant has been issued another since. It still works, and `GET /merchants/:name/keys`
@@ -127,7 +127,8 @@ runs out of memory or time.
 - The cases that bear on a fix are just those triggered since it, or with a forbidden call since.
 - No route or job changes or removes an event, takes a gateway's progress back or into the future,
   changes a pattern, adds an expectation that doesn't begin by catching up, or saves a case or a fix
-  for an expectation that isn't in force.
+  for an expectation that isn't in force. Nor does one forget a merchant that's known by its events
+  or its keys.
 
 **Proved of the code that the routes run, but with its tables in memory.** The server keeps them on
 disk, where the prover can't follow an index. That the store finds the same rows there is only tested.
@@ -158,6 +159,8 @@ disk, where the prover can't follow an index. That the store finds the same rows
 - That merchants are kept apart: who may call each route, and that a merchant's replies, with their
   counts, cursors and refusals, are the same with or without another's events. The exceptions are how
   long a reply takes, and how long `is_catching_up` lasts (NOTES.md).
+- That the list of keys has each working key once, in order and under its issuer, and that only
+  engineers see it. It's compared with a plain list as keys, gateways and engineers come and go.
 - That a reply's figures are final unless it says `is_catching_up`.
 - That acknowledged reports survive crashes and disk faults, and that removals work on a full disk.
 - That no report within the limits is refused for its size or cost. The slowest one is in slow/,

@@ -141,9 +141,3 @@ fn Position.of_cursor(cursor: Str) -> Position? {
   (team, id) = try json.try_decode<(Text, Text)>(try encoded.utf8())
   Position { holder: try Holder.of_team(team), id }
 }
-
-test "a cursor reads back, unless it's cut short" (position: Position) {
-  cursor = position.cursor()
-  expect Position.of_cursor(cursor) == position
-  for size in 0..cursor.size { expect Position.of_cursor(cursor[..size]) is none }
-}

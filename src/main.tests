@@ -1,5 +1,6 @@
 // These tests run the real server on a simulated network, disk and clock.
 import json
+import random
 import tasks
 import time
 import server/access_test { Customer }
@@ -9,7 +10,7 @@ import server/scenarios {
   move_clock, power_loss, served_routes, set_disk_fault, start, wait,
 }
 import server/two_worlds
-import ./key_list { Entry, Listing }
+import ./key_list { Entry, HolderView, Listing }
 import ./merchants { Summary }
 import ./model { Model, Step, Steps, Tick, all_patterns }
 import ./names { Name }
@@ -664,6 +665,105 @@ test "a `from` that isn't the list's own gives the first page" with scenarios {
   })
 }
 
+// What a test remembers of a key that it has issued, and hasn't ended.
+data HeldKey { id: Text, kind: Text, name: Text, creator: Text }
+
+// `held` is in the order of issue, and `engineers` has the id of each that there has ever been.
+fn expect_keys_agree(
+  admin: TestClient,
+  held: [HeldKey],
+  engineers: [Text],
+  removed: [Text],
+  limit: Int,
+) {
+  in_order = held.sorted_by(key => (key.kind == "merchant", key.name[..]))
+  for creator in engineers.map(id => some(copy id)) + [none] {
+    for is_removed in [none, some(true), some(false)] {
+      query = "limit={limit}"
+        + (creator.map(id => "&creator={id}") else "")
+        + (is_removed.map(value => "&creator_removed={value}") else "")
+      expected = in_order.filter(key => {
+        (creator is none or creator == key.creator)
+          and (is_removed is none or is_removed == removed.has(key.creator))
+      })
+
+      pages = key_pages(admin, query)
+      expect pages.size == max(1, expected.size.ceil_div(limit))
+      expect pages[..pages.size - 1].all(page => page.size == limit)
+      expect pages.flat_map(
+        page => page.map(it => (it.id, it.holder, it.creator, it.creator_removed))
+      )
+        == expected.map(
+          it => (
+            it.id,
+            HolderView { kind: it.kind, name: it.name },
+            some(it.creator),
+            removed.has(it.creator),
+          )
+        )
+    }
+  }
+}
+
+test "the list of keys agrees with a plain one" (seed: u64) with scenarios {
+  set_time_limit(5m)
+  with_server(() => {
+    admin = log_in("admin")
+    var rng = random.new(seed), held = List<HeldKey>(), removed = List<Text>()
+    var engineers: List<Text> = [
+      admin.get("/engineers").text_at("engineers.0.id"),
+      add_engineer(admin, "ada"),
+    ]
+    var ada = log_in("ada")
+    names: List<Name> = ["a", "a-b", "a:", "B"]
+    for step in 1..=24 {
+      (name, ada_id) = (names[rng.below(names.size)], copy engineers[engineers.size - 1])
+      match rng.below(10) {
+        0 => if not held.is_empty() {
+          key = held.remove(rng.below(held.size))
+          expect admin.delete("/{key.kind}s/{key.name}/keys/{key.id}").status() == 204
+        }
+        1 => {
+          _ = admin.delete("/gateways/{name}")
+          held.retain(key => key.kind != "gateway" or key.name != name)
+        }
+        2 => {
+          expect admin.delete("/engineers/{ada_id}").status() == 204
+          removed.push(ada_id)
+          power_loss()
+          start([])
+          engineers.push(add_engineer(admin, "ada"))
+          ada = log_in("ada")
+        }
+        3 => {
+          gateway = add_gateway(admin, "brief")
+          event = NewEvent { ..call("p1", "verify", step), merchant: name }
+          expect report(gateway, [event]).status() == 200
+          _ = admin.delete("/gateways/brief")
+        }
+        else => {
+          (kind, is_admin) = (["gateway", "merchant"][rng.below(2)], rng.below(3) == 0)
+          if kind == "gateway" {
+            _ = admin.post("/gateways", json.object().put("name", name).finish())
+          }
+
+          (_, id) = issue(if is_admin { admin } else { ada }, "/{kind}s/{name}", "key")
+          held.push(HeldKey {
+            id,
+            kind,
+            name,
+            creator: if is_admin { engineers[0] } else { ada_id },
+          })
+        }
+      }
+
+      if step % 12 == 0 {
+        expect_keys_agree(admin, held, engineers, removed, 1 + rng.below(4))
+      }
+    }
+  })
+}
+
 // ## The plain model
 // The proofs about indexes, and src/model.tests, have their tables in memory. This test has them in
 // the disk store, behind the real routes.
@@ -804,6 +904,27 @@ test "whatever fails, an acknowledged report is kept, and a retry counts once" w
     }
 
     expect split(admin) == (2, 0, 0)
+  })
+}
+
+test "whatever fails as an engineer is removed, each key that they issued is listed"
+    with scenarios {
+  set_time_limit(5m)
+  with_server(() => {
+    admin = log_in("admin")
+    id = add_engineer(admin, "ada")
+    ada = log_in("ada")
+    replies = simulate(() => tasks.map_index(3, n => {
+      if n < 2 { ada.post("/merchants/m{n}/keys", "\{}") } else { admin.delete("/engineers/{id}") }
+    }))
+
+    _ = admin.delete("/engineers/{id}")
+    listed = key_pages(admin, "creator={id}&creator_removed=true")[0]
+    for n in 0..2 {
+      ids = listed.filter(key => key.holder.name == "m{n}").map(key => key.id)
+      expect ids.size == admin.get("/merchants/m{n}/keys").int_at("keys.size")
+      if replies[n].end is :status(201) { expect ids.has(replies[n].text_at("id")) }
+    }
   })
 }
 
