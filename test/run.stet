@@ -13,7 +13,11 @@ data Merchants is Json { merchants: List<Summary> }
 data Defined is Json { id: Text }
 data Violation is Json { payment: Text }
 data Violations is Json { violations: List<Violation>, next: Text? }
+data Holder is Json { name: Text }
+data Key is Json { holder: Holder }
+data Keys is Json { keys: List<Key>, next: Text? }
 
+const max_keys = 100  // for each holder
 const mixed_payments = 30_000
 
 fn define(admin: web.Client, call: Str, trigger: Str) {
@@ -108,6 +112,28 @@ fn send_largest_report(admin: web.Client, gateway: web.Client) {
   }))
 }
 
+// The first has the last of the largest report's events, and the second has none.
+fn key_holders() -> List<Text> { [499.zero_pad(64), "z".repeat(64)] }
+
+fn issue_most_keys(admin: web.Client) {
+  body = json.object().put("label", "k".repeat(200)).put("password", "a long password").finish()
+  for merchant in key_holders() {
+    for _ in 0..max_keys { _ = admin.post("/merchants/{merchant}/keys", :json(body)) }
+  }
+}
+
+fn check_keys(admin: web.Client) {
+  var cursor = admin.get_json<Keys>("/keys?limit=1").next  // That one is the gateway's.
+  for merchant in key_holders() {
+    from = cursor else panic("the list of keys ends early")
+    page = admin.get_json<Keys>("/keys?limit={max_keys}&from={from}")
+    if page.keys.count(key => key.holder.name == merchant) != max_keys { panic("a key is lost") }
+    cursor = page.next
+  }
+
+  if cursor is not none { panic("the list of keys goes on") }
+}
+
 fn main() {
   var server = start()
   (admin, gateway) = sign_in()
@@ -121,6 +147,7 @@ fn main() {
 
   reuse_one_reference(admin, gateway)
   send_largest_report(admin, gateway)
+  issue_most_keys(admin)
 
   _ = exec.stop(server, :kill, 0s)
   server = start()
@@ -128,6 +155,7 @@ fn main() {
   page = admin.get_json<Merchants>("/merchants?limit=100").merchants
   if page.size != 100 or page.any(line => line.totals != all_broken) { panic("a case is lost") }
   if totals_of(admin, 499.zero_pad(64)) != all_broken { panic("the last case is lost") }
+  check_keys(admin)
 
   if exec.stop(server, :term, 30s) is not :exited(0) { panic("the server didn't stop cleanly") }
 }
