@@ -127,8 +127,8 @@ runs out of memory or time.
 - The cases that bear on a fix are just those triggered since it, or with a forbidden call since.
 - No route or job changes or removes an event, takes a gateway's progress back or into the future,
   changes a pattern, adds an expectation that doesn't begin by catching up, or saves a case or a fix
-  for an expectation that isn't in force. Nor does one forget a merchant that's known by its events
-  or its keys.
+  for an expectation that isn't in force. Nor does one remove a merchant that's been recorded for the
+  list of keys. That issuing a key records its merchant is only tested.
 
 **Proved of the code that the routes run, but with its tables in memory.** The server keeps them on
 disk, where the prover can't follow an index. That the store finds the same rows there is only tested.
