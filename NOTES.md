@@ -15,6 +15,10 @@ None.
 8. Every key that still works can be found by its issuer. The one exception is a key from before there
    was a list of keys, while its merchant has no events.
 9. No gateway or merchant can see the list of keys.
+10. Each of my cases is in exactly one day. However I split a period, the parts' triggered, kept, broken
+    and pending add up to the whole's.
+11. Choosing a period never changes a case's verdict, or hides a relapse.
+12. No merchant or gateway can see the ranking, and no other merchant can see my days.
 
 ## Other rules that a user would notice
 - An event that arrives after its own gateway has reported past its time is accepted, and its payment
@@ -54,7 +58,15 @@ None.
   meanwhile. Every reply with totals, violations or a fix has it. It's true for a new expectation,
   and when a report's late calls, of any merchants, answer over a thousand cases beyond one each. In
   the second, a merchant whose call is left unfinished has its missing calls under that expectation
-  pending till it ends.
+  pending till it ends. It's also true, once, for each `never_after` expectation that was saved before
+  there were periods. Meanwhile a period may lack some of its broken cases.
+- A case is in the period, and the Lagos day, of its trigger. So under `never_after`, a forbidden call
+  that was made yesterday counts on the day of its payment's first trigger, which may be long ago.
+- A period's bounds are cut to the microsecond before they're compared. A bad bound gets its 400 before
+  an unknown merchant or expectation gets its 404.
+- In the ranking, an empty `by` gets 400. A `next` belongs to its expectation, period and `by`, and with
+  any other it gives the first page. It's a place in the order, so a merchant whose figures change
+  between two pages can be on both, or on neither.
 - An expectation can't be edited. Removing it deletes its cases and fixes.
 - A new fix replaces the last one, and changes no totals. It counts from its `at`, even if that's a
   few minutes ahead.
