@@ -52,6 +52,24 @@ pub fn Expectation.new(title: Title, pattern: Pattern, now: Moment) -> Expectati
   Expectation { title, pattern, phase: :catching_up(none), step_at: now }
 }
 
+// The cases of version 1 had no `triggered_at`, so a ban goes through its events again.
+pub Expectation is store.Row {
+  version = 2
+
+  fn upgrade(take old: ExpectationV1) -> Expectation {
+    ExpectationV1 { title, pattern, phase, step_at } = take old
+    starts_again = pattern.forbids() and phase is not :removing
+    Expectation {
+      title,
+      pattern,
+      phase: if starts_again { :catching_up(none) } else { phase },
+      step_at,
+    }
+  }
+}
+
+pub data ExpectationV1 { title: Title, pattern: Pattern, phase: Phase, step_at: Moment }
+
 pub data ExpectationIndexes { steps: store.Due }
 
 pub ExpectationIndexes is store.Indexes<Text, Expectation> {

@@ -39,8 +39,9 @@ pub fn Horizon.bound(self) -> Moment {
 }
 
 // What a payment's events say about one trigger. `at` is the case's deadline, unless a forbidden
-// call was found, when it's the time of the latest one.
-pub data Case { is_found: Bool, at: Moment }
+// call was found, when it's the time of the latest one. A deadline tells when its case was
+// triggered, so only the second kind has a `triggered_at`.
+pub data Case { is_found: Bool, at: Moment, triggered_at: Moment? = none }
 
 // Returns the latest of `events` that the trigger's case looks for.
 pub fn find_match(pattern: Pattern, trigger: Event, events: [Event]) -> Event? {
@@ -50,7 +51,8 @@ pub fn find_match(pattern: Pattern, trigger: Event, events: [Event]) -> Event? {
 pub fn judge(pattern: Pattern, trigger: Event, events: [Event]) -> Case {
   deadline = pattern.deadline(trigger.at)
   found = find_match(pattern, trigger, events) else return Case { is_found: false, at: deadline }
-  Case { is_found: true, at: if pattern.forbids() { found.at } else { deadline } }
+  if not pattern.forbids() { return Case { is_found: true, at: deadline } }
+  Case { is_found: true, at: found.at, triggered_at: trigger.at }
 }
 
 pub type Verdict = kept | broken | pending
