@@ -40,7 +40,7 @@ pub fn status<In: Place>(cases: Cases<In>, scope: Scope, fixed_at: Moment) -> St
   claim In.is_on_disk
     or (result is :held) == (is_confirmed and not has_relapsed and not scope.is_catching_up)
 
-  if selections.with_verdict(scope, :broken, fixed_at).finds_any(cases) { return :relapsed }
+  if selections.since_fix(scope, :broken, fixed_at).finds_any(cases) { return :relapsed }
 
   // An expectation that's still catching up may not have reached a relapse yet.
   if scope.is_catching_up { return :unproven }

@@ -10,9 +10,10 @@ import ./fixes { Status }
 import ./in_step { are_in_step, trigger_of }
 import ./judging
 import ./patterns { Event, Pattern }
+import ./periods { Period, all_time }
 import ./reports
 import ./scopes { Scope }
-import ./selections { Selection, with_verdict }
+import ./selections { Selection, in_period, since_fix }
 import ./state { CaseKey, Cases, EventKey, Events, RevisionKey, Revisions, is_stored }
 import ./timeline { is_call_of }
 import ./totals { Totals }
@@ -79,16 +80,23 @@ pub fn selected(cases: Cases<InMemory>, selection: Selection) -> List<CaseKey> {
 
 // Each total is the store's count of the walk for that verdict. The store doesn't claim that such a
 // count is the number of rows in the walk, so that's only tested.
-pub fn counted(cases: Cases<InMemory>, scope: Scope, fixed_at: Moment?) -> Totals {
-  claim result.kept == with_verdict(scope, :kept, fixed_at).walk(cases).count()
-  claim result.broken == with_verdict(scope, :broken, fixed_at).walk(cases).count()
-  claim result.pending == with_verdict(scope, :pending, fixed_at).walk(cases).count()
-  claim if fixed_at is none {
+pub fn counted(cases: Cases<InMemory>, scope: Scope, period: Period) -> Totals {
+  claim result.kept == in_period(scope, :kept, period).walk(cases).count()
+  claim result.broken == in_period(scope, :broken, period).walk(cases).count()
+  claim result.pending == in_period(scope, :pending, period).walk(cases).count()
+  claim if period == all_time {
     result.triggered == cases.count_in(:under((scope.id, scope.merchant)))
   }
 
-  time = fixed_at else return totals.count(cases, scope)
-  totals.count_since(cases, scope, time)
+  totals.count(cases, scope, period)
+}
+
+pub fn counted_since(cases: Cases<InMemory>, scope: Scope, fixed_at: Moment) -> Totals {
+  claim result.kept == since_fix(scope, :kept, fixed_at).walk(cases).count()
+  claim result.broken == since_fix(scope, :broken, fixed_at).walk(cases).count()
+  claim result.pending == since_fix(scope, :pending, fixed_at).walk(cases).count()
+
+  totals.count_since(cases, scope, fixed_at)
 }
 
 // The claims are on `fixes.status`.

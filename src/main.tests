@@ -12,10 +12,11 @@ import server/scenarios {
 import server/two_worlds
 import ./key_list { Entry, HolderView, Listing }
 import ./merchants { Summary }
-import ./model { Model, Step, Steps, Tick, all_patterns }
+import ./model { Model, Step, Steps, Tick, all_patterns, some_periods }
 import ./names { Name }
 import ./reports { NewEvent, NewEvents, Receipt, Report }
 import ./patterns { Pattern }
+import ./periods { Period }
 import ./samples { ack_in_time, no_retry, second, verify_first }
 import ./totals { Totals }
 import ./violations { Violation }
@@ -533,6 +534,128 @@ test "a retry since the fix is a relapse, even of a payment from before it" with
   })
 }
 
+// ## Periods
+// These scenes are in December 2026, and in UTC a Lagos day begins at 23:00:00 the day before.
+
+fn december(day: Int, clock: Str) -> Moment { on_the_day(clock) + 24h * (day - 1) }
+
+fn call_on(payment: Str, name: Name, day: Int, clock: Str) -> NewEvent {
+  NewEvent {
+    ..call_at(payment, name, clock),
+    id: "{payment}-{name}-{day}",
+    at: december(day, clock),
+  }
+}
+
+// The triggered, kept, broken and pending cases at this place in a reply.
+fn totals_at(reply: Reply, path: Str = "totals") -> (Int, Int, Int, Int) {
+  totals = json.decode<Totals>(reply.json_at(path))
+  (totals.triggered, totals.kept, totals.broken, totals.pending)
+}
+
+// One field of each item of a list in a reply.
+fn column(reply: Reply, list: Str, field: Str) -> List<Text> {
+  List.filled_by(reply.int_at("{list}.size"), n => reply.text_at("{list}.{n}.{field}"))
+}
+
+// Buka has four webhooks over three days. The scene is given the admin, the gateway and the id of
+// the expectation.
+fn with_three_days(scene: fn(TestClient, TestClient, Text)) {
+  with_server(() => {
+    admin = log_in("admin")
+    lagos = add_gateway(admin, "lagos")
+    id = define(admin, ack_in_time)
+    events: NewEvents = [
+      call_on("p1", "webhook", 1, "10:00:00"),
+      call_on("p2", "webhook", 1, "22:59:50"),
+      call_on("p2", "ack", 1, "23:00:10"),
+      call_on("p3", "webhook", 1, "23:00:00"),
+      call_on("p4", "webhook", 3, "11:59:30"),
+    ]
+
+    expect report(lagos, events, december(3, "12:00:00")).status() == 200
+    wait(5s)
+    scene(admin, lagos, id)
+  })
+}
+
+test "a period has the cases that were triggered in it" with scenarios {
+  with_three_days((admin, _, id) => {
+    first = admin.get("/merchants/buka?since=2026-12-01&until=2026-12-02")
+    expect totals_at(first) == (2, 1, 1, 0)
+    expect first.text_at("expectations.0.example.payment") == "p1"
+
+    violations = "/merchants/buka/expectations/{id}/violations"
+    for since in ["since=2026-12-02", "since=2026-12-02T00:00:00%2B01:00"] {
+      expect totals_at(admin.get("/merchants/buka?{since}")) == (2, 0, 1, 1)
+      expect column(admin.get("{violations}?{since}"), "violations", "payment") == ["p3"]
+    }
+
+    for empty in ["until=2026-12-01", "until=0000-01-01", "since=9999-12-31T23:59:59Z"] {
+      reply = admin.get("/merchants/buka?{empty}")
+      expect totals_at(reply) == (0, 0, 0, 0) and reply.json_at("expectations.0.example") == "null"
+    }
+
+    expect totals_at(admin.get("/merchants/buka")) == (4, 1, 2, 1)
+  })
+}
+
+test "a reply repeats just the bounds that it was given, and refuses bad ones" with scenarios {
+  with_three_days((admin, _, id) => {
+    for path in ["/merchants", "/merchants/buka", "/merchants/buka/expectations/{id}/violations"] {
+      both = admin.get("{path}?since=2026-12-01&until=2026-12-02")
+      expect both.text_at("since") == "2026-11-30T23:00:00.000Z"
+      expect both.text_at("until") == "2026-12-01T23:00:00.000Z"
+      expect not admin.get("{path}?since=2026-12-01").body.contains("until")
+      expect not admin.get(path).body.contains("since")
+      expect not admin.get(path).body.contains("until")
+
+      for query in [
+        "since=yesterday",
+        "since=",
+        "until=",
+        "since=2026-02-30",
+        "since=2026-12-02&until=2026-12-02",
+      ] {
+        expect admin.get("{path}?{query}").status() == 400
+      }
+    }
+  })
+}
+
+test "a fix ignores the period" with scenarios {
+  with_three_days((admin, _, id) => {
+    _ = declare_fix(with_key(admin, "/merchants/buka"), id, december(1, "12:00:00"))
+    (earlier, fix) = (admin.get("/merchants/buka?until=2026-12-02"), "expectations.0.fix")
+    expect totals_at(earlier, "expectations.0.totals") == (2, 1, 1, 0)
+    expect earlier.text_at("{fix}.status") == "relapsed"
+    expect totals_at(earlier, "{fix}.since") == (3, 1, 1, 1)
+    expect earlier.json_at(fix) == admin.get("/merchants/buka").json_at(fix)
+  })
+}
+
+test "a cursor from another period finds no violation outside this one" with scenarios {
+  with_server(() => {
+    admin = log_in("admin")
+    lagos = add_gateway(admin, "lagos")
+    (pattern, trigger): (Pattern, Name) = each((ack_in_time, "webhook"), (no_retry, "success"))
+    path = "/merchants/buka/expectations/{define(admin, pattern)}/violations"
+    for n in 0..6 {
+      _ = report(
+        lagos,
+        [call("p{n}", trigger, 10 * n), call("p{n}", "retry", 10 * n + 1)],
+        second(999),
+      )
+    }
+
+    middle = "{path}?since={second(20)}&until={second(30)}"
+    (later, earlier) = (admin.get("{path}?limit=1"), admin.get("{path}?limit=5"))
+    expect column(admin.get("{middle}&from={later.text_at("next")}"), "violations", "payment")
+      == ["p2"]
+    expect admin.get("{middle}&from={earlier.text_at("next")}").int_at("violations.size") == 0
+  })
+}
+
 // ## The list of keys
 
 // Issues a key with this label, and returns a client who has it, and its id.
@@ -770,21 +893,25 @@ test "the list of keys agrees with a plain one" (seed: u64) with scenarios {
 
 data ViolationsPage is json.Json { violations: List<Violation>, next: Text? }
 
-fn all_violations(viewer: TestClient, merchant: Str, id: Str) -> List<Violation> {
+fn query_for(period: Period) -> Text {
+  (period.since.map(it => "since={it}&") else "") + (period.until.map(it => "until={it}&") else "")
+}
+
+fn all_violations(viewer: TestClient, merchant: Str, id: Str, query: Str) -> List<Violation> {
   var listed = List<Violation>(), cursor = ""
   loop {
-    path = "/merchants/{merchant}/expectations/{id}/violations?limit=2&from={cursor}"
+    path = "/merchants/{merchant}/expectations/{id}/violations?{query}limit=2&from={cursor}"
     page = json.decode<ViolationsPage>(viewer.get(path).body)
     listed.extend(page.violations)
     cursor = page.next else return listed
   }
 }
 
-fn expect_server_agrees(admin: TestClient, plain: Model) {
-  wait(2s)
+fn expect_server_agrees(admin: TestClient, plain: Model, period: Period) {
+  query = query_for(period)
   var lines = List<(Text, Totals)>()
   for merchant in ["one", "two"] {
-    reply = admin.get("/merchants/{merchant}")
+    reply = admin.get("/merchants/{merchant}?{query}")
     if not plain.has_merchant(merchant) {
       expect reply.status() == 404
       continue
@@ -792,11 +919,11 @@ fn expect_server_agrees(admin: TestClient, plain: Model) {
 
     shown = json.decode<Summary>(reply.body)
     expect not shown.expectations.any(standing => standing.expectation.is_catching_up)
-    plain.expect_summary(shown, id => all_violations(admin, merchant, id))
+    plain.expect_summary(period, shown, id => all_violations(admin, merchant, id, query))
     lines.push((merchant, shown.totals))
   }
 
-  everyone = admin.get("/merchants")
+  everyone = admin.get("/merchants?{query}")
   expect everyone.int_at("merchants.size") == lines.size
   for n, (merchant, totals) in lines {
     expect everyone.text_at("merchants.{n}.merchant") == merchant
@@ -806,11 +933,12 @@ fn expect_server_agrees(admin: TestClient, plain: Model) {
 
 // The expectations are defined at `first_step`. The server catches up by itself, so that step cuts
 // the power instead.
-test "the server agrees with the plain model" (steps: Steps, first_step: Tick) with scenarios {
+test "the server agrees with the plain model" (steps: Steps, first_step: Tick, seed: u64)
+    with scenarios {
   set_time_limit(5m)
   with_server(() => {
     admin = log_in("admin")
-    var plain = Model {}, gateways = Map<Text, TestClient>()
+    var plain = Model {}, gateways = Map<Text, TestClient>(), rng = random.new(seed)
     var last: (Text, Report)? = none
     setup: List<Step> = [:add_or_retire(:one), :add_or_retire(:two)]
     settling: List<Step> = [:report(:one, [], 6), :report(:two, [], 6)]
@@ -861,7 +989,8 @@ test "the server agrees with the plain model" (steps: Steps, first_step: Tick) w
         }
       }
 
-      expect_server_agrees(admin, plain)
+      wait(2s)
+      for period in some_periods(edit rng) { expect_server_agrees(admin, plain, period) }
     }
   })
 }

@@ -1,5 +1,6 @@
 // The routes that show how a merchant is doing.
 import error
+import format { Flat }
 import json { Json }
 import server/http { Request, Response, SignedIn }
 import server/verbs { Verbs }
@@ -7,6 +8,7 @@ import ./access { Viewer }
 import ./clocks
 import ./expectations { ExpectationView }
 import ./fixes
+import ./periods { Period, PeriodWanted }
 import ./scopes { Scope }
 import ./state { database, Fix, State }
 import ./totals { Totals }
@@ -29,29 +31,36 @@ pub PageWanted is http.Query
 pub data MerchantLine { merchant: Text, totals: Totals, is_catching_up: Bool }
 pub MerchantLine is Json
 
-data Merchants { merchants: List<MerchantLine>, next: Text? }
+data Merchants { period: Flat<Period>, merchants: List<MerchantLine>, next: Text? }
 Merchants is Json { writes_null = true }
 
-fn list(_engineer: SignedIn<Text>, request: Request, wanted: PageWanted) -> Merchants {
+fn list(
+  _engineer: SignedIn<Text>,
+  request: Request,
+  bounds: PeriodWanted,
+  wanted: PageWanted,
+) -> Merchants {
+  period = bounds.period()
   database.read(request, state => {
     page = state.merchants.all().page<Text>(wanted.from, wanted.limit, (merchant, _) => merchant)
-    Merchants { merchants: lines(state, page.items), next: page.next }
+    Merchants { period: Flat(period), merchants: lines(state, page.items, period), next: page.next }
   })
 }
 
-pub fn lines(state: State, merchants: [Text]) -> List<MerchantLine> {
+pub fn lines(state: State, merchants: [Text], period: Period) -> List<MerchantLine> {
   (horizon, expected) = (state.horizon(), state.in_force())
   merchants.map(merchant => {
     scopes = expected.map(((id, it)) => Scope(state, id, it, merchant, horizon))
     MerchantLine {
       merchant,
-      totals: Totals.sum(scopes.map(scope => totals.count(state.cases, scope))),
+      totals: Totals.sum(scopes.map(scope => totals.count(state.cases, scope, period))),
       is_catching_up: scopes.any(scope => scope.is_catching_up),
     }
   })
 }
 
-// How a merchant stands with one expectation. `example` is the latest violation.
+// How a merchant stands with one expectation. `example` is the period's latest violation, and `fix`
+// is the same for any period.
 pub data Standing {
   expectation: ExpectationView,
   totals: Totals,
@@ -61,6 +70,7 @@ pub data Standing {
 
 pub data Summary {
   merchant: Text,
+  period: Flat<Period>,
   all_gateways_reported_to: Moment?,
   totals: Totals,
   expectations: List<Standing>,
@@ -69,10 +79,11 @@ pub data Summary {
 pub Standing is Json { writes_null = true }
 pub Summary is Json { writes_null = true }
 
-fn show(viewer: Viewer, request: Request) -> Summary {
+fn show(viewer: Viewer, request: Request, bounds: PeriodWanted) -> Summary {
+  period = bounds.period()
   database.read(request, state => {
     check_known(state, viewer.merchant)
-    summarize(state, viewer.merchant)
+    summarize(state, viewer.merchant, period)
   })
 }
 
@@ -83,7 +94,7 @@ fn check_known(state: State, merchant: Str) {
   }
 }
 
-pub fn summarize(state: State, merchant: Str) -> Summary {
+pub fn summarize(state: State, merchant: Str, period: Period) -> Summary {
   horizon = state.horizon()
   standings = state.in_force().map(((id, expectation)) => {
     scope = Scope(state, id, expectation, merchant, horizon)
@@ -92,14 +103,15 @@ pub fn summarize(state: State, merchant: Str) -> Summary {
         ..expectations.view(id, expectation),
         is_catching_up: scope.is_catching_up,
       },
-      totals: totals.count(state.cases, scope),
-      example: violations.latest(state, scope),
+      totals: totals.count(state.cases, scope, period),
+      example: violations.latest(state, scope, period),
       fix: fixes.outcome(state, scope),
     }
   })
 
   Summary {
     merchant,
+    period: Flat(period),
     all_gateways_reported_to: horizon.reported_to,
     totals: Totals.sum(standings.map(standing => standing.totals)),
     expectations: standings,
@@ -112,18 +124,42 @@ fn find_scope(state: State, viewer: Viewer, id: Str) -> Scope {
   Scope(state, id, expectation, viewer.merchant, state.horizon())
 }
 
-pub data Violations { violations: List<Violation>, next: Text?, is_catching_up: Bool }
+pub data Violations {
+  period: Flat<Period>,
+  violations: List<Violation>,
+  next: Text?,
+  is_catching_up: Bool,
+}
+
 pub Violations is Json { writes_null = true }
 
-fn list_violations(viewer: Viewer, request: Request, id: Str, wanted: PageWanted) -> Violations {
+fn list_violations(
+  viewer: Viewer,
+  request: Request,
+  id: Str,
+  bounds: PeriodWanted,
+  wanted: PageWanted,
+) -> Violations {
+  period = bounds.period()
   database.read(request, state => {
-    violations_in(state, find_scope(state, viewer, id), wanted.from, wanted.limit)
+    violations_in(state, find_scope(state, viewer, id), period, wanted.from, wanted.limit)
   })
 }
 
-pub fn violations_in(state: State, scope: Scope, cursor: Str, limit: Int) -> Violations {
-  page = violations.page(state, scope, cursor, limit)
-  Violations { violations: page.items, next: page.next, is_catching_up: scope.is_catching_up }
+pub fn violations_in(
+  state: State,
+  scope: Scope,
+  period: Period,
+  cursor: Str,
+  limit: Int,
+) -> Violations {
+  page = violations.page(state, scope, period, cursor, limit)
+  Violations {
+    period: Flat(period),
+    violations: page.items,
+    next: page.next,
+    is_catching_up: scope.is_catching_up,
+  }
 }
 
 // Without `at`, the fix counts from now.

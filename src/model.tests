@@ -10,6 +10,7 @@ import ./fixes
 import ./merchants { Standing, Summary }
 import ./names { Name }
 import ./patterns { Before, Event, NeverAfter, Pattern, Within }
+import ./periods { Period, all_time }
 import ./reports { NewEvent, Receipt, Report }
 import ./samples { second }
 import ./scopes { Scope }
@@ -126,6 +127,20 @@ fn Model.cases(self, pattern: Pattern, merchant: Str) -> List<ModelCase> {
   found
 }
 
+fn triggered_in(all: [ModelCase], period: Period) -> List<ModelCase> {
+  all.filter(case => {
+    at = case.trigger.at
+    at >= (period.since else at) and at < (period.until else at + 1s)
+  })
+}
+
+// All time, and one other period, whose bounds are often at the instant of an event.
+pub fn some_periods(edit rng: random.Rng) -> List<Period> {
+  since = second(rng.below(8))
+  until = since + 1s * (1 + rng.below(4))
+  [all_time, [Period { since }, Period { until: since }, Period { since, until }][rng.below(3)]]
+}
+
 fn counts(all: [ModelCase]) -> (Int, Int, Int, Int) {
   count = Verdict.all.map(verdict => all.count(case => case.verdict == verdict))
   (all.size, count[0], count[1], count[2])
@@ -171,8 +186,14 @@ pub fn Model.expectation(self, number: PatternNumber) -> Text? {
 
 // ## The comparison
 
-// `list` returns all of the merchant's violations of the expectation with that id.
-pub fn Model.expect_summary(self, shown: Summary, list: fn(Str) -> List<Violation>) {
+// `list` returns all of the merchant's violations in the period, of the expectation with that id.
+pub fn Model.expect_summary(
+  self,
+  period: Period,
+  shown: Summary,
+  list: fn(Str) -> List<Violation>,
+) {
+  expect shown.period.value == period
   expect shown.all_gateways_reported_to == @slowest_mark()
   expect Map.of(shown.expectations, it => (it.expectation.id, it.expectation.pattern))
     == @expectations
@@ -183,14 +204,15 @@ pub fn Model.expect_summary(self, shown: Summary, list: fn(Str) -> List<Violatio
   for standing in shown.expectations {
     listed = list(standing.expectation.id)
     expect listed.size == standing.totals.broken and standing.example == listed.first()
-    expected = @cases(standing.expectation.pattern, shown.merchant)
+    ever = @cases(standing.expectation.pattern, shown.merchant)
+    expected = triggered_in(ever, period)
     broken = expected.filter(case => case.verdict is :broken)
     @expect_violations(standing.expectation.pattern, broken, listed)
     expect standing.fix?.at == @fixes.get((standing.expectation.id, shown.merchant))
     if standing.expectation.is_catching_up {
       expect_no_more_than(expected, standing)
     } else {
-      expect_exactly(expected, standing)
+      expect_exactly(expected, ever, standing)
     }
   }
 }
@@ -239,13 +261,13 @@ fn expect_no_more_than(expected: [ModelCase], shown: Standing) {
   expect shown.fix?.status != some(fixes.Status.held)
 }
 
-fn expect_exactly(expected: [ModelCase], shown: Standing) {
+// A fix ignores the period, so it's judged by the cases that there have `ever` been.
+fn expect_exactly(expected: [ModelCase], ever: [ModelCase], shown: Standing) {
   totals = shown.totals
   expect (totals.triggered, totals.kept, totals.broken, totals.pending) == counts(expected)
 
   fix = shown.fix else return
-  since =
-    expected.filter(case => case.trigger.at >= fix.at or case.offenses.any(at => at >= fix.at))
+  since = ever.filter(case => case.trigger.at >= fix.at or case.offenses.any(at => at >= fix.at))
   expect (fix.since.triggered, fix.since.kept, fix.since.broken, fix.since.pending) == counts(since)
   expect fix.status
     == if since.any(case => case.verdict is :broken) {
@@ -269,21 +291,24 @@ fn change(edit state: State, make_edit: fn(edit State)) {
 }
 
 // Reads them two at a time, so that a page often ends between cases of one instant.
-fn all_pages(state: State, merchant: Str, id: Str) -> List<Page<Violation>> {
+fn all_pages(state: State, merchant: Str, id: Str, period: Period) -> List<Page<Violation>> {
   expectation = state.expectation_in_force(id) else panic("the summary lists it")
   scope = Scope(state, id, expectation, merchant, state.horizon())
   var pages = List<Page<Violation>>(), cursor = ""
   loop {
-    page = violations.page(state, scope, cursor, 2)
+    page = violations.page(state, scope, period, cursor, 2)
     pages.push(page)
     cursor = page.next else return pages
   }
 }
 
-fn expect_all_agree(model: Model, state: State) {
-  for merchant in ["one", "two"] {
-    summary = merchants.summarize(state, merchant)
-    model.expect_summary(summary, id => all_pages(state, merchant, id).flat_map(page => page.items))
+fn expect_all_agree(model: Model, state: State, edit rng: random.Rng) {
+  for period in some_periods(edit rng) {
+    for merchant in ["one", "two"] {
+      model.expect_summary(period, merchants.summarize(state, merchant, period), id => {
+        all_pages(state, merchant, id, period).flat_map(page => page.items)
+      })
+    }
   }
 }
 
@@ -310,8 +335,8 @@ fn catch_up(edit state: State) -> Bool {
 }
 
 // Half of the expectations are there from the start, and the rest are defined at `late_step`.
-fn expect_model_agrees(steps: Steps, late_step: Tick, spare: Size) {
-  var state = State {}, model = Model {}
+fn expect_model_agrees(steps: Steps, late_step: Tick, spare: Size, seed: u64) {
+  var state = State {}, model = Model {}, rng = random.new(seed)
   var last: (Name, Report)? = none
   define_all(edit state, edit model, "early")
   _ = catch_up(edit state)
@@ -354,7 +379,7 @@ fn expect_model_agrees(steps: Steps, late_step: Tick, spare: Size) {
       }
     }
 
-    expect_all_agree(model, state)
+    expect_all_agree(model, state, edit rng)
   }
 
   // Last, everything settles, so that the calls that are missing count too.
@@ -364,8 +389,9 @@ fn expect_model_agrees(steps: Steps, late_step: Tick, spare: Size) {
     _ = reports.accept(edit state, name, model.report(name, [], 6).0, now)
   }
 
-  expect_all_agree(model, state)
-  standings = ["one", "two"].flat_map(name => merchants.summarize(state, name).expectations)
+  expect_all_agree(model, state, edit rng)
+  standings =
+    ["one", "two"].flat_map(name => merchants.summarize(state, name, all_time).expectations)
   expect not standings.any(standing => standing.expectation.is_catching_up)
 
   // Nothing is left of an expectation that was removed.
@@ -374,9 +400,14 @@ fn expect_model_agrees(steps: Steps, late_step: Tick, spare: Size) {
   expect state.expectations.size() == model.expectations.size
 }
 
-test "summaries agree with a plain model" (steps: Steps, late_step: Tick, has_spare: Bool) {
+test "summaries agree with a plain model" (
+  steps: Steps,
+  late_step: Tick,
+  has_spare: Bool,
+  seed: u64,
+) {
   set_time_limit(3m)
-  expect_model_agrees(steps, late_step, if has_spare { 2 } else { 0 })
+  expect_model_agrees(steps, late_step, if has_spare { 2 } else { 0 }, seed)
 }
 
 // Generated lists are mostly short, and seldom leave a revision unfinished. These batches are full,
@@ -404,7 +435,7 @@ test "summaries agree with a plain model on busy payments" (seed: u64, late_step
     })
   }
 
-  expect_model_agrees(steps, late_step, spare: rng.below(2))
+  expect_model_agrees(steps, late_step, spare: rng.below(2), seed: seed)
 }
 
 // ## Catching up
@@ -418,15 +449,19 @@ fn with_one_gateway() -> State {
 }
 
 // The JSON of each reply that has a merchant's figures.
-fn figures_of(state: State, merchant: Text) -> List<Text> {
+fn figures_of(state: State, merchant: Text, periods: [Period]) -> List<Text> {
+  periods.flat_map(period => figures_in(state, merchant, period))
+}
+
+fn figures_in(state: State, merchant: Text, period: Period) -> List<Text> {
   var replies: List<Text> = [
-    json.encode(merchants.summarize(state, merchant)),
-    json.encode(merchants.lines(state, [merchant])),
+    json.encode(merchants.summarize(state, merchant, period)),
+    json.encode(merchants.lines(state, [merchant], period)),
   ]
 
   for (id, expectation) in state.in_force() {
     scope = Scope(state, id, expectation, merchant, state.horizon())
-    replies.push(json.encode(merchants.violations_in(state, scope, "", 100)))
+    replies.push(json.encode(merchants.violations_in(state, scope, period, "", 100)))
     replies.push(json.encode(fixes.outcome(state, scope) else panic("each has a fix")))
   }
 
@@ -448,11 +483,12 @@ test "a reply says that it's catching up, or else background work won't change i
   if defines_more { define_all(edit state, edit model, "late") }
   for (id, _) in state.in_force() { state.fixes.put((id, "one"), Fix { at: second(fixed_at) }) }
 
-  var earlier: List<List<Text>> = [figures_of(state, "one")]
-  while catch_up(edit state) { earlier.push(figures_of(state, "one")) }
+  periods = some_periods(edit rng)
+  var earlier: List<List<Text>> = [figures_of(state, "one", periods)]
+  while catch_up(edit state) { earlier.push(figures_of(state, "one", periods)) }
 
   flag = `"is_catching_up":true`
-  for n, settled in figures_of(state, "one") {
+  for n, settled in figures_of(state, "one", periods) {
     expect not settled.contains(flag)
     for replies in earlier {
       if not replies[n].contains(flag) { expect replies[n] == settled }
@@ -463,13 +499,15 @@ test "a reply says that it's catching up, or else background work won't change i
 // ## Keeping merchants apart
 
 // Merchant "one" is shown the same in both states, apart from an expectation that's catching up.
-fn expect_same_for_one(state: State, other: State) {
-  (summary, other_summary) = (merchants.summarize(state, "one"), merchants.summarize(other, "one"))
+fn expect_same_for_one(state: State, other: State, period: Period) {
+  summary = merchants.summarize(state, "one", period)
+  other_summary = merchants.summarize(other, "one", period)
   for n, standing in summary.expectations {
     other_standing = other_summary.expectations[n]
     if standing.expectation.is_catching_up or other_standing.expectation.is_catching_up { continue }
     id = standing.expectation.id
-    expect standing == other_standing and all_pages(state, "one", id) == all_pages(other, "one", id)
+    expect standing == other_standing
+    expect all_pages(state, "one", id, period) == all_pages(other, "one", id, period)
   }
 }
 
@@ -494,17 +532,17 @@ test "a merchant's totals, examples and cursors are the same without the other's
     own = Report { ..report, events: report.events.filter(event => event.merchant == "one") }
     _ = reports.accept(edit shared, "lagos", report, now, 1)
     _ = reports.accept(edit alone, "lagos", own, now, 1)
-    expect_same_for_one(shared, alone)
+    for period in some_periods(edit rng) { expect_same_for_one(shared, alone, period) }
 
     // The other's revisions don't hold up a merchant who has none of its own.
     if not shared.revisions.all().keys().any(key => key.1 == "one") {
-      expect not merchants.summarize(shared, "one").expectations
+      expect not merchants.summarize(shared, "one", all_time).expectations
         .any(it => it.expectation.is_catching_up)
     }
   }
 
   while catch_up(edit shared) {}
   while catch_up(edit alone) {}
-  expect merchants.summarize(shared, "one") == merchants.summarize(alone, "one")
-  expect_same_for_one(shared, alone)
+  expect merchants.summarize(shared, "one", all_time) == merchants.summarize(alone, "one", all_time)
+  for period in some_periods(edit rng) { expect_same_for_one(shared, alone, period) }
 }

@@ -1,37 +1,88 @@
-// Picks out a merchant's cases by their verdict. A selection is a range of an index, so counting
-// one takes no longer for a million cases than for ten. Every total, violation and fix comes from
-// one.
+// Picks out a merchant's cases by their verdict and their time. A selection is a range of an index,
+// so counting one takes no longer for a million cases than for ten. Every total, violation and fix
+// comes from one.
 import server/store
 import ./bounds { ShortBound }
 import ./patterns { Pattern }
+import ./periods { Period, all_time }
 import ./scopes { Scope }
 import ./state { CaseKey, Cases }
 import ./verdicts { Case, Verdict, earliest }
 
 pub trait Place = store.Place<Case>
 
-// A range of the index of found calls, or of absent ones.
-pub type Selection { is_found: Bool, group: ShortBound, from: ShortBound, before: ShortBound? }
+// One of `CaseIndexes`.
+type Index = found | offended | absent
 
-// The scope's cases that have this verdict. With `fixed_at`, only those that bear on a fix that was
-// made then.
-pub fn with_verdict(scope: Scope, verdict: Verdict, fixed_at: Moment? = none) -> Selection {
+// A range of an index.
+pub type Selection { index: Index, group: ShortBound, from: ShortBound, before: ShortBound? }
+
+// The scope's cases that were triggered in the period, and have this verdict.
+pub fn in_period(scope: Scope, verdict: Verdict, period: Period) -> Selection {
   claim every key: CaseKey {
     every case: Case {
       result.has(key, case)
         == (scope.has(key)
           and case.verdict(scope.pattern, scope.horizon) == verdict
-          and if fixed_at is some(time) { bears_on_fix(case, scope.pattern, time) })
+          and falls_in(case, scope.pattern, period))
+    }
+  }
+
+  if is_offense(scope.pattern, verdict) and period != all_time {
+    return between(scope, :offended, period.since else earliest, period.until)
+  }
+
+  from = period.since.map(time => scope.pattern.deadline(time)) else earliest
+  with_verdict(scope, verdict, from, period.until.map(time => scope.pattern.deadline(time)))
+}
+
+// Whether the cases that have this verdict are those in which a forbidden call was found.
+pub fn is_offense(pattern: Pattern, verdict: Verdict) -> Bool {
+  pattern.forbids() and verdict is :broken
+}
+
+// A case that hasn't been given its `triggered_at` since an upgrade only counts for all time.
+pub spec fn falls_in(case: Case, pattern: Pattern, period: Period) -> Bool {
+  if pattern.forbids() and case.is_found {
+    return period == all_time or (case.triggered_at is some(time) and period.has(time))
+  }
+
+  (if period.since is some(since) { case.at >= pattern.deadline(since) })
+    and if period.until is some(until) { case.at < pattern.deadline(until) }
+}
+
+// The scope's cases that bear on a fix that was made at this time, and have this verdict.
+pub fn since_fix(scope: Scope, verdict: Verdict, fixed_at: Moment) -> Selection {
+  claim every key: CaseKey {
+    every case: Case {
+      result.has(key, case)
+        == (scope.has(key)
+          and case.verdict(scope.pattern, scope.horizon) == verdict
+          and bears_on_fix(case, scope.pattern, fixed_at))
+    }
+  }
+
+  from = start(scope.pattern, fixed_at, is_offense(scope.pattern, verdict))
+  with_verdict(scope, verdict, from, none)
+}
+
+// The scope's cases that have this verdict, and whose `Case.at` is in this range.
+fn with_verdict(scope: Scope, verdict: Verdict, from: Moment, before: Moment?) -> Selection {
+  claim every key: CaseKey {
+    every case: Case {
+      result.has(key, case)
+        == (scope.has(key)
+          and case.verdict(scope.pattern, scope.horizon) == verdict
+          and is_between(case.at, from, before))
     }
   }
 
   is_found = verdict is not :pending and (verdict is :broken) == scope.pattern.forbids()
-  from = fixed_at.map(time => start(scope.pattern, time, is_found)) else earliest
-  if is_found { return between(scope, is_found, from, none) }
+  if is_found { return between(scope, :found, from, before) }
 
   due_before = max(scope.horizon.bound(), from)
-  if verdict is :pending { return between(scope, is_found, due_before, none) }
-  between(scope, is_found, from, due_before)
+  if verdict is :pending { return between(scope, :absent, due_before, before) }
+  between(scope, :absent, from, min(due_before, before else due_before))
 }
 
 // The kept cases since a fix whose deadlines every gateway has reported past.
@@ -51,7 +102,7 @@ pub fn confirmed(scope: Scope, fixed_at: Moment) -> Selection {
 
   is_found = not scope.pattern.forbids()
   from = start(scope.pattern, fixed_at, is_found)
-  between(scope, is_found, from, max(scope.horizon.bound(), from))
+  between(scope, if is_found { :found } else { :absent }, from, max(scope.horizon.bound(), from))
 }
 
 // The earliest `Case.at` of the cases that bear on a fix.
@@ -70,7 +121,12 @@ pub fn Selection.walk<In: Place>(
 ) -> store.Iter<CaseKey, Case, In, store.ByIndex<bounds.Short>> {
   from cases
 
-  index = if @is_found { cases.all_by(it => it.found) } else { cases.all_by(it => it.absent) }
+  index = match @index {
+    :found => cases.all_by(it => it.found)
+    :offended => cases.all_by(it => it.offended)
+    :absent => cases.all_by(it => it.absent)
+  }
+
   index.under(@group).from(@from).before(@before)
 }
 
@@ -82,27 +138,39 @@ pub fn Selection.finds_any<In: Place>(self, cases: Cases<In>) -> Bool {
 }
 
 pub spec fn Selection.has(self, key: CaseKey, case: Case) -> Bool {
-  position: bounds.Short = (key.0, key.1, case.at)
-  case.is_found == @is_found
-    and @group.covers(position)
+  time = time_in(@index, case) else return false
+  position: bounds.Short = (key.0, key.1, time)
+  @group.covers(position)
     and not @from.follows(position)
     and if @before is some(end) { end.follows(position) }
 }
 
-fn between(scope: Scope, is_found: Bool, from: Moment, before: Moment?) -> Selection {
+// The time that the index has the case under, if it has it at all.
+spec fn time_in(index: Index, case: Case) -> Moment? {
+  match index {
+    :found => if case.is_found { some(case.at) } else { none }
+    :offended => if case.is_found { case.triggered_at } else { none }
+    :absent => if case.is_found { none } else { some(case.at) }
+  }
+}
+
+spec fn is_between(time: Moment, from: Moment, before: Moment?) -> Bool {
+  time >= from and if before is some(end) { time < end }
+}
+
+fn between(scope: Scope, index: Index, from: Moment, before: Moment?) -> Selection {
   claim every key: CaseKey {
     every case: Case {
       result.has(key, case)
         == (scope.has(key)
-          and case.is_found == is_found
-          and case.at >= from
-          and if before is some(end) { case.at < end })
+          and time_in(index, case) is some(time)
+          and is_between(time, from, before))
     }
   }
 
   (id, merchant) = (scope.id, scope.merchant)
   Selection {
-    is_found,
+    index,
     group: bounds.short_group(id, merchant),
     from: bounds.short_at(id, merchant, from),
     before: if before is some(time) { some(bounds.short_at(id, merchant, time)) } else { none },

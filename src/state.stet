@@ -81,9 +81,11 @@ pub ExpectationIndexes is store.Indexes<Text, Expectation> {
 // The expectation's id, the merchant and the payment, and then the trigger's EventKey.
 pub type CaseKey = (Text, Text, Text, Name, Reference)
 
-// Each key begins with the expectation's id and the merchant, and ends with `Case.at`.
+// Each key begins with the expectation's id and the merchant. It ends with `Case.at`, or in
+// `offended` with `Case.triggered_at`.
 pub data CaseIndexes {
   found: store.Index<(Text, Text, Moment)>,
+  offended: store.Index<(Text, Text, Moment)>,
   absent: store.Index<(Text, Text, Moment)>,
   absent_by_payment: store.Index<(Text, Text, Text, Moment)>,
 }
@@ -93,6 +95,7 @@ pub CaseIndexes is store.Indexes<CaseKey, Case> {
     (expectation, merchant, payment, _, _) = key
     if case.is_found {
       @found.add((expectation, merchant, case.at))
+      if case.triggered_at is some(time) { @offended.add((expectation, merchant, time)) }
     } else {
       @absent.add((expectation, merchant, case.at))
       @absent_by_payment.add((expectation, merchant, payment, case.at))

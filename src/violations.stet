@@ -3,6 +3,7 @@ import json { Json }
 import server/store { Page }
 import ./evidence { Evidence, demonstrates }
 import ./patterns { Event, Pattern, is_sought }
+import ./periods { Period, all_time }
 import ./scopes { Scope }
 import ./selections
 import ./state { EventKey, Events, State, is_stored }
@@ -12,18 +13,30 @@ import ./verdicts { Horizon }
 pub data Violation { payment: Text, summary: Text, evidence: Evidence }
 pub Violation is Json
 
-pub fn page(state: State, scope: Scope, cursor: Str, limit: Int) -> Page<Violation> {
+pub fn page(
+  state: State,
+  scope: Scope,
+  period: Period,
+  cursor: Str,
+  limit: Int,
+) -> Page<Violation> {
   claim every violation in result.items { is_sound(violation, state.events, scope) }
 
-  broken = selections.with_verdict(scope, :broken).walk(state.cases).reversed()
-  triggers = broken.page<EventKey>(cursor, limit, ((_, _, _, gateway, id), _) => (gateway, id))
+  // A ban's violations are in the order of their offenses, so those of other periods come between.
+  is_mixed = scope.pattern.forbids() and period != all_time
+  selection = selections.in_period(scope, :broken, if is_mixed { all_time } else { period })
+  broken = selection.walk(state.cases).reversed()
+  triggers = broken.page<EventKey>(cursor, limit, ((_, _, _, gateway, id), case) => {
+    if is_mixed and not period.has(try case.triggered_at) { none } else { (gateway, id) }
+  })
+
   Page { items: triggers.items.map(key => explain(state.events, scope, key)), next: triggers.next }
 }
 
-pub fn latest(state: State, scope: Scope) -> Violation? {
+pub fn latest(state: State, scope: Scope, period: Period) -> Violation? {
   claim if result is some(violation) { is_sound(violation, state.events, scope) }
 
-  page(state, scope, cursor: "", limit: 1).items.first()
+  page(state, scope, period, cursor: "", limit: 1).items.first()
 }
 
 // The evidence comes from the events, and not from the stored case, so it can't be stale.

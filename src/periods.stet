@@ -1,0 +1,39 @@
+// The stretch of time that a reply is about.
+import error
+import json { Json }
+import time { Date }
+import server/http
+
+// From `since` up to, but not including, `until`. A bound that's none leaves that end open, and is
+// left out of a reply.
+pub data Period { since: Moment? = none, until: Moment? = none }
+pub Period is Json
+
+pub const all_time: Period = Period {}
+
+pub fn Period.has(self, moment: Moment) -> Bool {
+  (if @since is some(since) { since <= moment } else { true })
+    and (if @until is some(until) { moment < until } else { true })
+}
+
+// Lagos is an hour ahead of UTC all year.
+fn start_in_lagos(date: Date) -> Moment { date.start_of_day() - 1h }
+
+// An empty bound is refused, or a script that lost its date would get the totals for all time.
+pub data PeriodWanted { since: Text? = none, until: Text? = none }
+pub PeriodWanted is http.Query { null_is_none = false }
+
+pub fn PeriodWanted.period(self) -> Period {
+  (since, until) = (read_bound("since", @since), read_bound("until", @until))
+  if since is some(start) and until is some(end) and start >= end {
+    fail error.with_field(error.bad_request("must be before until"), "since")
+  }
+
+  Period { since, until }
+}
+
+fn read_bound(field: Str, given: Text?) -> Moment? {
+  text = try given
+  moment = Date.parse(text).map(start_in_lagos) else time.parse(text)
+  error.check_field(field, moment, "must be an RFC 3339 time, or a date such as 2026-12-01")
+}
