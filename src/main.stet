@@ -11,6 +11,7 @@ import server/members
 import server/saved_state
 import server/saved_state_disk
 import ./accounts
+import ./days
 import ./expectations
 import ./gateways
 import ./in_memory
@@ -22,6 +23,7 @@ import ./state { database }
 
 fn add_routes(edit router: http.Router<Text>) {
   accounts.add_routes(edit router)
+  days.add_routes(edit router)
   expectations.add_routes(edit router)
   gateways.add_routes(edit router)
   key_list.add_routes(edit router)

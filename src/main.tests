@@ -10,12 +10,13 @@ import server/scenarios {
   move_clock, power_loss, served_routes, set_disk_fault, start, wait,
 }
 import server/two_worlds
+import ./days { Days }
 import ./key_list { Entry, HolderView, Listing }
 import ./merchants { Summary }
 import ./model { Model, Step, Steps, Tick, all_patterns, some_periods }
 import ./names { Name }
 import ./reports { NewEvent, NewEvents, Receipt, Report }
-import ./patterns { Pattern }
+import ./patterns { NeverAfter, Pattern }
 import ./periods { Period }
 import ./samples { ack_in_time, no_retry, second, verify_first }
 import ./totals { Totals }
@@ -353,6 +354,9 @@ test "while a late call hides a merchant's violations, each reply says so" with 
     expect split(admin).1 == 0 and admin.get(violations).int_at("violations.size") == 0
     expect admin.get("/merchants").json_at("merchants.0.is_catching_up") == "true"
     expect admin.get(violations).json_at("is_catching_up") == "true"
+    days = admin.get("/merchants/buka/expectations/{id}/days?{new_years_day}")
+    expect days.json_at("is_catching_up") == "true"
+    expect days.text_at("all_gateways_reported_to") == "{second(9_000)}"
 
     set_disk_fault(:ok)
     expect becomes_true(2m, () => split(admin) == (2_500, 1, 0))
@@ -653,6 +657,96 @@ test "a cursor from another period finds no violation outside this one" with sce
     expect column(admin.get("{middle}&from={later.text_at("next")}"), "violations", "payment")
       == ["p2"]
     expect admin.get("{middle}&from={earlier.text_at("next")}").int_at("violations.size") == 0
+  })
+}
+
+// ## Days
+
+// Buka's days, as in "2026-12-01 2 1 1 0".
+fn days_of(viewer: TestClient, id: Str, query: Str) -> List<Text> {
+  shown = json.decode<Days>(viewer.get("/merchants/buka/expectations/{id}/days?{query}").body)
+  shown.days.map(day => {
+    Totals { triggered, kept, broken, pending } = day.totals
+    "{day.date} {triggered} {kept} {broken} {pending}"
+  })
+}
+
+test "each Lagos day is listed, even an empty one" with scenarios {
+  with_three_days((admin, _, id) => {
+    expect days_of(admin, id, "since=2026-11-30&until=2026-12-04")
+      == ["2026-11-30 0 0 0 0", "2026-12-01 2 1 1 0", "2026-12-02 1 0 1 0", "2026-12-03 1 0 0 1"]
+    expect admin.get(
+      "/merchants/buka/expectations/{id}/days?since=2026-12-02&until=2026-12-03"
+    ).body
+      == `{"since":"2026-12-01T23:00:00.000Z","until":"2026-12-02T23:00:00.000Z",`
+        + `"all_gateways_reported_to":"2026-12-03T12:00:00.000Z","is_catching_up":false,"days":[`
+        + `{"date":"2026-12-02","totals":{"triggered":1,"kept":0,"broken":1,"pending":0}}]}`
+  })
+}
+
+const no_charge: Pattern =
+  :never_after(NeverAfter { call: "charge", trigger: "success", quiet_seconds: 3_600 })
+
+test "a ban's case is in the day of its first trigger, even one that's reported late"
+    with scenarios {
+  with_three_days((admin, lagos, _) => {
+    id = define(admin, no_charge)
+    (violations, dates) =
+      ("/merchants/buka/expectations/{id}/violations", "since=2026-12-01&until=2026-12-04")
+    _ = report(lagos, [
+      call_on("p5", "success", 2, "09:00:00"),
+      call_on("p5", "charge", 3, "09:00:00"),
+    ])
+    expect days_of(admin, id, dates)
+      == ["2026-12-01 0 0 0 0", "2026-12-02 1 0 1 0", "2026-12-03 0 0 0 0"]
+    expect admin.get("{violations}?since=2026-12-03").int_at("violations.size") == 0
+
+    _ = report(lagos, [call_on("p5", "success", 1, "09:00:00")])
+    expect days_of(admin, id, dates)
+      == ["2026-12-01 1 0 1 0", "2026-12-02 0 0 0 0", "2026-12-03 0 0 0 0"]
+    listed = admin.get("{violations}?until=2026-12-02")
+    expect column(listed, "violations", "payment") == ["p5"]
+    expect listed.text_at("violations.0.evidence.offense.at") == "2026-12-03T09:00:00.000Z"
+  })
+}
+
+test "the days need two dates that are at most 366 days apart" with scenarios {
+  with_three_days((admin, _, id) => {
+    for query in [
+      "",
+      "since=2026-12-01",
+      "until=2026-12-04",
+      "since=&until=2026-12-04",
+      "since=2026-12-01T00:00:00Z&until=2026-12-04",
+      "since=2026-12-04&until=2026-12-04",
+      "since=2026-12-05&until=2026-12-04",
+      "since=2026-01-01&until=2027-01-03",
+    ] {
+      expect admin.get("/merchants/buka/expectations/{id}/days?{query}").status() == 400
+    }
+
+    expect days_of(admin, id, "since=2026-01-01&until=2027-01-02").size == 366
+    expect days_of(admin, id, "since=9999-12-30&until=9999-12-31") == ["9999-12-30 0 0 0 0"]
+  })
+}
+
+test "the days are refused just as the violations are" with scenarios {
+  with_three_days((admin, lagos, id) => {
+    (buka, removed) = (with_key(admin, "/merchants/buka"), define(admin, no_charge))
+    _ = report(lagos, [NewEvent { ..call("q1", "webhook", 0), merchant: "ada" }])
+    expect admin.delete("/expectations/{removed}").status() == 204
+    expect days_of(buka, id, "since=2026-12-01&until=2026-12-02") == ["2026-12-01 2 1 1 0"]
+
+    for (viewer, path, status) in [
+      (buka, "/merchants/ada/expectations/{id}", 403),
+      (lagos, "/merchants/buka/expectations/{id}", 403),
+      (anonymous(), "/merchants/buka/expectations/{id}", 401),
+      (admin, "/merchants/nobody/expectations/{id}", 404),
+      (buka, "/merchants/buka/expectations/{removed}", 404),
+    ] {
+      refusal = viewer.get("{path}/days?{new_years_day}")
+      expect refusal.status() == status and refusal.body == viewer.get("{path}/violations").body
+    }
   })
 }
 
@@ -1124,6 +1218,8 @@ test "every route that removes something works on a full disk" with scenarios {
 // ## Who may see what
 // These tests find each route by themselves, including any that's added later.
 
+const new_years_day = "since=2027-01-01&until=2027-01-02"
+
 fn with_expectation(scene: fn()) {
   with_server(() => {
     admin = log_in("admin")
@@ -1146,6 +1242,7 @@ fn set_up_merchant(name: Str) -> Customer {
   _ = owner.get("/merchants/{name}")
   _ = owner.put("/merchants/{name}/expectations/{expectation}/fix", "\{}")
   _ = owner.get("/merchants/{name}/expectations/{expectation}/violations")
+  _ = owner.get("/merchants/{name}/expectations/{expectation}/days?{new_years_day}")
   _ = add_engineer(admin, "{name}-engineer")
   password = "{name}-engineer password"
   change = json.object().put("old_password", password).put("password", password).finish()
@@ -1199,6 +1296,8 @@ test "no reply to a merchant depends on another's events" with scenarios {
     expect buka.get(own).int_at("violations.size") == 2
     next = buka.get("{own}?limit=1").text_at("next")
     expect buka.get("{own}?from={next}").int_at("violations.size") == 1
+    days = buka.get("/merchants/buka/expectations/{id}/days?{new_years_day}")
+    expect days.int_at("days.0.totals.broken") == 2
 
     expect buka.put("/merchants/buka2/expectations/{id}/fix", "\{}").status() == 403
     for path in [

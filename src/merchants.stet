@@ -118,7 +118,7 @@ pub fn summarize(state: State, merchant: Str, period: Period) -> Summary {
   }
 }
 
-fn find_scope(state: State, viewer: Viewer, id: Str) -> Scope {
+pub fn find_scope(state: State, viewer: Viewer, id: Str) -> Scope {
   check_known(state, viewer.merchant)
   expectation = error.found(state.expectation_in_force(id))
   Scope(state, id, expectation, viewer.merchant, state.horizon())

@@ -37,3 +37,28 @@ fn read_bound(field: Str, given: Text?) -> Moment? {
   moment = Date.parse(text).map(start_in_lagos) else time.parse(text)
   error.check_field(field, moment, "must be an RFC 3339 time, or a date such as 2026-12-01")
 }
+
+// ## Whole days
+
+const max_days = 366
+
+pub data DaysWanted { since: Date, until: Date }
+  where 1 <= time.days_between(since, until) <= max_days, "until must be 1 to 366 days after since"
+
+pub DaysWanted is http.Query
+
+pub fn DaysWanted.period(self) -> Period {
+  Period { since: start_in_lagos(@since), until: start_in_lagos(@until) }
+}
+
+// Oldest first, and without `until`.
+pub fn DaysWanted.dates(self) -> List<Date> {
+  var dates = @since.through(@until)
+  _ = dates.pop()
+  dates
+}
+
+pub fn Period.of_day(date: Date) -> Period {
+  start = start_in_lagos(date)
+  Period { since: start, until: start + 24h }
+}

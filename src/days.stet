@@ -1,0 +1,44 @@
+// The route that shows how a merchant's totals under one expectation change by day.
+import format { Flat }
+import json { Json }
+import time { Date }
+import server/http { Request }
+import server/verbs { Verbs }
+import ./access { Viewer }
+import ./merchants
+import ./periods { DaysWanted, Period }
+import ./scopes { Scope }
+import ./state { database, State }
+import ./totals { Totals }
+
+pub fn add_routes(edit router: http.Router<Text>) {
+  router.with(access.sessions_and_keys, group => {
+    group.read("GET /merchants/:merchant/expectations/:id/days", list)
+  })
+}
+
+pub data Day { date: Date, totals: Totals }
+
+pub data Days {
+  period: Flat<Period>,
+  all_gateways_reported_to: Moment?,
+  is_catching_up: Bool,
+  days: List<Day>,
+}
+
+pub Day is Json
+pub Days is Json { writes_null = true }
+
+fn list(viewer: Viewer, request: Request, id: Str, wanted: DaysWanted) -> Days {
+  database.read(request, state => count(state, merchants.find_scope(state, viewer, id), wanted))
+}
+
+pub fn count(state: State, scope: Scope, wanted: DaysWanted) -> Days {
+  Days {
+    period: Flat(wanted.period()),
+    all_gateways_reported_to: state.horizon().reported_to,
+    is_catching_up: scope.is_catching_up,
+    days: wanted.dates()
+      .map(date => Day { date, totals: totals.count(state.cases, scope, Period.of_day(date)) }),
+  }
+}
