@@ -18,6 +18,7 @@ import ./in_memory
 import ./key_list
 import ./keys
 import ./merchants
+import ./ranking
 import ./reports
 import ./state { database }
 
@@ -29,6 +30,7 @@ fn add_routes(edit router: http.Router<Text>) {
   key_list.add_routes(edit router)
   keys.add_routes(edit router)
   merchants.add_routes(edit router)
+  ranking.add_routes(edit router)
   reports.add_routes(edit router)
   router.health("/healthz", () => true)
 }

@@ -18,6 +18,7 @@ import ./names { Name }
 import ./reports { NewEvent, NewEvents, Receipt, Report }
 import ./patterns { NeverAfter, Pattern }
 import ./periods { Period }
+import ./ranking { Ranking }
 import ./samples { ack_in_time, no_retry, second, verify_first }
 import ./totals { Totals }
 import ./violations { Violation }
@@ -357,11 +358,14 @@ test "while a late call hides a merchant's violations, each reply says so" with 
     days = admin.get("/merchants/buka/expectations/{id}/days?{new_years_day}")
     expect days.json_at("is_catching_up") == "true"
     expect days.text_at("all_gateways_reported_to") == "{second(9_000)}"
+    ranked = admin.get("/expectations/{id}/merchants")
+    expect ranked.json_at("merchants") == "[]" and ranked.json_at("is_catching_up") == "true"
 
     set_disk_fault(:ok)
     expect becomes_true(2m, () => split(admin) == (2_500, 1, 0))
     expect admin.get("/merchants").json_at("merchants.0.is_catching_up") == "false"
     expect admin.get(violations).json_at("is_catching_up") == "false"
+    expect admin.get("/expectations/{id}/merchants").json_at("is_catching_up") == "false"
   })
 }
 
@@ -750,6 +754,113 @@ test "the days are refused just as the violations are" with scenarios {
   })
 }
 
+// ## The ranking
+
+fn ranking_pages(engineer: TestClient, id: Str, query: Str) -> List<Ranking> {
+  var pages = List<Ranking>(), cursor = ""
+  loop {
+    reply = engineer.get("/expectations/{id}/merchants?{query}&from={cursor}")
+    page = json.decode<Ranking>(reply.body)
+    pages.push(page)
+    cursor = page.next else return pages
+  }
+}
+
+// The merchants' names, as in "chi ada | buka", where the bar ends a page.
+fn ranked(engineer: TestClient, id: Str, query: Str = "") -> Text {
+  pages = ranking_pages(engineer, id, query)
+  pages.map(page => page.merchants.map(entry => entry.merchant).join(" ")).join(" | ")
+}
+
+// Buka has also relapsed, and three more merchants have webhooks on the 2nd.
+fn with_four_merchants(scene: fn(TestClient, TestClient, Text)) {
+  with_three_days((admin, lagos, id) => {
+    _ = declare_fix(admin, id, december(1, "12:00:00"))
+    merchants: List<Name> = ["ada", "chi", "chi", "chi", "chi", "chi", "dayo"]
+    for n, merchant in merchants {
+      _ = report(lagos, [NewEvent { ..call_on("q{n}", "webhook", 2, "10:00:00"), merchant }])
+      if n < 3 { continue }
+      _ = report(lagos, [NewEvent { ..call_on("q{n}", "ack", 2, "10:00:01"), merchant }])
+    }
+
+    scene(admin, lagos, id)
+  })
+}
+
+fn expect_four_merchants_ranked(admin: TestClient, id: Str) {
+  whole = admin.get("/expectations/{id}/merchants")
+  expect ranked(admin, id) == "buka chi ada" and totals_at(whole) == (11, 5, 5, 1)
+  expect whole.text_at("merchants.0.example.payment") == "p3"
+  expect whole.text_at("merchants.0.fix.status") == "relapsed"
+  expect whole.json_at("merchants.1.fix") == "null"
+  expect ranked(admin, id, "by=broken") == "buka chi ada"
+  expect ranked(admin, id, "by=share") == "ada buka chi"
+
+  recent = "since=2026-12-02&limit=2"
+  expect ranked(admin, id, recent) == "chi ada | buka"
+  for page in ranking_pages(admin, id, recent) {
+    expect page.totals == Totals { triggered: 9, kept: 4, broken: 4, pending: 1 }
+    expect page.period.value == Period { since: december(1, "23:00:00") }
+  }
+
+  everyone = admin.get("/merchants?since=2026-12-03")
+  expect column(everyone, "merchants", "merchant") == ["ada", "buka", "chi", "dayo"]
+  expect List.filled_by(4, n => totals_at(everyone, "merchants.{n}.totals"))
+    == [(0, 0, 0, 0), (1, 0, 0, 1), (0, 0, 0, 0), (0, 0, 0, 0)]
+}
+
+test "the worst merchants come first, and an empty ranking shows why" with scenarios {
+  with_four_merchants((admin, _, id) => {
+    expect_four_merchants_ranked(admin, id)
+
+    _ = add_gateway(admin, "kano")
+    expect admin.get("/expectations/{id}/merchants").body
+      == `{"all_gateways_reported_to":null,`
+        + `"totals":{"triggered":11,"kept":5,"broken":0,"pending":6},`
+        + `"is_catching_up":false,"merchants":[],"next":null}`
+
+    _ = admin.delete("/gateways/kano")
+    expect_four_merchants_ranked(admin, id)
+    power_loss()
+    start([])
+    expect_four_merchants_ranked(admin, id)
+  })
+}
+
+test "only an engineer sees the ranking, and only of an expectation in force" with scenarios {
+  with_four_merchants((admin, lagos, id) => {
+    path = "/expectations/{id}/merchants"
+    _ = add_engineer(admin, "bo")
+    expect log_in("bo").get(path).status() == 200
+    for outsider in [with_key(admin, "/merchants/buka"), lagos, anonymous()] {
+      expect outsider.get(path).status() == 401
+    }
+
+    for query in ["by=name", "by=", "by=Share", "since=", "limit=0", "limit=101"] {
+      expect admin.get("{path}?{query}").status() == 400
+    }
+
+    expect admin.delete("/expectations/{id}").status() == 204
+    expect admin.get(path).status() == 404
+    expect admin.get("/expectations/nothing/merchants").status() == 404
+  })
+}
+
+test "a ranking's cursor is for its own question, and outlasts its merchant's place"
+    with scenarios {
+  with_four_merchants((admin, lagos, id) => {
+    (path, twin) = ("/expectations/{id}/merchants?", define(admin, ack_in_time))
+    wait(5s)
+    after_buka = admin.get("{path}limit=1").text_at("next")
+    for other in ["{path}by=share", "{path}since=2026-12-02", "/expectations/{twin}/merchants?"] {
+      expect admin.get("{other}&from={after_buka}").body == admin.get(other).body
+    }
+
+    _ = report(lagos, [call_on("p1", "ack", 1, "10:00:00"), call_on("p3", "ack", 1, "23:00:00")])
+    expect column(admin.get("{path}from={after_buka}"), "merchants", "merchant") == ["chi", "ada"]
+  })
+}
+
 // ## The list of keys
 
 // Issues a key with this label, and returns a client who has it, and its id.
@@ -866,11 +977,12 @@ test "a `from` that isn't the list's own gives the first page" with scenarios {
     admin = log_in("admin")
     lagos = add_gateway(admin, "lagos")
     _ = issue(admin, "/merchants/buka", "A")
-    violations = "/merchants/buka/expectations/{define(admin, verify_first)}/violations"
+    id = define(admin, verify_first)
+    violations = "/merchants/buka/expectations/{id}/violations"
     events = List.filled_by(3, n => call("p{n}", "fulfill", n))
     _ = report(lagos, [events[0], events[1], NewEvent { ..events[2], merchant: "suya" }], second(9))
 
-    lists: List<Text> = ["/keys", "/merchants", violations]
+    lists: List<Text> = ["/keys", "/merchants", violations, "/expectations/{id}/merchants"]
     for list in lists {
       foreign = lists.filter(it => it != list).map(it => admin.get("{it}?limit=1").text_at("next"))
       for cursor in foreign + ["nonsense"] {
@@ -1299,6 +1411,7 @@ test "no reply to a merchant depends on another's events" with scenarios {
     days = buka.get("/merchants/buka/expectations/{id}/days?{new_years_day}")
     expect days.int_at("days.0.totals.broken") == 2
 
+    expect buka.get("/expectations/{id}/merchants").status() == 401
     expect buka.put("/merchants/buka2/expectations/{id}/fix", "\{}").status() == 403
     for path in [
       "/engineers/1",
