@@ -83,7 +83,7 @@ own gives the first page.
 | The same | `PUT /merchants/:merchant/expectations/:id/fix` | `at`, which is now if it's left out |
 
 There can be 1,000 gateways, 50 expectations, and 500 events in a report. A payment can have any
-number of events. The costliest report within those limits needs 2 GB of memory, and holds up other
+number of events. The costliest report within those limits needs 3 GB of memory, and holds up other
 writes for about ten seconds. With less memory it can get 507 or 500, and has to be sent in parts.
 
 ## Keys

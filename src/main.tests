@@ -656,8 +656,9 @@ test "a cursor from another period finds no violation outside this one" with sce
       )
     }
 
+    whole = "{path}?since={second(0)}"
     middle = "{path}?since={second(20)}&until={second(30)}"
-    (later, earlier) = (admin.get("{path}?limit=1"), admin.get("{path}?limit=5"))
+    (later, earlier) = (admin.get("{whole}&limit=1"), admin.get("{whole}&limit=5"))
     expect column(admin.get("{middle}&from={later.text_at("next")}"), "violations", "payment")
       == ["p2"]
     expect admin.get("{middle}&from={earlier.text_at("next")}").int_at("violations.size") == 0
@@ -1438,5 +1439,23 @@ test "another merchant's cursor finds none of its violations" with scenarios {
     expect buka.get("/merchants/{neighbor}/{list}?from={cursor}").status() == 403
     expect buka.get("/merchants/buka/{list}?from={cursor}").body
       == buka.get("/merchants/buka/{list}").body
+  })
+}
+
+test "nor does its cursor for a ban's violations in a period" with scenarios {
+  with_server(() => {
+    admin = log_in("admin")
+    (lagos, buka) = (add_gateway(admin, "lagos"), with_key(admin, "/merchants/buka"))
+    list = "expectations/{define(admin, no_retry)}/violations?since=2027-01-01"
+    for n in 0..3 {
+      merchant: Name = if n == 2 { "buka" } else { "buka2" }
+      events = [call("p{n}", "success", 0), call("p{n}", "retry", 1 + n)]
+      _ = report(lagos, events.map(event => NewEvent { ..event, merchant }))
+    }
+
+    for cursor in [admin.get("/merchants/buka2/{list}&limit=1").text_at("next"), "nonsense"] {
+      expect column(buka.get("/merchants/buka/{list}&from={cursor}"), "violations", "payment")
+        == ["p2"]
+    }
   })
 }

@@ -43,7 +43,7 @@ fn read_bound(field: Str, given: Text?) -> Moment? {
 const max_days = 366
 
 pub data DaysWanted { since: Date, until: Date }
-  where 1 <= time.days_between(since, until) <= max_days, "until must be 1 to 366 days after since"
+  where 1 <= time.days_between(since, until) <= max_days, "must end 1 to 366 days after it begins"
 
 pub DaysWanted is http.Query
 

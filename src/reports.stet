@@ -23,7 +23,7 @@ const revisions_per_change = 1_000
 const report_options: http.Options = http.Options {
   ..access.keys_only,
   max_body: 2 << 20,
-  memory: 1_536 << 20,
+  memory: 2_304 << 20,
   cpu: 60s,
   time_limit: 60s,
 }

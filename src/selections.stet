@@ -1,6 +1,6 @@
 // Picks out a merchant's cases by their verdict and their time. A selection is a range of an index,
-// so counting one takes no longer for a million cases than for ten. Every total, violation and fix
-// comes from one.
+// so counting one takes no longer for a million cases than for ten. Every total and fix comes from
+// one, and so does every violation that src/offenses.stet doesn't list.
 import server/store
 import ./bounds { ShortBound }
 import ./patterns { Pattern }
@@ -37,7 +37,7 @@ pub fn in_period(scope: Scope, verdict: Verdict, period: Period) -> Selection {
 }
 
 // Whether the cases that have this verdict are those in which a forbidden call was found.
-pub fn is_offense(pattern: Pattern, verdict: Verdict) -> Bool {
+fn is_offense(pattern: Pattern, verdict: Verdict) -> Bool {
   pattern.forbids() and verdict is :broken
 }
 

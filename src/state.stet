@@ -3,6 +3,7 @@
 import server/saved_state { Tx }
 import server/store
 import ./names { Name, Reference, Title }
+import ./offenses { span_of }
 import ./patterns { Event, Pattern }
 import ./verdicts { Case, Horizon }
 
@@ -86,6 +87,7 @@ pub type CaseKey = (Text, Text, Text, Name, Reference)
 pub data CaseIndexes {
   found: store.Index<(Text, Text, Moment)>,
   offended: store.Index<(Text, Text, Moment)>,
+  offended_by_delay: store.Index<(Text, Text, Int, Moment)>,  // src/offenses.stet explains it
   absent: store.Index<(Text, Text, Moment)>,
   absent_by_payment: store.Index<(Text, Text, Text, Moment)>,
 }
@@ -95,7 +97,10 @@ pub CaseIndexes is store.Indexes<CaseKey, Case> {
     (expectation, merchant, payment, _, _) = key
     if case.is_found {
       @found.add((expectation, merchant, case.at))
-      if case.triggered_at is some(time) { @offended.add((expectation, merchant, time)) }
+      if case.triggered_at is some(time) {
+        @offended.add((expectation, merchant, time))
+        @offended_by_delay.add((expectation, merchant, span_of(case.at - time), case.at))
+      }
     } else {
       @absent.add((expectation, merchant, case.at))
       @absent_by_payment.add((expectation, merchant, payment, case.at))

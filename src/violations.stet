@@ -2,6 +2,7 @@
 import json { Json }
 import server/store { Page }
 import ./evidence { Evidence, demonstrates }
+import ./offenses
 import ./patterns { Event, Pattern, is_sought }
 import ./periods { Period, all_time }
 import ./scopes { Scope }
@@ -22,13 +23,12 @@ pub fn page(
 ) -> Page<Violation> {
   claim every violation in result.items { is_sound(violation, state.events, scope) }
 
-  // A ban's violations are in the order of their offenses, so those of other periods come between.
-  is_mixed = scope.pattern.forbids() and period != all_time
-  selection = selections.in_period(scope, :broken, if is_mixed { all_time } else { period })
-  broken = selection.walk(state.cases).reversed()
-  triggers = broken.page<EventKey>(cursor, limit, ((_, _, _, gateway, id), case) => {
-    if is_mixed and not period.has(try case.triggered_at) { none } else { (gateway, id) }
-  })
+  triggers = if scope.pattern.forbids() and period != all_time {
+    offenses.page(state.cases, scope, period, cursor, limit)
+  } else {
+    broken = selections.in_period(scope, :broken, period).walk(state.cases).reversed()
+    broken.page<EventKey>(cursor, limit, ((_, _, _, gateway, id), _) => (gateway, id))
+  }
 
   Page { items: triggers.items.map(key => explain(state.events, scope, key)), next: triggers.next }
 }

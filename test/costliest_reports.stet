@@ -27,7 +27,8 @@ fn full_report(name: Text, second: Int, payments: Int) -> List<Event> {
 }
 
 // The first report opens cases. The second opens more, or under a ban takes the first's over, and
-// the third answers or breaks them all. Returns the totals, once none is pending.
+// the third answers or breaks them all. Under a ban, a fourth takes the broken cases over. Returns
+// the totals, once none is pending.
 fn totals_after(kind: Str, call_at: Int, payments: Int) -> Totals {
   server = start("{kind}-{payments}")
   (admin, gateway) = sign_in()
@@ -41,6 +42,7 @@ fn totals_after(kind: Str, call_at: Int, payments: Int) -> Totals {
   report(gateway, full_report(trigger, 3, payments))
   report(gateway, full_report(trigger, 2, payments))
   report(gateway, full_report(call, call_at, payments))
+  if kind == "never_after" { report(gateway, full_report(trigger, 1, payments)) }
   for _ in 0..1_200 {
     if totals_of(admin, merchant).pending == 0 { break }
     _ = tasks.sleep(100ms)
