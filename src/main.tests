@@ -13,12 +13,12 @@ import server/two_worlds
 import ./days { Days }
 import ./key_list { Entry, HolderView, Listing }
 import ./merchants { Summary }
-import ./model { Model, Step, Steps, Tick, all_patterns, some_periods }
+import ./model { Model, PatternNumber, Step, Steps, Tick, all_patterns, some_periods }
 import ./names { Name }
 import ./reports { NewEvent, NewEvents, Receipt, Report }
 import ./patterns { NeverAfter, Pattern }
 import ./periods { Period }
-import ./ranking { Ranking }
+import ./ranking { Question, Ranking }
 import ./samples { ack_in_time, no_retry, second, verify_first }
 import ./totals { Totals }
 import ./violations { Violation }
@@ -1114,9 +1114,10 @@ fn all_violations(viewer: TestClient, merchant: Str, id: Str, query: Str) -> Lis
   }
 }
 
-fn expect_server_agrees(admin: TestClient, plain: Model, period: Period) {
+// `number` picks the expectation whose ranking is compared.
+fn expect_server_agrees(admin: TestClient, plain: Model, period: Period, number: PatternNumber) {
   query = query_for(period)
-  var lines = List<(Text, Totals)>()
+  var summaries = List<Summary>()
   for merchant in ["one", "two"] {
     reply = admin.get("/merchants/{merchant}?{query}")
     if not plain.has_merchant(merchant) {
@@ -1127,15 +1128,19 @@ fn expect_server_agrees(admin: TestClient, plain: Model, period: Period) {
     shown = json.decode<Summary>(reply.body)
     expect not shown.expectations.any(standing => standing.expectation.is_catching_up)
     plain.expect_summary(period, shown, id => all_violations(admin, merchant, id, query))
-    lines.push((merchant, shown.totals))
+    summaries.push(shown)
   }
 
   everyone = admin.get("/merchants?{query}")
-  expect everyone.int_at("merchants.size") == lines.size
-  for n, (merchant, totals) in lines {
+  expect everyone.int_at("merchants.size") == summaries.size
+  for n, Summary { merchant, totals, .. } in summaries {
     expect everyone.text_at("merchants.{n}.merchant") == merchant
     expect everyone.json_at("merchants.{n}.totals") == json.encode(totals)
   }
+
+  id = plain.expectation(number) else return
+  pages = ranking_pages(admin, id, "{query}by=share&limit=1")
+  plain.expect_ranking(Question { id, period, by: :share }, 1, summaries, pages)
 }
 
 // The expectations are defined at `first_step`. The server catches up by itself, so that step cuts
@@ -1197,7 +1202,9 @@ test "the server agrees with the plain model" (steps: Steps, first_step: Tick, s
       }
 
       wait(2s)
-      for period in some_periods(edit rng) { expect_server_agrees(admin, plain, period) }
+      for period in some_periods(edit rng) {
+        expect_server_agrees(admin, plain, period, rng.below(5))
+      }
     }
   })
 }

@@ -3,14 +3,17 @@
 // src/main.tests puts the whole server through the same steps.
 import json
 import random
+import time
 import server/saved_state
 import server/store { Page }
 import ./cases
+import ./days
 import ./fixes
-import ./merchants { Standing, Summary }
+import ./merchants { PageSize, PageWanted, Standing, Summary }
 import ./names { Name }
 import ./patterns { Before, Event, NeverAfter, Pattern, Within }
-import ./periods { Period, all_time }
+import ./periods { DaysWanted, Period, all_time }
+import ./ranking { Entry, Measure, Question, Ranking }
 import ./reports { NewEvent, Receipt, Report }
 import ./samples { second }
 import ./scopes { Scope }
@@ -279,6 +282,47 @@ fn expect_exactly(expected: [ModelCase], ever: [ModelCase], shown: Standing) {
     }
 }
 
+// `pages` are all of the ranking's, and `summaries` are each merchant's for the same period, which
+// have been compared with the model already. With so few cases, a float holds a share well enough.
+pub fn Model.expect_ranking(
+  self,
+  question: Question,
+  limit: Int,
+  summaries: [Summary],
+  pages: [Ranking],
+) {
+  everyone = summaries.map(summary => {
+    own = summary.expectations.first_where(it => it.expectation.id == question.id)
+      else panic("the expectation is in force")
+    Entry {
+      merchant: summary.merchant,
+      totals: own.totals,
+      example: own.example,
+      fix: own.fix,
+      is_catching_up: own.expectation.is_catching_up,
+    }
+  })
+
+  expected = everyone.filter(it => it.totals.broken > 0).sorted_by(it => {
+    whole = if question.by is :share { it.totals.triggered } else { 1 }
+    (-F64(it.totals.broken) / F64(whole), it.merchant[..])
+  })
+
+  expect pages.flat_map(page => page.merchants) == expected
+  expect pages.size == max(1, expected.size.ceil_div(limit))
+  expect pages[..pages.size - 1].all(page => page.merchants.size == limit)
+  for page in pages {
+    expect page.period.value == question.period and page.all_gateways_reported_to == @slowest_mark()
+    expect page.is_catching_up == everyone.any(it => it.is_catching_up)
+    expect (page.totals.kept, page.totals.broken, page.totals.pending)
+      == (
+        everyone.sum(it => it.totals.kept),
+        everyone.sum(it => it.totals.broken),
+        everyone.sum(it => it.totals.pending),
+      )
+  }
+}
+
 // ## The service, as a State
 
 // Makes one change, which the store's rules have to allow.
@@ -302,13 +346,27 @@ fn all_pages(state: State, merchant: Str, id: Str, period: Period) -> List<Page<
   }
 }
 
+fn ranking_pages(state: State, question: Question, limit: PageSize) -> List<Ranking> {
+  var pages = List<Ranking>(), from = ""
+  loop {
+    page = ranking.page(state, question, PageWanted { from, limit })
+    pages.push(page)
+    from = page.next else return pages
+  }
+}
+
 fn expect_all_agree(model: Model, state: State, edit rng: random.Rng) {
   for period in some_periods(edit rng) {
-    for merchant in ["one", "two"] {
-      model.expect_summary(period, merchants.summarize(state, merchant, period), id => {
-        all_pages(state, merchant, id, period).flat_map(page => page.items)
+    summaries = ["one", "two"].map(merchant => merchants.summarize(state, merchant, period))
+    for summary in summaries {
+      model.expect_summary(period, summary, id => {
+        all_pages(state, summary.merchant, id, period).flat_map(page => page.items)
       })
     }
+
+    id = model.expectation(rng.below(5)) else continue
+    question = Question { id, period, by: Measure.all[rng.below(2)] }
+    model.expect_ranking(question, 1, summaries, ranking_pages(state, question, 1))
   }
 }
 
@@ -462,6 +520,10 @@ fn figures_in(state: State, merchant: Text, period: Period) -> List<Text> {
   for (id, expectation) in state.in_force() {
     scope = Scope(state, id, expectation, merchant, state.horizon())
     replies.push(json.encode(merchants.violations_in(state, scope, period, "", 100)))
+    replies.push(json.encode(days.count(state, scope, around_new_year())))
+    replies.push(
+      json.encode(ranking.page(state, Question { id, period, by: :broken }, PageWanted {}))
+    )
     replies.push(json.encode(fixes.outcome(state, scope) else panic("each has a fix")))
   }
 
@@ -492,6 +554,81 @@ test "a reply says that it's catching up, or else background work won't change i
     expect not settled.contains(flag)
     for replies in earlier {
       if not replies[n].contains(flag) { expect replies[n] == settled }
+    }
+  }
+}
+
+// ## Many merchants, over several days
+
+// From 29 December 2026 to 3 January 2027.
+fn around_new_year() -> DaysWanted {
+  DaysWanted { since: time.date(second(0) - 72h), until: time.date(second(0) + 72h) }
+}
+
+// Seven merchants make calls within seconds of three of Lagos's midnights.
+fn spread_out(edit rng: random.Rng) -> (Model, State) {
+  var model = Model {}, state = State {}
+  state.gateways.insert("lagos", Gateway {})
+  define_all(edit state, edit model, "")
+  names: List<Name> = ["a", "a-b", "a:", "B", "c", "d", "e"]
+  events = List.filled_by(90, n => NewEvent {
+    id: "{n}",
+    merchant: names[rng.below(names.size)],
+    payment: "{rng.below(3)}",
+    call: Side.all[rng.below(2)].as_name(),
+    at: second(rng.below(5) - 2) - 1h - 24h * rng.below(3) - 1us * rng.below(2),
+  })
+
+  reported_to = second(rng.below(5)) - 1h
+  _ = reports.accept(edit state, "lagos", Report { events, reported_to }, now)
+  while catch_up(edit state) {}
+  model.marks["lagos"] = reported_to
+  model.events = events.map(it => Event {
+    gateway: "lagos",
+    id: it.id,
+    merchant: it.merchant,
+    payment: it.payment,
+    call: it.call,
+    at: it.at,
+  })
+
+  (model, state)
+}
+
+test "each case is in just the Lagos day of its trigger" (seed: u64) {
+  var rng = random.new(seed)
+  (model, state) = spread_out(edit rng)
+  for (id, expectation) in state.in_force() {
+    for merchant in state.merchants.all().keys() {
+      scope = Scope(state, id, expectation, merchant, state.horizon())
+      listed = days.count(state, scope, around_new_year()).days
+      ever = model.cases(expectation.pattern, merchant)
+      expect listed.sum(day => day.totals.triggered) == ever.size
+      for day in listed {
+        shown = day.totals
+        expect (shown.triggered, shown.kept, shown.broken, shown.pending)
+          == counts(ever.filter(case => time.date(case.trigger.at + 1h) == day.date))
+      }
+    }
+  }
+}
+
+test "the ranking of many merchants agrees with a plain one" (seed: u64) {
+  var rng = random.new(seed)
+  (model, state) = spread_out(edit rng)
+  cut = second(rng.below(5) - 2) - 25h
+  for period in [all_time, Period { since: cut }, Period { until: cut }] {
+    summaries = state.merchants.all().keys().map(name => merchants.summarize(state, name, period))
+    for summary in summaries {
+      model.expect_summary(period, summary, id => {
+        all_pages(state, summary.merchant, id, period).flat_map(page => page.items)
+      })
+    }
+
+    for id in model.expectations.keys() {
+      question = Question { id, period, by: Measure.all[rng.below(2)] }
+      limit = 1 + rng.below(4)
+      model.expect_ranking(question, limit, summaries, ranking_pages(state, question, limit))
     }
   }
 }
