@@ -16,7 +16,7 @@ import ./verdicts { Case, earliest }
 
 // Names a delay's group by the next power of two, in seconds.
 pub fn span_of(delay: Duration) -> Int {
-  claim delay < 1s * result and if delay >= 0s { delay >= 1s * (result / 2) }
+  claim result / 2 * 1_000_000 <= max(delay.micros(), 0) < result * 1_000_000
 
   var span = 1
   while span <= delay.seconds() { span *= 2 }

@@ -62,3 +62,13 @@ pub fn Period.of_day(date: Date) -> Period {
   start = start_in_lagos(date)
   Period { since: start, until: start + 24h }
 }
+
+// The days fill their period, one after another, with no gap and no overlap.
+pub proof fn days_fill_their_period(wanted: DaysWanted, n: Int) {
+  spec dates = wanted.dates()
+  spec start = wanted.since.start_of_day() - 1h
+  claim wanted.period() == Period { since: start, until: start + 24h * dates.size }
+  claim if 0 <= n < dates.size {
+    Period.of_day(dates[n]) == Period { since: start + 24h * n, until: start + 24h * (n + 1) }
+  }
+}

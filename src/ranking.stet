@@ -106,7 +106,7 @@ fn entry_for(state: State, scope: Scope, period: Period) -> Entry {
 // ## The order
 
 // What decides a merchant's place.
-data Score { merchant: Text, broken: Int, triggered: Int } where 0 < broken <= triggered
+pub data Score { merchant: Text, broken: Int, triggered: Int } where 0 < broken <= triggered
 
 // Shares are compared by multiplying across, so that nothing is rounded.
 fn Score.precedes(self, other: Score, by: Measure) -> Bool {
@@ -116,6 +116,25 @@ fn Score.precedes(self, other: Score, by: Measure) -> Bool {
   }
 
   own > theirs or (own == theirs and @merchant < other.merchant)
+}
+
+// Pages could repeat or skip a merchant if the order left two level, or went round in a circle.
+pub proof fn the_order_is_total(a: Score, b: Score, c: Score, by: Measure) {
+  claim not a.precedes(a, by)
+  claim if a.merchant != b.merchant { a.precedes(b, by) != b.precedes(a, by) }
+  claim if a.precedes(b, by) and b.precedes(c, by) { a.precedes(c, by) }
+
+  shares_chain(a.broken, a.triggered, b.broken, b.triggered, c.broken, c.triggered)
+}
+
+// The shares are a/x, b/y and c/z.
+proof fn shares_chain(a: Int, x: Int, b: Int, y: Int, c: Int, z: Int) {
+  require x > 0, y > 0, z > 0
+  claim if a * y >= b * x and b * z >= c * y {
+    a * z >= c * x and if a * y > b * x or b * z > c * y { a * z > c * x }
+  }
+
+  prove (a * z - c * x) * y == (a * y - b * x) * z + (b * z - c * y) * x
 }
 
 // ## Cursors

@@ -3,7 +3,7 @@
 // one, and so does every violation that src/offenses.stet doesn't list.
 import server/store
 import ./bounds { ShortBound }
-import ./patterns { Pattern }
+import ./patterns { Event, Pattern }
 import ./periods { Period, all_time }
 import ./scopes { Scope }
 import ./state { CaseKey, Cases }
@@ -175,4 +175,44 @@ fn between(scope: Scope, index: Index, from: Moment, before: Moment?) -> Selecti
     from: bounds.short_at(id, merchant, from),
     before: if before is some(time) { some(bounds.short_at(id, merchant, time)) } else { none },
   }
+}
+
+// ## What's proved about periods
+
+// Deadlines stop growing at the last Moment, in 18,000 years. A bound that's far ahead is refused.
+spec fn is_readable(bound: Moment?) -> Bool {
+  if bound is some(time) { time.seconds() < 253_402_300_800 }  // the year 10,000
+}
+
+// A case is in a period just when its trigger is. Its deadline and its other calls don't matter.
+pub proof fn a_case_goes_by_its_trigger(
+  pattern: Pattern,
+  trigger: Event,
+  events: [Event],
+  period: Period,
+) {
+  require is_readable(period.since), is_readable(period.until)
+
+  claim falls_in(verdicts.judge(pattern, trigger, events), pattern, period)
+    == ((if period.since is some(since) { trigger.at.micros() >= since.micros() })
+      and if period.until is some(until) { trigger.at.micros() < until.micros() })
+}
+
+// Cutting a period in two loses no case, counts none twice, and changes no verdict.
+pub proof fn parts_make_up_the_whole(
+  scope: Scope,
+  verdict: Verdict,
+  whole: Period,
+  cut: Moment,
+  key: CaseKey,
+  case: Case,
+) {
+  require whole.has(cut)
+  require not (scope.pattern.forbids() and case.is_found) or case.triggered_at is not none
+
+  spec is_in_first = in_period(scope, verdict, Period { ..whole, until: cut }).has(key, case)
+  spec is_in_second = in_period(scope, verdict, Period { ..whole, since: cut }).has(key, case)
+  claim in_period(scope, verdict, whole).has(key, case) == (is_in_first or is_in_second)
+  claim not (is_in_first and is_in_second)
+  claim if is_in_first or is_in_second { in_period(scope, verdict, all_time).has(key, case) }
 }
