@@ -2,7 +2,8 @@
 
 An HTTP service that checks streams of payment calls against expected orderings and deadlines.
 Gateways report events, engineers define expectations, and each merchant sees its kept, broken and
-pending totals, the events that prove each violation, and whether a fix has held.
+pending totals, the events that prove each violation, and whether a fix has held. Totals can be for
+any period or day by day, and engineers can rank the merchants who break an expectation.
 
 ## Running it
 
@@ -77,14 +78,55 @@ own gives the first page.
 | Engineer | `GET /keys`: every key that works | |
 | Engineer | `GET`, `POST /expectations`, `DELETE /expectations/:id` | `title`, `pattern` |
 | Engineer | `GET /merchants`: everyone's totals | |
+| Engineer | `GET /expectations/:id/merchants`: who breaks it most | |
 | Gateway | `POST /reports` | `events`, `reported_to`, or both |
 | That merchant, or an engineer | `GET /merchants/:merchant`: totals, the latest example and the fix, for each expectation | |
 | The same | `GET /merchants/:merchant/expectations/:id/violations`: newest first | |
+| The same | `GET /merchants/:merchant/expectations/:id/days`: totals for each day | |
 | The same | `PUT /merchants/:merchant/expectations/:id/fix` | `at`, which is now if it's left out |
 
 There can be 1,000 gateways, 50 expectations, and 500 events in a report. A payment can have any
 number of events. The costliest report within those limits needs 3 GB of memory, and holds up other
 writes for about ten seconds. With less memory it can get 507 or 500, and has to be sent in parts.
+
+## Periods, days and the ranking
+
+`GET /merchants`, a summary, its violations and the ranking take `?since=`, `?until=` or both. Each is
+a time, with any `+` written as `%2B`, or a date such as `2026-12-01`, which means the start of that
+day in Lagos (UTC+1). An empty or malformed one gets 400, and so does a `since` that isn't before
+`until`. The reply repeats them in UTC.
+
+Totals, violations and the example then cover the cases whose trigger is at or after `since`, and
+before `until`. Verdicts and evidence still rest on all of a payment's events, and a `fix` ignores
+the period.
+
+**The days** need both bounds, as dates at most 366 days apart. `days` has a `date` and `totals` for
+each Lagos day, oldest first, even if it's empty.
+
+**The ranking** lists the `merchants` who have a broken case in the period, each with the `totals`,
+`example`, `fix` and `is_catching_up` of its own summary. `?by=broken`, the default, puts the most
+broken cases first, and `?by=share` the highest share of broken among triggered. Ties go by name.
+
+To find yesterday's worst merchants, and then see whether one is improving:
+
+```sh
+day() { TZ=Africa/Lagos date -d "$1" +%F; }  # GNU date
+
+api $admin GET "/expectations/$id/merchants?since=$(day yesterday)&until=$(day today)&limit=5"
+api $admin GET "/merchants/buka/expectations/$id/days?since=$(day '28 days ago')&until=$(day today)"
+```
+
+Before you take a short list for good news, look at the page's own fields, which cover every merchant,
+listed or not. If `all_gateways_reported_to` is null or early, missing calls are still `pending` in
+its `totals`. If `is_catching_up` is true, some events haven't been counted yet.
+
+With a million cases over 1,000 merchants, each of these replies takes about 0.1 s or less. A page of
+the ranking counts every merchant, at about a second for each 100,000.
+
+**On data from before there were periods,** take a backup first, since the earlier build can't open it
+afterwards. The first start rebuilds the cases' indexes, at a few seconds a million. Then each
+`never_after` expectation says `is_catching_up` while it goes through the stored events, at about half
+a minute a million.
 
 ## Keys
 
@@ -125,6 +167,11 @@ runs out of memory or time.
   that gateway's progress moves. That the route passes on the key's own gateway is only tested.
 - Each example shows its violation by itself, with stored events of one payment.
 - The cases that bear on a fix are just those triggered since it, or with a forbidden call since.
+- A case is in a period just when its trigger is. Cutting a period in two puts each of its cases in
+  exactly one part, with the verdict that it has for all time, and the days fill their period with no
+  gap or overlap. Reading the bounds, and passing them on to those functions, are only tested.
+- Of any two merchants in a ranking, just one goes first, and the order never goes round in a circle.
+  That it's the order described above is only tested.
 - No route or job changes or removes an event, takes a gateway's progress back or into the future,
   changes a pattern, adds an expectation that doesn't begin by catching up, or saves a case or a fix
   for an expectation that isn't in force. Nor does one remove a merchant that's been recorded for the
@@ -139,14 +186,16 @@ disk, where the prover can't follow an index. That the store finds the same rows
   `never_after` a payment has one, for its first trigger. After that, and after each step of
   background work, every case agrees with the stored events, apart from a late call that's still being
   applied. That every expectation in force is taken through those steps, that catching up reaches
-  every earlier event, and that the work ends, are only tested.
-- Each total is the store's count of a range that holds just that merchant's cases with that verdict.
-  So each case is under exactly one. That the store counts a range correctly is only tested.
+  every earlier event, and that the work ends, are only tested. So is bringing a `never_after`
+  expectation's cases up to date, if they were saved before there were periods.
+- Each total is the store's count of a range that holds just that merchant's cases with that verdict,
+  in the period. So each case is under exactly one. That the store counts a range correctly is only tested.
 - A fix is `relapsed` just when a stored case since it is broken. It's `held` just when none is, one
   is kept and past its deadline, and nothing is catching up.
 
 **Checked at run time.** If one of these fails, the request gets 500 and saves nothing.
-- On each read of a merchant's totals, kept, broken and pending add up to its stored cases.
+- On each read of a merchant's totals for all time, kept, broken and pending add up to its stored
+  cases. For a period, `triggered` is worked out as their sum.
 - On each example, its payment is that merchant's, and the events that are looked up do break its case.
 - On each change, a case's trigger is the call that its pattern names, a case stays while its
   expectation is in force (or gives way to another of that payment, under `never_after`), a call that
@@ -156,6 +205,9 @@ disk, where the prover can't follow an index. That the store finds the same rows
 - The replies as a whole: receipts, totals, fixes, and the list of violations with its order and
   pages. They're compared with a plain model, in memory and through the server, on events that are
   late or repeated, and expectations that come and go. A script checks 30,000 payments on a real disk.
+- The same for periods, days and the ranking, with its pages, and that a fix is the same for any
+  period. A script checks 1,000 merchants on a real disk, and one in slow/ times a million cases.
+- That only engineers see the ranking.
 - That merchants are kept apart: who may call each route, and that a merchant's replies, with their
   counts, cursors and refusals, are the same with or without another's events. The exceptions are how
   long a reply takes, and how long `is_catching_up` lasts (NOTES.md).

@@ -134,6 +134,7 @@ proof fn shares_chain(a: Int, x: Int, b: Int, y: Int, c: Int, z: Int) {
     a * z >= c * x and if a * y > b * x or b * z > c * y { a * z > c * x }
   }
 
+  // The outer difference is a sum of the inner two, each multiplied by a positive number.
   prove (a * z - c * x) * y == (a * y - b * x) * z + (b * z - c * y) * x
 }
 
