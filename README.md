@@ -120,8 +120,10 @@ Before you take a short list for good news, look at the page's own fields, which
 listed or not. If `all_gateways_reported_to` is null or early, missing calls are still `pending` in
 its `totals`. If `is_catching_up` is true, some events haven't been counted yet.
 
-With a million cases over 1,000 merchants, each of these replies takes about 0.1 s or less. A page of
-the ranking counts every merchant, at about a second for each 100,000.
+With a million cases over 1,000 merchants, each of these replies took under 0.1 s. A page of the
+ranking counts every merchant, at about a second for each 100,000. Under `never_after`, finding a
+period's violations may also pass over cases that were triggered outside it, if they're no further from
+it than their forbidden call is from their trigger. That takes about 0.3 s for each 100,000.
 
 **On data from before there were periods,** take a backup first, since the earlier build can't open it
 afterwards. The first start rebuilds the cases' indexes, at a few seconds a million. Then each

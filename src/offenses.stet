@@ -30,14 +30,7 @@ type Position = (Moment, CaseKey)
 pub fn page(cases: Cases, scope: Scope, period: Period, cursor: Str, limit: Int) -> Page<EventKey> {
   start = read_cursor(cursor, scope)
   var found = List<Position>(), span = 1
-  widest = cases
-      .all_by(it => it.offended_by_delay)
-      .under(scope.prefix())
-      .reversed()
-      .limit(1)
-      .map(row => row.walk_key().2)
-      .first()
-    else 0
+  widest = widest_span(cases, scope)
   while span <= widest {
     found.append(top_of_group(cases, scope, period, span, start, limit + 1))
     span *= 2
@@ -49,6 +42,12 @@ pub fn page(cases: Cases, scope: Scope, period: Period, cursor: Str, limit: Int)
     items: found.first_items(limit).map(((_, (_, _, _, gateway, id))) => (gateway, id)),
     next: if found.size > limit { codec.base64_url(json.encode(found[limit - 1])) } else { none },
   }
+}
+
+// Returns 0 if the scope has no group at all.
+fn widest_span(cases: Cases, scope: Scope) -> Int {
+  last = cases.all_by(it => it.offended_by_delay).under(scope.prefix()).reversed().limit(1)
+  last.map(row => row.walk_key().2).first() else 0
 }
 
 // Returns the group's first `limit` cases in the period that come after `start`, and maybe a few
