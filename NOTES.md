@@ -5,7 +5,8 @@ None.
 
 ## Rules that must always hold
 1. My kept, broken and pending cases add up exactly to the cases that I triggered.
-2. I'm not blamed for a missing call until every gateway has reported past its deadline.
+2. I'm not blamed for a missing call until every gateway has reported past its deadline, apart from
+   those that start after it. At least one has to have, so I'm never blamed while I still have time.
 3. Every example that I'm shown is enough to demonstrate its violation, and has only stored events of
    that one payment.
 4. My totals depend on what happened, and not on the order in which it was reported, or how often.
@@ -19,14 +20,23 @@ None.
     and pending add up to the whole's.
 11. Choosing a period never changes a case's verdict, or hides a relapse.
 12. No merchant or gateway can see the ranking, and no other merchant can see my days.
+13. Adding a gateway with a start doesn't turn a decided case back to pending, if its deadline is before
+    that start.
+14. A gateway's start never changes while it's in service, even across a restart.
 
 ## Other rules that a user would notice
 - An event that arrives after its own gateway has reported past its time is accepted, and its payment
   is judged again, so a violation can be withdrawn.
 - "Every gateway" is all those in service, whether or not they carry that merchant's calls. A new one
   has reported nothing, so every verdict that rests on a missing event is pending again until it
-  catches up. A retired one is no longer waited for, so events that it never sent count as missing.
-  With no gateway in service, nothing counts as missing.
+  catches up, unless the deadline is before its start. A retired one is no longer waited for, so events
+  that it never sent count as missing.
+- A start excuses its gateway, but isn't a report. So `all_gateways_reported_to` is never later than the
+  furthest `reported_to` of the gateways in service. If none of them has sent one, or there are none,
+  it's null and nothing counts as missing, whatever their starts.
+- A gateway may report before its start. Its events count like any others, even those from before the
+  start, and are `late` only by its own `reported_to`. A `reported_to` that's before its start holds
+  back no case.
 - "Never" is kept once every gateway has reported past a quiet period that the expectation sets. A
   forbidden call after that still breaks it.
 - A fix has held after one kept case since it whose deadline every gateway has passed, and no broken
@@ -50,7 +60,8 @@ None.
 - A name has 1 to 64 letters, digits or `_-.:`, and can't begin with a dot. An event's id and a
   payment's reference have 1 to 200 bytes, and a pattern's seconds go up to 366 days.
 - Times are kept to the microsecond. One that's over five minutes ahead, or not after the start of
-  1970, gets 400. A `reported_to` that's less far ahead counts only up to now.
+  1970, gets 400. A `reported_to` that's less far ahead counts only up to now. A gateway's start may be
+  up to 366 days ahead, and a bad one gets its 400 before a name that's taken gets its 409.
 - A gateway's progress never goes back. To undo a wrong `reported_to`, retire it and add it again.
   Its keys end, and its events stay.
 - A merchant needs no registering. Its routes give 404 `no_events` until its first event.
