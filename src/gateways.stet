@@ -5,6 +5,7 @@ import server/api_keys
 import server/http { Created, Reply, Request, Response, SignedIn }
 import server/verbs { Verbs }
 import ./access { Holder }
+import ./clocks
 import ./names { Name }
 import ./state { database, Gateway }
 
@@ -16,13 +17,18 @@ pub fn add_routes(edit router: http.Router<Text>) {
   router.write("DELETE /gateways/:name", retire)
 }
 
-data NewGateway is Json { name: Name }
+data NewGateway is Json { name: Name, starts_at: Moment? = none }
 
-data GatewayView { name: Text, reported_to: Moment? }
+data GatewayView { name: Text, reported_to: Moment?, starts_at: Moment? }
 GatewayView is Json { writes_null = true }
 
+fn view(name: Str, gateway: Gateway) -> GatewayView {
+  GatewayView { name, reported_to: gateway.reported_to, starts_at: gateway.starts_at }
+}
+
 fn add(engineer: SignedIn<Text>, request: Request, new: NewGateway) -> Response {
-  database.write(request, engineer, (state, _) => {
+  database.write(request, engineer, (state, tx) => {
+    if new.starts_at is some(start) { clocks.check_start(start, tx.now) }
     if state.gateways.has(new.name) {
       fail error.conflict("A gateway already has that name.", code: "taken")
     }
@@ -31,8 +37,9 @@ fn add(engineer: SignedIn<Text>, request: Request, new: NewGateway) -> Response 
       fail error.conflict("There can be {max_gateways} gateways at most.", code: "too_many")
     }
 
-    state.gateways.insert(new.name, Gateway {})
-    Created(GatewayView { name: new.name, reported_to: none }).respond()
+    gateway = Gateway { starts_at: new.starts_at }
+    state.gateways.insert(new.name, gateway)
+    Created(view(new.name, gateway)).respond()
   })
 }
 
@@ -40,9 +47,7 @@ data Gateways is Json { gateways: List<GatewayView> }
 
 fn list(_: SignedIn<Text>, request: Request) -> Gateways {
   database.read(request, state => Gateways {
-    gateways: state.gateways.all().map(row => {
-      GatewayView { name: row.key(), reported_to: row.value().reported_to }
-    }),
+    gateways: state.gateways.all().map(row => view(row.key(), row.value())),
   })
 }
 

@@ -99,7 +99,8 @@ test "only an engineer adds a gateway, and it survives a crash" with scenarios {
     admin = log_in("admin")
     expect anonymous().post("/gateways", `{"name":"lagos"}`).status() == 401
     expect admin.post("/gateways", `{"name":"a/b"}`).status() == 400
-    expect admin.post("/gateways", `{"name":"lagos"}`).body == `{"name":"lagos","reported_to":null}`
+    expect admin.post("/gateways", `{"name":"lagos"}`).body
+      == `{"name":"lagos","reported_to":null,"starts_at":null}`
 
     kill()
     start([])
@@ -171,8 +172,8 @@ test "a report speaks only for the gateway that sent it" with scenarios {
     _ = report(lagos, [verify], second(60))
     expect report(abuja, [NewEvent { ..verify, call: "fulfill" }]).int_at("added") == 1
     expect admin.get("/gateways").json_at("gateways")
-      == `[{"name":"abuja","reported_to":null},`
-        + `{"name":"lagos","reported_to":"2027-01-01T00:01:00.000Z"}]`
+      == `[{"name":"abuja","reported_to":null,"starts_at":null},`
+        + `{"name":"lagos","reported_to":"2027-01-01T00:01:00.000Z","starts_at":null}]`
   })
 }
 
@@ -859,6 +860,64 @@ test "a ranking's cursor is for its own question, and outlasts its merchant's pl
 
     _ = report(lagos, [call_on("p1", "ack", 1, "10:00:00"), call_on("p3", "ack", 1, "23:00:00")])
     expect column(admin.get("{path}from={after_buka}"), "merchants", "merchant") == ["chi", "ada"]
+  })
+}
+
+// ## A gateway's start
+
+fn post_gateway(admin: TestClient, name: Str, starts_at: Str) -> Reply {
+  admin.post("/gateways", json.object().put("name", name).put("starts_at", starts_at).finish())
+}
+
+test "a start is shown in UTC, and outlasts reports and a power failure" with scenarios {
+  with_server(() => {
+    admin = log_in("admin")
+    expect post_gateway(admin, "kano", "2026-12-01T13:00:00+01:00").body
+      == `{"name":"kano","reported_to":null,"starts_at":"2026-12-01T12:00:00.000Z"}`
+    lagos = `{"name":"lagos","reported_to":null,"starts_at":null}`
+    expect admin.post("/gateways", `{"name":"lagos","starts_at":null}`).body == lagos
+
+    kano = with_key(admin, "/gateways/kano")
+    expect report(kano, []).json_at("reported_to") == "null"
+    expect report(kano, [], second(60)).status() == 200
+    power_loss()
+    start([])
+    expect admin.get("/gateways").json_at("gateways")
+      == `[{"name":"kano","reported_to":"2027-01-01T00:01:00.000Z",`
+        + `"starts_at":"2026-12-01T12:00:00.000Z"},`
+        + "{lagos}]"
+  })
+}
+
+test "a start is after 1970 began and at most 366 days ahead, or nothing is added" with scenarios {
+  with_server(() => {
+    admin = log_in("admin")
+    furthest = Clock.now() + 366 * 24h
+    expect post_gateway(admin, "first", "{Moment.epoch() + 1us}").status() == 201
+    expect post_gateway(admin, "last", "{furthest}").status() == 201
+
+    bad: List<Text> = [
+      "soon",
+      "",
+      "2026-12-01",
+      "2026-12-01T12:00:00",
+      "1969-12-31T23:59:59Z",
+      "1970-01-01T00:00:00Z",
+      "1970-01-01T01:00:00+01:00",
+      "{furthest + 1m}",
+      "{Clock.now() + 400 * 24h}",
+      "9999-12-31T23:59:59Z",
+    ]
+
+    for starts_at in bad {
+      for name in ["ibadan", "first"] {
+        refused = post_gateway(admin, name, starts_at)
+        expect refused.status() == 400 and refused.contains("starts_at")
+      }
+    }
+
+    expect admin.post("/gateways", `{"name":"ibadan","starts_at":1800000000}`).status() == 400
+    expect column(admin.get("/gateways"), "gateways", "name") == ["first", "last"]
   })
 }
 

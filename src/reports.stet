@@ -93,7 +93,8 @@ pub fn accept(
   claim if succeeds { state.gateways.differs_only_at(old state.gateways, name) }
   claim if succeeds {
     reached = (old state).gateways.row(name)?.reported_to
-    state.gateways.row(name) == Gateway { reported_to: result.reported_to }
+    starts_at = (old state).gateways.row(name)?.starts_at
+    state.gateways.row(name) == Gateway { reported_to: result.reported_to, starts_at }
       and result.reported_to
         == if report.reported_to is some(claimed) {
           some(advance(reached, claimed, now))

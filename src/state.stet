@@ -8,8 +8,8 @@ import ./patterns { Event, Pattern }
 import ./verdicts { Case, Horizon }
 
 // A gateway has sent every event that happened before `reported_to`, which is none until it first
-// says so.
-pub data Gateway { reported_to: Moment? = none }
+// says so. If it has a `starts_at`, it carried no calls before then.
+pub data Gateway { reported_to: Moment? = none, starts_at: Moment? = none }
 
 pub type EventKey = (Name, Reference)  // the gateway, and its id for the event
 pub data EventRow { merchant: Name, payment: Reference, call: Name, at: Moment }
@@ -178,6 +178,13 @@ pub State is saved_state.Stored {
 
     kept_starts_unreported = tx.keeps_rule("a new gateway has reported nothing", starts_unreported)
     proved require kept_starts_unreported
+
+    same_start = gateways.all_changes(before.gateways, (_, earlier, later) => {
+      earlier is none or later is none or earlier?.starts_at == later?.starts_at
+    })
+
+    kept_same_start = tx.keeps_rule("a gateway's start never changes", same_start)
+    proved require kept_same_start
 
     only_advances = gateways.all_changes(before.gateways, (_, earlier, later) => {
       match (earlier?.reported_to, later) {

@@ -15,6 +15,7 @@ fn case_of(expectation: Text, id: Reference) -> CaseKey { (expectation, "buka", 
 fn sample() -> State {
   var state = State {}
   state.gateways.insert("lagos", Gateway { reported_to: noon })
+  state.gateways.insert("kano", Gateway { starts_at: noon })
   state.merchants.insert("buka", Merchant { first_reported_at: noon })
   state.keyed_merchants.insert("soon", KeyedMerchant {})
   calls: List<Name> = ["verify", "fulfill", "webhook", "ack", "success", "retry"]
@@ -54,6 +55,24 @@ test "a new gateway has reported nothing" {
   expect refusal(state => state.gateways.insert("abuja", Gateway {})) is none
   expect refusal(state => state.gateways.insert("abuja", Gateway { reported_to: noon }))
     == "a new gateway has reported nothing"
+}
+
+test "a gateway's start never changes" {
+  rule = "a gateway's start never changes"
+  expect refusal(state => state.gateways.insert("abuja", Gateway { starts_at: noon + 24h })) is none
+  expect refusal(state => state.gateways.put("kano", Gateway {
+    reported_to: noon,
+    starts_at: noon,
+  })) is none
+
+  expect refusal(state => state.gateways.remove("kano")) is none
+
+  starts_at = each(none, some(noon - 1us), some(noon + 1us))
+  expect refusal(state => state.gateways.put("kano", Gateway { starts_at })) == rule
+  expect refusal(state => state.gateways.put("lagos", Gateway {
+    reported_to: noon,
+    starts_at: noon,
+  })) == rule
 }
 
 fn refusal_of_mark(mark: Moment?) -> Text? {
