@@ -7,8 +7,8 @@ import ./verdicts { Horizon }
 pub data ForbiddenCall { trigger: Event, offense: Event }
 
 // A call that wasn't made in time. No event can show that, so this shows that every gateway has
-// reported past the deadline. `too_late` is the call's first appearance after it. Under `within`,
-// `too_early` is its last appearance before the trigger.
+// reported past the deadline, or starts after it. `too_late` is the call's first appearance after
+// it. Under `within`, `too_early` is its last appearance before the trigger.
 pub data MissingCall {
   trigger: Event,
   call: Text,

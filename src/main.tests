@@ -12,7 +12,7 @@ import server/scenarios {
 import server/two_worlds
 import ./days { Days }
 import ./key_list { Entry, HolderView, Listing }
-import ./merchants { Summary }
+import ./merchants { Standing, Summary }
 import ./model { Model, PatternNumber, Step, Steps, Tick, all_patterns, some_periods }
 import ./names { Name }
 import ./reports { NewEvent, NewEvents, Receipt, Report }
@@ -918,6 +918,142 @@ test "a start is after 1970 began and at most 366 days ahead, or nothing is adde
 
     expect admin.post("/gateways", `{"name":"ibadan","starts_at":1800000000}`).status() == 400
     expect column(admin.get("/gateways"), "gateways", "name") == ["first", "last"]
+  })
+}
+
+fn add_gateway_from(admin: TestClient, name: Str, starts_at: Moment) -> TestClient {
+  expect post_gateway(admin, name, "{starts_at}").status() == 201
+  with_key(admin, "/gateways/{name}")
+}
+
+fn standing(admin: TestClient, merchant: Str, id: Str) -> Standing {
+  all = json.decode<Summary>(admin.get("/merchants/{merchant}").body).expectations
+  all.first_where(it => it.expectation.id == id) else panic("the expectation is in force")
+}
+
+// Buka's triggered, kept, broken and pending cases under one expectation.
+fn totals_under(admin: TestClient, id: Str) -> (Int, Int, Int, Int) {
+  totals = standing(admin, "buka", id).totals
+  (totals.triggered, totals.kept, totals.broken, totals.pending)
+}
+
+fn adas_fix(admin: TestClient, id: Str) -> Str {
+  standing(admin, "ada", id).fix?.status.name else "none"
+}
+
+// Lagos has reported to 13:00 on the 1st, and Ada's fix has held. The scene is given the admin,
+// that gateway, and the ids of an expectation of acks and of a ban.
+fn with_lagos_ahead(scene: fn(TestClient, TestClient, Text, Text)) {
+  with_server(() => {
+    admin = log_in("admin")
+    lagos = add_gateway(admin, "lagos")
+    acks = define(admin, ack_in_time)
+    ban = define(admin, :never_after(NeverAfter {
+      call: "charge",
+      trigger: "webhook",
+      quiet_seconds: 60,
+    }))
+
+    bukas = [
+      call_at("p1", "webhook", "09:00:00"),
+      call_at("p2", "webhook", "10:00:00"),
+      call_at("p2", "ack", "10:00:05"),
+      call_at("p3", "webhook", "11:58:59"),
+      call_at("p4", "webhook", "11:59:00"),
+    ]
+
+    adas = [
+      call_at("q1", "webhook", "09:00:00"),
+      call_at("q2", "webhook", "10:00:00"),
+      call_at("q2", "ack", "10:00:05"),
+    ].map(event => NewEvent { ..event, merchant: "ada" })
+
+    expect report(lagos, bukas + adas, on_the_day("13:00:00")).status() == 200
+    wait(5s)
+    expect totals_under(admin, acks) == (4, 1, 3, 0) and totals_under(admin, ban) == (4, 4, 0, 0)
+    fix = json.object().put("at", on_the_day("09:30:00")).finish()
+    ada = with_key(admin, "/merchants/ada")
+    expect ada.put("/merchants/ada/expectations/{acks}/fix", fix).text_at("status") == "held"
+    scene(admin, lagos, acks, ban)
+  })
+}
+
+// P4's deadline is at the very instant that Kano starts.
+fn expect_held_back_from_noon(admin: TestClient, acks: Str, ban: Str) {
+  expect admin.get("/gateways").json_at("gateways.0")
+    == `{"name":"kano","reported_to":null,"starts_at":"2026-12-01T12:00:00.000Z"}`
+  expect totals_under(admin, acks) == (4, 1, 2, 1) and totals_under(admin, ban) == (4, 3, 0, 1)
+  expect standing(admin, "buka", acks).example?.payment == "p3"
+  expect summary(admin).all_gateways_reported_to == on_the_day("12:00:00")
+  expect adas_fix(admin, acks) == "held" and ranked(admin, acks) == "buka ada"
+  expect totals_at(admin.get("/expectations/{acks}/merchants")) == (6, 2, 3, 1)
+}
+
+test "a new gateway holds back only the cases that are due from its start" with scenarios {
+  with_lagos_ahead((admin, lagos, acks, ban) => {
+    expect post_gateway(admin, "kano", "2026-12-01T13:00:00+01:00").status() == 201
+    expect_held_back_from_noon(admin, acks, ban)
+    kill()
+    start([])
+    expect_held_back_from_noon(admin, acks, ban)
+
+    kano = with_key(admin, "/gateways/kano")
+    _ = report(kano, [call_at("p4", "ack", "12:00:00")], on_the_day("12:30:00"))
+    for adds_abuja in [false, true] {
+      if adds_abuja { _ = add_gateway_from(admin, "abuja", Clock.now() + 7 * 24h) }
+      expect totals_under(admin, acks) == (4, 2, 2, 0) and totals_under(admin, ban) == (4, 4, 0, 0)
+      expect summary(admin).all_gateways_reported_to == on_the_day("12:30:00")
+    }
+
+    // The others go on deciding cases, though Abuja has never reported.
+    _ = report(lagos, [call_at("p5", "webhook", "14:00:00")], on_the_day("15:00:00"))
+    expect totals_under(admin, acks) == (5, 2, 2, 1)
+    _ = report(kano, [], on_the_day("16:00:00"))
+    expect totals_under(admin, acks) == (5, 2, 3, 0)
+    expect days_of(admin, acks, "since=2026-12-01&until=2026-12-02") == ["2026-12-01 5 2 3 0"]
+    expect summary(admin).all_gateways_reported_to == on_the_day("15:00:00")
+    expect admin.get("/gateways").text_at("gateways.0.name") == "abuja"
+    expect admin.get("/gateways").json_at("gateways.0.reported_to") == "null"
+
+    // One with no start holds back everything, until it's added again with one.
+    _ = add_gateway(admin, "jos")
+    expect totals_under(admin, acks) == (5, 2, 0, 3) and adas_fix(admin, acks) == "unproven"
+    expect summary(admin).all_gateways_reported_to is none
+    expect admin.delete("/gateways/jos").status() == 204
+    _ = add_gateway_from(admin, "jos", on_the_day("14:00:30"))
+    expect totals_under(admin, acks) == (5, 2, 2, 1) and adas_fix(admin, acks) == "held"
+    expect summary(admin).all_gateways_reported_to == on_the_day("14:00:30")
+
+    expect post_gateway(admin, "kano", "2026-12-01T15:00:00Z").status() == 409
+    expect admin.get("/gateways").text_at("gateways.2.starts_at") == "2026-12-01T12:00:00.000Z"
+  })
+}
+
+test "gateways that have yet to start blame nobody who still has time" with scenarios {
+  with_server(() => {
+    admin = log_in("admin")
+    abuja = add_gateway_from(admin, "abuja", Clock.now() + 7 * 24h)
+    _ = define(admin, ack_in_time)
+    _ = report(abuja, [
+      call("p1", "webhook", 0),
+      NewEvent { ..call("p2", "webhook", 0), at: Clock.now() },
+    ])
+    wait(5s)
+    expect split(admin) == (0, 0, 2) and summary(admin).all_gateways_reported_to is none
+
+    lately = Clock.now() - 1s
+    _ = report(abuja, [], lately)
+    expect split(admin) == (0, 1, 1) and summary(admin).all_gateways_reported_to == lately
+  })
+}
+
+test "a call from before its gateway's start still clears the merchant" with scenarios {
+  with_lagos_ahead((admin, _, acks, _) => {
+    kano = add_gateway_from(admin, "kano", on_the_day("12:00:00"))
+    expect report(kano, [call_at("p1", "ack", "09:00:01")], on_the_day("09:30:00")).body
+      == `{"added":1,"late":0,"duplicates":0,"reported_to":"2026-12-01T09:30:00.000Z"}`
+    expect totals_under(admin, acks) == (4, 2, 1, 1)
+    expect summary(admin).all_gateways_reported_to == on_the_day("12:00:00")
   })
 }
 

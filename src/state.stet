@@ -5,7 +5,7 @@ import server/store
 import ./names { Name, Reference, Title }
 import ./offenses { span_of }
 import ./patterns { Event, Pattern }
-import ./verdicts { Case, Horizon }
+import ./verdicts { Case, Horizon, has_reported_past, may_owe }
 
 // A gateway has sent every event that happened before `reported_to`, which is none until it first
 // says so. If it has a `starts_at`, it carried no calls before then.
@@ -146,12 +146,11 @@ pub const database = saved_state.Database<State>.new()
 pub fn State.horizon(self) -> Horizon {
   claim every time: Moment {
     result.has_passed(time)
-      == (@gateways.size() > 0 and every (_, gateway) in @gateways.entries() {
-        gateway.reported_to is some(reached) and reached > time
-      })
+      == ((any (_, gateway) in @gateways.entries() { has_reported_past(gateway, time) })
+        and every (_, gateway) in @gateways.entries() { not may_owe(gateway, time) })
   }
 
-  Horizon.of(@gateways.all().values().map(gateway => gateway.reported_to))
+  Horizon.of(@gateways.all().values())
 }
 
 // The expectations that haven't been removed, with their ids.

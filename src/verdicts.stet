@@ -4,24 +4,34 @@
 // `Case.verdict` adds how far the gateways have reported, and is worked out at each read. So no row
 // has to change when a deadline passes.
 import ./patterns { Event, Pattern, is_past_deadline, is_sought }
+import ./state { Gateway }
 
-// Every gateway has sent all that happened before `reported_to`. It's none if there's no such time.
+// Every gateway has sent all that happened before `reported_to`, or hadn't started by then. It's
+// none if there's no such time.
 pub data Horizon { reported_to: Moment? }
 
-// `marks` says how far each gateway has reported. With no gateways, nobody vouches for anything.
-pub fn Horizon.of(marks: [Moment?]) -> Horizon {
+// A start excuses its gateway, but only a report shows that a time has come. So the horizon stops
+// at the furthest report, or else starts alone could pass deadlines that are still in the future.
+pub fn Horizon.of(gateways: [Gateway]) -> Horizon {
   claim every time: Moment {
     result.has_passed(time)
-      == (not marks.is_empty() and every mark in marks { mark is some(reached) and reached > time })
+      == ((any gateway in gateways { has_reported_past(gateway, time) })
+        and every gateway in gateways { not may_owe(gateway, time) })
   }
 
-  var slowest: Moment? = none
-  for mark in marks {
-    reached = mark else return Horizon { reported_to: none }
-    slowest = min(slowest else reached, reached)
+  furthest = gateways.filter_map(gateway => gateway.reported_to).max()
+  var reached = furthest else return Horizon { reported_to: none }
+  for gateway in gateways {
+    reached = min(reached, owed_from(gateway) else return Horizon { reported_to: none })
   }
 
-  Horizon { reported_to: slowest }
+  Horizon { reported_to: reached }
+}
+
+// The earliest time of an event that the gateway has yet to send, or none if it could be any.
+fn owed_from(gateway: Gateway) -> Moment? {
+  start = gateway.starts_at else return gateway.reported_to
+  max(start, gateway.reported_to else start)
 }
 
 pub fn Horizon.has_passed(self, time: Moment) -> Bool {
@@ -71,28 +81,43 @@ pub fn Case.verdict(self, pattern: Pattern, horizon: Horizon) -> Verdict {
 
 // ## What's proved about a verdict
 
-fn verdict_on(pattern: Pattern, trigger: Event, events: [Event], marks: [Moment?]) -> Verdict {
-  judge(pattern, trigger, events).verdict(pattern, Horizon.of(marks))
+fn verdict_on(pattern: Pattern, trigger: Event, events: [Event], gateways: [Gateway]) -> Verdict {
+  judge(pattern, trigger, events).verdict(pattern, Horizon.of(gateways))
 }
 
-spec fn have_all_reported(pattern: Pattern, trigger: Event, marks: [Moment?]) -> Bool {
-  not marks.is_empty() and every mark in marks {
-    mark is some(reached) and is_past_deadline(pattern, trigger, reached)
-  }
+pub spec fn has_reported_past(gateway: Gateway, time: Moment) -> Bool {
+  gateway.reported_to is some(reached) and reached > time
 }
 
-// A call that's found decides its case at once. One that isn't decides it when every gateway has
-// reported past the deadline, and no sooner.
+// Whether an event of this time could still come from the gateway.
+pub spec fn may_owe(gateway: Gateway, time: Moment) -> Bool {
+  not has_reported_past(gateway, time) and if gateway.starts_at is some(start) { start <= time }
+}
+
+spec fn is_after_deadline(pattern: Pattern, trigger: Event, time: Moment?) -> Bool {
+  time is some(moment) and is_past_deadline(pattern, trigger, moment)
+}
+
+spec fn have_all_reported(pattern: Pattern, trigger: Event, gateways: [Gateway]) -> Bool {
+  (any gateway in gateways { is_after_deadline(pattern, trigger, gateway.reported_to) })
+    and every gateway in gateways {
+      is_after_deadline(pattern, trigger, gateway.reported_to)
+        or is_after_deadline(pattern, trigger, gateway.starts_at)
+    }
+}
+
+// A call that's found decides its case at once. One that isn't decides it when a gateway has
+// reported past the deadline, and each of the others has too or starts after it, and no sooner.
 pub proof fn verdicts_are_exact(
   pattern: Pattern,
   trigger: Event,
   events: [Event],
-  marks: [Moment?],
+  gateways: [Gateway],
 ) {
-  claim verdict_on(pattern, trigger, events, marks)
+  claim verdict_on(pattern, trigger, events, gateways)
     == if events.any(other => is_sought(pattern, trigger, other)) {
       if pattern is :never_after(_) { Verdict.broken } else { Verdict.kept }
-    } else if have_all_reported(pattern, trigger, marks) {
+    } else if have_all_reported(pattern, trigger, gateways) {
       if pattern is :never_after(_) { Verdict.kept } else { Verdict.broken }
     } else {
       Verdict.pending
@@ -100,20 +125,21 @@ pub proof fn verdicts_are_exact(
 }
 
 // A slow gateway never gets a merchant blamed. If each event that's yet to come is from a gateway
-// that hasn't reported past it, then a violation still stands once they've all arrived.
+// that had started by then, and hasn't reported past it, then a violation still stands once they've
+// all arrived.
 pub proof fn blame_is_never_premature(
   pattern: Pattern,
   trigger: Event,
   arrived: [Event],
   everything: [Event],
-  marks: [Moment?],
+  gateways: [Gateway],
 ) {
   require every event in arrived { everything.has(event) }
   require every event in everything {
-    arrived.has(event) or any mark in marks { not (mark is some(reached) and reached > event.at) }
+    arrived.has(event) or any gateway in gateways { may_owe(gateway, event.at) }
   }
 
-  claim if verdict_on(pattern, trigger, arrived, marks) == :broken {
-    verdict_on(pattern, trigger, everything, marks) == :broken
+  claim if verdict_on(pattern, trigger, arrived, gateways) == :broken {
+    verdict_on(pattern, trigger, everything, gateways) == :broken
   }
 }

@@ -3,7 +3,8 @@ import ./samples { ack_in_time, event, no_retry, second, verify_first }
 // The verdict on a trigger at second 100, given the times of the calls that its case looks for.
 fn verdict(pattern: Pattern, calls: [Moment], marks: [Moment?]) -> Verdict {
   trigger = event(pattern.trigger(), second(100))
-  verdict_on(pattern, trigger, calls.map(at => event(pattern.call(), at)), marks)
+  gateways = marks.map(reported_to => Gateway { reported_to })
+  verdict_on(pattern, trigger, calls.map(at => event(pattern.call(), at)), gateways)
 }
 
 test "verify before fulfilling" {
@@ -30,6 +31,37 @@ test "the slowest gateway decides when a call is missing" {
   expect verdict(ack_in_time, [], [second(900), none]) == :pending
   expect verdict(ack_in_time, [], [second(900), second(150), second(800)]) == :pending
   expect verdict(ack_in_time, [], [second(900), second(161), second(800)]) == :broken
+}
+
+test "a gateway is waited for just if the deadline is at or after its start" {
+  (pattern, deadline, decided) = each(
+    (verify_first, second(100), Verdict.broken),
+    (ack_in_time, second(160), Verdict.broken),
+    (no_retry, second(700), Verdict.kept),
+  )
+
+  (trigger, lagos) = (event(pattern.trigger(), second(100)), Gateway { reported_to: second(900) })
+  unstarted = Gateway { starts_at: deadline + 1us, reported_to: each(none, some(second(0))) }
+  started = Gateway { ..unstarted, starts_at: deadline }
+  expect verdict_on(pattern, trigger, [], [lagos, unstarted]) == decided
+  expect verdict_on(pattern, trigger, [], [lagos, started]) == :pending
+  expect verdict_on(
+    pattern,
+    trigger,
+    [],
+    [lagos, Gateway { ..started, reported_to: deadline + 1us }],
+  ) == decided
+}
+
+test "a start passes no deadline that no report has passed" {
+  kano = Gateway { starts_at: second(900) }
+  expect Horizon.of([kano]).reported_to is none
+  expect Horizon.of([kano, Gateway { starts_at: second(500) }]).reported_to is none
+  expect Horizon.of([
+    kano,
+    Gateway { starts_at: second(500), reported_to: second(200) },
+  ]).reported_to == second(200)
+  expect Horizon.of([Gateway { ..kano, reported_to: second(950) }]).reported_to == second(950)
 }
 
 test "another payment's or another merchant's call doesn't count" {
