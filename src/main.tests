@@ -1379,6 +1379,15 @@ test "the server agrees with the plain model" (steps: Steps, first_step: Tick, s
         } else {
           expect admin.delete("/gateways/{side.name}").status() == 204
           _ = plain.marks.swap_remove(side.name)
+          _ = plain.starts.swap_remove(side.name)
+        }
+        :add_with_start(side, tick) => {
+          if gateways.has(side.name) {
+            expect admin.delete("/gateways/{side.name}").status() == 204
+          }
+
+          gateways[side.name] =
+            add_gateway_from(admin, side.name, plain.add_with_start(side.name, tick))
         }
         :catch_up => {
           power_loss()
@@ -1420,6 +1429,21 @@ test "gateways that report at once, as an expectation is defined, lose no case" 
 
     wait(5s)
     expect split(admin) == (1, 2, 0)
+  })
+}
+
+test "of two starts that are sent at once for one name, the one that's accepted stays"
+    with scenarios {
+  with_server(() => {
+    admin = log_in("admin")
+    replies =
+      simulate(only: [], () => tasks.map_index(2, n => post_gateway(admin, "kano", "{second(n)}")))
+    expect replies.map(reply => reply.status()).sorted() == [201, 409]
+
+    power_loss()
+    start([])
+    accepted = replies.first_where(reply => reply.status() == 201) else panic("one was accepted")
+    expect admin.get("/gateways").json_at("gateways") == "[{accepted.body}]"
   })
 }
 

@@ -33,6 +33,7 @@ pub type Step =
   | report(Side, Batch, Tick?)
   | repeat_last_report
   | add_or_retire(Side)
+  | add_with_start(Side, Tick)  // It's retired first, if it's in service.
   | catch_up
   | declare_fix(Side, Tick)
   | remove_expectation(PatternNumber)
@@ -59,6 +60,7 @@ pub data Model {
   expectations: Map<Text, Pattern> = Map(),  // those in force, by id
   events: List<Event> = [],
   marks: Map<Text, Moment?> = Map(),         // by gateway
+  starts: Map<Text, Moment> = Map(),         // by gateway, for those that have one
   fixes: Map<(Text, Text), Moment> = Map(),  // by expectation and merchant
 }
 
@@ -70,12 +72,30 @@ data ModelCase { trigger: Event, verdict: Verdict, is_due: Bool, offenses: List<
 pub fn Model.has_merchant(self, name: Str) -> Bool { @events.any(it => it.merchant == name) }
 
 fn Model.have_all_passed(self, time: Moment) -> Bool {
-  @marks.size > 0 and @marks.all((_, mark) => mark is some(reached) and reached > time)
+  var has_any_passed = false
+  for gateway, mark in @marks {
+    if mark is some(reached) and reached > time {
+      has_any_passed = true
+    } else if time >= (@starts.get(gateway) else time) {
+      return false
+    }
+  }
+
+  has_any_passed
 }
 
-fn Model.slowest_mark(self) -> Moment? {
-  if @marks.any((_, mark) => mark is none) { return none }
-  @marks.filter_map((_, mark) => mark).min()
+// The time up to which deadlines have passed, which can only be at a mark or a start.
+fn Model.passed_up_to(self) -> Moment? {
+  times = @marks.filter_map((_, mark) => mark) + @starts.values()
+  times.filter(time => @have_all_passed(time - 1us)).max()
+}
+
+// Returns the start, which is in the range of the times that gateways report to.
+pub fn Model.add_with_start(edit self, gateway: Text, tick: Tick) -> Moment {
+  starts_at = second(tick + 2)
+  @marks[gateway] = none
+  @starts[gateway] = starts_at
+  starts_at
 }
 
 fn Model.times_of(self, trigger: Event, call: Str) -> List<Moment> {
@@ -197,7 +217,7 @@ pub fn Model.expect_summary(
   list: fn(Str) -> List<Violation>,
 ) {
   expect shown.period.value == period
-  expect shown.all_gateways_reported_to == @slowest_mark()
+  expect shown.all_gateways_reported_to == @passed_up_to()
   expect Map.of(shown.expectations, it => (it.expectation.id, it.expectation.pattern))
     == @expectations
   parts = shown.expectations.map(standing => standing.totals)
@@ -242,7 +262,7 @@ fn Model.expect_violations(self, pattern: Pattern, broken: [ModelCase], listed: 
     expect @events.has(trigger) and violation.payment == trigger.payment
     match violation.evidence {
       :missing_call(it) => {
-        expect it.all_gateways_reported_to == @slowest_mark()
+        expect it.all_gateways_reported_to == @passed_up_to()
         expect it.too_early == @too_early(pattern, trigger)
         expect it.too_late?.at == @times_of(trigger, it.call).filter(at => at > it.deadline).min()
         times.push(trigger.at)
@@ -312,7 +332,7 @@ pub fn Model.expect_ranking(
   expect pages.size == max(1, expected.size.ceil_div(limit))
   expect pages[..pages.size - 1].all(page => page.merchants.size == limit)
   for page in pages {
-    expect page.period.value == question.period and page.all_gateways_reported_to == @slowest_mark()
+    expect page.period.value == question.period and page.all_gateways_reported_to == @passed_up_to()
     expect page.is_catching_up == everyone.any(it => it.is_catching_up)
     expect (page.totals.kept, page.totals.broken, page.totals.pending)
       == (
@@ -419,12 +439,17 @@ fn expect_model_agrees(steps: Steps, late_step: Tick, spare: Size, seed: u64) {
       }
       :add_or_retire(side) => {
         last = none
+        _ = model.starts.swap_remove(side.name)
         if model.marks.swap_remove(side.name) is none {
           model.marks[side.name] = none
           state.gateways.insert(side.name, Gateway {})
         } else {
           state.gateways.remove(side.name)
         }
+      }
+      :add_with_start(side, tick) => {
+        last = none
+        state.gateways.put(side.name, Gateway { starts_at: model.add_with_start(side.name, tick) })
       }
       :catch_up => _ = catch_up(edit state)
       :declare_fix(side, tick) => for id in model.expectations.keys() {
@@ -485,10 +510,11 @@ test "summaries agree with a plain model on busy payments" (seed: u64, late_step
   var rng = random.new(seed), steps = List<Step>()
   for _ in 0..12 {
     (side, tick) = (Side.all[rng.below(2)], rng.below(8))
-    steps.push(match rng.below(8) {
+    steps.push(match rng.below(9) {
       0 => :catch_up
       1 => :declare_fix(side, tick)
       2 => :remove_expectation(rng.below(5))
+      3 => :add_with_start(side, tick)
       else => :report(side, busy_batch(edit rng), tick)
     })
   }
@@ -565,7 +591,8 @@ fn around_new_year() -> DaysWanted {
   DaysWanted { since: time.date(second(0) - 72h), until: time.date(second(0) + 72h) }
 }
 
-// Seven merchants make calls within seconds of three of Lagos's midnights.
+// Seven merchants make calls within seconds of three of Lagos's midnights. A second gateway may
+// start at about one of those.
 fn spread_out(edit rng: random.Rng) -> (Model, State) {
   var model = Model {}, state = State {}
   state.gateways.insert("lagos", Gateway {})
@@ -583,6 +610,13 @@ fn spread_out(edit rng: random.Rng) -> (Model, State) {
   _ = reports.accept(edit state, "lagos", Report { events, reported_to }, now)
   while catch_up(edit state) {}
   model.marks["lagos"] = reported_to
+  if rng.below(2) == 0 {
+    starts_at = second(rng.below(5)) - 1h - 24h * rng.below(2)
+    state.gateways.insert("kano", Gateway { starts_at })
+    model.marks["kano"] = none
+    model.starts["kano"] = starts_at
+  }
+
   model.events = events.map(it => Event {
     gateway: "lagos",
     id: it.id,
