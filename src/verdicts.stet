@@ -143,3 +143,36 @@ pub proof fn blame_is_never_premature(
     verdict_on(pattern, trigger, everything, gateways) == :broken
   }
 }
+
+// Adding a gateway blanks nothing from before its start, and blames nobody new either.
+pub proof fn a_start_leaves_earlier_cases_alone(
+  pattern: Pattern,
+  trigger: Event,
+  events: [Event],
+  gateways: List<Gateway>,
+  starts_at: Moment,
+) {
+  require gateways.size < Size.max_items()  // so that the list has room for one more
+
+  claim if is_past_deadline(pattern, trigger, starts_at) {
+    verdict_on(pattern, trigger, events, gateways + [Gateway { starts_at }])
+      == verdict_on(pattern, trigger, events, gateways)
+  }
+}
+
+// However far ahead the starts are, nobody is blamed for a call that they still have time to make.
+// `State.rules` keeps each report from being in the future.
+pub proof fn nobody_is_blamed_with_time_left(
+  pattern: Pattern,
+  trigger: Event,
+  events: [Event],
+  gateways: [Gateway],
+  now: Moment,
+) {
+  require every gateway in gateways { not has_reported_past(gateway, now) }
+
+  claim if pattern is not :never_after(_)
+      and verdict_on(pattern, trigger, events, gateways) == :broken {
+    is_past_deadline(pattern, trigger, now)
+  }
+}
