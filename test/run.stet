@@ -13,11 +13,14 @@ data Merchants is Json { merchants: List<Summary> }
 data Defined is Json { id: Text }
 data Violation is Json { payment: Text }
 data Violations is Json { violations: List<Violation>, next: Text? }
+data Gateway is Json { starts_at: Moment? }
+data Gateways is Json { gateways: List<Gateway> }
 data Holder is Json { name: Text }
 data Key is Json { holder: Holder }
 data Keys is Json { keys: List<Key>, next: Text? }
 
 const max_keys = 100  // for each holder
+const max_gateways = 1_000
 const mixed_payments = 30_000
 
 fn define(admin: web.Client, call: Str, trigger: Str) {
@@ -134,6 +137,23 @@ fn check_keys(admin: web.Client) {
   if cursor is not none { panic("the list of keys goes on") }
 }
 
+// These are all just after the deadlines of the largest report's cases.
+fn late_starts() -> List<Moment> {
+  List.filled_by(max_gateways - 1, n => new_year + 1us * (n + 1))
+}
+
+fn add_most_gateways(admin: web.Client) {
+  for n, starts_at in late_starts() {
+    body = json.object().put("name", n.zero_pad(64)).put("starts_at", starts_at).finish()
+    _ = admin.post("/gateways", :json(body))
+  }
+}
+
+fn check_starts(admin: web.Client) {
+  listed = admin.get_json<Gateways>("/gateways").gateways
+  if listed.filter_map(it => it.starts_at) != late_starts() { panic("a start is lost") }
+}
+
 fn main() {
   var server = start()
   (admin, gateway) = sign_in()
@@ -148,6 +168,7 @@ fn main() {
   reuse_one_reference(admin, gateway)
   send_largest_report(admin, gateway)
   issue_most_keys(admin)
+  add_most_gateways(admin)
 
   _ = exec.stop(server, :kill, 0s)
   server = start()
@@ -156,6 +177,7 @@ fn main() {
   if page.size != 100 or page.any(line => line.totals != all_broken) { panic("a case is lost") }
   if totals_of(admin, 499.zero_pad(64)) != all_broken { panic("the last case is lost") }
   check_keys(admin)
+  check_starts(admin)
 
   if exec.stop(server, :term, 30s) is not :exited(0) { panic("the server didn't stop cleanly") }
 }
