@@ -46,8 +46,10 @@ call opens a *case*, which looks for its `call` among the same payment's events,
 | `never_after` | never retry after success | a payment's first trigger | `quiet_seconds` later | broken, even after the deadline | kept |
 
 A call that's found decides its case at once. Otherwise the case is pending until every gateway has
-reported past the deadline. A tie goes to the merchant: a required call at the very instant of the
-trigger or the deadline is in time, and a forbidden one at the instant of the trigger isn't after it.
+reported past the deadline. Here and below, that leaves out a gateway that starts after the deadline,
+so long as some gateway has reported past it. A tie goes to the merchant: a required call at the very
+instant of the trigger or the deadline is in time, and a forbidden one at the instant of the trigger
+isn't after it.
 
 A missing call's example shows the first such call after the deadline, as `too_late`. Under `within`
 it also shows the latest one before the trigger, as `too_early`, which may mean that two gateways'
@@ -62,6 +64,31 @@ made since. Failing that, it has `held` once such a case is kept and every gatew
 its deadline, and until then it's `unproven`. So `held` speaks for the time up to the summary's
 `all_gateways_reported_to`.
 
+## Adding a gateway ahead of its launch
+
+A new gateway holds back every case that rests on a missing call, until it reports. To keep the
+figures meanwhile, give it a `starts_at`, the time from which it carries calls:
+
+```sh
+launch=$(date -u -d '7 days' +%FT%TZ)  # GNU date
+
+api $admin POST /gateways "{\"name\": \"kano\", \"starts_at\": \"$launch\"}"
+kano=$(api $admin POST /gateways/kano/keys '{}' | field key)
+api $buka GET /merchants/buka  # as it was
+```
+
+The other gateways' reports go on deciding the cases whose deadlines are before that start. A case
+whose deadline is at or after it waits for the new gateway too, so if the launch slips,
+`all_gateways_reported_to` stops at the start. A start can't be edited. To correct one, retire the
+gateway, add it again and issue it new keys.
+
+A start may be in the past, or up to 366 days ahead. One that's malformed, further ahead, or not after
+the start of 1970 gets 400. The reply and `GET /gateways` show it in UTC, or null if there's none, and
+the gateway's `reported_to` is null until it sends one.
+
+**On data from before there were starts,** the stored gateways have none. Take a backup before you add
+one with a start, since the earlier build can't open the data afterwards.
+
 ## Routes
 
 Send a session's token or an API key as `Authorization: Bearer …`. Times are RFC 3339. Lists that
@@ -73,7 +100,7 @@ own gives the first page.
 | Anyone | `POST /login`, `GET /healthz` | `name`, `password` |
 | Admin | `GET`, `POST /engineers`, `DELETE /engineers/:id` | `name`, `password` |
 | Engineer | `PUT /password`, `POST /logout` | `old_password`, `password` |
-| Engineer | `GET`, `POST /gateways`, `DELETE /gateways/:name` | `name` |
+| Engineer | `GET`, `POST /gateways`, `DELETE /gateways/:name` | `name`, and `starts_at` if you like |
 | Engineer | `GET`, `POST /gateways/:name/keys`, `DELETE …/keys/:id`, and the same under `/merchants/:name` | `label` if you like, and your `password` from ten minutes after logging in |
 | Engineer | `GET /keys`: every key that works | |
 | Engineer | `GET`, `POST /expectations`, `DELETE /expectations/:id` | `title`, `pattern` |
@@ -161,9 +188,15 @@ runs out of memory or time.
 
 **Proved:**
 - Given a payment's events, a case's verdict is exactly the one in the table above. A missing call is
-  a violation only once every gateway in service has reported past the deadline, and no event that a
-  gateway still owes could then clear it. No deadline counts as passed while a late call of that
-  merchant's is still being applied to that expectation.
+  a violation only once a gateway in service has reported past the deadline, and each of the others has
+  too or starts after it. No event that a gateway still owes, from its start on, could then clear it.
+  No deadline counts as passed while a late call of that merchant's is still being applied to that
+  expectation.
+- Adding a gateway with a start changes no verdict whose deadline is before that start. Whatever the
+  starts, a call isn't counted as missing while there's still time to make it, unless the server's
+  clock has gone back.
+- The check of a start passes just those after the start of 1970, and at most 366 days ahead. That the
+  route makes that check, and stores and shows the start that it was sent, is only tested.
 - A well-formed report is refused only for a gateway that isn't in service, a time that can't be
   right or a reused id. Otherwise each of its events is stored as it was sent, no other is, and only
   that gateway's progress moves. That the route passes on the key's own gateway is only tested.
@@ -175,9 +208,10 @@ runs out of memory or time.
 - Of any two merchants in a ranking, just one goes first, and the order never goes round in a circle.
   That it's the order described above is only tested.
 - No route or job changes or removes an event, takes a gateway's progress back or into the future,
-  changes a pattern, adds an expectation that doesn't begin by catching up, or saves a case or a fix
-  for an expectation that isn't in force. Nor does one remove a merchant that's been recorded for the
-  list of keys. That issuing a key records its merchant is only tested.
+  changes a pattern or the start of a gateway in service, adds an expectation that doesn't begin by
+  catching up, or saves a case or a fix for an expectation that isn't in force. Nor does one remove a
+  merchant that's been recorded for the list of keys. That issuing a key records its merchant is only
+  tested.
 
 **Proved of the code that the routes run, but with its tables in memory.** The server keeps them on
 disk, where the prover can't follow an index. That the store finds the same rows there is only tested.
@@ -206,9 +240,11 @@ disk, where the prover can't follow an index. That the store finds the same rows
 **Only tested:**
 - The replies as a whole: receipts, totals, fixes, and the list of violations with its order and
   pages. They're compared with a plain model, in memory and through the server, on events that are
-  late or repeated, and expectations that come and go. A script checks 30,000 payments on a real disk.
+  late or repeated, gateways with and without starts, and expectations that come and go. A script
+  checks 30,000 payments on a real disk.
 - The same for periods, days and the ranking, with its pages, and that a fix is the same for any
   period. A script checks 1,000 merchants on a real disk, and one in slow/ times a million cases.
+- That a gateway's start outlasts a restart. A script checks 1,000 gateways on a real disk.
 - That only engineers see the ranking.
 - That merchants are kept apart: who may call each route, and that a merchant's replies, with their
   counts, cursors and refusals, are the same with or without another's events. The exceptions are how
