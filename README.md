@@ -193,8 +193,8 @@ runs out of memory or time.
   No deadline counts as passed while a late call of that merchant's is still being applied to that
   expectation.
 - Adding a gateway with a start changes no verdict whose deadline is before that start. Whatever the
-  starts, a call isn't counted as missing while there's still time to make it, unless the server's
-  clock has gone back.
+  starts, no merchant is blamed for a missing call while there's still time to make it, unless the
+  server's clock has gone back.
 - The check of a start passes just those after the start of 1970, and at most 366 days ahead. That the
   route makes that check, and stores and shows the start that it was sent, is only tested.
 - A well-formed report is refused only for a gateway that isn't in service, a time that can't be
