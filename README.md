@@ -183,51 +183,59 @@ so does any copy that they kept, so replace them:
 
 ## What's proved, and what's tested
 
-The proofs take the store's word for what its tables do, and say nothing of a call that panics, or
-runs out of memory or time.
+The proofs are about the functions that judge, count and save. They trust the store, and say nothing of
+a request that panics, or runs out of memory, disk or time. The code around those functions is only
+tested: reading a request, passing on the right gateway, start, period or fix time, and building the reply.
 
 **Proved:**
-- Given a payment's events, a case's verdict is exactly the one in the table above. A missing call is
-  a violation only once a gateway in service has reported past the deadline, and each of the others has
-  too or starts after it. No event that a gateway still owes, from its start on, could then clear it.
-  No deadline counts as passed while a late call of that merchant's is still being applied to that
-  expectation.
-- Adding a gateway with a start changes no verdict whose deadline is before that start. Whatever the
-  starts, no merchant is blamed for a missing call while there's still time to make it, unless the
-  server's clock has gone back.
-- The check of a start passes just those after the start of 1970, and at most 366 days ahead. That the
-  route makes that check, and stores and shows the start that it was sent, is only tested.
-- A well-formed report is refused only for a gateway that isn't in service, a time that can't be
-  right or a reused id. Otherwise each of its events is stored as it was sent, no other is, and only
-  that gateway's progress moves. That the route passes on the key's own gateway is only tested.
-- Each example shows its violation by itself, with stored events of one payment.
-- The cases that bear on a fix are just those triggered since it, or with a forbidden call since.
-- A case is in a period just when its trigger is. Cutting a period in two puts each of its cases in
-  exactly one part, with the verdict that it has for all time, and the days fill their period with no
-  gap or overlap. Reading the bounds, and passing them on to those functions, are only tested.
-- Of any two merchants in a ranking, just one goes first, and the order never goes round in a circle.
-  That it's the order described above is only tested.
-- No route or job changes or removes an event, takes a gateway's progress back or into the future,
-  changes a pattern or the start of a gateway in service, adds an expectation that doesn't begin by
-  catching up, or saves a case or a fix for an expectation that isn't in force. Nor does one remove a
-  merchant that's been recorded for the list of keys. That issuing a key records its merchant is only
-  tested.
+- Given a payment's events, a case gets exactly the verdict in the table above.
+- A missing call is a violation only once some gateway in service has reported past the deadline, and
+  each of the others has too or starts after it. Waiting longer couldn't clear it, if the gateways' word
+  is good. An event from a retired gateway could, and so could one from before its gateway's start or
+  `reported_to`.
+- No merchant is blamed for a missing call while there's still time to make it, unless the server's
+  clock has gone back.
+- While a merchant's late call is still being applied to an expectation, none of that merchant's
+  deadlines under it counts as passed.
+- Adding a gateway with a start changes no verdict whose deadline is before that start.
+- A start passes its check just when it's after 1970 began, and at most 366 days ahead.
+- A well-formed report is refused only for a gateway that isn't in service, a time that can't be right
+  or a reused id. Otherwise just its events are stored, as they were sent, and only its gateway's
+  progress moves.
+- Each example is made of stored events of one of that merchant's payments. It shows the forbidden call,
+  or a deadline that has passed. Which violations are listed, or picked as the example, is only tested.
+- A fix is judged on just the cases that were triggered since it, or have a forbidden call since.
+- For totals, a case is in a period just when its trigger is. Cutting a period in two puts each case in
+  exactly one part, with the same verdict. The days fill their period with no gap or overlap. This leaves
+  out broken `never_after` cases that were saved before there were periods. Bringing those up to date is
+  only tested.
+- The ranking's order is consistent: of any two merchants just one goes first, and it never goes round
+  in a circle. That the worst come first is only tested.
+- No route or background job:
+  - changes or removes an event
+  - moves a gateway's progress into the future
+  - takes a gateway's progress back, or changes its start, while it's in service
+  - changes an expectation's pattern, or adds one that doesn't begin by catching up
+  - saves a case or a fix for an expectation that has been removed, or never existed
+  - forgets a merchant that's been recorded for the list of keys. That issuing a key records its
+    merchant is only tested.
 
-**Proved of the code that the routes run, but with its tables in memory.** The server keeps them on
-disk, where the prover can't follow an index. That the store finds the same rows there is only tested.
-- The one or two events that are looked up for a case give the verdict that all the stored events
-  would, and an example leaves out none that would clear the merchant. Under `within`, if any call
-  came too early, it shows the latest. Which one that is among several at one instant is only tested.
-- Following a report through an expectation gives each trigger its case, and loses none. Under
-  `never_after` a payment has one, for its first trigger. After that, and after each step of
-  background work, every case agrees with the stored events, apart from a late call that's still being
-  applied. That every expectation in force is taken through those steps, that catching up reaches
-  every earlier event, and that the work ends, are only tested. So is bringing a `never_after`
-  expectation's cases up to date, if they were saved before there were periods.
-- Each total is the store's count of a range that holds just that merchant's cases with that verdict,
-  in the period. So each case is under exactly one. That the store counts a range correctly is only tested.
-- A fix is `relapsed` just when a stored case since it is broken. It's `held` just when none is, one
-  is kept and past its deadline, and nothing is catching up.
+**Proved for tables in memory.** The server runs the same code on tables on disk. That it finds the same
+rows there is only tested.
+- A case is judged on the one or two events that are looked up for it, and gets the verdict that all the
+  stored events would give.
+- An example leaves out no event that would clear the merchant. Under `within`, if any call came too
+  early, it shows the latest. Which of several at one instant is only tested.
+- Applying a report to an expectation gives each trigger its case, and loses none. Under `never_after` a
+  payment has one case, for its first trigger.
+- After each report or step of background work, an expectation's cases agree with the stored events,
+  apart from a late call that's still being applied. It's only tested that every expectation gets every
+  report, that a new one reaches every earlier event, and that the background work ends.
+- Under one expectation, kept, broken and pending each count just that merchant's cases with that verdict
+  in the period, so each case is in exactly one. The store's counting, and the sums over expectations
+  or merchants, are only tested.
+- A fix is `relapsed` just when a stored case since it is broken. It's `held` just when none is, one is
+  kept and past its deadline, and nothing is catching up.
 
 **Checked at run time.** If one of these fails, the request gets 500 and saves nothing.
 - On each read of a merchant's totals for all time, kept, broken and pending add up to its stored
