@@ -92,6 +92,43 @@ test "an engineer can replace the password that the admin chose" with scenarios 
   })
 }
 
+fn restart_with_admin(name: Str) {
+  kill()
+  start(["ADMIN_NAME={name}", "ADMIN_PASSWORD={name} password"])
+}
+
+fn id_of(admin: TestClient, name: Str) -> Text {
+  listed = admin.get("/engineers")
+  position = column(listed, "engineers", "name").find(name) else panic("they're an engineer")
+  listed.text_at("engineers.{position}.id")
+}
+
+fn is_shut_out(session: TestClient, name: Str) -> Bool {
+  session.get("/gateways").status() == 401
+    and anonymous().post("/login", "name={name}&password={name}+password", :form).status() == 401
+}
+
+test "an admin who has left is removed by their replacement, for good" with scenarios {
+  with_server(() => {
+    admin = log_in("admin")
+    _ = add_engineer(admin, "ada")
+    (buka, _) = issue(admin, "/merchants/buka", "A")
+    restart_with_admin("bola")
+    bola = log_in("bola")
+    (leaver, replacement) = (id_of(bola, "admin"), id_of(bola, "bola"))
+    expect admin.delete("/engineers/{replacement}").status() == 403
+    expect bola.delete("/engineers/{replacement}").status() == 403
+    expect log_in("ada").delete("/engineers/{leaver}").status() == 403
+
+    expect bola.delete("/engineers/{leaver}").status() == 204
+    expect is_shut_out(admin, "admin")
+    restart_with_admin("admin")
+    expect is_shut_out(admin, "admin")
+    expect labels(bola, "creator_removed=true") == "A"
+    expect buka.get("/merchants/buka").text_at("error") == "no_events"
+  })
+}
+
 // ## Gateways
 
 test "only an engineer adds a gateway, and it survives a crash" with scenarios {
