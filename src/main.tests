@@ -7,7 +7,7 @@ import server/access_test { Customer }
 import server/request_search
 import server/scenarios {
   Reply, TestClient, anonymous, as_user, becomes_true, count_writes_containing, kill, main_host,
-  move_clock, power_loss, served_routes, set_disk_fault, start, wait,
+  move_clock, power_loss, run_command, served_routes, set_disk_fault, start, wait,
 }
 import server/two_worlds
 import ./days { Days }
@@ -126,6 +126,89 @@ test "an admin who has left is removed by their replacement, for good" with scen
     expect is_shut_out(admin, "admin")
     expect labels(bola, "creator_removed=true") == "A"
     expect buka.get("/merchants/buka").text_at("error") == "no_events"
+  })
+}
+
+// Stands for the builds that gave every admin the role 1.
+fn earlier_build(_program: Str) -> u8 {
+  with saved_state.Store = saved_state_disk.open(database, saved_state.Options {}) {
+    members.add_admin_from_env("ADMIN_NAME", "ADMIN_PASSWORD", database, 1)
+    database.close()
+  } catch _ {
+    return 1
+  }
+
+  0
+}
+
+fn with_earlier_admins(names: [Str], scene: fn()) {
+  scenarios.run(main, autostart: false, other_programs: earlier_build, scene: () => {
+    for name in names {
+      variables = "DATA=data ADMIN_NAME={name} ADMIN_PASSWORD='{name} password'"
+      expect run_command(variables, program: "earlier").exit_code == 0
+    }
+
+    start([])
+    scene()
+  })
+}
+
+// `seniority` is 0 for an engineer who isn't an admin, and is higher for each admin who's added.
+data Colleague { name: Text, id: Text, session: TestClient, seniority: Int }
+
+fn colleague(admin: TestClient, name: Text, seniority: Int) -> Colleague {
+  Colleague { name, id: id_of(admin, name), session: log_in(name), seniority }
+}
+
+test "an admin removes just the engineers and the earlier admins, whatever came between" (seed: u64)
+    with scenarios {
+  set_time_limit(5m)
+  with_earlier_admins(["first", "second"], () => {
+    var rng = random.new(seed), latest = colleague(log_in("first"), "first", 1)
+    var everyone: List<Colleague> = [latest, colleague(latest.session, "second", 1)]
+    var removed_admins = List<Text>()
+    for step in 2..16 {
+      name = "name{rng.below(100)}-{step}"
+      match rng.below(7) {
+        0 | 1 => {
+          move_clock(-1h * rng.below(2))
+          restart_with_admin(name)
+          latest = colleague(log_in(name), name, step)
+          everyone.push(latest)
+        }
+        2 => {
+          _ = add_engineer(latest.session, name)
+          everyone.push(colleague(latest.session, name, 0))
+        }
+        3 => {
+          // A name that has been used promotes nobody, and brings no admin back.
+          used = removed_admins + everyone.map(it => it.name)
+          restart_with_admin(used[rng.below(used.size)])
+        }
+        else => {
+          (remover, position) = (everyone[rng.below(everyone.size)], rng.below(everyone.size))
+          target = everyone[position]
+          is_allowed = remover.seniority > target.seniority
+          expect remover.session.delete("/engineers/{target.id}").status()
+            == if is_allowed { 204 } else { 403 }
+          if is_allowed {
+            expect is_shut_out(target.session, target.name)
+            if target.seniority > 0 { removed_admins.push(target.name) }
+            _ = everyone.remove(position)
+          }
+        }
+      }
+
+      expect column(latest.session.get("/engineers"), "engineers", "name").sorted()
+        == everyone.map(it => it.name).sorted()
+    }
+
+    // Whoever runs the server can still shut them all out.
+    restart_with_admin("owner")
+    owner = log_in("owner")
+    for it in everyone {
+      expect owner.delete("/engineers/{it.id}").status() == 204 and is_shut_out(it.session, it.name)
+    }
   })
 }
 
