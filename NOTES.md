@@ -23,6 +23,7 @@ None.
 13. Adding a gateway with a start doesn't turn a decided case back to pending, if its deadline is before
     that start.
 14. A gateway's start never changes while it's in service, even across a restart.
+15. Whoever runs the server can shut out any engineer, even an admin. No admin can remove a later one.
 
 ## Other rules that a user would notice
 - An event that arrives after its own gateway has reported past its time is accepted, and its payment

@@ -11,7 +11,7 @@ any period or day by day, and engineers can rank the merchants who break an expe
     ADMIN_NAME=admin ADMIN_PASSWORD='a long password' tmp/main
 
 It listens on `HOST` and `PORT` (127.0.0.1:8080), and keeps its data in the folder `DATA` (data/).
-The two `ADMIN_` settings add the first engineer, who can add others. Then, in another shell:
+The two `ADMIN_` settings add an admin, who can add other engineers. Then, in another shell:
 
 ```sh
 api() { curl -s -X "$2" "127.0.0.1:8080$3" -H "Authorization: Bearer $1" ${4:+--json "$4"}; echo; }
@@ -173,6 +173,12 @@ shows it.
 so does any copy that they kept, so replace them:
 1. An admin finds their id in `GET /engineers`, and removes them with `DELETE /engineers/:id`. Do this
    first, so that they can't issue any more.
+   - If the leaver is an admin, restart the server with a new `ADMIN_NAME` and `ADMIN_PASSWORD`, and
+     remove them as that admin. The name has to be one that no engineer has and no admin has had, or
+     nobody is added. Do the same if an admin's password is stolen.
+   - An admin can remove every earlier admin. Removing yourself or a later admin gets 403, so a stolen
+     password can't remove its replacement. Admins who were stored before this rule can't remove each
+     other, but any new one can remove them all.
 2. List their keys with `GET /keys?creator=ID`, following `next`. If the id is lost,
    `?creator_removed=true` has those of everyone who has left.
 3. For each, issue its `holder` a new key, as with `POST /gateways/:name/keys`, and hand it over.
@@ -254,6 +260,7 @@ rows there is only tested.
   period. A script checks 1,000 merchants on a real disk, and one in slow/ times a million cases.
 - That a gateway's start outlasts a restart. A script checks 1,000 gateways on a real disk.
 - That only engineers see the ranking.
+- That an admin can remove just the other engineers and the earlier admins, and that they stay shut out.
 - That merchants are kept apart: who may call each route, and that a merchant's replies, with their
   counts, cursors and refusals, are the same with or without another's events. The exceptions are how
   long a reply takes, and how long `is_catching_up` lasts (NOTES.md).

@@ -6,7 +6,15 @@ import server/members
 import server/verbs { Verbs }
 import ./state { database }
 
+// The lowest role that an admin can have.
 pub const admin_role = 1
+
+// Adds the admin whom the settings name, unless that name has been used. An admin can only remove
+// those of a lower role, so each new one is given a higher role than anyone has.
+pub fn add_admin_from_env() {
+  highest = database.members().list().items.map(member => member.role).max() else 0
+  members.add_admin_from_env("ADMIN_NAME", "ADMIN_PASSWORD", database, max(highest + 1, admin_role))
+}
 
 pub fn add_routes(edit router: http.Router<Text>) {
   router.write("POST /logout", log_out)
