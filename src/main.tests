@@ -1177,6 +1177,100 @@ test "a call from before its gateway's start still clears the merchant" with sce
   })
 }
 
+// ## A gateway that launches early
+
+fn shown_gateway(admin: TestClient, name: Str, field: Str) -> Text {
+  listed = admin.get("/gateways")
+  position = column(listed, "gateways", "name").find(name) else panic("it's in service")
+  listed.json_at("gateways.{position}.{field}")
+}
+
+fn started_early_at(admin: TestClient, name: Str) -> Moment? {
+  json.decode<Moment?>(shown_gateway(admin, name, "started_early_at"))
+}
+
+// Kano is due in a week, but sends a webhook of 09:00 and then its ack. The scene is given the
+// admin, and the id of the expectation.
+fn with_early_launch(scene: fn(TestClient, Text)) {
+  with_server(() => {
+    admin = log_in("admin")
+    (lagos, id) = (add_gateway(admin, "lagos"), define(admin, ack_in_time))
+    webhooks: NewEvents = [
+      call_at("p0", "webhook", "08:00:00"),
+      call_at("p2", "webhook", "11:00:00"),
+    ]
+    _ = report(lagos, webhooks, on_the_day("13:00:00"))
+    (launch, nine) = (Clock.now() + 7 * 24h, on_the_day("09:00:00"))
+    kano = add_gateway_from(admin, "kano", launch)
+    wait(5s)
+    expect totals_under(admin, id) == (2, 0, 2, 0)
+
+    _ = report(kano, [call_at("p1", "webhook", "09:00:00")])
+    for restarts in [false, true] {
+      if restarts {
+        power_loss()
+        start([])
+      }
+
+      expect totals_under(admin, id) == (3, 0, 1, 2)
+      expect standing(admin, "buka", id).example?.payment == "p0"
+      expect summary(admin).all_gateways_reported_to == nine
+      expect started_early_at(admin, "kano") == nine and started_early_at(admin, "lagos") is none
+      expect shown_gateway(admin, "kano", "starts_at") == json.encode(launch)
+    }
+
+    _ = report(kano, [call_at("p1", "ack", "09:00:05")], on_the_day("12:00:00"))
+    expect totals_under(admin, id) == (3, 1, 2, 0) and started_early_at(admin, "kano") == nine
+    scene(admin, id)
+  })
+}
+
+test "a gateway that launches early is waited for from its earliest new event" with scenarios {
+  with_early_launch((admin, id) => {
+    launch = Clock.now() + 7 * 24h
+    jos = add_gateway_from(admin, "jos", launch)
+    _ = report(jos, [], on_the_day("07:00:00"))
+    refused = call_at("p0", "verify", "07:30:00")
+    expect report(jos, [refused, NewEvent { ..refused, payment: "p2" }]).status() == 409
+    expect report(jos, [refused], Clock.now() + 1h).status() == 400
+    expect totals_under(admin, id) == (3, 1, 2, 0) and started_early_at(admin, "jos") is none
+
+    (later, at_deadline) =
+      (call_at("p0", "verify", "10:00:00"), call_at("p0", "verify", "08:01:00"))
+    _ = report(jos, [later])
+    expect totals_under(admin, id) == (3, 1, 1, 1)
+    _ = report(jos, [at_deadline])
+    expect totals_under(admin, id) == (3, 1, 0, 2)
+    expect started_early_at(admin, "jos") == at_deadline.at
+
+    expect admin.delete("/gateways/jos").status() == 204
+    again = add_gateway_from(admin, "jos", launch)
+    expect report(again, [later, at_deadline]).int_at("duplicates") == 2
+    expect totals_under(admin, id) == (3, 1, 2, 0) and started_early_at(admin, "jos") is none
+  })
+}
+
+test "a fix hasn't held while a gateway that launched early is behind" with scenarios {
+  with_server(() => {
+    admin = log_in("admin")
+    id = define(admin, :never_after(NeverAfter {
+      call: "charge",
+      trigger: "success",
+      quiet_seconds: 60,
+    }))
+
+    _ = report(add_gateway(admin, "lagos"), [], on_the_day("13:00:00"))
+    kano = add_gateway_from(admin, "kano", Clock.now() + 7 * 24h)
+    _ = report(kano, [call_at("p1", "success", "09:00:00")], on_the_day("09:00:01"))
+    wait(5s)
+    expect totals_under(admin, id) == (1, 0, 0, 1)
+    expect declare_fix(admin, id, on_the_day("08:00:00")).text_at("status") == "unproven"
+
+    _ = report(kano, [], on_the_day("09:01:01"))
+    expect totals_under(admin, id) == (1, 1, 0, 0) and fix_status(admin) == "held"
+  })
+}
+
 // ## The list of keys
 
 // Issues a key with this label, and returns a client who has it, and its id.
