@@ -60,7 +60,7 @@ pub data Model {
   expectations: Map<Text, Pattern> = Map(),  // those in force, by id
   events: List<Event> = [],
   marks: Map<Text, Moment?> = Map(),         // by gateway
-  starts: Map<Text, Moment> = Map(),         // by gateway, for those that have one
+  starts: Map<Text, Moment> = Map(),         // by gateway, if it has one, however early
   fixes: Map<(Text, Text), Moment> = Map(),  // by expectation and merchant
 }
 
@@ -180,6 +180,7 @@ pub fn Model.report(edit self, gateway: Name, batch: Batch, tick: Tick?) -> (Rep
     sent.push(event)
     @events.push(event)
     if reached is some(mark) and at < mark { receipt.late += 1 }
+    if @starts.get(gateway) is some(start) and at < start { @starts[gateway] = at }
     if drawn.is_repeated {
       own = @events.filter(it => it.gateway == gateway)
       sent.push(own[drawn.at % own.size])

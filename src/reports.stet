@@ -12,6 +12,7 @@ import ./names { Name, Reference }
 import ./patterns { Event }
 import ./state { database, EventKey, EventRow, Events, Gateway, is_stored, Merchant, State }
 import ./timeline
+import ./verdicts { has_reported_past, may_owe }
 
 const max_events = 500
 
@@ -86,6 +87,14 @@ pub fn accept(
       if (old state).events.row(key) is none and state.events.row(key) is some(row) {
         state.merchants.row(row.merchant) is not none
       }
+    }
+  }
+
+  // Whatever its start, a gateway is waited for from the time of each event that it adds.
+  claim if succeeds {
+    every new in report.events {
+      (old state).events.row((name, new.id)) is not none
+        or (state.gateways.row(name) is some(reporter) and is_awaited_from(reporter, new.at))
     }
   }
 
@@ -208,6 +217,12 @@ pub spec fn are_the_additions<In: timeline.Place>(
     and every key: EventKey {
       if before.row(key) is none and events.row(key) is some(row) { added.has(row.with_key(key)) }
     }
+}
+
+spec fn is_awaited_from(gateway: Gateway, since: Moment) -> Bool {
+  every time: Moment {
+    time < since or may_owe(gateway, time) or has_reported_past(gateway, time)
+  }
 }
 
 spec fn NewEvent.is_told_by(self, row: EventRow) -> Bool {
