@@ -5,8 +5,8 @@ None.
 
 ## Rules that must always hold
 1. My kept, broken and pending cases add up exactly to the cases that I triggered.
-2. I'm not blamed for a missing call until every gateway has reported past its deadline, apart from
-   those that start after it. At least one has to have, so I'm never blamed while I still have time.
+2. I'm never blamed for a missing call while a gateway that had started by my deadline, even early,
+   hasn't reported past it. At least one has to have, so I'm never blamed while I still have time.
 3. Every example that I'm shown is enough to demonstrate its violation, and has only stored events of
    that one payment.
 4. My totals depend on what happened, and not on the order in which it was reported, or how often.
@@ -22,7 +22,8 @@ None.
 12. No merchant or gateway can see the ranking, and no other merchant can see my days.
 13. Adding a gateway with a start doesn't turn a decided case back to pending, if its deadline is before
     that start.
-14. A gateway's start never changes while it's in service, even across a restart.
+14. A gateway's `starts_at` never changes while it's in service, even across a restart, and its
+    `started_early_at` only gets earlier.
 15. Whoever runs the server can shut out any engineer, even an admin. No admin can remove a later one.
 
 ## Other rules that a user would notice
@@ -36,8 +37,11 @@ None.
   furthest `reported_to` of the gateways in service. If none of them has sent one, or there are none,
   it's null and nothing counts as missing, whatever their starts.
 - A gateway may report before its start. Its events count like any others, even those from before the
-  start, and are `late` only by its own `reported_to`. A `reported_to` that's before its start holds
-  back no case.
+  start, and are `late` only by its own `reported_to`. A `reported_to` alone doesn't make it start
+  early, and nor does an event at the very instant of its start. A gateway with no `starts_at` never
+  has a `started_early_at`.
+- An early start holds back every merchant's cases, whoever's event it was. So a merchant may see that
+  event's time as `all_gateways_reported_to`, but not whose it was, or anything else about it.
 - "Never" is kept once every gateway has reported past a quiet period that the expectation sets. A
   forbidden call after that still breaks it.
 - A fix has held after one kept case since it whose deadline every gateway has passed, and no broken

@@ -86,8 +86,16 @@ A start may be in the past, or up to 366 days ahead. One that's malformed, furth
 the start of 1970 gets 400. The reply and `GET /gateways` show it in UTC, or null if there's none, and
 the gateway's `reported_to` is null until it sends one.
 
+**If it launches early,** and sends an event from before its `starts_at`, it's treated as having started
+at the earliest such event. So cases that are due from then on wait for it, even if they'd been decided.
+`GET /gateways` shows that time as `started_early_at`, or null if there's none, and `starts_at` stays as
+it was. Repeats and refused reports don't count. Nor do events that were stored before the gateway was
+last added, or before the service had `started_early_at`. If a gateway has launched early and only sent
+those, retire it and add it again with its real start.
+
 **On data from before there were starts,** the stored gateways have none. Take a backup before you add
-one with a start, since the earlier build can't open the data afterwards.
+one with a start, since the earlier build can't open the data afterwards. A build from before
+`started_early_at` can't open it once a gateway has started early.
 
 ## Routes
 
@@ -196,7 +204,7 @@ tested: reading a request, passing on the right gateway, start, period or fix ti
 **Proved:**
 - Given a payment's events, a case gets exactly the verdict in the table above.
 - A missing call is a violation only once some gateway in service has reported past the deadline, and
-  each of the others has too or starts after it. Waiting longer couldn't clear it, if the gateways' word
+  each of the others has too or starts after it, counting an early start. Waiting longer couldn't clear it, if the gateways' word
   is good. An event from a retired gateway could, and so could one from before its gateway's start or
   `reported_to`.
 - No merchant is blamed for a missing call while there's still time to make it, unless the server's
@@ -207,7 +215,9 @@ tested: reading a request, passing on the right gateway, start, period or fix ti
 - A start passes its check just when it's after 1970 began, and at most 366 days ahead.
 - A well-formed report is refused only for a gateway that isn't in service, a time that can't be right
   or a reused id. Otherwise just its events are stored, as they were sent, and only its gateway's
-  progress moves.
+  progress and early start move.
+- After a report, its gateway is waited for from the time of each event that it added. An early start
+  only moves to such an event, and only if that's before `starts_at`.
 - Each example is made of stored events of one of that merchant's payments. It shows the forbidden call,
   or a deadline that has passed. Which violations are listed, or picked as the example, is only tested.
 - A fix is judged on just the cases that were triggered since it, or have a forbidden call since.
@@ -220,7 +230,8 @@ tested: reading a request, passing on the right gateway, start, period or fix ti
 - No route or background job:
   - changes or removes an event
   - moves a gateway's progress into the future
-  - takes a gateway's progress back, or changes its start, while it's in service
+  - takes a gateway's progress back, changes its `starts_at`, or makes its early start later or clears
+    it, while it's in service
   - changes an expectation's pattern, or adds one that doesn't begin by catching up
   - saves a case or a fix for an expectation that has been removed, or never existed
   - forgets a merchant that's been recorded for the list of keys. That issuing a key records its
@@ -254,16 +265,17 @@ rows there is only tested.
 **Only tested:**
 - The replies as a whole: receipts, totals, fixes, and the list of violations with its order and
   pages. They're compared with a plain model, in memory and through the server, on events that are
-  late or repeated, gateways with and without starts, and expectations that come and go. A script
+  late or repeated, gateways with and without starts or that start early, and expectations that come and go. A script
   checks 30,000 payments on a real disk.
 - The same for periods, days and the ranking, with its pages, and that a fix is the same for any
   period. A script checks 1,000 merchants on a real disk, and one in slow/ times a million cases.
-- That a gateway's start outlasts a restart. A script checks 1,000 gateways on a real disk.
+- That a gateway's start, early or not, outlasts a restart. A script checks 1,000 gateways' `starts_at`
+  on a real disk.
 - That only engineers see the ranking.
 - That an admin can remove just the other engineers and the earlier admins, and that they stay shut out.
 - That merchants are kept apart: who may call each route, and that a merchant's replies, with their
   counts, cursors and refusals, are the same with or without another's events. The exceptions are how
-  long a reply takes, and how long `is_catching_up` lasts (NOTES.md).
+  long a reply takes, how long `is_catching_up` lasts, and a gateway's early start (NOTES.md).
 - That the list of keys has each working key once, in order and under its issuer, and that only
   engineers see it. It's compared with a plain list as keys, gateways and engineers come and go.
 - That a reply's figures are final unless it says `is_catching_up`.

@@ -19,11 +19,12 @@ pub fn add_routes(edit router: http.Router<Text>) {
 
 data NewGateway is Json { name: Name, starts_at: Moment? = none }
 
-data GatewayView { name: Text, reported_to: Moment?, starts_at: Moment? }
+data GatewayView { name: Text, reported_to: Moment?, starts_at: Moment?, started_early_at: Moment? }
 GatewayView is Json { writes_null = true }
 
 fn view(name: Str, gateway: Gateway) -> GatewayView {
-  GatewayView { name, reported_to: gateway.reported_to, starts_at: gateway.starts_at }
+  Gateway { reported_to, starts_at, started_early_at } = gateway
+  GatewayView { name, reported_to, starts_at, started_early_at }
 }
 
 fn add(engineer: SignedIn<Text>, request: Request, new: NewGateway) -> Response {

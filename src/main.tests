@@ -220,7 +220,7 @@ test "only an engineer adds a gateway, and it survives a crash" with scenarios {
     expect anonymous().post("/gateways", `{"name":"lagos"}`).status() == 401
     expect admin.post("/gateways", `{"name":"a/b"}`).status() == 400
     expect admin.post("/gateways", `{"name":"lagos"}`).body
-      == `{"name":"lagos","reported_to":null,"starts_at":null}`
+      == `{"name":"lagos","reported_to":null,"starts_at":null,"started_early_at":null}`
 
     kill()
     start([])
@@ -292,8 +292,9 @@ test "a report speaks only for the gateway that sent it" with scenarios {
     _ = report(lagos, [verify], second(60))
     expect report(abuja, [NewEvent { ..verify, call: "fulfill" }]).int_at("added") == 1
     expect admin.get("/gateways").json_at("gateways")
-      == `[{"name":"abuja","reported_to":null,"starts_at":null},`
-        + `{"name":"lagos","reported_to":"2027-01-01T00:01:00.000Z","starts_at":null}]`
+      == `[{"name":"abuja","reported_to":null,"starts_at":null,"started_early_at":null},`
+        + `{"name":"lagos","reported_to":"2027-01-01T00:01:00.000Z","starts_at":null,`
+        + `"started_early_at":null}]`
   })
 }
 
@@ -993,8 +994,9 @@ test "a start is shown in UTC, and outlasts reports and a power failure" with sc
   with_server(() => {
     admin = log_in("admin")
     expect post_gateway(admin, "kano", "2026-12-01T13:00:00+01:00").body
-      == `{"name":"kano","reported_to":null,"starts_at":"2026-12-01T12:00:00.000Z"}`
-    lagos = `{"name":"lagos","reported_to":null,"starts_at":null}`
+      == `{"name":"kano","reported_to":null,"starts_at":"2026-12-01T12:00:00.000Z",`
+        + `"started_early_at":null}`
+    lagos = `{"name":"lagos","reported_to":null,"starts_at":null,"started_early_at":null}`
     expect admin.post("/gateways", `{"name":"lagos","starts_at":null}`).body == lagos
 
     kano = with_key(admin, "/gateways/kano")
@@ -1004,7 +1006,7 @@ test "a start is shown in UTC, and outlasts reports and a power failure" with sc
     start([])
     expect admin.get("/gateways").json_at("gateways")
       == `[{"name":"kano","reported_to":"2027-01-01T00:01:00.000Z",`
-        + `"starts_at":"2026-12-01T12:00:00.000Z"},`
+        + `"starts_at":"2026-12-01T12:00:00.000Z","started_early_at":null},`
         + "{lagos}]"
   })
 }
@@ -1101,7 +1103,8 @@ fn with_lagos_ahead(scene: fn(TestClient, TestClient, Text, Text)) {
 // P4's deadline is at the very instant that Kano starts.
 fn expect_held_back_from_noon(admin: TestClient, acks: Str, ban: Str) {
   expect admin.get("/gateways").json_at("gateways.0")
-    == `{"name":"kano","reported_to":null,"starts_at":"2026-12-01T12:00:00.000Z"}`
+    == `{"name":"kano","reported_to":null,"starts_at":"2026-12-01T12:00:00.000Z",`
+      + `"started_early_at":null}`
   expect totals_under(admin, acks) == (4, 1, 2, 1) and totals_under(admin, ban) == (4, 3, 0, 1)
   expect standing(admin, "buka", acks).example?.payment == "p3"
   expect summary(admin).all_gateways_reported_to == on_the_day("12:00:00")
@@ -1172,8 +1175,8 @@ test "a call from before its gateway's start still clears the merchant" with sce
     kano = add_gateway_from(admin, "kano", on_the_day("12:00:00"))
     expect report(kano, [call_at("p1", "ack", "09:00:01")], on_the_day("09:30:00")).body
       == `{"added":1,"late":0,"duplicates":0,"reported_to":"2026-12-01T09:30:00.000Z"}`
-    expect totals_under(admin, acks) == (4, 2, 1, 1)
-    expect summary(admin).all_gateways_reported_to == on_the_day("12:00:00")
+    expect totals_under(admin, acks) == (4, 2, 0, 2)
+    expect summary(admin).all_gateways_reported_to == on_the_day("09:30:00")
   })
 }
 
@@ -1247,6 +1250,21 @@ test "a gateway that launches early is waited for from its earliest new event" w
     again = add_gateway_from(admin, "jos", launch)
     expect report(again, [later, at_deadline]).int_at("duplicates") == 2
     expect totals_under(admin, id) == (3, 1, 2, 0) and started_early_at(admin, "jos") is none
+  })
+}
+
+test "of early events that are sent at once, the earliest is the start" with scenarios {
+  with_server(() => {
+    admin = log_in("admin")
+    kano = add_gateway_from(admin, "kano", second(9))
+    _ = report(kano, [call("p1", "webhook", 9)])
+    expect started_early_at(admin, "kano") is none
+
+    simulate(only: [], () => _ = tasks.map_index(3, n => {
+      expect report(kano, [call("p1", "ack", 4 + n), call("p1", "ack", 1 + n)]).status() == 200
+    }))
+
+    expect started_early_at(admin, "kano") == second(1)
   })
 }
 

@@ -98,12 +98,27 @@ pub fn accept(
     }
   }
 
+  // Its start only moves back, and only to an event that it adds.
+  claim if succeeds {
+    earlier = (old state).gateways.row(name)?.started_early_at
+    later = state.gateways.row(name)?.started_early_at
+    later == earlier or any new in report.events {
+      (old state).events.row((name, new.id)) is none
+        and later == new.at
+        and (old state).gateways.row(name)?.starts_at is some(start)
+        and new.at < start
+        and if earlier is some(time) { new.at < time }
+    }
+  }
+
   // Only the reporter's progress moves, and only to where it says.
   claim if succeeds { state.gateways.differs_only_at(old state.gateways, name) }
   claim if succeeds {
     reached = (old state).gateways.row(name)?.reported_to
     starts_at = (old state).gateways.row(name)?.starts_at
-    state.gateways.row(name) == Gateway { reported_to: result.reported_to, starts_at }
+    state.gateways.row(name) is some(reporter)
+      and reporter.starts_at == starts_at
+      and reporter.reported_to == result.reported_to
       and result.reported_to
         == if report.reported_to is some(claimed) {
           some(advance(reached, claimed, now))
@@ -128,6 +143,13 @@ pub fn accept(
   }
 
   cases.follow(edit state, added, now, spare_revisions)
+
+  if added.min_by(event => event.at) is some(first)
+      and gateway.start() is some(start)
+      and first.at < start {
+    gateway.started_early_at = first.at
+    state.gateways.put(name, gateway)
+  }
 
   if report.reported_to is some(claimed) {
     clocks.check_time("reported_to", claimed, now)

@@ -8,8 +8,19 @@ import ./patterns { Event, Pattern }
 import ./verdicts { Case, Horizon, has_reported_past, may_owe }
 
 // A gateway has sent every event that happened before `reported_to`, which is none until it first
-// says so. If it has a `starts_at`, it carried no calls before then.
-pub data Gateway { reported_to: Moment? = none, starts_at: Moment? = none }
+// says so. If it has a `starts_at`, it's taken to have carried no calls before then, until it sends
+// one. `started_early_at` is the time of the earliest such call.
+pub data Gateway {
+  reported_to: Moment? = none,
+  starts_at: Moment? = none,
+  started_early_at: Moment? = none,
+}
+
+// The time from which it carries calls, or none if it may always have.
+pub fn Gateway.start(self) -> Moment? {
+  planned = try @starts_at
+  min(planned, @started_early_at else planned)
+}
 
 pub type EventKey = (Name, Reference)  // the gateway, and its id for the event
 pub data EventRow { merchant: Name, payment: Reference, call: Name, at: Moment }
@@ -184,6 +195,16 @@ pub State is saved_state.Stored {
 
     kept_same_start = tx.keeps_rule("a gateway's start never changes", same_start)
     proved require kept_same_start
+
+    stays_early = gateways.all_changes(before.gateways, (_, earlier, later) => {
+      match (earlier?.started_early_at, later) {
+        (some(began), some(gateway)) => gateway.started_early_at is some(time) and time <= began
+        _ => true
+      }
+    })
+
+    kept_stays_early = tx.keeps_rule("an early start only gets earlier", stays_early)
+    proved require kept_stays_early
 
     only_advances = gateways.all_changes(before.gateways, (_, earlier, later) => {
       match (earlier?.reported_to, later) {

@@ -16,6 +16,7 @@ fn sample() -> State {
   var state = State {}
   state.gateways.insert("lagos", Gateway { reported_to: noon })
   state.gateways.insert("kano", Gateway { starts_at: noon })
+  state.gateways.insert("jos", Gateway { starts_at: noon, started_early_at: noon - 1h })
   state.merchants.insert("buka", Merchant { first_reported_at: noon })
   state.keyed_merchants.insert("soon", KeyedMerchant {})
   calls: List<Name> = ["verify", "fulfill", "webhook", "ack", "success", "retry"]
@@ -73,6 +74,17 @@ test "a gateway's start never changes" {
     reported_to: noon,
     starts_at: noon,
   })) == rule
+}
+
+fn refusal_of_early_start(started_early_at: Moment?) -> Text? {
+  refusal(state => state.gateways.put("jos", Gateway { starts_at: noon, started_early_at }))
+}
+
+test "an early start only gets earlier" {
+  expect refusal_of_early_start(noon - 1h - each(0us, 1us)) is none
+  expect refusal(state => state.gateways.remove("jos")) is none
+  expect refusal_of_early_start(each(none, some(noon - 1h + 1us)))
+    == "an early start only gets earlier"
 }
 
 fn refusal_of_mark(mark: Moment?) -> Text? {

@@ -30,7 +30,7 @@ pub fn Horizon.of(gateways: [Gateway]) -> Horizon {
 
 // The earliest time of an event that the gateway has yet to send, or none if it could be any.
 fn owed_from(gateway: Gateway) -> Moment? {
-  start = gateway.starts_at else return gateway.reported_to
+  start = gateway.start() else return gateway.reported_to
   max(start, gateway.reported_to else start)
 }
 
@@ -91,7 +91,9 @@ pub spec fn has_reported_past(gateway: Gateway, time: Moment) -> Bool {
 
 // Whether an event of this time could still come from the gateway.
 pub spec fn may_owe(gateway: Gateway, time: Moment) -> Bool {
-  not has_reported_past(gateway, time) and if gateway.starts_at is some(start) { start <= time }
+  has_started = (if gateway.starts_at is some(start) { start <= time })
+    or (gateway.started_early_at is some(early) and early <= time)
+  has_started and not has_reported_past(gateway, time)
 }
 
 spec fn is_after_deadline(pattern: Pattern, trigger: Event, time: Moment?) -> Bool {
@@ -102,7 +104,10 @@ spec fn have_all_reported(pattern: Pattern, trigger: Event, gateways: [Gateway])
   (any gateway in gateways { is_after_deadline(pattern, trigger, gateway.reported_to) })
     and every gateway in gateways {
       is_after_deadline(pattern, trigger, gateway.reported_to)
-        or is_after_deadline(pattern, trigger, gateway.starts_at)
+        or (is_after_deadline(pattern, trigger, gateway.starts_at)
+          and if gateway.started_early_at is some(early) {
+            is_past_deadline(pattern, trigger, early)
+          })
     }
 }
 
