@@ -1289,6 +1289,38 @@ test "a fix hasn't held while a gateway that launched early is behind" with scen
   })
 }
 
+// ## A clock that's set back
+
+fn set_clock(to: Moment) { move_clock(to - Clock.now()) }
+
+fn restart_with_clock_moved(by: Duration) {
+  kill()
+  move_clock(by)
+  start([])
+}
+
+test "correcting a fast clock blames nobody who still has time" with scenarios {
+  with_server(() => {
+    (eight, nine) = (on_the_day("08:00:00"), on_the_day("09:00:00"))
+    set_clock(nine)
+    admin = log_in("admin")
+    (lagos, id) = (add_gateway(admin, "lagos"), define(admin, ack_in_time))
+    wait(2s)
+    _ = report(lagos, [], nine)
+    restart_with_clock_moved(eight - Clock.now())
+    _ = report(lagos, [call_at("p1", "webhook", "08:00:00")])
+
+    wait(eight + 30s - Clock.now())
+    expect totals_under(admin, id) == (1, 0, 0, 1) and ranked(admin, id) == ""
+    expect summary(admin).all_gateways_reported_to is some(reached)
+      and reached.is_within_last(1s, Clock.now())
+    expect shown_gateway(admin, "lagos", "reported_to") == json.encode(nine)
+
+    wait(31s)
+    expect totals_under(admin, id) == (1, 0, 1, 0)
+  })
+}
+
 // ## The list of keys
 
 // Issues a key with this label, and returns a client who has it, and its id.
