@@ -1321,6 +1321,49 @@ test "correcting a fast clock blames nobody who still has time" with scenarios {
   })
 }
 
+// The store's own time stands still through a step back of under a minute, so some steps are that
+// short.
+test "however the clock is set back, each reply blames just the deadlines that it has passed"
+    with scenarios {
+  set_time_limit(2m)
+  with_server(() => {
+    admin = log_in("admin")
+    (lagos, id) = (add_gateway(admin, "lagos"), define(admin, ack_in_time))
+    wait(5s)
+    reported_to = Clock.now()
+    began = reported_to - 200s
+    webhooks =
+      List.filled_by(20, n => NewEvent { ..call("p{n}", "webhook", 0), at: began + 10s * n })
+    _ = report(lagos, webhooks, reported_to)
+
+    back = each(5s, 25s, 55s, 95s, 145s)
+    if each(false, true) { restart_with_clock_moved(-back) } else { move_clock(-back) }
+    for _ in 0..3 {
+      reached = min(Clock.now(), reported_to)
+      broken = webhooks.count(webhook => webhook.at + 60s < reached)
+      own = "/merchants/buka/expectations/{id}"
+      (shown, ranking) = (admin.get("/merchants/buka"), admin.get("/expectations/{id}/merchants"))
+      days = admin.get("{own}/days?since=2027-03-01&until=2027-03-02")
+      for (reply, path) in [
+        (shown, "totals"),
+        (ranking, "totals"),
+        (days, "days.0.totals"),
+        (admin.get("/merchants"), "merchants.0.totals"),
+        (declare_fix(admin, id, began), "since"),
+      ] {
+        expect totals_at(reply, path) == (20, 0, broken, 20 - broken)
+      }
+
+      expect admin.get("{own}/violations").int_at("violations.size") == broken
+      for reply in [shown, ranking, days] {
+        expect json.decode<Moment>(reply.json_at("all_gateways_reported_to")) <= Clock.now()
+      }
+
+      wait(20s)
+    }
+  })
+}
+
 // ## The list of keys
 
 // Issues a key with this label, and returns a client who has it, and its id.

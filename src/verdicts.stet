@@ -165,8 +165,8 @@ pub proof fn a_start_leaves_earlier_cases_alone(
   }
 }
 
-// However far ahead the starts are, nobody is blamed for a call that they still have time to make.
-// `State.rules` keeps each report from being in the future.
+// However far ahead the starts and the reports are, nobody is blamed for a call that they still
+// have time to make.
 pub proof fn nobody_is_blamed_with_time_left(
   pattern: Pattern,
   trigger: Event,
@@ -174,8 +174,6 @@ pub proof fn nobody_is_blamed_with_time_left(
   gateways: [Gateway],
   now: Moment,
 ) {
-  require every gateway in gateways { not has_reported_past(gateway, now) }
-
   claim if pattern is not :never_after(_)
       and verdict_on(pattern, trigger, events, gateways) == :broken {
     is_past_deadline(pattern, trigger, now)
