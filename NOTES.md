@@ -5,8 +5,8 @@ None.
 
 ## Rules that must always hold
 1. My kept, broken and pending cases add up exactly to the cases that I triggered.
-2. I'm never blamed for a missing call while a gateway that had started by my deadline, even early,
-   hasn't reported past it. At least one has to have, so I'm never blamed while I still have time.
+2. I'm never blamed for a missing call while the server's clock still gives me time, or while a gateway
+   that had started by my deadline, even early, hasn't reported past it. At least one has to have.
 3. Every example that I'm shown is enough to demonstrate its violation, and has only stored events of
    that one payment.
 4. My totals depend on what happened, and not on the order in which it was reported, or how often.

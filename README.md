@@ -51,6 +51,11 @@ so long as some gateway has reported past it. A tie goes to the merchant: a requ
 instant of the trigger or the deadline is in time, and a forbidden one at the instant of the trigger
 isn't after it.
 
+A deadline has passed only once the server's clock has passed it too, so `all_gateways_reported_to` is
+never in the future. If a fast clock is set back, a gateway's own `reported_to` stays, and is believed
+as the clock reaches it. So until then, a call that's made in time but reported after its deadline
+counts as missing until it arrives. To drop that `reported_to`, retire the gateway and add it again.
+
 A missing call's example shows the first such call after the deadline, as `too_late`. Under `within`
 it also shows the latest one before the trigger, as `too_early`, which may mean that two gateways'
 clocks disagree. Each is left out if there's none, and neither changes the verdict.
@@ -199,7 +204,7 @@ so does any copy that they kept, so replace them:
 
 The proofs are about the functions that judge, count and save. They trust the store, and say nothing of
 a request that panics, or runs out of memory, disk or time. The code around those functions is only
-tested: reading a request, passing on the right gateway, start, period or fix time, and building the reply.
+tested: reading a request, passing on the right gateway, start, period or time, and building the reply.
 
 **Proved:**
 - Given a payment's events, a case gets exactly the verdict in the table above.
@@ -207,8 +212,8 @@ tested: reading a request, passing on the right gateway, start, period or fix ti
   each of the others has too or starts after it, counting an early start. Waiting longer couldn't clear it, if the gateways' word
   is good. An event from a retired gateway could, and so could one from before its gateway's start or
   `reported_to`.
-- No merchant is blamed for a missing call while there's still time to make it, unless the server's
-  clock has gone back.
+- No merchant is blamed for a missing call while there's still time to make it, whatever the gateways
+  have reported. That each route goes by the server's clock for this is only tested.
 - While a merchant's late call is still being applied to an expectation, none of that merchant's
   deadlines under it counts as passed.
 - Adding a gateway with a start changes no verdict whose deadline is before that start.

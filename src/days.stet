@@ -30,13 +30,16 @@ pub Day is Json
 pub Days is Json { writes_null = true }
 
 fn list(viewer: Viewer, request: Request, id: Str, wanted: DaysWanted) -> Days {
-  database.read(request, state => count(state, merchants.find_scope(state, viewer, id), wanted))
+  now = Clock.now()
+  database.read(request, state => {
+    count(state, merchants.find_scope(state, viewer, id, now), wanted, now)
+  })
 }
 
-pub fn count(state: State, scope: Scope, wanted: DaysWanted) -> Days {
+pub fn count(state: State, scope: Scope, wanted: DaysWanted, now: Moment) -> Days {
   Days {
     period: Flat(wanted.period()),
-    all_gateways_reported_to: state.horizon().reported_to,
+    all_gateways_reported_to: state.horizon(now).reported_to,
     is_catching_up: scope.is_catching_up,
     days: wanted.dates()
       .map(date => Day { date, totals: totals.count(state.cases, scope, Period.of_day(date)) }),

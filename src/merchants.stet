@@ -40,15 +40,19 @@ fn list(
   bounds: PeriodWanted,
   wanted: PageWanted,
 ) -> Merchants {
-  period = bounds.period()
+  (period, now) = (bounds.period(), Clock.now())
   database.read(request, state => {
     page = state.merchants.all().page<Text>(wanted.from, wanted.limit, (merchant, _) => merchant)
-    Merchants { period: Flat(period), merchants: lines(state, page.items, period), next: page.next }
+    Merchants {
+      period: Flat(period),
+      merchants: lines(state, page.items, period, now),
+      next: page.next,
+    }
   })
 }
 
-pub fn lines(state: State, merchants: [Text], period: Period) -> List<MerchantLine> {
-  (horizon, expected) = (state.horizon(), state.in_force())
+pub fn lines(state: State, merchants: [Text], period: Period, now: Moment) -> List<MerchantLine> {
+  (horizon, expected) = (state.horizon(now), state.in_force())
   merchants.map(merchant => {
     scopes = expected.map(((id, it)) => Scope(state, id, it, merchant, horizon))
     MerchantLine {
@@ -80,10 +84,10 @@ pub Standing is Json { writes_null = true }
 pub Summary is Json { writes_null = true }
 
 fn show(viewer: Viewer, request: Request, bounds: PeriodWanted) -> Summary {
-  period = bounds.period()
+  (period, now) = (bounds.period(), Clock.now())
   database.read(request, state => {
     check_known(state, viewer.merchant)
-    summarize(state, viewer.merchant, period)
+    summarize(state, viewer.merchant, period, now)
   })
 }
 
@@ -94,8 +98,8 @@ fn check_known(state: State, merchant: Str) {
   }
 }
 
-pub fn summarize(state: State, merchant: Str, period: Period) -> Summary {
-  horizon = state.horizon()
+pub fn summarize(state: State, merchant: Str, period: Period, now: Moment) -> Summary {
+  horizon = state.horizon(now)
   standings = state.in_force().map(((id, expectation)) => {
     scope = Scope(state, id, expectation, merchant, horizon)
     Standing {
@@ -118,10 +122,10 @@ pub fn summarize(state: State, merchant: Str, period: Period) -> Summary {
   }
 }
 
-pub fn find_scope(state: State, viewer: Viewer, id: Str) -> Scope {
+pub fn find_scope(state: State, viewer: Viewer, id: Str, now: Moment) -> Scope {
   check_known(state, viewer.merchant)
   expectation = error.found(state.expectation_in_force(id))
-  Scope(state, id, expectation, viewer.merchant, state.horizon())
+  Scope(state, id, expectation, viewer.merchant, state.horizon(now))
 }
 
 pub data Violations {
@@ -140,9 +144,9 @@ fn list_violations(
   bounds: PeriodWanted,
   wanted: PageWanted,
 ) -> Violations {
-  period = bounds.period()
+  (period, now) = (bounds.period(), Clock.now())
   database.read(request, state => {
-    violations_in(state, find_scope(state, viewer, id), period, wanted.from, wanted.limit)
+    violations_in(state, find_scope(state, viewer, id, now), period, wanted.from, wanted.limit)
   })
 }
 
@@ -168,7 +172,8 @@ data NewFix is Json { at: Moment? = none }
 // A new fix replaces the last one. It changes no totals.
 fn declare_fix(viewer: Viewer, request: Request, id: Str, new: NewFix) -> Response {
   database.write(request, viewer.by, (state, tx) => {
-    scope = find_scope(state, viewer, id)
+    // `tx.now` can be up to a minute ahead of a clock that has been set back.
+    scope = find_scope(state, viewer, id, Clock.now())
     at = new.at else tx.now
     clocks.check_time("at", at, tx.now)
 

@@ -62,6 +62,7 @@ pub data Model {
   marks: Map<Text, Moment?> = Map(),         // by gateway
   starts: Map<Text, Moment> = Map(),         // by gateway, if it has one, however early
   fixes: Map<(Text, Text), Moment> = Map(),  // by expectation and merchant
+  clock: Moment = now,
 }
 
 type Verdict = kept | broken | pending
@@ -81,12 +82,12 @@ fn Model.have_all_passed(self, time: Moment) -> Bool {
     }
   }
 
-  has_any_passed
+  has_any_passed and time < @clock
 }
 
-// The time up to which deadlines have passed, which can only be at a mark or a start.
+// The time up to which deadlines have passed, which can only be at a mark, a start or the clock.
 fn Model.passed_up_to(self) -> Moment? {
-  times = @marks.filter_map((_, mark) => mark) + @starts.values()
+  times = @marks.filter_map((_, mark) => mark) + @starts.values() + [@clock]
   times.filter(time => @have_all_passed(time - 1us)).max()
 }
 
@@ -356,9 +357,15 @@ fn change(edit state: State, make_edit: fn(edit State)) {
 }
 
 // Reads them two at a time, so that a page often ends between cases of one instant.
-fn all_pages(state: State, merchant: Str, id: Str, period: Period) -> List<Page<Violation>> {
+fn all_pages(
+  state: State,
+  merchant: Str,
+  id: Str,
+  period: Period,
+  clock: Moment = now,
+) -> List<Page<Violation>> {
   expectation = state.expectation_in_force(id) else panic("the summary lists it")
-  scope = Scope(state, id, expectation, merchant, state.horizon())
+  scope = Scope(state, id, expectation, merchant, state.horizon(clock))
   var pages = List<Page<Violation>>(), cursor = ""
   loop {
     page = violations.page(state, scope, period, cursor, 2)
@@ -367,28 +374,39 @@ fn all_pages(state: State, merchant: Str, id: Str, period: Period) -> List<Page<
   }
 }
 
-fn ranking_pages(state: State, question: Question, limit: PageSize) -> List<Ranking> {
+fn ranking_pages(
+  state: State,
+  question: Question,
+  limit: PageSize,
+  clock: Moment = now,
+) -> List<Ranking> {
   var pages = List<Ranking>(), from = ""
   loop {
-    page = ranking.page(state, question, PageWanted { from, limit })
+    page = ranking.page(state, question, PageWanted { from, limit }, clock)
     pages.push(page)
     from = page.next else return pages
   }
 }
 
 fn expect_all_agree(model: Model, state: State, edit rng: random.Rng) {
-  for period in some_periods(edit rng) {
-    summaries = ["one", "two"].map(merchant => merchants.summarize(state, merchant, period))
-    for summary in summaries {
-      model.expect_summary(period, summary, id => {
-        all_pages(state, summary.merchant, id, period).flat_map(page => page.items)
-      })
-    }
+  for period in some_periods(edit rng) { expect_agree_in(model, state, period, edit rng) }
 
-    id = model.expectation(rng.below(5)) else continue
-    question = Question { id, period, by: Measure.all[rng.below(2)] }
-    model.expect_ranking(question, 1, summaries, ranking_pages(state, question, 1))
+  // The clock is set back among the times that gateways report to.
+  expect_agree_in(Model { ..model, clock: second(rng.below(10)) }, state, all_time, edit rng)
+}
+
+fn expect_agree_in(model: Model, state: State, period: Period, edit rng: random.Rng) {
+  clock = model.clock
+  summaries = ["one", "two"].map(merchant => merchants.summarize(state, merchant, period, clock))
+  for summary in summaries {
+    model.expect_summary(period, summary, id => {
+      all_pages(state, summary.merchant, id, period, clock).flat_map(page => page.items)
+    })
   }
+
+  id = model.expectation(rng.below(5)) else return
+  question = Question { id, period, by: Measure.all[rng.below(2)] }
+  model.expect_ranking(question, 1, summaries, ranking_pages(state, question, 1, clock))
 }
 
 fn define_all(edit state: State, edit model: Model, prefix: Str) {
@@ -475,7 +493,7 @@ fn expect_model_agrees(steps: Steps, late_step: Tick, spare: Size, seed: u64) {
 
   expect_all_agree(model, state, edit rng)
   standings =
-    ["one", "two"].flat_map(name => merchants.summarize(state, name, all_time).expectations)
+    ["one", "two"].flat_map(name => merchants.summarize(state, name, all_time, now).expectations)
   expect not standings.any(standing => standing.expectation.is_catching_up)
 
   // Nothing is left of an expectation that was removed.
@@ -540,16 +558,16 @@ fn figures_of(state: State, merchant: Text, periods: [Period]) -> List<Text> {
 
 fn figures_in(state: State, merchant: Text, period: Period) -> List<Text> {
   var replies: List<Text> = [
-    json.encode(merchants.summarize(state, merchant, period)),
-    json.encode(merchants.lines(state, [merchant], period)),
+    json.encode(merchants.summarize(state, merchant, period, now)),
+    json.encode(merchants.lines(state, [merchant], period, now)),
   ]
 
   for (id, expectation) in state.in_force() {
-    scope = Scope(state, id, expectation, merchant, state.horizon())
+    scope = Scope(state, id, expectation, merchant, state.horizon(now))
     replies.push(json.encode(merchants.violations_in(state, scope, period, "", 100)))
-    replies.push(json.encode(days.count(state, scope, around_new_year())))
+    replies.push(json.encode(days.count(state, scope, around_new_year(), now)))
     replies.push(
-      json.encode(ranking.page(state, Question { id, period, by: :broken }, PageWanted {}))
+      json.encode(ranking.page(state, Question { id, period, by: :broken }, PageWanted {}, now))
     )
     replies.push(json.encode(fixes.outcome(state, scope) else panic("each has a fix")))
   }
@@ -635,8 +653,8 @@ test "each case is in just the Lagos day of its trigger" (seed: u64) {
   (model, state) = spread_out(edit rng)
   for (id, expectation) in state.in_force() {
     for merchant in state.merchants.all().keys() {
-      scope = Scope(state, id, expectation, merchant, state.horizon())
-      listed = days.count(state, scope, around_new_year()).days
+      scope = Scope(state, id, expectation, merchant, state.horizon(now))
+      listed = days.count(state, scope, around_new_year(), now).days
       ever = model.cases(expectation.pattern, merchant)
       expect listed.sum(day => day.totals.triggered) == ever.size
       for day in listed {
@@ -653,7 +671,8 @@ test "the ranking of many merchants agrees with a plain one" (seed: u64) {
   (model, state) = spread_out(edit rng)
   cut = second(rng.below(5) - 2) - 25h
   for period in [all_time, Period { since: cut }, Period { until: cut }] {
-    summaries = state.merchants.all().keys().map(name => merchants.summarize(state, name, period))
+    summaries =
+      state.merchants.all().keys().map(name => merchants.summarize(state, name, period, now))
     for summary in summaries {
       model.expect_summary(period, summary, id => {
         all_pages(state, summary.merchant, id, period).flat_map(page => page.items)
@@ -672,8 +691,8 @@ test "the ranking of many merchants agrees with a plain one" (seed: u64) {
 
 // Merchant "one" is shown the same in both states, apart from an expectation that's catching up.
 fn expect_same_for_one(state: State, other: State, period: Period) {
-  summary = merchants.summarize(state, "one", period)
-  other_summary = merchants.summarize(other, "one", period)
+  summary = merchants.summarize(state, "one", period, now)
+  other_summary = merchants.summarize(other, "one", period, now)
   for n, standing in summary.expectations {
     other_standing = other_summary.expectations[n]
     if standing.expectation.is_catching_up or other_standing.expectation.is_catching_up { continue }
@@ -708,13 +727,14 @@ test "a merchant's totals, examples and cursors are the same without the other's
 
     // The other's revisions don't hold up a merchant who has none of its own.
     if not shared.revisions.all().keys().any(key => key.1 == "one") {
-      expect not merchants.summarize(shared, "one", all_time).expectations
+      expect not merchants.summarize(shared, "one", all_time, now).expectations
         .any(it => it.expectation.is_catching_up)
     }
   }
 
   while catch_up(edit shared) {}
   while catch_up(edit alone) {}
-  expect merchants.summarize(shared, "one", all_time) == merchants.summarize(alone, "one", all_time)
+  expect merchants.summarize(shared, "one", all_time, now)
+    == merchants.summarize(alone, "one", all_time, now)
   for period in some_periods(edit rng) { expect_same_for_one(shared, alone, period) }
 }

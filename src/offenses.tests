@@ -18,7 +18,8 @@ test "the pages are those of a plain sort" (seed: u64) {
     if merchant == "buka" { all.push((at, payment, triggered_at)) }
   }
 
-  scope = Scope(state, "x", Expectation("Test", no_retry, second(0)), "buka", state.horizon())
+  scope =
+    Scope(state, "x", Expectation("Test", no_retry, second(0)), "buka", state.horizon(second(0)))
   since = second(0) + some_duration(edit rng)
   until = since + max(some_duration(edit rng), 1us)
   limit = 1 + rng.below(4)

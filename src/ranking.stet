@@ -58,12 +58,13 @@ fn list(
   wanted: PageWanted,
 ) -> Ranking {
   question = Question { id, period: bounds.period(), by: order.by }
-  database.read(request, state => page(state, question, wanted))
+  now = Clock.now()
+  database.read(request, state => page(state, question, wanted, now))
 }
 
-pub fn page(state: State, question: Question, wanted: PageWanted) -> Ranking {
+pub fn page(state: State, question: Question, wanted: PageWanted, now: Moment) -> Ranking {
   Question { id, period, by } = question
-  (expectation, horizon) = (error.found(state.expectation_in_force(id)), state.horizon())
+  (expectation, horizon) = (error.found(state.expectation_in_force(id)), state.horizon(now))
   start = Score.of_cursor(wanted.from, question)
 
   var overall = Totals.sum([]), is_catching_up = expectation.phase is :catching_up(_)

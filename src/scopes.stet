@@ -20,7 +20,7 @@ pub fn Scope.new(
   horizon: Horizon,
 ) -> Scope {
   // It's passed in only so that one reply doesn't walk the gateways for each of its scopes.
-  proved require horizon == state.horizon()
+  proved require any now: Moment { horizon == state.horizon(now) }
 
   spec has_revision = any key: RevisionKey {
     key.0 == id and key.1 == merchant and state.revisions.row(key) is not none

@@ -154,14 +154,15 @@ pub State is store.Tables
 
 pub const database = saved_state.Database<State>.new()
 
-pub fn State.horizon(self) -> Horizon {
+pub fn State.horizon(self, now: Moment) -> Horizon {
   claim every time: Moment {
     result.has_passed(time)
-      == ((any (_, gateway) in @gateways.entries() { has_reported_past(gateway, time) })
+      == (time < now
+        and (any (_, gateway) in @gateways.entries() { has_reported_past(gateway, time) })
         and every (_, gateway) in @gateways.entries() { not may_owe(gateway, time) })
   }
 
-  Horizon.of(@gateways.all().values())
+  Horizon.of(@gateways.all().values(), now)
 }
 
 // The expectations that haven't been removed, with their ids.

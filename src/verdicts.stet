@@ -1,8 +1,8 @@
 // Decides whether a case is kept, broken or pending.
 //
 // That takes two steps. `judge` looks only at a payment's events, and its answer is stored.
-// `Case.verdict` adds how far the gateways have reported, and is worked out at each read. So no row
-// has to change when a deadline passes.
+// `Case.verdict` adds the time and how far the gateways have reported, and is worked out at each
+// read. So no row has to change when a deadline passes.
 import ./patterns { Event, Pattern, is_past_deadline, is_sought }
 import ./state { Gateway }
 
@@ -11,11 +11,13 @@ import ./state { Gateway }
 pub data Horizon { reported_to: Moment? }
 
 // A start excuses its gateway, but only a report shows that a time has come. So the horizon stops
-// at the furthest report, or else starts alone could pass deadlines that are still in the future.
-pub fn Horizon.of(gateways: [Gateway]) -> Horizon {
+// at the furthest report. It also stops at `now`, since a report is ahead of a clock that has been
+// set back.
+pub fn Horizon.of(gateways: [Gateway], now: Moment) -> Horizon {
   claim every time: Moment {
     result.has_passed(time)
-      == ((any gateway in gateways { has_reported_past(gateway, time) })
+      == (time < now
+        and (any gateway in gateways { has_reported_past(gateway, time) })
         and every gateway in gateways { not may_owe(gateway, time) })
   }
 
@@ -25,7 +27,7 @@ pub fn Horizon.of(gateways: [Gateway]) -> Horizon {
     reached = min(reached, owed_from(gateway) else return Horizon { reported_to: none })
   }
 
-  Horizon { reported_to: reached }
+  Horizon { reported_to: min(reached, now) }
 }
 
 // The earliest time of an event that the gateway has yet to send, or none if it could be any.
@@ -81,8 +83,14 @@ pub fn Case.verdict(self, pattern: Pattern, horizon: Horizon) -> Verdict {
 
 // ## What's proved about a verdict
 
-fn verdict_on(pattern: Pattern, trigger: Event, events: [Event], gateways: [Gateway]) -> Verdict {
-  judge(pattern, trigger, events).verdict(pattern, Horizon.of(gateways))
+fn verdict_on(
+  pattern: Pattern,
+  trigger: Event,
+  events: [Event],
+  gateways: [Gateway],
+  now: Moment,
+) -> Verdict {
+  judge(pattern, trigger, events).verdict(pattern, Horizon.of(gateways, now))
 }
 
 pub spec fn has_reported_past(gateway: Gateway, time: Moment) -> Bool {
@@ -111,22 +119,25 @@ spec fn have_all_reported(pattern: Pattern, trigger: Event, gateways: [Gateway])
     }
 }
 
-// A call that's found decides its case at once. One that isn't decides it when a gateway has
-// reported past the deadline, and each of the others has too or starts after it, and no sooner.
+// A call that's found decides its case at once. One that isn't decides it when the clock and a
+// gateway's report have passed the deadline, and each other gateway's has too or it starts later,
+// and no sooner.
 pub proof fn verdicts_are_exact(
   pattern: Pattern,
   trigger: Event,
   events: [Event],
   gateways: [Gateway],
+  now: Moment,
 ) {
-  claim verdict_on(pattern, trigger, events, gateways)
+  claim verdict_on(pattern, trigger, events, gateways, now)
     == if events.any(other => is_sought(pattern, trigger, other)) {
       if pattern is :never_after(_) { Verdict.broken } else { Verdict.kept }
-    } else if have_all_reported(pattern, trigger, gateways) {
-      if pattern is :never_after(_) { Verdict.kept } else { Verdict.broken }
-    } else {
-      Verdict.pending
-    }
+    } else if is_past_deadline(pattern, trigger, now)
+        and have_all_reported(pattern, trigger, gateways) {
+          if pattern is :never_after(_) { Verdict.kept } else { Verdict.broken }
+        } else {
+          Verdict.pending
+        }
 }
 
 // A slow gateway never gets a merchant blamed. If each event that's yet to come is from a gateway
@@ -138,14 +149,15 @@ pub proof fn blame_is_never_premature(
   arrived: [Event],
   everything: [Event],
   gateways: [Gateway],
+  now: Moment,
 ) {
   require every event in arrived { everything.has(event) }
   require every event in everything {
     arrived.has(event) or any gateway in gateways { may_owe(gateway, event.at) }
   }
 
-  claim if verdict_on(pattern, trigger, arrived, gateways) == :broken {
-    verdict_on(pattern, trigger, everything, gateways) == :broken
+  claim if verdict_on(pattern, trigger, arrived, gateways, now) == :broken {
+    verdict_on(pattern, trigger, everything, gateways, now) == :broken
   }
 }
 
@@ -156,12 +168,13 @@ pub proof fn a_start_leaves_earlier_cases_alone(
   events: [Event],
   gateways: List<Gateway>,
   starts_at: Moment,
+  now: Moment,
 ) {
   require gateways.size < Size.max_items()  // so that the list has room for one more
 
   claim if is_past_deadline(pattern, trigger, starts_at) {
-    verdict_on(pattern, trigger, events, gateways + [Gateway { starts_at }])
-      == verdict_on(pattern, trigger, events, gateways)
+    verdict_on(pattern, trigger, events, gateways + [Gateway { starts_at }], now)
+      == verdict_on(pattern, trigger, events, gateways, now)
   }
 }
 
@@ -175,7 +188,7 @@ pub proof fn nobody_is_blamed_with_time_left(
   now: Moment,
 ) {
   claim if pattern is not :never_after(_)
-      and verdict_on(pattern, trigger, events, gateways) == :broken {
+      and verdict_on(pattern, trigger, events, gateways, now) == :broken {
     is_past_deadline(pattern, trigger, now)
   }
 }

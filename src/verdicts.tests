@@ -1,10 +1,12 @@
 import ./samples { ack_in_time, event, no_retry, second, verify_first }
 
+const now = second(10_000)
+
 // The verdict on a trigger at second 100, given the times of the calls that its case looks for.
 fn verdict(pattern: Pattern, calls: [Moment], marks: [Moment?]) -> Verdict {
   trigger = event(pattern.trigger(), second(100))
   gateways = marks.map(reported_to => Gateway { reported_to })
-  verdict_on(pattern, trigger, calls.map(at => event(pattern.call(), at)), gateways)
+  verdict_on(pattern, trigger, calls.map(at => event(pattern.call(), at)), gateways, now)
 }
 
 test "verify before fulfilling" {
@@ -43,25 +45,32 @@ test "a gateway is waited for just if the deadline is at or after its start" {
   (trigger, lagos) = (event(pattern.trigger(), second(100)), Gateway { reported_to: second(900) })
   unstarted = Gateway { starts_at: deadline + 1us, reported_to: each(none, some(second(0))) }
   started = Gateway { ..unstarted, starts_at: deadline }
-  expect verdict_on(pattern, trigger, [], [lagos, unstarted]) == decided
-  expect verdict_on(pattern, trigger, [], [lagos, started]) == :pending
+  expect verdict_on(pattern, trigger, [], [lagos, unstarted], now) == decided
+  expect verdict_on(pattern, trigger, [], [lagos, started], now) == :pending
   expect verdict_on(
     pattern,
     trigger,
     [],
     [lagos, Gateway { ..started, reported_to: deadline + 1us }],
+    now,
   ) == decided
 }
 
 test "a start passes no deadline that no report has passed" {
   kano = Gateway { starts_at: second(900) }
-  expect Horizon.of([kano]).reported_to is none
-  expect Horizon.of([kano, Gateway { starts_at: second(500) }]).reported_to is none
-  expect Horizon.of([
-    kano,
-    Gateway { starts_at: second(500), reported_to: second(200) },
-  ]).reported_to == second(200)
-  expect Horizon.of([Gateway { ..kano, reported_to: second(950) }]).reported_to == second(950)
+  expect Horizon.of([kano], now).reported_to is none
+  expect Horizon.of([kano, Gateway { starts_at: second(500) }], now).reported_to is none
+  expect Horizon.of(
+    [kano, Gateway { starts_at: second(500), reported_to: second(200) }],
+    now,
+  ).reported_to == second(200)
+  expect Horizon.of([Gateway { ..kano, reported_to: second(950) }], now).reported_to == second(950)
+}
+
+test "a report from the future is believed as the clock reaches it" {
+  (trigger, lagos) = (event("webhook", second(100)), Gateway { reported_to: second(900) })
+  expect verdict_on(ack_in_time, trigger, [], [lagos], second(160)) == :pending
+  expect verdict_on(ack_in_time, trigger, [], [lagos], second(160) + 1us) == :broken
 }
 
 test "another payment's or another merchant's call doesn't count" {
