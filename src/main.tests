@@ -1364,6 +1364,22 @@ test "however the clock is set back, each reply blames just the deadlines that i
   })
 }
 
+test "an expectation goes on catching up after the clock is set back" with scenarios {
+  set_time_limit(2m)
+  with_server(() => {
+    admin = log_in("admin")
+    lagos = add_gateway(admin, "lagos")
+    for batch in 0..10 {
+      _ = report(lagos, List.filled_by(500, n => call("p{batch}-{n}", "fulfill", 10)))
+    }
+
+    id = define(admin, verify_first)
+    restart_with_clock_moved(-1h)
+    expect becomes_true(1m, () => not standing(admin, "buka", id).expectation.is_catching_up)
+    expect summary(admin).totals.triggered == 5_000
+  })
+}
+
 // ## The list of keys
 
 // Issues a key with this label, and returns a client who has it, and its id.
