@@ -1380,6 +1380,66 @@ test "an expectation goes on catching up after the clock is set back" with scena
   })
 }
 
+type Work = catching_up | revising | removing
+
+test "no kind of background work waits for a clock that has gone back" with scenarios {
+  set_time_limit(5m)
+  with_server(() => {
+    admin = log_in("admin")
+    lagos = add_gateway(admin, "lagos")
+    for batch in 0..7 {
+      _ = report(lagos, List.filled_by(500, n => call("p1", "fulfill", 1 + batch * 500 + n)))
+    }
+
+    (work, id) = (each(Work.all), define(admin, verify_first))
+    if work is not :catching_up { wait(5s) }
+    if work is :revising { _ = report(lagos, [call("p1", "verify", 0)]) }
+    if work is :removing { _ = admin.delete("/expectations/{id}") }
+
+    (back, restarts) = each((5m, true), (1h, false), (30 * 24h, true))
+    at_move = count_writes_containing(id)
+    if restarts { restart_with_clock_moved(-back) } else { move_clock(-back) }
+    wait(1m)
+    match work {
+      :catching_up => expect totals_under(admin, id) == (3_500, 0, 0, 3_500)
+      :revising => expect totals_under(admin, id) == (3_500, 3_500, 0, 0)
+      :removing => {}  // No route shows its cases.
+    }
+
+    // There was work left when the clock moved, and there's none when it's back where it was.
+    settled = count_writes_containing(id)
+    move_clock(back)
+    wait(1m)
+    expect at_move < settled and count_writes_containing(id) == settled
+  })
+}
+
+test "pieces of background work take turns, though the clock goes back between them"
+    with scenarios {
+  set_time_limit(2m)
+  with_server(() => {
+    admin = log_in("admin")
+    lagos = add_gateway(admin, "lagos")
+    for batch in 0..20 {
+      _ = report(lagos, List.filled_by(500, n => call("p{batch}-{n}", "fulfill", 10)))
+    }
+
+    set_disk_fault(:slow(1s))
+    older = define(admin, verify_first)
+    expect becomes_true(1m, () => totals_under(admin, older).0 >= 5_000)
+    move_clock(-each(0s, 1h))
+    newer = define(admin, verify_first)
+    lead = totals_under(admin, older).0
+    expect becomes_true(2m, () => {
+      counts = summary(admin).expectations.map(it => it.totals.triggered)
+      expect (counts[0] - lead - counts[1]).abs() <= 2_000
+      counts[0] == 10_000
+    })
+
+    expect becomes_true(2m, () => totals_under(admin, newer).0 == 10_000)
+  })
+}
+
 // ## The list of keys
 
 // Issues a key with this label, and returns a client who has it, and its id.
