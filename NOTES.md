@@ -46,6 +46,7 @@ None.
   forbidden call after that still breaks it.
 - A fix has held after one kept case since it whose deadline every gateway has passed, and no broken
   one. The counts are shown beside the verdict.
+- Background work goes on as usual when the server's clock is set back.
 - Reports aren't refused while background work is behind, so long as partial figures say
   `is_catching_up`. So one merchant's traffic can delay another's totals, and leave its missing calls
   pending, for as long as it keeps the server saturated. That tells it nothing about whose events they

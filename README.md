@@ -283,6 +283,7 @@ rows there is only tested.
   long a reply takes, how long `is_catching_up` lasts, and a gateway's early start (NOTES.md).
 - That the list of keys has each working key once, in order and under its issuer, and that only
   engineers see it. It's compared with a plain list as keys, gateways and engineers come and go.
+- That background work goes on after the server's clock is set back.
 - That a reply's figures are final unless it says `is_catching_up`.
 - That acknowledged reports survive crashes and disk faults, and that removals work on a full disk.
 - That no report within the limits is refused for its size or cost. The slowest one is in slow/,

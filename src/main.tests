@@ -1374,9 +1374,10 @@ test "an expectation goes on catching up after the clock is set back" with scena
     }
 
     id = define(admin, verify_first)
-    restart_with_clock_moved(-1h)
-    expect becomes_true(1m, () => not standing(admin, "buka", id).expectation.is_catching_up)
-    expect summary(admin).totals.triggered == 5_000
+    restart_with_clock_moved(-each(1h, 24h * 365 * 50))
+    again = log_in("admin")  // A step of years ends the session.
+    expect becomes_true(1m, () => not standing(again, "buka", id).expectation.is_catching_up)
+    expect summary(again).totals.triggered == 5_000
   })
 }
 
@@ -1400,17 +1401,19 @@ test "no kind of background work waits for a clock that has gone back" with scen
     at_move = count_writes_containing(id)
     if restarts { restart_with_clock_moved(-back) } else { move_clock(-back) }
     wait(1m)
-    match work {
-      :catching_up => expect totals_under(admin, id) == (3_500, 0, 0, 3_500)
-      :revising => expect totals_under(admin, id) == (3_500, 3_500, 0, 0)
-      :removing => {}  // No route shows its cases.
-    }
-
-    // There was work left when the clock moved, and there's none when it's back where it was.
     settled = count_writes_containing(id)
-    move_clock(back)
-    wait(1m)
-    expect at_move < settled and count_writes_containing(id) == settled
+    expect at_move < settled  // There was work left when the clock moved.
+
+    if work is :removing {
+      // No route shows its cases, but nothing is left to delete once the clock is where it was.
+      move_clock(back)
+      wait(1m)
+      expect count_writes_containing(id) == settled
+    } else {
+      kept = if work is :revising { 3_500 } else { 0 }
+      expect totals_under(admin, id) == (3_500, kept, 0, 3_500 - kept)
+      expect not standing(admin, "buka", id).expectation.is_catching_up
+    }
   })
 }
 

@@ -82,11 +82,19 @@ pub Expectation is store.Row {
 
 pub data ExpectationV1 { title: Title, pattern: Pattern, phase: Phase, step_at: Moment }
 
+// Background work has nothing to wait for, but a clock that's set back leaves its `step_at` in the
+// future. So it's also due a thousand years earlier. That time alone wouldn't do, since the job
+// only looks for such old ones once a second.
+fn add_step(edit steps: store.Due, step_at: Moment) {
+  steps.add(step_at)
+  steps.add(step_at - 24h * 365_000)
+}
+
 pub data ExpectationIndexes { steps: store.Due }
 
 pub ExpectationIndexes is store.Indexes<Text, Expectation> {
   fn add_keys(edit self, _id: Text, expectation: Expectation) {
-    if expectation.phase is not :live { @steps.add(expectation.step_at) }
+    if expectation.phase is not :live { add_step(edit @steps, expectation.step_at) }
   }
 }
 
@@ -128,7 +136,9 @@ pub data Revision { step_at: Moment }
 pub data RevisionIndexes { steps: store.Due }
 
 pub RevisionIndexes is store.Indexes<RevisionKey, Revision> {
-  fn add_keys(edit self, _key: RevisionKey, revision: Revision) { @steps.add(revision.step_at) }
+  fn add_keys(edit self, _key: RevisionKey, revision: Revision) {
+    add_step(edit @steps, revision.step_at)
+  }
 }
 
 pub type Revisions = store.Table<RevisionKey, Revision, store.InMemory, RevisionIndexes>
