@@ -1,5 +1,6 @@
 // Engineers' accounts. Nobody can sign up, so every member is an engineer, whom an admin has added.
 import json { Json }
+import settings
 import server/account
 import server/http { Anyone, Created, NoLimit, Reply, Request, Response, SignedIn, Staff }
 import server/members
@@ -12,8 +13,13 @@ pub const admin_role = 1
 // Adds the admin whom the settings name, unless that name has been used. An admin can only remove
 // those of a lower role, so each new one is given a higher role than anyone has.
 pub fn add_admin_from_env() {
-  highest = database.members().list().items.map(member => member.role).max() else 0
-  members.add_admin_from_env("ADMIN_NAME", "ADMIN_PASSWORD", database, max(highest + 1, admin_role))
+  everyone = database.members()
+  highest = everyone.list().items.map(member => member.role).max() else 0
+
+  // The library warns if the name's holder lacks this role, and an earlier admin is still an admin.
+  is_taken = settings.text("ADMIN_NAME") is some(name) and everyone.by_name(name) is not none
+  role = if is_taken { admin_role } else { max(highest + 1, admin_role) }
+  members.add_admin_from_env("ADMIN_NAME", "ADMIN_PASSWORD", database, role)
 }
 
 pub fn add_routes(edit router: http.Router<Text>) {

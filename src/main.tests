@@ -129,6 +129,18 @@ test "an admin who has left is removed by their replacement, for good" with scen
   })
 }
 
+test "a restart warns that no admin was added only if the name isn't a working admin's"
+    with scenarios {
+  with_server(() => {
+    _ = add_engineer(log_in("admin"), "ada")
+    for (name, warns) in [("admin", false), ("bola", false), ("admin", false), ("ada", true)] {
+      since = scenarios.checkpoint()
+      restart_with_admin(name)
+      expect since.was_logged("no working admin") == warns
+    }
+  })
+}
+
 // Stands for the builds that gave every admin the role 1.
 fn earlier_build(_program: Str) -> u8 {
   with saved_state.Store = saved_state_disk.open(database, saved_state.Options {}) {
