@@ -1566,6 +1566,19 @@ test "a page follows on from a key that has since ended" with scenarios {
   })
 }
 
+test "a key from before the clock was set back is still listed" with scenarios {
+  with_server(() => {
+    _ = issue(log_in("admin"), "/merchants/buka", "A")
+    restart_with_clock_moved(-1h)
+    admin = log_in("admin")
+    _ = issue(admin, "/merchants/buka", "B")
+    _ = issue(admin, "/merchants/suya", "C")
+    expect labels(admin, "limit=1") == "A | B | C"
+    expect labels(admin, "limit=2") == "A B | C"
+    expect labels(admin, "limit=100") == "A B C"
+  })
+}
+
 test "a `from` that isn't the list's own gives the first page" with scenarios {
   with_server(() => {
     admin = log_in("admin")
