@@ -1654,6 +1654,12 @@ test "the list of keys agrees with a plain one" (seed: u64) with scenarios {
     names: List<Name> = ["a", "a-b", "a:", "B"]
     for step in 1..=24 {
       (name, ada_id) = (names[rng.below(names.size)], copy engineers[engineers.size - 1])
+      if rng.below(3) == 0 {
+        // An old session would need its password, so the clock never gets far ahead of a login.
+        by = [-2h, -2m, -30s, 5s][rng.below(4)]
+        if rng.below(2) == 0 { restart_with_clock_moved(by) } else { move_clock(by) }
+      }
+
       match rng.below(10) {
         0 => if not held.is_empty() {
           key = held.remove(rng.below(held.size))
