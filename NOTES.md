@@ -14,7 +14,8 @@ None.
 6. No other merchant can see my totals or my payments.
 7. An event that the service has acknowledged is never lost or changed.
 8. Every key that still works can be found by its issuer. The one exception is a key from before there
-   was a list of keys, while its merchant has no events.
+   was a list of keys, while its merchant has no events. Following `next` through that list gives each
+   key exactly once, whatever the clock has done.
 9. No gateway or merchant can see the list of keys.
 10. Each of my cases is in exactly one day. However I split a period, the parts' triggered, kept, broken
     and pending add up to the whole's.

@@ -172,11 +172,12 @@ a minute a million.
 
 ## Keys
 
-`GET /keys` lists gateways' keys and then merchants', by the holder's name and then oldest first. Each
-has its `id`, `label`, `created_at`, `creator` (an engineer's id), `creator_removed` and `holder`, as
-in `{"type": "merchant", "name": "buka"}`, and never its secret. `?creator=ID` keeps one
-engineer's keys, and `?creator_removed=true` or `false` those with that value. With both, a key has
-to match both. A page goes through the merchants until it's full, at about half a second a million.
+`GET /keys` lists gateways' keys and then merchants', by the holder's name and then in the order that
+they were issued, even if the clock has gone back between them. Each has its `id`, `label`,
+`created_at`, `creator` (an engineer's id), `creator_removed` and `holder`, as in `{"type": "merchant",
+"name": "buka"}`, and never its secret. `?creator=ID` keeps one engineer's keys, and
+`?creator_removed=true` or `false` those with that value. With both, a key has to match both. A page
+goes through the merchants until it's full, at about half a second a million.
 
 A key that was issued before the service had this list is left out while its merchant has no events,
 unless that merchant has been issued another since. It still works, and `GET /merchants/:name/keys`
@@ -282,7 +283,8 @@ rows there is only tested.
   counts, cursors and refusals, are the same with or without another's events. The exceptions are how
   long a reply takes, how long `is_catching_up` lasts, and a gateway's early start (NOTES.md).
 - That the list of keys has each working key once, in order and under its issuer, and that only
-  engineers see it. It's compared with a plain list as keys, gateways and engineers come and go.
+  engineers see it. It's compared with a plain list as keys, gateways and engineers come and go, and
+  the clock moves.
 - That background work goes on after the server's clock is set back.
 - That a reply's figures are final unless it says `is_catching_up`.
 - That acknowledged reports survive crashes and disk faults, and that removals work on a full disk.

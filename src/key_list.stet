@@ -67,7 +67,8 @@ fn page(state: State, everyone: Members, filter: Filter, wanted: PageWanted) -> 
 
   while not holders.is_empty() {
     for holder in holders {
-      for key in api_keys.list(everyone, :team(holder.team())) {
+      // The library orders them by `created_at`, which goes back with the clock. Ids never do.
+      for key in api_keys.list(everyone, :team(holder.team())).sorted_by(key => key.id[..]) {
         if start is some(it) and it.holder == holder and key.id <= it.id { continue }
         entry = entry_for(key, holder, everyone)
         if not filter.keeps(entry) { continue }
