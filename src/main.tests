@@ -1706,6 +1706,36 @@ test "the list of keys agrees with a plain one" (seed: u64) with scenarios {
   })
 }
 
+// ## Names in a query
+
+fn is_refused_for(reply: Reply, name: Str) -> Bool {
+  reply.status() == 400 and reply.text_at("field") == name
+}
+
+test "a misspelled filter is refused by its name" with scenarios {
+  with_three_days((admin, _, id) => {
+    for (path, name) in [
+      ("/keys?creator_id=x", "creator_id"),
+      ("/merchants?sinse=2026-12-01", "sinse"),
+      ("/merchants/buka/keys?creator=x", "creator"),
+      ("/merchants/nobody?sinse=2026-12-01", "sinse"),
+    ] {
+      expect is_refused_for(admin.get(path), name)
+    }
+
+    violations = "/merchants/buka/expectations/{id}/violations"
+    expect is_refused_for(admin.get("{violations}?limit=5&payment=p2"), "payment")
+
+    misspelled = "/merchants/buka?sinse=2026-12-01"
+    expect anonymous().get(misspelled).status() == 401
+    expect with_key(admin, "/merchants/suya").get(misspelled).status() == 403
+
+    all = "since=2026-12-01&until=2026-12-02&by=share&limit=5&from="
+    expect admin.get("/expectations/{id}/merchants?{all}").status() == 200
+    expect anonymous().get("/healthz?probe=1").status() == 200
+  })
+}
+
 // ## The plain model
 // The proofs about indexes, and src/model.tests, have their tables in memory. This test has them in
 // the disk store, behind the real routes.
