@@ -82,6 +82,9 @@ None.
   that was made yesterday counts on the day of its payment's first trigger, which may be long ago.
 - A period's bounds are cut to the microsecond before they're compared. A bad bound gets its 400 before
   an unknown merchant or expectation gets its 404.
+- A query's names are compared exactly, once they're decoded, and count even with no value. Of several
+  that a route doesn't take, its 400 names the first, and comes ahead of one for a bad or missing value.
+  Routes that aren't `GET` ignore the query.
 - A `next` of the violations is a place in their order, whatever the period. But under `never_after`,
   one from the list for all time gives a period's first page, and the other way round.
 - In the ranking, an empty `by` gets 400. A `next` belongs to its expectation, period and `by`, and with

@@ -108,6 +108,9 @@ Send a session's token or an API key as `Authorization: Bearer …`. Times are R
 have a `next` take it back as `?from=`, with a `limit` of up to 100. A `from` that isn't the list's
 own gives the first page.
 
+On every `GET` route but `/healthz`, a name in the query that the route doesn't take gets 400, with that
+name as its `field`. A 401 or 403 comes before that, and a 404 after it.
+
 | Who | Route | Body |
 |-|-|-|
 | Anyone | `POST /login`, `GET /healthz` | `name`, `password` |
@@ -278,6 +281,7 @@ rows there is only tested.
 - That a gateway's start, early or not, outlasts a restart. A script checks 1,000 gateways' `starts_at`
   on a real disk.
 - That only engineers see the ranking.
+- That each `GET` route refuses the names in a query that it doesn't take.
 - That an admin can remove just the other engineers and the earlier admins, and that they stay shut out.
 - That merchants are kept apart: who may call each route, and that a merchant's replies, with their
   counts, cursors and refusals, are the same with or without another's events. The exceptions are how

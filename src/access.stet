@@ -43,21 +43,27 @@ pub Reporter is verbs.Caller<Text> {
   }
 }
 
-// An engineer, or a caller who has a key of the merchant in the path.
-pub check Viewer { pub readonly by: SignedIn<Text>, pub readonly merchant: Name }
+// An engineer, or a caller who has a key of the merchant in the path. If no merchant could have
+// that name, there's no `name` to see, and its 404 waits until the query has been checked.
+pub check Viewer { pub readonly by: SignedIn<Text>, name: Name? }
 
-pub data AtMerchant { merchant: Name }
+pub fn Viewer.merchant(self) -> Name {
+  @name else fail error.with_field(error.not_found(), "merchant")
+}
+
+pub data AtMerchant { merchant: Text }
 
 pub Viewer is verbs.Caller<Text> {
   checks = ["engineer or that merchant"]
 
   fn admit(take by: SignedIn<Text>, given: AtMerchant, edit _tx: NoDatabase) -> Viewer {
+    name = Name.of(given.merchant) else return Viewer { by, name: none }
     is_engineer = database.members().get(by.id) is not none
-    if not is_engineer and holder_of(by) != some(:merchant(given.merchant)) {
+    if not is_engineer and holder_of(by) != some(:merchant(name)) {
       fail error.forbidden(code: "not_your_merchant")
     }
 
-    Viewer { by, merchant: given.merchant }
+    Viewer { by, name }
   }
 }
 

@@ -5,6 +5,7 @@ import server/account
 import server/http { Anyone, Created, NoLimit, Reply, Request, Response, SignedIn, Staff }
 import server/members
 import server/verbs { Verbs }
+import ./queries { Only }
 import ./state { database }
 
 // The lowest role that an admin can have.
@@ -57,7 +58,7 @@ fn change_password(caller: SignedIn<Text>, request: Request, new: NewPassword) -
 
 data Engineers is Json { engineers: List<EngineerView> }
 
-fn list(_: Staff<Text>) -> Engineers {
+fn list(_admin: Staff<Text>, _: Only) -> Engineers {
   everyone = database.members().list().items
   Engineers { engineers: everyone.map(member => EngineerView { id: member.id, name: member.name }) }
 }

@@ -7,6 +7,7 @@ import server/verbs { Verbs }
 import ./access { Viewer }
 import ./merchants
 import ./periods { DaysWanted, Period }
+import ./queries { Only }
 import ./scopes { Scope }
 import ./state { database, State }
 import ./totals { Totals }
@@ -29,7 +30,13 @@ pub data Days {
 pub Day is Json
 pub Days is Json { writes_null = true }
 
-fn list(viewer: Viewer, request: Request, id: Str, wanted: DaysWanted) -> Days {
+fn list(
+  viewer: Viewer,
+  _: Only<DaysWanted>,
+  request: Request,
+  id: Str,
+  wanted: DaysWanted,
+) -> Days {
   now = Clock.now()
   database.read(request, state => {
     count(state, merchants.find_scope(state, viewer, id, now), wanted, now)

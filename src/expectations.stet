@@ -7,6 +7,7 @@ import server/verbs { Verbs }
 import ./cases
 import ./names { Title }
 import ./patterns { Pattern }
+import ./queries { Only }
 import ./state { database, Expectation }
 
 // Each event is followed through every expectation in the change that saves it.
@@ -40,7 +41,7 @@ pub fn view(id: Str, expectation: Expectation) -> ExpectationView {
 
 data Expectations is Json { expectations: List<ExpectationView> }
 
-fn list(_: SignedIn<Text>, request: Request) -> Expectations {
+fn list(_engineer: SignedIn<Text>, _: Only, request: Request) -> Expectations {
   database.read(request, state => Expectations {
     expectations: state.in_force().map(((id, expectation)) => view(id, expectation)),
   })

@@ -7,6 +7,7 @@ import server/verbs { Verbs }
 import ./access { Holder }
 import ./clocks
 import ./names { Name }
+import ./queries { Only }
 import ./state { database, Gateway }
 
 const max_gateways = 1_000
@@ -46,7 +47,7 @@ fn add(engineer: SignedIn<Text>, request: Request, new: NewGateway) -> Response 
 
 data Gateways is Json { gateways: List<GatewayView> }
 
-fn list(_: SignedIn<Text>, request: Request) -> Gateways {
+fn list(_engineer: SignedIn<Text>, _: Only, request: Request) -> Gateways {
   database.read(request, state => Gateways {
     gateways: state.gateways.all().map(row => view(row.key(), row.value())),
   })

@@ -11,6 +11,7 @@ import server/verbs { Verbs }
 import ./access { Holder }
 import ./merchants { PageWanted }
 import ./names { Name }
+import ./queries { Only }
 import ./state { database, State }
 
 const holders_per_batch = 200
@@ -47,6 +48,7 @@ fn Filter.keeps(self, entry: Entry) -> Bool {
 
 fn list(
   _engineer: SignedIn<Text>,
+  _: Only<Filter, PageWanted>,
   request: Request,
   filter: Filter,
   wanted: PageWanted,

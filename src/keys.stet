@@ -8,6 +8,7 @@ import server/members
 import server/verbs { Verbs }
 import ./access { Holder }
 import ./names { Name }
+import ./queries { Only }
 import ./state { database, KeyedMerchant, State }
 
 pub fn add_routes(edit router: http.Router<Text>) {
@@ -39,7 +40,7 @@ fn issue_for_gateway(
   issue(caller, request, :gateway(name), new)
 }
 
-fn list_for_gateway(_: SignedIn<Text>, name: Name) -> Keys { list(:gateway(name)) }
+fn list_for_gateway(_engineer: SignedIn<Text>, _: Only, name: Name) -> Keys { list(:gateway(name)) }
 
 fn revoke_for_gateway(caller: SignedIn<Text>, request: Request, name: Name, id: Str) -> Response {
   revoke(caller, request, :gateway(name), id)
@@ -54,7 +55,9 @@ fn issue_for_merchant(
   issue(caller, request, :merchant(name), new)
 }
 
-fn list_for_merchant(_: SignedIn<Text>, name: Name) -> Keys { list(:merchant(name)) }
+fn list_for_merchant(_engineer: SignedIn<Text>, _: Only, name: Name) -> Keys {
+  list(:merchant(name))
+}
 
 fn revoke_for_merchant(caller: SignedIn<Text>, request: Request, name: Name, id: Str) -> Response {
   revoke(caller, request, :merchant(name), id)

@@ -9,6 +9,7 @@ import ./clocks
 import ./expectations { ExpectationView }
 import ./fixes
 import ./periods { Period, PeriodWanted }
+import ./queries { Only }
 import ./scopes { Scope }
 import ./state { database, Fix, State }
 import ./totals { Totals }
@@ -36,6 +37,7 @@ Merchants is Json { writes_null = true }
 
 fn list(
   _engineer: SignedIn<Text>,
+  _: Only<PeriodWanted, PageWanted>,
   request: Request,
   bounds: PeriodWanted,
   wanted: PageWanted,
@@ -83,11 +85,11 @@ pub data Summary {
 pub Standing is Json { writes_null = true }
 pub Summary is Json { writes_null = true }
 
-fn show(viewer: Viewer, request: Request, bounds: PeriodWanted) -> Summary {
+fn show(viewer: Viewer, _: Only<PeriodWanted>, request: Request, bounds: PeriodWanted) -> Summary {
   (period, now) = (bounds.period(), Clock.now())
   database.read(request, state => {
-    check_known(state, viewer.merchant)
-    summarize(state, viewer.merchant, period, now)
+    check_known(state, viewer.merchant())
+    summarize(state, viewer.merchant(), period, now)
   })
 }
 
@@ -123,9 +125,9 @@ pub fn summarize(state: State, merchant: Str, period: Period, now: Moment) -> Su
 }
 
 pub fn find_scope(state: State, viewer: Viewer, id: Str, now: Moment) -> Scope {
-  check_known(state, viewer.merchant)
+  check_known(state, viewer.merchant())
   expectation = error.found(state.expectation_in_force(id))
-  Scope(state, id, expectation, viewer.merchant, state.horizon(now))
+  Scope(state, id, expectation, viewer.merchant(), state.horizon(now))
 }
 
 pub data Violations {
@@ -139,6 +141,7 @@ pub Violations is Json { writes_null = true }
 
 fn list_violations(
   viewer: Viewer,
+  _: Only<PeriodWanted, PageWanted>,
   request: Request,
   id: Str,
   bounds: PeriodWanted,

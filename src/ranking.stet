@@ -12,6 +12,7 @@ import server/verbs { Verbs }
 import ./fixes
 import ./merchants { PageWanted }
 import ./periods { Period, PeriodWanted }
+import ./queries { Only }
 import ./scopes { Scope }
 import ./state { database, State }
 import ./totals { Totals }
@@ -51,6 +52,7 @@ pub Ranking is Json { writes_null = true }
 
 fn list(
   _engineer: SignedIn<Text>,
+  _: Only<PeriodWanted, OrderWanted, PageWanted>,
   request: Request,
   id: Str,
   bounds: PeriodWanted,
