@@ -211,11 +211,11 @@ a request that panics, or runs out of memory, disk or time. The code around thos
 tested: reading a request, passing on the right gateway, start, period or time, and building the reply.
 
 **Proved:**
-- Given a payment's events, a case gets exactly the verdict in the table above.
+- Given a payment's events, the gateways and the time, a case gets exactly the verdict in the table above.
 - A missing call is a violation only once some gateway in service has reported past the deadline, and
-  each of the others has too or starts after it, counting an early start. Waiting longer couldn't clear it, if the gateways' word
-  is good. An event from a retired gateway could, and so could one from before its gateway's start or
-  `reported_to`.
+  each of the others has too or starts after it, counting an early start. Waiting longer couldn't clear
+  it, if the gateways' word is good. An event from a retired gateway could, and so could one from before
+  its gateway's start or `reported_to`.
 - No merchant is blamed for a missing call while there's still time to make it, whatever the gateways
   have reported. That each route goes by the server's clock for this is only tested.
 - While a merchant's late call is still being applied to an expectation, none of that merchant's
@@ -272,10 +272,10 @@ rows there is only tested.
   was found stays found, and a late call isn't marked as applied while a case still lacks it.
 
 **Only tested:**
-- The replies as a whole: receipts, totals, fixes, and the list of violations with its order and
-  pages. They're compared with a plain model, in memory and through the server, on events that are
-  late or repeated, gateways with and without starts or that start early, and expectations that come and go. A script
-  checks 30,000 payments on a real disk.
+- The replies as a whole: receipts, totals, fixes, and the list of violations with its order and pages.
+  They're compared with a plain model, in memory and through the server, on events that are late or
+  repeated, gateways with and without starts or that start early, and expectations that come and go. A
+  script checks 30,000 payments on a real disk.
 - The same for periods, days and the ranking, with its pages, and that a fix is the same for any
   period. A script checks 1,000 merchants on a real disk, and one in slow/ times a million cases.
 - That a gateway's start, early or not, outlasts a restart. A script checks 1,000 gateways' `starts_at`

@@ -129,15 +129,16 @@ pub proof fn verdicts_are_exact(
   gateways: [Gateway],
   now: Moment,
 ) {
+  spec is_due =
+    is_past_deadline(pattern, trigger, now) and have_all_reported(pattern, trigger, gateways)
   claim verdict_on(pattern, trigger, events, gateways, now)
     == if events.any(other => is_sought(pattern, trigger, other)) {
       if pattern is :never_after(_) { Verdict.broken } else { Verdict.kept }
-    } else if is_past_deadline(pattern, trigger, now)
-        and have_all_reported(pattern, trigger, gateways) {
-          if pattern is :never_after(_) { Verdict.kept } else { Verdict.broken }
-        } else {
-          Verdict.pending
-        }
+    } else if is_due {
+      if pattern is :never_after(_) { Verdict.kept } else { Verdict.broken }
+    } else {
+      Verdict.pending
+    }
 }
 
 // A slow gateway never gets a merchant blamed. If each event that's yet to come is from a gateway
