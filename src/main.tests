@@ -2,7 +2,6 @@
 import json
 import random
 import tasks
-import time
 import server/access_test { Customer }
 import server/request_search
 import server/scenarios {
@@ -19,7 +18,7 @@ import ./reports { NewEvent, NewEvents, Receipt, Report }
 import ./patterns { NeverAfter, Pattern }
 import ./periods { Period }
 import ./ranking { Question, Ranking }
-import ./samples { ack_in_time, no_retry, second, verify_first }
+import ./samples { ack_in_time, december, no_retry, second, verify_first }
 import ./totals { Totals }
 import ./violations { Violation }
 
@@ -49,10 +48,9 @@ fn add_gateway(admin: TestClient, name: Str) -> TestClient {
   with_key(admin, "/gateways/{name}")
 }
 
-// An event of the merchant "buka", this many seconds into 2027. Scenes begin two months later.
-fn call(payment: Str, name: Name, seconds: Int) -> NewEvent {
-  id = "{payment}-{name}-{seconds}"
-  NewEvent { id, merchant: "buka", payment, call: name, at: second(seconds) }
+// An event to report. Its id is made of its payment, its call and its time.
+fn call(payment: Str, name: Name, at: Moment, merchant: Name = "buka") -> NewEvent {
+  NewEvent { id: "{payment}-{name}-{at}", merchant, payment, call: name, at }
 }
 
 fn report(gateway: TestClient, events: NewEvents, reported_to: Moment? = none) -> Reply {
@@ -285,11 +283,11 @@ test "only a gateway in service reports, and its key does nothing else" with sce
 test "a receipt counts repeated and late events, and progress never goes back" with scenarios {
   with_server(() => {
     lagos = add_gateway(log_in("admin"), "lagos")
-    _ = report(lagos, [call("p1", "verify", 0)], second(60))
+    _ = report(lagos, [call("p1", "verify", second(0))], second(60))
     events: NewEvents = [
-      call("p1", "verify", 0),
-      call("p2", "verify", 59),
-      call("p3", "verify", 60),
+      call("p1", "verify", second(0)),
+      call("p2", "verify", second(59)),
+      call("p3", "verify", second(60)),
     ]
     expect report(lagos, events, second(30)).body
       == `{"added":2,"late":1,"duplicates":1,"reported_to":"2027-01-01T00:01:00.000Z"}`
@@ -300,7 +298,7 @@ test "a report speaks only for the gateway that sent it" with scenarios {
   with_server(() => {
     admin = log_in("admin")
     (lagos, abuja) = (add_gateway(admin, "lagos"), add_gateway(admin, "abuja"))
-    verify = call("p1", "verify", 0)
+    verify = call("p1", "verify", second(0))
     _ = report(lagos, [verify], second(60))
     expect report(abuja, [NewEvent { ..verify, call: "fulfill" }]).int_at("added") == 1
     expect admin.get("/gateways").json_at("gateways")
@@ -313,7 +311,7 @@ test "a report speaks only for the gateway that sent it" with scenarios {
 test "an id that comes twice in one report is a repeat, or else refused" with scenarios {
   with_server(() => {
     lagos = add_gateway(log_in("admin"), "lagos")
-    verify = call("p1", "verify", 0)
+    verify = call("p1", "verify", second(0))
     expect report(lagos, [verify, NewEvent { ..verify, at: verify.at + 1us }]).status() == 409
     expect report(lagos, [verify, verify]).body
       == `{"added":1,"late":0,"duplicates":1,"reported_to":null}`
@@ -323,13 +321,13 @@ test "an id that comes twice in one report is a repeat, or else refused" with sc
 test "a report with one bad event saves nothing" with scenarios {
   with_server(() => {
     lagos = add_gateway(log_in("admin"), "lagos")
-    (first, good) = (call("p1", "verify", 0), call("p2", "verify", 0))
+    (first, good) = (call("p1", "verify", second(0)), call("p2", "verify", second(0)))
     _ = report(lagos, [first])
 
     reused = report(lagos, [good, NewEvent { ..first, call: "fulfill" }], second(60))
     expect reused.status() == 409 and reused.text_at("field") == "events[1].id"
     for at in [Moment.epoch(), Clock.now() + 1h] {
-      mistimed = report(lagos, [good, NewEvent { ..call("p3", "verify", 0), at }], second(60))
+      mistimed = report(lagos, [good, call("p3", "verify", at)], second(60))
       expect mistimed.status() == 400 and mistimed.text_at("field") == "events[1].at"
     }
 
@@ -384,10 +382,14 @@ test "a missing call is a violation only once every gateway has reported past it
     admin = log_in("admin")
     (lagos, abuja) = (add_gateway(admin, "lagos"), add_gateway(admin, "abuja"))
     _ = define(admin, ack_in_time)
-    _ = report(lagos, [call("p1", "webhook", 0), call("p2", "webhook", 0)], second(500))
+    _ = report(
+      lagos,
+      [call("p1", "webhook", second(0)), call("p2", "webhook", second(0))],
+      second(500),
+    )
     expect split(admin) == (0, 0, 2)
 
-    _ = report(abuja, [call("p1", "ack", 60)], second(60))
+    _ = report(abuja, [call("p1", "ack", second(60))], second(60))
     expect split(admin) == (1, 0, 1)
 
     _ = report(abuja, [], second(61))
@@ -400,7 +402,7 @@ test "a missing call is a violation only once every gateway has reported past it
     expect split(admin) == (1, 1, 0)
 
     // Even a call that's reported too late clears the merchant.
-    expect report(abuja, [call("p2", "ack", 5)]).int_at("late") == 1
+    expect report(abuja, [call("p2", "ack", second(5))]).int_at("late") == 1
     expect split(admin) == (2, 0, 0)
   })
 }
@@ -412,7 +414,7 @@ test "a merchant sees its own totals, and an engineer sees everyone's" with scen
     expect buka.get("/merchants/buka").text_at("error") == "no_events"
 
     _ = define(admin, ack_in_time)
-    webhook = call("p1", "webhook", 0)
+    webhook = call("p1", "webhook", second(0))
     _ = report(lagos, [webhook, NewEvent { ..webhook, id: "other", merchant: "buka2" }])
     expect split(buka) == (0, 0, 1)
     expect buka.get("/merchants/buka2").status() == 403 and buka.get("/merchants").status() == 401
@@ -432,10 +434,14 @@ test "a new expectation covers earlier payments, though the power fails" with sc
     admin = log_in("admin")
     lagos = add_gateway(admin, "lagos")
     for batch in 0..3 {
-      _ = report(lagos, List.filled_by(400, n => call("p{batch}-{n}", "fulfill", 10)), second(60))
+      _ = report(
+        lagos,
+        List.filled_by(400, n => call("p{batch}-{n}", "fulfill", second(10))),
+        second(60),
+      )
     }
 
-    _ = report(lagos, [call("p0-0", "verify", 0)])
+    _ = report(lagos, [call("p0-0", "verify", second(0))])
     id = define(admin, verify_first)
     power_loss()
     start([])
@@ -454,10 +460,13 @@ test "a call that answers thousands of cases gets nobody blamed meanwhile" with 
     lagos = add_gateway(admin, "lagos")
     _ = define(admin, verify_first)
     for batch in 0..5 {
-      _ = report(lagos, List.filled_by(500, n => call("p1", "fulfill", 1 + batch * 500 + n)))
+      _ = report(
+        lagos,
+        List.filled_by(500, n => call("p1", "fulfill", second(1 + batch * 500 + n))),
+      )
     }
 
-    expect report(lagos, [call("p1", "verify", 0)], second(9_000)).status() == 200
+    expect report(lagos, [call("p1", "verify", second(0))], second(9_000)).status() == 200
     kill()
     start([])
     expect becomes_true(10s, () => {
@@ -475,14 +484,17 @@ test "while a late call hides a merchant's violations, each reply says so" with 
     lagos = add_gateway(admin, "lagos")
     id = define(admin, verify_first)
     for batch in 0..5 {
-      _ = report(lagos, List.filled_by(500, n => call("p1", "fulfill", 1 + batch * 500 + n)))
+      _ = report(
+        lagos,
+        List.filled_by(500, n => call("p1", "fulfill", second(1 + batch * 500 + n))),
+      )
     }
 
-    _ = report(lagos, [call("p2", "fulfill", 1)], second(9_000))
+    _ = report(lagos, [call("p2", "fulfill", second(1))], second(9_000))
     wait(5s)
 
     // The full disk keeps the revision from finishing.
-    _ = report(lagos, [call("p1", "verify", 0)])
+    _ = report(lagos, [call("p1", "verify", second(0))])
     set_disk_fault(:full)
     wait(1s)
     violations = "/merchants/buka/expectations/{id}/violations"
@@ -510,28 +522,20 @@ test "a missing call's example has the deadline, and how far gateways have got" 
     admin = log_in("admin")
     lagos = add_gateway(admin, "lagos")
     _ = define(admin, ack_in_time)
-    _ = report(lagos, [call("p1", "webhook", 0), call("p1", "ack", 75)])
+    _ = report(lagos, [call("p1", "webhook", second(0)), call("p1", "ack", second(75))])
     expect admin.get("/merchants/buka").json_at("expectations.0.example") == "null"
 
     _ = report(lagos, [], second(120))
     expect admin.get("/merchants/buka").json_at("expectations.0.example")
       == `{"payment":"p1","summary":"There was no ack in the 60s after webhook. One came 15s too late.",`
-        + `"evidence":{"type":"missing_call","trigger":{"gateway":"lagos","id":"p1-webhook-0",`
+        + `"evidence":{"type":"missing_call","trigger":{"gateway":"lagos",`
+        + `"id":"p1-webhook-2027-01-01T00:00:00.000Z",`
         + `"merchant":"buka","payment":"p1","call":"webhook","at":"2027-01-01T00:00:00.000Z"},`
         + `"call":"ack","deadline":"2027-01-01T00:01:00.000Z",`
         + `"all_gateways_reported_to":"2027-01-01T00:02:00.000Z",`
-        + `"too_late":{"gateway":"lagos","id":"p1-ack-75","merchant":"buka","payment":"p1",`
-        + `"call":"ack","at":"2027-01-01T00:01:15.000Z"}}}`
+        + `"too_late":{"gateway":"lagos","id":"p1-ack-2027-01-01T00:01:15.000Z",`
+        + `"merchant":"buka","payment":"p1","call":"ack","at":"2027-01-01T00:01:15.000Z"}}}`
   })
-}
-
-// A time such as "09:00:00" on 2026-12-01.
-fn on_the_day(clock: Str) -> Moment {
-  time.parse("2026-12-01T{clock}Z") else panic("the test's times are valid")
-}
-
-fn call_at(payment: Str, name: Name, clock: Str) -> NewEvent {
-  NewEvent { ..call(payment, name, 0), id: "{payment}-{name}-{clock}", at: on_the_day(clock) }
 }
 
 // Follows Buka's examples as `lagos` reports acks that are early, late and in time.
@@ -539,35 +543,35 @@ fn expect_early_calls_shown(admin: TestClient, lagos: TestClient) {
   list = "/merchants/buka/expectations/{define(admin, ack_in_time)}/violations"
   example = "expectations.0.example"
   events: NewEvents = [
-    call_at("p1", "ack", "08:59:50"),
-    call_at("p1", "ack", "08:59:58"),
-    call_at("p1", "webhook", "09:00:00"),
-    call_at("p2", "ack", "08:59:59"),
-    NewEvent { ..call_at("p1", "ack", "08:59:59"), merchant: "other" },
+    call("p1", "ack", december(1, "08:59:50")),
+    call("p1", "ack", december(1, "08:59:58")),
+    call("p1", "webhook", december(1, "09:00:00")),
+    call("p2", "ack", december(1, "08:59:59")),
+    call("p1", "ack", december(1, "08:59:59"), "other"),
   ]
 
-  expect report(lagos, events, on_the_day("10:00:00")).status() == 200
-  early = `{"gateway":"lagos","id":"p1-ack-08:59:58","merchant":"buka","payment":"p1",`
-    + `"call":"ack","at":"2026-12-01T08:59:58.000Z"}`
+  expect report(lagos, events, december(1, "10:00:00")).status() == 200
+  early = `{"gateway":"lagos","id":"p1-ack-2026-12-01T08:59:58.000Z","merchant":"buka",`
+    + `"payment":"p1","call":"ack","at":"2026-12-01T08:59:58.000Z"}`
   missing = "There was no ack in the 60s after webhook."
   var shown = admin.get("/merchants/buka")
   expect split(admin) == (0, 1, 0) and not shown.contains("too_late")
   expect shown.json_at("{example}.evidence.too_early") == early
   expect shown.text_at("{example}.summary") == "{missing} One came 2s before it."
 
-  _ = report(lagos, [call_at("p1", "ack", "09:01:15")])
+  _ = report(lagos, [call("p1", "ack", december(1, "09:01:15"))])
   shown = admin.get("/merchants/buka")
   expect split(admin) == (0, 1, 0)
   expect shown.json_at("{example}.evidence.too_early") == early
-  expect shown.text_at("{example}.evidence.too_late.id") == "p1-ack-09:01:15"
+  expect shown.text_at("{example}.evidence.too_late.id") == "p1-ack-2026-12-01T09:01:15.000Z"
   expect shown.text_at("{example}.summary")
     == "{missing} One came 2s before it. One came 15s too late."
   expect admin.get(list).json_at("violations.0") == shown.json_at(example)
 
   _ = report(lagos, [
-    call_at("p3", "webhook", "09:10:00"),
-    call_at("p3", "ack", "09:10:00"),
-    call_at("p4", "webhook", "09:20:00"),
+    call("p3", "webhook", december(1, "09:10:00")),
+    call("p3", "ack", december(1, "09:10:00")),
+    call("p4", "webhook", december(1, "09:20:00")),
   ])
   shown = admin.get("/merchants/buka")
   expect split(admin) == (1, 2, 0) and not shown.contains("too_early")
@@ -587,13 +591,13 @@ test "of early calls at one instant, the same one is shown in any order of repor
     admin = log_in("admin")
     gateways = [add_gateway(admin, "lagos"), add_gateway(admin, "abuja")]
     _ = define(admin, ack_in_time)
-    _ = report(gateways[1], [call("p1", "webhook", 0)], second(99))
+    _ = report(gateways[1], [call("p1", "webhook", second(0))], second(99))
     var acks: List<(Int, Text)> = [(0, "a"), (0, "b"), (1, "c")]
     while not acks.is_empty() {
       (gateway, id) = acks.remove(each(0..acks.size))
       _ = report(
         gateways[gateway],
-        [NewEvent { ..call("p1", "ack", 0), id, at: second(0) - 1us }],
+        [NewEvent { ..call("p1", "ack", second(0) - 1us), id }],
         second(99),
       )
     }
@@ -609,12 +613,12 @@ test "violations are listed in pages, newest first" with scenarios {
     admin = log_in("admin")
     (lagos, abuja) = (add_gateway(admin, "lagos"), add_gateway(admin, "abuja"))
     path = "/merchants/buka/expectations/{define(admin, no_retry)}/violations"
-    _ = report(lagos, List.filled_by(3, n => call("p{n}", "retry", 10 + n)))
-    _ = report(abuja, List.filled_by(4, n => call("p{n}", "success", 0)))
+    _ = report(lagos, List.filled_by(3, n => call("p{n}", "retry", second(10 + n))))
+    _ = report(abuja, List.filled_by(4, n => call("p{n}", "success", second(0))))
 
     first = admin.get("{path}?limit=2")
-    expect first.text_at("violations.0.evidence.offense.id") == "p2-retry-12"
-    expect first.text_at("violations.1.evidence.trigger.id") == "p1-success-0"
+    expect first.text_at("violations.0.evidence.offense.id") == "p2-retry-{second(12)}"
+    expect first.text_at("violations.1.evidence.trigger.id") == "p1-success-{second(0)}"
     last = admin.get("{path}?limit=2&from={first.text_at("next")}")
     expect last.int_at("violations.size") == 1 and last.json_at("next") == "null"
     expect admin.get("/merchants/buka/expectations/nothing/violations").status() == 404
@@ -639,13 +643,17 @@ test "a fix has held once a later case is confirmed, until the mistake returns" 
     wait(5s)
 
     // This mistake was made before the fix, though its deadline comes after.
-    _ = report(lagos, [call("p1", "webhook", 99)], second(200))
+    _ = report(lagos, [call("p1", "webhook", second(99))], second(200))
     expect declare_fix(buka, id, Clock.now() + 1h).status() == 400
     expect declare_fix(buka, id, second(100)).text_at("status") == "unproven"
 
-    _ = report(lagos, [call("p2", "webhook", 200), call("p2", "ack", 201)], second(260))
+    _ = report(
+      lagos,
+      [call("p2", "webhook", second(200)), call("p2", "ack", second(201))],
+      second(260),
+    )
     expect fix_status(buka) == "unproven"
-    _ = report(lagos, [call("p3", "webhook", 300)], second(301))
+    _ = report(lagos, [call("p3", "webhook", second(300))], second(301))
     expect fix_status(buka) == "held"
     _ = report(lagos, [], second(361))
     expect buka.get("/merchants/buka").json_at("expectations.0.fix")
@@ -665,29 +673,19 @@ test "a retry since the fix is a relapse, even of a payment from before it" with
     wait(5s)
 
     _ = report(lagos, [
-      call("p1", "success", 0),
-      call("p1", "retry", 5),
-      call("p2", "success", 100),
+      call("p1", "success", second(0)),
+      call("p1", "retry", second(5)),
+      call("p2", "success", second(100)),
     ])
     _ = report(lagos, [], second(701))
     expect declare_fix(admin, id, second(100)).text_at("status") == "held"
-    _ = report(lagos, [call("p1", "retry", 800)])
+    _ = report(lagos, [call("p1", "retry", second(800))])
     expect fix_status(admin) == "relapsed"
   })
 }
 
 // ## Periods
 // These scenes are in December 2026, and in UTC a Lagos day begins at 23:00:00 the day before.
-
-fn december(day: Int, clock: Str) -> Moment { on_the_day(clock) + 24h * (day - 1) }
-
-fn call_on(payment: Str, name: Name, day: Int, clock: Str) -> NewEvent {
-  NewEvent {
-    ..call_at(payment, name, clock),
-    id: "{payment}-{name}-{day}",
-    at: december(day, clock),
-  }
-}
 
 // The triggered, kept, broken and pending cases at this place in a reply.
 fn totals_at(reply: Reply, path: Str = "totals") -> (Int, Int, Int, Int) {
@@ -708,11 +706,11 @@ fn with_three_days(scene: fn(TestClient, TestClient, Text)) {
     lagos = add_gateway(admin, "lagos")
     id = define(admin, ack_in_time)
     events: NewEvents = [
-      call_on("p1", "webhook", 1, "10:00:00"),
-      call_on("p2", "webhook", 1, "22:59:50"),
-      call_on("p2", "ack", 1, "23:00:10"),
-      call_on("p3", "webhook", 1, "23:00:00"),
-      call_on("p4", "webhook", 3, "11:59:30"),
+      call("p1", "webhook", december(1, "10:00:00")),
+      call("p2", "webhook", december(1, "22:59:50")),
+      call("p2", "ack", december(1, "23:00:10")),
+      call("p3", "webhook", december(1, "23:00:00")),
+      call("p4", "webhook", december(3, "11:59:30")),
     ]
 
     expect report(lagos, events, december(3, "12:00:00")).status() == 200
@@ -785,7 +783,7 @@ test "a cursor from another period finds no violation outside this one" with sce
     for n in 0..6 {
       _ = report(
         lagos,
-        [call("p{n}", trigger, 10 * n), call("p{n}", "retry", 10 * n + 1)],
+        [call("p{n}", trigger, second(10 * n)), call("p{n}", "retry", second(10 * n + 1))],
         second(999),
       )
     }
@@ -833,14 +831,14 @@ test "a ban's case is in the day of its first trigger, even one that's reported 
     (violations, dates) =
       ("/merchants/buka/expectations/{id}/violations", "since=2026-12-01&until=2026-12-04")
     _ = report(lagos, [
-      call_on("p5", "success", 2, "09:00:00"),
-      call_on("p5", "charge", 3, "09:00:00"),
+      call("p5", "success", december(2, "09:00:00")),
+      call("p5", "charge", december(3, "09:00:00")),
     ])
     expect days_of(admin, id, dates)
       == ["2026-12-01 0 0 0 0", "2026-12-02 1 0 1 0", "2026-12-03 0 0 0 0"]
     expect admin.get("{violations}?since=2026-12-03").int_at("violations.size") == 0
 
-    _ = report(lagos, [call_on("p5", "success", 1, "09:00:00")])
+    _ = report(lagos, [call("p5", "success", december(1, "09:00:00"))])
     expect days_of(admin, id, dates)
       == ["2026-12-01 1 0 1 0", "2026-12-02 0 0 0 0", "2026-12-03 0 0 0 0"]
     listed = admin.get("{violations}?until=2026-12-02")
@@ -872,7 +870,7 @@ test "the days need two dates that are at most 366 days apart" with scenarios {
 test "the days are refused just as the violations are" with scenarios {
   with_three_days((admin, lagos, id) => {
     (buka, removed) = (with_key(admin, "/merchants/buka"), define(admin, no_charge))
-    _ = report(lagos, [NewEvent { ..call("q1", "webhook", 0), merchant: "ada" }])
+    _ = report(lagos, [call("q1", "webhook", second(0), "ada")])
     expect admin.delete("/expectations/{removed}").status() == 204
     expect days_of(buka, id, "since=2026-12-01&until=2026-12-02") == ["2026-12-01 2 1 1 0"]
 
@@ -913,9 +911,9 @@ fn with_four_merchants(scene: fn(TestClient, TestClient, Text)) {
     _ = declare_fix(admin, id, december(1, "12:00:00"))
     merchants: List<Name> = ["ada", "chi", "chi", "chi", "chi", "chi", "dayo"]
     for n, merchant in merchants {
-      _ = report(lagos, [NewEvent { ..call_on("q{n}", "webhook", 2, "10:00:00"), merchant }])
+      _ = report(lagos, [call("q{n}", "webhook", december(2, "10:00:00"), merchant)])
       if n < 3 { continue }
-      _ = report(lagos, [NewEvent { ..call_on("q{n}", "ack", 2, "10:00:01"), merchant }])
+      _ = report(lagos, [call("q{n}", "ack", december(2, "10:00:01"), merchant)])
     }
 
     scene(admin, lagos, id)
@@ -991,7 +989,10 @@ test "a ranking's cursor is for its own question, and outlasts its merchant's pl
       expect admin.get("{other}&from={after_buka}").body == admin.get(other).body
     }
 
-    _ = report(lagos, [call_on("p1", "ack", 1, "10:00:00"), call_on("p3", "ack", 1, "23:00:00")])
+    _ = report(lagos, [
+      call("p1", "ack", december(1, "10:00:00")),
+      call("p3", "ack", december(1, "23:00:00")),
+    ])
     expect column(admin.get("{path}from={after_buka}"), "merchants", "merchant") == ["chi", "ada"]
   })
 }
@@ -1089,23 +1090,23 @@ fn with_lagos_ahead(scene: fn(TestClient, TestClient, Text, Text)) {
     }))
 
     bukas = [
-      call_at("p1", "webhook", "09:00:00"),
-      call_at("p2", "webhook", "10:00:00"),
-      call_at("p2", "ack", "10:00:05"),
-      call_at("p3", "webhook", "11:58:59"),
-      call_at("p4", "webhook", "11:59:00"),
+      call("p1", "webhook", december(1, "09:00:00")),
+      call("p2", "webhook", december(1, "10:00:00")),
+      call("p2", "ack", december(1, "10:00:05")),
+      call("p3", "webhook", december(1, "11:58:59")),
+      call("p4", "webhook", december(1, "11:59:00")),
     ]
 
-    adas = [
-      call_at("q1", "webhook", "09:00:00"),
-      call_at("q2", "webhook", "10:00:00"),
-      call_at("q2", "ack", "10:00:05"),
-    ].map(event => NewEvent { ..event, merchant: "ada" })
+    adas: NewEvents = [
+      call("q1", "webhook", december(1, "09:00:00"), "ada"),
+      call("q2", "webhook", december(1, "10:00:00"), "ada"),
+      call("q2", "ack", december(1, "10:00:05"), "ada"),
+    ]
 
-    expect report(lagos, bukas + adas, on_the_day("13:00:00")).status() == 200
+    expect report(lagos, bukas + adas, december(1, "13:00:00")).status() == 200
     wait(5s)
     expect totals_under(admin, acks) == (4, 1, 3, 0) and totals_under(admin, ban) == (4, 4, 0, 0)
-    fix = json.object().put("at", on_the_day("09:30:00")).finish()
+    fix = json.object().put("at", december(1, "09:30:00")).finish()
     ada = with_key(admin, "/merchants/ada")
     expect ada.put("/merchants/ada/expectations/{acks}/fix", fix).text_at("status") == "held"
     scene(admin, lagos, acks, ban)
@@ -1119,7 +1120,7 @@ fn expect_held_back_from_noon(admin: TestClient, acks: Str, ban: Str) {
       + `"started_early_at":null}`
   expect totals_under(admin, acks) == (4, 1, 2, 1) and totals_under(admin, ban) == (4, 3, 0, 1)
   expect standing(admin, "buka", acks).example?.payment == "p3"
-  expect summary(admin).all_gateways_reported_to == on_the_day("12:00:00")
+  expect summary(admin).all_gateways_reported_to == december(1, "12:00:00")
   expect adas_fix(admin, acks) == "held" and ranked(admin, acks) == "buka ada"
   expect totals_at(admin.get("/expectations/{acks}/merchants")) == (6, 2, 3, 1)
 }
@@ -1133,20 +1134,20 @@ test "a new gateway holds back only the cases that are due from its start" with 
     expect_held_back_from_noon(admin, acks, ban)
 
     kano = with_key(admin, "/gateways/kano")
-    _ = report(kano, [call_at("p4", "ack", "12:00:00")], on_the_day("12:30:00"))
+    _ = report(kano, [call("p4", "ack", december(1, "12:00:00"))], december(1, "12:30:00"))
     for adds_abuja in [false, true] {
       if adds_abuja { _ = add_gateway_from(admin, "abuja", Clock.now() + 7 * 24h) }
       expect totals_under(admin, acks) == (4, 2, 2, 0) and totals_under(admin, ban) == (4, 4, 0, 0)
-      expect summary(admin).all_gateways_reported_to == on_the_day("12:30:00")
+      expect summary(admin).all_gateways_reported_to == december(1, "12:30:00")
     }
 
     // The others go on deciding cases, though Abuja has never reported.
-    _ = report(lagos, [call_at("p5", "webhook", "14:00:00")], on_the_day("15:00:00"))
+    _ = report(lagos, [call("p5", "webhook", december(1, "14:00:00"))], december(1, "15:00:00"))
     expect totals_under(admin, acks) == (5, 2, 2, 1)
-    _ = report(kano, [], on_the_day("16:00:00"))
+    _ = report(kano, [], december(1, "16:00:00"))
     expect totals_under(admin, acks) == (5, 2, 3, 0)
     expect days_of(admin, acks, "since=2026-12-01&until=2026-12-02") == ["2026-12-01 5 2 3 0"]
-    expect summary(admin).all_gateways_reported_to == on_the_day("15:00:00")
+    expect summary(admin).all_gateways_reported_to == december(1, "15:00:00")
     expect admin.get("/gateways").text_at("gateways.0.name") == "abuja"
     expect admin.get("/gateways").json_at("gateways.0.reported_to") == "null"
 
@@ -1155,9 +1156,9 @@ test "a new gateway holds back only the cases that are due from its start" with 
     expect totals_under(admin, acks) == (5, 2, 0, 3) and adas_fix(admin, acks) == "unproven"
     expect summary(admin).all_gateways_reported_to is none
     expect admin.delete("/gateways/jos").status() == 204
-    _ = add_gateway_from(admin, "jos", on_the_day("14:00:30"))
+    _ = add_gateway_from(admin, "jos", december(1, "14:00:30"))
     expect totals_under(admin, acks) == (5, 2, 2, 1) and adas_fix(admin, acks) == "held"
-    expect summary(admin).all_gateways_reported_to == on_the_day("14:00:30")
+    expect summary(admin).all_gateways_reported_to == december(1, "14:00:30")
 
     expect post_gateway(admin, "kano", "2026-12-01T15:00:00Z").status() == 409
     expect admin.get("/gateways").text_at("gateways.2.starts_at") == "2026-12-01T12:00:00.000Z"
@@ -1169,10 +1170,7 @@ test "gateways that have yet to start blame nobody who still has time" with scen
     admin = log_in("admin")
     abuja = add_gateway_from(admin, "abuja", Clock.now() + 7 * 24h)
     _ = define(admin, ack_in_time)
-    _ = report(abuja, [
-      call("p1", "webhook", 0),
-      NewEvent { ..call("p2", "webhook", 0), at: Clock.now() },
-    ])
+    _ = report(abuja, [call("p1", "webhook", second(0)), call("p2", "webhook", Clock.now())])
     wait(5s)
     expect split(admin) == (0, 0, 2) and summary(admin).all_gateways_reported_to is none
 
@@ -1184,11 +1182,11 @@ test "gateways that have yet to start blame nobody who still has time" with scen
 
 test "a call from before its gateway's start still clears the merchant" with scenarios {
   with_lagos_ahead((admin, _, acks, _) => {
-    kano = add_gateway_from(admin, "kano", on_the_day("12:00:00"))
-    expect report(kano, [call_at("p1", "ack", "09:00:01")], on_the_day("09:30:00")).body
+    kano = add_gateway_from(admin, "kano", december(1, "12:00:00"))
+    expect report(kano, [call("p1", "ack", december(1, "09:00:01"))], december(1, "09:30:00")).body
       == `{"added":1,"late":0,"duplicates":0,"reported_to":"2026-12-01T09:30:00.000Z"}`
     expect totals_under(admin, acks) == (4, 2, 0, 2)
-    expect summary(admin).all_gateways_reported_to == on_the_day("09:30:00")
+    expect summary(admin).all_gateways_reported_to == december(1, "09:30:00")
   })
 }
 
@@ -1211,16 +1209,16 @@ fn with_early_launch(scene: fn(TestClient, Text)) {
     admin = log_in("admin")
     (lagos, id) = (add_gateway(admin, "lagos"), define(admin, ack_in_time))
     webhooks: NewEvents = [
-      call_at("p0", "webhook", "08:00:00"),
-      call_at("p2", "webhook", "11:00:00"),
+      call("p0", "webhook", december(1, "08:00:00")),
+      call("p2", "webhook", december(1, "11:00:00")),
     ]
-    _ = report(lagos, webhooks, on_the_day("13:00:00"))
-    (launch, nine) = (Clock.now() + 7 * 24h, on_the_day("09:00:00"))
+    _ = report(lagos, webhooks, december(1, "13:00:00"))
+    (launch, nine) = (Clock.now() + 7 * 24h, december(1, "09:00:00"))
     kano = add_gateway_from(admin, "kano", launch)
     wait(5s)
     expect totals_under(admin, id) == (2, 0, 2, 0)
 
-    _ = report(kano, [call_at("p1", "webhook", "09:00:00")])
+    _ = report(kano, [call("p1", "webhook", december(1, "09:00:00"))])
     for restarts in [false, true] {
       if restarts {
         power_loss()
@@ -1234,7 +1232,7 @@ fn with_early_launch(scene: fn(TestClient, Text)) {
       expect shown_gateway(admin, "kano", "starts_at") == json.encode(launch)
     }
 
-    _ = report(kano, [call_at("p1", "ack", "09:00:05")], on_the_day("12:00:00"))
+    _ = report(kano, [call("p1", "ack", december(1, "09:00:05"))], december(1, "12:00:00"))
     expect totals_under(admin, id) == (3, 1, 2, 0) and started_early_at(admin, "kano") == nine
     scene(admin, id)
   })
@@ -1244,14 +1242,14 @@ test "a gateway that launches early is waited for from its earliest new event" w
   with_early_launch((admin, id) => {
     launch = Clock.now() + 7 * 24h
     jos = add_gateway_from(admin, "jos", launch)
-    _ = report(jos, [], on_the_day("07:00:00"))
-    refused = call_at("p0", "verify", "07:30:00")
+    _ = report(jos, [], december(1, "07:00:00"))
+    refused = call("p0", "verify", december(1, "07:30:00"))
     expect report(jos, [refused, NewEvent { ..refused, payment: "p2" }]).status() == 409
     expect report(jos, [refused], Clock.now() + 1h).status() == 400
     expect totals_under(admin, id) == (3, 1, 2, 0) and started_early_at(admin, "jos") is none
 
     (later, at_deadline) =
-      (call_at("p0", "verify", "10:00:00"), call_at("p0", "verify", "08:01:00"))
+      (call("p0", "verify", december(1, "10:00:00")), call("p0", "verify", december(1, "08:01:00")))
     _ = report(jos, [later])
     expect totals_under(admin, id) == (3, 1, 1, 1)
     _ = report(jos, [at_deadline])
@@ -1269,11 +1267,13 @@ test "of early events that are sent at once, the earliest is the start" with sce
   with_server(() => {
     admin = log_in("admin")
     kano = add_gateway_from(admin, "kano", second(9))
-    _ = report(kano, [call("p1", "webhook", 9)])
+    _ = report(kano, [call("p1", "webhook", second(9))])
     expect started_early_at(admin, "kano") is none
 
     simulate(only: [], () => _ = tasks.map_index(3, n => {
-      expect report(kano, [call("p1", "ack", 4 + n), call("p1", "ack", 1 + n)]).status() == 200
+      expect report(kano, [call("p1", "ack", second(4 + n)), call("p1", "ack", second(1 + n))])
+          .status()
+        == 200
     }))
 
     expect started_early_at(admin, "kano") == second(1)
@@ -1289,14 +1289,14 @@ test "a fix hasn't held while a gateway that launched early is behind" with scen
       quiet_seconds: 60,
     }))
 
-    _ = report(add_gateway(admin, "lagos"), [], on_the_day("13:00:00"))
+    _ = report(add_gateway(admin, "lagos"), [], december(1, "13:00:00"))
     kano = add_gateway_from(admin, "kano", Clock.now() + 7 * 24h)
-    _ = report(kano, [call_at("p1", "success", "09:00:00")], on_the_day("09:00:01"))
+    _ = report(kano, [call("p1", "success", december(1, "09:00:00"))], december(1, "09:00:01"))
     wait(5s)
     expect totals_under(admin, id) == (1, 0, 0, 1)
-    expect declare_fix(admin, id, on_the_day("08:00:00")).text_at("status") == "unproven"
+    expect declare_fix(admin, id, december(1, "08:00:00")).text_at("status") == "unproven"
 
-    _ = report(kano, [], on_the_day("09:01:01"))
+    _ = report(kano, [], december(1, "09:01:01"))
     expect totals_under(admin, id) == (1, 1, 0, 0) and fix_status(admin) == "held"
   })
 }
@@ -1313,14 +1313,14 @@ fn restart_with_clock_moved(by: Duration) {
 
 test "correcting a fast clock blames nobody who still has time" with scenarios {
   with_server(() => {
-    (eight, nine) = (on_the_day("08:00:00"), on_the_day("09:00:00"))
+    (eight, nine) = (december(1, "08:00:00"), december(1, "09:00:00"))
     set_clock(nine)
     admin = log_in("admin")
     (lagos, id) = (add_gateway(admin, "lagos"), define(admin, ack_in_time))
     wait(2s)
     _ = report(lagos, [], nine)
     restart_with_clock_moved(eight - Clock.now())
-    _ = report(lagos, [call_at("p1", "webhook", "08:00:00")])
+    _ = report(lagos, [call("p1", "webhook", december(1, "08:00:00"))])
 
     wait(eight + 30s - Clock.now())
     expect totals_under(admin, id) == (1, 0, 0, 1) and ranked(admin, id) == ""
@@ -1344,8 +1344,7 @@ test "however the clock is set back, each reply blames just the deadlines that i
     wait(5s)
     reported_to = Clock.now()
     began = reported_to - 200s
-    webhooks =
-      List.filled_by(20, n => NewEvent { ..call("p{n}", "webhook", 0), at: began + 10s * n })
+    webhooks = List.filled_by(20, n => call("p{n}", "webhook", began + 10s * n))
     _ = report(lagos, webhooks, reported_to)
 
     back = each(5s, 25s, 55s, 95s, 145s)
@@ -1382,7 +1381,7 @@ test "an expectation goes on catching up after the clock is set back" with scena
     admin = log_in("admin")
     lagos = add_gateway(admin, "lagos")
     for batch in 0..10 {
-      _ = report(lagos, List.filled_by(500, n => call("p{batch}-{n}", "fulfill", 10)))
+      _ = report(lagos, List.filled_by(500, n => call("p{batch}-{n}", "fulfill", second(10))))
     }
 
     id = define(admin, verify_first)
@@ -1401,12 +1400,15 @@ test "no kind of background work waits for a clock that has gone back" with scen
     admin = log_in("admin")
     lagos = add_gateway(admin, "lagos")
     for batch in 0..7 {
-      _ = report(lagos, List.filled_by(500, n => call("p1", "fulfill", 1 + batch * 500 + n)))
+      _ = report(
+        lagos,
+        List.filled_by(500, n => call("p1", "fulfill", second(1 + batch * 500 + n))),
+      )
     }
 
     (work, id) = (each(Work.all), define(admin, verify_first))
     if work is not :catching_up { wait(5s) }
-    if work is :revising { _ = report(lagos, [call("p1", "verify", 0)]) }
+    if work is :revising { _ = report(lagos, [call("p1", "verify", second(0))]) }
     if work is :removing { _ = admin.delete("/expectations/{id}") }
 
     (back, restarts) = each((5m, true), (1h, false), (30 * 24h, true))
@@ -1436,7 +1438,7 @@ test "pieces of background work take turns, though the clock goes back between t
     admin = log_in("admin")
     lagos = add_gateway(admin, "lagos")
     for batch in 0..20 {
-      _ = report(lagos, List.filled_by(500, n => call("p{batch}-{n}", "fulfill", 10)))
+      _ = report(lagos, List.filled_by(500, n => call("p{batch}-{n}", "fulfill", second(10))))
     }
 
     set_disk_fault(:slow(1s))
@@ -1586,7 +1588,7 @@ test "a `from` that isn't the list's own gives the first page" with scenarios {
     _ = issue(admin, "/merchants/buka", "A")
     id = define(admin, verify_first)
     violations = "/merchants/buka/expectations/{id}/violations"
-    events = List.filled_by(3, n => call("p{n}", "fulfill", n))
+    events = List.filled_by(3, n => call("p{n}", "fulfill", second(n)))
     _ = report(lagos, [events[0], events[1], NewEvent { ..events[2], merchant: "suya" }], second(9))
 
     lists: List<Text> = ["/keys", "/merchants", violations, "/expectations/{id}/merchants"]
@@ -1679,7 +1681,7 @@ test "the list of keys agrees with a plain one" (seed: u64) with scenarios {
         }
         3 => {
           gateway = add_gateway(admin, "brief")
-          event = NewEvent { ..call("p1", "verify", step), merchant: name }
+          event = call("p1", "verify", second(step), name)
           expect report(gateway, [event]).status() == 200
           _ = admin.delete("/gateways/brief")
         }
@@ -1937,10 +1939,13 @@ test "gateways that report at once, as an expectation is defined, lose no case" 
   with_server(() => {
     admin = log_in("admin")
     (lagos, abuja) = (add_gateway(admin, "lagos"), add_gateway(admin, "abuja"))
-    webhooks = List.filled_by(3, n => call("p{n}", "webhook", 0))
+    webhooks = List.filled_by(3, n => call("p{n}", "webhook", second(0)))
     simulate(only: [], () => _ = tasks.map_index(4, n => match n {
-      0 => expect report(abuja, [call("p0", "ack", 1), call("p1", "ack", 61)], second(99)).status()
-        == 200
+      0 => expect report(
+        abuja,
+        [call("p0", "ack", second(1)), call("p1", "ack", second(61))],
+        second(99),
+      ).status() == 200
       1 => _ = define(admin, ack_in_time)
       else => expect report(lagos, webhooks, second(99)).status() == 200
     }))
@@ -1967,7 +1972,7 @@ test "of two starts that are sent at once for one name, the one that's accepted 
 
 // Each report has one kept case, whose webhook and acknowledgement stand or fall together.
 fn report_payment(gateway: TestClient, n: Int) -> Reply {
-  report(gateway, [call("p{n}", "webhook", 0), call("p{n}", "ack", 1)], second(99))
+  report(gateway, [call("p{n}", "webhook", second(0)), call("p{n}", "ack", second(1))], second(99))
 }
 
 test "whatever fails, an acknowledged report is kept, and a retry counts once" with scenarios {
@@ -2011,7 +2016,8 @@ test "whatever fails as an engineer is removed, each key that they issued is lis
 // Uses up the disk's free space, which leaves only the store's reserve.
 fn fill_disk(gateway: TestClient) {
   main_host().edit_disk(disk => { disk.free_bytes = 0 })
-  expect report(gateway, List.filled_by(400, n => call("filler-{n}", "other", 0))).status() == 507
+  expect report(gateway, List.filled_by(400, n => call("filler-{n}", "other", second(0)))).status()
+    == 507
   wait(5s)
 }
 
@@ -2023,7 +2029,7 @@ test "on a full disk, an expectation can be removed, and its cases are deleted" 
     (ada, lagos) = (log_in("ada"), add_gateway(admin, "lagos"))
     id = define(admin, verify_first)
     for batch in 0..3 {
-      _ = report(lagos, List.filled_by(400, n => call("p{batch}-{n}", "fulfill", 10)))
+      _ = report(lagos, List.filled_by(400, n => call("p{batch}-{n}", "fulfill", second(10))))
     }
 
     wait(5s)
@@ -2092,8 +2098,12 @@ fn set_up_merchant(name: Str) -> Customer {
   merchant = Name.of(name) else panic("the test's names are plain")
   gateway = add_gateway(admin, "{name}-gateway")
   expectation = admin.get("/expectations").text_at("expectations.0.id")
-  events = [call("{name}-payment", "success", 0), call("{name}-payment", "retry", 5)]
-  _ = report(gateway, events.map(event => NewEvent { ..event, merchant }), second(60))
+  events: NewEvents = [
+    call("{name}-payment", "success", second(0), merchant),
+    call("{name}-payment", "retry", second(5), merchant),
+  ]
+
+  _ = report(gateway, events, second(60))
 
   (owner, spare) = (with_key(admin, "/merchants/{name}"), with_key(admin, "/merchants/{name}"))
   _ = owner.get("/merchants/{name}")
@@ -2176,8 +2186,8 @@ test "another merchant's cursor finds none of its violations" with scenarios {
     (lagos, buka) = (add_gateway(admin, "lagos"), with_key(admin, "/merchants/buka"))
     list = "expectations/{define(admin, verify_first)}/violations"
     neighbor: Name = each("buk", "buka2")
-    theirs = List.filled_by(3, n => NewEvent { ..call("q{n}", "fulfill", n), merchant: neighbor })
-    _ = report(lagos, theirs + [call("p1", "fulfill", 5)], second(60))
+    theirs = List.filled_by(3, n => call("q{n}", "fulfill", second(n), neighbor))
+    _ = report(lagos, theirs + [call("p1", "fulfill", second(5))], second(60))
 
     cursor = admin.get("/merchants/{neighbor}/{list}?limit=1").text_at("next")
     expect buka.get("/merchants/{neighbor}/{list}?from={cursor}").status() == 403
@@ -2193,8 +2203,10 @@ test "nor does its cursor for a ban's violations in a period" with scenarios {
     list = "expectations/{define(admin, no_retry)}/violations?since=2027-01-01"
     for n in 0..3 {
       merchant: Name = if n == 2 { "buka" } else { "buka2" }
-      events = [call("p{n}", "success", 0), call("p{n}", "retry", 1 + n)]
-      _ = report(lagos, events.map(event => NewEvent { ..event, merchant }))
+      _ = report(lagos, [
+        call("p{n}", "success", second(0), merchant),
+        call("p{n}", "retry", second(1 + n), merchant),
+      ])
     }
 
     for cursor in [admin.get("/merchants/buka2/{list}&limit=1").text_at("next"), "nonsense"] {

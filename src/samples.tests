@@ -1,4 +1,5 @@
-// Patterns and events that several files of tests use.
+// Patterns, times and events that several files of tests use.
+import time
 import ./names { Name }
 import ./patterns { Before, Event, NeverAfter, Pattern, Within }
 
@@ -8,8 +9,13 @@ pub const ack_in_time: Pattern = :within(Within { call: "ack", trigger: "webhook
 pub const no_retry: Pattern =
   :never_after(NeverAfter { call: "retry", trigger: "success", quiet_seconds: 600 })
 
-// This many seconds into 2027.
+// This many seconds into 2027. Scenes begin two months later.
 pub fn second(n: Int) -> Moment { Moment.from_seconds(1_798_761_600 + n) }
+
+// A time in UTC, such as "09:00:00", on this day of December 2026.
+pub fn december(day: Int, clock: Str) -> Moment {
+  time.parse("2026-12-{day.zero_pad(2)}T{clock}Z") else panic("the test's times are valid")
+}
 
 pub fn event(call: Name, at: Moment) -> Event {
   Event { gateway: "lagos", id: "{call}@{at}", merchant: "buka", payment: "p1", call, at }
