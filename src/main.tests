@@ -15,10 +15,12 @@ import ./merchants { Standing, Summary }
 import ./model { Model, PatternNumber, Step, Steps, Tick, all_patterns, some_periods }
 import ./names { Name }
 import ./reports { NewEvent, NewEvents, Receipt, Report }
-import ./patterns { NeverAfter, Pattern }
+import ./patterns { Pattern }
 import ./periods { Period }
 import ./ranking { Question, Ranking }
-import ./samples { ack_in_time, december, no_retry, second, verify_first }
+import ./samples {
+  Counts, ack_in_time, counts, december, never_after, no_retry, second, verify_first,
+}
 import ./totals { Totals }
 import ./violations { Violation }
 
@@ -63,6 +65,45 @@ fn define(admin: TestClient, pattern: Pattern) -> Text {
   admin.post("/expectations", body).text_at("id")
 }
 
+fn declare_fix(viewer: TestClient, id: Str, at: Moment, merchant: Str = "buka") -> Reply {
+  viewer.put("/merchants/{merchant}/expectations/{id}/fix", json.object().put("at", at).finish())
+}
+
+// One field of each item of a list in a reply.
+fn column(reply: Reply, list: Str, field: Str) -> List<Text> {
+  List.filled_by(reply.int_at("{list}.size"), n => reply.text_at("{list}.{n}.{field}"))
+}
+
+// The place in a reply, such as "gateways.2", of the list's item that has this name.
+fn item_named(reply: Reply, list: Str, name: Str) -> Text {
+  position = column(reply, list, "name").find(name) else panic("the list has that name")
+  "{list}.{position}"
+}
+
+fn summary(viewer: TestClient, merchant: Str = "buka") -> Summary {
+  json.decode<Summary>(viewer.get("/merchants/{merchant}").body)
+}
+
+// The part of a merchant's summary that's about the expectation `id`.
+fn standing(viewer: TestClient, id: Str, merchant: Str = "buka") -> Standing {
+  all = summary(viewer, merchant).expectations
+  all.first_where(it => it.expectation.id == id) else panic("the expectation is in force")
+}
+
+fn fix_status(viewer: TestClient, id: Str, merchant: Str = "buka") -> Str {
+  standing(viewer, id, merchant).fix?.status.name else "none"
+}
+
+// Buka's totals, under the expectation `id` or else under all of them.
+fn totals_of(viewer: TestClient, id: Str? = none) -> Counts {
+  counts(if id is some(it) { standing(viewer, it).totals } else { summary(viewer).totals })
+}
+
+// The totals at this place in a reply.
+fn totals_at(reply: Reply, path: Str = "totals") -> Counts {
+  counts(json.decode<Totals>(reply.json_at(path)))
+}
+
 // ## Engineers
 
 test "only an admin adds and removes engineers" with scenarios {
@@ -97,8 +138,7 @@ fn restart_with_admin(name: Str) {
 
 fn id_of(admin: TestClient, name: Str) -> Text {
   listed = admin.get("/engineers")
-  position = column(listed, "engineers", "name").find(name) else panic("they're an engineer")
-  listed.text_at("engineers.{position}.id")
+  listed.text_at("{item_named(listed, "engineers", name)}.id")
 }
 
 fn is_shut_out(session: TestClient, name: Str) -> Bool {
@@ -367,16 +407,6 @@ test "an expectation is listed as it was defined, and a senseless one is refused
 
 // ## Totals
 
-fn summary(viewer: TestClient) -> Summary {
-  json.decode<Summary>(viewer.get("/merchants/buka").body)
-}
-
-// Buka's kept, broken and pending cases.
-fn split(viewer: TestClient) -> (Int, Int, Int) {
-  totals = summary(viewer).totals
-  (totals.kept, totals.broken, totals.pending)
-}
-
 test "a missing call is a violation only once every gateway has reported past it" with scenarios {
   with_server(() => {
     admin = log_in("admin")
@@ -387,23 +417,23 @@ test "a missing call is a violation only once every gateway has reported past it
       [call("p1", "webhook", second(0)), call("p2", "webhook", second(0))],
       second(500),
     )
-    expect split(admin) == (0, 0, 2)
+    expect totals_of(admin) == (2, 0, 0, 2)
 
     _ = report(abuja, [call("p1", "ack", second(60))], second(60))
-    expect split(admin) == (1, 0, 1)
+    expect totals_of(admin) == (2, 1, 0, 1)
 
     _ = report(abuja, [], second(61))
-    expect split(admin) == (1, 1, 0)
+    expect totals_of(admin) == (2, 1, 1, 0)
 
     // A new gateway might have the call, until it says otherwise or is retired.
     _ = add_gateway(admin, "kano")
-    expect split(admin) == (1, 0, 1)
+    expect totals_of(admin) == (2, 1, 0, 1)
     _ = admin.delete("/gateways/kano")
-    expect split(admin) == (1, 1, 0)
+    expect totals_of(admin) == (2, 1, 1, 0)
 
     // Even a call that's reported too late clears the merchant.
     expect report(abuja, [call("p2", "ack", second(5))]).int_at("late") == 1
-    expect split(admin) == (2, 0, 0)
+    expect totals_of(admin) == (2, 2, 0, 0)
   })
 }
 
@@ -416,7 +446,7 @@ test "a merchant sees its own totals, and an engineer sees everyone's" with scen
     _ = define(admin, ack_in_time)
     webhook = call("p1", "webhook", second(0))
     _ = report(lagos, [webhook, NewEvent { ..webhook, id: "other", merchant: "buka2" }])
-    expect split(buka) == (0, 0, 1)
+    expect totals_of(buka) == (1, 0, 0, 1)
     expect buka.get("/merchants/buka2").status() == 403 and buka.get("/merchants").status() == 401
     expect report(buka, []).status() == 403
     expect add_gateway(admin, "buka").get("/merchants/buka").status() == 403
@@ -446,7 +476,7 @@ test "a new expectation covers earlier payments, though the power fails" with sc
     power_loss()
     start([])
     expect becomes_true(10s, () => not summary(admin).expectations[0].expectation.is_catching_up)
-    expect split(admin) == (1, 1_199, 0)
+    expect totals_of(admin) == (1_200, 1, 1_199, 0)
 
     expect admin.delete("/expectations/{id}").status() == 204
     expect summary(admin).expectations == [] and admin.delete("/expectations/{id}").status() == 404
@@ -498,7 +528,7 @@ test "while a late call hides a merchant's violations, each reply says so" with 
     set_disk_fault(:full)
     wait(1s)
     violations = "/merchants/buka/expectations/{id}/violations"
-    expect split(admin).1 == 0 and admin.get(violations).int_at("violations.size") == 0
+    expect totals_of(admin).2 == 0 and admin.get(violations).int_at("violations.size") == 0
     expect admin.get("/merchants").json_at("merchants.0.is_catching_up") == "true"
     expect admin.get(violations).json_at("is_catching_up") == "true"
     days = admin.get("/merchants/buka/expectations/{id}/days?{new_years_day}")
@@ -508,7 +538,7 @@ test "while a late call hides a merchant's violations, each reply says so" with 
     expect ranked.json_at("merchants") == "[]" and ranked.json_at("is_catching_up") == "true"
 
     set_disk_fault(:ok)
-    expect becomes_true(2m, () => split(admin) == (2_500, 1, 0))
+    expect becomes_true(2m, () => totals_of(admin) == (2_501, 2_500, 1, 0))
     expect admin.get("/merchants").json_at("merchants.0.is_catching_up") == "false"
     expect admin.get(violations).json_at("is_catching_up") == "false"
     expect admin.get("/expectations/{id}/merchants").json_at("is_catching_up") == "false"
@@ -555,13 +585,13 @@ fn expect_early_calls_shown(admin: TestClient, lagos: TestClient) {
     + `"payment":"p1","call":"ack","at":"2026-12-01T08:59:58.000Z"}`
   missing = "There was no ack in the 60s after webhook."
   var shown = admin.get("/merchants/buka")
-  expect split(admin) == (0, 1, 0) and not shown.contains("too_late")
+  expect totals_of(admin) == (1, 0, 1, 0) and not shown.contains("too_late")
   expect shown.json_at("{example}.evidence.too_early") == early
   expect shown.text_at("{example}.summary") == "{missing} One came 2s before it."
 
   _ = report(lagos, [call("p1", "ack", december(1, "09:01:15"))])
   shown = admin.get("/merchants/buka")
-  expect split(admin) == (0, 1, 0)
+  expect totals_of(admin) == (1, 0, 1, 0)
   expect shown.json_at("{example}.evidence.too_early") == early
   expect shown.text_at("{example}.evidence.too_late.id") == "p1-ack-2026-12-01T09:01:15.000Z"
   expect shown.text_at("{example}.summary")
@@ -574,7 +604,7 @@ fn expect_early_calls_shown(admin: TestClient, lagos: TestClient) {
     call("p4", "webhook", december(1, "09:20:00")),
   ])
   shown = admin.get("/merchants/buka")
-  expect split(admin) == (1, 2, 0) and not shown.contains("too_early")
+  expect totals_of(admin) == (3, 1, 2, 0) and not shown.contains("too_early")
   expect shown.text_at("{example}.payment") == "p4"
   expect shown.text_at("{example}.summary") == missing
 }
@@ -627,14 +657,6 @@ test "violations are listed in pages, newest first" with scenarios {
 
 // ## Fixes
 
-fn declare_fix(merchant: TestClient, id: Str, at: Moment) -> Reply {
-  merchant.put("/merchants/buka/expectations/{id}/fix", json.object().put("at", at).finish())
-}
-
-fn fix_status(viewer: TestClient) -> Text {
-  viewer.get("/merchants/buka").text_at("expectations.0.fix.status")
-}
-
 test "a fix has held once a later case is confirmed, until the mistake returns" with scenarios {
   with_server(() => {
     admin = log_in("admin")
@@ -652,16 +674,16 @@ test "a fix has held once a later case is confirmed, until the mistake returns" 
       [call("p2", "webhook", second(200)), call("p2", "ack", second(201))],
       second(260),
     )
-    expect fix_status(buka) == "unproven"
+    expect fix_status(buka, id) == "unproven"
     _ = report(lagos, [call("p3", "webhook", second(300))], second(301))
-    expect fix_status(buka) == "held"
+    expect fix_status(buka, id) == "held"
     _ = report(lagos, [], second(361))
     expect buka.get("/merchants/buka").json_at("expectations.0.fix")
       == `{"at":"2027-01-01T00:01:40.000Z","status":"relapsed",`
         + `"since":{"triggered":2,"kept":1,"broken":1,"pending":0},"is_catching_up":false}`
 
     expect buka.put("/merchants/buka/expectations/{id}/fix", "\{}").text_at("status") == "unproven"
-    expect split(buka) == (1, 2, 0)
+    expect totals_of(buka) == (3, 1, 2, 0)
   })
 }
 
@@ -680,23 +702,12 @@ test "a retry since the fix is a relapse, even of a payment from before it" with
     _ = report(lagos, [], second(701))
     expect declare_fix(admin, id, second(100)).text_at("status") == "held"
     _ = report(lagos, [call("p1", "retry", second(800))])
-    expect fix_status(admin) == "relapsed"
+    expect fix_status(admin, id) == "relapsed"
   })
 }
 
 // ## Periods
 // These scenes are in December 2026, and in UTC a Lagos day begins at 23:00:00 the day before.
-
-// The triggered, kept, broken and pending cases at this place in a reply.
-fn totals_at(reply: Reply, path: Str = "totals") -> (Int, Int, Int, Int) {
-  totals = json.decode<Totals>(reply.json_at(path))
-  (totals.triggered, totals.kept, totals.broken, totals.pending)
-}
-
-// One field of each item of a list in a reply.
-fn column(reply: Reply, list: Str, field: Str) -> List<Text> {
-  List.filled_by(reply.int_at("{list}.size"), n => reply.text_at("{list}.{n}.{field}"))
-}
 
 // Buka has four webhooks over three days. The scene is given the admin, the gateway and the id of
 // the expectation.
@@ -803,7 +814,7 @@ test "a cursor from another period finds no violation outside this one" with sce
 fn days_of(viewer: TestClient, id: Str, query: Str) -> List<Text> {
   shown = json.decode<Days>(viewer.get("/merchants/buka/expectations/{id}/days?{query}").body)
   shown.days.map(day => {
-    Totals { triggered, kept, broken, pending } = day.totals
+    (triggered, kept, broken, pending) = counts(day.totals)
     "{day.date} {triggered} {kept} {broken} {pending}"
   })
 }
@@ -821,8 +832,7 @@ test "each Lagos day is listed, even an empty one" with scenarios {
   })
 }
 
-const no_charge: Pattern =
-  :never_after(NeverAfter { call: "charge", trigger: "success", quiet_seconds: 3_600 })
+const no_charge: Pattern = never_after("charge", "success", 3_600)
 
 test "a ban's case is in the day of its first trigger, even one that's reported late"
     with scenarios {
@@ -1061,21 +1071,6 @@ fn add_gateway_from(admin: TestClient, name: Str, starts_at: Moment) -> TestClie
   with_key(admin, "/gateways/{name}")
 }
 
-fn standing(admin: TestClient, merchant: Str, id: Str) -> Standing {
-  all = json.decode<Summary>(admin.get("/merchants/{merchant}").body).expectations
-  all.first_where(it => it.expectation.id == id) else panic("the expectation is in force")
-}
-
-// Buka's triggered, kept, broken and pending cases under one expectation.
-fn totals_under(admin: TestClient, id: Str) -> (Int, Int, Int, Int) {
-  totals = standing(admin, "buka", id).totals
-  (totals.triggered, totals.kept, totals.broken, totals.pending)
-}
-
-fn adas_fix(admin: TestClient, id: Str) -> Str {
-  standing(admin, "ada", id).fix?.status.name else "none"
-}
-
 // Lagos has reported to 13:00 on the 1st, and Ada's fix has held. The scene is given the admin,
 // that gateway, and the ids of an expectation of acks and of a ban.
 fn with_lagos_ahead(scene: fn(TestClient, TestClient, Text, Text)) {
@@ -1083,11 +1078,7 @@ fn with_lagos_ahead(scene: fn(TestClient, TestClient, Text, Text)) {
     admin = log_in("admin")
     lagos = add_gateway(admin, "lagos")
     acks = define(admin, ack_in_time)
-    ban = define(admin, :never_after(NeverAfter {
-      call: "charge",
-      trigger: "webhook",
-      quiet_seconds: 60,
-    }))
+    ban = define(admin, never_after("charge", "webhook", 60))
 
     bukas = [
       call("p1", "webhook", december(1, "09:00:00")),
@@ -1105,10 +1096,9 @@ fn with_lagos_ahead(scene: fn(TestClient, TestClient, Text, Text)) {
 
     expect report(lagos, bukas + adas, december(1, "13:00:00")).status() == 200
     wait(5s)
-    expect totals_under(admin, acks) == (4, 1, 3, 0) and totals_under(admin, ban) == (4, 4, 0, 0)
-    fix = json.object().put("at", december(1, "09:30:00")).finish()
+    expect totals_of(admin, acks) == (4, 1, 3, 0) and totals_of(admin, ban) == (4, 4, 0, 0)
     ada = with_key(admin, "/merchants/ada")
-    expect ada.put("/merchants/ada/expectations/{acks}/fix", fix).text_at("status") == "held"
+    expect declare_fix(ada, acks, december(1, "09:30:00"), "ada").text_at("status") == "held"
     scene(admin, lagos, acks, ban)
   })
 }
@@ -1118,10 +1108,10 @@ fn expect_held_back_from_noon(admin: TestClient, acks: Str, ban: Str) {
   expect admin.get("/gateways").json_at("gateways.0")
     == `{"name":"kano","reported_to":null,"starts_at":"2026-12-01T12:00:00.000Z",`
       + `"started_early_at":null}`
-  expect totals_under(admin, acks) == (4, 1, 2, 1) and totals_under(admin, ban) == (4, 3, 0, 1)
-  expect standing(admin, "buka", acks).example?.payment == "p3"
+  expect totals_of(admin, acks) == (4, 1, 2, 1) and totals_of(admin, ban) == (4, 3, 0, 1)
+  expect standing(admin, acks).example?.payment == "p3"
   expect summary(admin).all_gateways_reported_to == december(1, "12:00:00")
-  expect adas_fix(admin, acks) == "held" and ranked(admin, acks) == "buka ada"
+  expect fix_status(admin, acks, "ada") == "held" and ranked(admin, acks) == "buka ada"
   expect totals_at(admin.get("/expectations/{acks}/merchants")) == (6, 2, 3, 1)
 }
 
@@ -1137,15 +1127,15 @@ test "a new gateway holds back only the cases that are due from its start" with 
     _ = report(kano, [call("p4", "ack", december(1, "12:00:00"))], december(1, "12:30:00"))
     for adds_abuja in [false, true] {
       if adds_abuja { _ = add_gateway_from(admin, "abuja", Clock.now() + 7 * 24h) }
-      expect totals_under(admin, acks) == (4, 2, 2, 0) and totals_under(admin, ban) == (4, 4, 0, 0)
+      expect totals_of(admin, acks) == (4, 2, 2, 0) and totals_of(admin, ban) == (4, 4, 0, 0)
       expect summary(admin).all_gateways_reported_to == december(1, "12:30:00")
     }
 
     // The others go on deciding cases, though Abuja has never reported.
     _ = report(lagos, [call("p5", "webhook", december(1, "14:00:00"))], december(1, "15:00:00"))
-    expect totals_under(admin, acks) == (5, 2, 2, 1)
+    expect totals_of(admin, acks) == (5, 2, 2, 1)
     _ = report(kano, [], december(1, "16:00:00"))
-    expect totals_under(admin, acks) == (5, 2, 3, 0)
+    expect totals_of(admin, acks) == (5, 2, 3, 0)
     expect days_of(admin, acks, "since=2026-12-01&until=2026-12-02") == ["2026-12-01 5 2 3 0"]
     expect summary(admin).all_gateways_reported_to == december(1, "15:00:00")
     expect admin.get("/gateways").text_at("gateways.0.name") == "abuja"
@@ -1153,11 +1143,11 @@ test "a new gateway holds back only the cases that are due from its start" with 
 
     // One with no start holds back everything, until it's added again with one.
     _ = add_gateway(admin, "jos")
-    expect totals_under(admin, acks) == (5, 2, 0, 3) and adas_fix(admin, acks) == "unproven"
+    expect totals_of(admin, acks) == (5, 2, 0, 3) and fix_status(admin, acks, "ada") == "unproven"
     expect summary(admin).all_gateways_reported_to is none
     expect admin.delete("/gateways/jos").status() == 204
     _ = add_gateway_from(admin, "jos", december(1, "14:00:30"))
-    expect totals_under(admin, acks) == (5, 2, 2, 1) and adas_fix(admin, acks) == "held"
+    expect totals_of(admin, acks) == (5, 2, 2, 1) and fix_status(admin, acks, "ada") == "held"
     expect summary(admin).all_gateways_reported_to == december(1, "14:00:30")
 
     expect post_gateway(admin, "kano", "2026-12-01T15:00:00Z").status() == 409
@@ -1172,11 +1162,11 @@ test "gateways that have yet to start blame nobody who still has time" with scen
     _ = define(admin, ack_in_time)
     _ = report(abuja, [call("p1", "webhook", second(0)), call("p2", "webhook", Clock.now())])
     wait(5s)
-    expect split(admin) == (0, 0, 2) and summary(admin).all_gateways_reported_to is none
+    expect totals_of(admin) == (2, 0, 0, 2) and summary(admin).all_gateways_reported_to is none
 
     lately = Clock.now() - 1s
     _ = report(abuja, [], lately)
-    expect split(admin) == (0, 1, 1) and summary(admin).all_gateways_reported_to == lately
+    expect totals_of(admin) == (2, 0, 1, 1) and summary(admin).all_gateways_reported_to == lately
   })
 }
 
@@ -1185,7 +1175,7 @@ test "a call from before its gateway's start still clears the merchant" with sce
     kano = add_gateway_from(admin, "kano", december(1, "12:00:00"))
     expect report(kano, [call("p1", "ack", december(1, "09:00:01"))], december(1, "09:30:00")).body
       == `{"added":1,"late":0,"duplicates":0,"reported_to":"2026-12-01T09:30:00.000Z"}`
-    expect totals_under(admin, acks) == (4, 2, 0, 2)
+    expect totals_of(admin, acks) == (4, 2, 0, 2)
     expect summary(admin).all_gateways_reported_to == december(1, "09:30:00")
   })
 }
@@ -1194,8 +1184,7 @@ test "a call from before its gateway's start still clears the merchant" with sce
 
 fn shown_gateway(admin: TestClient, name: Str, field: Str) -> Text {
   listed = admin.get("/gateways")
-  position = column(listed, "gateways", "name").find(name) else panic("it's in service")
-  listed.json_at("gateways.{position}.{field}")
+  listed.json_at("{item_named(listed, "gateways", name)}.{field}")
 }
 
 fn started_early_at(admin: TestClient, name: Str) -> Moment? {
@@ -1216,7 +1205,7 @@ fn with_early_launch(scene: fn(TestClient, Text)) {
     (launch, nine) = (Clock.now() + 7 * 24h, december(1, "09:00:00"))
     kano = add_gateway_from(admin, "kano", launch)
     wait(5s)
-    expect totals_under(admin, id) == (2, 0, 2, 0)
+    expect totals_of(admin, id) == (2, 0, 2, 0)
 
     _ = report(kano, [call("p1", "webhook", december(1, "09:00:00"))])
     for restarts in [false, true] {
@@ -1225,15 +1214,15 @@ fn with_early_launch(scene: fn(TestClient, Text)) {
         start([])
       }
 
-      expect totals_under(admin, id) == (3, 0, 1, 2)
-      expect standing(admin, "buka", id).example?.payment == "p0"
+      expect totals_of(admin, id) == (3, 0, 1, 2)
+      expect standing(admin, id).example?.payment == "p0"
       expect summary(admin).all_gateways_reported_to == nine
       expect started_early_at(admin, "kano") == nine and started_early_at(admin, "lagos") is none
       expect shown_gateway(admin, "kano", "starts_at") == json.encode(launch)
     }
 
     _ = report(kano, [call("p1", "ack", december(1, "09:00:05"))], december(1, "12:00:00"))
-    expect totals_under(admin, id) == (3, 1, 2, 0) and started_early_at(admin, "kano") == nine
+    expect totals_of(admin, id) == (3, 1, 2, 0) and started_early_at(admin, "kano") == nine
     scene(admin, id)
   })
 }
@@ -1246,20 +1235,20 @@ test "a gateway that launches early is waited for from its earliest new event" w
     refused = call("p0", "verify", december(1, "07:30:00"))
     expect report(jos, [refused, NewEvent { ..refused, payment: "p2" }]).status() == 409
     expect report(jos, [refused], Clock.now() + 1h).status() == 400
-    expect totals_under(admin, id) == (3, 1, 2, 0) and started_early_at(admin, "jos") is none
+    expect totals_of(admin, id) == (3, 1, 2, 0) and started_early_at(admin, "jos") is none
 
     (later, at_deadline) =
       (call("p0", "verify", december(1, "10:00:00")), call("p0", "verify", december(1, "08:01:00")))
     _ = report(jos, [later])
-    expect totals_under(admin, id) == (3, 1, 1, 1)
+    expect totals_of(admin, id) == (3, 1, 1, 1)
     _ = report(jos, [at_deadline])
-    expect totals_under(admin, id) == (3, 1, 0, 2)
+    expect totals_of(admin, id) == (3, 1, 0, 2)
     expect started_early_at(admin, "jos") == at_deadline.at
 
     expect admin.delete("/gateways/jos").status() == 204
     again = add_gateway_from(admin, "jos", launch)
     expect report(again, [later, at_deadline]).int_at("duplicates") == 2
-    expect totals_under(admin, id) == (3, 1, 2, 0) and started_early_at(admin, "jos") is none
+    expect totals_of(admin, id) == (3, 1, 2, 0) and started_early_at(admin, "jos") is none
   })
 }
 
@@ -1283,21 +1272,17 @@ test "of early events that are sent at once, the earliest is the start" with sce
 test "a fix hasn't held while a gateway that launched early is behind" with scenarios {
   with_server(() => {
     admin = log_in("admin")
-    id = define(admin, :never_after(NeverAfter {
-      call: "charge",
-      trigger: "success",
-      quiet_seconds: 60,
-    }))
+    id = define(admin, never_after("charge", "success", 60))
 
     _ = report(add_gateway(admin, "lagos"), [], december(1, "13:00:00"))
     kano = add_gateway_from(admin, "kano", Clock.now() + 7 * 24h)
     _ = report(kano, [call("p1", "success", december(1, "09:00:00"))], december(1, "09:00:01"))
     wait(5s)
-    expect totals_under(admin, id) == (1, 0, 0, 1)
+    expect totals_of(admin, id) == (1, 0, 0, 1)
     expect declare_fix(admin, id, december(1, "08:00:00")).text_at("status") == "unproven"
 
     _ = report(kano, [], december(1, "09:01:01"))
-    expect totals_under(admin, id) == (1, 1, 0, 0) and fix_status(admin) == "held"
+    expect totals_of(admin, id) == (1, 1, 0, 0) and fix_status(admin, id) == "held"
   })
 }
 
@@ -1323,13 +1308,13 @@ test "correcting a fast clock blames nobody who still has time" with scenarios {
     _ = report(lagos, [call("p1", "webhook", december(1, "08:00:00"))])
 
     wait(eight + 30s - Clock.now())
-    expect totals_under(admin, id) == (1, 0, 0, 1) and ranked(admin, id) == ""
+    expect totals_of(admin, id) == (1, 0, 0, 1) and ranked(admin, id) == ""
     expect summary(admin).all_gateways_reported_to is some(reached)
       and reached.is_within_last(1s, Clock.now())
     expect shown_gateway(admin, "lagos", "reported_to") == json.encode(nine)
 
     wait(31s)
-    expect totals_under(admin, id) == (1, 0, 1, 0)
+    expect totals_of(admin, id) == (1, 0, 1, 0)
   })
 }
 
@@ -1387,7 +1372,7 @@ test "an expectation goes on catching up after the clock is set back" with scena
     id = define(admin, verify_first)
     restart_with_clock_moved(-each(1h, 24h * 365 * 50))
     again = log_in("admin")  // A step of years ends the session.
-    expect becomes_true(1m, () => not standing(again, "buka", id).expectation.is_catching_up)
+    expect becomes_true(1m, () => not standing(again, id).expectation.is_catching_up)
     expect summary(again).totals.triggered == 5_000
   })
 }
@@ -1425,8 +1410,8 @@ test "no kind of background work waits for a clock that has gone back" with scen
       expect count_writes_containing(id) == settled
     } else {
       kept = if work is :revising { 3_500 } else { 0 }
-      expect totals_under(admin, id) == (3_500, kept, 0, 3_500 - kept)
-      expect not standing(admin, "buka", id).expectation.is_catching_up
+      expect totals_of(admin, id) == (3_500, kept, 0, 3_500 - kept)
+      expect not standing(admin, id).expectation.is_catching_up
     }
   })
 }
@@ -1443,17 +1428,17 @@ test "pieces of background work take turns, though the clock goes back between t
 
     set_disk_fault(:slow(1s))
     older = define(admin, verify_first)
-    expect becomes_true(1m, () => totals_under(admin, older).0 >= 5_000)
+    expect becomes_true(1m, () => totals_of(admin, older).0 >= 5_000)
     move_clock(-each(0s, 1h))
     newer = define(admin, verify_first)
-    lead = totals_under(admin, older).0
+    lead = totals_of(admin, older).0
     expect becomes_true(2m, () => {
       counts = summary(admin).expectations.map(it => it.totals.triggered)
       expect (counts[0] - lead - counts[1]).abs() <= 2_000
       counts[0] == 10_000
     })
 
-    expect becomes_true(2m, () => totals_under(admin, newer).0 == 10_000)
+    expect becomes_true(2m, () => totals_of(admin, newer).0 == 10_000)
   })
 }
 
@@ -1914,8 +1899,7 @@ test "the server agrees with the plain model" (steps: Steps, first_step: Tick, s
           start([])
         }
         :declare_fix(side, tick) => for id in plain.expectations.keys() {
-          body = json.object().put("at", second(tick)).finish()
-          status = admin.put("/merchants/{side.name}/expectations/{id}/fix", body).status()
+          status = declare_fix(admin, id, second(tick), side.name).status()
           expect status == if plain.has_merchant(side.name) { 200 } else { 404 }
           if status == 200 { plain.fixes[(id, side.name)] = second(tick) }
         }
@@ -1951,7 +1935,7 @@ test "gateways that report at once, as an expectation is defined, lose no case" 
     }))
 
     wait(5s)
-    expect split(admin) == (1, 2, 0)
+    expect totals_of(admin) == (3, 1, 2, 0)
   })
 }
 
@@ -1988,7 +1972,7 @@ test "whatever fails, an acknowledged report is kept, and a retry counts once" w
       expect duplicates == 2 or (duplicates == 0 and reply.end is not :status(200))
     }
 
-    expect split(admin) == (2, 0, 0)
+    expect totals_of(admin) == (2, 2, 0, 0)
   })
 }
 
@@ -2158,7 +2142,7 @@ test "no reply to a merchant depends on another's events" with scenarios {
     id = define(admin, verify_first)
     wait(5s)
     expect declare_fix(buka, id, second(9)).text_at("status") == "relapsed"
-    expect split(buka) == (0, 2, 0)
+    expect totals_of(buka) == (2, 0, 2, 0)
     own = "/merchants/buka/expectations/{id}/violations"
     expect buka.get(own).int_at("violations.size") == 2
     next = buka.get("{own}?limit=1").text_at("next")

@@ -1,13 +1,17 @@
-// Patterns, times and events that several files of tests use.
+// Patterns, times, events and totals that several files of tests use.
 import time
 import ./names { Name }
-import ./patterns { Before, Event, NeverAfter, Pattern, Within }
+import ./patterns { Before, Event, NeverAfter, Pattern, Seconds, Within }
+import ./totals { Totals }
 
 pub const verify_first: Pattern = :before(Before { call: "verify", trigger: "fulfill" })
 pub const ack_in_time: Pattern = :within(Within { call: "ack", trigger: "webhook", seconds: 60 })
 
-pub const no_retry: Pattern =
-  :never_after(NeverAfter { call: "retry", trigger: "success", quiet_seconds: 600 })
+pub const no_retry: Pattern = never_after("retry", "success", 600)
+
+pub fn never_after(call: Name, trigger: Name, quiet_seconds: Seconds) -> Pattern {
+  :never_after(NeverAfter { call, trigger, quiet_seconds })
+}
 
 // This many seconds into 2027. Scenes begin two months later.
 pub fn second(n: Int) -> Moment { Moment.from_seconds(1_798_761_600 + n) }
@@ -19,4 +23,11 @@ pub fn december(day: Int, clock: Str) -> Moment {
 
 pub fn event(call: Name, at: Moment) -> Event {
   Event { gateway: "lagos", id: "{call}@{at}", merchant: "buka", payment: "p1", call, at }
+}
+
+// Tests write totals as the triggered, kept, broken and pending cases, in that order.
+pub type Counts = (Int, Int, Int, Int)
+
+pub fn counts(totals: Totals) -> Counts {
+  (totals.triggered, totals.kept, totals.broken, totals.pending)
 }
