@@ -39,15 +39,30 @@ fn add_engineer(admin: TestClient, name: Str) -> Text {
   admin.post("/engineers", body).text_at("id")
 }
 
-// Issues a key at a path such as "/gateways/lagos", and returns a client who has it.
-fn with_key(admin: TestClient, holder: Str) -> TestClient {
-  key = admin.post("{holder}/keys", `{"password":"admin password"}`).text_at("key")
-  as_user(holder).with_header("authorization", "Bearer {key}")
+// `client` calls the server with the key.
+data Key { id: Text, client: TestClient }
+
+// `holder` is a path, such as "/gateways/lagos". It sends the password, in case the session is old.
+fn issue_key(engineer: TestClient, holder: Str, label: Str = "") -> Key {
+  body = json.object().put("label", label).put("password", "{engineer.name} password").finish()
+  reply = engineer.post("{holder}/keys", body)
+  Key {
+    id: reply.text_at("id"),
+    client: as_user(holder).with_header("authorization", "Bearer {reply.text_at("key")}"),
+  }
 }
 
-fn add_gateway(admin: TestClient, name: Str) -> TestClient {
-  expect admin.post("/gateways", json.object().put("name", name).finish()).status() == 201
-  with_key(admin, "/gateways/{name}")
+// The start is a text, so that it can be malformed.
+fn post_gateway(engineer: TestClient, name: Str, starts_at: Text? = none) -> Reply {
+  var body = json.object().put("name", name)
+  if starts_at is some(text) { body = body.put("starts_at", text) }
+  engineer.post("/gateways", body.finish())
+}
+
+// Returns a client who has a key of the new gateway's.
+fn add_gateway(engineer: TestClient, name: Str, starts_at: Moment? = none) -> TestClient {
+  expect post_gateway(engineer, name, starts_at.map(it => "{it}")).status() == 201
+  issue_key(engineer, "/gateways/{name}").client
 }
 
 // An event to report. Its id is made of its payment, its call and its time.
@@ -112,12 +127,12 @@ test "only an admin adds and removes engineers" with scenarios {
     id = add_engineer(admin, "ada")
     ada = log_in("ada")
     expect admin.get("/engineers").int_at("engineers.size") == 2
-    expect ada.post("/gateways", `{"name":"lagos"}`).status() == 201
+    expect post_gateway(ada, "lagos").status() == 201
     expect ada.post("/engineers", `{"name":"bo","password":"bo password"}`).status() == 403
     expect ada.delete("/engineers/{id}").status() == 403
 
     expect admin.delete("/engineers/{id}").status() == 204
-    expect ada.post("/gateways", `{"name":"abuja"}`).status() == 401
+    expect post_gateway(ada, "abuja").status() == 401
   })
 }
 
@@ -150,7 +165,7 @@ test "an admin who has left is removed by their replacement, for good" with scen
   with_server(() => {
     admin = log_in("admin")
     _ = add_engineer(admin, "ada")
-    (buka, _) = issue(admin, "/merchants/buka", "A")
+    buka = issue_key(admin, "/merchants/buka", "A").client
     restart_with_admin("bola")
     bola = log_in("bola")
     (leaver, replacement) = (id_of(bola, "admin"), id_of(bola, "bola"))
@@ -267,14 +282,14 @@ test "an admin removes just the engineers and the earlier admins, whatever came 
 test "only an engineer adds a gateway, and it survives a crash" with scenarios {
   with_server(() => {
     admin = log_in("admin")
-    expect anonymous().post("/gateways", `{"name":"lagos"}`).status() == 401
-    expect admin.post("/gateways", `{"name":"a/b"}`).status() == 400
-    expect admin.post("/gateways", `{"name":"lagos"}`).body
+    expect post_gateway(anonymous(), "lagos").status() == 401
+    expect post_gateway(admin, "a/b").status() == 400
+    expect post_gateway(admin, "lagos").body
       == `{"name":"lagos","reported_to":null,"starts_at":null,"started_early_at":null}`
 
     kill()
     start([])
-    expect admin.post("/gateways", `{"name":"lagos"}`).status() == 409
+    expect post_gateway(admin, "lagos").status() == 409
   })
 }
 
@@ -282,7 +297,7 @@ test "a gateway's keys can be revoked, and end when it's retired" with scenarios
   with_server(() => {
     admin = log_in("admin")
     expect admin.post("/gateways/lagos/keys", "\{}").status() == 404
-    _ = admin.post("/gateways", `{"name":"lagos"}`)
+    _ = post_gateway(admin, "lagos")
     id = admin.post("/gateways/lagos/keys", `{"label":"old"}`).text_at("id")
     _ = admin.post("/gateways/lagos/keys", `{"label":"new"}`)
     expect admin.delete("/gateways/lagos/keys/{id}").status() == 204
@@ -290,7 +305,7 @@ test "a gateway's keys can be revoked, and end when it's retired" with scenarios
 
     expect admin.delete("/gateways/lagos").status() == 204
     expect admin.get("/gateways").body == `{"gateways":[]}`
-    _ = admin.post("/gateways", `{"name":"lagos"}`)
+    _ = post_gateway(admin, "lagos")
     expect admin.get("/gateways/lagos/keys").body == `{"keys":[]}`
   })
 }
@@ -298,10 +313,19 @@ test "a gateway's keys can be revoked, and end when it's retired" with scenarios
 test "an old session needs the password to issue a key" with scenarios {
   with_server(() => {
     admin = log_in("admin")
-    _ = admin.post("/gateways", `{"name":"lagos"}`)
+    _ = post_gateway(admin, "lagos")
     move_clock(1h)
     expect admin.post("/gateways/lagos/keys", "\{}").status() == 403
     expect admin.post("/gateways/lagos/keys", `{"password":"admin password"}`).status() == 201
+  })
+}
+
+test "a new session needs no password to issue a key, though the clock goes back" with scenarios {
+  with_server(() => {
+    admin = log_in("admin")
+    by = each(-2h, -2m, -30s, 5s)
+    if each(false, true) { restart_with_clock_moved(by) } else { move_clock(by) }
+    expect admin.post("/merchants/buka/keys", "\{}").status() == 201
   })
 }
 
@@ -313,7 +337,7 @@ test "only a gateway in service reports, and its key does nothing else" with sce
     lagos = add_gateway(admin, "lagos")
     expect report(lagos, []).status() == 200
     expect report(admin, []).status() == 401 and report(anonymous(), []).status() == 401
-    expect lagos.post("/gateways", `{"name":"abuja"}`).status() == 401
+    expect post_gateway(lagos, "abuja").status() == 401
 
     _ = admin.delete("/gateways/lagos")
     expect report(lagos, []).status() == 401
@@ -440,7 +464,7 @@ test "a missing call is a violation only once every gateway has reported past it
 test "a merchant sees its own totals, and an engineer sees everyone's" with scenarios {
   with_server(() => {
     admin = log_in("admin")
-    (lagos, buka) = (add_gateway(admin, "lagos"), with_key(admin, "/merchants/buka"))
+    (lagos, buka) = (add_gateway(admin, "lagos"), issue_key(admin, "/merchants/buka").client)
     expect buka.get("/merchants/buka").text_at("error") == "no_events"
 
     _ = define(admin, ack_in_time)
@@ -568,51 +592,47 @@ test "a missing call's example has the deadline, and how far gateways have got" 
   })
 }
 
-// Follows Buka's examples as `lagos` reports acks that are early, late and in time.
-fn expect_early_calls_shown(admin: TestClient, lagos: TestClient) {
-  list = "/merchants/buka/expectations/{define(admin, ack_in_time)}/violations"
-  example = "expectations.0.example"
-  events: NewEvents = [
-    call("p1", "ack", december(1, "08:59:50")),
-    call("p1", "ack", december(1, "08:59:58")),
-    call("p1", "webhook", december(1, "09:00:00")),
-    call("p2", "ack", december(1, "08:59:59")),
-    call("p1", "ack", december(1, "08:59:59"), "other"),
-  ]
-
-  expect report(lagos, events, december(1, "10:00:00")).status() == 200
-  early = `{"gateway":"lagos","id":"p1-ack-2026-12-01T08:59:58.000Z","merchant":"buka",`
-    + `"payment":"p1","call":"ack","at":"2026-12-01T08:59:58.000Z"}`
-  missing = "There was no ack in the 60s after webhook."
-  var shown = admin.get("/merchants/buka")
-  expect totals_of(admin) == (1, 0, 1, 0) and not shown.contains("too_late")
-  expect shown.json_at("{example}.evidence.too_early") == early
-  expect shown.text_at("{example}.summary") == "{missing} One came 2s before it."
-
-  _ = report(lagos, [call("p1", "ack", december(1, "09:01:15"))])
-  shown = admin.get("/merchants/buka")
-  expect totals_of(admin) == (1, 0, 1, 0)
-  expect shown.json_at("{example}.evidence.too_early") == early
-  expect shown.text_at("{example}.evidence.too_late.id") == "p1-ack-2026-12-01T09:01:15.000Z"
-  expect shown.text_at("{example}.summary")
-    == "{missing} One came 2s before it. One came 15s too late."
-  expect admin.get(list).json_at("violations.0") == shown.json_at(example)
-
-  _ = report(lagos, [
-    call("p3", "webhook", december(1, "09:10:00")),
-    call("p3", "ack", december(1, "09:10:00")),
-    call("p4", "webhook", december(1, "09:20:00")),
-  ])
-  shown = admin.get("/merchants/buka")
-  expect totals_of(admin) == (3, 1, 2, 0) and not shown.contains("too_early")
-  expect shown.text_at("{example}.payment") == "p4"
-  expect shown.text_at("{example}.summary") == missing
-}
-
 test "an example shows that payment's latest call that came early" with scenarios {
   with_server(() => {
     admin = log_in("admin")
-    expect_early_calls_shown(admin, add_gateway(admin, "lagos"))
+    lagos = add_gateway(admin, "lagos")
+    list = "/merchants/buka/expectations/{define(admin, ack_in_time)}/violations"
+    example = "expectations.0.example"
+    events: NewEvents = [
+      call("p1", "ack", december(1, "08:59:50")),
+      call("p1", "ack", december(1, "08:59:58")),
+      call("p1", "webhook", december(1, "09:00:00")),
+      call("p2", "ack", december(1, "08:59:59")),
+      call("p1", "ack", december(1, "08:59:59"), "other"),
+    ]
+
+    expect report(lagos, events, december(1, "10:00:00")).status() == 200
+    early = `{"gateway":"lagos","id":"p1-ack-2026-12-01T08:59:58.000Z","merchant":"buka",`
+      + `"payment":"p1","call":"ack","at":"2026-12-01T08:59:58.000Z"}`
+    missing = "There was no ack in the 60s after webhook."
+    var shown = admin.get("/merchants/buka")
+    expect totals_of(admin) == (1, 0, 1, 0) and not shown.contains("too_late")
+    expect shown.json_at("{example}.evidence.too_early") == early
+    expect shown.text_at("{example}.summary") == "{missing} One came 2s before it."
+
+    _ = report(lagos, [call("p1", "ack", december(1, "09:01:15"))])
+    shown = admin.get("/merchants/buka")
+    expect totals_of(admin) == (1, 0, 1, 0)
+    expect shown.json_at("{example}.evidence.too_early") == early
+    expect shown.text_at("{example}.evidence.too_late.id") == "p1-ack-2026-12-01T09:01:15.000Z"
+    expect shown.text_at("{example}.summary")
+      == "{missing} One came 2s before it. One came 15s too late."
+    expect admin.get(list).json_at("violations.0") == shown.json_at(example)
+
+    _ = report(lagos, [
+      call("p3", "webhook", december(1, "09:10:00")),
+      call("p3", "ack", december(1, "09:10:00")),
+      call("p4", "webhook", december(1, "09:20:00")),
+    ])
+    shown = admin.get("/merchants/buka")
+    expect totals_of(admin) == (3, 1, 2, 0) and not shown.contains("too_early")
+    expect shown.text_at("{example}.payment") == "p4"
+    expect shown.text_at("{example}.summary") == missing
   })
 }
 
@@ -660,7 +680,7 @@ test "violations are listed in pages, newest first" with scenarios {
 test "a fix has held once a later case is confirmed, until the mistake returns" with scenarios {
   with_server(() => {
     admin = log_in("admin")
-    (lagos, buka) = (add_gateway(admin, "lagos"), with_key(admin, "/merchants/buka"))
+    (lagos, buka) = (add_gateway(admin, "lagos"), issue_key(admin, "/merchants/buka").client)
     id = define(admin, ack_in_time)
     wait(5s)
 
@@ -776,7 +796,7 @@ test "a reply repeats just the bounds that it was given, and refuses bad ones" w
 
 test "a fix ignores the period" with scenarios {
   with_three_days((admin, _, id) => {
-    _ = declare_fix(with_key(admin, "/merchants/buka"), id, december(1, "12:00:00"))
+    _ = declare_fix(issue_key(admin, "/merchants/buka").client, id, december(1, "12:00:00"))
     (earlier, fix) = (admin.get("/merchants/buka?until=2026-12-02"), "expectations.0.fix")
     expect totals_at(earlier, "expectations.0.totals") == (2, 1, 1, 0)
     expect earlier.text_at("{fix}.status") == "relapsed"
@@ -879,7 +899,7 @@ test "the days need two dates that are at most 366 days apart" with scenarios {
 
 test "the days are refused just as the violations are" with scenarios {
   with_three_days((admin, lagos, id) => {
-    (buka, removed) = (with_key(admin, "/merchants/buka"), define(admin, no_charge))
+    (buka, removed) = (issue_key(admin, "/merchants/buka").client, define(admin, no_charge))
     _ = report(lagos, [call("q1", "webhook", second(0), "ada")])
     expect admin.delete("/expectations/{removed}").status() == 204
     expect days_of(buka, id, "since=2026-12-01&until=2026-12-02") == ["2026-12-01 2 1 1 0"]
@@ -975,7 +995,7 @@ test "only an engineer sees the ranking, and only of an expectation in force" wi
     path = "/expectations/{id}/merchants"
     _ = add_engineer(admin, "bo")
     expect log_in("bo").get(path).status() == 200
-    for outsider in [with_key(admin, "/merchants/buka"), lagos, anonymous()] {
+    for outsider in [issue_key(admin, "/merchants/buka").client, lagos, anonymous()] {
       expect outsider.get(path).status() == 401
     }
 
@@ -1009,10 +1029,6 @@ test "a ranking's cursor is for its own question, and outlasts its merchant's pl
 
 // ## A gateway's start
 
-fn post_gateway(admin: TestClient, name: Str, starts_at: Str) -> Reply {
-  admin.post("/gateways", json.object().put("name", name).put("starts_at", starts_at).finish())
-}
-
 test "a start is shown in UTC, and outlasts reports and a power failure" with scenarios {
   with_server(() => {
     admin = log_in("admin")
@@ -1022,7 +1038,7 @@ test "a start is shown in UTC, and outlasts reports and a power failure" with sc
     lagos = `{"name":"lagos","reported_to":null,"starts_at":null,"started_early_at":null}`
     expect admin.post("/gateways", `{"name":"lagos","starts_at":null}`).body == lagos
 
-    kano = with_key(admin, "/gateways/kano")
+    kano = issue_key(admin, "/gateways/kano").client
     expect report(kano, []).json_at("reported_to") == "null"
     expect report(kano, [], second(60)).status() == 200
     power_loss()
@@ -1066,11 +1082,6 @@ test "a start is after 1970 began and at most 366 days ahead, or nothing is adde
   })
 }
 
-fn add_gateway_from(admin: TestClient, name: Str, starts_at: Moment) -> TestClient {
-  expect post_gateway(admin, name, "{starts_at}").status() == 201
-  with_key(admin, "/gateways/{name}")
-}
-
 // Lagos has reported to 13:00 on the 1st, and Ada's fix has held. The scene is given the admin,
 // that gateway, and the ids of an expectation of acks and of a ban.
 fn with_lagos_ahead(scene: fn(TestClient, TestClient, Text, Text)) {
@@ -1097,7 +1108,7 @@ fn with_lagos_ahead(scene: fn(TestClient, TestClient, Text, Text)) {
     expect report(lagos, bukas + adas, december(1, "13:00:00")).status() == 200
     wait(5s)
     expect totals_of(admin, acks) == (4, 1, 3, 0) and totals_of(admin, ban) == (4, 4, 0, 0)
-    ada = with_key(admin, "/merchants/ada")
+    ada = issue_key(admin, "/merchants/ada").client
     expect declare_fix(ada, acks, december(1, "09:30:00"), "ada").text_at("status") == "held"
     scene(admin, lagos, acks, ban)
   })
@@ -1123,10 +1134,10 @@ test "a new gateway holds back only the cases that are due from its start" with 
     start([])
     expect_held_back_from_noon(admin, acks, ban)
 
-    kano = with_key(admin, "/gateways/kano")
+    kano = issue_key(admin, "/gateways/kano").client
     _ = report(kano, [call("p4", "ack", december(1, "12:00:00"))], december(1, "12:30:00"))
     for adds_abuja in [false, true] {
-      if adds_abuja { _ = add_gateway_from(admin, "abuja", Clock.now() + 7 * 24h) }
+      if adds_abuja { _ = add_gateway(admin, "abuja", Clock.now() + 7 * 24h) }
       expect totals_of(admin, acks) == (4, 2, 2, 0) and totals_of(admin, ban) == (4, 4, 0, 0)
       expect summary(admin).all_gateways_reported_to == december(1, "12:30:00")
     }
@@ -1146,7 +1157,7 @@ test "a new gateway holds back only the cases that are due from its start" with 
     expect totals_of(admin, acks) == (5, 2, 0, 3) and fix_status(admin, acks, "ada") == "unproven"
     expect summary(admin).all_gateways_reported_to is none
     expect admin.delete("/gateways/jos").status() == 204
-    _ = add_gateway_from(admin, "jos", december(1, "14:00:30"))
+    _ = add_gateway(admin, "jos", december(1, "14:00:30"))
     expect totals_of(admin, acks) == (5, 2, 2, 1) and fix_status(admin, acks, "ada") == "held"
     expect summary(admin).all_gateways_reported_to == december(1, "14:00:30")
 
@@ -1158,7 +1169,7 @@ test "a new gateway holds back only the cases that are due from its start" with 
 test "gateways that have yet to start blame nobody who still has time" with scenarios {
   with_server(() => {
     admin = log_in("admin")
-    abuja = add_gateway_from(admin, "abuja", Clock.now() + 7 * 24h)
+    abuja = add_gateway(admin, "abuja", Clock.now() + 7 * 24h)
     _ = define(admin, ack_in_time)
     _ = report(abuja, [call("p1", "webhook", second(0)), call("p2", "webhook", Clock.now())])
     wait(5s)
@@ -1172,7 +1183,7 @@ test "gateways that have yet to start blame nobody who still has time" with scen
 
 test "a call from before its gateway's start still clears the merchant" with scenarios {
   with_lagos_ahead((admin, _, acks, _) => {
-    kano = add_gateway_from(admin, "kano", december(1, "12:00:00"))
+    kano = add_gateway(admin, "kano", december(1, "12:00:00"))
     expect report(kano, [call("p1", "ack", december(1, "09:00:01"))], december(1, "09:30:00")).body
       == `{"added":1,"late":0,"duplicates":0,"reported_to":"2026-12-01T09:30:00.000Z"}`
     expect totals_of(admin, acks) == (4, 2, 0, 2)
@@ -1203,7 +1214,7 @@ fn with_early_launch(scene: fn(TestClient, Text)) {
     ]
     _ = report(lagos, webhooks, december(1, "13:00:00"))
     (launch, nine) = (Clock.now() + 7 * 24h, december(1, "09:00:00"))
-    kano = add_gateway_from(admin, "kano", launch)
+    kano = add_gateway(admin, "kano", launch)
     wait(5s)
     expect totals_of(admin, id) == (2, 0, 2, 0)
 
@@ -1230,7 +1241,7 @@ fn with_early_launch(scene: fn(TestClient, Text)) {
 test "a gateway that launches early is waited for from its earliest new event" with scenarios {
   with_early_launch((admin, id) => {
     launch = Clock.now() + 7 * 24h
-    jos = add_gateway_from(admin, "jos", launch)
+    jos = add_gateway(admin, "jos", launch)
     _ = report(jos, [], december(1, "07:00:00"))
     refused = call("p0", "verify", december(1, "07:30:00"))
     expect report(jos, [refused, NewEvent { ..refused, payment: "p2" }]).status() == 409
@@ -1246,7 +1257,7 @@ test "a gateway that launches early is waited for from its earliest new event" w
     expect started_early_at(admin, "jos") == at_deadline.at
 
     expect admin.delete("/gateways/jos").status() == 204
-    again = add_gateway_from(admin, "jos", launch)
+    again = add_gateway(admin, "jos", launch)
     expect report(again, [later, at_deadline]).int_at("duplicates") == 2
     expect totals_of(admin, id) == (3, 1, 2, 0) and started_early_at(admin, "jos") is none
   })
@@ -1255,7 +1266,7 @@ test "a gateway that launches early is waited for from its earliest new event" w
 test "of early events that are sent at once, the earliest is the start" with scenarios {
   with_server(() => {
     admin = log_in("admin")
-    kano = add_gateway_from(admin, "kano", second(9))
+    kano = add_gateway(admin, "kano", second(9))
     _ = report(kano, [call("p1", "webhook", second(9))])
     expect started_early_at(admin, "kano") is none
 
@@ -1275,7 +1286,7 @@ test "a fix hasn't held while a gateway that launched early is behind" with scen
     id = define(admin, never_after("charge", "success", 60))
 
     _ = report(add_gateway(admin, "lagos"), [], december(1, "13:00:00"))
-    kano = add_gateway_from(admin, "kano", Clock.now() + 7 * 24h)
+    kano = add_gateway(admin, "kano", Clock.now() + 7 * 24h)
     _ = report(kano, [call("p1", "success", december(1, "09:00:00"))], december(1, "09:00:01"))
     wait(5s)
     expect totals_of(admin, id) == (1, 0, 0, 1)
@@ -1444,15 +1455,6 @@ test "pieces of background work take turns, though the clock goes back between t
 
 // ## The list of keys
 
-// Issues a key with this label, and returns a client who has it, and its id.
-fn issue(engineer: TestClient, holder: Str, label: Str) -> (TestClient, Text) {
-  reply = engineer.post("{holder}/keys", json.object().put("label", label).finish())
-  (
-    as_user(label).with_header("authorization", "Bearer {reply.text_at("key")}"),
-    reply.text_at("id"),
-  )
-}
-
 fn key_pages(engineer: TestClient, query: Str) -> List<List<Entry>> {
   var pages = List<List<Entry>>(), cursor = ""
   loop {
@@ -1470,13 +1472,13 @@ fn labels(engineer: TestClient, query: Str = "") -> Text {
 test "the keys that an engineer left behind are listed until they end" with scenarios {
   with_server(() => {
     admin = log_in("admin")
-    _ = admin.post("/gateways", `{"name":"lagos"}`)
-    _ = issue(admin, "/gateways/lagos", "A")
+    _ = post_gateway(admin, "lagos")
+    _ = issue_key(admin, "/gateways/lagos", "A")
     leaver = add_engineer(admin, "ada")
     ada = log_in("ada")
-    (_, d_id) = issue(ada, "/merchants/soon", "D")
-    (c, c_id) = issue(ada, "/merchants/buka", "C")
-    (b, _) = issue(ada, "/gateways/lagos", "B")
+    d = issue_key(ada, "/merchants/soon", "D")
+    c = issue_key(ada, "/merchants/buka", "C")
+    b = issue_key(ada, "/gateways/lagos", "B")
     expect labels(ada) == "A B C D" and labels(admin, "limit=3") == "A B C | D"
     expect key_pages(admin, "")[0].all(key => not key.creator_removed)
 
@@ -1488,20 +1490,22 @@ test "the keys that an engineer left behind are listed until they end" with scen
     expect labels(admin, "creator_removed=false") == "A"
     expect admin.get("/keys?creator_removed=maybe").status() == 400
 
-    for outsider in [b, c, anonymous()] {
+    for outsider in [b.client, c.client, anonymous()] {
       refusal = outsider.get("/keys")
       expect refusal.status() == 401 and refusal.body == outsider.get("/gateways").body
     }
 
-    expect_early_calls_shown(admin, b)
+    // The leaver's keys still work, and a merchant's key is listed once though it has events too.
+    expect report(b.client, [call("p1", "webhook", second(0))]).int_at("added") == 1
+    expect summary(c.client).merchant == "buka" and labels(admin) == "A B C D"
 
-    expect admin.delete("/merchants/buka/keys/{c_id}").status() == 204
+    expect admin.delete("/merchants/buka/keys/{c.id}").status() == 204
     expect labels(admin) == "A B D"
     expect admin.delete("/gateways/lagos").status() == 204
-    expect admin.post("/gateways", `{"name":"lagos"}`).status() == 201
+    expect post_gateway(admin, "lagos").status() == 201
     created_at = admin.get("/merchants/soon/keys").json_at("keys.0.created_at")
     d_alone = `{"keys":[{"id":"`
-      + d_id
+      + d.id
       + `","label":"D","created_at":`
       + created_at
       + `,"creator":"`
@@ -1520,8 +1524,8 @@ test "a filter of the keys means just what it says" with scenarios {
   with_server(() => {
     admin = log_in("admin")
     id = add_engineer(admin, "ada")
-    _ = issue(log_in("ada"), "/merchants/buka", "A")
-    _ = issue(admin, "/merchants/buka", "B")
+    _ = issue_key(log_in("ada"), "/merchants/buka", "A")
+    _ = issue_key(admin, "/merchants/buka", "B")
     expect labels(admin, "creator={id}&creator_removed=false&limit=1") == "A"
     for query in ["creator={id}&creator_removed=true", "creator=ada", "creator="] {
       expect admin.get("/keys?{query}").body == `{"keys":[],"next":null}`
@@ -1536,17 +1540,17 @@ test "a filter of the keys means just what it says" with scenarios {
 test "a page follows on from a key that has since ended" with scenarios {
   with_server(() => {
     admin = log_in("admin")
-    _ = admin.post("/gateways", `{"name":"lagos"}`)
-    _ = issue(admin, "/gateways/lagos", "A")
-    (_, b_id) = issue(admin, "/merchants/buka", "B")
+    _ = post_gateway(admin, "lagos")
+    _ = issue_key(admin, "/gateways/lagos", "A")
+    b = issue_key(admin, "/merchants/buka", "B")
     move_clock(-1m)
-    _ = issue(admin, "/merchants/buka", "C")
+    _ = issue_key(admin, "/merchants/buka", "C")
     after_a = admin.get("/keys?limit=1").text_at("next")
     after_b = admin.get("/keys?limit=2").text_at("next")
 
     _ = admin.delete("/gateways/lagos")
-    _ = admin.delete("/merchants/buka/keys/{b_id}")
-    _ = issue(admin, "/merchants/a", "earlier")
+    _ = admin.delete("/merchants/buka/keys/{b.id}")
+    _ = issue_key(admin, "/merchants/a", "earlier")
     expect admin.get("/keys?from={after_a}").body == admin.get("/keys").body
     rest = json.decode<Listing>(admin.get("/keys?from={after_b}").body)
     expect rest.keys.map(key => key.label) == ["C"]
@@ -1555,11 +1559,11 @@ test "a page follows on from a key that has since ended" with scenarios {
 
 test "a key from before the clock was set back is still listed" with scenarios {
   with_server(() => {
-    _ = issue(log_in("admin"), "/merchants/buka", "A")
+    _ = issue_key(log_in("admin"), "/merchants/buka", "A")
     restart_with_clock_moved(-1h)
     admin = log_in("admin")
-    _ = issue(admin, "/merchants/buka", "B")
-    _ = issue(admin, "/merchants/suya", "C")
+    _ = issue_key(admin, "/merchants/buka", "B")
+    _ = issue_key(admin, "/merchants/suya", "C")
     expect labels(admin, "limit=1") == "A | B | C"
     expect labels(admin, "limit=2") == "A B | C"
     expect labels(admin, "limit=100") == "A B C"
@@ -1570,7 +1574,7 @@ test "a `from` that isn't the list's own gives the first page" with scenarios {
   with_server(() => {
     admin = log_in("admin")
     lagos = add_gateway(admin, "lagos")
-    _ = issue(admin, "/merchants/buka", "A")
+    _ = issue_key(admin, "/merchants/buka", "A")
     id = define(admin, verify_first)
     violations = "/merchants/buka/expectations/{id}/violations"
     events = List.filled_by(3, n => call("p{n}", "fulfill", second(n)))
@@ -1642,7 +1646,6 @@ test "the list of keys agrees with a plain one" (seed: u64) with scenarios {
     for step in 1..=24 {
       (name, ada_id) = (names[rng.below(names.size)], copy engineers[engineers.size - 1])
       if rng.below(3) == 0 {
-        // An old session would need its password, so the clock never gets far ahead of a login.
         by = [-2h, -2m, -30s, 5s][rng.below(4)]
         if rng.below(2) == 0 { restart_with_clock_moved(by) } else { move_clock(by) }
       }
@@ -1672,11 +1675,9 @@ test "the list of keys agrees with a plain one" (seed: u64) with scenarios {
         }
         else => {
           (kind, is_admin) = (["gateway", "merchant"][rng.below(2)], rng.below(3) == 0)
-          if kind == "gateway" {
-            _ = admin.post("/gateways", json.object().put("name", name).finish())
-          }
+          if kind == "gateway" { _ = post_gateway(admin, name) }
 
-          (_, id) = issue(if is_admin { admin } else { ada }, "/{kind}s/{name}", "key")
+          id = issue_key(if is_admin { admin } else { ada }, "/{kind}s/{name}").id
           held.push(HeldKey {
             id,
             kind,
@@ -1715,7 +1716,7 @@ test "a misspelled filter is refused by its name" with scenarios {
 
     misspelled = "/merchants/buka?sinse=2026-12-01"
     expect anonymous().get(misspelled).status() == 401
-    expect with_key(admin, "/merchants/suya").get(misspelled).status() == 403
+    expect issue_key(admin, "/merchants/suya").client.get(misspelled).status() == 403
 
     all = "since=2026-12-01&until=2026-12-02&by=share&limit=5&from="
     expect admin.get("/expectations/{id}/merchants?{all}").status() == 200
@@ -1761,7 +1762,8 @@ test "each GET route takes just its own names, and says so between a 403 and a 4
   set_time_limit(2m)
   with_three_days((admin, lagos, id) => {
     _ = (add_gateway(admin, "buka"), add_engineer(admin, "ada"))
-    (buka, suya) = (with_key(admin, "/merchants/buka"), with_key(admin, "/merchants/suya"))
+    (buka, suya) =
+      (issue_key(admin, "/merchants/buka").client, issue_key(admin, "/merchants/suya").client)
     callers = [admin, log_in("ada"), buka, suya, lagos, anonymous()]
     for (method, route) in served_routes() {
       if method != "GET" or route == "/healthz" { continue }
@@ -1891,8 +1893,7 @@ test "the server agrees with the plain model" (steps: Steps, first_step: Tick, s
             expect admin.delete("/gateways/{side.name}").status() == 204
           }
 
-          gateways[side.name] =
-            add_gateway_from(admin, side.name, plain.add_with_start(side.name, tick))
+          gateways[side.name] = add_gateway(admin, side.name, plain.add_with_start(side.name, tick))
         }
         :catch_up => {
           power_loss()
@@ -2039,9 +2040,8 @@ test "every route that removes something works on a full disk" with scenarios {
     bo = add_engineer(admin, "bo")
     _ = add_engineer(admin, "ada")
     (ada, lagos) = (log_in("ada"), add_gateway(admin, "lagos"))
-    _ = with_key(admin, "/merchants/buka")
     gateway_key = admin.get("/gateways/lagos/keys").text_at("keys.0.id")
-    merchant_key = admin.get("/merchants/buka/keys").text_at("keys.0.id")
+    merchant_key = issue_key(admin, "/merchants/buka").id
     paths = Map.of_pairs([
       ("/engineers/:id", "/engineers/{bo}"),
       ("/expectations/:id", "/expectations/{define(admin, verify_first)}"),
@@ -2089,7 +2089,8 @@ fn set_up_merchant(name: Str) -> Customer {
 
   _ = report(gateway, events, second(60))
 
-  (owner, spare) = (with_key(admin, "/merchants/{name}"), with_key(admin, "/merchants/{name}"))
+  owner = issue_key(admin, "/merchants/{name}").client
+  spare = issue_key(admin, "/merchants/{name}")
   _ = owner.get("/merchants/{name}")
   _ = owner.put("/merchants/{name}/expectations/{expectation}/fix", "\{}")
   _ = owner.get("/merchants/{name}/expectations/{expectation}/violations")
@@ -2099,14 +2100,13 @@ fn set_up_merchant(name: Str) -> Customer {
   change = json.object().put("old_password", password).put("password", password).finish()
   expect log_in("{name}-engineer").put("/password", change).status() == 200
 
-  spare_id = admin.get("/merchants/{name}/keys").text_at("keys.1.id")
   Customer {
     people: [owner],
     staff: [admin, gateway],
     staff_only: [
       "/* except /merchants/:merchant /merchants/:merchant/expectations/* /login /healthz",
     ],
-    leavers: [(spare, admin.new_request("DELETE", "/merchants/{name}/keys/{spare_id}", ""))],
+    leavers: [(spare.client, admin.new_request("DELETE", "/merchants/{name}/keys/{spare.id}", ""))],
   }
 }
 
@@ -2130,7 +2130,8 @@ test "no reply to a merchant depends on another's events" with scenarios {
   two_worlds.run(with_server, worlds => {
     admin = log_in("admin")
     lagos = add_gateway(admin, "lagos")
-    (buka, neighbor) = (with_key(admin, "/merchants/buka"), with_key(admin, "/merchants/buka2"))
+    (buka, neighbor) =
+      (issue_key(admin, "/merchants/buka").client, issue_key(admin, "/merchants/buka2").client)
     fulfill = NewEvent { id: "1", merchant: "buka", payment: "1", call: "fulfill", at: second(9) }
     _ = report(lagos, [fulfill, NewEvent { ..fulfill, id: "2" }], second(10))
     _ = worlds.secretly(owner: neighbor, outsiders: [buka], () => report(lagos, [
@@ -2167,7 +2168,7 @@ test "no reply to a merchant depends on another's events" with scenarios {
 test "another merchant's cursor finds none of its violations" with scenarios {
   with_server(() => {
     admin = log_in("admin")
-    (lagos, buka) = (add_gateway(admin, "lagos"), with_key(admin, "/merchants/buka"))
+    (lagos, buka) = (add_gateway(admin, "lagos"), issue_key(admin, "/merchants/buka").client)
     list = "expectations/{define(admin, verify_first)}/violations"
     neighbor: Name = each("buk", "buka2")
     theirs = List.filled_by(3, n => call("q{n}", "fulfill", second(n), neighbor))
@@ -2183,7 +2184,7 @@ test "another merchant's cursor finds none of its violations" with scenarios {
 test "nor does its cursor for a ban's violations in a period" with scenarios {
   with_server(() => {
     admin = log_in("admin")
-    (lagos, buka) = (add_gateway(admin, "lagos"), with_key(admin, "/merchants/buka"))
+    (lagos, buka) = (add_gateway(admin, "lagos"), issue_key(admin, "/merchants/buka").client)
     list = "expectations/{define(admin, no_retry)}/violations?since=2027-01-01"
     for n in 0..3 {
       merchant: Name = if n == 2 { "buka" } else { "buka2" }
