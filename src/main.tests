@@ -10,8 +10,8 @@ import server/scenarios {
 }
 import server/two_worlds
 import ./days { Days }
-import ./key_list { Entry, HolderView, Listing }
-import ./merchants { Standing, Summary }
+import ./key_list { HolderView, Listing }
+import ./merchants { Standing, Summary, Violations }
 import ./model { Model, PatternNumber, Step, Steps, Tick, all_patterns, some_periods }
 import ./names { Name }
 import ./reports { NewEvent, NewEvents, Receipt, Report }
@@ -22,7 +22,6 @@ import ./samples {
   Counts, ack_in_time, counts, december, never_after, no_retry, second, verify_first,
 }
 import ./totals { Totals }
-import ./violations { Violation }
 
 fn with_server(scene: fn()) {
   scenarios.run(main, settings: ["ADMIN_NAME=admin", "ADMIN_PASSWORD=admin password"], scene)
@@ -93,6 +92,16 @@ fn column(reply: Reply, list: Str, field: Str) -> List<Text> {
 fn item_named(reply: Reply, list: Str, name: Str) -> Text {
   position = column(reply, list, "name").find(name) else panic("the list has that name")
   "{list}.{position}"
+}
+
+// Follows `next` to the end of a list, whose path has a query or at least a "?".
+fn pages_of<Page: json.Json + Owned>(viewer: TestClient, list: Str) -> List<Page> {
+  var pages = List<Page>(), cursor = ""
+  loop {
+    reply = viewer.get("{list}&from={cursor}")
+    pages.push(json.decode<Page>(reply.body))
+    cursor = json.decode<Text?>(reply.json_at("next")) else return pages
+  }
 }
 
 fn summary(viewer: TestClient, merchant: Str = "buka") -> Summary {
@@ -919,19 +928,9 @@ test "the days are refused just as the violations are" with scenarios {
 
 // ## The ranking
 
-fn ranking_pages(engineer: TestClient, id: Str, query: Str) -> List<Ranking> {
-  var pages = List<Ranking>(), cursor = ""
-  loop {
-    reply = engineer.get("/expectations/{id}/merchants?{query}&from={cursor}")
-    page = json.decode<Ranking>(reply.body)
-    pages.push(page)
-    cursor = page.next else return pages
-  }
-}
-
 // The merchants' names, as in "chi ada | buka", where the bar ends a page.
 fn ranked(engineer: TestClient, id: Str, query: Str = "") -> Text {
-  pages = ranking_pages(engineer, id, query)
+  pages = pages_of<Ranking>(engineer, "/expectations/{id}/merchants?{query}")
   pages.map(page => page.merchants.map(entry => entry.merchant).join(" ")).join(" | ")
 }
 
@@ -961,7 +960,7 @@ fn expect_four_merchants_ranked(admin: TestClient, id: Str) {
 
   recent = "since=2026-12-02&limit=2"
   expect ranked(admin, id, recent) == "chi ada | buka"
-  for page in ranking_pages(admin, id, recent) {
+  for page in pages_of<Ranking>(admin, "/expectations/{id}/merchants?{recent}") {
     expect page.totals == Totals { triggered: 9, kept: 4, broken: 4, pending: 1 }
     expect page.period.value == Period { since: december(1, "23:00:00") }
   }
@@ -1455,18 +1454,10 @@ test "pieces of background work take turns, though the clock goes back between t
 
 // ## The list of keys
 
-fn key_pages(engineer: TestClient, query: Str) -> List<List<Entry>> {
-  var pages = List<List<Entry>>(), cursor = ""
-  loop {
-    page = json.decode<Listing>(engineer.get("/keys?{query}&from={cursor}").body)
-    pages.push(page.keys)
-    cursor = page.next else return pages
-  }
-}
-
 // The keys' labels, as in "A B | C", where the bar ends a page.
 fn labels(engineer: TestClient, query: Str = "") -> Text {
-  key_pages(engineer, query).map(page => page.map(key => key.label).join(" ")).join(" | ")
+  pages = pages_of<Listing>(engineer, "/keys?{query}")
+  pages.map(page => page.keys.map(key => key.label).join(" ")).join(" | ")
 }
 
 test "the keys that an engineer left behind are listed until they end" with scenarios {
@@ -1480,7 +1471,7 @@ test "the keys that an engineer left behind are listed until they end" with scen
     c = issue_key(ada, "/merchants/buka", "C")
     b = issue_key(ada, "/gateways/lagos", "B")
     expect labels(ada) == "A B C D" and labels(admin, "limit=3") == "A B C | D"
-    expect key_pages(admin, "")[0].all(key => not key.creator_removed)
+    expect pages_of<Listing>(admin, "/keys?")[0].keys.all(key => not key.creator_removed)
 
     expect admin.delete("/engineers/{leaver}").status() == 204
     namesake = add_engineer(admin, "ada")
@@ -1614,7 +1605,7 @@ fn expect_keys_agree(
           and (is_removed is none or is_removed == removed.has(key.creator))
       })
 
-      pages = key_pages(admin, query)
+      pages = pages_of<Listing>(admin, "/keys?{query}").map(page => page.keys)
       expect pages.size == max(1, expected.size.ceil_div(limit))
       expect pages[..pages.size - 1].all(page => page.size == limit)
       expect pages.flat_map(
@@ -1800,20 +1791,8 @@ test "each GET route takes just its own names, and says so between a 403 and a 4
 // The proofs about indexes, and src/model.tests, have their tables in memory. This test has them in
 // the disk store, behind the real routes.
 
-data ViolationsPage is json.Json { violations: List<Violation>, next: Text? }
-
 fn query_for(period: Period) -> Text {
   (period.since.map(it => "since={it}&") else "") + (period.until.map(it => "until={it}&") else "")
-}
-
-fn all_violations(viewer: TestClient, merchant: Str, id: Str, query: Str) -> List<Violation> {
-  var listed = List<Violation>(), cursor = ""
-  loop {
-    path = "/merchants/{merchant}/expectations/{id}/violations?{query}limit=2&from={cursor}"
-    page = json.decode<ViolationsPage>(viewer.get(path).body)
-    listed.extend(page.violations)
-    cursor = page.next else return listed
-  }
 }
 
 // `number` picks the expectation whose ranking is compared.
@@ -1829,7 +1808,11 @@ fn expect_server_agrees(admin: TestClient, plain: Model, period: Period, number:
 
     shown = json.decode<Summary>(reply.body)
     expect not shown.expectations.any(standing => standing.expectation.is_catching_up)
-    plain.expect_summary(period, shown, id => all_violations(admin, merchant, id, query))
+    plain.expect_summary(period, shown, id => {
+      list = "/merchants/{merchant}/expectations/{id}/violations?{query}limit=2"
+      pages_of<Violations>(admin, list).flat_map(page => page.violations)
+    })
+
     summaries.push(shown)
   }
 
@@ -1841,7 +1824,7 @@ fn expect_server_agrees(admin: TestClient, plain: Model, period: Period, number:
   }
 
   id = plain.expectation(number) else return
-  pages = ranking_pages(admin, id, "{query}by=share&limit=1")
+  pages = pages_of<Ranking>(admin, "/expectations/{id}/merchants?{query}by=share&limit=1")
   plain.expect_ranking(Question { id, period, by: :share }, 1, summaries, pages)
 }
 
@@ -1989,7 +1972,7 @@ test "whatever fails as an engineer is removed, each key that they issued is lis
     }))
 
     _ = admin.delete("/engineers/{id}")
-    listed = key_pages(admin, "creator={id}&creator_removed=true")[0]
+    listed = pages_of<Listing>(admin, "/keys?creator={id}&creator_removed=true")[0].keys
     for n in 0..2 {
       ids = listed.filter(key => key.holder.name == "m{n}").map(key => key.id)
       expect ids.size == admin.get("/merchants/m{n}/keys").int_at("keys.size")
