@@ -5,202 +5,27 @@ import tasks
 import server/access_test { Customer }
 import server/request_search
 import server/scenarios {
-  Reply, TestClient, anonymous, as_user, becomes_true, count_writes_containing, kill, main_host,
-  move_clock, power_loss, run_command, served_routes, set_disk_fault, start, wait,
+  Reply, TestClient, anonymous, becomes_true, count_writes_containing, kill, main_host, move_clock,
+  power_loss, run_command, served_routes, set_disk_fault, start, wait,
 }
 import server/two_worlds
-import ./days { Days }
-import ./key_list { HolderView, Listing }
-import ./merchants { Standing, Summary, Violations }
+import ./merchants { Summary, Violations }
 import ./model { Model, PatternNumber, Step, Steps, Tick, all_patterns, some_periods }
 import ./names { Name }
-import ./reports { NewEvent, NewEvents, Receipt, Report }
 import ./patterns { Pattern }
 import ./periods { Period }
 import ./ranking { Question, Ranking }
-import ./samples {
-  Counts, ack_in_time, counts, december, never_after, no_retry, second, verify_first,
-}
+import ./reports { NewEvent, NewEvents, Receipt, Report }
+import ./samples { ack_in_time, december, never_after, no_retry, second, verify_first }
 import ./totals { Totals }
+import ./scenes/helpers {
+  add_engineer, add_gateway, call, column, days_of, declare_fix, define, fix_status, issue_key,
+  log_in, new_years_day, pages_of, post_gateway, ranked, report, restart_with_clock_moved,
+  shown_gateway, standing, summary, totals_at, totals_of, with_three_days,
+}
 
-fn with_server(scene: fn()) {
+pub fn with_server(scene: fn()) {
   scenarios.run(main, settings: ["ADMIN_NAME=admin", "ADMIN_PASSWORD=admin password"], scene)
-}
-
-fn log_in(name: Str) -> TestClient {
-  as_user(name)
-    .with_login(anonymous().post("/login", "name={name}&password={name}+password", :form))
-}
-
-// Returns the new engineer's id.
-fn add_engineer(admin: TestClient, name: Str) -> Text {
-  body = json.object().put("name", name).put("password", "{name} password").finish()
-  admin.post("/engineers", body).text_at("id")
-}
-
-// `client` calls the server with the key.
-data Key { id: Text, client: TestClient }
-
-// `holder` is a path, such as "/gateways/lagos". It sends the password, in case the session is old.
-fn issue_key(engineer: TestClient, holder: Str, label: Str = "") -> Key {
-  body = json.object().put("label", label).put("password", "{engineer.name} password").finish()
-  reply = engineer.post("{holder}/keys", body)
-  Key {
-    id: reply.text_at("id"),
-    client: as_user(holder).with_header("authorization", "Bearer {reply.text_at("key")}"),
-  }
-}
-
-// The start is a text, so that it can be malformed.
-fn post_gateway(engineer: TestClient, name: Str, starts_at: Text? = none) -> Reply {
-  var body = json.object().put("name", name)
-  if starts_at is some(text) { body = body.put("starts_at", text) }
-  engineer.post("/gateways", body.finish())
-}
-
-// Returns a client who has a key of the new gateway's.
-fn add_gateway(engineer: TestClient, name: Str, starts_at: Moment? = none) -> TestClient {
-  expect post_gateway(engineer, name, starts_at.map(it => "{it}")).status() == 201
-  issue_key(engineer, "/gateways/{name}").client
-}
-
-// An event to report. Its id is made of its payment, its call and its time.
-fn call(payment: Str, name: Name, at: Moment, merchant: Name = "buka") -> NewEvent {
-  NewEvent { id: "{payment}-{name}-{at}", merchant, payment, call: name, at }
-}
-
-fn report(gateway: TestClient, events: NewEvents, reported_to: Moment? = none) -> Reply {
-  gateway.post("/reports", json.encode(Report { events, reported_to }))
-}
-
-// Returns the new expectation's id.
-fn define(admin: TestClient, pattern: Pattern) -> Text {
-  body = json.object().put("title", "As the guide says").put("pattern", pattern).finish()
-  admin.post("/expectations", body).text_at("id")
-}
-
-fn declare_fix(viewer: TestClient, id: Str, at: Moment, merchant: Str = "buka") -> Reply {
-  viewer.put("/merchants/{merchant}/expectations/{id}/fix", json.object().put("at", at).finish())
-}
-
-// One field of each item of a list in a reply.
-fn column(reply: Reply, list: Str, field: Str) -> List<Text> {
-  List.filled_by(reply.int_at("{list}.size"), n => reply.text_at("{list}.{n}.{field}"))
-}
-
-// The place in a reply, such as "gateways.2", of the list's item that has this name.
-fn item_named(reply: Reply, list: Str, name: Str) -> Text {
-  position = column(reply, list, "name").find(name) else panic("the list has that name")
-  "{list}.{position}"
-}
-
-// Follows `next` to the end of a list, whose path has a query or at least a "?".
-fn pages_of<Page: json.Json + Owned>(viewer: TestClient, list: Str) -> List<Page> {
-  var pages = List<Page>(), cursor = ""
-  loop {
-    reply = viewer.get("{list}&from={cursor}")
-    pages.push(json.decode<Page>(reply.body))
-    cursor = json.decode<Text?>(reply.json_at("next")) else return pages
-  }
-}
-
-fn summary(viewer: TestClient, merchant: Str = "buka") -> Summary {
-  json.decode<Summary>(viewer.get("/merchants/{merchant}").body)
-}
-
-// The part of a merchant's summary that's about the expectation `id`.
-fn standing(viewer: TestClient, id: Str, merchant: Str = "buka") -> Standing {
-  all = summary(viewer, merchant).expectations
-  all.first_where(it => it.expectation.id == id) else panic("the expectation is in force")
-}
-
-fn fix_status(viewer: TestClient, id: Str, merchant: Str = "buka") -> Str {
-  standing(viewer, id, merchant).fix?.status.name else "none"
-}
-
-// Buka's totals, under the expectation `id` or else under all of them.
-fn totals_of(viewer: TestClient, id: Str? = none) -> Counts {
-  counts(if id is some(it) { standing(viewer, it).totals } else { summary(viewer).totals })
-}
-
-// The totals at this place in a reply.
-fn totals_at(reply: Reply, path: Str = "totals") -> Counts {
-  counts(json.decode<Totals>(reply.json_at(path)))
-}
-
-// ## Engineers
-
-test "only an admin adds and removes engineers" with scenarios {
-  with_server(() => {
-    admin = log_in("admin")
-    id = add_engineer(admin, "ada")
-    ada = log_in("ada")
-    expect admin.get("/engineers").int_at("engineers.size") == 2
-    expect post_gateway(ada, "lagos").status() == 201
-    expect ada.post("/engineers", `{"name":"bo","password":"bo password"}`).status() == 403
-    expect ada.delete("/engineers/{id}").status() == 403
-
-    expect admin.delete("/engineers/{id}").status() == 204
-    expect post_gateway(ada, "abuja").status() == 401
-  })
-}
-
-test "an engineer can replace the password that the admin chose" with scenarios {
-  with_server(() => {
-    _ = add_engineer(log_in("admin"), "ada")
-    change = `{"old_password":"ada password","password":"only ada knows"}`
-    expect log_in("ada").put("/password", change).status() == 200
-    expect anonymous().post("/login", "name=ada&password=ada+password", :form).status() == 401
-    expect anonymous().post("/login", "name=ada&password=only+ada+knows", :form).status() == 200
-  })
-}
-
-fn restart_with_admin(name: Str) {
-  kill()
-  start(["ADMIN_NAME={name}", "ADMIN_PASSWORD={name} password"])
-}
-
-fn id_of(admin: TestClient, name: Str) -> Text {
-  listed = admin.get("/engineers")
-  listed.text_at("{item_named(listed, "engineers", name)}.id")
-}
-
-fn is_shut_out(session: TestClient, name: Str) -> Bool {
-  session.get("/gateways").status() == 401
-    and anonymous().post("/login", "name={name}&password={name}+password", :form).status() == 401
-}
-
-test "an admin who has left is removed by their replacement, for good" with scenarios {
-  with_server(() => {
-    admin = log_in("admin")
-    _ = add_engineer(admin, "ada")
-    buka = issue_key(admin, "/merchants/buka", "A").client
-    restart_with_admin("bola")
-    bola = log_in("bola")
-    (leaver, replacement) = (id_of(bola, "admin"), id_of(bola, "bola"))
-    expect admin.delete("/engineers/{replacement}").status() == 403
-    expect bola.delete("/engineers/{replacement}").status() == 403
-    expect log_in("ada").delete("/engineers/{leaver}").status() == 403
-
-    expect bola.delete("/engineers/{leaver}").status() == 204
-    expect is_shut_out(admin, "admin")
-    restart_with_admin("admin")
-    expect is_shut_out(admin, "admin")
-    expect labels(bola, "creator_removed=true") == "A"
-    expect buka.get("/merchants/buka").text_at("error") == "no_events"
-  })
-}
-
-test "a restart warns that no admin was added only if the name isn't a working admin's"
-    with scenarios {
-  with_server(() => {
-    _ = add_engineer(log_in("admin"), "ada")
-    for (name, warns) in [("admin", false), ("bola", false), ("admin", false), ("ada", true)] {
-      since = scenarios.checkpoint()
-      restart_with_admin(name)
-      expect since.was_logged("no working admin") == warns
-    }
-  })
 }
 
 // Stands for the builds that gave every admin the role 1.
@@ -215,7 +40,8 @@ fn earlier_build(_program: Str) -> u8 {
   0
 }
 
-fn with_earlier_admins(names: [Str], scene: fn()) {
+// Starts the server on data in which such a build has stored these admins.
+pub fn with_earlier_admins(names: [Str], scene: fn()) {
   scenarios.run(main, autostart: false, other_programs: earlier_build, scene: () => {
     for name in names {
       variables = "DATA=data ADMIN_NAME={name} ADMIN_PASSWORD='{name} password'"
@@ -224,65 +50,6 @@ fn with_earlier_admins(names: [Str], scene: fn()) {
 
     start([])
     scene()
-  })
-}
-
-// `seniority` is 0 for an engineer who isn't an admin, and is higher for each admin who's added.
-data Colleague { name: Text, id: Text, session: TestClient, seniority: Int }
-
-fn colleague(admin: TestClient, name: Text, seniority: Int) -> Colleague {
-  Colleague { name, id: id_of(admin, name), session: log_in(name), seniority }
-}
-
-test "an admin removes just the engineers and the earlier admins, whatever came between" (seed: u64)
-    with scenarios {
-  set_time_limit(5m)
-  with_earlier_admins(["first", "second"], () => {
-    var rng = random.new(seed), latest = colleague(log_in("first"), "first", 1)
-    var everyone: List<Colleague> = [latest, colleague(latest.session, "second", 1)]
-    var removed_admins = List<Text>()
-    for step in 2..16 {
-      name = "name{rng.below(100)}-{step}"
-      match rng.below(7) {
-        0 | 1 => {
-          move_clock(-1h * rng.below(2))
-          restart_with_admin(name)
-          latest = colleague(log_in(name), name, step)
-          everyone.push(latest)
-        }
-        2 => {
-          _ = add_engineer(latest.session, name)
-          everyone.push(colleague(latest.session, name, 0))
-        }
-        3 => {
-          // A name that has been used promotes nobody, and brings no admin back.
-          used = removed_admins + everyone.map(it => it.name)
-          restart_with_admin(used[rng.below(used.size)])
-        }
-        else => {
-          (remover, position) = (everyone[rng.below(everyone.size)], rng.below(everyone.size))
-          target = everyone[position]
-          is_allowed = remover.seniority > target.seniority
-          expect remover.session.delete("/engineers/{target.id}").status()
-            == if is_allowed { 204 } else { 403 }
-          if is_allowed {
-            expect is_shut_out(target.session, target.name)
-            if target.seniority > 0 { removed_admins.push(target.name) }
-            _ = everyone.remove(position)
-          }
-        }
-      }
-
-      expect column(latest.session.get("/engineers"), "engineers", "name").sorted()
-        == everyone.map(it => it.name).sorted()
-    }
-
-    // Whoever runs the server can still shut them all out.
-    restart_with_admin("owner")
-    owner = log_in("owner")
-    for it in everyone {
-      expect owner.delete("/engineers/{it.id}").status() == 204 and is_shut_out(it.session, it.name)
-    }
   })
 }
 
@@ -299,42 +66,6 @@ test "only an engineer adds a gateway, and it survives a crash" with scenarios {
     kill()
     start([])
     expect post_gateway(admin, "lagos").status() == 409
-  })
-}
-
-test "a gateway's keys can be revoked, and end when it's retired" with scenarios {
-  with_server(() => {
-    admin = log_in("admin")
-    expect admin.post("/gateways/lagos/keys", "\{}").status() == 404
-    _ = post_gateway(admin, "lagos")
-    id = admin.post("/gateways/lagos/keys", `{"label":"old"}`).text_at("id")
-    _ = admin.post("/gateways/lagos/keys", `{"label":"new"}`)
-    expect admin.delete("/gateways/lagos/keys/{id}").status() == 204
-    expect admin.get("/gateways/lagos/keys").text_at("keys.0.label") == "new"
-
-    expect admin.delete("/gateways/lagos").status() == 204
-    expect admin.get("/gateways").body == `{"gateways":[]}`
-    _ = post_gateway(admin, "lagos")
-    expect admin.get("/gateways/lagos/keys").body == `{"keys":[]}`
-  })
-}
-
-test "an old session needs the password to issue a key" with scenarios {
-  with_server(() => {
-    admin = log_in("admin")
-    _ = post_gateway(admin, "lagos")
-    move_clock(1h)
-    expect admin.post("/gateways/lagos/keys", "\{}").status() == 403
-    expect admin.post("/gateways/lagos/keys", `{"password":"admin password"}`).status() == 201
-  })
-}
-
-test "a new session needs no password to issue a key, though the clock goes back" with scenarios {
-  with_server(() => {
-    admin = log_in("admin")
-    by = each(-2h, -2m, -30s, 5s)
-    if each(false, true) { restart_with_clock_moved(by) } else { move_clock(by) }
-    expect admin.post("/merchants/buka/keys", "\{}").status() == 201
   })
 }
 
@@ -738,27 +469,6 @@ test "a retry since the fix is a relapse, even of a payment from before it" with
 // ## Periods
 // These scenes are in December 2026, and in UTC a Lagos day begins at 23:00:00 the day before.
 
-// Buka has four webhooks over three days. The scene is given the admin, the gateway and the id of
-// the expectation.
-fn with_three_days(scene: fn(TestClient, TestClient, Text)) {
-  with_server(() => {
-    admin = log_in("admin")
-    lagos = add_gateway(admin, "lagos")
-    id = define(admin, ack_in_time)
-    events: NewEvents = [
-      call("p1", "webhook", december(1, "10:00:00")),
-      call("p2", "webhook", december(1, "22:59:50")),
-      call("p2", "ack", december(1, "23:00:10")),
-      call("p3", "webhook", december(1, "23:00:00")),
-      call("p4", "webhook", december(3, "11:59:30")),
-    ]
-
-    expect report(lagos, events, december(3, "12:00:00")).status() == 200
-    wait(5s)
-    scene(admin, lagos, id)
-  })
-}
-
 test "a period has the cases that were triggered in it" with scenarios {
   with_three_days((admin, _, id) => {
     first = admin.get("/merchants/buka?since=2026-12-01&until=2026-12-02")
@@ -839,15 +549,6 @@ test "a cursor from another period finds no violation outside this one" with sce
 
 // ## Days
 
-// Buka's days, as in "2026-12-01 2 1 1 0".
-fn days_of(viewer: TestClient, id: Str, query: Str) -> List<Text> {
-  shown = json.decode<Days>(viewer.get("/merchants/buka/expectations/{id}/days?{query}").body)
-  shown.days.map(day => {
-    (triggered, kept, broken, pending) = counts(day.totals)
-    "{day.date} {triggered} {kept} {broken} {pending}"
-  })
-}
-
 test "each Lagos day is listed, even an empty one" with scenarios {
   with_three_days((admin, _, id) => {
     expect days_of(admin, id, "since=2026-11-30&until=2026-12-04")
@@ -927,12 +628,6 @@ test "the days are refused just as the violations are" with scenarios {
 }
 
 // ## The ranking
-
-// The merchants' names, as in "chi ada | buka", where the bar ends a page.
-fn ranked(engineer: TestClient, id: Str, query: Str = "") -> Text {
-  pages = pages_of<Ranking>(engineer, "/expectations/{id}/merchants?{query}")
-  pages.map(page => page.merchants.map(entry => entry.merchant).join(" ")).join(" | ")
-}
 
 // Buka has also relapsed, and three more merchants have webhooks on the 2nd.
 fn with_four_merchants(scene: fn(TestClient, TestClient, Text)) {
@@ -1192,11 +887,6 @@ test "a call from before its gateway's start still clears the merchant" with sce
 
 // ## A gateway that launches early
 
-fn shown_gateway(admin: TestClient, name: Str, field: Str) -> Text {
-  listed = admin.get("/gateways")
-  listed.json_at("{item_named(listed, "gateways", name)}.{field}")
-}
-
 fn started_early_at(admin: TestClient, name: Str) -> Moment? {
   json.decode<Moment?>(shown_gateway(admin, name, "started_early_at"))
 }
@@ -1299,12 +989,6 @@ test "a fix hasn't held while a gateway that launched early is behind" with scen
 // ## A clock that's set back
 
 fn set_clock(to: Moment) { move_clock(to - Clock.now()) }
-
-fn restart_with_clock_moved(by: Duration) {
-  kill()
-  move_clock(by)
-  start([])
-}
 
 test "correcting a fast clock blames nobody who still has time" with scenarios {
   with_server(() => {
@@ -1449,341 +1133,6 @@ test "pieces of background work take turns, though the clock goes back between t
     })
 
     expect becomes_true(2m, () => totals_of(admin, newer).0 == 10_000)
-  })
-}
-
-// ## The list of keys
-
-// The keys' labels, as in "A B | C", where the bar ends a page.
-fn labels(engineer: TestClient, query: Str = "") -> Text {
-  pages = pages_of<Listing>(engineer, "/keys?{query}")
-  pages.map(page => page.keys.map(key => key.label).join(" ")).join(" | ")
-}
-
-test "the keys that an engineer left behind are listed until they end" with scenarios {
-  with_server(() => {
-    admin = log_in("admin")
-    _ = post_gateway(admin, "lagos")
-    _ = issue_key(admin, "/gateways/lagos", "A")
-    leaver = add_engineer(admin, "ada")
-    ada = log_in("ada")
-    d = issue_key(ada, "/merchants/soon", "D")
-    c = issue_key(ada, "/merchants/buka", "C")
-    b = issue_key(ada, "/gateways/lagos", "B")
-    expect labels(ada) == "A B C D" and labels(admin, "limit=3") == "A B C | D"
-    expect pages_of<Listing>(admin, "/keys?")[0].keys.all(key => not key.creator_removed)
-
-    expect admin.delete("/engineers/{leaver}").status() == 204
-    namesake = add_engineer(admin, "ada")
-    expect labels(admin, each("creator_removed=true", "creator={leaver}")) == "B C D"
-    expect labels(admin, "creator={namesake}") == ""
-    expect labels(admin, "creator_removed=true&limit=2") == "B C | D"
-    expect labels(admin, "creator_removed=false") == "A"
-    expect admin.get("/keys?creator_removed=maybe").status() == 400
-
-    for outsider in [b.client, c.client, anonymous()] {
-      refusal = outsider.get("/keys")
-      expect refusal.status() == 401 and refusal.body == outsider.get("/gateways").body
-    }
-
-    // The leaver's keys still work, and a merchant's key is listed once though it has events too.
-    expect report(b.client, [call("p1", "webhook", second(0))]).int_at("added") == 1
-    expect summary(c.client).merchant == "buka" and labels(admin) == "A B C D"
-
-    expect admin.delete("/merchants/buka/keys/{c.id}").status() == 204
-    expect labels(admin) == "A B D"
-    expect admin.delete("/gateways/lagos").status() == 204
-    expect post_gateway(admin, "lagos").status() == 201
-    created_at = admin.get("/merchants/soon/keys").json_at("keys.0.created_at")
-    d_alone = `{"keys":[{"id":"`
-      + d.id
-      + `","label":"D","created_at":`
-      + created_at
-      + `,"creator":"`
-      + leaver
-      + `","creator_removed":true,`
-      + `"holder":{"type":"merchant","name":"soon"}}],"next":null}`
-    expect admin.get("/keys").body == d_alone
-
-    power_loss()
-    start([])
-    expect admin.get("/keys").body == d_alone
-  })
-}
-
-test "a filter of the keys means just what it says" with scenarios {
-  with_server(() => {
-    admin = log_in("admin")
-    id = add_engineer(admin, "ada")
-    _ = issue_key(log_in("ada"), "/merchants/buka", "A")
-    _ = issue_key(admin, "/merchants/buka", "B")
-    expect labels(admin, "creator={id}&creator_removed=false&limit=1") == "A"
-    for query in ["creator={id}&creator_removed=true", "creator=ada", "creator="] {
-      expect admin.get("/keys?{query}").body == `{"keys":[],"next":null}`
-    }
-
-    for value in ["", "1", "0", "on", "yes", "True", "null"] {
-      expect admin.get("/keys?creator_removed={value}").status() == 400
-    }
-  })
-}
-
-test "a page follows on from a key that has since ended" with scenarios {
-  with_server(() => {
-    admin = log_in("admin")
-    _ = post_gateway(admin, "lagos")
-    _ = issue_key(admin, "/gateways/lagos", "A")
-    b = issue_key(admin, "/merchants/buka", "B")
-    move_clock(-1m)
-    _ = issue_key(admin, "/merchants/buka", "C")
-    after_a = admin.get("/keys?limit=1").text_at("next")
-    after_b = admin.get("/keys?limit=2").text_at("next")
-
-    _ = admin.delete("/gateways/lagos")
-    _ = admin.delete("/merchants/buka/keys/{b.id}")
-    _ = issue_key(admin, "/merchants/a", "earlier")
-    expect admin.get("/keys?from={after_a}").body == admin.get("/keys").body
-    rest = json.decode<Listing>(admin.get("/keys?from={after_b}").body)
-    expect rest.keys.map(key => key.label) == ["C"]
-  })
-}
-
-test "a key from before the clock was set back is still listed" with scenarios {
-  with_server(() => {
-    _ = issue_key(log_in("admin"), "/merchants/buka", "A")
-    restart_with_clock_moved(-1h)
-    admin = log_in("admin")
-    _ = issue_key(admin, "/merchants/buka", "B")
-    _ = issue_key(admin, "/merchants/suya", "C")
-    expect labels(admin, "limit=1") == "A | B | C"
-    expect labels(admin, "limit=2") == "A B | C"
-    expect labels(admin, "limit=100") == "A B C"
-  })
-}
-
-test "a `from` that isn't the list's own gives the first page" with scenarios {
-  with_server(() => {
-    admin = log_in("admin")
-    lagos = add_gateway(admin, "lagos")
-    _ = issue_key(admin, "/merchants/buka", "A")
-    id = define(admin, verify_first)
-    violations = "/merchants/buka/expectations/{id}/violations"
-    events = List.filled_by(3, n => call("p{n}", "fulfill", second(n)))
-    _ = report(lagos, [events[0], events[1], NewEvent { ..events[2], merchant: "suya" }], second(9))
-
-    lists: List<Text> = ["/keys", "/merchants", violations, "/expectations/{id}/merchants"]
-    for list in lists {
-      foreign = lists.filter(it => it != list).map(it => admin.get("{it}?limit=1").text_at("next"))
-      for cursor in foreign + ["nonsense"] {
-        expect admin.get("{list}?from={cursor}").body == admin.get(list).body
-      }
-
-      expect ["0", "101"].all(limit => admin.get("{list}?limit={limit}").status() == 400)
-    }
-  })
-}
-
-// What a test remembers of a key that it has issued, and hasn't ended.
-data HeldKey { id: Text, kind: Text, name: Text, creator: Text }
-
-// `held` is in the order of issue, and `engineers` has the id of each that there has ever been.
-fn expect_keys_agree(
-  admin: TestClient,
-  held: [HeldKey],
-  engineers: [Text],
-  removed: [Text],
-  limit: Int,
-) {
-  in_order = held.sorted_by(key => (key.kind == "merchant", key.name[..]))
-  for creator in engineers.map(id => some(copy id)) + [none] {
-    for is_removed in [none, some(true), some(false)] {
-      query = "limit={limit}"
-        + (creator.map(id => "&creator={id}") else "")
-        + (is_removed.map(value => "&creator_removed={value}") else "")
-      expected = in_order.filter(key => {
-        (creator is none or creator == key.creator)
-          and (is_removed is none or is_removed == removed.has(key.creator))
-      })
-
-      pages = pages_of<Listing>(admin, "/keys?{query}").map(page => page.keys)
-      expect pages.size == max(1, expected.size.ceil_div(limit))
-      expect pages[..pages.size - 1].all(page => page.size == limit)
-      expect pages.flat_map(
-        page => page.map(it => (it.id, it.holder, it.creator, it.creator_removed))
-      )
-        == expected.map(
-          it => (
-            it.id,
-            HolderView { kind: it.kind, name: it.name },
-            some(it.creator),
-            removed.has(it.creator),
-          )
-        )
-    }
-  }
-}
-
-test "the list of keys agrees with a plain one" (seed: u64) with scenarios {
-  set_time_limit(5m)
-  with_server(() => {
-    admin = log_in("admin")
-    var rng = random.new(seed), held = List<HeldKey>(), removed = List<Text>()
-    var engineers: List<Text> = [
-      admin.get("/engineers").text_at("engineers.0.id"),
-      add_engineer(admin, "ada"),
-    ]
-    var ada = log_in("ada")
-    names: List<Name> = ["a", "a-b", "a:", "B"]
-    for step in 1..=24 {
-      (name, ada_id) = (names[rng.below(names.size)], copy engineers[engineers.size - 1])
-      if rng.below(3) == 0 {
-        by = [-2h, -2m, -30s, 5s][rng.below(4)]
-        if rng.below(2) == 0 { restart_with_clock_moved(by) } else { move_clock(by) }
-      }
-
-      match rng.below(10) {
-        0 => if not held.is_empty() {
-          key = held.remove(rng.below(held.size))
-          expect admin.delete("/{key.kind}s/{key.name}/keys/{key.id}").status() == 204
-        }
-        1 => {
-          _ = admin.delete("/gateways/{name}")
-          held.retain(key => key.kind != "gateway" or key.name != name)
-        }
-        2 => {
-          expect admin.delete("/engineers/{ada_id}").status() == 204
-          removed.push(ada_id)
-          power_loss()
-          start([])
-          engineers.push(add_engineer(admin, "ada"))
-          ada = log_in("ada")
-        }
-        3 => {
-          gateway = add_gateway(admin, "brief")
-          event = call("p1", "verify", second(step), name)
-          expect report(gateway, [event]).status() == 200
-          _ = admin.delete("/gateways/brief")
-        }
-        else => {
-          (kind, is_admin) = (["gateway", "merchant"][rng.below(2)], rng.below(3) == 0)
-          if kind == "gateway" { _ = post_gateway(admin, name) }
-
-          id = issue_key(if is_admin { admin } else { ada }, "/{kind}s/{name}").id
-          held.push(HeldKey {
-            id,
-            kind,
-            name,
-            creator: if is_admin { engineers[0] } else { ada_id },
-          })
-        }
-      }
-
-      if step % 12 == 0 {
-        expect_keys_agree(admin, held, engineers, removed, 1 + rng.below(4))
-      }
-    }
-  })
-}
-
-// ## Names in a query
-
-fn is_refused_for(reply: Reply, name: Str) -> Bool {
-  reply.status() == 400 and reply.text_at("field") == name
-}
-
-test "a misspelled filter is refused by its name" with scenarios {
-  with_three_days((admin, _, id) => {
-    for (path, name) in [
-      ("/keys?creator_id=x", "creator_id"),
-      ("/merchants?sinse=2026-12-01", "sinse"),
-      ("/merchants/buka/keys?creator=x", "creator"),
-      ("/merchants/nobody?sinse=2026-12-01", "sinse"),
-    ] {
-      expect is_refused_for(admin.get(path), name)
-    }
-
-    violations = "/merchants/buka/expectations/{id}/violations"
-    expect is_refused_for(admin.get("{violations}?limit=5&payment=p2"), "payment")
-
-    misspelled = "/merchants/buka?sinse=2026-12-01"
-    expect anonymous().get(misspelled).status() == 401
-    expect issue_key(admin, "/merchants/suya").client.get(misspelled).status() == 403
-
-    all = "since=2026-12-01&until=2026-12-02&by=share&limit=5&from="
-    expect admin.get("/expectations/{id}/merchants?{all}").status() == 200
-    expect anonymous().get("/healthz?probe=1").status() == 200
-  })
-}
-
-// From README.md. A route that isn't listed takes no names.
-fn names_taken_by(route: Str) -> List<Str> {
-  match route {
-    "/keys" => ["creator", "creator_removed", "from", "limit"]
-    "/merchants" => ["since", "until", "from", "limit"]
-    "/merchants/:merchant" => ["since", "until"]
-    "/merchants/:merchant/expectations/:id/violations" => ["since", "until", "from", "limit"]
-    "/merchants/:merchant/expectations/:id/days" => ["since", "until"]
-    "/expectations/:id/merchants" => ["since", "until", "by", "from", "limit"]
-    else => []
-  }
-}
-
-const good_pairs: List<(Text, Text)> = [
-  ("since", "2026-12-01"),
-  ("until", "2026-12-02"),
-  ("by", "share"),
-  ("from", ""),
-  ("limit", "5"),
-  ("creator", "x"),
-  ("creator_removed", "true"),
-]
-
-// Each is a part of a query, and the name in it.
-const stray_pairs: List<(Text, Text)> = [
-  ("Since=2026-12-01", "Since"),
-  ("limit[]=5", "limit[]"),
-  ("merchant=buka", "merchant"),
-  ("bare", "bare"),
-  ("empty=", "empty"),
-  ("a%20b=1", "a b"),
-]
-
-// This finds each route by itself, including any that's added later.
-test "each GET route takes just its own names, and says so between a 403 and a 404" with scenarios {
-  set_time_limit(2m)
-  with_three_days((admin, lagos, id) => {
-    _ = (add_gateway(admin, "buka"), add_engineer(admin, "ada"))
-    (buka, suya) =
-      (issue_key(admin, "/merchants/buka").client, issue_key(admin, "/merchants/suya").client)
-    callers = [admin, log_in("ada"), buka, suya, lagos, anonymous()]
-    for (method, route) in served_routes() {
-      if method != "GET" or route == "/healthz" { continue }
-      taken = names_taken_by(route)
-      own = good_pairs.filter(it => taken.has(it.0)).map(it => "{it.0}={it.1}").join("&")
-      others = good_pairs.filter(it => not taken.has(it.0)).map(it => ("{it.0}={it.1}", copy it.0))
-      good = route.replace(":id", id).replace(":merchant", "buka").replace(":name", "buka")
-      expect admin.get("{good}?{own}").status() == 200
-      expect admin.get("{good}?&{own.replace("i", "%69")}&").status() == 200
-
-      for (stray, name) in others + stray_pairs {
-        // The last two have values that are missing or bad as well.
-        for query in ["{own}&{stray}", "{stray}&{own}", stray, "{own.replace("=", "=?")}&{stray}"] {
-          expect is_refused_for(admin.get("{good}?{query}"), name)
-        }
-      }
-
-      for path in scenarios.fill_in_path(route, [id, "buka", "nobody", ".malformed"]) {
-        for caller in callers {
-          (plain, stray) = (caller.get("{path}?{own}"), caller.get("{path}?{own}&stray=1"))
-          expect plain.status() is 200 | 401 | 403 | 404
-          if plain.status() is 401 | 403 {
-            expect stray.status() == plain.status() and stray.body == plain.body
-          } else {
-            expect is_refused_for(stray, "stray")
-          }
-        }
-      }
-    }
   })
 }
 
@@ -1960,27 +1309,6 @@ test "whatever fails, an acknowledged report is kept, and a retry counts once" w
   })
 }
 
-test "whatever fails as an engineer is removed, each key that they issued is listed"
-    with scenarios {
-  set_time_limit(5m)
-  with_server(() => {
-    admin = log_in("admin")
-    id = add_engineer(admin, "ada")
-    ada = log_in("ada")
-    replies = simulate(() => tasks.map_index(3, n => {
-      if n < 2 { ada.post("/merchants/m{n}/keys", "\{}") } else { admin.delete("/engineers/{id}") }
-    }))
-
-    _ = admin.delete("/engineers/{id}")
-    listed = pages_of<Listing>(admin, "/keys?creator={id}&creator_removed=true")[0].keys
-    for n in 0..2 {
-      ids = listed.filter(key => key.holder.name == "m{n}").map(key => key.id)
-      expect ids.size == admin.get("/merchants/m{n}/keys").int_at("keys.size")
-      if replies[n].end is :status(201) { expect ids.has(replies[n].text_at("id")) }
-    }
-  })
-}
-
 // Uses up the disk's free space, which leaves only the store's reserve.
 fn fill_disk(gateway: TestClient) {
   main_host().edit_disk(disk => { disk.free_bytes = 0 })
@@ -2047,8 +1375,6 @@ test "every route that removes something works on a full disk" with scenarios {
 
 // ## Who may see what
 // These tests find each route by themselves, including any that's added later.
-
-const new_years_day = "since=2027-01-01&until=2027-01-02"
 
 fn with_expectation(scene: fn()) {
   with_server(() => {
