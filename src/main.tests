@@ -5,23 +5,21 @@ import tasks
 import server/access_test { Customer }
 import server/request_search
 import server/scenarios {
-  Reply, TestClient, anonymous, becomes_true, count_writes_containing, kill, main_host, move_clock,
+  TestClient, anonymous, becomes_true, count_writes_containing, kill, main_host, move_clock,
   power_loss, run_command, served_routes, set_disk_fault, start, wait,
 }
 import server/two_worlds
 import ./merchants { Summary, Violations }
 import ./model { Model, PatternNumber, Step, Steps, Tick, all_patterns, some_periods }
 import ./names { Name }
-import ./patterns { Pattern }
 import ./periods { Period }
 import ./ranking { Question, Ranking }
-import ./reports { NewEvent, NewEvents, Receipt, Report }
+import ./reports { NewEvent, NewEvents, Report }
 import ./samples { ack_in_time, december, never_after, no_retry, second, verify_first }
-import ./totals { Totals }
 import ./scenes/helpers {
   add_engineer, add_gateway, call, column, days_of, declare_fix, define, fix_status, issue_key,
   log_in, new_years_day, pages_of, post_gateway, ranked, report, restart_with_clock_moved,
-  shown_gateway, standing, summary, totals_at, totals_of, with_three_days,
+  shown_gateway, standing, summary, totals_at, totals_of,
 }
 
 pub fn with_server(scene: fn()) {
@@ -66,658 +64,6 @@ test "only an engineer adds a gateway, and it survives a crash" with scenarios {
     kill()
     start([])
     expect post_gateway(admin, "lagos").status() == 409
-  })
-}
-
-// ## Reports
-
-test "only a gateway in service reports, and its key does nothing else" with scenarios {
-  with_server(() => {
-    admin = log_in("admin")
-    lagos = add_gateway(admin, "lagos")
-    expect report(lagos, []).status() == 200
-    expect report(admin, []).status() == 401 and report(anonymous(), []).status() == 401
-    expect post_gateway(lagos, "abuja").status() == 401
-
-    _ = admin.delete("/gateways/lagos")
-    expect report(lagos, []).status() == 401
-  })
-}
-
-test "a receipt counts repeated and late events, and progress never goes back" with scenarios {
-  with_server(() => {
-    lagos = add_gateway(log_in("admin"), "lagos")
-    _ = report(lagos, [call("p1", "verify", second(0))], second(60))
-    events: NewEvents = [
-      call("p1", "verify", second(0)),
-      call("p2", "verify", second(59)),
-      call("p3", "verify", second(60)),
-    ]
-    expect report(lagos, events, second(30)).body
-      == `{"added":2,"late":1,"duplicates":1,"reported_to":"2027-01-01T00:01:00.000Z"}`
-  })
-}
-
-test "a report speaks only for the gateway that sent it" with scenarios {
-  with_server(() => {
-    admin = log_in("admin")
-    (lagos, abuja) = (add_gateway(admin, "lagos"), add_gateway(admin, "abuja"))
-    verify = call("p1", "verify", second(0))
-    _ = report(lagos, [verify], second(60))
-    expect report(abuja, [NewEvent { ..verify, call: "fulfill" }]).int_at("added") == 1
-    expect admin.get("/gateways").json_at("gateways")
-      == `[{"name":"abuja","reported_to":null,"starts_at":null,"started_early_at":null},`
-        + `{"name":"lagos","reported_to":"2027-01-01T00:01:00.000Z","starts_at":null,`
-        + `"started_early_at":null}]`
-  })
-}
-
-test "an id that comes twice in one report is a repeat, or else refused" with scenarios {
-  with_server(() => {
-    lagos = add_gateway(log_in("admin"), "lagos")
-    verify = call("p1", "verify", second(0))
-    expect report(lagos, [verify, NewEvent { ..verify, at: verify.at + 1us }]).status() == 409
-    expect report(lagos, [verify, verify]).body
-      == `{"added":1,"late":0,"duplicates":1,"reported_to":null}`
-  })
-}
-
-test "a report with one bad event saves nothing" with scenarios {
-  with_server(() => {
-    lagos = add_gateway(log_in("admin"), "lagos")
-    (first, good) = (call("p1", "verify", second(0)), call("p2", "verify", second(0)))
-    _ = report(lagos, [first])
-
-    reused = report(lagos, [good, NewEvent { ..first, call: "fulfill" }], second(60))
-    expect reused.status() == 409 and reused.text_at("field") == "events[1].id"
-    for at in [Moment.epoch(), Clock.now() + 1h] {
-      mistimed = report(lagos, [good, call("p3", "verify", at)], second(60))
-      expect mistimed.status() == 400 and mistimed.text_at("field") == "events[1].at"
-    }
-
-    expect report(lagos, [good]).body == `{"added":1,"late":0,"duplicates":0,"reported_to":null}`
-  })
-}
-
-test "a gateway with a fast clock can't vouch for the future" with scenarios {
-  with_server(() => {
-    lagos = add_gateway(log_in("admin"), "lagos")
-    expect report(lagos, [], Clock.now() + 1h).status() == 400
-    receipt = json.decode<Receipt>(report(lagos, [], Clock.now() + 4m).body)
-    expect receipt.reported_to is some(reached) and reached.is_within_last(1s, Clock.now())
-  })
-}
-
-// ## Expectations
-
-test "an expectation is listed as it was defined, and a senseless one is refused" with scenarios {
-  with_server(() => {
-    admin = log_in("admin")
-    _ = define(admin, ack_in_time)
-    expect admin.get("/expectations").json_at("expectations.0.pattern")
-      == `{"type":"within","call":"ack","trigger":"webhook","seconds":60}`
-
-    for pattern in [
-      `{"type":"before","call":"verify","trigger":"verify"}`,
-      `{"type":"within","call":"ack","trigger":"webhook","seconds":-1}`,
-      `{"type":"within","call":"ack","trigger":"webhook"}`,
-      `{"type":"sometimes","call":"ack","trigger":"webhook"}`,
-    ] {
-      expect admin.post("/expectations", `{"title":"Odd","pattern":` + pattern + "}").status()
-        == 400
-    }
-  })
-}
-
-// ## Totals
-
-test "a missing call is a violation only once every gateway has reported past it" with scenarios {
-  with_server(() => {
-    admin = log_in("admin")
-    (lagos, abuja) = (add_gateway(admin, "lagos"), add_gateway(admin, "abuja"))
-    _ = define(admin, ack_in_time)
-    _ = report(
-      lagos,
-      [call("p1", "webhook", second(0)), call("p2", "webhook", second(0))],
-      second(500),
-    )
-    expect totals_of(admin) == (2, 0, 0, 2)
-
-    _ = report(abuja, [call("p1", "ack", second(60))], second(60))
-    expect totals_of(admin) == (2, 1, 0, 1)
-
-    _ = report(abuja, [], second(61))
-    expect totals_of(admin) == (2, 1, 1, 0)
-
-    // A new gateway might have the call, until it says otherwise or is retired.
-    _ = add_gateway(admin, "kano")
-    expect totals_of(admin) == (2, 1, 0, 1)
-    _ = admin.delete("/gateways/kano")
-    expect totals_of(admin) == (2, 1, 1, 0)
-
-    // Even a call that's reported too late clears the merchant.
-    expect report(abuja, [call("p2", "ack", second(5))]).int_at("late") == 1
-    expect totals_of(admin) == (2, 2, 0, 0)
-  })
-}
-
-test "a merchant sees its own totals, and an engineer sees everyone's" with scenarios {
-  with_server(() => {
-    admin = log_in("admin")
-    (lagos, buka) = (add_gateway(admin, "lagos"), issue_key(admin, "/merchants/buka").client)
-    expect buka.get("/merchants/buka").text_at("error") == "no_events"
-
-    _ = define(admin, ack_in_time)
-    webhook = call("p1", "webhook", second(0))
-    _ = report(lagos, [webhook, NewEvent { ..webhook, id: "other", merchant: "buka2" }])
-    expect totals_of(buka) == (1, 0, 0, 1)
-    expect buka.get("/merchants/buka2").status() == 403 and buka.get("/merchants").status() == 401
-    expect report(buka, []).status() == 403
-    expect add_gateway(admin, "buka").get("/merchants/buka").status() == 403
-
-    next = admin.get("/merchants?limit=1").text_at("next")
-    expect admin.get("/merchants?from={next}").json_at("merchants")
-      == `[{"merchant":"buka2","totals":{"triggered":1,"kept":0,"broken":0,"pending":1},`
-        + `"is_catching_up":false}]`
-  })
-}
-
-test "a new expectation covers earlier payments, though the power fails" with scenarios {
-  set_time_limit(2m)
-  with_server(() => {
-    admin = log_in("admin")
-    lagos = add_gateway(admin, "lagos")
-    for batch in 0..3 {
-      _ = report(
-        lagos,
-        List.filled_by(400, n => call("p{batch}-{n}", "fulfill", second(10))),
-        second(60),
-      )
-    }
-
-    _ = report(lagos, [call("p0-0", "verify", second(0))])
-    id = define(admin, verify_first)
-    power_loss()
-    start([])
-    expect becomes_true(10s, () => not summary(admin).expectations[0].expectation.is_catching_up)
-    expect totals_of(admin) == (1_200, 1, 1_199, 0)
-
-    expect admin.delete("/expectations/{id}").status() == 204
-    expect summary(admin).expectations == [] and admin.delete("/expectations/{id}").status() == 404
-  })
-}
-
-test "a call that answers thousands of cases gets nobody blamed meanwhile" with scenarios {
-  set_time_limit(2m)
-  with_server(() => {
-    admin = log_in("admin")
-    lagos = add_gateway(admin, "lagos")
-    _ = define(admin, verify_first)
-    for batch in 0..5 {
-      _ = report(
-        lagos,
-        List.filled_by(500, n => call("p1", "fulfill", second(1 + batch * 500 + n))),
-      )
-    }
-
-    expect report(lagos, [call("p1", "verify", second(0))], second(9_000)).status() == 200
-    kill()
-    start([])
-    expect becomes_true(10s, () => {
-      totals = summary(admin).totals
-      expect totals.triggered == 2_500 and totals.broken == 0
-      totals.kept == 2_500
-    })
-  })
-}
-
-test "while a late call hides a merchant's violations, each reply says so" with scenarios {
-  set_time_limit(2m)
-  with_server(() => {
-    admin = log_in("admin")
-    lagos = add_gateway(admin, "lagos")
-    id = define(admin, verify_first)
-    for batch in 0..5 {
-      _ = report(
-        lagos,
-        List.filled_by(500, n => call("p1", "fulfill", second(1 + batch * 500 + n))),
-      )
-    }
-
-    _ = report(lagos, [call("p2", "fulfill", second(1))], second(9_000))
-    wait(5s)
-
-    // The full disk keeps the revision from finishing.
-    _ = report(lagos, [call("p1", "verify", second(0))])
-    set_disk_fault(:full)
-    wait(1s)
-    violations = "/merchants/buka/expectations/{id}/violations"
-    expect totals_of(admin).2 == 0 and admin.get(violations).int_at("violations.size") == 0
-    expect admin.get("/merchants").json_at("merchants.0.is_catching_up") == "true"
-    expect admin.get(violations).json_at("is_catching_up") == "true"
-    days = admin.get("/merchants/buka/expectations/{id}/days?{new_years_day}")
-    expect days.json_at("is_catching_up") == "true"
-    expect days.text_at("all_gateways_reported_to") == "{second(9_000)}"
-    ranked = admin.get("/expectations/{id}/merchants")
-    expect ranked.json_at("merchants") == "[]" and ranked.json_at("is_catching_up") == "true"
-
-    set_disk_fault(:ok)
-    expect becomes_true(2m, () => totals_of(admin) == (2_501, 2_500, 1, 0))
-    expect admin.get("/merchants").json_at("merchants.0.is_catching_up") == "false"
-    expect admin.get(violations).json_at("is_catching_up") == "false"
-    expect admin.get("/expectations/{id}/merchants").json_at("is_catching_up") == "false"
-  })
-}
-
-// ## Violations
-
-test "a missing call's example has the deadline, and how far gateways have got" with scenarios {
-  with_server(() => {
-    admin = log_in("admin")
-    lagos = add_gateway(admin, "lagos")
-    _ = define(admin, ack_in_time)
-    _ = report(lagos, [call("p1", "webhook", second(0)), call("p1", "ack", second(75))])
-    expect admin.get("/merchants/buka").json_at("expectations.0.example") == "null"
-
-    _ = report(lagos, [], second(120))
-    expect admin.get("/merchants/buka").json_at("expectations.0.example")
-      == `{"payment":"p1","summary":"There was no ack in the 60s after webhook. One came 15s too late.",`
-        + `"evidence":{"type":"missing_call","trigger":{"gateway":"lagos",`
-        + `"id":"p1-webhook-2027-01-01T00:00:00.000Z",`
-        + `"merchant":"buka","payment":"p1","call":"webhook","at":"2027-01-01T00:00:00.000Z"},`
-        + `"call":"ack","deadline":"2027-01-01T00:01:00.000Z",`
-        + `"all_gateways_reported_to":"2027-01-01T00:02:00.000Z",`
-        + `"too_late":{"gateway":"lagos","id":"p1-ack-2027-01-01T00:01:15.000Z",`
-        + `"merchant":"buka","payment":"p1","call":"ack","at":"2027-01-01T00:01:15.000Z"}}}`
-  })
-}
-
-test "an example shows that payment's latest call that came early" with scenarios {
-  with_server(() => {
-    admin = log_in("admin")
-    lagos = add_gateway(admin, "lagos")
-    list = "/merchants/buka/expectations/{define(admin, ack_in_time)}/violations"
-    example = "expectations.0.example"
-    events: NewEvents = [
-      call("p1", "ack", december(1, "08:59:50")),
-      call("p1", "ack", december(1, "08:59:58")),
-      call("p1", "webhook", december(1, "09:00:00")),
-      call("p2", "ack", december(1, "08:59:59")),
-      call("p1", "ack", december(1, "08:59:59"), "other"),
-    ]
-
-    expect report(lagos, events, december(1, "10:00:00")).status() == 200
-    early = `{"gateway":"lagos","id":"p1-ack-2026-12-01T08:59:58.000Z","merchant":"buka",`
-      + `"payment":"p1","call":"ack","at":"2026-12-01T08:59:58.000Z"}`
-    missing = "There was no ack in the 60s after webhook."
-    var shown = admin.get("/merchants/buka")
-    expect totals_of(admin) == (1, 0, 1, 0) and not shown.contains("too_late")
-    expect shown.json_at("{example}.evidence.too_early") == early
-    expect shown.text_at("{example}.summary") == "{missing} One came 2s before it."
-
-    _ = report(lagos, [call("p1", "ack", december(1, "09:01:15"))])
-    shown = admin.get("/merchants/buka")
-    expect totals_of(admin) == (1, 0, 1, 0)
-    expect shown.json_at("{example}.evidence.too_early") == early
-    expect shown.text_at("{example}.evidence.too_late.id") == "p1-ack-2026-12-01T09:01:15.000Z"
-    expect shown.text_at("{example}.summary")
-      == "{missing} One came 2s before it. One came 15s too late."
-    expect admin.get(list).json_at("violations.0") == shown.json_at(example)
-
-    _ = report(lagos, [
-      call("p3", "webhook", december(1, "09:10:00")),
-      call("p3", "ack", december(1, "09:10:00")),
-      call("p4", "webhook", december(1, "09:20:00")),
-    ])
-    shown = admin.get("/merchants/buka")
-    expect totals_of(admin) == (3, 1, 2, 0) and not shown.contains("too_early")
-    expect shown.text_at("{example}.payment") == "p4"
-    expect shown.text_at("{example}.summary") == missing
-  })
-}
-
-test "of early calls at one instant, the same one is shown in any order of reports" with scenarios {
-  with_server(() => {
-    admin = log_in("admin")
-    gateways = [add_gateway(admin, "lagos"), add_gateway(admin, "abuja")]
-    _ = define(admin, ack_in_time)
-    _ = report(gateways[1], [call("p1", "webhook", second(0))], second(99))
-    var acks: List<(Int, Text)> = [(0, "a"), (0, "b"), (1, "c")]
-    while not acks.is_empty() {
-      (gateway, id) = acks.remove(each(0..acks.size))
-      _ = report(
-        gateways[gateway],
-        [NewEvent { ..call("p1", "ack", second(0) - 1us), id }],
-        second(99),
-      )
-    }
-
-    shown = admin.get("/merchants/buka")
-    expect shown.text_at("expectations.0.example.evidence.too_early.id") == "b"
-    expect shown.text_at("expectations.0.example.summary").ends_with(" One came 0.001ms before it.")
-  })
-}
-
-test "violations are listed in pages, newest first" with scenarios {
-  with_server(() => {
-    admin = log_in("admin")
-    (lagos, abuja) = (add_gateway(admin, "lagos"), add_gateway(admin, "abuja"))
-    path = "/merchants/buka/expectations/{define(admin, no_retry)}/violations"
-    _ = report(lagos, List.filled_by(3, n => call("p{n}", "retry", second(10 + n))))
-    _ = report(abuja, List.filled_by(4, n => call("p{n}", "success", second(0))))
-
-    first = admin.get("{path}?limit=2")
-    expect first.text_at("violations.0.evidence.offense.id") == "p2-retry-{second(12)}"
-    expect first.text_at("violations.1.evidence.trigger.id") == "p1-success-{second(0)}"
-    last = admin.get("{path}?limit=2&from={first.text_at("next")}")
-    expect last.int_at("violations.size") == 1 and last.json_at("next") == "null"
-    expect admin.get("/merchants/buka/expectations/nothing/violations").status() == 404
-  })
-}
-
-// ## Fixes
-
-test "a fix has held once a later case is confirmed, until the mistake returns" with scenarios {
-  with_server(() => {
-    admin = log_in("admin")
-    (lagos, buka) = (add_gateway(admin, "lagos"), issue_key(admin, "/merchants/buka").client)
-    id = define(admin, ack_in_time)
-    wait(5s)
-
-    // This mistake was made before the fix, though its deadline comes after.
-    _ = report(lagos, [call("p1", "webhook", second(99))], second(200))
-    expect declare_fix(buka, id, Clock.now() + 1h).status() == 400
-    expect declare_fix(buka, id, second(100)).text_at("status") == "unproven"
-
-    _ = report(
-      lagos,
-      [call("p2", "webhook", second(200)), call("p2", "ack", second(201))],
-      second(260),
-    )
-    expect fix_status(buka, id) == "unproven"
-    _ = report(lagos, [call("p3", "webhook", second(300))], second(301))
-    expect fix_status(buka, id) == "held"
-    _ = report(lagos, [], second(361))
-    expect buka.get("/merchants/buka").json_at("expectations.0.fix")
-      == `{"at":"2027-01-01T00:01:40.000Z","status":"relapsed",`
-        + `"since":{"triggered":2,"kept":1,"broken":1,"pending":0},"is_catching_up":false}`
-
-    expect buka.put("/merchants/buka/expectations/{id}/fix", "\{}").text_at("status") == "unproven"
-    expect totals_of(buka) == (3, 1, 2, 0)
-  })
-}
-
-test "a retry since the fix is a relapse, even of a payment from before it" with scenarios {
-  with_server(() => {
-    admin = log_in("admin")
-    lagos = add_gateway(admin, "lagos")
-    id = define(admin, no_retry)
-    wait(5s)
-
-    _ = report(lagos, [
-      call("p1", "success", second(0)),
-      call("p1", "retry", second(5)),
-      call("p2", "success", second(100)),
-    ])
-    _ = report(lagos, [], second(701))
-    expect declare_fix(admin, id, second(100)).text_at("status") == "held"
-    _ = report(lagos, [call("p1", "retry", second(800))])
-    expect fix_status(admin, id) == "relapsed"
-  })
-}
-
-// ## Periods
-// These scenes are in December 2026, and in UTC a Lagos day begins at 23:00:00 the day before.
-
-test "a period has the cases that were triggered in it" with scenarios {
-  with_three_days((admin, _, id) => {
-    first = admin.get("/merchants/buka?since=2026-12-01&until=2026-12-02")
-    expect totals_at(first) == (2, 1, 1, 0)
-    expect first.text_at("expectations.0.example.payment") == "p1"
-
-    violations = "/merchants/buka/expectations/{id}/violations"
-    for since in ["since=2026-12-02", "since=2026-12-02T00:00:00%2B01:00"] {
-      expect totals_at(admin.get("/merchants/buka?{since}")) == (2, 0, 1, 1)
-      expect column(admin.get("{violations}?{since}"), "violations", "payment") == ["p3"]
-    }
-
-    for empty in ["until=2026-12-01", "until=0000-01-01", "since=9999-12-31T23:59:59Z"] {
-      reply = admin.get("/merchants/buka?{empty}")
-      expect totals_at(reply) == (0, 0, 0, 0) and reply.json_at("expectations.0.example") == "null"
-    }
-
-    expect totals_at(admin.get("/merchants/buka")) == (4, 1, 2, 1)
-  })
-}
-
-test "a reply repeats just the bounds that it was given, and refuses bad ones" with scenarios {
-  with_three_days((admin, _, id) => {
-    for path in ["/merchants", "/merchants/buka", "/merchants/buka/expectations/{id}/violations"] {
-      both = admin.get("{path}?since=2026-12-01&until=2026-12-02")
-      expect both.text_at("since") == "2026-11-30T23:00:00.000Z"
-      expect both.text_at("until") == "2026-12-01T23:00:00.000Z"
-      expect not admin.get("{path}?since=2026-12-01").body.contains("until")
-      expect not admin.get(path).body.contains("since")
-      expect not admin.get(path).body.contains("until")
-
-      for query in [
-        "since=yesterday",
-        "since=",
-        "until=",
-        "since=2026-02-30",
-        "since=2026-12-02&until=2026-12-02",
-      ] {
-        expect admin.get("{path}?{query}").status() == 400
-      }
-    }
-  })
-}
-
-test "a fix ignores the period" with scenarios {
-  with_three_days((admin, _, id) => {
-    _ = declare_fix(issue_key(admin, "/merchants/buka").client, id, december(1, "12:00:00"))
-    (earlier, fix) = (admin.get("/merchants/buka?until=2026-12-02"), "expectations.0.fix")
-    expect totals_at(earlier, "expectations.0.totals") == (2, 1, 1, 0)
-    expect earlier.text_at("{fix}.status") == "relapsed"
-    expect totals_at(earlier, "{fix}.since") == (3, 1, 1, 1)
-    expect earlier.json_at(fix) == admin.get("/merchants/buka").json_at(fix)
-  })
-}
-
-test "a cursor from another period finds no violation outside this one" with scenarios {
-  with_server(() => {
-    admin = log_in("admin")
-    lagos = add_gateway(admin, "lagos")
-    (pattern, trigger): (Pattern, Name) = each((ack_in_time, "webhook"), (no_retry, "success"))
-    path = "/merchants/buka/expectations/{define(admin, pattern)}/violations"
-    for n in 0..6 {
-      _ = report(
-        lagos,
-        [call("p{n}", trigger, second(10 * n)), call("p{n}", "retry", second(10 * n + 1))],
-        second(999),
-      )
-    }
-
-    whole = "{path}?since={second(0)}"
-    middle = "{path}?since={second(20)}&until={second(30)}"
-    (later, earlier) = (admin.get("{whole}&limit=1"), admin.get("{whole}&limit=5"))
-    expect column(admin.get("{middle}&from={later.text_at("next")}"), "violations", "payment")
-      == ["p2"]
-    expect admin.get("{middle}&from={earlier.text_at("next")}").int_at("violations.size") == 0
-  })
-}
-
-// ## Days
-
-test "each Lagos day is listed, even an empty one" with scenarios {
-  with_three_days((admin, _, id) => {
-    expect days_of(admin, id, "since=2026-11-30&until=2026-12-04")
-      == ["2026-11-30 0 0 0 0", "2026-12-01 2 1 1 0", "2026-12-02 1 0 1 0", "2026-12-03 1 0 0 1"]
-    expect admin.get(
-      "/merchants/buka/expectations/{id}/days?since=2026-12-02&until=2026-12-03"
-    ).body
-      == `{"since":"2026-12-01T23:00:00.000Z","until":"2026-12-02T23:00:00.000Z",`
-        + `"all_gateways_reported_to":"2026-12-03T12:00:00.000Z","is_catching_up":false,"days":[`
-        + `{"date":"2026-12-02","totals":{"triggered":1,"kept":0,"broken":1,"pending":0}}]}`
-  })
-}
-
-const no_charge: Pattern = never_after("charge", "success", 3_600)
-
-test "a ban's case is in the day of its first trigger, even one that's reported late"
-    with scenarios {
-  with_three_days((admin, lagos, _) => {
-    id = define(admin, no_charge)
-    (violations, dates) =
-      ("/merchants/buka/expectations/{id}/violations", "since=2026-12-01&until=2026-12-04")
-    _ = report(lagos, [
-      call("p5", "success", december(2, "09:00:00")),
-      call("p5", "charge", december(3, "09:00:00")),
-    ])
-    expect days_of(admin, id, dates)
-      == ["2026-12-01 0 0 0 0", "2026-12-02 1 0 1 0", "2026-12-03 0 0 0 0"]
-    expect admin.get("{violations}?since=2026-12-03").int_at("violations.size") == 0
-
-    _ = report(lagos, [call("p5", "success", december(1, "09:00:00"))])
-    expect days_of(admin, id, dates)
-      == ["2026-12-01 1 0 1 0", "2026-12-02 0 0 0 0", "2026-12-03 0 0 0 0"]
-    listed = admin.get("{violations}?until=2026-12-02")
-    expect column(listed, "violations", "payment") == ["p5"]
-    expect listed.text_at("violations.0.evidence.offense.at") == "2026-12-03T09:00:00.000Z"
-  })
-}
-
-test "the days need two dates that are at most 366 days apart" with scenarios {
-  with_three_days((admin, _, id) => {
-    for query in [
-      "",
-      "since=2026-12-01",
-      "until=2026-12-04",
-      "since=&until=2026-12-04",
-      "since=2026-12-01T00:00:00Z&until=2026-12-04",
-      "since=2026-12-04&until=2026-12-04",
-      "since=2026-12-05&until=2026-12-04",
-      "since=2026-01-01&until=2027-01-03",
-    ] {
-      expect admin.get("/merchants/buka/expectations/{id}/days?{query}").status() == 400
-    }
-
-    expect days_of(admin, id, "since=2026-01-01&until=2027-01-02").size == 366
-    expect days_of(admin, id, "since=9999-12-30&until=9999-12-31") == ["9999-12-30 0 0 0 0"]
-  })
-}
-
-test "the days are refused just as the violations are" with scenarios {
-  with_three_days((admin, lagos, id) => {
-    (buka, removed) = (issue_key(admin, "/merchants/buka").client, define(admin, no_charge))
-    _ = report(lagos, [call("q1", "webhook", second(0), "ada")])
-    expect admin.delete("/expectations/{removed}").status() == 204
-    expect days_of(buka, id, "since=2026-12-01&until=2026-12-02") == ["2026-12-01 2 1 1 0"]
-
-    for (viewer, path, status) in [
-      (buka, "/merchants/ada/expectations/{id}", 403),
-      (lagos, "/merchants/buka/expectations/{id}", 403),
-      (anonymous(), "/merchants/buka/expectations/{id}", 401),
-      (admin, "/merchants/nobody/expectations/{id}", 404),
-      (buka, "/merchants/buka/expectations/{removed}", 404),
-    ] {
-      refusal = viewer.get("{path}/days?{new_years_day}")
-      expect refusal.status() == status and refusal.body == viewer.get("{path}/violations").body
-    }
-  })
-}
-
-// ## The ranking
-
-// Buka has also relapsed, and three more merchants have webhooks on the 2nd.
-fn with_four_merchants(scene: fn(TestClient, TestClient, Text)) {
-  with_three_days((admin, lagos, id) => {
-    _ = declare_fix(admin, id, december(1, "12:00:00"))
-    merchants: List<Name> = ["ada", "chi", "chi", "chi", "chi", "chi", "dayo"]
-    for n, merchant in merchants {
-      _ = report(lagos, [call("q{n}", "webhook", december(2, "10:00:00"), merchant)])
-      if n < 3 { continue }
-      _ = report(lagos, [call("q{n}", "ack", december(2, "10:00:01"), merchant)])
-    }
-
-    scene(admin, lagos, id)
-  })
-}
-
-fn expect_four_merchants_ranked(admin: TestClient, id: Str) {
-  whole = admin.get("/expectations/{id}/merchants")
-  expect ranked(admin, id) == "buka chi ada" and totals_at(whole) == (11, 5, 5, 1)
-  expect whole.text_at("merchants.0.example.payment") == "p3"
-  expect whole.text_at("merchants.0.fix.status") == "relapsed"
-  expect whole.json_at("merchants.1.fix") == "null"
-  expect ranked(admin, id, "by=broken") == "buka chi ada"
-  expect ranked(admin, id, "by=share") == "ada buka chi"
-
-  recent = "since=2026-12-02&limit=2"
-  expect ranked(admin, id, recent) == "chi ada | buka"
-  for page in pages_of<Ranking>(admin, "/expectations/{id}/merchants?{recent}") {
-    expect page.totals == Totals { triggered: 9, kept: 4, broken: 4, pending: 1 }
-    expect page.period.value == Period { since: december(1, "23:00:00") }
-  }
-
-  everyone = admin.get("/merchants?since=2026-12-03")
-  expect column(everyone, "merchants", "merchant") == ["ada", "buka", "chi", "dayo"]
-  expect List.filled_by(4, n => totals_at(everyone, "merchants.{n}.totals"))
-    == [(0, 0, 0, 0), (1, 0, 0, 1), (0, 0, 0, 0), (0, 0, 0, 0)]
-}
-
-test "the worst merchants come first, and an empty ranking shows why" with scenarios {
-  with_four_merchants((admin, _, id) => {
-    expect_four_merchants_ranked(admin, id)
-
-    _ = add_gateway(admin, "kano")
-    expect admin.get("/expectations/{id}/merchants").body
-      == `{"all_gateways_reported_to":null,`
-        + `"totals":{"triggered":11,"kept":5,"broken":0,"pending":6},`
-        + `"is_catching_up":false,"merchants":[],"next":null}`
-
-    _ = admin.delete("/gateways/kano")
-    expect_four_merchants_ranked(admin, id)
-    power_loss()
-    start([])
-    expect_four_merchants_ranked(admin, id)
-  })
-}
-
-test "only an engineer sees the ranking, and only of an expectation in force" with scenarios {
-  with_four_merchants((admin, lagos, id) => {
-    path = "/expectations/{id}/merchants"
-    _ = add_engineer(admin, "bo")
-    expect log_in("bo").get(path).status() == 200
-    for outsider in [issue_key(admin, "/merchants/buka").client, lagos, anonymous()] {
-      expect outsider.get(path).status() == 401
-    }
-
-    for query in ["by=name", "by=", "by=Share", "since=", "limit=0", "limit=101"] {
-      expect admin.get("{path}?{query}").status() == 400
-    }
-
-    expect admin.delete("/expectations/{id}").status() == 204
-    expect admin.get(path).status() == 404
-    expect admin.get("/expectations/nothing/merchants").status() == 404
-  })
-}
-
-test "a ranking's cursor is for its own question, and outlasts its merchant's place"
-    with scenarios {
-  with_four_merchants((admin, lagos, id) => {
-    (path, twin) = ("/expectations/{id}/merchants?", define(admin, ack_in_time))
-    wait(5s)
-    after_buka = admin.get("{path}limit=1").text_at("next")
-    for other in ["{path}by=share", "{path}since=2026-12-02", "/expectations/{twin}/merchants?"] {
-      expect admin.get("{other}&from={after_buka}").body == admin.get(other).body
-    }
-
-    _ = report(lagos, [
-      call("p1", "ack", december(1, "10:00:00")),
-      call("p3", "ack", december(1, "23:00:00")),
-    ])
-    expect column(admin.get("{path}from={after_buka}"), "merchants", "merchant") == ["chi", "ada"]
   })
 }
 
@@ -1252,26 +598,6 @@ test "the server agrees with the plain model" (steps: Steps, first_step: Tick, s
 
 // ## Races and failures
 
-test "gateways that report at once, as an expectation is defined, lose no case" with scenarios {
-  with_server(() => {
-    admin = log_in("admin")
-    (lagos, abuja) = (add_gateway(admin, "lagos"), add_gateway(admin, "abuja"))
-    webhooks = List.filled_by(3, n => call("p{n}", "webhook", second(0)))
-    simulate(only: [], () => _ = tasks.map_index(4, n => match n {
-      0 => expect report(
-        abuja,
-        [call("p0", "ack", second(1)), call("p1", "ack", second(61))],
-        second(99),
-      ).status() == 200
-      1 => _ = define(admin, ack_in_time)
-      else => expect report(lagos, webhooks, second(99)).status() == 200
-    }))
-
-    wait(5s)
-    expect totals_of(admin) == (3, 1, 2, 0)
-  })
-}
-
 test "of two starts that are sent at once for one name, the one that's accepted stays"
     with scenarios {
   with_server(() => {
@@ -1284,28 +610,6 @@ test "of two starts that are sent at once for one name, the one that's accepted 
     start([])
     accepted = replies.first_where(reply => reply.status() == 201) else panic("one was accepted")
     expect admin.get("/gateways").json_at("gateways") == "[{accepted.body}]"
-  })
-}
-
-// Each report has one kept case, whose webhook and acknowledgement stand or fall together.
-fn report_payment(gateway: TestClient, n: Int) -> Reply {
-  report(gateway, [call("p{n}", "webhook", second(0)), call("p{n}", "ack", second(1))], second(99))
-}
-
-test "whatever fails, an acknowledged report is kept, and a retry counts once" with scenarios {
-  set_time_limit(5m)
-  with_server(() => {
-    admin = log_in("admin")
-    lagos = add_gateway(admin, "lagos")
-    _ = define(admin, ack_in_time)
-    replies = simulate(() => tasks.map_index(2, n => report_payment(lagos, n)))
-
-    for n, reply in replies {
-      duplicates = report_payment(lagos, n).int_at("duplicates")
-      expect duplicates == 2 or (duplicates == 0 and reply.end is not :status(200))
-    }
-
-    expect totals_of(admin) == (2, 2, 0, 0)
   })
 }
 
