@@ -1,6 +1,6 @@
 // Compares the service's summaries with a plain model, which keeps a list of events and works
 // everything out afresh. The model follows README.md, and calls nothing of the code's.
-// src/main.tests puts the whole server through the same steps.
+// src/scenes/plain_model.tests puts the whole server through the same steps.
 import json
 import random
 import time
