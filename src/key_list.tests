@@ -35,3 +35,9 @@ test "a cursor reads back, unless it's cut short" (position: Position) {
   expect Position.of_cursor(cursor) == position
   for size in 0..cursor.size { expect Position.of_cursor(cursor[..size]) is none }
 }
+
+test "a cursor keeps the form that earlier builds gave out" {
+  position = Position { holder: :merchant("buka"), id: "k1" }
+  given = "WyJtZXJjaGFudC9idWthIiwiazEiXQ"
+  expect position.cursor() == given and Position.of_cursor(given) == position
+}

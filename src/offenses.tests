@@ -38,3 +38,18 @@ test "the pages are those of a plain sort" (seed: u64) {
     expect pages == expected.chunks(limit).map(chunk => copy chunk)
   }
 }
+
+test "a cursor keeps the form that earlier builds gave out" {
+  var state = State {}
+  for n in 1..=2 {
+    case = Case { is_found: true, at: second(n), triggered_at: second(0) }
+    state.cases.insert(("x", "buka", "p{n}", "lagos", "e{n}"), case)
+  }
+
+  scope =
+    Scope(state, "x", Expectation("Test", no_retry, second(0)), "buka", state.horizon(second(0)))
+  period = Period { since: second(0) }
+  given = "WyIyMDI3LTAxLTAxVDAwOjAwOjAyLjAwMFoiLFsieCIsImJ1a2EiLCJwMiIsImxhZ29zIiwiZTIiXV0"
+  expect page(state.cases, scope, period, "", 1).next == given
+  expect page(state.cases, scope, period, given, 1).items == [("lagos", "e1")]
+}

@@ -29,6 +29,14 @@ test "an engineer can replace the password that the admin chose" with scenarios 
   })
 }
 
+test "logging out ends just that session" with scenarios {
+  with_server(() => {
+    (first, other) = (log_in("admin"), log_in("admin"))
+    expect first.post("/logout", "").status() == 204
+    expect first.get("/gateways").status() == 401 and other.get("/gateways").status() == 200
+  })
+}
+
 fn restart_with_admin(name: Str) {
   kill()
   start(["ADMIN_NAME={name}", "ADMIN_PASSWORD={name} password"])

@@ -1,11 +1,13 @@
 // What the routes make of a query: its names, and the cursors of the lists.
-import server/scenarios { anonymous, served_routes }
+import server/scenarios { TestClient, anonymous, kill, served_routes, start, wait }
 import ../main { with_server }
+import ../merchants { Violations }
+import ../names { Name }
 import ../reports { NewEvent }
-import ../samples { second, verify_first }
+import ../samples { december, never_after, second, verify_first }
 import ./helpers {
-  add_engineer, add_gateway, call, define, is_refused_for, issue_key, log_in, report,
-  with_three_days,
+  add_engineer, add_gateway, call, column, define, is_refused_for, issue_key, log_in, pages_of,
+  report, with_three_days,
 }
 
 // ## Names
@@ -31,6 +33,29 @@ test "a misspelled filter is refused by its name" with scenarios {
     all = "since=2026-12-01&until=2026-12-02&by=share&limit=5&from="
     expect admin.get("/expectations/{id}/merchants?{all}").status() == 200
     expect anonymous().get("/healthz?probe=1").status() == 200
+  })
+}
+
+test "a name that no merchant could have gets its 404 after a 401 or a 400" with scenarios {
+  with_server(() => {
+    admin = log_in("admin")
+    buka = issue_key(admin, "/merchants/buka").client
+    for viewer in [admin, buka] {
+      refusal = viewer.get("/merchants/.bad")
+      expect refusal.status() == 404 and refusal.text_at("field") == "merchant"
+    }
+
+    expect anonymous().get("/merchants/.bad").status() == 401
+    expect is_refused_for(buka.get("/merchants/.bad?x=1"), "x")
+  })
+}
+
+test "the first stray name is refused ahead of a bad value, and a name can't come twice"
+    with scenarios {
+  with_server(() => {
+    admin = log_in("admin")
+    expect is_refused_for(admin.get("/merchants?limit=0&b=1&a=1"), "b")
+    expect is_refused_for(admin.get("/merchants?limit=5&limit=6"), "limit")
   })
 }
 
@@ -127,5 +152,68 @@ test "a `from` that isn't the list's own gives the first page" with scenarios {
 
       expect ["0", "101"].all(limit => admin.get("{list}?limit={limit}").status() == 400)
     }
+  })
+}
+
+// Buka and Suya each break a ban three times, and P1 is the first to succeed and the last to be
+// charged. Lagos and Buka have a key each. The scene is given the admin, and the ban's id.
+fn with_three_offenses(scene: fn(TestClient, Text)) {
+  with_server(() => {
+    admin = log_in("admin")
+    (lagos, id) = (add_gateway(admin, "lagos"), define(admin, never_after("charge", "success", 60)))
+    _ = issue_key(admin, "/merchants/buka")
+    merchants: List<Name> = ["buka", "suya"]
+    for merchant in merchants {
+      events = [
+        call("p1", "success", december(1, "09:00:00"), merchant),
+        call("p1", "charge", december(1, "12:00:00"), merchant),
+        call("p2", "success", december(1, "10:00:00"), merchant),
+        call("p2", "charge", december(1, "10:00:05"), merchant),
+        call("p3", "success", december(1, "11:00:00"), merchant),
+        call("p3", "charge", december(1, "11:00:05"), merchant),
+      ].map(event => NewEvent { ..event, id: "{merchant}-{event.id}" })
+
+      expect report(lagos, events).int_at("added") == 6
+    }
+
+    wait(5s)
+    scene(admin, id)
+  })
+}
+
+test "a ban's violations have one order with or without a period, but not one cursor"
+    with scenarios {
+  with_three_offenses((admin, id) => {
+    ever = "/merchants/buka/expectations/{id}/violations?limit=1"
+    lately = "{ever}&since=2026-12-01"
+    for (list, other) in [(ever, lately), (lately, ever)] {
+      pages = pages_of<Violations>(admin, list)
+      expect pages.map(page => page.violations.map(it => it.payment).join(" "))
+        == ["p1", "p3", "p2"]
+      foreign = admin.get(other).text_at("next")
+      expect column(admin.get("{list}&from={foreign}"), "violations", "payment") == ["p1"]
+    }
+  })
+}
+
+test "each list's pages and cursors outlast a restart" with scenarios {
+  with_three_offenses((admin, id) => {
+    violations = "/merchants/buka/expectations/{id}/violations?limit=1"
+    firsts: List<Text> = [
+      violations,
+      "{violations}&since=2026-12-01",
+      "/keys?limit=1",
+      "/merchants?limit=1",
+      "/expectations/{id}/merchants?limit=1",
+    ]
+
+    paths = firsts + firsts.map(path => "{path}&from={admin.get(path).text_at("next")}")
+    replies = paths.map(path => admin.get(path))
+    expect replies.all(reply => reply.status() == 200)
+    expect Set.of(replies.map(reply => reply.body)).size == 10
+
+    kill()
+    start([])
+    expect paths.map(path => admin.get(path).body) == replies.map(reply => reply.body)
   })
 }

@@ -4,8 +4,10 @@ import tasks
 import server/scenarios { Reply, TestClient, anonymous, wait }
 import ../main { with_server }
 import ../reports { NewEvent, NewEvents, Receipt }
-import ../samples { ack_in_time, second }
-import ./helpers { add_gateway, call, define, log_in, post_gateway, report, totals_of }
+import ../samples { ack_in_time, december, second }
+import ./helpers {
+  add_gateway, call, define, is_refused_for, log_in, post_gateway, report, shown_gateway, totals_of,
+}
 
 test "only a gateway in service reports, and its key does nothing else" with scenarios {
   with_server(() => {
@@ -72,6 +74,59 @@ test "a report with one bad event saves nothing" with scenarios {
     }
 
     expect report(lagos, [good]).body == `{"added":1,"late":0,"duplicates":0,"reported_to":null}`
+  })
+}
+
+test "a bad event is refused ahead of a bad `reported_to`, and neither saves anything"
+    with scenarios {
+  with_server(() => {
+    admin = log_in("admin")
+    lagos = add_gateway(admin, "lagos")
+    stored = call("p1", "webhook", december(1, "09:00:00"))
+    expect report(lagos, [stored]).status() == 200
+
+    (good, ahead) = (call("q1", "webhook", december(1, "09:00:00"), "suya"), Clock.now() + 1h)
+    reused = report(lagos, [good, NewEvent { ..stored, call: "ack" }], ahead)
+    expect reused.status() == 409 and reused.text_at("field") == "events[1].id"
+    expect is_refused_for(report(lagos, [NewEvent { ..good, at: ahead }], ahead), "events[0].at")
+    expect is_refused_for(report(lagos, [good], ahead), "reported_to")
+
+    suya = admin.get("/merchants/suya")
+    expect suya.status() == 404 and suya.text_at("error") == "no_events"
+    expect shown_gateway(admin, "lagos", "reported_to") == "null"
+  })
+}
+
+// `Report` can't hold what's over the limits, so this writes the JSON itself.
+fn report_payments(gateway: TestClient, references: [Text]) -> Reply {
+  events = List.filled_by(references.size, n => {
+    json.object()
+      .put("id", "{n}")
+      .put("merchant", "buka")
+      .put("payment", references[n])
+      .put("call", "webhook")
+      .put("at", december(1, "09:00:00"))
+      .finish()
+  })
+
+  gateway.post("/reports", `{"events":[` + events.join(",") + "]}")
+}
+
+test "a report has 500 events at most" with scenarios {
+  with_server(() => {
+    lagos = add_gateway(log_in("admin"), "lagos")
+    references = List.filled_by(501, n => "p{n}")
+    expect report_payments(lagos, references).status() == 400
+    expect report_payments(lagos, references[..500]).int_at("added") == 500
+  })
+}
+
+test "a payment's reference has 200 bytes at most" with scenarios {
+  with_server(() => {
+    lagos = add_gateway(log_in("admin"), "lagos")
+    longest = "é".repeat(100)
+    expect report_payments(lagos, [longest + "x"]).status() == 400
+    expect report_payments(lagos, [longest]).int_at("added") == 1
   })
 }
 
