@@ -2,15 +2,14 @@
 //
 // server/api_keys only lists one holder's keys at a time, so this goes through everyone who could
 // have any. No key is copied, so one that has ended can't be listed.
-import codec
 import json { Json }
 import server/api_keys
 import server/http { Request, SignedIn }
 import server/members { Members }
 import server/verbs { Verbs }
 import ./access { Holder }
-import ./merchants { PageWanted }
 import ./names { Name }
+import ./paging { PageWanted }
 import ./queries { Only }
 import ./state { database, State }
 
@@ -136,11 +135,10 @@ fn as_name(text: Str) -> Name { Name.of(text) else panic("a holder is saved unde
 // even if this one has been revoked.
 data Position { holder: Holder, id: Text }
 
-fn Position.cursor(self) -> Text { codec.base64_url(json.encode((@holder.team(), @id))) }
+fn Position.cursor(self) -> Text { paging.write_cursor((@holder.team(), @id)) }
 
 // Returns none, which stands for the first page, for any text that isn't this list's cursor.
 fn Position.of_cursor(cursor: Str) -> Position? {
-  encoded = try codec.from_base64_exact(cursor, codec.base64_url_safe)
-  (team, id) = try json.try_decode<(Text, Text)>(try encoded.utf8())
+  (team, id) = try paging.read_cursor<(Text, Text)>(cursor)
   Position { holder: try Holder.of_team(team), id }
 }

@@ -8,6 +8,7 @@ import ./access { Viewer }
 import ./clocks
 import ./expectations { ExpectationView }
 import ./fixes
+import ./paging { PageWanted }
 import ./periods { Period, PeriodWanted }
 import ./queries { Only }
 import ./scopes { Scope }
@@ -23,10 +24,6 @@ pub fn add_routes(edit router: http.Router<Text>) {
     group.write("PUT /merchants/:merchant/expectations/:id/fix", declare_fix)
   })
 }
-
-pub type PageSize = Int where 1 <= it <= 100
-pub data PageWanted { from: Text = "", limit: PageSize = 20 }
-pub PageWanted is http.Query
 
 // One merchant's totals, over all of the expectations.
 pub data MerchantLine { merchant: Text, totals: Totals, is_catching_up: Bool }

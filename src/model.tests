@@ -9,8 +9,9 @@ import server/store { Page }
 import ./cases
 import ./days
 import ./fixes
-import ./merchants { PageSize, PageWanted, Standing, Summary }
+import ./merchants { Standing, Summary }
 import ./names { Name }
+import ./paging { PageSize, PageWanted }
 import ./patterns { Before, Event, NeverAfter, Pattern, Within }
 import ./periods { DaysWanted, Period, all_time }
 import ./ranking { Entry, Measure, Question, Ranking }

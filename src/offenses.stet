@@ -6,9 +6,8 @@
 // roughly when the offenses were. So the index groups cases by that delay, and this merges the top
 // of each group. The only rows that it reads in vain were triggered within their own delay of a
 // bound.
-import codec
-import json { Json }
 import server/store { Page }
+import ./paging
 import ./periods { Period }
 import ./scopes { Scope }
 import ./state { CaseKey, Cases, EventKey }
@@ -28,7 +27,7 @@ type Position = (Moment, CaseKey)
 
 // Returns the keys of the cases' triggers.
 pub fn page(cases: Cases, scope: Scope, period: Period, cursor: Str, limit: Int) -> Page<EventKey> {
-  start = read_cursor(cursor, scope)
+  start = position_at(cursor, scope)
   var found = List<Position>(), span = 1
   widest = widest_span(cases, scope)
   while span <= widest {
@@ -40,7 +39,7 @@ pub fn page(cases: Cases, scope: Scope, period: Period, cursor: Str, limit: Int)
   found.reverse()
   Page {
     items: found.first_items(limit).map(((_, (_, _, _, gateway, id))) => (gateway, id)),
-    next: if found.size > limit { codec.base64_url(json.encode(found[limit - 1])) } else { none },
+    next: if found.size > limit { paging.write_cursor(found[limit - 1]) } else { none },
   }
 }
 
@@ -90,8 +89,7 @@ fn first_in<I: store.SavedKey>(
 }
 
 // Returns none, which stands for the first page, for any text that isn't this scope's cursor.
-fn read_cursor(cursor: Str, scope: Scope) -> Position? {
-  encoded = try codec.from_base64_exact(cursor, codec.base64_url_safe)
-  (at, key) = try json.try_decode<Position>(try encoded.utf8())
+fn position_at(cursor: Str, scope: Scope) -> Position? {
+  (at, key) = try paging.read_cursor<Position>(cursor)
   if (key.0, key.1) == scope.prefix() { (at, key) } else { none }
 }

@@ -3,14 +3,13 @@
 //
 // A verdict changes whenever a gateway reports, so no order is stored. Each page counts every
 // merchant's cases afresh.
-import codec
 import error
 import format { Flat }
 import json { Json }
 import server/http { Request, SignedIn }
 import server/verbs { Verbs }
 import ./fixes
-import ./merchants { PageWanted }
+import ./paging { PageWanted }
 import ./periods { Period, PeriodWanted }
 import ./queries { Only }
 import ./scopes { Scope }
@@ -147,12 +146,11 @@ proof fn shares_chain(a: Int, x: Int, b: Int, y: Int, c: Int, z: Int) {
 data Cursor is Json { question: Question, last: Score }
 
 fn Score.cursor(self, question: Question) -> Text {
-  codec.base64_url(json.encode(Cursor { question, last: self }))
+  paging.write_cursor(Cursor { question, last: self })
 }
 
 // Returns none, which stands for the first page, for any text that isn't this ranking's cursor.
 fn Score.of_cursor(text: Str, question: Question) -> Score? {
-  encoded = try codec.from_base64_exact(text, codec.base64_url_safe)
-  cursor = try json.try_decode<Cursor>(try encoded.utf8())
+  cursor = try paging.read_cursor<Cursor>(text)
   if cursor.question == question { cursor.last } else { none }
 }
