@@ -5,7 +5,6 @@ import time { Date }
 import server/http { Request }
 import server/verbs { Verbs }
 import ./access { Viewer }
-import ./merchants
 import ./periods { DaysWanted, Period }
 import ./queries { Only }
 import ./scopes { Scope }
@@ -39,7 +38,7 @@ fn list(
 ) -> Days {
   now = Clock.now()
   database.read(request, state => {
-    count(state, merchants.find_scope(state, viewer, id, now), wanted, now)
+    count(state, Scope.find(state, viewer.merchant(), id, now), wanted, now)
   })
 }
 

@@ -1,5 +1,4 @@
 // The routes that show how a merchant is doing.
-import error
 import format { Flat }
 import json { Json }
 import server/http { Request, Response, SignedIn }
@@ -7,6 +6,7 @@ import server/verbs { Verbs }
 import ./access { Viewer }
 import ./clocks
 import ./expectations { ExpectationView }
+import ./figures { Figures }
 import ./fixes
 import ./paging { PageWanted }
 import ./periods { Period, PeriodWanted }
@@ -62,8 +62,7 @@ pub fn lines(state: State, merchants: [Text], period: Period, now: Moment) -> Li
   })
 }
 
-// How a merchant stands with one expectation. `example` is the period's latest violation, and `fix`
-// is the same for any period.
+// How a merchant stands with one expectation.
 pub data Standing {
   expectation: ExpectationView,
   totals: Totals,
@@ -85,31 +84,22 @@ pub Summary is Json { writes_null = true }
 fn show(viewer: Viewer, _: Only<PeriodWanted>, request: Request, bounds: PeriodWanted) -> Summary {
   (period, now) = (bounds.period(), Clock.now())
   database.read(request, state => {
-    check_known(state, viewer.merchant())
+    scopes.check_known(state, viewer.merchant())
     summarize(state, viewer.merchant(), period, now)
   })
-}
-
-// Otherwise a misspelled name would look like a merchant who makes no mistakes.
-fn check_known(state: State, merchant: Str) {
-  if not state.merchants.has(merchant) {
-    fail error.new(404, "No gateway has reported an event for this merchant.", code: "no_events")
-  }
 }
 
 pub fn summarize(state: State, merchant: Str, period: Period, now: Moment) -> Summary {
   horizon = state.horizon(now)
   standings = state.in_force().map(((id, expectation)) => {
     scope = Scope(state, id, expectation, merchant, horizon)
-    Standing {
-      expectation: ExpectationView {
-        ..expectations.view(id, expectation),
-        is_catching_up: scope.is_catching_up,
-      },
-      totals: totals.count(state.cases, scope, period),
-      example: violations.latest(state, scope, period),
-      fix: fixes.outcome(state, scope),
+    view = ExpectationView {
+      ..expectations.view(id, expectation),
+      is_catching_up: scope.is_catching_up,
     }
+
+    Figures { totals, example, fix } = Figures.of(state, scope, period)
+    Standing { expectation: view, totals, example, fix }
   })
 
   Summary {
@@ -119,12 +109,6 @@ pub fn summarize(state: State, merchant: Str, period: Period, now: Moment) -> Su
     totals: Totals.sum(standings.map(standing => standing.totals)),
     expectations: standings,
   }
-}
-
-pub fn find_scope(state: State, viewer: Viewer, id: Str, now: Moment) -> Scope {
-  check_known(state, viewer.merchant())
-  expectation = error.found(state.expectation_in_force(id))
-  Scope(state, id, expectation, viewer.merchant(), state.horizon(now))
 }
 
 pub data Violations {
@@ -146,7 +130,8 @@ fn list_violations(
 ) -> Violations {
   (period, now) = (bounds.period(), Clock.now())
   database.read(request, state => {
-    violations_in(state, find_scope(state, viewer, id, now), period, wanted.from, wanted.limit)
+    scope = Scope.find(state, viewer.merchant(), id, now)
+    violations_in(state, scope, period, wanted.from, wanted.limit)
   })
 }
 
@@ -173,7 +158,7 @@ data NewFix is Json { at: Moment? = none }
 fn declare_fix(viewer: Viewer, request: Request, id: Str, new: NewFix) -> Response {
   database.write(request, viewer.by, (state, tx) => {
     // `tx.now` can be up to a minute ahead of a clock that has been set back.
-    scope = find_scope(state, viewer, id, Clock.now())
+    scope = Scope.find(state, viewer.merchant(), id, Clock.now())
     at = new.at else tx.now
     clocks.check_time("at", at, tx.now)
 

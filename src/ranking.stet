@@ -8,6 +8,7 @@ import format { Flat }
 import json { Json }
 import server/http { Request, SignedIn }
 import server/verbs { Verbs }
+import ./figures { Figures }
 import ./fixes
 import ./paging { PageWanted }
 import ./periods { Period, PeriodWanted }
@@ -96,13 +97,8 @@ pub fn page(state: State, question: Question, wanted: PageWanted, now: Moment) -
 }
 
 fn entry_for(state: State, scope: Scope, period: Period) -> Entry {
-  Entry {
-    merchant: scope.merchant,
-    totals: totals.count(state.cases, scope, period),
-    example: violations.latest(state, scope, period),
-    fix: fixes.outcome(state, scope),
-    is_catching_up: scope.is_catching_up,
-  }
+  Figures { totals, example, fix } = Figures.of(state, scope, period)
+  Entry { merchant: scope.merchant, totals, example, fix, is_catching_up: scope.is_catching_up }
 }
 
 // ## The order

@@ -1,4 +1,5 @@
 // What each of a merchant's figures is about.
+import error
 import ./patterns { Pattern }
 import ./state { CaseKey, Expectation, RevisionKey, State }
 import ./verdicts { Horizon }
@@ -40,6 +41,20 @@ pub fn Scope.new(
     pattern: expectation.pattern,
     horizon: if is_revising { Horizon { reported_to: none } } else { horizon },
     is_catching_up: is_revising or expectation.phase is :catching_up(_),
+  }
+}
+
+// The scope that a route's path names. An unknown merchant or expectation gets 404, in that order.
+pub fn Scope.find(state: State, merchant: Str, id: Str, now: Moment) -> Scope {
+  check_known(state, merchant)
+  expectation = error.found(state.expectation_in_force(id))
+  Scope(state, id, expectation, merchant, state.horizon(now))
+}
+
+// Otherwise a misspelled name would look like a merchant who makes no mistakes.
+pub fn check_known(state: State, merchant: Str) {
+  if not state.merchants.has(merchant) {
+    fail error.new(404, "No gateway has reported an event for this merchant.", code: "no_events")
   }
 }
 
