@@ -22,9 +22,8 @@ pub spec fn is_grounded<E: timeline.Place>(
 ) -> Bool {
   trigger = trigger_of(key, events) else return false
   trigger.call == pattern.trigger()
-    and (case.at == pattern.deadline(trigger.at) or (case.is_found and pattern.forbids()))
-    and case.triggered_at
-      == (if case.is_found and pattern.forbids() { some(trigger.at) } else { none })
+    and (case.at == pattern.deadline(trigger.at) or case.is_offended(pattern))
+    and case.triggered_at == (if case.is_offended(pattern) { some(trigger.at) } else { none })
     and if case.is_found {
       any other: Event {
         is_stored(events, other)

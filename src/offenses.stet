@@ -1,4 +1,4 @@
-// Lists the cases that were triggered in a period and broken by a forbidden call, latest offense
+// Lists the offended cases (`verdicts.Finding`) that were triggered in a period, latest offense
 // first.
 //
 // That picks cases by one time and orders them by another, so no single range of an index has them.

@@ -7,7 +7,7 @@ import ./patterns { Event, Pattern }
 import ./periods { Period, all_time }
 import ./scopes { Scope }
 import ./state { CaseKey, Cases }
-import ./verdicts { Case, Verdict, earliest }
+import ./verdicts { Case, Finding, Verdict, earliest, finding_behind }
 
 pub trait Place = store.Place<Case>
 
@@ -28,7 +28,7 @@ pub fn in_period(scope: Scope, verdict: Verdict, period: Period) -> Selection {
     }
   }
 
-  if is_offense(scope.pattern, verdict) and period != all_time {
+  if needs_offended_index(scope, verdict, period) {
     return between(scope, :offended, period.since else earliest, period.until)
   }
 
@@ -36,14 +36,15 @@ pub fn in_period(scope: Scope, verdict: Verdict, period: Period) -> Selection {
   with_verdict(scope, verdict, from, period.until.map(time => scope.pattern.deadline(time)))
 }
 
-// Whether the cases that have this verdict are those in which a forbidden call was found.
-fn is_offense(pattern: Pattern, verdict: Verdict) -> Bool {
-  pattern.forbids() and verdict is :broken
+// Whether the cases with this verdict are offended, and the period has a bound. Then `in_period`
+// has them in the order of their triggers, and not of `Case.at`.
+pub fn needs_offended_index(scope: Scope, verdict: Verdict, period: Period) -> Bool {
+  finding_behind(verdict, scope.pattern) is :offended and period != all_time
 }
 
 // A case that hasn't been given its `triggered_at` since an upgrade only counts for all time.
 pub spec fn falls_in(case: Case, pattern: Pattern, period: Period) -> Bool {
-  if pattern.forbids() and case.is_found {
+  if case.is_offended(pattern) {
     return period == all_time or (case.triggered_at is some(time) and period.has(time))
   }
 
@@ -62,7 +63,7 @@ pub fn since_fix(scope: Scope, verdict: Verdict, fixed_at: Moment) -> Selection 
     }
   }
 
-  from = start(scope.pattern, fixed_at, is_offense(scope.pattern, verdict))
+  from = first_since_fix(finding_behind(verdict, scope.pattern), scope.pattern, fixed_at)
   with_verdict(scope, verdict, from, none)
 }
 
@@ -77,8 +78,9 @@ fn with_verdict(scope: Scope, verdict: Verdict, from: Moment, before: Moment?) -
     }
   }
 
-  is_found = verdict is not :pending and (verdict is :broken) == scope.pattern.forbids()
-  if is_found { return between(scope, :found, from, before) }
+  if finding_behind(verdict, scope.pattern) is not :absent {
+    return between(scope, :found, from, before)
+  }
 
   due_before = max(scope.horizon.bound(), from)
   if verdict is :pending { return between(scope, :absent, due_before, before) }
@@ -100,18 +102,19 @@ pub fn confirmed(scope: Scope, fixed_at: Moment) -> Selection {
     }
   }
 
-  is_found = not scope.pattern.forbids()
-  from = start(scope.pattern, fixed_at, is_found)
-  between(scope, if is_found { :found } else { :absent }, from, max(scope.horizon.bound(), from))
+  finding = finding_behind(:kept, scope.pattern)
+  from = first_since_fix(finding, scope.pattern, fixed_at)
+  index: Index = if finding is :absent { :absent } else { :found }
+  between(scope, index, from, max(scope.horizon.bound(), from))
 }
 
-// The earliest `Case.at` of the cases that bear on a fix.
-fn start(pattern: Pattern, fixed_at: Moment, is_found: Bool) -> Moment {
-  if pattern.forbids() and is_found { fixed_at } else { pattern.deadline(fixed_at) }
+// The earliest `Case.at` of the cases that have this finding, and bear on a fix.
+fn first_since_fix(finding: Finding, pattern: Pattern, fixed_at: Moment) -> Moment {
+  if finding is :offended { fixed_at } else { pattern.deadline(fixed_at) }
 }
 
 pub spec fn bears_on_fix(case: Case, pattern: Pattern, fixed_at: Moment) -> Bool {
-  case.at >= start(pattern, fixed_at, case.is_found)
+  case.at >= if case.is_offended(pattern) { fixed_at } else { pattern.deadline(fixed_at) }
 }
 
 // The selected cases, in the order of their times.
@@ -208,7 +211,7 @@ pub proof fn parts_make_up_the_whole(
   case: Case,
 ) {
   require whole.has(cut)
-  require not (scope.pattern.forbids() and case.is_found) or case.triggered_at is not none
+  require not case.is_offended(scope.pattern) or case.triggered_at is not none
 
   spec is_in_first = in_period(scope, verdict, Period { ..whole, until: cut }).has(key, case)
   spec is_in_second = in_period(scope, verdict, Period { ..whole, since: cut }).has(key, case)

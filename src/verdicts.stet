@@ -50,10 +50,21 @@ pub fn Horizon.bound(self) -> Moment {
   @reported_to else earliest
 }
 
-// What a payment's events say about one trigger. `at` is the case's deadline, unless a forbidden
-// call was found, when it's the time of the latest one. A deadline tells when its case was
-// triggered, so only the second kind has a `triggered_at`.
+// What a payment's events say about one trigger, in the form that's saved. `at` is the case's
+// deadline, unless the case is offended.
 pub data Case { is_found: Bool, at: Moment, triggered_at: Moment? = none }
+
+// What a case has found: nothing so far, the call that it requires, or a call that it forbids.
+//
+// An *offended* case is a ban's broken one, and it's the odd one out. Any other case goes by its
+// deadline, which also tells when it was triggered. But an offense counts however late it comes,
+// and the latest one decides the case's place among the violations, and whether a fix has relapsed.
+// So an offended case's `at` is its latest offense. It alone has a `triggered_at`, and a period has
+// to find it by that, in an index of its own.
+pub type Finding = absent | answered | offended
+
+// The same, for claims.
+pub spec fn Case.is_offended(self, pattern: Pattern) -> Bool { pattern.forbids() and @is_found }
 
 // Returns the latest of `events` that the trigger's case looks for.
 pub fn find_match(pattern: Pattern, trigger: Event, events: [Event]) -> Event? {
@@ -79,6 +90,13 @@ table decide(is_forbidden: Bool, is_found: Bool, is_due: Bool) -> Verdict {
 
 pub fn Case.verdict(self, pattern: Pattern, horizon: Horizon) -> Verdict {
   decide(pattern.forbids(), @is_found, horizon.has_passed(@at))
+}
+
+// What the cases that have this verdict have found.
+pub table finding_behind(verdict: Verdict, pattern: Pattern) -> Finding {
+  :broken | :never_after(_)          => :offended
+  :kept   | :before(_) or :within(_) => :answered
+  _       | _                        => :absent
 }
 
 // ## What's proved about a verdict

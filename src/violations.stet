@@ -4,7 +4,7 @@ import server/store { Page }
 import ./evidence { Evidence, demonstrates }
 import ./offenses
 import ./patterns { Event, Pattern, is_sought }
-import ./periods { Period, all_time }
+import ./periods { Period }
 import ./scopes { Scope }
 import ./selections
 import ./state { EventKey, Events, State, is_stored }
@@ -23,7 +23,7 @@ pub fn page(
 ) -> Page<Violation> {
   claim every violation in result.items { is_sound(violation, state.events, scope) }
 
-  triggers = if scope.pattern.forbids() and period != all_time {
+  triggers = if selections.needs_offended_index(scope, :broken, period) {
     offenses.page(state.cases, scope, period, cursor, limit)
   } else {
     broken = selections.in_period(scope, :broken, period).walk(state.cases).reversed()
