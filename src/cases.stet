@@ -2,6 +2,7 @@
 //
 // A case is always judged afresh from the events, and never from its earlier state. So the order in
 // which events arrive doesn't matter, and following one twice does no harm.
+import ./background { next_step_at }
 import ./in_step { are_all_founded, are_triggered }
 import ./judging
 import ./patterns { Event }
@@ -80,6 +81,3 @@ pub fn take_step(edit state: State, id: Str, now: Moment, limit: Int) {
   expectation.step_at = next_step_at(expectation.step_at, now)
   state.expectations.put(id, expectation)
 }
-
-// A step only counts as done if its row's time changes.
-fn next_step_at(last: Moment, now: Moment) -> Moment { max(last, now) + 1ms }

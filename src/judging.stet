@@ -65,8 +65,8 @@ pub fn follow<C: selections.Place, E: timeline.Place>(
   left
 }
 
-// Does up to `limit` more cases of a revision. If that isn't all of them, it's due again at
-// `step_at`.
+// Does up to `limit` more cases of a revision. If that isn't all of them, it stays, and `step_at`
+// is its new place in line (src/background.stet).
 pub fn resume<C: selections.Place, E: timeline.Place>(
   edit cases: Cases<C>,
   edit revisions: Revisions,

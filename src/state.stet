@@ -2,6 +2,7 @@
 // growing are on disk.
 import server/saved_state { Tx }
 import server/store
+import ./background { add_step }
 import ./names { Name, Reference, Title }
 import ./offenses { span_of }
 import ./patterns { Event, Pattern }
@@ -57,7 +58,7 @@ pub data KeyedMerchant {}
 // it has reached. One that's being removed is hidden while its rows are deleted.
 pub type Phase = catching_up(EventKey?) | live | removing
 
-// `step_at` is when the next part of that work is due.
+// `step_at` is that work's place in line, and not a time to wait for (src/background.stet).
 pub data Expectation { title: Title, pattern: Pattern, phase: Phase, step_at: Moment }
 
 pub fn Expectation.new(title: Title, pattern: Pattern, now: Moment) -> Expectation {
@@ -81,14 +82,6 @@ pub Expectation is store.Row {
 }
 
 pub data ExpectationV1 { title: Title, pattern: Pattern, phase: Phase, step_at: Moment }
-
-// Background work has nothing to wait for, but a clock that's set back leaves its `step_at` in the
-// future. So it's also due a thousand years earlier. That time alone wouldn't do, since the job
-// only looks for such old ones once a second.
-fn add_step(edit steps: store.Due, step_at: Moment) {
-  steps.add(step_at)
-  steps.add(step_at - 24h * 365_000)
-}
 
 pub data ExpectationIndexes { steps: store.Due }
 
