@@ -1,7 +1,8 @@
 // Picks the few events that demonstrate a violation.
 import json { Json }
+import ./horizons { Horizon }
 import ./patterns { Event, Pattern, is_past_deadline, is_sought, is_too_early }
-import ./verdicts { Horizon }
+import ./verdicts
 
 // A call that never should have been made.
 pub data ForbiddenCall { trigger: Event, offense: Event }

@@ -6,9 +6,10 @@ import server/http { Created, Reply, Request, Response, SignedIn }
 import server/verbs { Verbs }
 import ./access { Holder }
 import ./clocks
+import ./horizons { Gateway }
 import ./names { Name }
 import ./queries { Only }
-import ./state { database, Gateway }
+import ./state { database }
 
 const max_gateways = 1_000
 

@@ -7,6 +7,7 @@
 import server/store { InMemory }
 import ./evidence { Evidence, demonstrates, is_truthful }
 import ./fixes { Status }
+import ./horizons { Horizon }
 import ./in_step { are_in_step, trigger_of }
 import ./judging
 import ./patterns { Event, Pattern }
@@ -17,7 +18,7 @@ import ./selections { Selection, in_period, since_fix }
 import ./state { CaseKey, Cases, EventKey, Events, RevisionKey, Revisions, is_stored }
 import ./timeline { is_call_of }
 import ./totals { Totals }
-import ./verdicts { Horizon, Verdict, judge }
+import ./verdicts { Verdict, judge }
 import ./violations
 
 // ## Events

@@ -1,4 +1,5 @@
-import ./state { Gateway, KeyedMerchant, Merchant }
+import ./horizons { Gateway }
+import ./state { KeyedMerchant, Merchant }
 
 // Those with events alone stand for the merchants whose keys are older than the list.
 test "each holder is reached once and in order, however the batches fall" {

@@ -9,6 +9,7 @@ import server/store { Page }
 import ./cases
 import ./days
 import ./fixes
+import ./horizons { Gateway }
 import ./merchants { Standing, Summary }
 import ./names { Name }
 import ./paging { PageSize, PageWanted }
@@ -18,7 +19,7 @@ import ./ranking { Entry, Measure, Question, Ranking }
 import ./reports { NewEvent, Receipt, Report }
 import ./samples { second }
 import ./scopes { Scope }
-import ./state { Expectation, Fix, Gateway, State }
+import ./state { Expectation, Fix, State }
 import ./violations { Violation }
 
 // With so few values, steps often meet on one payment or at one instant.

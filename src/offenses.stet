@@ -3,24 +3,15 @@
 //
 // That picks cases by one time and orders them by another, so no single range of an index has them.
 // But among cases whose offenses came about equally long after their triggers, the period says
-// roughly when the offenses were. So the index groups cases by that delay, and this merges the top
-// of each group. The only rows that it reads in vain were triggered within their own delay of a
-// bound.
+// roughly when the offenses were. So the index groups cases by that delay (`state.span_of`), and
+// this merges the top of each group. The only rows that it reads in vain were triggered within
+// their own delay of a bound.
 import server/store { Page }
 import ./paging
 import ./periods { Period }
 import ./scopes { Scope }
 import ./state { CaseKey, Cases, EventKey }
-import ./verdicts { Case, earliest }
-
-// Names a delay's group by the next power of two, in seconds.
-pub fn span_of(delay: Duration) -> Int {
-  claim result / 2 * 1_000_000 <= max(delay.micros(), 0) < result * 1_000_000
-
-  var span = 1
-  while span <= delay.seconds() { span *= 2 }
-  span
-}
+import ./verdicts { Case }
 
 // A case's place in the list: the time of its latest offense, and then its key.
 type Position = (Moment, CaseKey)

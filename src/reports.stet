@@ -7,12 +7,12 @@ import server/verbs { Verbs }
 import ./access { Reporter }
 import ./cases
 import ./clocks { is_plausible }
+import ./horizons { Gateway, has_reported_past, may_owe }
 import ./in_step { are_all_founded }
 import ./names { Name, Reference }
 import ./patterns { Event }
-import ./state { database, EventKey, EventRow, Events, Gateway, is_stored, Merchant, State }
+import ./state { database, EventKey, EventRow, Events, is_stored, Merchant, State }
 import ./timeline
-import ./verdicts { has_reported_past, may_owe }
 
 const max_events = 500
 

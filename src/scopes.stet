@@ -1,8 +1,8 @@
 // What each of a merchant's figures is about.
 import error
+import ./horizons { Horizon }
 import ./patterns { Pattern }
 import ./state { CaseKey, Expectation, RevisionKey, State }
-import ./verdicts { Horizon }
 
 // One merchant's cases under the expectation `id`, and the horizon that they're read at.
 pub type Scope {

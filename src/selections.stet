@@ -3,11 +3,12 @@
 // one, and so does every violation that src/offenses.stet doesn't list.
 import server/store
 import ./bounds { ShortBound }
+import ./horizons { earliest }
 import ./patterns { Event, Pattern }
 import ./periods { Period, all_time }
 import ./scopes { Scope }
 import ./state { CaseKey, Cases }
-import ./verdicts { Case, Finding, Verdict, earliest, finding_behind }
+import ./verdicts { Case, Finding, Verdict, finding_behind }
 
 pub trait Place = store.Place<Case>
 

@@ -3,25 +3,10 @@
 import server/saved_state { Tx }
 import server/store
 import ./background { add_step }
+import ./horizons { Gateway, Horizon, has_reported_past, may_owe }
 import ./names { Name, Reference, Title }
-import ./offenses { span_of }
 import ./patterns { Event, Pattern }
-import ./verdicts { Case, Horizon, has_reported_past, may_owe }
-
-// A gateway has sent every event that happened before `reported_to`, which is none until it first
-// says so. If it has a `starts_at`, it's taken to have carried no calls before then, until it sends
-// one. `started_early_at` is the time of the earliest such call.
-pub data Gateway {
-  reported_to: Moment? = none,
-  starts_at: Moment? = none,
-  started_early_at: Moment? = none,
-}
-
-// The time from which it carries calls, or none if it may always have.
-pub fn Gateway.start(self) -> Moment? {
-  planned = try @starts_at
-  min(planned, @started_early_at else planned)
-}
+import ./verdicts { Case }
 
 pub type EventKey = (Name, Reference)  // the gateway, and its id for the event
 pub data EventRow { merchant: Name, payment: Reference, call: Name, at: Moment }
@@ -118,6 +103,15 @@ pub CaseIndexes is store.Indexes<CaseKey, Case> {
       @absent_by_payment.add((expectation, merchant, payment, case.at))
     }
   }
+}
+
+// Names a delay's group by the next power of two, in seconds.
+fn span_of(delay: Duration) -> Int {
+  claim result / 2 * 1_000_000 <= max(delay.micros(), 0) < result * 1_000_000
+
+  var span = 1
+  while span <= delay.seconds() { span *= 2 }
+  span
 }
 
 pub type Cases<In: store.Place<Case> = store.OnDisk> = store.Table<CaseKey, Case, In, CaseIndexes>

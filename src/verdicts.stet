@@ -3,52 +3,8 @@
 // That takes two steps. `judge` looks only at a payment's events, and its answer is stored.
 // `Case.verdict` adds the time and how far the gateways have reported, and is worked out at each
 // read. So no row has to change when a deadline passes.
+import ./horizons { Gateway, Horizon, may_owe }
 import ./patterns { Event, Pattern, is_past_deadline, is_sought }
-import ./state { Gateway }
-
-// Every gateway has sent all that happened before `reported_to`, or hadn't started by then. It's
-// none if there's no such time.
-pub data Horizon { reported_to: Moment? }
-
-// A start excuses its gateway, but only a report shows that a time has come. So the horizon stops
-// at the furthest report. It also stops at `now`, since a report is ahead of a clock that has been
-// set back.
-pub fn Horizon.of(gateways: [Gateway], now: Moment) -> Horizon {
-  claim every time: Moment {
-    result.has_passed(time)
-      == (time < now
-        and (any gateway in gateways { has_reported_past(gateway, time) })
-        and every gateway in gateways { not may_owe(gateway, time) })
-  }
-
-  furthest = gateways.filter_map(gateway => gateway.reported_to).max()
-  var reached = furthest else return Horizon { reported_to: none }
-  for gateway in gateways {
-    reached = min(reached, owed_from(gateway) else return Horizon { reported_to: none })
-  }
-
-  Horizon { reported_to: min(reached, now) }
-}
-
-// The earliest time of an event that the gateway has yet to send, or none if it could be any.
-fn owed_from(gateway: Gateway) -> Moment? {
-  start = gateway.start() else return gateway.reported_to
-  max(start, gateway.reported_to else start)
-}
-
-pub fn Horizon.has_passed(self, time: Moment) -> Bool {
-  @reported_to is some(reached) and reached > time
-}
-
-// No Moment comes before this one.
-pub const earliest: Moment = Moment.checked_from_micros(-(1 << 59)) else panic("it's in range")
-
-// For a walk of an index, the time that just the passed deadlines come before.
-pub fn Horizon.bound(self) -> Moment {
-  claim every time: Moment { (time < result) == @has_passed(time) }
-
-  @reported_to else earliest
-}
 
 // What a payment's events say about one trigger, in the form that's saved. `at` is the case's
 // deadline, unless the case is offended.
@@ -109,17 +65,6 @@ fn verdict_on(
   now: Moment,
 ) -> Verdict {
   judge(pattern, trigger, events).verdict(pattern, Horizon.of(gateways, now))
-}
-
-pub spec fn has_reported_past(gateway: Gateway, time: Moment) -> Bool {
-  gateway.reported_to is some(reached) and reached > time
-}
-
-// Whether an event of this time could still come from the gateway.
-pub spec fn may_owe(gateway: Gateway, time: Moment) -> Bool {
-  has_started = (if gateway.starts_at is some(start) { start <= time })
-    or (gateway.started_early_at is some(early) and early <= time)
-  has_started and not has_reported_past(gateway, time)
 }
 
 spec fn is_after_deadline(pattern: Pattern, trigger: Event, time: Moment?) -> Bool {

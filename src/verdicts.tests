@@ -3,9 +3,9 @@ import ./samples { ack_in_time, event, no_retry, second, verify_first }
 const now = second(10_000)
 
 // The verdict on a trigger at second 100, given the times of the calls that its case looks for.
-fn verdict(pattern: Pattern, calls: [Moment], marks: [Moment?]) -> Verdict {
+fn verdict(pattern: Pattern, calls: [Moment], reached: [Moment?]) -> Verdict {
   trigger = event(pattern.trigger(), second(100))
-  gateways = marks.map(reported_to => Gateway { reported_to })
+  gateways = reached.map(reported_to => Gateway { reported_to })
   verdict_on(pattern, trigger, calls.map(at => event(pattern.call(), at)), gateways, now)
 }
 
@@ -54,17 +54,6 @@ test "a gateway is waited for just if the deadline is at or after its start" {
     [lagos, Gateway { ..started, reported_to: deadline + 1us }],
     now,
   ) == decided
-}
-
-test "a start passes no deadline that no report has passed" {
-  kano = Gateway { starts_at: second(900) }
-  expect Horizon.of([kano], now).reported_to is none
-  expect Horizon.of([kano, Gateway { starts_at: second(500) }], now).reported_to is none
-  expect Horizon.of(
-    [kano, Gateway { starts_at: second(500), reported_to: second(200) }],
-    now,
-  ).reported_to == second(200)
-  expect Horizon.of([Gateway { ..kano, reported_to: second(950) }], now).reported_to == second(950)
 }
 
 test "a report from the future is believed as the clock reaches it" {

@@ -2,6 +2,7 @@
 import json { Json }
 import server/store { Page }
 import ./evidence { Evidence, demonstrates }
+import ./horizons { Horizon }
 import ./offenses
 import ./patterns { Event, Pattern, is_sought }
 import ./periods { Period }
@@ -9,7 +10,6 @@ import ./scopes { Scope }
 import ./selections
 import ./state { EventKey, Events, State, is_stored }
 import ./timeline
-import ./verdicts { Horizon }
 
 pub data Violation { payment: Text, summary: Text, evidence: Evidence }
 pub Violation is Json
