@@ -85,4 +85,5 @@ None.
 - A bad bound gets its 400 before an unknown merchant or expectation gets its 404. A bad start gets its
   400 before a name that's taken gets its 409.
 - A report is refused for its first bad event, before it's refused for its `reported_to`.
-- While the disk is full, reports get 507, and reads and removals still work.
+- While the disk is full, a report that has a new event or a `reported_to` gets 507, and reads and
+  removals still work.

@@ -11,7 +11,7 @@ import ./horizons { Gateway, has_reported_past, may_owe }
 import ./in_step { are_all_founded }
 import ./names { Name, Reference }
 import ./patterns { Event }
-import ./state { database, EventKey, EventRow, Events, is_stored, Merchant, State }
+import ./state { database, EventKey, EventRow, Events, is_stored, Merchant, Merchants, State }
 import ./timeline
 
 const max_events = 500
@@ -63,6 +63,11 @@ fn post(reporter: Reporter, request: Request, report: Report) -> Response {
   })
 }
 
+// Saves a report, in four steps that each have their own claims. The claims here say what each step
+// has done by the end.
+//
+// A refusal can come after some events have been stored. That's safe only because the caller's
+// change is then discarded whole, so don't catch the failure inside the change.
 pub fn accept(
   edit state: State,
   name: Name,
@@ -71,94 +76,48 @@ pub fn accept(
   spare_revisions: Size = revisions_per_change,
 ) -> Receipt {
   claim succeeds == is_acceptable(old state, name, report, now)
+
+  // 1. `add_events`
   claim if succeeds {
     has_stored(state.events, old state.events, name, report.events)
   }
 
-  // What `State.rules` needs.
+  // 2. `add_merchants`
+  claim keeps_all(state.merchants, old state.merchants)
+  claim if succeeds { knows_new_merchants(state, old state) }
+
+  // 3. `cases.follow`
   claim if succeeds { are_all_founded(state, old state) }
-  claim every merchant: Text {
-    (old state).merchants.row(merchant) is none
-      or state.merchants.row(merchant) == (old state).merchants.row(merchant)
-  }
 
-  claim if succeeds {
-    every key: EventKey {
-      if (old state).events.row(key) is none and state.events.row(key) is some(row) {
-        state.merchants.row(row.merchant) is not none
-      }
-    }
-  }
-
-  // Whatever its start, a gateway is waited for from the time of each event that it adds.
-  claim if succeeds {
-    every new in report.events {
-      (old state).events.row((name, new.id)) is not none
-        or (state.gateways.row(name) is some(reporter) and is_awaited_from(reporter, new.at))
-    }
-  }
-
-  // Its start only moves back, and only to an event that it adds.
-  claim if succeeds {
-    earlier = (old state).gateways.row(name)?.started_early_at
-    later = state.gateways.row(name)?.started_early_at
-    later == earlier or any new in report.events {
-      (old state).events.row((name, new.id)) is none
-        and later == new.at
-        and (old state).gateways.row(name)?.starts_at is some(start)
-        and new.at < start
-        and if earlier is some(time) { new.at < time }
-    }
-  }
-
-  // Only the reporter's progress moves, and only to where it says.
+  // 4. `move_gateway`
   claim if succeeds { state.gateways.differs_only_at(old state.gateways, name) }
   claim if succeeds {
-    reached = (old state).gateways.row(name)?.reported_to
-    starts_at = (old state).gateways.row(name)?.starts_at
-    state.gateways.row(name) is some(reporter)
-      and reporter.starts_at == starts_at
-      and reporter.reported_to == result.reported_to
-      and result.reported_to
-        == if report.reported_to is some(claimed) {
-          some(advance(reached, claimed, now))
-        } else {
-          reached
-        }
+    (old state).gateways.row(name) is some(earlier)
+      and state.gateways.row(name) is some(later)
+      and has_moved_start(later, earlier, old state.events, name, report.events)
+      and has_moved_progress(later, earlier, report.reported_to, now)
+      and result.reported_to == later.reported_to
   }
 
-  var gateway = error.found(state.gateways.get(name))
+  earlier = error.found(state.gateways.get(name))
   added = add_events(edit state.events, name, report.events, now)
-  var receipt = Receipt {
-    added: added.size,
-    late: added.count(event => gateway.reported_to is some(reached) and event.at < reached),
-    duplicates: report.events.size - added.size,
-    reported_to: gateway.reported_to,
-  }
 
-  for merchant in Set.of(added.map(event => event.merchant)) {
-    if not state.merchants.has(merchant) {
-      state.merchants.insert(merchant, Merchant { first_reported_at: now })
-    }
-  }
+  // This comes after the events, so that a bad one of those is what a refusal names.
+  if report.reported_to is some(claimed) { clocks.check_time("reported_to", claimed, now) }
 
+  add_merchants(edit state.merchants, added, now)
   cases.follow(edit state, added, now, spare_revisions)
+  later = move_gateway(earlier, added, report.reported_to, now)
 
-  if added.min_by(event => event.at) is some(first)
-      and gateway.start() is some(start)
-      and first.at < start {
-    gateway.started_early_at = first.at
-    state.gateways.put(name, gateway)
+  // A report of nothing but repeats saves nothing, so it works even on a full disk.
+  if report.reported_to is not none or later != earlier { state.gateways.put(name, later) }
+
+  Receipt {
+    added: added.size,
+    late: added.count(event => earlier.reported_to is some(reached) and event.at < reached),
+    duplicates: report.events.size - added.size,
+    reported_to: later.reported_to,
   }
-
-  if report.reported_to is some(claimed) {
-    clocks.check_time("reported_to", claimed, now)
-    gateway.reported_to = advance(gateway.reported_to, claimed, now)
-    state.gateways.put(name, gateway)
-    receipt.reported_to = gateway.reported_to
-  }
-
-  receipt
 }
 
 // Stores the events that aren't repeats, and returns those.
@@ -186,6 +145,42 @@ fn add_events(edit events: Events, gateway: Name, sent: [NewEvent], now: Moment)
   }
 
   added
+}
+
+// Records the merchants whose first events these are.
+fn add_merchants(edit merchants: Merchants, added: [Event], now: Moment) {
+  claim keeps_all(merchants, old merchants)
+  claim every event in added { merchants.row(event.merchant) is not none }
+  claim merchants.has_same_origin(old merchants)
+
+  names = Set.of(added.map(event => event.merchant))
+  for merchant in names {
+    invariant every event in added {
+      _rest.has(event.merchant) or merchants.row(event.merchant) is not none
+    }
+
+    if not merchants.has(merchant) {
+      merchants.insert(merchant, Merchant { first_reported_at: now })
+    }
+  }
+}
+
+// Returns the gateway as it is once it has added these events, and reported to `claimed`.
+fn move_gateway(gateway: Gateway, added: [Event], claimed: Moment?, now: Moment) -> Gateway {
+  claim every event in added { is_awaited_from(result, event.at) }
+  claim result.started_early_at == gateway.started_early_at
+    or any event in added { starts_early_at(result, gateway, event.at) }
+  claim has_moved_progress(result, gateway, claimed, now)
+
+  var moved = gateway
+  if added.min_by(event => event.at) is some(first)
+      and gateway.start() is some(start)
+      and first.at < start {
+    moved.started_early_at = first.at
+  }
+
+  if claimed is some(time) { moved.reported_to = advance(gateway.reported_to, time, now) }
+  moved
 }
 
 // Reports can overtake each other, so an older one changes nothing. A clock that's a little fast
@@ -239,6 +234,60 @@ pub spec fn are_the_additions<In: timeline.Place>(
     and every key: EventKey {
       if before.row(key) is none and events.row(key) is some(row) { added.has(row.with_key(key)) }
     }
+}
+
+spec fn keeps_all(merchants: Merchants, before: Merchants) -> Bool {
+  every name: Text {
+    before.row(name) is none or merchants.row(name) == before.row(name)
+  }
+}
+
+spec fn knows_new_merchants(state: State, before: State) -> Bool {
+  every key: EventKey {
+    if before.events.row(key) is none and state.events.row(key) is some(row) {
+      state.merchants.row(row.merchant) is not none
+    }
+  }
+}
+
+// Whatever its start, a gateway is waited for from the time of each event that it adds. Its start
+// only moves back, and only to such an event. `stored` are the events from before the report.
+spec fn has_moved_start(
+  later: Gateway,
+  earlier: Gateway,
+  stored: Events,
+  name: Name,
+  sent: [NewEvent],
+) -> Bool {
+  (every new in sent {
+    stored.row((name, new.id)) is not none or is_awaited_from(later, new.at)
+  })
+    and (later.started_early_at == earlier.started_early_at or any new in sent {
+      stored.row((name, new.id)) is none and starts_early_at(later, earlier, new.at)
+    })
+}
+
+spec fn starts_early_at(later: Gateway, earlier: Gateway, time: Moment) -> Bool {
+  later.started_early_at == time
+    and earlier.starts_at is some(start)
+    and time < start
+    and if earlier.started_early_at is some(began) { time < began }
+}
+
+// Its progress moves only to where it says, and its `starts_at` stays.
+spec fn has_moved_progress(
+  later: Gateway,
+  earlier: Gateway,
+  claimed: Moment?,
+  now: Moment,
+) -> Bool {
+  later.starts_at == earlier.starts_at
+    and later.reported_to
+      == if claimed is some(time) {
+        some(advance(earlier.reported_to, time, now))
+      } else {
+        earlier.reported_to
+      }
 }
 
 spec fn is_awaited_from(gateway: Gateway, since: Moment) -> Bool {

@@ -12,6 +12,18 @@ fn fill_disk(gateway: TestClient) {
   wait(5s)
 }
 
+test "on a full disk, a report is refused just if it has a new event or a `reported_to`"
+    with scenarios {
+  with_server(() => {
+    lagos = add_gateway(log_in("admin"), "lagos")
+    ack = call("p1", "ack", second(0))
+    _ = report(lagos, [ack], second(9))
+    fill_disk(lagos)
+    expect report(lagos, []).status() == 200 and report(lagos, [ack]).status() == 200
+    expect report(lagos, [], second(each(9, 10))).status() == 507
+  })
+}
+
 test "on a full disk, an expectation can be removed, and its cases are deleted" with scenarios {
   set_time_limit(2m)
   with_server(() => {

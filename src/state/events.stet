@@ -29,6 +29,7 @@ pub spec fn is_stored<In: store.Place<EventRow>>(events: Events<In>, event: Even
 
 // A merchant is known by the name that gateways use, from its first event on.
 pub data Merchant { first_reported_at: Moment }
+pub type Merchants = store.Table<Text, Merchant, store.OnDisk>
 
 // A merchant that has been issued a key, whether or not it has any events.
 pub data KeyedMerchant {}
