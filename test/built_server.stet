@@ -6,13 +6,23 @@ import web
 
 data Session is Json { token: Text }
 data Issued is Json { key: Text }
+data Defined is Json { id: Text }
+data Report is Json { events: List<Event>, reported_to: Moment }
+
 pub data Event { id: Text, merchant: Text, payment: Text, call: Text, at: Moment }
 pub Event is Json
-data Report is Json { events: List<Event>, reported_to: Moment }
 pub data Totals { triggered: Int, kept: Int, broken: Int, pending: Int }
 pub Totals is Json
 pub data Summary { totals: Totals }
 pub Summary is Json
+pub data Merchants { merchants: List<Summary> }
+pub Merchants is Json
+pub data Violation { payment: Text }
+pub Violation is Json
+pub data Violations { violations: List<Violation>, next: Text? }
+pub Violations is Json
+
+pub type PatternType = before | within | never_after
 
 pub const max_events = 500
 pub const max_expectations = 50
@@ -37,6 +47,10 @@ pub fn start(folder: Text = "data") -> exec.Child {
   server
 }
 
+pub fn stop(server: exec.Child) {
+  if exec.stop(server, :term, 30s) is not :exited(0) { panic("the server didn't stop cleanly") }
+}
+
 // Returns a client for the admin, and one for a new gateway that has the longest name.
 pub fn sign_in() -> (web.Client, web.Client) {
   url = settings.url("URL") else panic("URL isn't set")
@@ -50,6 +64,19 @@ pub fn sign_in() -> (web.Client, web.Client) {
   key = admin.post_json<Issued>("/gateways/{name}/keys", `{"label":"test"}`).key
   gateway.auth = web.bearer_from_secret(copy key, url)
   (admin, gateway)
+}
+
+// Returns the new expectation's id. A pattern that has a time is given 60 seconds.
+pub fn define(admin: web.Client, kind: PatternType, call: Str, trigger: Str) -> Text {
+  calls = json.object().put("type", kind.name).put("call", call).put("trigger", trigger)
+  pattern = match kind {
+    :before => calls
+    :within => calls.put("seconds", 60)
+    :never_after => calls.put("quiet_seconds", 60)
+  }
+
+  body = json.object().put("title", "Test").object("pattern", pattern).finish()
+  admin.post_json<Defined>("/expectations", body).id
 }
 
 pub fn report(gateway: web.Client, take events: List<Event>) {

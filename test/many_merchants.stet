@@ -4,14 +4,13 @@
 import exec
 import json { Json }
 import web
-import ./built_server { Event, Summary, Totals, max_events, new_year, report, sign_in, start }
+import ./built_server {
+  Event, Merchants, Summary, Totals, Violation, Violations, define, max_events, new_year, report,
+  sign_in, start, stop,
+}
 
-data Defined is Json { id: Text }
-data Violation is Json { payment: Text }
-data Violations is Json { violations: List<Violation> }
 data Entry is Json { merchant: Text, totals: Totals, example: Violation }
 data Ranking is Json { totals: Totals, merchants: List<Entry> }
-data Merchants is Json { merchants: List<Summary> }
 data Days is Json { days: List<Summary> }
 
 data Payment { merchant: Text, reference: Text, succeeded_at: Moment, charged_at: Moment }
@@ -100,9 +99,7 @@ fn check_period(
 pub fn check_on(cases: Int, allowed: Duration) {
   var server = start()
   (admin, gateway) = sign_in()
-  pattern = json.object().put("type", "never_after").put("call", "charge").put("trigger", "success")
-  body = json.object().put("title", "Test").object("pattern", pattern.put("quiet_seconds", 60))
-  id = admin.post_json<Defined>("/expectations", body.finish()).id
+  id = define(admin, :never_after, "charge", "success")
   payments = List.filled_by(cases, n => payment(n, cases))
   for batch in payments.chunks(max_events / 2) { report(gateway, batch.flat_map(events_of)) }
   _ = exec.stop(server, :kill, 0s)
@@ -122,7 +119,7 @@ pub fn check_on(cases: Int, allowed: Duration) {
     panic("the days are wrong")
   }
 
-  if exec.stop(server, :term, 30s) is not :exited(0) { panic("the server didn't stop cleanly") }
+  stop(server)
 }
 
 // The gate's machine is busy with other scripts, so slow/million_cases.stet checks the speed.

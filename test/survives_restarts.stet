@@ -1,18 +1,16 @@
-// Runs the built server on many payments, on a report that opens the most cases, and on one payment
-// with very many events, and kills it to see that they're really on the disk. Tests of behavior are
-// in src/.
+// Gives the built server large amounts of each thing that it stores, and stops or kills it to see
+// that they're really on the disk: 30,000 payments, one payment with very many events, a report
+// that opens the most cases, the most keys for a holder, and the most gateways with their starts.
+// Tests of behavior are in src/.
 import exec
 import json { Json }
 import tasks
 import web
 import ./built_server {
-  Event, Summary, Totals, max_events, max_expectations, new_year, report, sign_in, start, totals_of,
+  Event, Merchants, Totals, Violations, define, max_events, max_expectations, new_year, report,
+  sign_in, start, stop, totals_of,
 }
 
-data Merchants is Json { merchants: List<Summary> }
-data Defined is Json { id: Text }
-data Violation is Json { payment: Text }
-data Violations is Json { violations: List<Violation>, next: Text? }
 data Gateway is Json { starts_at: Moment? }
 data Gateways is Json { gateways: List<Gateway> }
 data Holder is Json { name: Text }
@@ -23,21 +21,10 @@ const max_keys = 100  // for each holder
 const max_gateways = 1_000
 const mixed_payments = 30_000
 
-fn define(admin: web.Client, call: Str, trigger: Str) {
-  pattern = json.object().put("type", "before").put("call", call).put("trigger", trigger)
-  _ = admin.post(
-    "/expectations",
-    :json(json.object().put("title", "Test").object("pattern", pattern).finish()),
-  )
-}
-
 // A webhook comes every 150 ms. Of each three, the first is never acknowledged, the second is at
 // its deadline and the third just after it. Returns the expectation's id.
 fn send_mixed_payments(admin: web.Client, gateway: web.Client) -> Text {
-  id = admin.post_json<Defined>(
-    "/expectations",
-    `{"title":"Test","pattern":{"type":"within","call":"ack","trigger":"webhook","seconds":60}}`,
-  ).id
+  id = define(admin, :within, "ack", "webhook")
   webhooks = List.filled_by(mixed_payments, n => Event {
     id: "w{n}",
     merchant: "mixed",
@@ -81,7 +68,7 @@ fn check_mixed_payments(admin: web.Client, expectation: Str) {
 
 // A merchant uses one reference for 50,000 payments, and then a single late call answers them all.
 fn reuse_one_reference(admin: web.Client, gateway: web.Client) {
-  define(admin, "verify", "fulfill")
+  _ = define(admin, :before, "verify", "fulfill")
   verify = Event { id: "v", merchant: "loop", payment: "same", call: "verify", at: new_year }
   for batch in 0..100 {
     report(gateway, List.filled_by(max_events, n => Event {
@@ -105,7 +92,7 @@ fn reuse_one_reference(admin: web.Client, gateway: web.Client) {
 
 // Every event has the longest names, and opens a case under every expectation.
 fn send_largest_report(admin: web.Client, gateway: web.Client) {
-  for n in 1..max_expectations { define(admin, "step-{n}", "fulfill") }
+  for n in 1..max_expectations { _ = define(admin, :before, "step-{n}", "fulfill") }
   report(gateway, List.filled_by(max_events, n => Event {
     id: n.zero_pad(200),
     merchant: n.zero_pad(64),
@@ -160,7 +147,7 @@ fn main() {
 
   expectation = send_mixed_payments(admin, gateway)
   check_mixed_payments(admin, expectation)
-  if exec.stop(server, :term, 30s) is not :exited(0) { panic("the server didn't stop cleanly") }
+  stop(server)
   server = start()
   check_mixed_payments(admin, expectation)
   _ = admin.request("/expectations/{expectation}", web.Request { method: "DELETE" })
@@ -179,5 +166,5 @@ fn main() {
   check_keys(admin)
   check_starts(admin)
 
-  if exec.stop(server, :term, 30s) is not :exited(0) { panic("the server didn't stop cleanly") }
+  stop(server)
 }
