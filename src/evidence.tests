@@ -35,7 +35,6 @@ test "a call that came before its trigger is mentioned, and isn't denied" {
 fn denies(sentence: Str, gap: Int, allowed: Int) -> Bool {
   if sentence.contains(" by the time of ") { return gap <= 0 }
   if sentence.contains(" at the instant of ") { return gap == 0 }
-  if sentence.contains(" within {allowed}s of ") { return gap.abs() <= allowed }
   if sentence.contains(" in the {allowed}s after ") { return 0 <= gap <= allowed }
   panic("say here what the new wording means")
 }
