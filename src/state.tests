@@ -87,14 +87,14 @@ test "an early start only gets earlier" {
     == "an early start only gets earlier"
 }
 
-fn refusal_of_mark(mark: Moment?) -> Text? {
-  refusal(state => state.gateways.put("lagos", Gateway { reported_to: mark }))
+fn refusal_of_progress(reported_to: Moment?) -> Text? {
+  refusal(state => state.gateways.put("lagos", Gateway { reported_to }))
 }
 
 test "a gateway's progress never goes back, or into the future" {
-  expect refusal_of_mark(noon + 1h) is none
-  expect refusal_of_mark(each(none, some(noon - 1us))) == "a gateway's progress never goes back"
-  expect refusal_of_mark(noon + 1h + 1us) == "a gateway can't vouch for the future"
+  expect refusal_of_progress(noon + 1h) is none
+  expect refusal_of_progress(each(none, some(noon - 1us))) == "a gateway's progress never goes back"
+  expect refusal_of_progress(noon + 1h + 1us) == "a gateway can't vouch for the future"
 }
 
 test "an event is never changed or removed" {

@@ -71,7 +71,7 @@ test "no sequence of requests breaks a rule" (seed: request_search.Seed) with sc
 // mustn't even say whether it's known.
 //
 // Each word of this scene is tried in every input of every route at once, so its time grows with
-// the cube of their number. src/model.tests tries larger histories.
+// the cube of their number. src/model/in_memory.tests tries larger histories.
 test "no reply to a merchant depends on another's events" with scenarios {
   set_time_limit(5m)
   two_worlds.run(with_server, worlds => {

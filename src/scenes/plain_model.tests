@@ -1,13 +1,15 @@
-// Compares the whole server with the plain model in src/model.tests.
+// Compares the whole server with the plain model in src/model/.
 //
-// The proofs about indexes, and src/model.tests, have their tables in memory. This test has them in
-// the disk store, behind the real routes.
+// The proofs about indexes, and src/model/in_memory.tests, have their tables in memory. This test
+// has them in the disk store, behind the real routes.
 import json
 import random
 import server/scenarios { TestClient, power_loss, start, wait }
 import ../main { with_server }
 import ../merchants { Summary, Violations }
-import ../model { Model, PatternNumber, Step, Steps, Tick, all_patterns, some_periods }
+import ../model/comparison { expect_ranking, expect_summary }
+import ../model/plain { Model }
+import ../model/steps { PatternNumber, Step, Steps, Tick, all_patterns, some_periods }
 import ../periods { Period }
 import ../ranking { Question, Ranking }
 import ../reports { NewEvent, NewEvents, Report }
@@ -31,7 +33,7 @@ fn expect_server_agrees(admin: TestClient, plain: Model, period: Period, number:
 
     shown = json.decode<Summary>(reply.body)
     expect not shown.expectations.any(standing => standing.expectation.is_catching_up)
-    plain.expect_summary(period, shown, id => {
+    expect_summary(plain, period, shown, id => {
       list = "/merchants/{merchant}/expectations/{id}/violations?{query}limit=2"
       pages_of<Violations>(admin, list).flat_map(page => page.violations)
     })
@@ -48,7 +50,7 @@ fn expect_server_agrees(admin: TestClient, plain: Model, period: Period, number:
 
   id = plain.expectation(number) else return
   pages = pages_of<Ranking>(admin, "/expectations/{id}/merchants?{query}by=share&limit=1")
-  plain.expect_ranking(Question { id, period, by: :share }, 1, summaries, pages)
+  expect_ranking(plain, Question { id, period, by: :share }, 1, summaries, pages)
 }
 
 // The expectations are defined at `first_step`. The server catches up by itself, so that step cuts
@@ -88,10 +90,10 @@ test "the server agrees with the plain model" (steps: Steps, first_step: Tick, s
         }
         :add_or_retire(side) => if gateways.swap_remove(side.name) is none {
           gateways[side.name] = add_gateway(admin, side.name)
-          plain.marks[side.name] = none
+          plain.reported_to[side.name] = none
         } else {
           expect admin.delete("/gateways/{side.name}").status() == 204
-          _ = plain.marks.swap_remove(side.name)
+          _ = plain.reported_to.swap_remove(side.name)
           _ = plain.starts.swap_remove(side.name)
         }
         :add_with_start(side, tick) => {
