@@ -47,7 +47,7 @@ None.
 
 ### Gateways
 - "Every gateway" is all those in service, whether or not they carry that merchant's calls. A retired
-  one's events stay, and those that it never sent count as missing.
+  one's keys end and its events stay. Those that it never sent count as missing.
 - `all_gateways_reported_to` is never later than the furthest `reported_to` of the gateways in service.
   If none of them has sent one, or there are none, it's null, whatever their starts.
 - A `reported_to` alone doesn't make a gateway start early, and nor does an event at the very instant of
